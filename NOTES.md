@@ -1,0 +1,27 @@
+# Notes
+
+## Open questions about the spec
+- **Is "quickest" the worst case or the average?** The spec gives no spread of operands, so plans are
+  priced by the worst case, which is what a frame's deadline needs.
+- **What does a step cost?** The spec counts lookups and additions. Shifts are counted too, or plain
+  shifting would look almost free. The caller may price all three. Moves, branches and tests of a
+  flag or a bit aren't counted.
+- **Does code use the spare memory?** Only tables are charged to it, as the spec names no processor.
+
+## Rules that must always hold
+1. An operation that's marked exact gives me the true integer result, for any operands of its widths.
+2. An approximate operation is never further off than its stated error. That error was checked on
+   every input, and is one that I said I'd accept.
+3. My plan's tables fit in my spare memory, with a shared table counted once, and its operations read
+   no others.
+4. No offered combination that fits is cheaper than my plan.
+5. No call takes more lookups, additions or shifts than my plan says.
+6. An operand that's too wide, or a divisor of zero, is refused. It never gets a wrong answer.
+
+## Other rules
+- Among equally quick plans, the one with the fewest bytes of tables wins.
+- A need that's never called gets no table of its own, but may use one that's there for another need.
+- A need that's marked exact is offered only exact methods, even where its operands are so narrow that
+  an approximate one happens never to err.
+- A width is rounded up to whole bytes for its counts and tables. The width as given decides which
+  operands are accepted, and which inputs an error is checked on.
