@@ -1,0 +1,89 @@
+// The handheld's processor, which can add, subtract and shift one byte at a time.
+//
+// Every routine does its arithmetic here, so its counts are those of the steps that it really took.
+// A number of several bytes is kept in one Int. Adding two of them stands for a chain of byte
+// additions, each of which takes the carry of the one before, and is counted as that many. Each
+// step requires its numbers to fit the bytes that it's charged for, so none can be undercounted.
+
+// The bytes in an operand.
+pub type OperandBytes = Int where 1 <= it <= 4
+
+// The bytes in any number that a routine works on. The longest is a product of two operands.
+pub type Length = Int where 1 <= it <= 8
+
+pub type Byte = Int where 0 <= it <= 255
+pub type Bit = Int where 0 <= it <= 1
+
+// The steps that some work takes. Each is on a single byte.
+pub data Counts {
+  lookups: Int = 0,
+  additions: Int = 0,  // Subtracting, comparing and negating count as additions.
+  shifts: Int = 0,     // Each moves a byte by one bit.
+}
+
+pub fn Counts.plus(self, other: Counts) -> Counts {
+  Counts {
+    lookups: @lookups + other.lookups,
+    additions: @additions + other.additions,
+    shifts: @shifts + other.shifts,
+  }
+}
+
+pub fn Counts.is_within(self, limit: Counts) -> Bool {
+  @lookups <= limit.lookups and @additions <= limit.additions and @shifts <= limit.shifts
+}
+
+pub type Cpu { pub readonly counts: Counts }
+
+pub fn Cpu.new() -> Cpu { Cpu { counts: Counts {} } }
+
+// Whether the steps that were taken since `before` are within a limit.
+pub spec fn Cpu.took_at_most(self, before: Cpu, limit: Counts) -> Bool {
+  @counts.lookups <= before.counts.lookups + limit.lookups
+    and @counts.additions <= before.counts.additions + limit.additions
+    and @counts.shifts <= before.counts.shifts + limit.shifts
+}
+
+// Whether an unsigned number can be held in so many bytes.
+pub spec fn fits(value: Int, bytes: Int) -> Bool { 0 <= value < 1 << (8 * bytes) }
+
+// Whether a number is the absolute value of a signed operand of so many bytes.
+pub spec fn is_magnitude(value: Int, bytes: Int) -> Bool { 0 <= value <= 1 << (8 * bytes - 1) }
+
+pub fn Cpu.add(edit self, a: Int, b: Int, bytes: Length) -> Int {
+  proved require a >= 0, b >= 0, fits(a + b, bytes)
+
+  @counts.additions += bytes
+  a + b
+}
+
+// Returns none if the subtraction borrows, so it also serves as a comparison.
+pub fn Cpu.try_subtract(edit self, a: Int, b: Int, bytes: Length) -> Int? {
+  proved require fits(a, bytes), fits(b, bytes)
+
+  @counts.additions += bytes
+  if a >= b { a - b } else { none }
+}
+
+// Doubles a number, and puts the carry in its lowest bit.
+pub fn Cpu.shift_left(edit self, value: Int, carry: Bit, bytes: Length) -> Int {
+  proved require value >= 0, fits(2 * value + carry, bytes)
+
+  @counts.shifts += bytes
+  (value << 1) + carry
+}
+
+// Halves a number, puts the carry in its highest bit, and also returns the bit that fell out.
+pub fn Cpu.shift_right(edit self, value: Int, carry: Bit, bytes: OperandBytes) -> (Int, Bit) {
+  proved require fits(value, bytes)
+
+  @counts.shifts += bytes
+  ((value >> 1) + (carry << (8 * bytes - 1)), value & 1)
+}
+
+// Puts two numbers side by side. That takes no steps, as it only says where their bytes are kept.
+pub fn join(high: Int, low: Int, low_bytes: Int) -> Int {
+  proved require high >= 0, 0 <= low_bytes <= 7, fits(low, low_bytes)
+
+  (high << (8 * low_bytes)) + low
+}
