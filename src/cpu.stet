@@ -65,6 +65,14 @@ pub fn Cpu.try_subtract(edit self, a: Int, b: Int, bytes: Length) -> Int? {
   if a >= b { a - b } else { none }
 }
 
+// This is the only step that handles negative numbers, which are in two's complement.
+pub fn Cpu.negate_if(edit self, is_needed: Bool, value: Int, bytes: Length) -> Int {
+  proved require is_magnitude(value, bytes) or is_magnitude(-value, bytes)
+
+  @counts.additions += if is_needed { bytes } else { 0 }
+  if is_needed { -value } else { value }
+}
+
 // Doubles a number, and puts the carry in its lowest bit.
 pub fn Cpu.shift_left(edit self, value: Int, carry: Bit, bytes: Length) -> Int {
   proved require value >= 0, fits(2 * value + carry, bytes)
