@@ -50,6 +50,14 @@ pub spec fn fits(value: Int, bytes: Int) -> Bool { 0 <= value < 1 << (8 * bytes)
 // Whether a number is the absolute value of a signed operand of so many bytes.
 pub spec fn is_magnitude(value: Int, bytes: Int) -> Bool { 0 <= value <= 1 << (8 * bytes - 1) }
 
+// Reads a table's entry, of one byte or two.
+pub fn Cpu.read(edit self, table: [u8], at: Int, bytes: Int) -> Int {
+  proved require 1 <= bytes <= 2, 0 <= at <= table.size - bytes
+
+  @counts.lookups += bytes
+  if bytes == 1 { table[at] } else { table.load_le16(at) }
+}
+
 pub fn Cpu.add(edit self, a: Int, b: Int, bytes: Length) -> Int {
   proved require a >= 0, b >= 0, fits(a + b, bytes)
 
