@@ -29,6 +29,10 @@ pub fn Counts.plus(self, other: Counts) -> Counts {
   }
 }
 
+pub fn Counts.times(self, n: Int) -> Counts {
+  Counts { lookups: @lookups * n, additions: @additions * n, shifts: @shifts * n }
+}
+
 pub fn Counts.is_within(self, limit: Counts) -> Bool {
   @lookups <= limit.lookups and @additions <= limit.additions and @shifts <= limit.shifts
 }
@@ -65,6 +69,33 @@ pub fn Cpu.add(edit self, a: Int, b: Int, bytes: Length) -> Int {
   a + b
 }
 
+// Adds a part to the bytes of a total from `at` up, and leaves those below alone.
+pub fn Cpu.add_at(edit self, total: Int, part: Int, at: Int, bytes: Length) -> Int {
+  proved require total >= 0, part >= 0, 0 <= at <= 3, fits(total + (part << (8 * at)), at + bytes)
+
+  @counts.additions += bytes
+  total + (part << (8 * at))
+}
+
+// The carry is kept, as the result's ninth bit.
+pub fn Cpu.add_bytes(edit self, a: Byte, b: Byte) -> Int {
+  @counts.additions += 1
+  a + b
+}
+
+// The borrow is kept, as the result's sign.
+pub fn Cpu.subtract_bytes(edit self, a: Byte, b: Byte) -> Int {
+  @counts.additions += 1
+  a - b
+}
+
+pub fn Cpu.subtract(edit self, a: Int, b: Int, bytes: Length) -> Int {
+  proved require fits(a, bytes), 0 <= b <= a
+
+  @counts.additions += bytes
+  a - b
+}
+
 // Returns none if the subtraction borrows, so it also serves as a comparison.
 pub fn Cpu.try_subtract(edit self, a: Int, b: Int, bytes: Length) -> Int? {
   proved require fits(a, bytes), fits(b, bytes)
@@ -73,9 +104,9 @@ pub fn Cpu.try_subtract(edit self, a: Int, b: Int, bytes: Length) -> Int? {
   if a >= b { a - b } else { none }
 }
 
-// This is the only step that handles negative numbers, which are in two's complement.
+// Gives or removes a sign. A negative number is in two's complement, with its sign in a flag.
 pub fn Cpu.negate_if(edit self, is_needed: Bool, value: Int, bytes: Length) -> Int {
-  proved require is_magnitude(value, bytes) or is_magnitude(-value, bytes)
+  proved require fits(value, bytes) or fits(-value, bytes)
 
   @counts.additions += if is_needed { bytes } else { 0 }
   if is_needed { -value } else { value }
@@ -97,9 +128,20 @@ pub fn Cpu.shift_right(edit self, value: Int, carry: Bit, bytes: OperandBytes) -
   ((value >> 1) + (carry << (8 * bytes - 1)), value & 1)
 }
 
-// Puts two numbers side by side. That takes no steps, as it only says where their bytes are kept.
-pub fn join(high: Int, low: Int, low_bytes: Int) -> Int {
-  proved require high >= 0, 0 <= low_bytes <= 7, fits(low, low_bytes)
+// The functions below take no steps, as they only say which bytes are meant.
 
-  (high << (8 * low_bytes)) + low
+pub fn byte_at(value: Int, at: Int) -> Byte { (value >> (8 * at)) & 0xff }
+
+pub fn low_bytes(value: Int, count: OperandBytes) -> Int { value & ((1 << (8 * count)) - 1) }
+
+pub proof fn one_more_byte(value: Int, at: Int) {
+  require fits(value, 4), 1 <= at <= 3
+  claim low_bytes(value, at + 1) == low_bytes(value, at) + (byte_at(value, at) << (8 * at))
+}
+
+// Puts two numbers side by side.
+pub fn join(high: Int, low: Int, low_length: Length) -> Int {
+  proved require high >= 0, low_length <= 7, fits(low, low_length)
+
+  (high << (8 * low_length)) + low
 }

@@ -3,19 +3,47 @@
 import ./cpu { Counts, Cpu, Length, OperandBytes, is_magnitude }
 import ./operation { Operation, bytes_for }
 import ./shifting
+import ./squares { Squares }
+import ./tables { Memory, TableSet }
 
-pub type Method = shifting
+pub type Method = shifting | squares(Squares)
 
-pub data Routine { operation: Operation, method: Method }
+const methods: [Method; 3] = [:shifting, :squares(:quarter), :squares(:whole)]
+
+pub fn Method.suits(self, operation: Operation) -> Bool {
+  match self {
+    :shifting => true
+    :squares(_) => operation is not :divide(_, _)
+  }
+}
+
+pub data Routine { operation: Operation, method: Method } where method.suits(operation)
+
+// Every way to do an operation.
+pub fn routines_for(operation: Operation) -> List<Routine> {
+  methods.filter_map(method => if method.suits(operation) {
+    Routine { operation, method }
+  } else {
+    none
+  })
+}
 
 // A result, and the steps that this call took.
 pub data Answer { value: Int, counts: Counts }
 
+pub fn Routine.tables(self) -> TableSet {
+  (a_bytes, b_bytes) = @operand_bytes()
+  match @method {
+    :shifting => TableSet {}
+    :squares(squares) => squares.tables(max(a_bytes, b_bytes))
+  }
+}
+
 // The most steps of each kind that a call can take.
 pub fn Routine.limit(self) -> Counts { @sign_limit().plus(@magnitude_limit()) }
 
-pub fn Routine.run(self, a: Int, b: Int) -> Answer {
-  proved require @operation.accepts(a, b)
+pub fn Routine.run(self, memory: Memory, a: Int, b: Int) -> Answer {
+  proved require @operation.accepts(a, b), memory.tables.has_all(@tables())
   claim result.value == @operation.true_result(a, b)
   claim result.counts.is_within(@limit())
 
@@ -23,7 +51,7 @@ pub fn Routine.run(self, a: Int, b: Int) -> Answer {
   (a_bytes, b_bytes) = @operand_bytes()
   x = cpu.negate_if(a < 0, a, a_bytes)
   y = if @operation is :square(_) { x } else { cpu.negate_if(b < 0, b, b_bytes) }
-  magnitude = @run_on_magnitudes(edit cpu, x, y)
+  magnitude = @run_on_magnitudes(edit cpu, memory, x, y)
   value = cpu.negate_if((a < 0) != (b < 0), magnitude, @result_bytes())
   Answer { value, counts: cpu.counts }
 }
@@ -52,20 +80,27 @@ fn Routine.magnitude_limit(self) -> Counts {
   match (@method, @operation) {
     (:shifting, :divide(_, _)) => shifting.divide_limit(a_bytes, b_bytes)
     (:shifting, _) => shifting.multiply_limit(longer, shorter)
+    (:squares(squares), :square(_)) => squares.square_limit(a_bytes)
+    (:squares(squares), _) => squares.multiply_limit(longer, shorter)
   }
 }
 
-fn Routine.run_on_magnitudes(self, edit cpu: Cpu, a: Int, b: Int) -> Int {
+fn Routine.run_on_magnitudes(self, edit cpu: Cpu, memory: Memory, a: Int, b: Int) -> Int {
+  proved require memory.tables.has_all(@tables())
   proved require is_magnitude(a, @operand_bytes().0), is_magnitude(b, @operand_bytes().1)
   proved require if @operation is :divide(_, _) { b > 0 }
   proved require if @operation is :square(_) { b == a }
   claim result == @operation.true_result(a, b)
   claim cpu.took_at_most(old cpu, @magnitude_limit())
 
+  // A product takes the fewest steps with its longer operand first.
   (a_bytes, b_bytes) = @operand_bytes()
+  (longer, shorter) = (max(a_bytes, b_bytes), min(a_bytes, b_bytes))
+  (x, y) = if a_bytes < b_bytes { (b, a) } else { (a, b) }
   match (@method, @operation) {
     (:shifting, :divide(_, _)) => shifting.divide(edit cpu, a, a_bytes, b, b_bytes)
-    (:shifting, _) if a_bytes < b_bytes => shifting.multiply(edit cpu, b, b_bytes, a, a_bytes)
-    (:shifting, _) => shifting.multiply(edit cpu, a, a_bytes, b, b_bytes)
+    (:shifting, _) => shifting.multiply(edit cpu, x, longer, y, shorter)
+    (:squares(squares), :square(_)) => squares.square(edit cpu, memory, a, a_bytes)
+    (:squares(squares), _) => squares.multiply(edit cpu, memory, x, longer, y, shorter)
   }
 }

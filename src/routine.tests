@@ -4,15 +4,13 @@ fn operations(a_bits: Bits, b_bits: Bits) -> List<Operation> {
   [:multiply(a_bits, b_bits), :square(a_bits), :divide(a_bits, b_bits)]
 }
 
-fn exact_routines(operation: Operation) -> List<Routine> {
-  [Routine { operation, method: :shifting }]
-}
+fn exact_routines(operation: Operation) -> List<Routine> { routines_for(operation) }
 
 // Compares a call with the host's own arithmetic, unless the operands are ones that it refuses.
-fn expect_exact(routine: Routine, a: Int, other: Int) {
+fn expect_exact(routine: Routine, memory: Memory, a: Int, other: Int) {
   b = if routine.operation is :square(_) { a } else { other }
   if not routine.operation.accepts(a, b) { return }
-  answer = routine.run(a, b)
+  answer = routine.run(memory, a, b)
   expect answer.value == if routine.operation is :divide(_, _) { a / b } else { a * b }
   expect answer.counts.is_within(routine.limit())
 }
@@ -29,8 +27,9 @@ fn edges(bits: Bits) -> List<Int> {
 
 test "every pair of signed bytes" {
   for routine in exact_routines(each(operations(8, 8))) {
+    memory = Memory.new(routine.tables())
     for a in -128..128 {
-      for b in -128..128 { expect_exact(routine, a, b) }
+      for b in -128..128 { expect_exact(routine, memory, a, b) }
     }
   }
 }
@@ -39,28 +38,32 @@ test "the edges of each width" {
   a_bits: Bits = each(1, 8, 9, 16, 24, 32)
   b_bits: Bits = each(1, 8, 9, 16, 24, 32)
   for routine in operations(a_bits, b_bits).flat_map(exact_routines) {
+    memory = Memory.new(routine.tables())
     for a in edges(a_bits) {
-      for b in edges(b_bits) { expect_exact(routine, a, b) }
+      for b in edges(b_bits) { expect_exact(routine, memory, a, b) }
     }
   }
 }
 
 test "any operands of any widths" (a: i32, a_bits: Bits, b: i32, b_bits: Bits) {
   for routine in operations(a_bits, b_bits).flat_map(exact_routines) {
-    expect_exact(routine, a >> (32 - a_bits), b >> (32 - b_bits))
+    memory = Memory.new(routine.tables())
+    expect_exact(routine, memory, a >> (32 - a_bits), b >> (32 - b_bits))
   }
 }
 
 test "a quotient is rounded toward zero, and may be wider than its dividend" {
   for routine in exact_routines(:divide(32, 32)) {
-    expect routine.run(-7, 2).value == -3 and routine.run(7, -2).value == -3
-    expect routine.run(-2_147_483_648, -1).value == 2_147_483_648
+    memory = Memory.new(routine.tables())
+    expect routine.run(memory, -7, 2).value == -3 and routine.run(memory, 7, -2).value == -3
+    expect routine.run(memory, -2_147_483_648, -1).value == 2_147_483_648
   }
 }
 
 test "each negation is counted" {
   routine = Routine { operation: :multiply(16, 8), method: :shifting }
-  expect routine.run(300, 1).counts.additions == 2
-  expect routine.run(-300, -1).counts.additions == 2 + 2 + 1
-  expect routine.run(-300, 1).counts.additions == 2 + 2 + 3
+  memory = Memory.new(routine.tables())
+  expect routine.run(memory, 300, 1).counts.additions == 2
+  expect routine.run(memory, -300, -1).counts.additions == 2 + 2 + 1
+  expect routine.run(memory, -300, 1).counts.additions == 2 + 2 + 3
 }

@@ -1,0 +1,169 @@
+// Multiplies and squares magnitudes by looking up squares. Longer numbers go a byte at a time.
+import ./cpu {
+  Byte, Counts, Cpu, OperandBytes, byte_at, fits, is_magnitude, join, low_bytes, one_more_byte,
+}
+import ./tables { Memory, Table, TableSet }
+
+// There are two ways to get a product from two squares.
+// - Quarter squares: a·b = ⌊(a + b)² / 4⌋ − ⌊(a − b)² / 4⌋. The two floors drop the same amount.
+// - Whole squares: a·b = ((a + b) / 2)² − ((a − b) / 2)². That takes half the memory, but the sum
+//   has to be halved, and an odd one has to be made up for.
+pub table Squares | lower: Table     | upper: Table {
+  whole           | :squares         | :upper_squares
+  quarter         | :quarter_squares | :upper_quarter_squares
+}
+
+// A one-byte magnitude is at most 128, so the upper table is only reached with a longer operand.
+pub fn Squares.tables(self, longest: OperandBytes) -> TableSet {
+  lower = TableSet.of(@lower)
+  if longest == 1 { lower } else { lower.union(TableSet.of(@upper)) }
+}
+
+// Whether the memory has the tables for bytes that are as large as this.
+pub spec fn Squares.reach(self, memory: Memory, largest: Int) -> Bool {
+  memory.tables.has(@lower) and (largest <= 128 or memory.tables.has(@upper))
+}
+
+// The handheld keeps an upper table right after the lower one, so it has no choice to make here.
+inline fn Squares.look_up(self, edit cpu: Cpu, memory: Memory, index: Int) -> Int {
+  proved require 0 <= index <= @upper.last
+  proved require memory.tables.has(if index <= @lower.last { @lower } else { @upper })
+  claim result == if self is :whole { index * index } else { index * index / 4 }
+
+  memory.look_up(edit cpu, if index <= @lower.last { @lower } else { @upper }, index)
+}
+
+pub fn Squares.byte_product_limit(self) -> Counts {
+  match self {
+    :whole => Counts { lookups: 4, additions: 7, shifts: 1 }
+    :quarter => Counts { lookups: 4, additions: 5 }
+  }
+}
+
+pub inline fn Squares.byte_product(self, edit cpu: Cpu, memory: Memory, a: Byte, b: Byte) -> Int {
+  proved require @reach(memory, max(a, b))
+  claim result == a * b
+  claim cpu.took_at_most(old cpu, @byte_product_limit())
+
+  distance = cpu.negate_if(a < b, cpu.subtract_bytes(a, b), 1)
+  match self {
+    :quarter => {
+      sum = cpu.add_bytes(a, b)
+      cpu.subtract(@look_up(edit cpu, memory, sum), @look_up(edit cpu, memory, distance), 2)
+    }
+    :whole => {
+      // An odd distance is halved as if the larger byte were one less, which leaves the product
+      // short by the smaller.
+      smaller = min(a, b)
+      (half, odd) = cpu.shift_right(distance, 0, 1)
+      middle = cpu.add(smaller, half, 1)
+      product =
+        cpu.subtract(@look_up(edit cpu, memory, middle), @look_up(edit cpu, memory, half), 2)
+      if odd == 1 { cpu.add(product, smaller, 2) } else { product }
+    }
+  }
+}
+
+pub fn Squares.row_limit(self, a_bytes: OperandBytes) -> Counts {
+  @byte_product_limit().times(a_bytes).plus(Counts { additions: 2 * (a_bytes - 1) })
+}
+
+// One row of a long multiplication, which is an unsigned number times a byte.
+pub inline fn Squares.row(
+  self,
+  edit cpu: Cpu,
+  memory: Memory,
+  a: Int,
+  a_bytes: OperandBytes,
+  b: Byte,
+) -> Int {
+  proved require fits(a, a_bytes), @reach(memory, max(a, b))
+  claim result == a * b
+  claim cpu.took_at_most(old cpu, @row_limit(a_bytes))
+
+  var total = @byte_product(edit cpu, memory, byte_at(a, 0), b)
+  for at in 1..a_bytes {
+    invariant total == low_bytes(a, at) * b
+    invariant cpu.took_at_most(old cpu, @row_limit(at))
+
+    proof one_more_byte(a, at)
+    total = cpu.add_at(total, @byte_product(edit cpu, memory, byte_at(a, at), b), at, 2)
+  }
+
+  total
+}
+
+pub fn Squares.multiply_limit(self, a_bytes: OperandBytes, b_bytes: OperandBytes) -> Counts {
+  @row_limit(a_bytes).times(b_bytes).plus(Counts { additions: (a_bytes + 1) * (b_bytes - 1) })
+}
+
+pub fn Squares.multiply(
+  self,
+  edit cpu: Cpu,
+  memory: Memory,
+  a: Int,
+  a_bytes: OperandBytes,
+  b: Int,
+  b_bytes: OperandBytes,
+) -> Int {
+  proved require is_magnitude(a, a_bytes), is_magnitude(b, b_bytes), @reach(memory, max(a, b))
+  claim result == a * b
+  claim cpu.took_at_most(old cpu, @multiply_limit(a_bytes, b_bytes))
+
+  var total = @row(edit cpu, memory, a, a_bytes, byte_at(b, 0))
+  for at in 1..b_bytes {
+    invariant total == a * low_bytes(b, at)
+    invariant cpu.took_at_most(old cpu, @multiply_limit(a_bytes, at))
+
+    proof one_more_byte(b, at)
+    total = cpu.add_at(total, @row(edit cpu, memory, a, a_bytes, byte_at(b, at)), at, a_bytes + 1)
+  }
+
+  total
+}
+
+fn Squares.byte_square_limit(self) -> Counts {
+  Counts { lookups: 2, additions: if self is :whole { 0 } else { 1 } }
+}
+
+fn Squares.byte_square(self, edit cpu: Cpu, memory: Memory, a: Byte) -> Int {
+  proved require @reach(memory, a)
+  claim result == a * a
+  claim cpu.took_at_most(old cpu, @byte_square_limit())
+
+  index = if self is :whole { a } else { cpu.add_bytes(a, a) }
+  @look_up(edit cpu, memory, index)
+}
+
+pub fn Squares.square_limit(self, bytes: OperandBytes) -> Counts {
+  var limit = @byte_square_limit()
+  for at in 1..bytes {
+    // A byte's own square, a row, and two additions of that row.
+    limit =
+      limit.plus(@byte_square_limit()).plus(@row_limit(at)).plus(Counts { additions: 2 * (at + 2) })
+  }
+
+  limit
+}
+
+// Each pair of different bytes is multiplied once and added twice, which saves almost half of the
+// lookups that `multiply` would make.
+pub fn Squares.square(self, edit cpu: Cpu, memory: Memory, a: Int, bytes: OperandBytes) -> Int {
+  proved require is_magnitude(a, bytes), @reach(memory, a)
+  claim result == a * a
+  claim cpu.took_at_most(old cpu, @square_limit(bytes))
+
+  var total = @byte_square(edit cpu, memory, byte_at(a, 0))
+  for at in 1..bytes {
+    invariant total == low_bytes(a, at) * low_bytes(a, at)
+    invariant cpu.took_at_most(old cpu, @square_limit(at))
+
+    proof one_more_byte(a, at)
+    top = byte_at(a, at)
+    total = join(@byte_square(edit cpu, memory, top), total, 2 * at)
+    cross = @row(edit cpu, memory, low_bytes(a, at), at, top)
+    total = cpu.add_at(total, cpu.add(cross, cross, at + 2), at, at + 2)
+  }
+
+  total
+}
