@@ -33,6 +33,15 @@ pub fn Counts.times(self, n: Int) -> Counts {
   Counts { lookups: @lookups * n, additions: @additions * n, shifts: @shifts * n }
 }
 
+// The larger count of each kind.
+pub fn Counts.max(self, other: Counts) -> Counts {
+  Counts {
+    lookups: max(@lookups, other.lookups),
+    additions: max(@additions, other.additions),
+    shifts: max(@shifts, other.shifts),
+  }
+}
+
 pub fn Counts.is_within(self, limit: Counts) -> Bool {
   @lookups <= limit.lookups and @additions <= limit.additions and @shifts <= limit.shifts
 }

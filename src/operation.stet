@@ -25,6 +25,8 @@ pub fn Operation.widths(self) -> (Bits, Bits) {
   }
 }
 
+pub fn Operation.is_on_bytes(self) -> Bool { @widths().0 <= 8 and @widths().1 <= 8 }
+
 pub fn Operation.accepts(self, a: Int, b: Int) -> Bool {
   match self {
     :multiply(a_bits, b_bits) => is_in_range(a, a_bits) and is_in_range(b, b_bits)

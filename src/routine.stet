@@ -2,18 +2,26 @@
 // the magnitudes, and puts the right sign back.
 import ./cpu { Counts, Cpu, Length, OperandBytes, is_magnitude }
 import ./operation { Operation, bytes_for }
+import ./reciprocals
 import ./shifting
 import ./squares { Squares }
 import ./tables { Memory, TableSet }
 
-pub type Method = shifting | squares(Squares)
+pub type Method = shifting | squares(Squares) | reciprocals(Squares)
 
-const methods: [Method; 3] = [:shifting, :squares(:quarter), :squares(:whole)]
+const methods: [Method; 5] = [
+  :shifting,
+  :squares(:quarter),
+  :squares(:whole),
+  :reciprocals(:quarter),
+  :reciprocals(:whole),
+]
 
 pub fn Method.suits(self, operation: Operation) -> Bool {
   match self {
     :shifting => true
     :squares(_) => operation is not :divide(_, _)
+    :reciprocals(_) => operation is :divide(_, _)
   }
 }
 
@@ -36,6 +44,8 @@ pub fn Routine.tables(self) -> TableSet {
   match @method {
     :shifting => TableSet {}
     :squares(squares) => squares.tables(max(a_bytes, b_bytes))
+    :reciprocals(squares) if @operation.is_on_bytes() => reciprocals.byte_tables(squares)
+    :reciprocals(squares) => reciprocals.long_tables(squares)
   }
 }
 
@@ -82,6 +92,8 @@ fn Routine.magnitude_limit(self) -> Counts {
     (:shifting, _) => shifting.multiply_limit(longer, shorter)
     (:squares(squares), :square(_)) => squares.square_limit(a_bytes)
     (:squares(squares), _) => squares.multiply_limit(longer, shorter)
+    (:reciprocals(squares), _) if longer == 1 => reciprocals.divide_byte_limit(squares)
+    (:reciprocals(squares), _) => reciprocals.divide_limit(squares, a_bytes, b_bytes)
   }
 }
 
@@ -102,5 +114,9 @@ fn Routine.run_on_magnitudes(self, edit cpu: Cpu, memory: Memory, a: Int, b: Int
     (:shifting, _) => shifting.multiply(edit cpu, x, longer, y, shorter)
     (:squares(squares), :square(_)) => squares.square(edit cpu, memory, a, a_bytes)
     (:squares(squares), _) => squares.multiply(edit cpu, memory, x, longer, y, shorter)
+    (:reciprocals(squares), _) if longer == 1 =>
+      reciprocals.divide_byte(edit cpu, memory, squares, a, b)
+    (:reciprocals(squares), _) =>
+      reciprocals.divide(edit cpu, memory, squares, a, a_bytes, b, b_bytes)
   }
 }

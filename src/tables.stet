@@ -8,9 +8,11 @@ pub table Table         | first: Int | last: Int | entry_bytes: Int {
   upper_squares         | 129        | 255       | 2
   quarter_squares       | 0          | 256       | 2
   upper_quarter_squares | 257        | 510       | 2
+  byte_reciprocals      | 2          | 128       | 1
+  leading_reciprocals   | 128        | 255       | 1
 }
 
-const table_count = 4
+const table_count = 6
 
 pub fn Table.bytes(self) -> Size { (@last - @first + 1) * @entry_bytes }
 
@@ -21,6 +23,8 @@ pub fn Table.entry(self, index: Int) -> Int {
   match self {
     :squares | :upper_squares => index * index
     :quarter_squares | :upper_quarter_squares => index * index / 4
+    :byte_reciprocals => Int(256).ceil_div(index)
+    :leading_reciprocals => 65_536 / (index + 1) - 256
   }
 }
 

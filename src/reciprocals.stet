@@ -1,0 +1,249 @@
+// Divides magnitudes by multiplying by a reciprocal from a table, and then mending the estimate.
+import ./cpu { Byte, Counts, Cpu, OperandBytes, byte_at, fits, is_magnitude, join }
+import ./squares { Squares }
+import ./tables { Memory, TableSet }
+
+pub fn byte_tables(squares: Squares) -> TableSet {
+  squares.tables(1).union(TableSet.of(:byte_reciprocals))
+}
+
+pub fn estimate_limit(squares: Squares) -> Counts {
+  squares.byte_product_limit().plus(Counts { lookups: 1, additions: 1 })
+}
+
+// Returns the quotient of two one-byte magnitudes, or one more than that.
+pub fn estimate(
+  edit cpu: Cpu,
+  memory: Memory,
+  squares: Squares,
+  dividend: Byte,
+  divisor: Byte,
+) -> Byte {
+  proved require dividend <= 128, 1 <= divisor <= 128, memory.tables.has_all(byte_tables(squares))
+  claim dividend / divisor <= result <= min(dividend / divisor + 1, dividend)
+  claim cpu.took_at_most(old cpu, estimate_limit(squares))
+
+  // The reciprocal of 1 would be 256, which isn't a byte.
+  if cpu.try_subtract(divisor, 2, 1) is none { return dividend }
+  reciprocal = memory.look_up(edit cpu, :byte_reciprocals, divisor)
+  byte_at(squares.byte_product(edit cpu, memory, dividend, reciprocal), 1)
+}
+
+pub fn divide_byte_limit(squares: Squares) -> Counts {
+  estimate_limit(squares).plus(squares.byte_product_limit()).plus(Counts { additions: 2 })
+}
+
+pub fn divide_byte(
+  edit cpu: Cpu,
+  memory: Memory,
+  squares: Squares,
+  dividend: Byte,
+  divisor: Byte,
+) -> Int {
+  proved require dividend <= 128, 1 <= divisor <= 128, memory.tables.has_all(byte_tables(squares))
+  claim result == dividend / divisor
+  claim cpu.took_at_most(old cpu, divide_byte_limit(squares))
+
+  quotient = estimate(edit cpu, memory, squares, dividend, divisor)
+  product = squares.byte_product(edit cpu, memory, quotient, divisor)
+  if cpu.try_subtract(dividend, product, 1) is none {
+    cpu.subtract(quotient, 1, 1)
+  } else {
+    quotient
+  }
+}
+
+pub fn long_tables(squares: Squares) -> TableSet {
+  squares.tables(2).union(TableSet.of(:leading_reciprocals))
+}
+
+// The most by which the estimate of a digit can fall short.
+const max_shortfall = 4
+
+// A short divisor leaves more digits to find, and a long one makes each of them slower, so this
+// takes the worst of its possible lengths.
+pub fn divide_limit(
+  squares: Squares,
+  dividend_bytes: OperandBytes,
+  divisor_bytes: OperandBytes,
+) -> Counts {
+  var limit = Counts {}
+  for length in 1..min(dividend_bytes, divisor_bytes) + 1 {
+    limit = limit.max(limit_for_length(squares, dividend_bytes, length))
+  }
+
+  limit
+}
+
+fn limit_for_length(
+  squares: Squares,
+  dividend_bytes: OperandBytes,
+  length: OperandBytes,
+) -> Counts {
+  scaling = Counts { shifts: 7 * (length + dividend_bytes + 1) }
+  scaling.plus(digit_limit(squares, length).times(dividend_bytes - length + 1))
+}
+
+// Long division in base 256. One table of 128 reciprocals serves for every divisor, since both
+// numbers are first doubled until the divisor's leading byte is at least 128.
+pub fn divide(
+  edit cpu: Cpu,
+  memory: Memory,
+  squares: Squares,
+  dividend: Int,
+  dividend_bytes: OperandBytes,
+  divisor: Int,
+  divisor_bytes: OperandBytes,
+) -> Int {
+  proved require is_magnitude(dividend, dividend_bytes), is_magnitude(divisor, divisor_bytes)
+  proved require divisor > 0, memory.tables.has_all(long_tables(squares))
+  claim result == dividend / divisor
+  claim cpu.took_at_most(old cpu, divide_limit(squares, dividend_bytes, divisor_bytes))
+
+  length = length_of(divisor)
+  if length > dividend_bytes { return 0 }
+
+  var top = dividend, bottom = divisor
+  spec var doublings = 0
+  while byte_at(bottom, length - 1) < 128 {
+    invariant 0 <= doublings <= 7 and fits(bottom, length)
+    invariant top == dividend << doublings and bottom == divisor << doublings
+    invariant cpu.took_at_most(old cpu, Counts {
+      shifts: doublings * (length + dividend_bytes + 1),
+    })
+
+    decreases 7 - doublings
+
+    top = cpu.shift_left(top, 0, dividend_bytes + 1)
+    bottom = cpu.shift_left(bottom, 0, length)
+    spec doublings += 1
+  }
+
+  prove top / bottom == dividend / divisor by { cases doublings }
+  divide_scaled(edit cpu, memory, squares, top, dividend_bytes - length + 1, bottom, length)
+}
+
+// The bytes of a number, without its leading zeros.
+fn length_of(value: Int) -> OperandBytes {
+  proved require value > 0, fits(value, 4)
+  claim fits(value, result) and not fits(value, result - 1)
+
+  if value < 1 << 8 { 1 } else if value < 1 << 16 { 2 } else if value < 1 << 24 { 3 } else { 4 }
+}
+
+// Whether a number has exactly so many bytes, and its highest bit is set.
+spec fn is_scaled(value: Int, length: Int) -> Bool {
+  1 << (8 * length - 1) <= value < 1 << (8 * length)
+}
+
+fn divide_scaled(
+  edit cpu: Cpu,
+  memory: Memory,
+  squares: Squares,
+  dividend: Int,
+  digits: OperandBytes,
+  divisor: Int,
+  length: OperandBytes,
+) -> Int {
+  proved require is_scaled(divisor, length), 0 <= dividend < divisor << (8 * digits)
+  proved require memory.tables.has_all(long_tables(squares))
+  claim result == dividend / divisor
+  claim cpu.took_at_most(old cpu, digit_limit(squares, length).times(digits))
+
+  var quotient = 0, remainder = dividend >> (8 * digits)
+  for at in reverse 0..digits {
+    invariant 0 <= remainder < divisor and fits(quotient, digits - at)
+    invariant quotient * divisor + remainder == dividend >> (8 * at)
+    invariant cpu.took_at_most(old cpu, digit_limit(squares, length).times(digits - at))
+
+    window = join(remainder, byte_at(dividend, at), 1)
+    prove dividend >> (8 * at) == 256 * (dividend >> (8 * (at + 1))) + byte_at(dividend, at)
+    (digit, rest) = divide_digit(edit cpu, memory, squares, window, divisor, length)
+    quotient = join(quotient, digit, 1)
+    remainder = rest
+  }
+
+  quotient
+}
+
+fn digit_limit(squares: Squares, length: OperandBytes) -> Counts {
+  estimating = squares.byte_product_limit().plus(Counts { lookups: 1, additions: 2 })
+
+  // One subtraction for the estimate, a trial for each correction, and the trial that fails.
+  mending = Counts { additions: (max_shortfall + 2) * (length + 1) + max_shortfall }
+  estimating.plus(squares.row_limit(length)).plus(mending)
+}
+
+// Returns one byte of a quotient, and the remainder.
+fn divide_digit(
+  edit cpu: Cpu,
+  memory: Memory,
+  squares: Squares,
+  window: Int,
+  divisor: Int,
+  length: OperandBytes,
+) -> (Byte, Int) {
+  proved require is_scaled(divisor, length), 0 <= window < 256 * divisor
+  proved require memory.tables.has_all(long_tables(squares))
+  claim result.0 * divisor + result.1 == window and 0 <= result.1 < divisor
+  claim cpu.took_at_most(old cpu, digit_limit(squares, length))
+
+  below = 8 * (length - 1)
+  var digit = estimate_digit(edit cpu, memory, squares, window >> below, divisor >> below)
+  prove digit * divisor <= window < (digit + max_shortfall + 1) * divisor by { cases length }
+  var rest = cpu.subtract(window, squares.row(edit cpu, memory, divisor, length, digit), length + 1)
+  spec first = digit
+  spec before = cpu
+  loop {
+    invariant first <= digit <= first + max_shortfall
+      and digit * divisor + rest == window
+      and rest >= 0
+    invariant cpu.took_at_most(before, Counts { additions: (digit - first) * (length + 2) })
+    decreases rest
+
+    rest = cpu.try_subtract(rest, divisor, length + 1) else return (digit, rest)
+    digit = cpu.add(digit, 1, 1)
+  }
+}
+
+// Estimates a digit from the window's first two bytes and the divisor's first. The table has the
+// reciprocal of one more than that byte, so the estimate is never too high, whatever follows it.
+fn estimate_digit(
+  edit cpu: Cpu,
+  memory: Memory,
+  squares: Squares,
+  window: Int,
+  leading: Byte,
+) -> Byte {
+  proved require leading >= 128, 0 <= window < 256 * (leading + 1)
+  proved require memory.tables.has_all(long_tables(squares))
+  claim result * (leading + 1) <= window
+  claim result + max_shortfall >= 255 or window < (result + max_shortfall + 1) * leading
+  claim cpu.took_at_most(old cpu, squares.byte_product_limit()
+    .plus(Counts { lookups: 1, additions: 2 }))
+
+  // The table leaves out each reciprocal's leading 256. Adding the window makes up for that.
+  reciprocal = memory.look_up(edit cpu, :leading_reciprocals, leading)
+  product = squares.byte_product(edit cpu, memory, byte_at(window, 1), reciprocal)
+  spec (high, low) = (byte_at(window, 1), byte_at(window, 0))
+  prove window == 256 * high + low
+  prove product + window == high * (reciprocal + 256) + low
+  proof estimate_is_close(high, low, leading, reciprocal + 256, (product + window) / 256)
+  byte_at(cpu.add(product, window, 2), 1)
+}
+
+proof fn estimate_is_close(high: Int, low: Int, leading: Int, reciprocal: Int, digit: Int) {
+  require 128 <= leading <= 255, 0 <= high <= leading, 0 <= low <= 255
+  require reciprocal == 65_536 / (leading + 1), digit == (high * reciprocal + low) / 256
+  claim 0 <= digit <= 255 and digit * (leading + 1) <= 256 * high + low
+  claim digit + max_shortfall >= 255 or 256 * high + low < (digit + max_shortfall + 1) * leading
+
+  next = leading + 1
+  sum = high * reciprocal + low
+  prove 65_536 - leading <= reciprocal * next <= 65_536
+  prove high * (65_536 - leading) <= high * (reciprocal * next) <= high * 65_536
+  prove 256 * digit * next <= sum * next <= (256 * digit + 255) * next
+  prove sum * next == high * (reciprocal * next) + low * next
+  prove 0 <= low * (256 - next) <= 255 * (256 - next)
+  prove high * leading <= 255 * leading
+}
