@@ -1,27 +1,48 @@
 // A routine is one way to do one signed operation. It takes the signs off, has its method work on
 // the magnitudes, and puts the right sign back.
-import ./cpu { Counts, Cpu, Length, OperandBytes, is_magnitude }
+import ./cpu { Counts, Cpu, Length, OperandBytes, fits, is_magnitude }
+import ./logarithms { Scale }
 import ./operation { Operation, bytes_for }
 import ./reciprocals
 import ./shifting
 import ./squares { Squares }
 import ./tables { Memory, TableSet }
 
-pub type Method = shifting | squares(Squares) | reciprocals(Squares)
+// A reciprocal has to be multiplied by, so those methods say which squares they use for that.
+pub type Method =
+  | shifting
+  | squares(Squares)
+  | reciprocals(Squares)
+  | rough_reciprocals(Squares)
+  | logarithms(Scale)
 
-const methods: [Method; 5] = [
+const methods: [Method; 9] = [
   :shifting,
   :squares(:quarter),
   :squares(:whole),
   :reciprocals(:quarter),
   :reciprocals(:whole),
+  :rough_reciprocals(:quarter),
+  :rough_reciprocals(:whole),
+  :logarithms(:fine),
+  :logarithms(:coarse),
 ]
 
+pub fn Method.is_exact(self) -> Bool {
+  match self {
+    :shifting | :squares(_) | :reciprocals(_) => true
+    :rough_reciprocals(_) | :logarithms(_) => false
+  }
+}
+
+// The approximate methods only work on bytes, where every input can be checked.
 pub fn Method.suits(self, operation: Operation) -> Bool {
   match self {
     :shifting => true
     :squares(_) => operation is not :divide(_, _)
     :reciprocals(_) => operation is :divide(_, _)
+    :rough_reciprocals(_) => operation is :divide(_, _) and operation.is_on_bytes()
+    :logarithms(_) => operation.is_on_bytes()
   }
 }
 
@@ -46,6 +67,9 @@ pub fn Routine.tables(self) -> TableSet {
     :squares(squares) => squares.tables(max(a_bytes, b_bytes))
     :reciprocals(squares) if @operation.is_on_bytes() => reciprocals.byte_tables(squares)
     :reciprocals(squares) => reciprocals.long_tables(squares)
+    :rough_reciprocals(squares) => reciprocals.byte_tables(squares)
+    :logarithms(scale) if @operation is :divide(_, _) => scale.divide_tables()
+    :logarithms(scale) => scale.multiply_tables()
   }
 }
 
@@ -54,7 +78,7 @@ pub fn Routine.limit(self) -> Counts { @sign_limit().plus(@magnitude_limit()) }
 
 pub fn Routine.run(self, memory: Memory, a: Int, b: Int) -> Answer {
   proved require @operation.accepts(a, b), memory.tables.has_all(@tables())
-  claim result.value == @operation.true_result(a, b)
+  claim if @method.is_exact() { result.value == @operation.true_result(a, b) }
   claim result.counts.is_within(@limit())
 
   var cpu = Cpu.new()
@@ -63,7 +87,16 @@ pub fn Routine.run(self, memory: Memory, a: Int, b: Int) -> Answer {
   y = if @operation is :square(_) { x } else { cpu.negate_if(b < 0, b, b_bytes) }
   magnitude = @run_on_magnitudes(edit cpu, memory, x, y)
   value = cpu.negate_if((a < 0) != (b < 0), magnitude, @result_bytes())
+  prove x == a.abs() and y == b.abs()
+  proof signs_come_back(@operation, a, b)
   Answer { value, counts: cpu.counts }
+}
+
+proof fn signs_come_back(operation: Operation, a: Int, b: Int) {
+  require operation.accepts(a, b)
+
+  spec magnitude = operation.true_result(a.abs(), b.abs())
+  claim operation.true_result(a, b) == if (a < 0) != (b < 0) { -magnitude } else { magnitude }
 }
 
 fn Routine.operand_bytes(self) -> (OperandBytes, OperandBytes) {
@@ -94,6 +127,10 @@ fn Routine.magnitude_limit(self) -> Counts {
     (:squares(squares), _) => squares.multiply_limit(longer, shorter)
     (:reciprocals(squares), _) if longer == 1 => reciprocals.divide_byte_limit(squares)
     (:reciprocals(squares), _) => reciprocals.divide_limit(squares, a_bytes, b_bytes)
+    (:rough_reciprocals(squares), _) => reciprocals.estimate_limit(squares)
+    (:logarithms(_), :multiply(_, _)) => logarithms.multiply_limit
+    (:logarithms(_), :square(_)) => logarithms.square_limit
+    (:logarithms(_), :divide(_, _)) => logarithms.divide_limit
   }
 }
 
@@ -102,7 +139,8 @@ fn Routine.run_on_magnitudes(self, edit cpu: Cpu, memory: Memory, a: Int, b: Int
   proved require is_magnitude(a, @operand_bytes().0), is_magnitude(b, @operand_bytes().1)
   proved require if @operation is :divide(_, _) { b > 0 }
   proved require if @operation is :square(_) { b == a }
-  claim result == @operation.true_result(a, b)
+  claim fits(result, @result_bytes())
+  claim if @method.is_exact() { result == @operation.true_result(a, b) }
   claim cpu.took_at_most(old cpu, @magnitude_limit())
 
   // A product takes the fewest steps with its longer operand first.
@@ -118,5 +156,9 @@ fn Routine.run_on_magnitudes(self, edit cpu: Cpu, memory: Memory, a: Int, b: Int
       reciprocals.divide_byte(edit cpu, memory, squares, a, b)
     (:reciprocals(squares), _) =>
       reciprocals.divide(edit cpu, memory, squares, a, a_bytes, b, b_bytes)
+    (:rough_reciprocals(squares), _) => reciprocals.estimate(edit cpu, memory, squares, a, b)
+    (:logarithms(scale), :multiply(_, _)) => scale.multiply(edit cpu, memory, a, b)
+    (:logarithms(scale), :square(_)) => scale.square(edit cpu, memory, a)
+    (:logarithms(scale), :divide(_, _)) => scale.divide(edit cpu, memory, a, b)
   }
 }

@@ -4,7 +4,9 @@ fn operations(a_bits: Bits, b_bits: Bits) -> List<Operation> {
   [:multiply(a_bits, b_bits), :square(a_bits), :divide(a_bits, b_bits)]
 }
 
-fn exact_routines(operation: Operation) -> List<Routine> { routines_for(operation) }
+fn exact_routines(operation: Operation) -> List<Routine> {
+  routines_for(operation).filter(routine => routine.method.is_exact())
+}
 
 // Compares a call with the host's own arithmetic, unless the operands are ones that it refuses.
 fn expect_exact(routine: Routine, memory: Memory, a: Int, other: Int) {
@@ -66,4 +68,23 @@ test "each negation is counted" {
   expect routine.run(memory, 300, 1).counts.additions == 2
   expect routine.run(memory, -300, -1).counts.additions == 2 + 2 + 1
   expect routine.run(memory, -300, 1).counts.additions == 2 + 2 + 3
+}
+
+test "an approximate result never has the wrong sign" {
+  operation = each(operations(8, 8))
+  for routine in routines_for(operation).filter(routine => not routine.method.is_exact()) {
+    memory = Memory.new(routine.tables())
+    for a in -128..128 {
+      for b in -128..128 {
+        if not operation.accepts(a, b) { continue }
+        value = routine.run(memory, a, b).value
+        expect value == 0 or value.sign() == a.sign() * b.sign()
+      }
+    }
+  }
+}
+
+test "only bytes are approximated" {
+  operation = each(operations(9, 8) + [:multiply(8, 9), :divide(8, 9)])
+  expect routines_for(operation).all(routine => routine.method.is_exact())
 }

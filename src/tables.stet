@@ -10,9 +10,20 @@ pub table Table         | first: Int | last: Int | entry_bytes: Int {
   upper_quarter_squares | 257        | 510       | 2
   byte_reciprocals      | 2          | 128       | 1
   leading_reciprocals   | 128        | 255       | 1
+  coarse_logs           | 1          | 128       | 1
+  coarse_antilogs       | 0          | 127       | 1
+  upper_coarse_antilogs | 128        | 252       | 2
+  fine_logs             | 1          | 128       | 1
+  fine_antilogs         | 0          | 255       | 1
+  upper_fine_antilogs   | 256        | 504       | 2
 }
 
-const table_count = 6
+const table_count = 12
+
+// The steps of a logarithm to each doubling. 128 is seven doublings, so these are the most for
+// which a sum of two coarse logarithms, or a single fine one, is still a byte.
+const coarse_steps = 18
+const fine_steps = 36
 
 pub fn Table.bytes(self) -> Size { (@last - @first + 1) * @entry_bytes }
 
@@ -25,7 +36,19 @@ pub fn Table.entry(self, index: Int) -> Int {
     :quarter_squares | :upper_quarter_squares => index * index / 4
     :byte_reciprocals => Int(256).ceil_div(index)
     :leading_reciprocals => 65_536 / (index + 1) - 256
+    :coarse_logs => logarithm(index, coarse_steps)
+    :fine_logs => logarithm(index, fine_steps)
+    :coarse_antilogs | :upper_coarse_antilogs => antilogarithm(index, coarse_steps)
+    :fine_antilogs | :upper_fine_antilogs => antilogarithm(index, fine_steps)
   }
+}
+
+fn logarithm(value: Int, steps: Int) -> Int {
+  (F64(value).log2() * F64(steps)).round().to_int(0, 7 * steps) else panic("a value is over 128")
+}
+
+fn antilogarithm(log: Int, steps: Int) -> Int {
+  (F64(log) / F64(steps)).exp2().round().to_int(1, 128 * 128) else panic("a product is too large")
 }
 
 // It has a bit for each table, so a table that's added twice is only in it once.

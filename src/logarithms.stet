@@ -1,0 +1,60 @@
+// Multiplies and divides one-byte magnitudes approximately, by adding and subtracting logarithms.
+import ./cpu { Byte, Counts, Cpu, fits }
+import ./tables { Memory, Table, TableSet }
+
+// A fine scale has half the error of a coarse one, and twice the antilogarithms.
+pub table Scale | logs: Table  | antilogs: Table  | upper_antilogs: Table {
+  coarse        | :coarse_logs | :coarse_antilogs | :upper_coarse_antilogs
+  fine          | :fine_logs   | :fine_antilogs   | :upper_fine_antilogs
+}
+
+pub fn Scale.divide_tables(self) -> TableSet { TableSet.of(@logs).union(TableSet.of(@antilogs)) }
+
+pub fn Scale.multiply_tables(self) -> TableSet {
+  @divide_tables().union(TableSet.of(@upper_antilogs))
+}
+
+pub const multiply_limit = Counts { lookups: 4, additions: 1 }
+pub const square_limit = Counts { lookups: 3, additions: 1 }
+pub const divide_limit = Counts { lookups: 3, additions: 1 }
+
+pub fn Scale.multiply(self, edit cpu: Cpu, memory: Memory, a: Byte, b: Byte) -> Int {
+  proved require a <= 128, b <= 128, memory.tables.has_all(@multiply_tables())
+  claim fits(result, 2)
+  claim cpu.took_at_most(old cpu, multiply_limit)
+
+  if a == 0 or b == 0 { return 0 }
+  sum = cpu.add_bytes(memory.look_up(edit cpu, @logs, a), memory.look_up(edit cpu, @logs, b))
+  @antilog(edit cpu, memory, sum)
+}
+
+pub fn Scale.square(self, edit cpu: Cpu, memory: Memory, a: Byte) -> Int {
+  proved require a <= 128, memory.tables.has_all(@multiply_tables())
+  claim fits(result, 2)
+  claim cpu.took_at_most(old cpu, square_limit)
+
+  if a == 0 { return 0 }
+  log = memory.look_up(edit cpu, @logs, a)
+  @antilog(edit cpu, memory, cpu.add_bytes(log, log))
+}
+
+pub fn Scale.divide(self, edit cpu: Cpu, memory: Memory, dividend: Byte, divisor: Byte) -> Int {
+  proved require dividend <= 128, 1 <= divisor <= 128, memory.tables.has_all(@divide_tables())
+  claim fits(result, 1)
+  claim cpu.took_at_most(old cpu, divide_limit)
+
+  if dividend == 0 { return 0 }
+  top = memory.look_up(edit cpu, @logs, dividend)
+  bottom = memory.look_up(edit cpu, @logs, divisor)
+  difference = cpu.try_subtract(top, bottom, 1) else return 0
+  memory.look_up(edit cpu, @antilogs, difference)
+}
+
+// The upper table starts at 128 or at 256, so a flag from the addition says which one to read.
+fn Scale.antilog(self, edit cpu: Cpu, memory: Memory, log: Int) -> Int {
+  proved require 0 <= log <= @upper_antilogs.last, memory.tables.has_all(@multiply_tables())
+  claim fits(result, 2)
+  claim cpu.took_at_most(old cpu, Counts { lookups: 2 })
+
+  memory.look_up(edit cpu, if log <= @antilogs.last { @antilogs } else { @upper_antilogs }, log)
+}
