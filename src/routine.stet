@@ -92,6 +92,13 @@ pub fn Routine.run(self, memory: Memory, a: Int, b: Int) -> Answer {
   Answer { value, counts: cpu.counts }
 }
 
+// An error that's measured with one copy of the tables holds for any other.
+pub proof fn any_memory_will_do(routine: Routine, one: Memory, other: Memory, a: Int, b: Int) {
+  require not routine.method.is_exact(), routine.operation.accepts(a, b)
+  require one.tables.has_all(routine.tables()), other.tables.has_all(routine.tables())
+  claim routine.run(one, a, b).value == routine.run(other, a, b).value
+}
+
 proof fn signs_come_back(operation: Operation, a: Int, b: Int) {
   require operation.accepts(a, b)
 

@@ -1,0 +1,96 @@
+// How far off a result may be, and how far off an approximate routine really gets.
+import ./routine { Routine }
+import ./tables { Memory }
+
+// The error that a caller accepts in each result.
+pub type Tolerance =
+  | exact
+  | units(Size)      // The most that it may differ from the true integer result.
+  | per_mille(Size)  // The same, in thousandths of the true result. A true 0 has to come out as 0.
+
+// A routine's worst error, by each measure.
+pub data WorstError {
+  units: Int = 0,
+  per_mille: Int? = 0,  // It's rounded up, and is none if a true 0 can come out as something else.
+}
+
+WorstError is Shown {
+  fn text(self) -> Text {
+    if @units == 0 { return "never off" }
+    share = @per_mille else return "off by at most {@units}"
+    "off by at most {@units}, and at most {share / 10}.{share % 10}%"
+  }
+}
+
+pub spec fn Tolerance.allows(self, value: Int, truth: Int) -> Bool {
+  match self {
+    :exact => value == truth
+    :units(most) => (value - truth).abs() <= most
+    :per_mille(most) => 1000 * (value - truth).abs() <= most * truth.abs()
+  }
+}
+
+pub spec fn WorstError.covers(self, value: Int, truth: Int) -> Bool {
+  (value - truth).abs() <= @units
+    and if @per_mille is some(most) { 1000 * (value - truth).abs() <= most * truth.abs() }
+}
+
+// Whether an approximate routine with this error is good enough.
+pub fn Tolerance.admits(self, worst: WorstError) -> Bool {
+  match self {
+    :exact => false
+    :units(most) => worst.units <= most
+    :per_mille(most) => worst.per_mille is some(share) and share <= most
+  }
+}
+
+// Whether an error covers what a routine returns for these operands, if it accepts them.
+pub spec fn WorstError.covers_call(self, routine: Routine, memory: Memory, a: Int, b: Int) -> Bool {
+  if routine.operation.accepts(a, b) and memory.tables.has_all(routine.tables()) {
+    @covers(routine.run(memory, a, b).value, routine.operation.true_result(a, b))
+  }
+}
+
+// Runs a byte routine on every input that it accepts.
+pub fn measure(routine: Routine, memory: Memory) -> WorstError {
+  proved require routine.operation.is_on_bytes(), memory.tables.has_all(routine.tables())
+  claim every a: Int {
+    every b: Int { result.covers_call(routine, memory, a, b) }
+  }
+
+  var worst = WorstError {}
+  for a in -128..128 {
+    invariant every x in -128..a {
+      every y in -128..128 { worst.covers_call(routine, memory, x, y) }
+    }
+
+    for b in -128..128 {
+      invariant every x in -128..a {
+        every y in -128..128 { worst.covers_call(routine, memory, x, y) }
+      }
+
+      invariant every y in -128..b { worst.covers_call(routine, memory, a, y) }
+
+      if not routine.operation.accepts(a, b) { continue }
+      truth = if routine.operation is :divide(_, _) { a / b } else { a * b }
+      worst = worst.including(routine.run(memory, a, b).value, truth)
+    }
+  }
+
+  worst
+}
+
+fn WorstError.including(self, value: Int, truth: Int) -> WorstError {
+  claim result.covers(value, truth)
+  claim result.units >= @units
+  claim if result.per_mille is some(after) { @per_mille is some(before) and after >= before }
+
+  error = (value - truth).abs()
+  per_mille: Int? = match @per_mille {
+    some(most) if 1000 * error <= most * truth.abs() => most
+    some(_) if truth != 0 => (1000 * error).ceil_div(truth.abs())
+    else => none
+  }
+
+  WorstError { units: max(@units, error), per_mille }
+}
