@@ -50,6 +50,9 @@ pub data Routine { operation: Operation, method: Method } where method.suits(ope
 
 // Every way to do an operation.
 pub fn routines_for(operation: Operation) -> List<Routine> {
+  claim result.size > 0 and result[0].method is :shifting
+  claim every routine in result { routine.operation == operation }
+
   methods.filter_map(method => if method.suits(operation) {
     Routine { operation, method }
   } else {
