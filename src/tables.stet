@@ -19,6 +19,7 @@ pub table Table         | first: Int | last: Int | entry_bytes: Int {
 }
 
 const table_count = 12
+pub const set_count = 1 << table_count
 
 // The steps of a logarithm to each doubling. 128 is seven doublings, so these are the most for
 // which a sum of two coarse logarithms, or a single fine one, is still a byte.
@@ -52,7 +53,7 @@ fn antilogarithm(log: Int, steps: Int) -> Int {
 }
 
 // It has a bit for each table, so a table that's added twice is only in it once.
-pub data TableSet { bits: Int = 0 } where 0 <= bits < 1 << table_count
+pub data TableSet { bits: Int = 0 } where 0 <= bits < set_count
 
 pub fn TableSet.of(table: Table) -> TableSet { TableSet { bits: 1 << Int(table) } }
 

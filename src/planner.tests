@@ -1,0 +1,117 @@
+import ./accuracy { Tolerance }
+import ./operation { Bits, Operation }
+import ./routine { Method }
+import ./tables { Table }
+
+fn methods(plan: Plan) -> List<Method> { plan.choices.map(choice => choice.routine.method) }
+
+test "a table is chosen once its last byte fits" {
+  planner = Planner([Need { operation: :multiply(8, 8), calls: 10 }])
+  expect methods(planner.plan(0)) == [:shifting] and methods(planner.plan(257)) == [:shifting]
+  expect methods(planner.plan(258)) == [:squares(:whole)]
+  expect methods(planner.plan(513)) == [:squares(:whole)]
+  expect methods(planner.plan(514)) == [:squares(:quarter)]
+  expect planner.plan(514).cycles == 10 * 40
+  expect planner.plan(1 << 56).tables.bytes() == 514
+}
+
+test "three needs share a table that there's only room for once" {
+  plan = Planner([
+    Need { operation: :multiply(8, 8), calls: 100 },
+    Need { operation: :square(8), calls: 100 },
+    Need { operation: :divide(8, 8), calls: 100 },
+  ]).plan(514 + 127)
+
+  expect methods(plan) == [:squares(:quarter), :squares(:quarter), :reciprocals(:quarter)]
+  expect plan.tables.list() == [:quarter_squares, :byte_reciprocals]
+}
+
+test "the memory goes to the need that's called more often" {
+  for (products, quotients, expected) in [
+    (100, 1, [Method.squares(:whole), :shifting]),
+    (1, 100, [Method.shifting, :logarithms(:coarse)]),
+  ] {
+    planner = Planner([
+      Need { operation: :multiply(8, 8), calls: u32(products) },
+      Need { operation: :divide(8, 8), calls: u32(quotients), tolerance: :units(2) },
+    ])
+
+    expect methods(planner.plan(300)) == expected
+  }
+}
+
+test "prices decide what's worth a table" {
+  needs = [Need { operation: :multiply(8, 8), calls: 1 }]
+  expect methods(Planner(needs, Prices { lookup: 100 }).plan(4096)) == [:shifting]
+  expect Planner(needs, Prices { lookup: 0, addition: 0, shift: 0 }).plan(4096).tables.bytes() == 0
+}
+
+test "a need that's never called gets no table of its own, but may share one" {
+  idle = Need { operation: :square(8), calls: 0 }
+  expect Planner([idle]).plan(4096).tables.bytes() == 0
+  plan = Planner([idle, Need { operation: :multiply(8, 8), calls: 1 }]).plan(4096)
+  expect methods(plan) == [:squares(:quarter), :squares(:quarter)]
+}
+
+test "no needs take no tables" {
+  plan = Planner([]).plan(4096)
+  expect plan.choices.is_empty() and plan.tables.bytes() == 0 and plan.cycles == 0
+}
+
+test "the highest counts and prices don't overflow" {
+  need = Need { operation: :divide(32, 32), calls: 0xffff_ffff }
+  prices = Prices { lookup: 65_535, addition: 65_535, shift: 65_535 }
+  plan = Planner(List.filled(200, need), prices).plan(0)
+  expect plan.cycles == i128(200) * 0xffff_ffff * 65_535 * (32 * 12 + 8)
+}
+
+// The plain way: the cycles and bytes of every combination of offers.
+fn every_combination(menus: [Menu]) -> List<(Int, Int)> {
+  var partial: List<(Int, List<Table>)> = [(0, [])]
+  for menu in menus {
+    partial = partial.flat_map(((cycles, tables)) => menu.offers.map(offer => {
+      (cycles + Int(menu.need.calls) * offer.cycles, tables + offer.tables.list())
+    }))
+  }
+
+  partial.map(((cycles, tables)) => (cycles, Set.of(tables).keys().sum(table => table.bytes())))
+}
+
+// Narrow bytes take the same tables as whole ones, and their errors are quicker to measure.
+table Width | bits: Bits {
+  narrow    | 5
+  word      | 16
+  long      | 32
+}
+
+type Kind = product | square | quotient
+data Wish { kind: Kind, width: Width, calls: u8, is_tolerant: Bool }
+
+fn Wish.need(self) -> Need {
+  bits = @width.bits
+  operation: Operation = match @kind {
+    :product => :multiply(bits, bits)
+    :square => :square(bits)
+    :quotient => :divide(bits, bits)
+  }
+
+  Need { operation, calls: @calls, tolerance: if @is_tolerant { :units(8) } else { :exact } }
+}
+
+test "the plan is the best of every combination" (wishes: [Wish; 4], prices: [u8; 3], pick: u16) {
+  planner = Planner(wishes.map(wish => wish.need()), Prices {
+    lookup: prices[0],
+    addition: prices[1],
+    shift: prices[2],
+  })
+
+  combinations = every_combination(planner.menus)
+
+  // The sizes that matter are those at which a combination just fits, or just doesn't.
+  edge = combinations[Int(pick) % combinations.size].1
+  for spare_bytes in [edge, max(edge - 1, 0), 4096] {
+    plan = planner.plan(spare_bytes)
+    best = combinations.filter(((_, bytes)) => bytes <= spare_bytes).min()
+    expect best == (Int(plan.cycles), plan.tables.bytes())
+  }
+}
