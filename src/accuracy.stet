@@ -36,7 +36,7 @@ pub spec fn WorstError.covers(self, value: Int, truth: Int) -> Bool {
 }
 
 // Whether an approximate routine with this error is good enough.
-pub fn Tolerance.admits(self, worst: WorstError) -> Bool {
+internal fn Tolerance.admits(self, worst: WorstError) -> Bool {
   match self {
     :exact => false
     :units(most) => worst.units <= most
@@ -44,32 +44,41 @@ pub fn Tolerance.admits(self, worst: WorstError) -> Bool {
   }
 }
 
+pub proof fn admitted_is_allowed(tolerance: Tolerance, worst: WorstError, value: Int, truth: Int) {
+  claim if tolerance.admits(worst) and worst.covers(value, truth) { tolerance.allows(value, truth) }
+}
+
 // Whether an error covers what a routine returns for these operands, if it accepts them.
-pub spec fn WorstError.covers_call(self, routine: Routine, memory: Memory, a: Int, b: Int) -> Bool {
-  if routine.operation.accepts(a, b) and memory.tables.has_all(routine.tables()) {
-    @covers(routine.run(memory, a, b).value, routine.operation.true_result(a, b))
+internal spec fn WorstError.covers_call(self, routine: Routine, a: Int, b: Int) -> Bool {
+  if routine.operation.accepts(a, b) {
+    @covers(routine.value(a, b), routine.operation.true_result(a, b))
+  }
+}
+
+internal spec fn WorstError.holds_for(self, routine: Routine) -> Bool {
+  every a: Int {
+    every b: Int { @covers_call(routine, a, b) }
   }
 }
 
 // Runs a byte routine on every input that it accepts.
-pub fn measure(routine: Routine, memory: Memory) -> WorstError {
-  proved require routine.operation.is_on_bytes(), memory.tables.has_all(routine.tables())
-  claim every a: Int {
-    every b: Int { result.covers_call(routine, memory, a, b) }
-  }
+pub fn measure(routine: Routine) -> WorstError {
+  proved require routine.operation.is_on_bytes()
+  claim result.holds_for(routine)
 
+  memory = Memory.new(routine.tables())
   var worst = WorstError {}
   for a in -128..128 {
     invariant every x in -128..a {
-      every y in -128..128 { worst.covers_call(routine, memory, x, y) }
+      every y in -128..128 { worst.covers_call(routine, x, y) }
     }
 
     for b in -128..128 {
       invariant every x in -128..a {
-        every y in -128..128 { worst.covers_call(routine, memory, x, y) }
+        every y in -128..128 { worst.covers_call(routine, x, y) }
       }
 
-      invariant every y in -128..b { worst.covers_call(routine, memory, a, y) }
+      invariant every y in -128..b { worst.covers_call(routine, a, y) }
 
       if not routine.operation.accepts(a, b) { continue }
       truth = if routine.operation is :divide(_, _) { a / b } else { a * b }

@@ -3,8 +3,7 @@ import ./routine { Method }
 import ./squares { Squares }
 
 fn worst_of(operation: Operation, method: Method) -> WorstError {
-  routine = Routine { operation, method }
-  measure(routine, Memory.new(routine.tables()))
+  measure(Routine { operation, method })
 }
 
 // These figures came from a separate program, which worked from the formulas with no tables.

@@ -8,9 +8,11 @@ pub table Scale | logs: Table  | antilogs: Table  | upper_antilogs: Table {
   fine          | :fine_logs   | :fine_antilogs   | :upper_fine_antilogs
 }
 
-pub fn Scale.divide_tables(self) -> TableSet { TableSet.of(@logs).union(TableSet.of(@antilogs)) }
+internal fn Scale.divide_tables(self) -> TableSet {
+  TableSet.of(@logs).union(TableSet.of(@antilogs))
+}
 
-pub fn Scale.multiply_tables(self) -> TableSet {
+internal fn Scale.multiply_tables(self) -> TableSet {
   @divide_tables().union(TableSet.of(@upper_antilogs))
 }
 
@@ -18,9 +20,9 @@ pub const multiply_limit = Counts { lookups: 4, additions: 1 }
 pub const square_limit = Counts { lookups: 3, additions: 1 }
 pub const divide_limit = Counts { lookups: 3, additions: 1 }
 
-pub fn Scale.multiply(self, edit cpu: Cpu, memory: Memory, a: Byte, b: Byte) -> Int {
+internal fn Scale.multiply(self, edit cpu: Cpu, memory: Memory, a: Byte, b: Byte) -> Int {
   proved require a <= 128, b <= 128, memory.tables.has_all(@multiply_tables())
-  claim fits(result, 2)
+  claim result == @product(a, b) and fits(result, 2)
   claim cpu.took_at_most(old cpu, multiply_limit)
 
   if a == 0 or b == 0 { return 0 }
@@ -28,9 +30,9 @@ pub fn Scale.multiply(self, edit cpu: Cpu, memory: Memory, a: Byte, b: Byte) -> 
   @antilog(edit cpu, memory, sum)
 }
 
-pub fn Scale.square(self, edit cpu: Cpu, memory: Memory, a: Byte) -> Int {
+internal fn Scale.square(self, edit cpu: Cpu, memory: Memory, a: Byte) -> Int {
   proved require a <= 128, memory.tables.has_all(@multiply_tables())
-  claim fits(result, 2)
+  claim result == @product(a, a) and fits(result, 2)
   claim cpu.took_at_most(old cpu, square_limit)
 
   if a == 0 { return 0 }
@@ -38,9 +40,15 @@ pub fn Scale.square(self, edit cpu: Cpu, memory: Memory, a: Byte) -> Int {
   @antilog(edit cpu, memory, cpu.add_bytes(log, log))
 }
 
-pub fn Scale.divide(self, edit cpu: Cpu, memory: Memory, dividend: Byte, divisor: Byte) -> Int {
+internal fn Scale.divide(
+  self,
+  edit cpu: Cpu,
+  memory: Memory,
+  dividend: Byte,
+  divisor: Byte,
+) -> Int {
   proved require dividend <= 128, 1 <= divisor <= 128, memory.tables.has_all(@divide_tables())
-  claim fits(result, 1)
+  claim result == @quotient(dividend, divisor) and fits(result, 1)
   claim cpu.took_at_most(old cpu, divide_limit)
 
   if dividend == 0 { return 0 }
@@ -53,8 +61,23 @@ pub fn Scale.divide(self, edit cpu: Cpu, memory: Memory, dividend: Byte, divisor
 // The upper table starts at 128 or at 256, so a flag from the addition says which one to read.
 fn Scale.antilog(self, edit cpu: Cpu, memory: Memory, log: Int) -> Int {
   proved require 0 <= log <= @upper_antilogs.last, memory.tables.has_all(@multiply_tables())
-  claim fits(result, 2)
+  claim result == @antilog_of(log) and fits(result, 2)
   claim cpu.took_at_most(old cpu, Counts { lookups: 2 })
 
   memory.look_up(edit cpu, if log <= @antilogs.last { @antilogs } else { @upper_antilogs }, log)
+}
+
+// What the functions above return, in terms of the tables' entries.
+
+internal spec fn Scale.product(self, a: Int, b: Int) -> Int {
+  if 1 <= a <= 128 and 1 <= b <= 128 { @antilog_of(@logs.entry(a) + @logs.entry(b)) } else { 0 }
+}
+
+internal spec fn Scale.quotient(self, a: Int, b: Int) -> Int {
+  if 1 <= a <= 128 and 1 <= b <= 128 { @antilog_of(@logs.entry(a) - @logs.entry(b)) } else { 0 }
+}
+
+spec fn Scale.antilog_of(self, log: Int) -> Int {
+  if log < 0 or log > @upper_antilogs.last { return 0 }
+  if log <= @antilogs.last { @antilogs.entry(log) } else { @upper_antilogs.entry(log) }
 }

@@ -3,7 +3,7 @@ import ./accuracy { Tolerance, WorstError, measure }
 import ./cpu { Counts }
 import ./operation { Operation }
 import ./routine { Routine, routines_for }
-import ./tables { Memory, TableSet }
+import ./tables { TableSet }
 
 pub data Need {
   operation: Operation,
@@ -30,18 +30,11 @@ pub type Offer {
 }
   claim @routine.operation == @need.operation
   claim @tables == @routine.tables() and @limit == @routine.limit()
-  claim if not @routine.method.is_exact() { @need.tolerance.admits(@error) }
-  claim holds_for(@error, @routine)
-
-// Whether no call of a routine is further off than this.
-pub spec fn holds_for(error: WorstError, routine: Routine) -> Bool {
-  if routine.method.is_exact() { return error == WorstError {} }
-  every a: Int {
-    every b: Int {
-      error.covers_call(routine, Memory.new(routine.tables()), a, b)
-    }
+  claim if @routine.method.is_exact() {
+    @error == WorstError {}
+  } else {
+    @error.holds_for(@routine) and @need.tolerance.admits(@error)
   }
-}
 
 // The offers for one need. The first takes no memory, so there's always a plan that fits.
 pub type Menu { pub readonly need: Need, pub readonly offers: List<Offer> }
@@ -50,18 +43,18 @@ pub type Menu { pub readonly need: Need, pub readonly offers: List<Offer> }
 
 // Remembers each routine's error, since measuring one takes up to 65,536 calls.
 pub type Measurements { errors: Map<Routine, WorstError> }
-  claim every routine, error in @errors { holds_for(error, routine) }
+  claim every routine, error in @errors { error.holds_for(routine) }
 
 pub fn Measurements.new() -> Measurements { Measurements { errors: Map() } }
 
 fn Measurements.error_of(edit self, routine: Routine) -> WorstError {
   proved require not routine.method.is_exact()
-  claim holds_for(result, routine)
+  claim result.holds_for(routine)
 
-  @errors.get_or_insert_by(routine, () => measure(routine, Memory.new(routine.tables())))
+  @errors.get_or_insert_by(routine, () => measure(routine))
 }
 
-pub fn Menu.new(need: Need, prices: Prices, edit measurements: Measurements) -> Menu {
+internal fn Menu.new(need: Need, prices: Prices, edit measurements: Measurements) -> Menu {
   claim result.need == need
   claim every offer in result.offers { offer.cycles == prices.cycles(offer.limit) }
 

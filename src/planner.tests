@@ -1,4 +1,3 @@
-import ./accuracy { Tolerance }
 import ./operation { Bits, Operation }
 import ./routine { Method }
 import ./tables { Table }

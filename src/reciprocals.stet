@@ -11,6 +11,10 @@ pub fn estimate_limit(squares: Squares) -> Counts {
   squares.byte_product_limit().plus(Counts { lookups: 1, additions: 1 })
 }
 
+pub spec fn rough_quotient(dividend: Int, divisor: Int) -> Int {
+  if divisor < 2 { dividend } else { dividend * Int(256).ceil_div(divisor) / 256 }
+}
+
 // Returns the quotient of two one-byte magnitudes, or one more than that.
 pub fn estimate(
   edit cpu: Cpu,
@@ -20,6 +24,7 @@ pub fn estimate(
   divisor: Byte,
 ) -> Byte {
   proved require dividend <= 128, 1 <= divisor <= 128, memory.tables.has_all(byte_tables(squares))
+  claim result == rough_quotient(dividend, divisor)
   claim dividend / divisor <= result <= min(dividend / divisor + 1, dividend)
   claim cpu.took_at_most(old cpu, estimate_limit(squares))
 

@@ -36,7 +36,7 @@ pub fn Method.is_exact(self) -> Bool {
 }
 
 // The approximate methods only work on bytes, where every input can be checked.
-pub fn Method.suits(self, operation: Operation) -> Bool {
+internal fn Method.suits(self, operation: Operation) -> Bool {
   match self {
     :shifting => true
     :squares(_) => operation is not :divide(_, _)
@@ -63,7 +63,7 @@ pub fn routines_for(operation: Operation) -> List<Routine> {
 // A result, and the steps that this call took.
 pub data Answer { value: Int, counts: Counts }
 
-pub fn Routine.tables(self) -> TableSet {
+internal fn Routine.tables(self) -> TableSet {
   (a_bytes, b_bytes) = @operand_bytes()
   match @method {
     :shifting => TableSet {}
@@ -77,12 +77,30 @@ pub fn Routine.tables(self) -> TableSet {
 }
 
 // The most steps of each kind that a call can take.
-pub fn Routine.limit(self) -> Counts { @sign_limit().plus(@magnitude_limit()) }
+internal fn Routine.limit(self) -> Counts { @sign_limit().plus(@magnitude_limit()) }
 
-pub fn Routine.run(self, memory: Memory, a: Int, b: Int) -> Answer {
+// What a routine returns. It doesn't depend on the memory, so an error that's measured with one
+// copy of the tables holds for any other.
+internal spec fn Routine.value(self, a: Int, b: Int) -> Int {
+  if @method.is_exact() { return @operation.true_result(a, b) }
+  magnitude = @magnitude(a.abs(), b.abs())
+  if (a < 0) != (b < 0) { -magnitude } else { magnitude }
+}
+
+spec fn Routine.magnitude(self, a: Int, b: Int) -> Int {
+  match @method {
+    :shifting | :squares(_) | :reciprocals(_) => @operation.true_result(a, b)
+    :rough_reciprocals(_) => reciprocals.rough_quotient(a, b)
+    :logarithms(scale) if @operation is :divide(_, _) => scale.quotient(a, b)
+    :logarithms(scale) => scale.product(a, b)
+  }
+}
+
+internal fn Routine.run(self, memory: Memory, a: Int, b: Int) -> Answer {
   proved require @operation.accepts(a, b), memory.tables.has_all(@tables())
-  claim if @method.is_exact() { result.value == @operation.true_result(a, b) }
+  claim result.value == @value(a, b)
   claim result.counts.is_within(@limit())
+  claim terminates
 
   var cpu = Cpu.new()
   (a_bytes, b_bytes) = @operand_bytes()
@@ -93,13 +111,6 @@ pub fn Routine.run(self, memory: Memory, a: Int, b: Int) -> Answer {
   prove x == a.abs() and y == b.abs()
   proof signs_come_back(@operation, a, b)
   Answer { value, counts: cpu.counts }
-}
-
-// An error that's measured with one copy of the tables holds for any other.
-pub proof fn any_memory_will_do(routine: Routine, one: Memory, other: Memory, a: Int, b: Int) {
-  require not routine.method.is_exact(), routine.operation.accepts(a, b)
-  require one.tables.has_all(routine.tables()), other.tables.has_all(routine.tables())
-  claim routine.run(one, a, b).value == routine.run(other, a, b).value
 }
 
 proof fn signs_come_back(operation: Operation, a: Int, b: Int) {
@@ -150,7 +161,7 @@ fn Routine.run_on_magnitudes(self, edit cpu: Cpu, memory: Memory, a: Int, b: Int
   proved require if @operation is :divide(_, _) { b > 0 }
   proved require if @operation is :square(_) { b == a }
   claim fits(result, @result_bytes())
-  claim if @method.is_exact() { result == @operation.true_result(a, b) }
+  claim result == @magnitude(a, b)
   claim cpu.took_at_most(old cpu, @magnitude_limit())
 
   // A product takes the fewest steps with its longer operand first.

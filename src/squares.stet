@@ -14,13 +14,13 @@ pub table Squares | lower: Table     | upper: Table {
 }
 
 // A one-byte magnitude is at most 128, so the upper table is only reached with a longer operand.
-pub fn Squares.tables(self, longest: OperandBytes) -> TableSet {
+internal fn Squares.tables(self, longest: OperandBytes) -> TableSet {
   lower = TableSet.of(@lower)
   if longest == 1 { lower } else { lower.union(TableSet.of(@upper)) }
 }
 
 // Whether the memory has the tables for bytes that are as large as this.
-pub spec fn Squares.reach(self, memory: Memory, largest: Int) -> Bool {
+internal spec fn Squares.reach(self, memory: Memory, largest: Int) -> Bool {
   memory.tables.has(@lower) and (largest <= 128 or memory.tables.has(@upper))
 }
 
@@ -33,14 +33,20 @@ inline fn Squares.look_up(self, edit cpu: Cpu, memory: Memory, index: Int) -> In
   memory.look_up(edit cpu, if index <= @lower.last { @lower } else { @upper }, index)
 }
 
-pub fn Squares.byte_product_limit(self) -> Counts {
+internal fn Squares.byte_product_limit(self) -> Counts {
   match self {
     :whole => Counts { lookups: 4, additions: 7, shifts: 1 }
     :quarter => Counts { lookups: 4, additions: 5 }
   }
 }
 
-pub inline fn Squares.byte_product(self, edit cpu: Cpu, memory: Memory, a: Byte, b: Byte) -> Int {
+internal inline fn Squares.byte_product(
+  self,
+  edit cpu: Cpu,
+  memory: Memory,
+  a: Byte,
+  b: Byte,
+) -> Int {
   proved require @reach(memory, max(a, b))
   claim result == a * b
   claim cpu.took_at_most(old cpu, @byte_product_limit())
@@ -64,12 +70,12 @@ pub inline fn Squares.byte_product(self, edit cpu: Cpu, memory: Memory, a: Byte,
   }
 }
 
-pub fn Squares.row_limit(self, a_bytes: OperandBytes) -> Counts {
+internal fn Squares.row_limit(self, a_bytes: OperandBytes) -> Counts {
   @byte_product_limit().times(a_bytes).plus(Counts { additions: 2 * (a_bytes - 1) })
 }
 
 // One row of a long multiplication, which is an unsigned number times a byte.
-pub inline fn Squares.row(
+internal inline fn Squares.row(
   self,
   edit cpu: Cpu,
   memory: Memory,
@@ -93,11 +99,11 @@ pub inline fn Squares.row(
   total
 }
 
-pub fn Squares.multiply_limit(self, a_bytes: OperandBytes, b_bytes: OperandBytes) -> Counts {
+internal fn Squares.multiply_limit(self, a_bytes: OperandBytes, b_bytes: OperandBytes) -> Counts {
   @row_limit(a_bytes).times(b_bytes).plus(Counts { additions: (a_bytes + 1) * (b_bytes - 1) })
 }
 
-pub fn Squares.multiply(
+internal fn Squares.multiply(
   self,
   edit cpu: Cpu,
   memory: Memory,
@@ -135,7 +141,7 @@ fn Squares.byte_square(self, edit cpu: Cpu, memory: Memory, a: Byte) -> Int {
   @look_up(edit cpu, memory, index)
 }
 
-pub fn Squares.square_limit(self, bytes: OperandBytes) -> Counts {
+internal fn Squares.square_limit(self, bytes: OperandBytes) -> Counts {
   var limit = @byte_square_limit()
   for at in 1..bytes {
     // A byte's own square, a row, and two additions of that row.
@@ -148,7 +154,13 @@ pub fn Squares.square_limit(self, bytes: OperandBytes) -> Counts {
 
 // Each pair of different bytes is multiplied once and added twice, which saves almost half of the
 // lookups that `multiply` would make.
-pub fn Squares.square(self, edit cpu: Cpu, memory: Memory, a: Int, bytes: OperandBytes) -> Int {
+internal fn Squares.square(
+  self,
+  edit cpu: Cpu,
+  memory: Memory,
+  a: Int,
+  bytes: OperandBytes,
+) -> Int {
   proved require is_magnitude(a, bytes), @reach(memory, a)
   claim result == a * a
   claim cpu.took_at_most(old cpu, @square_limit(bytes))

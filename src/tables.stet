@@ -29,7 +29,7 @@ const fine_steps = 36
 pub fn Table.bytes(self) -> Size { (@last - @first + 1) * @entry_bytes }
 
 // What a table holds. This runs on the machine that builds the tables, which can multiply.
-pub fn Table.entry(self, index: Int) -> Int {
+internal fn Table.entry(self, index: Int) -> Int {
   require @first <= index <= @last
 
   match self {

@@ -1,0 +1,90 @@
+fn calculator_for(needs: [Need], spare_bytes: Size) -> Calculator {
+  Calculator(Planner(needs).plan(spare_bytes))
+}
+
+fn one_of_each(a_bits: Bits, b_bits: Bits, tolerance: Tolerance = :exact) -> List<Need> {
+  operations: List<Operation> = [
+    :multiply(a_bits, b_bits),
+    :square(a_bits),
+    :divide(a_bits, b_bits),
+  ]
+  operations.map(operation => Need { operation, calls: 1, tolerance })
+}
+
+test "a product and its counts, worked by hand" {
+  calculator = calculator_for([Need { operation: :multiply(16, 8), calls: 200 }], 1024)
+
+  // 1234 is the bytes 4 and 210. Each of their products with 56 takes 4 lookups and 4 additions,
+  // and one more where the difference is negative. Joining them takes 2, and the signs take 2
+  // and 3.
+  expect calculator.multiply(need: 0, a: -1234, b: 56)
+    == Answer { value: -69_104, counts: Counts { lookups: 8, additions: 5 + 4 + 2 + 2 + 3 } }
+}
+
+test "exact needs get true results from any plan" (a: i32, b: i32, spare_bytes: u16) {
+  calculator = calculator_for(one_of_each(32, 32), spare_bytes % 1200)
+  expect calculator.multiply(0, a, b).value == Int(a) * b
+  expect calculator.square(1, a).value == Int(a) * a
+  if b != 0 { expect calculator.divide(2, a, b).value == Int(a) / b }
+}
+
+test "the stated error is the worst that the calculator really makes" {
+  (tolerance, spare_bytes) = each((Tolerance.units(1000), 506), (Tolerance.units(286), 882))
+  calculator = calculator_for(one_of_each(8, 8, tolerance), spare_bytes)
+  var worst = [0, 0, 0]
+  for a in -128..128 {
+    worst[1] = max(worst[1], (calculator.square(1, a).value - a * a).abs())
+    for b in -128..128 {
+      worst[0] = max(worst[0], (calculator.multiply(0, a, b).value - a * b).abs())
+      if b != 0 {
+        worst[2] = max(worst[2], (calculator.divide(2, a, b).value - a / b).abs())
+      }
+    }
+  }
+
+  expect worst[0] > 0 and worst[2] > 0
+  expect worst == calculator.plan.choices.map(choice => choice.error.units)
+}
+
+test "the tables that are built fit the spare memory" (spare_bytes: u16) {
+  needs = one_of_each(4, 4, :units(9)) + one_of_each(32, 16)
+  calculator = calculator_for(needs, spare_bytes % 2200)
+  built = Table.all.sum(table => calculator.table_bytes(table).size)
+  expect built == calculator.plan.tables.bytes() and built <= spare_bytes % 2200
+}
+
+test "operands are accepted to the ends of their widths, and no further" {
+  calculator = calculator_for(one_of_each(12, 4), each(0, 4096))
+  expect calculator.multiply(0, -2048, -8).value == 16_384
+  expect calculator.multiply(0, 2047, 7).value == 14_329
+  expect calculator.divide(2, -2048, -1).value == 2048
+  for a in [-2049, 2048, Int.min_value(), Int.max_value()] {
+    expect calculator.multiply(0, a, 1) fails :too_wide(:multiply(12, 4))
+    expect calculator.square(1, a) fails :too_wide(:square(12))
+    expect calculator.divide(2, a, 1) fails :too_wide(:divide(12, 4))
+  }
+
+  for b in [-9, 8] {
+    expect calculator.multiply(0, 1, b) fails :too_wide(_)
+    expect calculator.divide(2, 1, b) fails :too_wide(_)
+  }
+
+  expect calculator.divide(2, 1, 0) fails :division_by_zero
+}
+
+test "a call has to name a need for its own operation" {
+  calculator = calculator_for(one_of_each(8, 8), 0)
+  expect calculator.multiply(2, 1, 1) fails :wrong_operation(:divide(8, 8))
+  expect calculator.square(0, 1) fails :wrong_operation(:multiply(8, 8))
+  expect calculator.divide(1, 1, 1) fails :wrong_operation(:square(8))
+  expect calculator.multiply(3, 1, 1) fails :no_such_need(3)
+  expect calculator.square(-1, 1) fails :no_such_need(-1)
+  expect calculator.divide(3, 1, 1) fails :no_such_need(3)
+}
+
+test "refusals in words" {
+  expect "{Refusal.no_such_need(3)}" == "the plan has no need number 3"
+  expect "{Refusal.wrong_operation(:square(8))}" == "that need is to square 8 bits"
+  expect "{Refusal.too_wide(:divide(12, 4))}" == "an operand is too wide to divide 12 by 4 bits"
+  expect "{Refusal.division_by_zero}" == "can't divide by zero"
+}

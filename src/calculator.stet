@@ -1,0 +1,116 @@
+// Builds a plan's tables, and does its operations with them.
+import ./accuracy { admitted_is_allowed }
+import ./offers { Offer }
+import ./operation { Operation }
+import ./planner { Plan }
+import ./routine { Answer }
+import ./tables { Memory, Table }
+
+pub type Refusal =
+  | no_such_need(Int)
+  | wrong_operation(Operation)  // It has the operation that the need is really for.
+  | too_wide(Operation)
+  | division_by_zero
+
+Refusal is Shown {
+  fn text(self) -> Text {
+    match self {
+      :no_such_need(need) => "the plan has no need number {need}"
+      :wrong_operation(operation) => "that need is to {operation}"
+      :too_wide(operation) => "an operand is too wide to {operation}"
+      :division_by_zero => "can't divide by zero"
+    }
+  }
+}
+
+// Each operation takes the position of its need, in the list that the Planner was given. Results
+// are Ints, so none overflows, not even the most negative number divided by -1.
+pub type Calculator { pub readonly plan: Plan, memory: Memory }
+  claim @memory.tables == @plan.tables
+
+pub fn Calculator.new(take plan: Plan) -> Calculator {
+  claim result.plan == old plan
+
+  memory = Memory.new(plan.tables)
+  Calculator { plan, memory }
+}
+
+// The bytes to copy to the handheld, which the operations here read too. An entry's low byte comes
+// first. It's empty for a table that isn't in the plan.
+pub fn Calculator.table_bytes(self, table: Table) -> [u8] {
+  claim result.size == if @plan.tables.has(table) { table.bytes() } else { 0 }
+
+  @memory.bytes_of(table)
+}
+
+pub fn Calculator.multiply(self, need: Int, a: Int, b: Int) -> Answer fails Refusal {
+  claim succeeds == (@operation_of(need) is some(:multiply(_, _)) and @accepts(need, a, b))
+  claim if succeeds { keeps_promises(@plan.choices[need], result, a * b) }
+  claim never allocates
+
+  choice = @plan.choices.get(need) else fail :no_such_need(need)
+  if choice.need.operation is not :multiply(_, _) { fail :wrong_operation(choice.need.operation) }
+  run(choice, @memory, a, b)
+}
+
+pub fn Calculator.square(self, need: Int, a: Int) -> Answer fails Refusal {
+  claim succeeds == (@operation_of(need) is some(:square(_)) and @accepts(need, a, a))
+  claim if succeeds { keeps_promises(@plan.choices[need], result, a * a) }
+  claim never allocates
+
+  choice = @plan.choices.get(need) else fail :no_such_need(need)
+  if choice.need.operation is not :square(_) { fail :wrong_operation(choice.need.operation) }
+  run(choice, @memory, a, a)
+}
+
+// Rounds toward zero.
+pub fn Calculator.divide(self, need: Int, a: Int, b: Int) -> Answer fails Refusal {
+  claim succeeds == (@operation_of(need) is some(:divide(_, _)) and @accepts(need, a, b))
+  claim if succeeds {
+    b != 0 and keeps_promises(@plan.choices[need], result, a / b)
+  }
+
+  claim never allocates
+
+  choice = @plan.choices.get(need) else fail :no_such_need(need)
+  if choice.need.operation is not :divide(_, _) { fail :wrong_operation(choice.need.operation) }
+  if b == 0 { fail :division_by_zero }
+  run(choice, @memory, a, b)
+}
+
+fn run(choice: Offer, memory: Memory, a: Int, b: Int) -> Answer fails Refusal {
+  proved require memory.tables.has_all(choice.tables)
+  claim succeeds == choice.need.operation.accepts(a, b)
+  claim if succeeds {
+    keeps_promises(choice, result, choice.need.operation.true_result(a, b))
+  }
+
+  if not choice.need.operation.accepts(a, b) { fail :too_wide(choice.need.operation) }
+  answer = choice.routine.run(memory, a, b)
+  spec truth = choice.need.operation.true_result(a, b)
+  prove if not choice.routine.method.is_exact() { choice.error.covers_call(choice.routine, a, b) }
+
+  prove choice.error.covers(answer.value, truth)
+
+  prove choice.need.tolerance.allows(answer.value, truth) by {
+    admitted_is_allowed(choice.need.tolerance, choice.error, answer.value, truth)
+  }
+
+  answer
+}
+
+// All that the plan promises of an answer.
+pub spec fn keeps_promises(choice: Offer, answer: Answer, truth: Int) -> Bool {
+  (if choice.routine.method.is_exact() { answer.value == truth })
+    and choice.need.tolerance.allows(answer.value, truth)
+    and choice.error.covers(answer.value, truth)
+    and answer.counts.is_within(choice.limit)
+}
+
+pub spec fn Calculator.operation_of(self, need: Int) -> Operation? {
+  @plan.choices.get(need)?.need.operation
+}
+
+pub spec fn Calculator.accepts(self, need: Int, a: Int, b: Int) -> Bool {
+  @operation_of(need) is some(operation) and operation.accepts(a, b)
+}
