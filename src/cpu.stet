@@ -21,6 +21,13 @@ pub data Counts {
   shifts: Int = 0,     // Each moves a byte by one bit.
 }
 
+Counts is Shown {
+  fn text(self) -> Text {
+    lookups = @lookups.with_noun("lookup")
+    "{lookups}, {@additions.with_noun("addition")}, {@shifts.with_noun("shift")}"
+  }
+}
+
 pub fn Counts.plus(self, other: Counts) -> Counts {
   Counts {
     lookups: @lookups + other.lookups,

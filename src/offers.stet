@@ -36,6 +36,13 @@ pub type Offer {
     @error.holds_for(@routine) and @need.tolerance.admits(@error)
   }
 
+Offer is Shown {
+  fn text(self) -> Text {
+    accuracy = if @routine.method.is_exact() { "exact" } else { "{@error}" }
+    "{@routine.method}, in {@cycles.with_noun("cycle")} ({@limit}), {accuracy}"
+  }
+}
+
 // The offers for one need. The first takes no memory, so there's always a plan that fits.
 pub type Menu { pub readonly need: Need, pub readonly offers: List<Offer> }
   claim @offers.size > 0 and @offers[0].tables == TableSet {}

@@ -17,6 +17,16 @@ pub type Plan {
   claim every choice in @choices { @tables.has_all(choice.tables) }
   claim @cycles == total_cycles(@choices)
 
+// A line for the totals, and then one for each table and each need.
+Plan is Shown {
+  fn text(self) -> Text {
+    var text = "at most {@cycles} cycles, with {@tables.bytes()} bytes of tables"
+    for table in @tables.list() { text.add("\n  {table.name}: {table.bytes()} bytes") }
+    for choice in @choices { text.add("\n  {choice.need.operation}: {choice}") }
+    text
+  }
+}
+
 pub spec fn total_cycles(choices: [Offer]) -> Int {
   choices.sum(choice => choice.need.calls * choice.cycles)
 }

@@ -16,6 +16,18 @@ pub type Method =
   | rough_reciprocals(Squares)
   | logarithms(Scale)
 
+Method is Shown {
+  fn text(self) -> Text {
+    match self {
+      :shifting => "shifting"
+      :squares(squares) => "{squares.name} squares"
+      :reciprocals(squares) => "reciprocals and {squares.name} squares"
+      :rough_reciprocals(squares) => "rough reciprocals and {squares.name} squares"
+      :logarithms(scale) => "{scale.name} logarithms"
+    }
+  }
+}
+
 const methods: [Method; 9] = [
   :shifting,
   :squares(:quarter),
