@@ -23,3 +23,16 @@ test "a dividend just under, at and over a multiple of its divisor" (divisor: u1
   expect divide(edit cpu, memory, squares, d * q, 4, d, 4) == q
   expect divide(edit cpu, memory, squares, d * q + d - 1, 4, d, 4) == q
 }
+
+test "a long division's counts, worked by hand" {
+  memory = Memory.new(long_tables(:quarter))
+  var cpu = Cpu.new()
+  expect divide(edit cpu, memory, :quarter, 10_000, 2, 0x4000, 2) == 0
+
+  // One doubling of 3 bytes and 2 makes that 0x004e20 / 0x8000, which has a single digit.
+  // - Its estimate takes the reciprocal 252, the product 0 × 252, and an addition of 2 bytes.
+  // - Its row takes the products 0 × 0 and 128 × 0, and an addition of 2 bytes.
+  // - Taking the row away is a subtraction of 3 bytes, and so is the trial that fails.
+  expect cpu.counts
+    == Counts { lookups: 1 + 3 * 4, additions: (5 + 2) + (4 + 4 + 2) + (3 + 3), shifts: 3 + 2 }
+}

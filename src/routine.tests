@@ -1,3 +1,4 @@
+import random
 import ./operation { Bits }
 
 fn operations(a_bits: Bits, b_bits: Bits) -> List<Operation> {
@@ -87,4 +88,39 @@ test "an approximate result never has the wrong sign" {
 test "only bytes are approximated" {
   operation = each(operations(9, 8) + [:multiply(8, 9), :divide(8, 9)])
   expect routines_for(operation).all(routine => routine.method.is_exact())
+}
+
+// Plans are priced by these limits, so one that's far too high would make a good method lose.
+test "some call comes close to each limit" {
+  a_bits: Bits = each(8, 16, 24, 32)
+  b_bits: Bits = each(8, 16, 24, 32)
+  var rng = random.new(1)
+  for routine in operations(a_bits, b_bits).flat_map(routines_for) {
+    memory = Memory.new(routine.tables())
+    var most = Counts {}
+    for _ in 0..1500 {
+      a = busy_operand(edit rng, a_bits)
+      b = if routine.operation is :square(_) { a } else { busy_operand(edit rng, b_bits) }
+      if b != 0 { most = most.max(routine.run(memory, a, b).counts) }
+    }
+
+    // A long division's limit supposes that every digit's estimate is as short as it can be.
+    is_long = routine.method is :reciprocals(_) and not routine.operation.is_on_bytes()
+    percent = if is_long { 70 } else { 88 }
+    limit = routine.limit()
+    expect most.lookups == limit.lookups and most.shifts == limit.shifts
+    expect limit.additions * percent <= most.additions * 100 <= limit.additions * 100
+  }
+}
+
+// An operand of any sign and length, which often has all of its bits set.
+fn busy_operand(edit rng: random.Rng, bits: Bits) -> Int {
+  largest = (1 << (bits - 1)) - 1
+  magnitude = match rng.below(3) {
+    0 => largest
+    1 => rng.below(largest + 1)
+    else => rng.below(largest + 1) >> rng.below(bits)
+  }
+
+  if rng.below(2) == 0 { magnitude } else { -magnitude }
 }
