@@ -30,6 +30,7 @@ pub type Calculator { pub readonly plan: Plan, memory: Memory }
 
 pub fn Calculator.new(take plan: Plan) -> Calculator {
   claim result.plan == old plan
+  claim Table.all.sum(table => result.table_bytes(table).size) == result.plan.tables.bytes()
 
   memory = Memory.new(plan.tables)
   Calculator { plan, memory }
