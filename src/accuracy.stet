@@ -69,10 +69,6 @@ pub fn measure(routine: Routine) -> WorstError {
   memory = Memory.new(routine.tables())
   var worst = WorstError {}
   for a in -128..128 {
-    invariant every x in -128..a {
-      every y in -128..128 { worst.covers_call(routine, x, y) }
-    }
-
     for b in -128..128 {
       invariant every x in -128..a {
         every y in -128..128 { worst.covers_call(routine, x, y) }

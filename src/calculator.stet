@@ -89,10 +89,13 @@ fn run(choice: Offer, memory: Memory, a: Int, b: Int) -> Answer fails Refusal {
   if not choice.need.operation.accepts(a, b) { fail :too_wide(choice.need.operation) }
   answer = choice.routine.run(memory, a, b)
   spec truth = choice.need.operation.true_result(a, b)
+
+  // These operands were among those that the error was measured on.
   prove if not choice.routine.method.is_exact() { choice.error.covers_call(choice.routine, a, b) }
 
   prove choice.error.covers(answer.value, truth)
 
+  // The routine was only offered because that error is within the tolerance.
   prove choice.need.tolerance.allows(answer.value, truth) by {
     admitted_is_allowed(choice.need.tolerance, choice.error, answer.value, truth)
   }

@@ -231,8 +231,6 @@ fn estimate_digit(
   reciprocal = memory.look_up(edit cpu, :leading_reciprocals, leading)
   product = squares.byte_product(edit cpu, memory, byte_at(window, 1), reciprocal)
   spec (high, low) = (byte_at(window, 1), byte_at(window, 0))
-  prove window == 256 * high + low
-  prove product + window == high * (reciprocal + 256) + low
   proof estimate_is_close(high, low, leading, reciprocal + 256, (product + window) / 256)
   byte_at(cpu.add(product, window, 2), 1)
 }
@@ -245,10 +243,8 @@ proof fn estimate_is_close(high: Int, low: Int, leading: Int, reciprocal: Int, d
 
   next = leading + 1
   sum = high * reciprocal + low
+
+  // Rounding the reciprocal down costs less than `next` parts in 65,536.
   prove 65_536 - leading <= reciprocal * next <= 65_536
-  prove high * (65_536 - leading) <= high * (reciprocal * next) <= high * 65_536
   prove 256 * digit * next <= sum * next <= (256 * digit + 255) * next
-  prove sum * next == high * (reciprocal * next) + low * next
-  prove 0 <= low * (256 - next) <= 255 * (256 - next)
-  prove high * leading <= 255 * leading
 }

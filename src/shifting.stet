@@ -22,7 +22,6 @@ pub fn multiply(
   spec var moved = 0  // The bits of the product that are in `low` so far.
   for pass in 0..8 * b_bytes {
     invariant 0 <= high <= a and 0 <= moved < 1 << pass and fits(low, b_bytes)
-    invariant if a > 0 { high < a }
     invariant low == moved * (1 << (8 * b_bytes - pass)) + (b >> pass)
     invariant high * (1 << pass) + moved + a * (b >> pass) * (1 << pass) == a * b
     invariant cpu.took_at_most(old cpu, Counts {

@@ -90,7 +90,6 @@ internal inline fn Squares.row(
   var total = @byte_product(edit cpu, memory, byte_at(a, 0), b)
   for at in 1..a_bytes {
     invariant total == low_bytes(a, at) * b
-    invariant cpu.took_at_most(old cpu, @row_limit(at))
 
     proof one_more_byte(a, at)
     total = cpu.add_at(total, @byte_product(edit cpu, memory, byte_at(a, at), b), at, 2)
@@ -119,7 +118,6 @@ internal fn Squares.multiply(
   var total = @row(edit cpu, memory, a, a_bytes, byte_at(b, 0))
   for at in 1..b_bytes {
     invariant total == a * low_bytes(b, at)
-    invariant cpu.took_at_most(old cpu, @multiply_limit(a_bytes, at))
 
     proof one_more_byte(b, at)
     total = cpu.add_at(total, @row(edit cpu, memory, a, a_bytes, byte_at(b, at)), at, a_bytes + 1)
