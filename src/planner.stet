@@ -1,13 +1,20 @@
 // Chooses an offer for each need, so that the whole is as quick as the spare memory allows.
 //
 // Needs only affect each other through the tables that they share. Once the set of tables is fixed,
-// each simply takes its quickest offer within that set. So the search tries every set of tables,
-// and its time grows only in step with the number of needs.
+// each simply takes its quickest offer within that set. So the search is over sets of tables, and
+// its time grows only in step with the number of needs. It's made once, for all sizes of memory.
 import ./offers { Measurements, Menu, Need, Offer, Prices }
 import ./tables { TableSet, set_count }
 
-// Has the offers for each need, so that trying another size of memory measures nothing again.
-pub type Planner { pub readonly menus: List<Menu> }
+// Has the offers for each need, and the sets of tables that are worth having, so that trying
+// another size of memory measures and searches nothing again.
+pub type Planner { pub readonly menus: List<Menu>, ladder: List<Rung> }
+  tested claim @ladder == build_ladder(@menus)
+
+pub Planner is Equal
+
+// A set of tables, with its size and the cycles of the quickest plan that it allows.
+data Rung { tables: TableSet, bytes: Int, cycles: i128 }
 
 pub type Plan {
   pub readonly choices: List<Offer>,  // One for each need, in the same order.
@@ -40,7 +47,8 @@ pub fn Planner.new(needs: [Need], prices: Prices = Prices {}) -> Planner {
 
   var measurements = Measurements.new(), menus = List<Menu>()
   for need in needs { menus.push(Menu.new(need, prices, edit measurements)) }
-  Planner { menus }
+  ladder = build_ladder(menus)
+  Planner { menus, ladder }
 }
 
 // Whether there's one of each need's offers, in order, and a set has all of their tables.
@@ -52,8 +60,9 @@ pub spec fn Planner.is_combination(self, choices: [Offer], tables: TableSet) -> 
 
 // Returns the quickest plan that fits, and among those, one with the fewest bytes.
 pub fn Planner.plan(self, spare_bytes: Size) -> Plan {
-  claim @is_combination(result.choices, result.tables) and result.tables.bytes() <= spare_bytes
-  claim every tables: TableSet {
+  tested claim @is_combination(result.choices, result.tables)
+    and result.tables.bytes() <= spare_bytes
+  tested claim every tables: TableSet {
     every choices: List<Offer> {
       if @is_combination(choices, tables) and tables.bytes() <= spare_bytes {
         (result.cycles, result.tables.bytes()) <= (total_cycles(choices), tables.bytes())
@@ -61,45 +70,45 @@ pub fn Planner.plan(self, spare_bytes: Size) -> Plan {
     }
   }
 
-  tables = @best_tables(spare_bytes)
-  choices = @menus.map(menu => quickest(menu, tables))
-  prove every other: TableSet {
-    every others: List<Offer> {
-      if @is_combination(others, other) { least_cycles(@menus, other) <= total_cycles(others) }
-    }
-  } by {
-    none_is_quicker(@menus, other, others)
-  }
-
-  Plan { choices, tables, cycles: cycles_with(@menus, tables) }
+  rung = @ladder[@ladder.partition_point(rung => rung.bytes <= spare_bytes) - 1]
+  choices = @menus.map(menu => quickest(menu, rung.tables))
+  Plan { choices, tables: rung.tables, cycles: rung.cycles }
 }
 
-fn Planner.best_tables(self, spare_bytes: Size) -> TableSet {
-  claim result.bytes() <= spare_bytes
-  claim every other: TableSet {
-    if other.bytes() <= spare_bytes {
-      (least_cycles(@menus, result), result.bytes()) <= (least_cycles(@menus, other), other.bytes())
-    }
+// Returns the sets that are quicker than every smaller one, from the empty set up. Of two that tie
+// in both ways, it keeps the one with the lower bits.
+fn build_ladder(menus: [Menu]) -> List<Rung> {
+  var rungs = unions_of_offers(menus).map(tables => {
+    Rung { tables, bytes: tables.bytes(), cycles: cycles_with(menus, tables) }
+  })
+
+  rungs.sort_by(rung => (rung.bytes, rung.cycles, rung.tables.bits))
+  var ladder = List<Rung>()
+  for rung in rungs {
+    if ladder.last() is some(below) and below.cycles <= rung.cycles { continue }
+    ladder.push(rung)
   }
 
-  var best = TableSet {}, best_cost = (cycles_with(@menus, TableSet {}), 0)
-  for bits in 1..set_count {
-    invariant best_cost.0 == least_cycles(@menus, best)
-      and best_cost.1 == best.bytes() <= spare_bytes
-    invariant every other: TableSet {
-      if other.bits < bits and other.bytes() <= spare_bytes {
-        best_cost <= (least_cycles(@menus, other), other.bytes())
+  ladder
+}
+
+// Any other set has a table that no offer can use, and is just as quick without it. That leaves a
+// few hundred sets at most.
+fn unions_of_offers(menus: [Menu]) -> List<TableSet> {
+  var unions: List<TableSet> = [TableSet {}], is_listed = [false; set_count]
+  is_listed[0] = true
+  for menu in menus {
+    for offer in menu.offers {
+      if is_listed[offer.tables.bits] { continue }
+      for at in 0..unions.size {
+        union = unions[at].union(offer.tables)
+        if not is_listed[union.bits] { unions.push(union) }
+        is_listed[union.bits] = true
       }
     }
-
-    tables = TableSet { bits }
-    bytes = tables.bytes()
-    if bytes > spare_bytes { continue }
-    cost = (cycles_with(@menus, tables), bytes)
-    if cost < best_cost { (best, best_cost) = (tables, cost) }
   }
 
-  best
+  unions
 }
 
 fn cycles_with(menus: [Menu], tables: TableSet) -> i128 {

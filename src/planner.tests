@@ -114,3 +114,31 @@ test "the plan is the best of every combination" (wishes: [Wish; 4], prices: [u8
     expect best == (Int(plan.cycles), plan.tables.bytes())
   }
 }
+
+// The plain search, which tries every set of tables for one size of memory.
+fn plain_plan(menus: [Menu], spare_bytes: Size) -> Plan {
+  var best = TableSet {}, best_cost = (cycles_with(menus, TableSet {}), 0)
+  for bits in 1..set_count {
+    tables = TableSet { bits }
+    bytes = tables.bytes()
+    if bytes > spare_bytes { continue }
+    cost = (cycles_with(menus, tables), bytes)
+    if cost < best_cost { (best, best_cost) = (tables, cost) }
+  }
+
+  Plan { choices: menus.map(menu => quickest(menu, best)), tables: best, cycles: best_cost.0 }
+}
+
+// Prices this low make many offers tie, and ties have to be settled in the same way too.
+test "the ladder gives the plain search's plan" (wishes: [Wish; 8], prices: [u8; 3], pick: u16) {
+  planner = Planner(wishes.map(wish => wish.need()), Prices {
+    lookup: prices[0] % 6,
+    addition: prices[1] % 6,
+    shift: prices[2] % 6,
+  })
+
+  edge = planner.ladder[Int(pick) % planner.ladder.size].bytes
+  for spare_bytes in [edge, max(edge - 1, 0), Int(pick) % 3000] {
+    expect planner.plan(spare_bytes) == plain_plan(planner.menus, spare_bytes)
+  }
+}
