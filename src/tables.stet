@@ -3,23 +3,25 @@ import ./cpu { Cpu }
 
 // Each table has an entry for every index from `first` to `last`. An upper table carries on where
 // the one before it stops. It's separate so that a plan which doesn't reach it needn't pay for it.
-pub table Table         | first: Int | last: Int | entry_bytes: Int {
-  squares               | 0          | 128       | 2
-  upper_squares         | 129        | 255       | 2
-  quarter_squares       | 0          | 256       | 2
-  upper_quarter_squares | 257        | 510       | 2
-  byte_reciprocals      | 2          | 128       | 1
-  leading_reciprocals   | 128        | 255       | 1
-  coarse_logs           | 1          | 128       | 1
-  coarse_antilogs       | 0          | 127       | 1
-  upper_coarse_antilogs | 128        | 252       | 2
-  fine_logs             | 1          | 128       | 1
-  fine_antilogs         | 0          | 255       | 1
-  upper_fine_antilogs   | 256        | 504       | 2
+// `start` is its address in a Memory.
+pub table Table         | first: Int | last: Int | entry_bytes: Int | start: Int {
+  squares               | 0          | 128       | 2                | 0
+  upper_squares         | 129        | 255       | 2                | 258
+  quarter_squares       | 0          | 256       | 2                | 512
+  upper_quarter_squares | 257        | 510       | 2                | 1026
+  byte_reciprocals      | 2          | 128       | 1                | 1534
+  leading_reciprocals   | 128        | 255       | 1                | 1661
+  coarse_logs           | 1          | 128       | 1                | 1789
+  coarse_antilogs       | 0          | 127       | 1                | 1917
+  upper_coarse_antilogs | 128        | 252       | 2                | 2045
+  fine_logs             | 1          | 128       | 1                | 2295
+  fine_antilogs         | 0          | 255       | 1                | 2423
+  upper_fine_antilogs   | 256        | 504       | 2                | 2679
 }
 
 const table_count = 12
 pub const set_count = 1 << table_count
+const memory_size = 3177
 
 // The steps of a logarithm to each doubling. 128 is seven doublings, so these are the most for
 // which a sum of two coarse logarithms, or a single fine one, is still a byte.
@@ -69,30 +71,28 @@ pub fn TableSet.bytes(self) -> Int {
   Table.all.sum(table => if @has(table) { table.bytes() } else { 0 })
 }
 
-// The handheld's spare memory. A table that wasn't chosen is empty.
-pub type Memory { pub readonly tables: TableSet, contents: List<List<u8>> }
-  claim @contents.size == table_count
+// The handheld's spare memory. Each table has a fixed place in it, so a lookup follows no pointer
+// and needs no test of its address. The place of one that wasn't chosen is left as zeros.
+pub type Memory { pub readonly tables: TableSet, contents: [u8; memory_size] }
   claim every table: Table {
-    if @tables.has(table) {
-      holds(@contents[Int(table)], table)
-    } else {
-      @contents[Int(table)].is_empty()
-    }
+    if @tables.has(table) { holds(@contents, table) }
   }
 
 pub fn Memory.new(tables: TableSet) -> Memory {
   claim result.tables == tables
 
-  Memory {
-    tables,
-    contents: Table.all.map(table => if tables.has(table) { build(table) } else { [] }),
+  var contents = [u8(0); memory_size]
+  for table in Table.all {
+    if tables.has(table) { build(edit contents, table) }
   }
+
+  Memory { tables, contents }
 }
 
 pub fn Memory.bytes_of(self, table: Table) -> [u8] {
   claim result.size == if @tables.has(table) { table.bytes() } else { 0 }
 
-  @contents[Int(table)]
+  @contents[table.start..table.start + if @tables.has(table) { table.bytes() } else { 0 }]
 }
 
 // Reads an entry from the bytes that were built. Each of its bytes counts as a lookup.
@@ -100,26 +100,30 @@ pub inline fn Memory.look_up(self, edit cpu: Cpu, table: Table, index: Int) -> I
   proved require @tables.has(table), table.first <= index <= table.last
   claim result == table.entry(index)
 
-  cpu.read(@contents[Int(table)], (index - table.first) * table.entry_bytes, table.entry_bytes)
+  cpu.read(@contents, table.address(index), table.entry_bytes)
+}
+
+internal inline fn Table.address(self, index: Int) -> Int {
+  @start + (index - @first) * @entry_bytes
 }
 
 // An entry's low byte comes first.
-fn build(table: Table) -> List<u8> {
-  claim holds(result, table)
+fn build(edit contents: [u8; memory_size], table: Table) {
+  claim holds(contents, table)
 
-  var bytes = List<u8>()
   for index in table.first..table.last + 1 {
-    entry = table.entry(index)
-    if table.entry_bytes == 1 { bytes.push(u8(entry)) } else { bytes.put_le16(u16(entry)) }
+    (at, entry) = (table.address(index), table.entry(index))
+    if table.entry_bytes == 1 {
+      contents[at] = u8(entry)
+    } else {
+      contents.store_le16(at, u16(entry))
+    }
   }
-
-  bytes
 }
 
-spec fn holds(bytes: [u8], table: Table) -> Bool {
-  bytes.size == table.bytes() and every index in table.first..=table.last {
-    stored(bytes, (index - table.first) * table.entry_bytes, table.entry_bytes)
-      == table.entry(index)
+spec fn holds(contents: [u8], table: Table) -> Bool {
+  every index in table.first..=table.last {
+    stored(contents, table.address(index), table.entry_bytes) == table.entry(index)
   }
 }
 

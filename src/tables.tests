@@ -28,3 +28,13 @@ test "every entry reads back, and counts a lookup for each of its bytes" {
 
   expect cpu.counts.lookups == table.bytes()
 }
+
+test "each table starts where the one before it ends" {
+  var end = 0
+  for table in Table.all {
+    expect table.start == end
+    end += table.bytes()
+  }
+
+  expect end == memory_size
+}
