@@ -1,5 +1,6 @@
 // Builds a plan's tables, and does its operations with them.
 import ./accuracy { admitted_is_allowed }
+import ./kernel { Kernel }
 import ./offers { Offer }
 import ./operation { Operation }
 import ./planner { Plan }
@@ -25,15 +26,18 @@ Refusal is Shown {
 
 // Each operation takes the position of its need, in the list that the Planner was given. Results
 // are Ints, so none overflows, not even the most negative number divided by -1.
-pub type Calculator { pub readonly plan: Plan, memory: Memory }
+pub type Calculator { pub readonly plan: Plan, kernels: List<Kernel>, memory: Memory }
   claim @memory.tables == @plan.tables
+  claim @kernels.size == @plan.choices.size
+  claim every at, choice in @plan.choices { @kernels[at] == Kernel.new(choice.routine) }
 
 pub fn Calculator.new(take plan: Plan) -> Calculator {
   claim result.plan == old plan
   claim Table.all.sum(table => result.table_bytes(table).size) == result.plan.tables.bytes()
 
   memory = Memory.new(plan.tables)
-  Calculator { plan, memory }
+  kernels = plan.choices.map(choice => Kernel.new(choice.routine))
+  Calculator { plan, kernels, memory }
 }
 
 // The bytes to copy to the handheld, which the operations here read too. An entry's low byte comes
@@ -45,23 +49,27 @@ pub fn Calculator.table_bytes(self, table: Table) -> [u8] {
 }
 
 pub fn Calculator.multiply(self, need: Int, a: Int, b: Int) -> Answer fails Refusal {
-  claim succeeds == (@operation_of(need) is some(:multiply(_, _)) and @accepts(need, a, b))
-  claim if succeeds { keeps_promises(@plan.choices[need], result, a * b) }
+  tested claim succeeds == (@operation_of(need) is some(:multiply(_, _)) and @accepts(need, a, b))
+  tested claim if succeeds { keeps_promises(@plan.choices[need], result, a * b) }
+  tested claim same as Calculator.plain_multiply
   claim never allocates
 
-  choice = @plan.choices.get(need) else fail :no_such_need(need)
-  if choice.need.operation is not :multiply(_, _) { fail :wrong_operation(choice.need.operation) }
-  run(choice, @memory, a, b)
+  kernel = @kernels.get(need) else fail :no_such_need(need)
+  if kernel.kind is not :product { fail :wrong_operation(@plan.choices[need].need.operation) }
+  if not kernel.accepts(a, b) { fail :too_wide(@plan.choices[need].need.operation) }
+  kernel.multiply(@memory, a, b)
 }
 
 pub fn Calculator.square(self, need: Int, a: Int) -> Answer fails Refusal {
-  claim succeeds == (@operation_of(need) is some(:square(_)) and @accepts(need, a, a))
-  claim if succeeds { keeps_promises(@plan.choices[need], result, a * a) }
+  tested claim succeeds == (@operation_of(need) is some(:square(_)) and @accepts(need, a, a))
+  tested claim if succeeds { keeps_promises(@plan.choices[need], result, a * a) }
+  tested claim same as Calculator.plain_square
   claim never allocates
 
-  choice = @plan.choices.get(need) else fail :no_such_need(need)
-  if choice.need.operation is not :square(_) { fail :wrong_operation(choice.need.operation) }
-  run(choice, @memory, a, a)
+  kernel = @kernels.get(need) else fail :no_such_need(need)
+  if kernel.kind is not :square { fail :wrong_operation(@plan.choices[need].need.operation) }
+  if not kernel.accepts(a, a) { fail :too_wide(@plan.choices[need].need.operation) }
+  kernel.square(@memory, a)
 }
 
 // Rounds toward zero.
@@ -77,6 +85,26 @@ pub fn Calculator.divide(self, need: Int, a: Int, b: Int) -> Answer fails Refusa
   if choice.need.operation is not :divide(_, _) { fail :wrong_operation(choice.need.operation) }
   if b == 0 { fail :division_by_zero }
   run(choice, @memory, a, b)
+}
+
+// The plain versions take the handheld's steps one at a time. Only claims and tests call them.
+
+fn Calculator.plain_multiply(self, need: Int, a: Int, b: Int) -> Answer fails Refusal {
+  claim succeeds == (@operation_of(need) is some(:multiply(_, _)) and @accepts(need, a, b))
+  claim if succeeds { keeps_promises(@plan.choices[need], result, a * b) }
+
+  choice = @plan.choices.get(need) else fail :no_such_need(need)
+  if choice.need.operation is not :multiply(_, _) { fail :wrong_operation(choice.need.operation) }
+  run(choice, @memory, a, b)
+}
+
+fn Calculator.plain_square(self, need: Int, a: Int) -> Answer fails Refusal {
+  claim succeeds == (@operation_of(need) is some(:square(_)) and @accepts(need, a, a))
+  claim if succeeds { keeps_promises(@plan.choices[need], result, a * a) }
+
+  choice = @plan.choices.get(need) else fail :no_such_need(need)
+  if choice.need.operation is not :square(_) { fail :wrong_operation(choice.need.operation) }
+  run(choice, @memory, a, a)
 }
 
 fn run(choice: Offer, memory: Memory, a: Int, b: Int) -> Answer fails Refusal {

@@ -132,12 +132,12 @@ proof fn signs_come_back(operation: Operation, a: Int, b: Int) {
   claim operation.true_result(a, b) == if (a < 0) != (b < 0) { -magnitude } else { magnitude }
 }
 
-fn Routine.operand_bytes(self) -> (OperandBytes, OperandBytes) {
+internal fn Routine.operand_bytes(self) -> (OperandBytes, OperandBytes) {
   (a_bits, b_bits) = @operation.widths()
   (bytes_for(a_bits), bytes_for(b_bits))
 }
 
-fn Routine.result_bytes(self) -> Length {
+internal fn Routine.result_bytes(self) -> Length {
   (a_bytes, b_bytes) = @operand_bytes()
   if @operation is :divide(_, _) { a_bytes } else { a_bytes + b_bytes }
 }
@@ -150,7 +150,7 @@ fn Routine.sign_limit(self) -> Counts {
   Counts { additions: max(a_bytes, b_bytes) + result_bytes }
 }
 
-fn Routine.magnitude_limit(self) -> Counts {
+internal fn Routine.magnitude_limit(self) -> Counts {
   (a_bytes, b_bytes) = @operand_bytes()
   (longer, shorter) = (max(a_bytes, b_bytes), min(a_bytes, b_bytes))
   match (@method, @operation) {

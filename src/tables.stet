@@ -1,5 +1,5 @@
 // The tables that a plan can choose from, and the bytes of those that it chose.
-import ./cpu { Cpu }
+import ./cpu { Byte, Cpu }
 
 // Each table has an entry for every index from `first` to `last`. An upper table carries on where
 // the one before it stops. It's separate so that a plan which doesn't reach it needn't pay for it.
@@ -102,6 +102,11 @@ pub inline fn Memory.look_up(self, edit cpu: Cpu, table: Table, index: Int) -> I
 
   cpu.read(@contents, table.address(index), table.entry_bytes)
 }
+
+// The kernels read by address, and count their own lookups.
+pub inline fn Memory.byte(self, at: Int) -> Byte { @contents[at] }
+
+pub inline fn Memory.word(self, at: Int) -> Int { @contents.load_le16(at) }
 
 internal inline fn Table.address(self, index: Int) -> Int {
   @start + (index - @first) * @entry_bytes
