@@ -74,17 +74,19 @@ pub fn Calculator.square(self, need: Int, a: Int) -> Answer fails Refusal {
 
 // Rounds toward zero.
 pub fn Calculator.divide(self, need: Int, a: Int, b: Int) -> Answer fails Refusal {
-  claim succeeds == (@operation_of(need) is some(:divide(_, _)) and @accepts(need, a, b))
-  claim if succeeds {
+  tested claim succeeds == (@operation_of(need) is some(:divide(_, _)) and @accepts(need, a, b))
+  tested claim if succeeds {
     b != 0 and keeps_promises(@plan.choices[need], result, a / b)
   }
 
+  tested claim same as Calculator.plain_divide
   claim never allocates
 
-  choice = @plan.choices.get(need) else fail :no_such_need(need)
-  if choice.need.operation is not :divide(_, _) { fail :wrong_operation(choice.need.operation) }
+  kernel = @kernels.get(need) else fail :no_such_need(need)
+  if kernel.kind is not :quotient { fail :wrong_operation(@plan.choices[need].need.operation) }
   if b == 0 { fail :division_by_zero }
-  run(choice, @memory, a, b)
+  if not kernel.accepts(a, b) { fail :too_wide(@plan.choices[need].need.operation) }
+  kernel.divide(@memory, a, b)
 }
 
 // The plain versions take the handheld's steps one at a time. Only claims and tests call them.
@@ -105,6 +107,18 @@ fn Calculator.plain_square(self, need: Int, a: Int) -> Answer fails Refusal {
   choice = @plan.choices.get(need) else fail :no_such_need(need)
   if choice.need.operation is not :square(_) { fail :wrong_operation(choice.need.operation) }
   run(choice, @memory, a, a)
+}
+
+fn Calculator.plain_divide(self, need: Int, a: Int, b: Int) -> Answer fails Refusal {
+  claim succeeds == (@operation_of(need) is some(:divide(_, _)) and @accepts(need, a, b))
+  claim if succeeds {
+    b != 0 and keeps_promises(@plan.choices[need], result, a / b)
+  }
+
+  choice = @plan.choices.get(need) else fail :no_such_need(need)
+  if choice.need.operation is not :divide(_, _) { fail :wrong_operation(choice.need.operation) }
+  if b == 0 { fail :division_by_zero }
+  run(choice, @memory, a, b)
 }
 
 fn run(choice: Offer, memory: Memory, a: Int, b: Int) -> Answer fails Refusal {

@@ -7,6 +7,7 @@ import arrays
 import masks
 import ./cpu { Counts, OperandBytes }
 import ./products { Magnitude }
+import ./quotients { Divisor }
 import ./routine { Answer, Method, Routine }
 import ./tables { Memory }
 
@@ -25,6 +26,7 @@ pub type Kernel {
   // A product takes its longer operand first.
   is_swapped: Bool,
   longer: u8,
+  a_bytes: u8,
 
   // Which bytes are multiplied together. Bit i + 4j is for byte i of the first and j of the second.
   pairs: u16,
@@ -53,7 +55,7 @@ pub fn Kernel.new(routine: Routine) -> Kernel {
   result_bytes = routine.result_bytes()
   both = if kind is :square { a_bytes } else { a_bytes + b_bytes }
   negations = [0, a_bytes + result_bytes, b_bytes + result_bytes, both]
-  fixed = fixed_counts(routine, pairs.count_ones())
+  fixed = starting_counts(routine)
   Kernel {
     kind,
     method: routine.method,
@@ -61,6 +63,7 @@ pub fn Kernel.new(routine: Routine) -> Kernel {
     b_bound: 1 << (b_bits - 1),
     is_swapped: a_bytes < b_bytes,
     longer: u8(longer),
+    a_bytes: u8(a_bytes),
     pairs,
     lookups: u16(fixed.lookups),
     additions: arrays.map(negations, count => u16(fixed.additions + count)),
@@ -68,13 +71,11 @@ pub fn Kernel.new(routine: Routine) -> Kernel {
   }
 }
 
-// A routine's limit, without the steps that some operands don't take.
-fn fixed_counts(routine: Routine, pair_count: Int) -> Counts {
+fn starting_counts(routine: Routine) -> Counts {
   limit = routine.magnitude_limit()
-  match routine.method {
-    :shifting => Counts { shifts: limit.shifts }
-    :squares(:quarter) => Counts { ..limit, additions: limit.additions - pair_count }
-    :squares(:whole) => Counts { ..limit, additions: limit.additions - 3 * pair_count }
+  match (routine.method, routine.operation) {
+    (:squares(_), _) | (:shifting, :divide(_, _)) => limit
+    (:shifting, _) => Counts { shifts: limit.shifts }
     else => Counts {}
   }
 }
@@ -89,11 +90,11 @@ pub inline fn Kernel.multiply(self, memory: Memory, a: Operand, b: Operand) -> A
   var lookups = Int(@lookups), additions = Int(@additions[sign_index(a, b)]), magnitude = 0
   match @method {
     :squares(:quarter) => {
-      additions += @negated_pairs(x, y)
+      additions -= products.skipped_additions(:quarter, u32(x), u32(y), @pairs)
       magnitude = products.by_squares(memory, :quarter, x, y)
     }
     :squares(:whole) => {
-      additions += @negated_pairs(x, y) + 2 * @odd_pairs(x, y)
+      additions -= products.skipped_additions(:whole, u32(x), u32(y), @pairs)
       magnitude = products.by_squares(memory, :whole, x, y)
     }
     :logarithms(scale) => {
@@ -117,11 +118,11 @@ pub inline fn Kernel.square(self, memory: Memory, a: Operand) -> Answer {
   var lookups = Int(@lookups), additions = Int(@additions[sign_index(a, a)]), value = 0
   match @method {
     :squares(:quarter) => {
-      additions += @negated_pairs(x, x)
+      additions -= products.skipped_additions(:quarter, u32(x), u32(x), @pairs)
       value = products.square_by_squares(memory, :quarter, x)
     }
     :squares(:whole) => {
-      additions += @negated_pairs(x, x) + 2 * @odd_pairs(x, x)
+      additions -= products.skipped_additions(:whole, u32(x), u32(x), @pairs)
       value = products.square_by_squares(memory, :whole, x)
     }
     :logarithms(scale) => {
@@ -138,33 +139,29 @@ pub inline fn Kernel.square(self, memory: Memory, a: Operand) -> Answer {
   Answer { value, counts: Counts { lookups, additions, shifts: @shifts } }
 }
 
+pub inline fn Kernel.divide(self, memory: Memory, a: Operand, b: Operand) -> Answer {
+  require b != 0
+
+  x: Magnitude = a.abs()
+  y: Divisor = b.abs()
+  Answer { value, counts } = match @method {
+    :reciprocals(:quarter) if @longer == 1 => quotients.by_byte_reciprocal(memory, :quarter, x, y)
+    :reciprocals(:whole) if @longer == 1 => quotients.by_byte_reciprocal(memory, :whole, x, y)
+    :reciprocals(:quarter) => quotients.by_leading_reciprocal(memory, :quarter, x, @a_bytes, y)
+    :reciprocals(:whole) => quotients.by_leading_reciprocal(memory, :whole, x, @a_bytes, y)
+    :rough_reciprocals(:quarter) => quotients.by_rough_reciprocal(memory, :quarter, x, y)
+    :rough_reciprocals(:whole) => quotients.by_rough_reciprocal(memory, :whole, x, y)
+    :logarithms(scale) => quotients.by_logarithms(memory, scale, x, y)
+    else => Answer { value: quotients.by_shifting(x, y), counts: Counts { shifts: @shifts } }
+  }
+
+  additions = counts.additions + @additions[sign_index(a, b)]
+  Answer { value: with_sign(value, a, b), counts: Counts { ..counts, additions } }
+}
+
 inline fn sign_index(a: Int, b: Int) -> Int { Int(a < 0) + 2 * Int(b < 0) }
 
 inline fn with_sign(magnitude: Int, a: Int, b: Int) -> Int {
   sign = (a ^ b) >> 63
   (magnitude ^ sign) - sign
-}
-
-// A product of two bytes negates their difference if the first is the smaller.
-inline fn Kernel.negated_pairs(self, a: Magnitude, b: Magnitude) -> Int {
-  @count_pairs(a, b, (a_byte, b_byte) => a_byte < b_byte)
-}
-
-// With whole squares, it also makes up for a difference that's odd.
-inline fn Kernel.odd_pairs(self, a: Magnitude, b: Magnitude) -> Int {
-  @count_pairs(a, b, (a_byte, b_byte) => (a_byte ^ b_byte) & 1 == 1)
-}
-
-// Tests all sixteen pairs of bytes in one vector, and counts those that this kernel multiplies.
-inline fn Kernel.count_pairs(
-  self,
-  a: Magnitude,
-  b: Magnitude,
-  is_counted: fn(u8, u8) -> Bool,
-) -> Int {
-  (a_bytes, b_bytes) = (u32(a).le_bytes(), u32(b).le_bytes())
-  var firsts = [u8(0); 16], seconds = [u8(0); 16]
-  for pair in 0..16 { firsts[pair] = a_bytes[pair % 4] }
-  for pair in 0..16 { seconds[pair] = b_bytes[pair / 4] }
-  (masks.bitmask_x16(pair => is_counted(firsts[pair], seconds[pair])) & @pairs).count_ones()
 }

@@ -3,7 +3,11 @@ import ./operation { Bits, Operation }
 import ./routine { routines_for }
 
 fn routines(a_bits: Bits, b_bits: Bits) -> List<Routine> {
-  operations: List<Operation> = [:multiply(a_bits, b_bits), :square(a_bits)]
+  operations: List<Operation> = [
+    :multiply(a_bits, b_bits),
+    :square(a_bits),
+    :divide(a_bits, b_bits),
+  ]
   operations.flat_map(routines_for)
 }
 
@@ -16,13 +20,15 @@ fn Rivals.new(routine: Routine) -> Rivals {
 
 fn Rivals.expect_same(self, a: Int, other: Int) {
   b = if @routine.operation is :square(_) { a } else { other }
+  if b == 0 and @routine.operation is :divide(_, _) { return }
   is_accepted = @routine.operation.accepts(a, b)
   expect @kernel.accepts(a, b) == is_accepted
   if not is_accepted { return }
 
   answer = match @routine.operation {
     :square(_) => @kernel.square(@memory, a)
-    else => @kernel.multiply(@memory, a, b)
+    :multiply(_, _) => @kernel.multiply(@memory, a, b)
+    :divide(_, _) => @kernel.divide(@memory, a, b)
   }
 
   expect answer == @routine.run(@memory, a, b)

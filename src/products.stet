@@ -2,6 +2,7 @@
 //
 // A mix of needs and operands defeats the host's branch predictor, so this code chooses with masks
 // and seldom branches. It counts nothing as it goes: src/kernel.stet works out the counts.
+import masks
 import ./cpu { Byte }
 import ./logarithms { Scale }
 import ./squares { Squares }
@@ -41,13 +42,15 @@ pub inline fn by_squares(memory: Memory, squares: Squares, a: Magnitude, b: Magn
     + (of_halves(memory, squares, large >> 16, small >> 16) << 32)
 }
 
-type Half = Int where 0 <= it <= 0xffff
+pub type Half = Int where 0 <= it <= 0xffff
 
 inline fn of_halves(memory: Memory, squares: Squares, a: Half, b: Half) -> Int {
-  (a_low, a_high, b_low, b_high) = (a & 0xff, a >> 8, b & 0xff, b >> 8)
-  of_bytes(memory, squares, a_low, b_low)
-    + ((of_bytes(memory, squares, a_low, b_high) + of_bytes(memory, squares, a_high, b_low)) << 8)
-    + (of_bytes(memory, squares, a_high, b_high) << 16)
+  of_half_and_byte(memory, squares, a, b & 0xff)
+    + (of_half_and_byte(memory, squares, a, b >> 8) << 8)
+}
+
+pub inline fn of_half_and_byte(memory: Memory, squares: Squares, a: Half, b: Byte) -> Int {
+  of_bytes(memory, squares, a & 0xff, b) + (of_bytes(memory, squares, a >> 8, b) << 8)
 }
 
 // Multiplies each pair of different bytes once, and adds it twice.
@@ -91,6 +94,31 @@ pub inline fn of_bytes(memory: Memory, squares: Squares, a: Byte, b: Byte) -> Pa
   }
 }
 
+// A product of two bytes negates their difference if the first is the smaller. With whole squares,
+// it also makes up for a difference that's odd.
+pub inline fn additions_for_bytes(squares: Squares, a: Byte, b: Byte) -> Int {
+  4 + Int(a < b) + if squares is :whole { 2 * ((a ^ b) & 1) } else { 0 }
+}
+
+// How many fewer additions than their limit some products of bytes take. Bit i + 4j of `pairs`
+// stands for byte i of `a` times byte j of `b`. All sixteen are tested in one vector.
+pub inline fn skipped_additions(squares: Squares, a: u32, b: u32, pairs: u16) -> Int {
+  (a_bytes, b_bytes) = (a.le_bytes(), b.le_bytes())
+  var firsts = [u8(0); 16], seconds = [u8(0); 16]
+  for pair in 0..16 { firsts[pair] = a_bytes[pair % 4] }
+  for pair in 0..16 { seconds[pair] = b_bytes[pair / 4] }
+
+  in_order = masks.bitmask_x16(pair => firsts[pair] >= seconds[pair]) & pairs
+  if squares is :quarter { return in_order.count_ones() }
+
+  even = masks.bitmask_x16(pair => (firsts[pair] ^ seconds[pair]) & 1 == 0) & pairs
+  in_order.count_ones() + 2 * even.count_ones()
+}
+
+pub inline fn logarithm(memory: Memory, scale: Scale, a: ByteMagnitude) -> Byte {
+  memory.byte(scale.logs.start + max(a, 1) - 1)
+}
+
 // Returns the product, and the lookups that it took. Zero has no logarithm, so it's looked up as
 // if it were 1, and that answer is dropped.
 pub inline fn by_logarithms(
@@ -99,8 +127,7 @@ pub inline fn by_logarithms(
   a: ByteMagnitude,
   b: ByteMagnitude,
 ) -> (Int, Int) {
-  log = memory.byte(scale.logs.start + max(a, 1) - 1)
-    + memory.byte(scale.logs.start + max(b, 1) - 1)
+  log = logarithm(memory, scale, a) + logarithm(memory, scale, b)
 
   // The upper table follows the lower one, and each of its entries takes a second byte.
   excess = max(log - scale.upper_antilogs.first, 0)
