@@ -56,7 +56,7 @@ pub fn Calculator.multiply(self, need: Int, a: Int, b: Int) -> Answer fails Refu
 
   kernel = @kernels.get(need) else fail :no_such_need(need)
   if kernel.kind is not :product { fail :wrong_operation(@plan.choices[need].need.operation) }
-  if not kernel.accepts(a, b) { fail :too_wide(@plan.choices[need].need.operation) }
+  if not kernel.fits(a, b) { fail :too_wide(@plan.choices[need].need.operation) }
   kernel.multiply(@memory, a, b)
 }
 
@@ -68,7 +68,7 @@ pub fn Calculator.square(self, need: Int, a: Int) -> Answer fails Refusal {
 
   kernel = @kernels.get(need) else fail :no_such_need(need)
   if kernel.kind is not :square { fail :wrong_operation(@plan.choices[need].need.operation) }
-  if not kernel.accepts(a, a) { fail :too_wide(@plan.choices[need].need.operation) }
+  if not kernel.fits(a, a) { fail :too_wide(@plan.choices[need].need.operation) }
   kernel.square(@memory, a)
 }
 
@@ -85,7 +85,7 @@ pub fn Calculator.divide(self, need: Int, a: Int, b: Int) -> Answer fails Refusa
   kernel = @kernels.get(need) else fail :no_such_need(need)
   if kernel.kind is not :quotient { fail :wrong_operation(@plan.choices[need].need.operation) }
   if b == 0 { fail :division_by_zero }
-  if not kernel.accepts(a, b) { fail :too_wide(@plan.choices[need].need.operation) }
+  if not kernel.fits(a, b) { fail :too_wide(@plan.choices[need].need.operation) }
   kernel.divide(@memory, a, b)
 }
 

@@ -2,40 +2,36 @@
 // Routine.run would, which takes the handheld's steps one at a time.
 //
 // Most of a routine's steps don't depend on its operands, so a kernel has them counted beforehand.
-// Each call adds those that do.
+// Each call then allows for those that do.
 import arrays
 import masks
-import ./cpu { Counts, OperandBytes }
-import ./products { Magnitude }
+import ./cpu { Counts }
+import ./products { Magnitude, Pairs }
 import ./quotients { Divisor }
 import ./routine { Answer, Method, Routine }
 import ./tables { Memory }
 
 pub type Kind = product | square | quotient
 
-pub type Operand = Int where -(1 << 31) <= it < 1 << 31
+type Operand = Int where -(1 << 31) <= it < 1 << 31
 
 pub type Kernel {
   pub readonly kind: Kind,
   method: Method,
-
-  // An operand is accepted from minus its bound, up to just under it.
-  a_bound: Magnitude,
-  b_bound: Magnitude,
-
-  // A product takes its longer operand first.
-  is_swapped: Bool,
-  longer: u8,
+  a_least: Operand,
+  a_most: Operand,
+  b_least: Operand,
+  b_most: Operand,
   a_bytes: u8,
+  longer: u8,        // The bytes of the longer operand.
+  is_swapped: Bool,  // A product takes its longer operand first.
+  lanes: u16,        // The lanes of a Pairs that the handheld multiplies.
 
-  // Which bytes are multiplied together. Bit i + 4j is for byte i of the first and j of the second.
-  pairs: u16,
-
-  // The steps that every call takes. The additions include the negations, by `sign_index`.
+  // The counts that a call starts from. The additions include the negations, by `sign_index`.
   lookups: u16,
   additions: [u16; 4],
   shifts: u16,
-}
+} where 1 <= a_bytes <= 4
 
 pub fn Kernel.new(routine: Routine) -> Kernel {
   (a_bits, b_bits) = routine.operation.widths()
@@ -48,29 +44,32 @@ pub fn Kernel.new(routine: Routine) -> Kernel {
   }
 
   // A square multiplies each pair of different bytes once, and only negates its one operand.
-  pairs = masks.bitmask_x16(pair => {
-    pair % 4 < (if kind is :square { pair / 4 } else { longer }) and pair / 4 < shorter
+  lanes = masks.bitmask_x16(lane => {
+    lane % 4 < (if kind is :square { lane / 4 } else { longer }) and lane / 4 < shorter
   })
 
-  result_bytes = routine.result_bytes()
   both = if kind is :square { a_bytes } else { a_bytes + b_bytes }
-  negations = [0, a_bytes + result_bytes, b_bytes + result_bytes, both]
-  fixed = starting_counts(routine)
+  negations = [both, b_bytes + routine.result_bytes(), a_bytes + routine.result_bytes(), 0]
+  counts = starting_counts(routine)
   Kernel {
     kind,
     method: routine.method,
-    a_bound: 1 << (a_bits - 1),
-    b_bound: 1 << (b_bits - 1),
-    is_swapped: a_bytes < b_bytes,
-    longer: u8(longer),
+    a_least: -(1 << (a_bits - 1)),
+    a_most: (1 << (a_bits - 1)) - 1,
+    b_least: -(1 << (b_bits - 1)),
+    b_most: (1 << (b_bits - 1)) - 1,
     a_bytes: u8(a_bytes),
-    pairs,
-    lookups: u16(fixed.lookups),
-    additions: arrays.map(negations, count => u16(fixed.additions + count)),
-    shifts: u16(fixed.shifts),
+    longer: u8(longer),
+    is_swapped: a_bytes < b_bytes,
+    lanes,
+    lookups: u16(counts.lookups),
+    additions: arrays.map(negations, count => u16(counts.additions + count)),
+    shifts: u16(counts.shifts),
   }
 }
 
+// Squares count down from their limit, and a division by shifting always reaches its own. A product
+// by shifting always takes its shifts, and the other methods count from nothing.
 fn starting_counts(routine: Routine) -> Counts {
   limit = routine.magnitude_limit()
   match (routine.method, routine.operation) {
@@ -80,9 +79,12 @@ fn starting_counts(routine: Routine) -> Counts {
   }
 }
 
-pub inline fn Kernel.accepts(self, a: Int, b: Int) -> Bool {
-  -@a_bound <= a < @a_bound and -@b_bound <= b < @b_bound
+// Whether the operands are within their widths.
+pub inline fn Kernel.fits(self, a: Int, b: Int) -> Bool {
+  @a_least <= a <= @a_most and @b_least <= b <= @b_most
 }
+
+// In these three, each kind of squares has an arm of its own, so that it's compiled as a constant.
 
 pub inline fn Kernel.multiply(self, memory: Memory, a: Operand, b: Operand) -> Answer {
   x: Magnitude = (if @is_swapped { b } else { a }).abs()
@@ -90,12 +92,14 @@ pub inline fn Kernel.multiply(self, memory: Memory, a: Operand, b: Operand) -> A
   var lookups = Int(@lookups), additions = Int(@additions[sign_index(a, b)]), magnitude = 0
   match @method {
     :squares(:quarter) => {
-      additions -= products.skipped_additions(:quarter, u32(x), u32(y), @pairs)
-      magnitude = products.by_squares(memory, :quarter, x, y)
+      pairs = Pairs(u32(x), u32(y))
+      additions -= pairs.skipped_additions(:quarter, @lanes)
+      magnitude = pairs.product(memory, :quarter)
     }
     :squares(:whole) => {
-      additions -= products.skipped_additions(:whole, u32(x), u32(y), @pairs)
-      magnitude = products.by_squares(memory, :whole, x, y)
+      pairs = Pairs(u32(x), u32(y))
+      additions -= pairs.skipped_additions(:whole, @lanes)
+      magnitude = pairs.product(memory, :whole)
     }
     :logarithms(scale) => {
       (magnitude, lookups) = products.by_logarithms(memory, scale, x, y)
@@ -118,11 +122,11 @@ pub inline fn Kernel.square(self, memory: Memory, a: Operand) -> Answer {
   var lookups = Int(@lookups), additions = Int(@additions[sign_index(a, a)]), value = 0
   match @method {
     :squares(:quarter) => {
-      additions -= products.skipped_additions(:quarter, u32(x), u32(x), @pairs)
+      additions -= Pairs(u32(x), u32(x)).skipped_additions(:quarter, @lanes)
       value = products.square_by_squares(memory, :quarter, x)
     }
     :squares(:whole) => {
-      additions -= products.skipped_additions(:whole, u32(x), u32(x), @pairs)
+      additions -= Pairs(u32(x), u32(x)).skipped_additions(:whole, @lanes)
       value = products.square_by_squares(memory, :whole, x)
     }
     :logarithms(scale) => {
@@ -147,8 +151,8 @@ pub inline fn Kernel.divide(self, memory: Memory, a: Operand, b: Operand) -> Ans
   Answer { value, counts } = match @method {
     :reciprocals(:quarter) if @longer == 1 => quotients.by_byte_reciprocal(memory, :quarter, x, y)
     :reciprocals(:whole) if @longer == 1 => quotients.by_byte_reciprocal(memory, :whole, x, y)
-    :reciprocals(:quarter) => quotients.by_leading_reciprocal(memory, :quarter, x, @a_bytes, y)
-    :reciprocals(:whole) => quotients.by_leading_reciprocal(memory, :whole, x, @a_bytes, y)
+    :reciprocals(:quarter) => quotients.by_long_division(memory, :quarter, x, @a_bytes, y)
+    :reciprocals(:whole) => quotients.by_long_division(memory, :whole, x, @a_bytes, y)
     :rough_reciprocals(:quarter) => quotients.by_rough_reciprocal(memory, :quarter, x, y)
     :rough_reciprocals(:whole) => quotients.by_rough_reciprocal(memory, :whole, x, y)
     :logarithms(scale) => quotients.by_logarithms(memory, scale, x, y)
@@ -159,9 +163,9 @@ pub inline fn Kernel.divide(self, memory: Memory, a: Operand, b: Operand) -> Ans
   Answer { value: with_sign(value, a, b), counts: Counts { ..counts, additions } }
 }
 
-inline fn sign_index(a: Int, b: Int) -> Int { Int(a < 0) + 2 * Int(b < 0) }
+// It's 0 if both are negative, 1 if only b is, 2 if only a is, and otherwise 3.
+inline fn sign_index(a: Int, b: Int) -> Int { 3 + (a >> 63) + 2 * (b >> 63) }
 
 inline fn with_sign(magnitude: Int, a: Int, b: Int) -> Int {
-  sign = (a ^ b) >> 63
-  (magnitude ^ sign) - sign
+  if a ^ b < 0 { -magnitude } else { magnitude }
 }

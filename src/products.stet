@@ -1,56 +1,114 @@
 // Multiplies magnitudes by the handheld's methods, arranged to be quick on the host.
 //
 // A mix of needs and operands defeats the host's branch predictor, so this code chooses with masks
-// and seldom branches. It counts nothing as it goes: src/kernel.stet works out the counts.
+// and seldom branches. Every value still comes from shifts, additions and the plan's tables.
 import masks
 import ./cpu { Byte }
 import ./logarithms { Scale }
 import ./squares { Squares }
-import ./tables { Memory, Table }
+import ./tables { Memory }
 
 // The absolute value of an operand, and of one that's a single byte.
 pub type Magnitude = Int where 0 <= it <= 1 << 31
 pub type ByteMagnitude = Int where 0 <= it <= 128
 
-// A product of two bytes, as it comes from the tables.
-type Partial = Int where -0xffff <= it <= 0xffff + 0xff
+pub type Half = Int where 0 <= it <= 0xffff
+type Position = Int where 0 <= it <= 3
 
-// Adds up `a` shifted by each set bit of `b`, with a lane for each bit.
+// Adds up one number, shifted by each set bit of the other. A lane takes one bit of each byte.
 pub simd fn by_shifting(a: Magnitude, b: Magnitude) -> Int {
-  var parts = [0; 32]
-  for bit in 0..32 {
-    parts[bit] = if (b >> bit) & 1 == 1 { a << bit } else { 0 }
+  var shifted = [0; 8], sums = [0; 8]
+  for bit in 0..8 { shifted[bit] = a << bit }
+  for byte in 0..4 {
+    for bit in 0..8 {
+      is_set = u64(b) & (1 << (8 * byte + bit)) != 0
+      sums[bit] += if is_set { shifted[bit] << (8 * byte) } else { 0 }
+    }
   }
 
   var total = 0
-  for bit in 0..32 { total += parts[bit] }
+  for bit in 0..8 { total += sums[bit] }
   total
 }
 
-// A long multiplication. Most numbers are shorter than their widths, so it leaves out each upper
-// half that's zero.
-pub inline fn by_squares(memory: Memory, squares: Squares, a: Magnitude, b: Magnitude) -> Int {
-  (large, small) = (max(a, b), min(a, b))
-  var total = of_halves(memory, squares, large & 0xffff, small & 0xffff)
-  if large >> 16 == 0 { return total }
-
-  total += of_halves(memory, squares, large >> 16, small & 0xffff) << 16
-  if small >> 16 == 0 { return total }
-
-  total
-    + (of_halves(memory, squares, large & 0xffff, small >> 16) << 16)
-    + (of_halves(memory, squares, large >> 16, small >> 16) << 32)
+// Every pair of bytes from two numbers, ready for its lookups. Lane i + 4j is for byte i of the
+// first number and byte j of the second.
+pub type Pairs {
+  a: [u8; 4],
+  b: [u8; 4],
+  is_short: Bool,  // Both upper halves are zero.
+  in_order: u16,   // Has a bit for each pair whose first byte isn't the smaller.
+  smaller: [u8; 16],
+  distance: [u8; 16],
 }
 
-pub type Half = Int where 0 <= it <= 0xffff
+pub inline fn Pairs.new(first: u32, second: u32) -> Pairs {
+  (a, b) = (first.le_bytes(), second.le_bytes())
+  var firsts = [u8(0); 16], seconds = [u8(0); 16], smaller = [u8(0); 16], distance = [u8(0); 16]
+  for lane in 0..16 { firsts[lane] = a[lane % 4] }
+  for lane in 0..16 { seconds[lane] = b[lane / 4] }
+  for lane in 0..16 {
+    smaller[lane] = min(firsts[lane], seconds[lane])
+    distance[lane] = max(firsts[lane], seconds[lane]) - smaller[lane]
+  }
 
-inline fn of_halves(memory: Memory, squares: Squares, a: Half, b: Half) -> Int {
-  of_half_and_byte(memory, squares, a, b & 0xff)
-    + (of_half_and_byte(memory, squares, a, b >> 8) << 8)
+  in_order = masks.bitmask_x16(lane => smaller[lane] == seconds[lane])
+  Pairs { a, b, is_short: (first | second) >> 16 == 0, in_order, smaller, distance }
 }
 
-pub inline fn of_half_and_byte(memory: Memory, squares: Squares, a: Half, b: Byte) -> Int {
-  of_bytes(memory, squares, a & 0xff, b) + (of_bytes(memory, squares, a >> 8, b) << 8)
+// How many fewer additions than their limit some of the pairs take. It agrees with
+// `additions_for_bytes`.
+pub inline fn Pairs.skipped_additions(self, squares: Squares, lanes: u16) -> Int {
+  negations = (@in_order & lanes).count_ones()
+  if squares is :quarter { return negations }
+
+  even = masks.bitmask_x16(lane => @distance[lane] & 1 == 0)
+  negations + 2 * (even & lanes).count_ones()
+}
+
+// A long multiplication. Most numbers are shorter than their widths, so it often needs only the
+// four pairs of the lower halves.
+pub inline fn Pairs.product(self, memory: Memory, squares: Squares) -> Int {
+  var halves = [u8(0); 16], middles = [u8(0); 16], shortfalls = [u8(0); 16]
+  for lane in 0..16 {
+    halves[lane] = @distance[lane] >> 1
+    middles[lane] = @smaller[lane] + halves[lane]
+    shortfalls[lane] = if @distance[lane] & 1 == 1 { @smaller[lane] } else { 0 }
+  }
+
+  match squares {
+    :quarter => add_up(
+      @is_short,
+      _ => 0,
+      (i, j) => {
+        entry(memory, squares, Int(@a[i]) + @b[j]) - entry(memory, squares, @distance[i + 4 * j])
+      },
+    )
+    :whole => add_up(
+      @is_short,
+      j => Int(shortfalls.load_le32(4 * j)),
+      (i, j) => {
+        entry(memory, squares, middles[i + 4 * j]) - entry(memory, squares, halves[i + 4 * j])
+      },
+    )
+  }
+}
+
+// Adds each pair's product in its place, along with what each row is short by.
+inline fn add_up(
+  is_short: Bool,
+  shortfall: fn(Position) -> Int,
+  product: fn(Position, Position) -> Int,
+) -> Int {
+  low = add_block(0, 0, product) + shortfall(0) + (shortfall(1) << 8)
+  if is_short { return low }
+
+  middle = add_block(2, 0, product) + add_block(0, 2, product) + shortfall(2) + (shortfall(3) << 8)
+  low + (middle << 16) + (add_block(2, 2, product) << 32)
+}
+
+inline fn add_block(i: Position, j: Position, product: fn(Position, Position) -> Int) -> Int {
+  product(i, j) + ((product(i + 1, j) + product(i, j + 1)) << 8) + (product(i + 1, j + 1) << 16)
 }
 
 // Multiplies each pair of different bytes once, and adds it twice.
@@ -59,9 +117,9 @@ pub inline fn square_by_squares(memory: Memory, squares: Squares, a: Magnitude) 
   total = square_of_half(memory, squares, low)
   if high == 0 { return total }
 
-  total
-    + (of_halves(memory, squares, low, high) << 17)
-    + (square_of_half(memory, squares, high) << 32)
+  cross = of_half_and_byte(memory, squares, low, high & 0xff)
+    + (of_half_and_byte(memory, squares, low, high >> 8) << 8)
+  total + (cross << 17) + (square_of_half(memory, squares, high) << 32)
 }
 
 inline fn square_of_half(memory: Memory, squares: Squares, a: Half) -> Int {
@@ -72,26 +130,23 @@ inline fn square_of_half(memory: Memory, squares: Squares, a: Half) -> Int {
 }
 
 inline fn square_of_byte(memory: Memory, squares: Squares, a: Byte) -> Int {
-  match squares {
-    :quarter => memory.word(Table.quarter_squares.start + 4 * a)
-    :whole => memory.word(Table.squares.start + 2 * a)
-  }
+  entry(memory, squares, if squares is :whole { a } else { a + a })
+}
+
+pub inline fn of_half_and_byte(memory: Memory, squares: Squares, a: Half, b: Byte) -> Int {
+  of_bytes(memory, squares, a & 0xff, b) + (of_bytes(memory, squares, a >> 8, b) << 8)
 }
 
 // It reads the same two entries as Squares.byte_product.
-pub inline fn of_bytes(memory: Memory, squares: Squares, a: Byte, b: Byte) -> Partial {
-  (sum, distance) = (a + b, (a - b).abs())
-  match squares {
-    :quarter => {
-      start = Table.quarter_squares.start
-      memory.word(start + 2 * sum) - memory.word(start + 2 * distance)
-    }
-    :whole => {
-      start = Table.squares.start
-      shortfall = min(a, b) & -(sum & 1)
-      memory.word(start + (sum & ~1)) - memory.word(start + (distance & ~1)) + shortfall
-    }
+pub inline fn of_bytes(memory: Memory, squares: Squares, a: Byte, b: Byte) -> Int {
+  sum = a + b
+  if squares is :quarter {
+    return entry(memory, squares, sum) - entry(memory, squares, (a - b).abs())
   }
+
+  (smaller, middle) = (min(a, b), sum >> 1)
+  product = entry(memory, squares, middle) - entry(memory, squares, middle - smaller)
+  if sum & 1 == 1 { product + smaller } else { product }
 }
 
 // A product of two bytes negates their difference if the first is the smaller. With whole squares,
@@ -100,27 +155,17 @@ pub inline fn additions_for_bytes(squares: Squares, a: Byte, b: Byte) -> Int {
   4 + Int(a < b) + if squares is :whole { 2 * ((a ^ b) & 1) } else { 0 }
 }
 
-// How many fewer additions than their limit some products of bytes take. Bit i + 4j of `pairs`
-// stands for byte i of `a` times byte j of `b`. All sixteen are tested in one vector.
-pub inline fn skipped_additions(squares: Squares, a: u32, b: u32, pairs: u16) -> Int {
-  (a_bytes, b_bytes) = (a.le_bytes(), b.le_bytes())
-  var firsts = [u8(0); 16], seconds = [u8(0); 16]
-  for pair in 0..16 { firsts[pair] = a_bytes[pair % 4] }
-  for pair in 0..16 { seconds[pair] = b_bytes[pair / 4] }
-
-  in_order = masks.bitmask_x16(pair => firsts[pair] >= seconds[pair]) & pairs
-  if squares is :quarter { return in_order.count_ones() }
-
-  even = masks.bitmask_x16(pair => (firsts[pair] ^ seconds[pair]) & 1 == 0) & pairs
-  in_order.count_ones() + 2 * even.count_ones()
+// The upper table follows the lower one in memory.
+inline fn entry(memory: Memory, squares: Squares, index: Int) -> Int {
+  memory.word(squares.lower.start + 2 * index)
 }
 
+// Zero has no logarithm, so it gets that of 1, and the caller drops the answer.
 pub inline fn logarithm(memory: Memory, scale: Scale, a: ByteMagnitude) -> Byte {
   memory.byte(scale.logs.start + max(a, 1) - 1)
 }
 
-// Returns the product, and the lookups that it took. Zero has no logarithm, so it's looked up as
-// if it were 1, and that answer is dropped.
+// Returns the product, and the lookups that it took.
 pub inline fn by_logarithms(
   memory: Memory,
   scale: Scale,
@@ -130,10 +175,9 @@ pub inline fn by_logarithms(
   log = logarithm(memory, scale, a) + logarithm(memory, scale, b)
 
   // The upper table follows the lower one, and each of its entries takes a second byte.
-  excess = max(log - scale.upper_antilogs.first, 0)
-  is_upper = log >= scale.upper_antilogs.first
-  at = scale.antilogs.start + log + excess
-  entry = memory.byte(at) + (memory.byte(at + Int(is_upper)) & -Int(is_upper)) * 256
-  is_zero = min(a, b) == 0
-  (if is_zero { 0 } else { entry }, if is_zero { 0 } else { 3 + Int(is_upper) })
+  is_upper = Int(log >= scale.upper_antilogs.first)
+  at = scale.antilogs.start + log + max(log - scale.upper_antilogs.first, 0)
+  antilog = memory.byte(at) + ((memory.byte(at + is_upper) & -is_upper) << 8)
+  is_needed = -Int(min(a, b) > 0)
+  (antilog & is_needed, (3 + is_upper) & is_needed)
 }

@@ -1,8 +1,10 @@
 // Divides magnitudes by the handheld's methods, arranged to be quick on the host, as
-// src/products.stet is. Each function returns the steps that it stands for, with its quotient.
+// src/products.stet is. An Answer here has the steps that the handheld would take, but no signs.
+import arrays
+import masks
 import ./cpu { Byte, Counts, OperandBytes }
 import ./logarithms { Scale }
-import ./products { ByteMagnitude, Magnitude }
+import ./products { ByteMagnitude, Magnitude, Pairs }
 import ./routine { Answer }
 import ./squares { Squares }
 import ./tables { Memory, Table }
@@ -10,27 +12,29 @@ import ./tables { Memory, Table }
 pub type Divisor = Int where 1 <= it <= 1 << 31
 pub type ByteDivisor = Int where 1 <= it <= 128
 
-// Enough bytes for the quotient. The handheld also works out those above, but they're zeros.
-inline fn quotient_bytes(dividend: Magnitude, divisor: Divisor) -> OperandBytes {
-  (max(dividend.bit_width() - divisor.bit_width(), 0) >> 3) + 1
+// The handheld takes a pass for each bit of the dividend, but most of those find leading zeros.
+pub inline fn by_shifting(dividend: Magnitude, divisor: Divisor) -> Int {
+  if dividend < divisor << 8 { return take_passes(dividend, divisor, 8) & 0xff }
+  if dividend < divisor << 16 { return take_passes(dividend, divisor, 16) & 0xffff }
+  take_passes(dividend, divisor, 32) & 0xffff_ffff
 }
 
-// Tries a subtraction for each bit of the quotient. One number holds the remainder, what's left of
-// the dividend, and the quotient so far.
-pub inline fn by_shifting(dividend: Magnitude, divisor: Divisor) -> Int {
-  bytes = quotient_bytes(dividend, divisor)
+// Finds a quotient of so many bits, by trying a subtraction for each. Returns it in the low bits,
+// with the remainder above.
+inline fn take_passes(dividend: Int, divisor: Int, passes: Int) -> Int {
+  require 0 <= passes <= 32, 0 < divisor <= 1 << (60 - passes), 0 <= dividend < divisor << passes
 
   // Taking this away subtracts the divisor from the remainder, and sets the quotient's new bit.
-  step = (divisor << (8 * bytes)) - 1
-  var bits: Int = dividend
-  for _ in 0..bytes {
-    for _ in 0..8 {
-      bits += bits
-      bits = if bits >= step { bits - step } else { bits }
-    }
+  step = (divisor << passes) - 1
+  var bits = dividend
+  for _ in 0..passes {
+    invariant 0 <= bits <= step
+
+    bits += bits
+    bits = if bits >= step { bits - step } else { bits }
   }
 
-  bits & ((1 << (8 * bytes)) - 1)
+  bits
 }
 
 // A zero dividend is looked up as if it were 1, and that answer is dropped.
@@ -91,64 +95,92 @@ pub inline fn by_byte_reciprocal(
   }
 }
 
+// The steps of a long division that depend only on the lengths of its numbers.
+data Layout {
+  digits: u8,  // There are none if the divisor has more bytes than the dividend can.
+  lanes: u16,  // The pairs of a byte of the scaled divisor and a digit that are multiplied.
+  lookups: u8,
+  additions: u8,  // They leave out each estimate's product, and have every other at its limit.
+  shifts: u8,
+  shifts_per_doubling: u8,
+  additions_per_correction: u8,
+}
+
+fn Layout.new(squares: Squares, dividend_bytes: OperandBytes, length: OperandBytes) -> Layout {
+  digits = max(dividend_bytes - length + 1, 0)
+
+  // A digit takes an estimate, a row, the row's subtraction, and a trial that fails.
+  product = squares.byte_product_limit()
+  estimating = Counts { ..product, lookups: product.lookups + 1, additions: 2 }
+  subtracting = Counts { additions: 2 * (length + 1) }
+  counts = estimating.plus(squares.row_limit(length)).plus(subtracting).times(digits)
+  Layout {
+    digits: u8(digits),
+    lanes: masks.bitmask_x16(lane => lane % 4 >= 4 - length and lane / 4 < digits),
+    lookups: u8(counts.lookups),
+    additions: u8(counts.additions),
+    shifts: u8(counts.shifts),
+    shifts_per_doubling: u8(if digits > 0 { length + dividend_bytes + 1 } else { 0 }),
+    additions_per_correction: u8(length + 2),
+  }
+}
+
+// By the squares, the dividend's bytes less one, and the divisor's leading zero bytes out of four.
+const layouts = arrays.map([Squares.whole, :quarter], squares => {
+  arrays.map(
+    [1, 2, 3, 4],
+    bytes => arrays.map([4, 3, 2, 1], length => Layout(squares, bytes, length)),
+  )
+})
+
 // The long division of reciprocals.divide, with the same estimate for each digit. Every divisor is
 // scaled to four bytes here, so that each part of a window is in a fixed place.
-pub inline fn by_leading_reciprocal(
+pub inline fn by_long_division(
   memory: Memory,
   squares: Squares,
   dividend: Magnitude,
   dividend_bytes: OperandBytes,
   divisor: Divisor,
 ) -> Answer {
-  scaling = 32 - divisor.bit_width()
-  scaled = divisor << scaling
+  scaling = u32(divisor).leading_zeros()
+  scaled = u32(divisor) << scaling
   reciprocal = memory.byte(Table.leading_reciprocals.start + (scaled >> 24) - 128)
-  found = quotient_bytes(dividend, divisor)
+  layout = layouts[Int(squares)][dividend_bytes - 1][scaling >> 3]
 
-  var window = dividend << (scaling - 8 * (found - 1))
-  var quotient = 0, estimates = 0, additions = 0
-  for _ in 0..found {
-    high: Byte = window >> 32
-    estimate: Byte = (products.of_bytes(memory, squares, high, reciprocal) + (window >> 24)) >> 8
-    additions += products.additions_for_bytes(squares, high, reciprocal)
+  // Every leading zero of the quotient takes the same steps, so only the digits after those are
+  // worked out. Each of them puts its own additions in place of a zero's.
+  zero_additions = products.additions_for_bytes(squares, 0, reciprocal)
+  var additions = layout.additions + layout.digits * zero_additions
+  var quotient = 0, estimates: u32 = 0
+  if dividend >= divisor {
+    var digits_left = (scaling - u32(dividend).leading_zeros()) >> 3
+    var window = dividend << (scaling - 8 * digits_left)
+    loop {
+      high: Byte = window >> 32
+      estimate: Byte = (products.of_bytes(memory, squares, high, reciprocal) + (window >> 24)) >> 8
 
-    var rest = window - (products.of_half_and_byte(memory, squares, scaled >> 16, estimate) << 16)
-    if scaled & 0xffff != 0 {
-      rest -= products.of_half_and_byte(memory, squares, scaled & 0xffff, estimate)
+      // The estimate is short by at most 4, which three passes make up.
+      mended = take_passes(window - row(memory, squares, scaled, estimate), scaled, 3)
+      corrections = mended & 7
+      quotient = (quotient << 8) + estimate + corrections
+      estimates = (estimates << 8) | u32(estimate)
+      additions += products.additions_for_bytes(squares, high, reciprocal) - zero_additions
+      additions += corrections * layout.additions_per_correction
+      if digits_left == 0 { break }
+
+      digits_left -= 1
+      window = (mended >> 3) << 8
     }
-
-    // The estimate is short by at most 4, which three trials make up.
-    var digit: Int = estimate
-    for bit in reverse 0..3 {
-      trial = rest - (scaled << bit)
-      digit += Int(trial >= 0) << bit
-      rest = if trial >= 0 { trial } else { rest }
-    }
-
-    quotient = (quotient << 8) + digit
-    estimates = (estimates << 8) + estimate
-    additions += (digit - estimate) * (6 - (scaling >> 3))
-    window = rest << 8
   }
 
-  // The handheld takes the same steps for each leading zero of the quotient, and takes none at all
-  // if the divisor has more bytes than the dividend can.
-  length = 4 - (scaling >> 3)
-  digits = max(dividend_bytes - length + 1, 0)
-  additions += (digits - found) * products.additions_for_bytes(squares, 0, reciprocal)
+  additions -= Pairs(scaled, estimates).skipped_additions(squares, layout.lanes)
+  shifts = layout.shifts + (scaling & 7) * layout.shifts_per_doubling
+  Answer { value: quotient, counts: Counts { lookups: layout.lookups, additions, shifts } }
+}
 
-  pairs = u16((((0xf0 >> length) & 0xf) * 0x1111) & ((1 << (4 * digits)) - 1))
-  additions += digits * (length * (squares.byte_product_limit().additions + 4) + 2)
-  additions -= products.skipped_additions(squares, u32(scaled), u32(estimates), pairs)
-
-  doublings = (scaling & 7) & -Int(digits > 0)
-  Answer {
-    value: quotient,
-    counts: Counts {
-      lookups: digits * (5 + 4 * length),
-      additions,
-      shifts: doublings * (length + dividend_bytes + 1)
-        + Int(squares is :whole) * digits * (length + 1),
-    },
-  }
+// The lower half is zero unless the divisor has more than 16 bits.
+inline fn row(memory: Memory, squares: Squares, scaled: u32, digit: Byte) -> Int {
+  upper = products.of_half_and_byte(memory, squares, scaled >> 16, digit) << 16
+  if scaled & 0xffff == 0 { return upper }
+  upper + products.of_half_and_byte(memory, squares, scaled & 0xffff, digit)
 }
