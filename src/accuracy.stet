@@ -67,18 +67,21 @@ pub fn measure(routine: Routine) -> WorstError {
   claim result.holds_for(routine)
 
   memory = Memory.new(routine.tables())
+  (a_bits, b_bits) = routine.operation.widths()
+  (a_end, b_end) = (1 << (a_bits - 1), 1 << (b_bits - 1))
   var worst = WorstError {}
-  for a in -128..128 {
-    for b in -128..128 {
-      invariant every x in -128..a {
+  for a in -a_end..a_end {
+    (first, end) = if routine.operation is :square(_) { (a, a + 1) } else { (-b_end, b_end) }
+    for b in first..end {
+      invariant every x in -a_end..a {
         every y in -128..128 { worst.covers_call(routine, x, y) }
       }
 
       invariant every y in -128..b { worst.covers_call(routine, a, y) }
 
-      if not routine.operation.accepts(a, b) { continue }
+      if b == 0 and routine.operation is :divide(_, _) { continue }
       truth = if routine.operation is :divide(_, _) { a / b } else { a * b }
-      worst = worst.including(routine.run(memory, a, b).value, truth)
+      worst = worst.including(routine.byte_value(memory, a, b), truth)
     }
   }
 

@@ -20,7 +20,7 @@ pub const multiply_limit = Counts { lookups: 4, additions: 1 }
 pub const square_limit = Counts { lookups: 3, additions: 1 }
 pub const divide_limit = Counts { lookups: 3, additions: 1 }
 
-internal fn Scale.multiply(self, edit cpu: Cpu, memory: Memory, a: Byte, b: Byte) -> Int {
+internal inline fn Scale.multiply(self, edit cpu: Cpu, memory: Memory, a: Byte, b: Byte) -> Int {
   proved require a <= 128, b <= 128, memory.tables.has_all(@multiply_tables())
   claim result == @product(a, b) and fits(result, 2)
   claim cpu.took_at_most(old cpu, multiply_limit)
@@ -40,7 +40,7 @@ internal fn Scale.square(self, edit cpu: Cpu, memory: Memory, a: Byte) -> Int {
   @antilog(edit cpu, memory, cpu.add_bytes(log, log))
 }
 
-internal fn Scale.divide(
+internal inline fn Scale.divide(
   self,
   edit cpu: Cpu,
   memory: Memory,
@@ -59,7 +59,7 @@ internal fn Scale.divide(
 }
 
 // The upper table starts at 128 or at 256, so a flag from the addition says which one to read.
-fn Scale.antilog(self, edit cpu: Cpu, memory: Memory, log: Int) -> Int {
+inline fn Scale.antilog(self, edit cpu: Cpu, memory: Memory, log: Int) -> Int {
   proved require 0 <= log <= @upper_antilogs.last, memory.tables.has_all(@multiply_tables())
   claim result == @antilog_of(log) and fits(result, 2)
   claim cpu.took_at_most(old cpu, Counts { lookups: 2 })

@@ -16,7 +16,7 @@ pub spec fn rough_quotient(dividend: Int, divisor: Int) -> Int {
 }
 
 // Returns the quotient of two one-byte magnitudes, or one more than that.
-pub fn estimate(
+pub inline fn estimate(
   edit cpu: Cpu,
   memory: Memory,
   squares: Squares,
