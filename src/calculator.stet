@@ -49,7 +49,7 @@ pub fn Calculator.table_bytes(self, table: Table) -> [u8] {
 }
 
 pub fn Calculator.multiply(self, need: Int, a: Int, b: Int) -> Answer fails Refusal {
-  tested claim succeeds == (@operation_of(need) is some(:multiply(_, _)) and @accepts(need, a, b))
+  claim succeeds == (@operation_of(need) is some(:multiply(_, _)) and @accepts(need, a, b))
   tested claim if succeeds { keeps_promises(@plan.choices[need], result, a * b) }
   tested claim same as Calculator.plain_multiply
   claim never allocates
@@ -61,7 +61,7 @@ pub fn Calculator.multiply(self, need: Int, a: Int, b: Int) -> Answer fails Refu
 }
 
 pub fn Calculator.square(self, need: Int, a: Int) -> Answer fails Refusal {
-  tested claim succeeds == (@operation_of(need) is some(:square(_)) and @accepts(need, a, a))
+  claim succeeds == (@operation_of(need) is some(:square(_)) and @accepts(need, a, a))
   tested claim if succeeds { keeps_promises(@plan.choices[need], result, a * a) }
   tested claim same as Calculator.plain_square
   claim never allocates
@@ -74,7 +74,7 @@ pub fn Calculator.square(self, need: Int, a: Int) -> Answer fails Refusal {
 
 // Rounds toward zero.
 pub fn Calculator.divide(self, need: Int, a: Int, b: Int) -> Answer fails Refusal {
-  tested claim succeeds == (@operation_of(need) is some(:divide(_, _)) and @accepts(need, a, b))
+  claim succeeds == (@operation_of(need) is some(:divide(_, _)) and @accepts(need, a, b))
   tested claim if succeeds {
     b != 0 and keeps_promises(@plan.choices[need], result, a / b)
   }

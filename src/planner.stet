@@ -4,17 +4,45 @@
 // each simply takes its quickest offer within that set. So the search is over sets of tables, and
 // its time grows only in step with the number of needs. It's made once, for all sizes of memory.
 import ./offers { Measurements, Menu, Need, Offer, Prices }
-import ./tables { TableSet, set_count }
+import ./tables { Table, TableSet }
+import ./unions { Unions, is_closed }
 
 // Has the offers for each need, and the sets of tables that are worth having, so that trying
 // another size of memory measures and searches nothing again.
 pub type Planner { pub readonly menus: List<Menu>, ladder: List<Rung> }
-  tested claim @ladder == build_ladder(@menus)
+  claim is_ladder(@ladder, @menus)
 
 pub Planner is Equal
 
 // A set of tables, with its size and the cycles of the quickest plan that it allows.
 data Rung { tables: TableSet, bytes: Int, cycles: i128 }
+
+spec fn Rung.is_priced(self, menus: [Menu]) -> Bool {
+  @bytes == @tables.bytes() and @cycles == least_cycles(menus, @tables)
+}
+
+// Each rung is quicker than those below it, and every set of tables is matched by one.
+spec fn is_ladder(ladder: [Rung], menus: [Menu]) -> Bool {
+  ladder.size > 0
+    and ladder[0].bytes == 0
+    and every rung in ladder { rung.is_priced(menus) }
+    and is_climbing(ladder)
+    and every tables: TableSet {
+      is_matched(ladder, tables.bytes(), least_cycles(menus, tables))
+    }
+}
+
+spec fn is_climbing(ladder: [Rung]) -> Bool {
+  every j in 0..ladder.size {
+    every i in 0..j {
+      ladder[i].bytes <= ladder[j].bytes and ladder[i].cycles > ladder[j].cycles
+    }
+  }
+}
+
+spec fn is_matched(rungs: [Rung], bytes: Int, cycles: Int) -> Bool {
+  any rung in rungs { rung.bytes <= bytes and rung.cycles <= cycles }
+}
 
 pub type Plan {
   pub readonly choices: List<Offer>,  // One for each need, in the same order.
@@ -60,9 +88,8 @@ pub spec fn Planner.is_combination(self, choices: [Offer], tables: TableSet) -> 
 
 // Returns the quickest plan that fits, and among those, one with the fewest bytes.
 pub fn Planner.plan(self, spare_bytes: Size) -> Plan {
-  tested claim @is_combination(result.choices, result.tables)
-    and result.tables.bytes() <= spare_bytes
-  tested claim every tables: TableSet {
+  claim @is_combination(result.choices, result.tables) and result.tables.bytes() <= spare_bytes
+  claim every tables: TableSet {
     every choices: List<Offer> {
       if @is_combination(choices, tables) and tables.bytes() <= spare_bytes {
         (result.cycles, result.tables.bytes()) <= (total_cycles(choices), tables.bytes())
@@ -72,19 +99,60 @@ pub fn Planner.plan(self, spare_bytes: Size) -> Plan {
 
   rung = @ladder[@ladder.partition_point(rung => rung.bytes <= spare_bytes) - 1]
   choices = @menus.map(menu => quickest(menu, rung.tables))
+  prove every other: TableSet {
+    every others: List<Offer> {
+      if @is_combination(others, other) { least_cycles(@menus, other) <= total_cycles(others) }
+    }
+  } by {
+    none_is_quicker(@menus, other, others)
+  }
+
   Plan { choices, tables: rung.tables, cycles: rung.cycles }
 }
 
 // Returns the sets that are quicker than every smaller one, from the empty set up. Of two that tie
 // in both ways, it keeps the one with the lower bits.
 fn build_ladder(menus: [Menu]) -> List<Rung> {
-  var rungs = unions_of_offers(menus).map(tables => {
+  claim is_ladder(result, menus)
+
+  unions = unions_of_offers(menus)
+  var rungs = unions.map(tables => {
     Rung { tables, bytes: tables.bytes(), cycles: cycles_with(menus, tables) }
   })
 
+  prove every tables: TableSet {
+    is_matched(rungs, tables.bytes(), least_cycles(menus, tables))
+  } by {
+    used_is_as_good(menus, unions, tables)
+  }
+
   rungs.sort_by(rung => (rung.bytes, rung.cycles, rung.tables.bits))
+  ladder = keep_quicker(rungs)
+  prove every rung in ladder { rung.is_priced(menus) and rung.bytes >= 0 }
+  prove every tables: TableSet {
+    is_matched(ladder, tables.bytes(), least_cycles(menus, tables))
+  }
+
+  prove is_matched(ladder, TableSet {}.bytes(), least_cycles(menus, TableSet {}))
+  ladder
+}
+
+// Keeps each rung that's quicker than all of those before it.
+fn keep_quicker(rungs: [Rung]) -> List<Rung> {
+  proved require every j in 0..rungs.size {
+    every i in 0..j { rungs[i].bytes <= rungs[j].bytes }
+  }
+
+  claim is_climbing(result)
+  claim every rung in result { rungs.has(rung) }
+  claim every rung in rungs { is_matched(result, rung.bytes, rung.cycles) }
+
   var ladder = List<Rung>()
-  for rung in rungs {
+  for at, rung in rungs {
+    invariant is_climbing(ladder)
+    invariant every kept in ladder { rungs[..at].has(kept) }
+    invariant every done in rungs[..at] { is_matched(ladder, done.bytes, done.cycles) }
+
     if ladder.last() is some(below) and below.cycles <= rung.cycles { continue }
     ladder.push(rung)
   }
@@ -95,20 +163,65 @@ fn build_ladder(menus: [Menu]) -> List<Rung> {
 // Any other set has a table that no offer can use, and is just as quick without it. That leaves a
 // few hundred sets at most.
 fn unions_of_offers(menus: [Menu]) -> List<TableSet> {
-  var unions: List<TableSet> = [TableSet {}], is_listed = [false; set_count]
-  is_listed[0] = true
-  for menu in menus {
-    for offer in menu.offers {
-      if is_listed[offer.tables.bits] { continue }
-      for at in 0..unions.size {
-        union = unions[at].union(offer.tables)
-        if not is_listed[union.bits] { unions.push(union) }
-        is_listed[union.bits] = true
+  claim has_every_union(result, menus)
+
+  var unions = Unions.new()
+  for at, menu in menus {
+    invariant every done in menus[..at] {
+      every offer in done.offers { unions.sets.has(offer.tables) }
+    }
+
+    for position, offer in menu.offers {
+      invariant every done in menus[..at] {
+        every other in done.offers { unions.sets.has(other.tables) }
       }
+
+      invariant every other in menu.offers[..position] { unions.sets.has(other.tables) }
+
+      unions.add(offer.tables)
     }
   }
 
-  unions
+  unions.sets
+}
+
+spec fn has_every_union(sets: [TableSet], menus: [Menu]) -> Bool {
+  is_closed(sets) and every menu in menus {
+    every offer in menu.offers { sets.has(offer.tables) }
+  }
+}
+
+// The tables that the quickest offers within a set really use.
+spec fn used(menus: [Menu], tables: TableSet) -> TableSet {
+  claim tables.has_all(result)
+  claim every menu in menus { result.has_all(quickest(menu, tables).tables) }
+
+  last = menus.last() else return TableSet {}
+  used(menus[..menus.size - 1], tables).union(quickest(last, tables).tables)
+}
+
+proof fn used_is_listed(menus: [Menu], sets: [TableSet], tables: TableSet) {
+  require has_every_union(sets, menus)
+  claim sets.has(used(menus, tables))
+
+  if menus.size > 0 { used_is_listed(menus[..menus.size - 1], sets, tables) }
+}
+
+proof fn used_is_as_good(menus: [Menu], sets: [TableSet], tables: TableSet) {
+  require has_every_union(sets, menus)
+
+  spec fewer = used(menus, tables)
+  claim sets.has(fewer) and fewer.bytes() <= tables.bytes()
+  claim least_cycles(menus, fewer) <= least_cycles(menus, tables)
+
+  used_is_listed(menus, sets, tables)
+  prove every table: Table {
+    if fewer.has(table) { tables.has(table) }
+  }
+
+  prove every menu in menus {
+    quickest(menu, fewer).cycles <= quickest(menu, tables).cycles
+  }
 }
 
 fn cycles_with(menus: [Menu], tables: TableSet) -> i128 {

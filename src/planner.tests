@@ -1,6 +1,6 @@
 import ./operation { Bits, Operation }
 import ./routine { Method }
-import ./tables { Table }
+import ./tables { set_count }
 
 fn methods(plan: Plan) -> List<Method> { plan.choices.map(choice => choice.routine.method) }
 

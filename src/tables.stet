@@ -82,7 +82,11 @@ pub fn Memory.new(tables: TableSet) -> Memory {
   claim result.tables == tables
 
   var contents = [u8(0); memory_size]
-  for table in Table.all {
+  for at, table in Table.all {
+    invariant every done: Table {
+      if Int(done) < at and tables.has(done) { holds(contents, done) }
+    }
+
     if tables.has(table) { build(edit contents, table) }
   }
 
@@ -115,6 +119,7 @@ internal inline fn Table.address(self, index: Int) -> Int {
 // An entry's low byte comes first.
 fn build(edit contents: [u8; memory_size], table: Table) {
   claim holds(contents, table)
+  claim every at in 0..table.start { contents[at] == (old contents)[at] }
 
   for index in table.first..table.last + 1 {
     (at, entry) = (table.address(index), table.entry(index))
