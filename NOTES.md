@@ -7,6 +7,9 @@
   shifting would look almost free. The caller may price all three. Moves, branches and tests of a
   flag or a bit aren't counted.
 - **Does code use the spare memory?** Only tables are charged to it, as the spec names no processor.
+- **Must the host take each of the handheld's steps?** I took it that it needn't. A value has to come
+  from the plan's method and tables, and never from the host's multiply or divide. Its counts have to
+  be the handheld's, but may be worked out from the operands.
 
 ## Rules that must always hold
 1. An operation that's marked exact gives me the true integer result, for any operands of its widths.

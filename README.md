@@ -3,7 +3,8 @@
 A Stet package for a handheld with no multiply instruction. You list the signed products, squares
 and quotients that you need, how often each occurs, and the error that you can accept. It chooses
 the quickest methods whose tables fit your spare memory, builds those tables, and does the
-arithmetic with only byte additions, shifts and lookups, which it counts.
+arithmetic with only additions, shifts and lookups. Each answer comes with the steps that it takes
+on the handheld, a byte at a time.
 
 Add it with `stet add PATH_TO_THIS_FOLDER handheld/lookupmath`.
 
@@ -48,8 +49,7 @@ at most 22050 cycles, with 768 bytes of tables
   `plan.tables.list()`. src/tables.stet defines them. Put an upper table right after its lower one.
 
 demo/main.stet plans a racing game for four sizes of memory. Build it with
-`stet build demo/main.stet -o tmp/demo`. bench/main.stet times the package: a call takes 50 to 400 ns
-on a PC, and planning 30 needs takes about 10 ms.
+`stet build demo/main.stet -o tmp/demo`.
 
 ## The methods
 
@@ -63,23 +63,41 @@ on a PC, and planning 30 needs takes about 10 ms.
 | Fine logarithms | all three | 882, or 384 to divide | not offered | 2.0%, or 1 to divide |
 | Coarse logarithms | all three | 506, or 256 to divide | not offered | 5.6%, or 2 to divide |
 
+## Speed
+
+On a PC, a call takes 7 to 50 ns, and about 15 in a game's mix. Making a Planner for 40 needs takes
+about 1 ms, most of it to measure errors, and each plan after that takes under 1 µs. A Planner weighs
+every size of memory at once, which takes 75 ms for 10,000 needs, however small the plan that you
+then ask for. bench/main.stet times single operations, and bench/games.stet times five whole games.
+
+Each method is written twice. Its *plain routine* (src/routine.stet) takes the handheld's steps one at
+a time and counts them, so that's the one to port. A Calculator runs its *kernel* (src/kernel.stet),
+which gets the value from the same tables, or by shifting. A kernel does several steps at once, skips
+those on leading zeros, and works out the counts from the operands.
+
 ## What's proved
 
 These hold for every call that returns.
 
-- An exact operation gives the true integer result.
-- An approximate one is within its stated error, and within your tolerance.
-- The tables that are built add up to the plan's bytes, and those fit your spare memory. Operations
-  read no other tables.
+- The tables that are built add up to the plan's bytes, and those fit your spare memory.
 - No combination of the offers in `planner.menus` that fits is cheaper than the plan, and none that's
   as cheap takes fewer bytes.
-- No call counts more lookups, additions or shifts than its offer's limit. Every number that's added
-  or shifted fits in the bytes that the step is counted for.
 - A call succeeds exactly when its need is for that operation and accepts its operands. It never
   allocates.
 
+These are proved of the plain routines. That a Calculator gives the same answers is only tested.
+
+- An exact operation gives the true integer result.
+- An approximate one is within its stated error, and within your tolerance.
+- An operation reads no table that isn't in the plan.
+- No call counts more lookups, additions or shifts than its offer's limit. Every number that's added
+  or shifted fits in the bytes that the step is counted for.
+
 ## What's only tested
 
+- That each kernel gives its plain routine's value and counts, with only that routine's tables built.
+  They're compared on every pair of signed bytes, at the edges of wider operands, and on generated
+  operands of every width and length. So your own proofs can't yet rely on an answer's value or counts.
 - That a width accepts just its own range, and that every method which is accurate enough is offered.
 - That a stated error is really reached, and isn't just an upper bound.
 - That counts and prices agree with examples worked by hand. Moves and branches aren't counted, and

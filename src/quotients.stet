@@ -156,6 +156,8 @@ pub inline fn by_long_division(
     var digits_left = (scaling - u32(dividend).leading_zeros()) >> 3
     var window = dividend << (scaling - 8 * digits_left)
     loop {
+      decreases digits_left
+
       high: Byte = window >> 32
       estimate: Byte = (products.of_bytes(memory, squares, high, reciprocal) + (window >> 24)) >> 8
 
