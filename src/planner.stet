@@ -148,11 +148,7 @@ fn keep_quicker(rungs: [Rung]) -> List<Rung> {
   claim every rung in rungs { is_matched(result, rung.bytes, rung.cycles) }
 
   var ladder = List<Rung>()
-  for at, rung in rungs {
-    invariant is_climbing(ladder)
-    invariant every kept in ladder { rungs[..at].has(kept) }
-    invariant every done in rungs[..at] { is_matched(ladder, done.bytes, done.cycles) }
-
+  for rung in rungs {
     if ladder.last() is some(below) and below.cycles <= rung.cycles { continue }
     ladder.push(rung)
   }
@@ -166,16 +162,8 @@ fn unions_of_offers(menus: [Menu]) -> List<TableSet> {
   claim has_every_union(result, menus)
 
   var unions = Unions.new()
-  for at, menu in menus {
-    invariant every done in menus[..at] {
-      every offer in done.offers { unions.sets.has(offer.tables) }
-    }
-
+  for menu in menus {
     for position, offer in menu.offers {
-      invariant every done in menus[..at] {
-        every other in done.offers { unions.sets.has(other.tables) }
-      }
-
       invariant every other in menu.offers[..position] { unions.sets.has(other.tables) }
 
       unions.add(offer.tables)

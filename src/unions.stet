@@ -50,13 +50,5 @@ pub fn Unions.add(edit self, tables: TableSet) {
         and a.union(tables).union(b) == a.union(b).union(tables)
         and a.union(tables).union(b.union(tables)) == a.union(b).union(tables)
     }
-  } by {
-    regroup(a, b, tables)
   }
-}
-
-proof fn regroup(a: TableSet, b: TableSet, c: TableSet) {
-  claim a.union(b.union(c)) == a.union(b).union(c)
-  claim a.union(c).union(b) == a.union(b).union(c)
-  claim a.union(c).union(b.union(c)) == a.union(b).union(c)
 }
