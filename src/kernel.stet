@@ -3,7 +3,6 @@
 //
 // Most of a routine's steps don't depend on its operands, so a kernel has them counted beforehand.
 // Each call then allows for those that do.
-import arrays
 import masks
 import ./cpu { Counts }
 import ./products { Magnitude, Pairs }
@@ -51,6 +50,9 @@ pub fn Kernel.new(routine: Routine) -> Kernel {
   both = if kind is :square { a_bytes } else { a_bytes + b_bytes }
   negations = [both, b_bytes + routine.result_bytes(), a_bytes + routine.result_bytes(), 0]
   counts = starting_counts(routine)
+  var additions = [u16(0); 4]
+  for signs, count in negations { additions[signs] = u16(counts.additions + count) }
+
   Kernel {
     kind,
     method: routine.method,
@@ -63,7 +65,7 @@ pub fn Kernel.new(routine: Routine) -> Kernel {
     is_swapped: a_bytes < b_bytes,
     lanes,
     lookups: u16(counts.lookups),
-    additions: arrays.map(negations, count => u16(counts.additions + count)),
+    additions,
     shifts: u16(counts.shifts),
   }
 }

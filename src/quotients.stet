@@ -1,6 +1,5 @@
 // Divides magnitudes by the handheld's methods, arranged to be quick on the host, as
 // src/products.stet is. An Answer here has the steps that the handheld would take, but no signs.
-import arrays
 import masks
 import ./cpu { Byte, Counts, OperandBytes }
 import ./logarithms { Scale }
@@ -126,12 +125,16 @@ fn Layout.new(squares: Squares, dividend_bytes: OperandBytes, length: OperandByt
 }
 
 // By the squares, the dividend's bytes less one, and the divisor's leading zero bytes out of four.
-const layouts = arrays.map([Squares.whole, :quarter], squares => {
-  arrays.map(
-    [1, 2, 3, 4],
-    bytes => arrays.map([4, 3, 2, 1], length => Layout(squares, bytes, length)),
-  )
-})
+const layouts = [layouts_for(:whole), layouts_for(:quarter)]
+
+fn layouts_for(squares: Squares) -> [[Layout; 4]; 4] {
+  var rows = [[Layout(squares, 1, 1); 4]; 4]
+  for bytes in 1..=4 {
+    for zeros in 0..4 { rows[bytes - 1][zeros] = Layout(squares, bytes, 4 - zeros) }
+  }
+
+  rows
+}
 
 // The long division of reciprocals.divide, with the same estimate for each digit. Every divisor is
 // scaled to four bytes here, so that each part of a window is in a fixed place.
