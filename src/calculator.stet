@@ -44,6 +44,7 @@ pub fn Calculator.new(take plan: Plan) -> Calculator {
 // first. It's empty for a table that isn't in the plan.
 pub fn Calculator.table_bytes(self, table: Table) -> [u8] {
   claim result.size == if @plan.tables.has(table) { table.bytes() } else { 0 }
+  claim if @plan.tables.has(table) { table.is_spelled_by(result) }
 
   @memory.bytes_of(table)
 }

@@ -54,6 +54,13 @@ fn antilogarithm(log: Int, steps: Int) -> Int {
   (F64(log) / F64(steps)).exp2().round().to_int(1, 128 * 128) else panic("a product is too large")
 }
 
+// Whether some bytes are a table's entries, in order, each with its low byte first.
+pub spec fn Table.is_spelled_by(self, bytes: [u8]) -> Bool {
+  bytes.size == @bytes() and every index in @first..=@last {
+    stored(bytes, (index - @first) * @entry_bytes, @entry_bytes) == @entry(index)
+  }
+}
+
 // It has a bit for each table, so a table that's added twice is only in it once.
 pub data TableSet { bits: Int = 0 } where 0 <= bits < set_count
 
@@ -75,7 +82,7 @@ pub fn TableSet.bytes(self) -> Int {
 // and needs no test of its address. The place of one that wasn't chosen is left as zeros.
 pub type Memory { pub readonly tables: TableSet, contents: [u8; memory_size] }
   claim every table: Table {
-    if @tables.has(table) { holds(@contents, table) }
+    if @tables.has(table) { holds(@contents, table) } else { is_blank(@contents, table) }
   }
 
 pub fn Memory.new(tables: TableSet) -> Memory {
@@ -84,7 +91,11 @@ pub fn Memory.new(tables: TableSet) -> Memory {
   var contents = [u8(0); memory_size]
   for at, table in Table.all {
     invariant every done: Table {
-      if Int(done) < at and tables.has(done) { holds(contents, done) }
+      if Int(done) < at and tables.has(done) {
+        holds(contents, done)
+      } else {
+        is_blank(contents, done)
+      }
     }
 
     if tables.has(table) { build(edit contents, table) }
@@ -94,7 +105,7 @@ pub fn Memory.new(tables: TableSet) -> Memory {
 }
 
 pub fn Memory.bytes_of(self, table: Table) -> [u8] {
-  claim result.size == if @tables.has(table) { table.bytes() } else { 0 }
+  claim if @tables.has(table) { table.is_spelled_by(result) } else { result.is_empty() }
 
   @contents[table.start..table.start + if @tables.has(table) { table.bytes() } else { 0 }]
 }
@@ -119,7 +130,7 @@ internal inline fn Table.address(self, index: Int) -> Int {
 // An entry's low byte comes first.
 fn build(edit contents: [u8; memory_size], table: Table) {
   claim holds(contents, table)
-  claim every at in 0..table.start { contents[at] == (old contents)[at] }
+  claim every at in 0..memory_size { table.covers(at) or contents[at] == (old contents)[at] }
 
   for index in table.first..table.last + 1 {
     (at, entry) = (table.address(index), table.entry(index))
@@ -136,6 +147,13 @@ spec fn holds(contents: [u8], table: Table) -> Bool {
     stored(contents, table.address(index), table.entry_bytes) == table.entry(index)
   }
 }
+
+spec fn is_blank(contents: [u8; memory_size], table: Table) -> Bool {
+  every at in table.start..table.start + table.bytes() { contents[at] == 0 }
+}
+
+// Whether an address is in a table's place.
+spec fn Table.covers(self, at: Int) -> Bool { @start <= at < @start + @bytes() }
 
 spec fn stored(bytes: [u8], at: Int, size: Int) -> Int {
   if at < 0 or at + size > bytes.size or size < 1 { return -1 }

@@ -38,3 +38,28 @@ test "each table starts where the one before it ends" {
 
   expect end == memory_size
 }
+
+// These were worked out apart from the code, since the claim on `bytes_of` takes the entries as
+// given.
+test "each table's first and last bytes" {
+  ends: List<(Table, List<u8>, List<u8>)> = [
+    (:squares, [0, 0, 1, 0], [0x01, 0x3f, 0x00, 0x40]),
+    (:upper_squares, [0x01, 0x41, 0x04, 0x42], [0x04, 0xfc, 0x01, 0xfe]),
+    (:quarter_squares, [0, 0, 0, 0], [0x80, 0x3f, 0x00, 0x40]),
+    (:upper_quarter_squares, [0x80, 0x40, 0x01, 0x41], [0x02, 0xfd, 0x01, 0xfe]),
+    (:byte_reciprocals, [128, 86, 64, 52], [3, 3, 3, 2]),
+    (:leading_reciprocals, [252, 248, 244, 240], [3, 2, 1, 0]),
+    (:coarse_logs, [0, 18, 29, 36], [125, 126, 126, 126]),
+    (:coarse_antilogs, [1, 1, 1, 1], [119, 123, 128, 133]),
+    (:upper_coarse_antilogs, [138, 0, 144, 0], [0x95, 0x3d, 0x00, 0x40]),
+    (:fine_logs, [0, 36, 57, 72], [251, 251, 252, 252]),
+    (:fine_antilogs, [1, 1, 1, 1], [128, 130, 133, 136]),
+    (:upper_fine_antilogs, [138, 0, 141, 0], [0xc8, 0x3e, 0x00, 0x40]),
+  ]
+
+  for (table, first, last) in ends {
+    memory = Memory.new(TableSet.of(table))
+    bytes = memory.bytes_of(table)
+    expect bytes.first_items(4) == first and bytes.last_items(4) == last
+  }
+}
