@@ -72,6 +72,17 @@ test "operands are accepted to the ends of their widths, and no further" {
   expect calculator.divide(2, 1, 0) fails :division_by_zero
 }
 
+test "the narrowest width has -1 and 0, and the widest has an i32's range" {
+  (bits, least, most) = each((1, -1, 0), (32, -2_147_483_648, 2_147_483_647))
+  calculator = calculator_for(one_of_each(bits, bits), 0)
+  expect calculator.multiply(0, least, most).value == least * most
+  expect calculator.multiply(0, most, least).value == least * most
+  for beyond in [least - 1, most + 1] {
+    expect calculator.multiply(0, beyond, 0) fails :too_wide(_)
+    expect calculator.multiply(0, 0, beyond) fails :too_wide(_)
+  }
+}
+
 test "a call has to name a need for its own operation" {
   calculator = calculator_for(one_of_each(8, 8), 0)
   expect calculator.multiply(2, 1, 1) fails :wrong_operation(:divide(8, 8))

@@ -2,7 +2,7 @@
 import ./accuracy { admitted_is_allowed }
 import ./kernel { Kernel }
 import ./offers { Offer }
-import ./operation { Operation }
+import ./operation { Operation, has_width }
 import ./planner { Plan }
 import ./routine { Answer }
 import ./tables { Memory, Table }
@@ -158,6 +158,12 @@ pub spec fn Calculator.operation_of(self, need: Int) -> Operation? {
   @plan.choices.get(need)?.need.operation
 }
 
+// The operands that a need has to take. It has to refuse all others.
 pub spec fn Calculator.accepts(self, need: Int, a: Int, b: Int) -> Bool {
-  @operation_of(need) is some(operation) and operation.accepts(a, b)
+  match @operation_of(need) {
+    some(:multiply(a_bits, b_bits)) => has_width(a, a_bits) and has_width(b, b_bits)
+    some(:square(bits)) => has_width(a, bits) and b == a
+    some(:divide(a_bits, b_bits)) => has_width(a, a_bits) and has_width(b, b_bits) and b != 0
+    none => false
+  }
 }

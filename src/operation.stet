@@ -27,6 +27,12 @@ pub fn Operation.widths(self) -> (Bits, Bits) {
 
 pub fn Operation.is_on_bytes(self) -> Bool { @widths().0 <= 8 and @widths().1 <= 8 }
 
+// Whether a number is one of the 2^bits that a signed width has, half of which are negative. Claims
+// use this, so that they don't share a slip with the code's own tests of a range.
+pub spec fn has_width(value: Int, bits: Bits) -> Bool {
+  -Int(2).power(bits) <= 2 * value < Int(2).power(bits)
+}
+
 pub fn Operation.accepts(self, a: Int, b: Int) -> Bool {
   match self {
     :multiply(a_bits, b_bits) => is_in_range(a, a_bits) and is_in_range(b, b_bits)
@@ -40,6 +46,10 @@ pub spec fn Operation.true_result(self, a: Int, b: Int) -> Int {
   if self is :divide(_, _) and b != 0 { a / b } else { a * b }
 }
 
-pub fn is_in_range(value: Int, bits: Bits) -> Bool { -(1 << (bits - 1)) <= value < 1 << (bits - 1) }
+pub fn is_in_range(value: Int, bits: Bits) -> Bool {
+  claim result == has_width(value, bits)
+
+  -(1 << (bits - 1)) <= value < 1 << (bits - 1)
+}
 
 pub fn bytes_for(bits: Bits) -> OperandBytes { (bits + 7) / 8 }
