@@ -50,6 +50,8 @@ pub proof fn admitted_is_allowed(tolerance: Tolerance, worst: WorstError, value:
 
 // Whether an error covers what a routine returns for these operands, if it accepts them.
 internal spec fn WorstError.covers_call(self, routine: Routine, a: Int, b: Int) -> Bool {
+  opaque
+
   if routine.operation.accepts(a, b) {
     @covers(routine.value(a, b), routine.operation.true_result(a, b))
   }
@@ -61,16 +63,62 @@ internal spec fn WorstError.holds_for(self, routine: Routine) -> Bool {
   }
 }
 
+// Whether a routine's every answer is within a tolerance.
+pub spec fn Tolerance.is_met_by(self, routine: Routine) -> Bool {
+  every a: Int {
+    every b: Int {
+      if routine.operation.accepts(a, b) {
+        @allows(routine.value(a, b), routine.operation.true_result(a, b))
+      }
+    }
+  }
+}
+
+// Whether an error is no more than a routine really makes, so that it's only turned down by a
+// tolerance that some answer breaks.
+internal spec fn WorstError.is_tight_for(self, routine: Routine) -> Bool {
+  every tolerance: Tolerance {
+    if tolerance is not :exact and tolerance.is_met_by(routine) { tolerance.admits(self) }
+  }
+}
+
+internal spec fn WorstError.is_worst_of(self, routine: Routine) -> Bool {
+  opaque
+
+  @holds_for(routine) and @is_tight_for(routine)
+}
+
+pub proof fn equal_routines_err_alike(error: WorstError, one: Routine, other: Routine) {
+  require one == other, error.is_worst_of(one)
+  claim error.is_worst_of(other)
+
+  prove every a: Int {
+    every b: Int { one.value(a, b) == other.value(a, b) }
+  }
+
+  prove every a: Int {
+    every b: Int {
+      error.covers_call(one, a, b) and error.covers_call(other, a, b)
+    }
+  }
+
+  prove every tolerance: Tolerance {
+    if tolerance.is_met_by(other) { tolerance.is_met_by(one) }
+  }
+}
+
 // Runs a byte routine on every input that it accepts.
 pub fn measure(routine: Routine) -> WorstError {
   proved require routine.operation.is_on_bytes()
-  claim result.holds_for(routine)
+  claim result.is_worst_of(routine)
 
   memory = Memory.new(routine.tables())
   (a_bits, b_bits) = routine.operation.widths()
   (a_end, b_end) = (1 << (a_bits - 1), 1 << (b_bits - 1))
   var worst = WorstError {}
   for a in -a_end..a_end {
+    invariant worst.is_tight_for(routine)
+
     (first, end) = if routine.operation is :square(_) { (a, a + 1) } else { (-b_end, b_end) }
     for b in first..end {
       invariant every x in -a_end..a {
@@ -78,20 +126,37 @@ pub fn measure(routine: Routine) -> WorstError {
       }
 
       invariant every y in -128..b { worst.covers_call(routine, a, y) }
+      invariant worst.is_tight_for(routine)
 
       if b == 0 and routine.operation is :divide(_, _) { continue }
       truth = if routine.operation is :divide(_, _) { a / b } else { a * b }
-      worst = worst.including(routine.byte_value(memory, a, b), truth)
+      prove routine.operation.accepts(a, b) and truth == routine.operation.true_result(a, b)
+      value = routine.byte_value(memory, a, b)
+      proof still_covers(worst, worst.including(value, truth), routine)
+      worst = worst.including(value, truth)
     }
   }
 
   worst
 }
 
+proof fn still_covers(before: WorstError, after: WorstError, routine: Routine) {
+  require after.units >= before.units
+  require if after.per_mille is some(most) { before.per_mille is some(less) and most >= less }
+  claim every a: Int {
+    every b: Int {
+      if before.covers_call(routine, a, b) { after.covers_call(routine, a, b) }
+    }
+  }
+}
+
 fn WorstError.including(self, value: Int, truth: Int) -> WorstError {
   claim result.covers(value, truth)
   claim result.units >= @units
   claim if result.per_mille is some(after) { @per_mille is some(before) and after >= before }
+  claim every tolerance: Tolerance {
+    if tolerance.admits(self) and tolerance.allows(value, truth) { tolerance.admits(result) }
+  }
 
   error = (value - truth).abs()
   per_mille: Int? = match @per_mille {

@@ -1,14 +1,22 @@
 // What a handheld needs, and the ways to meet each need that are accurate enough for it.
-import ./accuracy { Tolerance, WorstError, measure }
+import ./accuracy { Tolerance, WorstError, equal_routines_err_alike, measure }
 import ./cpu { Counts }
 import ./operation { Operation }
-import ./routine { Routine, routines_for }
+import ./routine { Method, Routine, routines_for }
 import ./tables { TableSet }
 
 pub data Need {
   operation: Operation,
   calls: u32,  // How often it occurs, over any period that's the same for all of the needs.
   tolerance: Tolerance = :exact,
+}
+
+// Whether a method does a need's operation, and is accurate enough on every input.
+pub spec fn Need.is_met_by(self, method: Method) -> Bool {
+  method.is_listed_for(@operation)
+    and (method.is_exact()
+      or (@tolerance is not :exact
+        and @tolerance.is_met_by(Routine { operation: @operation, method })))
 }
 
 // The cycles that each kind of step takes. The defaults are a 6502's, with its numbers in page
@@ -33,7 +41,7 @@ pub type Offer {
   claim if @routine.method.is_exact() {
     @error == WorstError {}
   } else {
-    @error.holds_for(@routine) and @need.tolerance.admits(@error)
+    @error.is_worst_of(@routine) and @need.tolerance.admits(@error)
   }
 
 Offer is Shown {
@@ -48,25 +56,39 @@ pub type Menu { pub readonly need: Need, pub readonly offers: List<Offer> }
   claim @offers.size > 0 and @offers[0].tables == TableSet {}
   claim every offer in @offers { offer.need == @need }
 
-// Remembers each routine's error, since measuring one takes up to 65,536 calls.
-pub type Measurements { errors: Map<Routine, WorstError> }
-  claim every routine, error in @errors { error.holds_for(routine) }
+  // No method that would do is left out.
+  claim every method: Method {
+    if @need.is_met_by(method) {
+      any offer in @offers { offer.routine.method == method }
+    }
+  }
 
-pub fn Measurements.new() -> Measurements { Measurements { errors: Map() } }
+// Remembers each routine's error, since measuring one takes up to 65,536 calls.
+pub type Measurements { made: Map<Routine, Measurement> }
+  claim every routine, measurement in @made { measurement.routine == routine }
+
+type Measurement { routine: Routine, error: WorstError }
+  claim @error.is_worst_of(@routine)
+
+pub fn Measurements.new() -> Measurements { Measurements { made: Map() } }
 
 fn Measurements.error_of(edit self, routine: Routine) -> WorstError {
   proved require not routine.method.is_exact()
-  claim result.holds_for(routine)
+  claim result.is_worst_of(routine)
 
-  @errors.get_or_insert_by(routine, () => measure(routine))
+  measurement =
+    @made.get_or_insert_by(routine, () => Measurement { routine, error: measure(routine) })
+  proof equal_routines_err_alike(measurement.error, measurement.routine, routine)
+  measurement.error
 }
 
 internal fn Menu.new(need: Need, prices: Prices, edit measurements: Measurements) -> Menu {
   claim result.need == need
   claim every offer in result.offers { offer.cycles == prices.cycles(offer.limit) }
 
+  routines = routines_for(need.operation)
   var offers = List<Offer>()
-  for at, routine in routines_for(need.operation) {
+  for at, routine in routines {
     invariant if at > 0 {
       offers.size > 0 and offers[0].tables == TableSet {}
     } else {
@@ -75,6 +97,12 @@ internal fn Menu.new(need: Need, prices: Prices, edit measurements: Measurements
 
     invariant every offer in offers {
       offer.need == need and offer.cycles == prices.cycles(offer.limit)
+    }
+
+    invariant every done in routines[..at] {
+      if need.is_met_by(done.method) {
+        any offer in offers { offer.routine == done }
+      }
     }
 
     if make_offer(need, routine, prices, edit measurements) is some(offer) { offers.push(offer) }
@@ -91,7 +119,7 @@ fn make_offer(
   edit measurements: Measurements,
 ) -> Offer? {
   proved require routine.operation == need.operation
-  claim if routine.method.is_exact() { result is not none }
+  claim if need.is_met_by(routine.method) { result is not none }
   claim if result is some(offer) {
     offer.need == need and offer.routine == routine and offer.cycles == prices.cycles(offer.limit)
   }

@@ -47,8 +47,21 @@ pub fn Method.is_exact(self) -> Bool {
   }
 }
 
+// The README's table of methods, as claims read it.
+pub spec fn Method.is_listed_for(self, operation: Operation) -> Bool {
+  match operation {
+    :multiply(a, b) =>
+      self is :shifting | :squares(_) or (self is :logarithms(_) and max(a, b) <= 8)
+    :square(bits) => self is :shifting | :squares(_) or (self is :logarithms(_) and bits <= 8)
+    :divide(a, b) =>
+      self is :shifting | :reciprocals(_) or (self is not :squares(_) and max(a, b) <= 8)
+  }
+}
+
 // The approximate methods only work on bytes, where every input can be checked.
 internal fn Method.suits(self, operation: Operation) -> Bool {
+  claim result == @is_listed_for(operation)
+
   match self {
     :shifting => true
     :squares(_) => operation is not :divide(_, _)
@@ -64,6 +77,9 @@ pub data Routine { operation: Operation, method: Method } where method.suits(ope
 pub fn routines_for(operation: Operation) -> List<Routine> {
   claim result.size > 0 and result[0].method is :shifting
   claim every routine in result { routine.operation == operation }
+  claim every method: Method {
+    if method.is_listed_for(operation) { result.has(Routine { operation, method }) }
+  }
 
   methods.filter_map(method => if method.suits(operation) {
     Routine { operation, method }
@@ -94,6 +110,8 @@ internal fn Routine.limit(self) -> Counts { @sign_limit().plus(@magnitude_limit(
 // What a routine returns. It doesn't depend on the memory, so an error that's measured with one
 // copy of the tables holds for any other.
 internal spec fn Routine.value(self, a: Int, b: Int) -> Int {
+  opaque
+
   if @method.is_exact() { return @operation.true_result(a, b) }
   magnitude = @magnitude(a.abs(), b.abs())
   if (a < 0) != (b < 0) { -magnitude } else { magnitude }
