@@ -4,7 +4,7 @@ import ./kernel { Kernel }
 import ./offers { Offer }
 import ./operation { Operation, has_width }
 import ./planner { Plan }
-import ./routine { Answer }
+import ./routine { Answer, equal_routines_agree }
 import ./tables { Memory, Table }
 
 pub type Refusal =
@@ -29,7 +29,7 @@ Refusal is Shown {
 pub type Calculator { pub readonly plan: Plan, kernels: List<Kernel>, memory: Memory }
   claim @memory.tables == @plan.tables
   claim @kernels.size == @plan.choices.size
-  claim every at, choice in @plan.choices { @kernels[at] == Kernel.new(choice.routine) }
+  claim every at, choice in @plan.choices { @kernels[at].routine == choice.routine }
 
 pub fn Calculator.new(take plan: Plan) -> Calculator {
   claim result.plan == old plan
@@ -51,6 +51,7 @@ pub fn Calculator.table_bytes(self, table: Table) -> [u8] {
 
 pub fn Calculator.multiply(self, need: Int, a: Int, b: Int) -> Answer fails Refusal {
   claim succeeds == (@operation_of(need) is some(:multiply(_, _)) and @accepts(need, a, b))
+  claim if succeeds { is_accurate(@plan.choices[need], result.value, a * b) }
   tested claim if succeeds { keeps_promises(@plan.choices[need], result, a * b) }
   tested claim same as Calculator.plain_multiply
   claim never allocates
@@ -58,11 +59,14 @@ pub fn Calculator.multiply(self, need: Int, a: Int, b: Int) -> Answer fails Refu
   kernel = @kernels.get(need) else fail :no_such_need(need)
   if kernel.kind is not :product { fail :wrong_operation(@plan.choices[need].need.operation) }
   if not kernel.fits(a, b) { fail :too_wide(@plan.choices[need].need.operation) }
+  proof value_is_accurate(@plan.choices[need], a, b)
+  proof equal_routines_agree(kernel.routine, @plan.choices[need].routine, a, b)
   kernel.multiply(@memory, a, b)
 }
 
 pub fn Calculator.square(self, need: Int, a: Int) -> Answer fails Refusal {
   claim succeeds == (@operation_of(need) is some(:square(_)) and @accepts(need, a, a))
+  claim if succeeds { is_accurate(@plan.choices[need], result.value, a * a) }
   tested claim if succeeds { keeps_promises(@plan.choices[need], result, a * a) }
   tested claim same as Calculator.plain_square
   claim never allocates
@@ -70,12 +74,18 @@ pub fn Calculator.square(self, need: Int, a: Int) -> Answer fails Refusal {
   kernel = @kernels.get(need) else fail :no_such_need(need)
   if kernel.kind is not :square { fail :wrong_operation(@plan.choices[need].need.operation) }
   if not kernel.fits(a, a) { fail :too_wide(@plan.choices[need].need.operation) }
+  proof value_is_accurate(@plan.choices[need], a, a)
+  proof equal_routines_agree(kernel.routine, @plan.choices[need].routine, a, a)
   kernel.square(@memory, a)
 }
 
 // Rounds toward zero.
 pub fn Calculator.divide(self, need: Int, a: Int, b: Int) -> Answer fails Refusal {
   claim succeeds == (@operation_of(need) is some(:divide(_, _)) and @accepts(need, a, b))
+  claim if succeeds {
+    b != 0 and is_accurate(@plan.choices[need], result.value, a / b)
+  }
+
   tested claim if succeeds {
     b != 0 and keeps_promises(@plan.choices[need], result, a / b)
   }
@@ -87,6 +97,8 @@ pub fn Calculator.divide(self, need: Int, a: Int, b: Int) -> Answer fails Refusa
   if kernel.kind is not :quotient { fail :wrong_operation(@plan.choices[need].need.operation) }
   if b == 0 { fail :division_by_zero }
   if not kernel.fits(a, b) { fail :too_wide(@plan.choices[need].need.operation) }
+  proof value_is_accurate(@plan.choices[need], a, b)
+  proof equal_routines_agree(kernel.routine, @plan.choices[need].routine, a, b)
   kernel.divide(@memory, a, b)
 }
 
@@ -130,28 +142,34 @@ fn run(choice: Offer, memory: Memory, a: Int, b: Int) -> Answer fails Refusal {
   }
 
   if not choice.need.operation.accepts(a, b) { fail :too_wide(choice.need.operation) }
-  answer = choice.routine.run(memory, a, b)
-  spec truth = choice.need.operation.true_result(a, b)
-
-  // These operands were among those that the error was measured on.
-  prove if not choice.routine.method.is_exact() { choice.error.covers_call(choice.routine, a, b) }
-
-  prove choice.error.covers(answer.value, truth)
-
-  // The routine was only offered because that error is within the tolerance.
-  prove choice.need.tolerance.allows(answer.value, truth) by {
-    admitted_is_allowed(choice.need.tolerance, choice.error, answer.value, truth)
-  }
-
-  answer
+  proof value_is_accurate(choice, a, b)
+  choice.routine.run(memory, a, b)
 }
 
 // All that the plan promises of an answer.
 pub spec fn keeps_promises(choice: Offer, answer: Answer, truth: Int) -> Bool {
-  (if choice.routine.method.is_exact() { answer.value == truth })
-    and choice.need.tolerance.allows(answer.value, truth)
-    and choice.error.covers(answer.value, truth)
-    and answer.counts.is_within(choice.limit)
+  is_accurate(choice, answer.value, truth) and answer.counts.is_within(choice.limit)
+}
+
+pub spec fn is_accurate(choice: Offer, value: Int, truth: Int) -> Bool {
+  (if choice.routine.method.is_exact() { value == truth })
+    and choice.need.tolerance.allows(value, truth)
+    and choice.error.covers(value, truth)
+}
+
+proof fn value_is_accurate(choice: Offer, a: Int, b: Int) {
+  require choice.need.operation.accepts(a, b)
+
+  spec (value, truth) = (choice.routine.value(a, b), choice.need.operation.true_result(a, b))
+  claim is_accurate(choice, value, truth)
+
+  // These operands were among those that the error was measured on.
+  prove if not choice.routine.method.is_exact() { choice.error.covers_call(choice.routine, a, b) }
+
+  prove choice.error.covers(value, truth)
+
+  // The routine was only offered because that error is within the tolerance.
+  admitted_is_allowed(choice.need.tolerance, choice.error, value, truth)
 }
 
 pub spec fn Calculator.operation_of(self, need: Int) -> Operation? {

@@ -5,9 +5,10 @@
 // Each call then allows for those that do.
 import masks
 import ./cpu { Counts }
+import ./operation { Operation }
 import ./products { Magnitude, Pairs }
 import ./quotients { Divisor }
-import ./routine { Answer, Method, Routine }
+import ./routine { Answer, Method, Routine, signs_come_back }
 import ./tables { Memory }
 
 pub type Kind = product | square | quotient
@@ -15,6 +16,7 @@ pub type Kind = product | square | quotient
 type Operand = Int where -(1 << 31) <= it < 1 << 31
 
 pub type Kernel {
+  pub readonly routine: ProofOnly<Routine>,
   pub readonly kind: Kind,
   method: Method,
   a_least: Operand,
@@ -31,16 +33,26 @@ pub type Kernel {
   additions: [u16; 4],
   shifts: u16,
 } where 1 <= a_bytes <= 4
+  claim @kind == kind_of(@routine.operation) and @method == @routine.method
+  claim @a_most == (1 << (@routine.operation.widths().0 - 1)) - 1 and @a_least == -@a_most - 1
+  claim @b_most == (1 << (@routine.operation.widths().1 - 1)) - 1 and @b_least == -@b_most - 1
+  claim @a_bytes == @routine.operand_bytes().0
+  claim @longer == max(@routine.operand_bytes().0, @routine.operand_bytes().1)
+  claim @is_swapped == (@routine.operand_bytes().0 < @routine.operand_bytes().1)
+
+table kind_of(operation: Operation) -> Kind {
+  :multiply(_, _) => :product
+  :square(_)      => :square
+  :divide(_, _)   => :quotient
+}
 
 pub fn Kernel.new(routine: Routine) -> Kernel {
+  claim result.routine == routine
+
   (a_bits, b_bits) = routine.operation.widths()
   (a_bytes, b_bytes) = routine.operand_bytes()
   (longer, shorter) = (max(a_bytes, b_bytes), min(a_bytes, b_bytes))
-  kind: Kind = match routine.operation {
-    :multiply(_, _) => :product
-    :square(_) => :square
-    :divide(_, _) => :quotient
-  }
+  kind = kind_of(routine.operation)
 
   // A square multiplies each pair of different bytes once, and only negates its one operand.
   lanes = masks.bitmask_x16(lane => {
@@ -54,6 +66,7 @@ pub fn Kernel.new(routine: Routine) -> Kernel {
   for signs, count in negations { additions[signs] = u16(counts.additions + count) }
 
   Kernel {
+    routine: proof_only(routine),
     kind,
     method: routine.method,
     a_least: -(1 << (a_bits - 1)),
@@ -86,9 +99,17 @@ pub inline fn Kernel.fits(self, a: Int, b: Int) -> Bool {
   @a_least <= a <= @a_most and @b_least <= b <= @b_most
 }
 
+// Whether a call is one that the kernel is for, with its routine's tables built.
+pub spec fn Kernel.can_run(self, memory: Memory, a: Int, b: Int) -> Bool {
+  @routine.operation.accepts(a, b) and memory.tables.has_all(@routine.tables())
+}
+
 // In these three, each kind of squares has an arm of its own, so that it's compiled as a constant.
 
 pub inline fn Kernel.multiply(self, memory: Memory, a: Operand, b: Operand) -> Answer {
+  proved require @kind is :product, @can_run(memory, a, b)
+  claim result.value == @routine.value(a, b)
+
   x: Magnitude = (if @is_swapped { b } else { a }).abs()
   y: Magnitude = (if @is_swapped { a } else { b }).abs()
   var lookups = Int(@lookups), additions = Int(@additions[sign_index(a, b)]), magnitude = 0
@@ -113,6 +134,8 @@ pub inline fn Kernel.multiply(self, memory: Memory, a: Operand, b: Operand) -> A
     }
   }
 
+  prove magnitude == @routine.magnitude(a.abs(), b.abs())
+  proof signs_come_back(@routine, a, b)
   Answer {
     value: with_sign(magnitude, a, b),
     counts: Counts { lookups, additions, shifts: @shifts },
@@ -120,6 +143,9 @@ pub inline fn Kernel.multiply(self, memory: Memory, a: Operand, b: Operand) -> A
 }
 
 pub inline fn Kernel.square(self, memory: Memory, a: Operand) -> Answer {
+  proved require @kind is :square, @can_run(memory, a, a)
+  claim result.value == @routine.value(a, a)
+
   x: Magnitude = a.abs()
   var lookups = Int(@lookups), additions = Int(@additions[sign_index(a, a)]), value = 0
   match @method {
@@ -147,6 +173,8 @@ pub inline fn Kernel.square(self, memory: Memory, a: Operand) -> Answer {
 
 pub inline fn Kernel.divide(self, memory: Memory, a: Operand, b: Operand) -> Answer {
   require b != 0
+  proved require @kind is :quotient, @can_run(memory, a, b)
+  claim result.value == @routine.value(a, b)
 
   x: Magnitude = a.abs()
   y: Divisor = b.abs()
@@ -161,6 +189,8 @@ pub inline fn Kernel.divide(self, memory: Memory, a: Operand, b: Operand) -> Ans
     else => Answer { value: quotients.by_shifting(x, y), counts: Counts { shifts: @shifts } }
   }
 
+  prove value == @routine.magnitude(x, y)
+  proof signs_come_back(@routine, a, b)
   additions = counts.additions + @additions[sign_index(a, b)]
   Answer { value: with_sign(value, a, b), counts: Counts { ..counts, additions } }
 }

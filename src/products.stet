@@ -3,10 +3,10 @@
 // A mix of needs and operands defeats the host's branch predictor, so this code chooses with masks
 // and seldom branches. Every value still comes from shifts, additions and the plan's tables.
 import masks
-import ./cpu { Byte }
+import ./cpu { Byte, byte_at }
 import ./logarithms { Scale }
 import ./squares { Squares }
-import ./tables { Memory }
+import ./tables { Memory, entry_is_stored }
 
 // The absolute value of an operand, and of one that's a single byte.
 pub type Magnitude = Int where 0 <= it <= 1 << 31
@@ -17,23 +17,54 @@ type Position = Int where 0 <= it <= 3
 
 // Adds up one number, shifted by each set bit of the other. A lane takes one bit of each byte.
 pub simd fn by_shifting(a: Magnitude, b: Magnitude) -> Int {
+  claim result == a * b
+
   var shifted = [0; 8], sums = [0; 8]
   for bit in 0..8 { shifted[bit] = a << bit }
   for byte in 0..4 {
     for bit in 0..8 {
+      invariant every lane in 0..8 { sums[lane] == a * lane_bits(b, lane, byte + Int(lane < bit)) }
+
       is_set = u64(b) & (1 << (8 * byte + bit)) != 0
+      prove lane_bits(b, bit, byte + 1)
+        == lane_bits(b, bit, byte) + if is_set { 1 << (8 * byte + bit) } else { 0 }
+      prove shifted[bit] << (8 * byte) == a * (1 << (8 * byte + bit))
       sums[bit] += if is_set { shifted[bit] << (8 * byte) } else { 0 }
     }
   }
 
   var total = 0
-  for bit in 0..8 { total += sums[bit] }
+  for bit in 0..8 {
+    invariant total == a * lanes_below(b, bit)
+
+    prove lanes_below(b, bit + 1) == lanes_below(b, bit) + lane_bits(b, bit, 4)
+    total += sums[bit]
+  }
+
+  prove lanes_below(b, 8) == b
   total
+}
+
+// The bits of a number that a lane takes from its first few bytes.
+spec fn lane_bits(b: Magnitude, lane: Int, bytes: Int) -> Int {
+  require 0 <= lane < 8, 0 <= bytes <= 4
+  claim 0 <= result <= b
+
+  b & (0x0101_0101 << lane) & ((1 << (8 * bytes)) - 1)
+}
+
+spec fn lanes_below(b: Magnitude, lane: Int) -> Int {
+  require 0 <= lane <= 8
+  claim 0 <= result <= b
+
+  b & (0x0101_0101 * ((1 << lane) - 1))
 }
 
 // Every pair of bytes from two numbers, ready for its lookups. Lane i + 4j is for byte i of the
 // first number and byte j of the second.
 pub type Pairs {
+  pub readonly first: ProofOnly<u32>,
+  pub readonly second: ProofOnly<u32>,
   a: [u8; 4],
   b: [u8; 4],
   is_short: Bool,  // Both upper halves are zero.
@@ -41,8 +72,19 @@ pub type Pairs {
   smaller: [u8; 16],
   distance: [u8; 16],
 }
+  claim every at in 0..4 {
+    @a[at] == byte_at(@first, at) and @b[at] == byte_at(@second, at)
+  }
+  claim @is_short == (@first < 1 << 16 and @second < 1 << 16)
+  claim every lane in 0..16 {
+    @smaller[lane] == min(@a[lane % 4], @b[lane / 4])
+      and @distance[lane] == (Int(@a[lane % 4]) - @b[lane / 4]).abs()
+      and has_bit(@in_order, lane) == (@a[lane % 4] >= @b[lane / 4])
+  }
 
 pub inline fn Pairs.new(first: u32, second: u32) -> Pairs {
+  claim result.first == first and result.second == second
+
   (a, b) = (first.le_bytes(), second.le_bytes())
   var firsts = [u8(0); 16], seconds = [u8(0); 16], smaller = [u8(0); 16], distance = [u8(0); 16]
   for lane in 0..16 { firsts[lane] = a[lane % 4] }
@@ -53,7 +95,16 @@ pub inline fn Pairs.new(first: u32, second: u32) -> Pairs {
   }
 
   in_order = masks.bitmask_x16(lane => smaller[lane] == seconds[lane])
-  Pairs { a, b, is_short: (first | second) >> 16 == 0, in_order, smaller, distance }
+  Pairs {
+    first: proof_only(first),
+    second: proof_only(second),
+    a,
+    b,
+    is_short: (first | second) >> 16 == 0,
+    in_order,
+    smaller,
+    distance,
+  }
 }
 
 // How many fewer additions than their limit some of the pairs take. It agrees with
@@ -69,29 +120,84 @@ pub inline fn Pairs.skipped_additions(self, squares: Squares, lanes: u16) -> Int
 // A long multiplication. Most numbers are shorter than their widths, so it often needs only the
 // four pairs of the lower halves.
 pub inline fn Pairs.product(self, memory: Memory, squares: Squares) -> Int {
+  proved require @first <= 1 << 31, @second <= 1 << 31, squares.reach(memory, max(@first, @second))
+  claim result == @first * @second
+
   var halves = [u8(0); 16], middles = [u8(0); 16], shortfalls = [u8(0); 16]
   for lane in 0..16 {
+    invariant every done in 0..lane {
+      halves[done] == @distance[done] >> 1
+        and middles[done] == @smaller[done] + halves[done]
+        and shortfalls[done] == if @distance[done] & 1 == 1 { @smaller[done] } else { 0 }
+    }
+
     halves[lane] = @distance[lane] >> 1
     middles[lane] = @smaller[lane] + halves[lane]
     shortfalls[lane] = if @distance[lane] & 1 == 1 { @smaller[lane] } else { 0 }
   }
 
+  proof multiplies_out(self)
   match squares {
-    :quarter => add_up(
-      @is_short,
-      _ => 0,
-      (i, j) => {
-        entry(memory, squares, Int(@a[i]) + @b[j]) - entry(memory, squares, @distance[i + 4 * j])
-      },
-    )
+    :quarter => add_up(@is_short, _ => 0, (i, j) => @by_quarters(memory, i, j))
     :whole => add_up(
       @is_short,
-      j => Int(shortfalls.load_le32(4 * j)),
+      j => shortfall_of_row(shortfalls, j),
       (i, j) => {
-        entry(memory, squares, middles[i + 4 * j]) - entry(memory, squares, halves[i + 4 * j])
+        proof squares_give_product(@a[i], @b[j], @smaller[i + 4 * j], @distance[i + 4 * j])
+        product =
+          entry(memory, squares, middles[i + 4 * j]) - entry(memory, squares, halves[i + 4 * j])
+        prove product == @a[i] * @b[j] - shortfalls[i + 4 * j]
+        product
       },
     )
   }
+}
+
+inline fn Pairs.by_quarters(self, memory: Memory, i: Position, j: Position) -> Int {
+  proved require Squares.quarter.reach(memory, max(@first, @second))
+  claim result == @a[i] * @b[j]
+
+  proof squares_give_product(@a[i], @b[j], @smaller[i + 4 * j], @distance[i + 4 * j])
+  entry(memory, :quarter, Int(@a[i]) + @b[j]) - entry(memory, :quarter, @distance[i + 4 * j])
+}
+
+proof fn squares_give_product(a: Int, b: Int, smaller: Int, distance: Int) {
+  require 0 <= smaller == min(a, b), distance == (a - b).abs()
+
+  spec half = distance >> 1
+  claim (a + b) * (a + b) / 4 - distance * distance / 4 == a * b
+  claim (smaller + half) * (smaller + half) - half * half
+    == a * b - if distance & 1 == 1 { smaller } else { 0 }
+}
+
+inline fn shortfall_of_row(shortfalls: [u8; 16], j: Position) -> Int {
+  claim result
+    == shortfalls[4 * j]
+      + 0x100 * shortfalls[4 * j + 1]
+      + 0x1_0000 * shortfalls[4 * j + 2]
+      + 0x100_0000 * shortfalls[4 * j + 3]
+
+  shortfalls.load_le32(4 * j)
+}
+
+spec fn Pairs.row(self, j: Position) -> Int {
+  @a[0] * @b[j]
+    + 0x100 * (@a[1] * @b[j])
+    + 0x1_0000 * (@a[2] * @b[j])
+    + 0x100_0000 * (@a[3] * @b[j])
+}
+
+proof fn multiplies_out(pairs: Pairs) {
+  claim pairs.first * pairs.second
+    == pairs.row(0) + 0x100 * pairs.row(1) + 0x1_0000 * pairs.row(2) + 0x100_0000 * pairs.row(3)
+  claim if pairs.is_short {
+    pairs.a[2] == 0 and pairs.a[3] == 0 and pairs.b[2] == 0 and pairs.b[3] == 0
+  }
+
+  prove pairs.first
+    == pairs.a[0] + 0x100 * pairs.a[1] + 0x1_0000 * pairs.a[2] + 0x100_0000 * pairs.a[3]
+  prove pairs.second
+    == pairs.b[0] + 0x100 * pairs.b[1] + 0x1_0000 * pairs.b[2] + 0x100_0000 * pairs.b[3]
 }
 
 // Adds each pair's product in its place, along with what each row is short by.
@@ -113,6 +219,9 @@ inline fn add_block(i: Position, j: Position, product: fn(Position, Position) ->
 
 // Multiplies each pair of different bytes once, and adds it twice.
 pub inline fn square_by_squares(memory: Memory, squares: Squares, a: Magnitude) -> Int {
+  proved require squares.reach(memory, a)
+  claim result == a * a
+
   (low, high) = (a & 0xffff, a >> 16)
   total = square_of_half(memory, squares, low)
   if high == 0 { return total }
@@ -123,6 +232,9 @@ pub inline fn square_by_squares(memory: Memory, squares: Squares, a: Magnitude) 
 }
 
 inline fn square_of_half(memory: Memory, squares: Squares, a: Half) -> Int {
+  proved require squares.reach(memory, a)
+  claim result == a * a
+
   (low, high) = (a & 0xff, a >> 8)
   square_of_byte(memory, squares, low)
     + (of_bytes(memory, squares, low, high) << 9)
@@ -130,15 +242,24 @@ inline fn square_of_half(memory: Memory, squares: Squares, a: Half) -> Int {
 }
 
 inline fn square_of_byte(memory: Memory, squares: Squares, a: Byte) -> Int {
+  proved require squares.reach(memory, a)
+  claim result == a * a
+
   entry(memory, squares, if squares is :whole { a } else { a + a })
 }
 
 pub inline fn of_half_and_byte(memory: Memory, squares: Squares, a: Half, b: Byte) -> Int {
+  proved require squares.reach(memory, max(a, b))
+  claim result == a * b
+
   of_bytes(memory, squares, a & 0xff, b) + (of_bytes(memory, squares, a >> 8, b) << 8)
 }
 
 // It reads the same two entries as Squares.byte_product.
 pub inline fn of_bytes(memory: Memory, squares: Squares, a: Byte, b: Byte) -> Int {
+  proved require squares.reach(memory, max(a, b))
+  claim result == a * b
+
   sum = a + b
   if squares is :quarter {
     return entry(memory, squares, sum) - entry(memory, squares, (a - b).abs())
@@ -157,11 +278,26 @@ pub inline fn additions_for_bytes(squares: Squares, a: Byte, b: Byte) -> Int {
 
 // The upper table follows the lower one in memory.
 inline fn entry(memory: Memory, squares: Squares, index: Int) -> Int {
+  proved require 0 <= index <= squares.upper.last
+  proved require memory.tables.has(
+    if index <= squares.lower.last { squares.lower } else { squares.upper }
+  )
+  claim result == if squares is :whole { index * index } else { index * index / 4 }
+
+  proof entry_is_stored(
+    memory,
+    if index <= squares.lower.last { squares.lower } else { squares.upper },
+    index,
+  )
   memory.word(squares.lower.start + 2 * index)
 }
 
 // Zero has no logarithm, so it gets that of 1, and the caller drops the answer.
 pub inline fn logarithm(memory: Memory, scale: Scale, a: ByteMagnitude) -> Byte {
+  proved require memory.tables.has(scale.logs)
+  claim result == scale.logs.entry(max(a, 1))
+
+  proof entry_is_stored(memory, scale.logs, max(a, 1))
   memory.byte(scale.logs.start + max(a, 1) - 1)
 }
 
@@ -172,11 +308,19 @@ pub inline fn by_logarithms(
   a: ByteMagnitude,
   b: ByteMagnitude,
 ) -> (Int, Int) {
+  proved require memory.tables.has_all(scale.multiply_tables())
+  claim result.0 == scale.product(a, b)
+
   log = logarithm(memory, scale, a) + logarithm(memory, scale, b)
 
   // The upper table follows the lower one, and each of its entries takes a second byte.
   is_upper = Int(log >= scale.upper_antilogs.first)
   at = scale.antilogs.start + log + max(log - scale.upper_antilogs.first, 0)
+  proof entry_is_stored(
+    memory,
+    if is_upper == 1 { scale.upper_antilogs } else { scale.antilogs },
+    log,
+  )
   antilog = memory.byte(at) + ((memory.byte(at + is_upper) & -is_upper) << 8)
   is_needed = -Int(min(a, b) > 0)
   (antilog & is_needed, (3 + is_upper) & is_needed)

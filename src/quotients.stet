@@ -4,15 +4,18 @@ import masks
 import ./cpu { Byte, Counts, OperandBytes }
 import ./logarithms { Scale }
 import ./products { ByteMagnitude, Magnitude, Pairs }
+import ./reciprocals { estimate_is_short, estimate_of }
 import ./routine { Answer }
 import ./squares { Squares }
-import ./tables { Memory, Table }
+import ./tables { Memory, Table, entry_is_stored }
 
 pub type Divisor = Int where 1 <= it <= 1 << 31
 pub type ByteDivisor = Int where 1 <= it <= 128
 
 // The handheld takes a pass for each bit of the dividend, but most of those find leading zeros.
 pub inline fn by_shifting(dividend: Magnitude, divisor: Divisor) -> Int {
+  claim result == dividend / divisor
+
   if dividend < divisor << 8 { return take_passes(dividend, divisor, 8) & 0xff }
   if dividend < divisor << 16 { return take_passes(dividend, divisor, 16) & 0xffff }
   take_passes(dividend, divisor, 32) & 0xffff_ffff
@@ -22,17 +25,29 @@ pub inline fn by_shifting(dividend: Magnitude, divisor: Divisor) -> Int {
 // with the remainder above.
 inline fn take_passes(dividend: Int, divisor: Int, passes: Int) -> Int {
   require 0 <= passes <= 32, 0 < divisor <= 1 << (60 - passes), 0 <= dividend < divisor << passes
+  claim result >> passes == dividend % divisor
+    and result & ((1 << passes) - 1) == dividend / divisor
 
   // Taking this away subtracts the divisor from the remainder, and sets the quotient's new bit.
   step = (divisor << passes) - 1
   var bits = dividend
-  for _ in 0..passes {
+  spec var quotient = 0, rest = dividend
+  for pass in 0..passes {
     invariant 0 <= bits <= step
+    invariant 0 <= quotient < 1 << pass and 0 <= rest < divisor << (passes - pass)
+    invariant bits == rest * (1 << pass) + quotient
+    invariant dividend == quotient * (divisor << (passes - pass)) + rest
 
+    spec part = divisor << (passes - pass - 1)
+    prove divisor << (passes - pass) == 2 * part and step + 1 == 2 * part * (1 << pass)
+    prove (2 * bits >= step) == (rest >= part)
+    spec quotient = 2 * quotient + Int(rest >= part)
+    spec rest = if rest >= part { rest - part } else { rest }
     bits += bits
     bits = if bits >= step { bits - step } else { bits }
   }
 
+  prove quotient == dividend / divisor and rest == dividend % divisor
   bits
 }
 
@@ -43,10 +58,14 @@ pub inline fn by_logarithms(
   dividend: ByteMagnitude,
   divisor: ByteDivisor,
 ) -> Answer {
+  proved require memory.tables.has_all(scale.divide_tables())
+  claim result.value == scale.quotient(dividend, divisor)
+
   difference =
     products.logarithm(memory, scale, dividend) - products.logarithm(memory, scale, divisor)
   is_needed = Int(dividend > 0)
   is_found = is_needed & Int(difference >= 0)
+  proof entry_is_stored(memory, scale.antilogs, max(difference, 0))
   Answer {
     value: memory.byte(scale.antilogs.start + max(difference, 0)) & -is_found,
     counts: Counts { lookups: 2 * is_needed + is_found, additions: is_needed },
@@ -60,6 +79,11 @@ pub inline fn by_rough_reciprocal(
   dividend: ByteMagnitude,
   divisor: ByteDivisor,
 ) -> Answer {
+  proved require memory.tables.has_all(reciprocals.byte_tables(squares))
+  claim result.value == reciprocals.rough_quotient(dividend, divisor)
+  claim dividend / divisor <= result.value <= min(dividend / divisor + 1, dividend)
+
+  proof entry_is_stored(memory, :byte_reciprocals, max(divisor, 2))
   reciprocal = memory.byte(Table.byte_reciprocals.start + max(divisor, 2) - 2)
   estimate = products.of_bytes(memory, squares, dividend, reciprocal) >> 8
   is_needed = -Int(divisor > 1)
@@ -79,6 +103,9 @@ pub inline fn by_byte_reciprocal(
   dividend: ByteMagnitude,
   divisor: ByteDivisor,
 ) -> Answer {
+  proved require memory.tables.has_all(reciprocals.byte_tables(squares))
+  claim result.value == dividend / divisor
+
   Answer { value: estimate, counts } = by_rough_reciprocal(memory, squares, dividend, divisor)
   excess = Int(dividend < products.of_bytes(memory, squares, estimate, divisor))
   Answer {
@@ -145,8 +172,13 @@ pub inline fn by_long_division(
   dividend_bytes: OperandBytes,
   divisor: Divisor,
 ) -> Answer {
+  proved require memory.tables.has_all(reciprocals.long_tables(squares))
+  claim result.value == dividend / divisor
+
   scaling = u32(divisor).leading_zeros()
   scaled = u32(divisor) << scaling
+  prove 1 << 31 <= scaled and scaled == divisor * (1 << scaling)
+  proof entry_is_stored(memory, :leading_reciprocals, scaled >> 24)
   reciprocal = memory.byte(Table.leading_reciprocals.start + (scaled >> 24) - 128)
   layout = layouts[Int(squares)][dividend_bytes - 1][scaling >> 3]
 
@@ -158,19 +190,32 @@ pub inline fn by_long_division(
   if dividend >= divisor {
     var digits_left = (scaling - u32(dividend).leading_zeros()) >> 3
     var window = dividend << (scaling - 8 * digits_left)
+    proof first_window_fits(dividend, divisor)
     loop {
+      invariant 0 <= 8 * digits_left <= scaling and 0 <= window < 256 * scaled and quotient >= 0
+      invariant dividend << (scaling - 8 * digits_left) == 256 * quotient * scaled + window
       decreases digits_left
 
+      proof estimate_is_short(window, scaled, 4)
       high: Byte = window >> 32
       estimate: Byte = (products.of_bytes(memory, squares, high, reciprocal) + (window >> 24)) >> 8
+
+      prove estimate == estimate_of(window >> 24, scaled >> 24)
 
       // The estimate is short by at most 4, which three passes make up.
       mended = take_passes(window - row(memory, squares, scaled, estimate), scaled, 3)
       corrections = mended & 7
       quotient = (quotient << 8) + estimate + corrections
+      prove window == (estimate + corrections) * scaled + (mended >> 3)
+        and 0 <= mended >> 3 < scaled
+      prove dividend << (scaling - 8 * digits_left) == quotient * scaled + (mended >> 3)
       estimates = (estimates << 8) | u32(estimate)
       additions += products.additions_for_bytes(squares, high, reciprocal) - zero_additions
       additions += corrections * layout.additions_per_correction
+      proof if digits_left == 0 {
+        scaling_cancels(dividend, divisor, 1 << scaling, quotient, mended >> 3)
+      }
+
       if digits_left == 0 { break }
 
       digits_left -= 1
@@ -183,8 +228,26 @@ pub inline fn by_long_division(
   Answer { value: quotient, counts: Counts { lookups: layout.lookups, additions, shifts } }
 }
 
+proof fn first_window_fits(dividend: Magnitude, divisor: Divisor) {
+  require dividend >= divisor
+
+  spec scaling = u32(divisor).leading_zeros()
+  spec digits_left = (scaling - u32(dividend).leading_zeros()) >> 3
+  claim 0 <= 8 * digits_left <= scaling
+  claim dividend << (scaling - 8 * digits_left) < 256 * (divisor << scaling)
+}
+
+proof fn scaling_cancels(dividend: Int, divisor: Int, factor: Int, quotient: Int, rest: Int) {
+  require dividend >= 0, divisor > 0, factor > 0, 0 <= rest < divisor * factor
+  require dividend * factor == quotient * (divisor * factor) + rest
+  claim quotient == dividend / divisor
+}
+
 // The lower half is zero unless the divisor has more than 16 bits.
 inline fn row(memory: Memory, squares: Squares, scaled: u32, digit: Byte) -> Int {
+  proved require squares.reach(memory, 255)
+  claim result == scaled * digit
+
   upper = products.of_half_and_byte(memory, squares, scaled >> 16, digit) << 16
   if scaled & 0xffff == 0 { return upper }
   upper + products.of_half_and_byte(memory, squares, scaled & 0xffff, digit)

@@ -1,7 +1,7 @@
 // Divides magnitudes by multiplying by a reciprocal from a table, and then mending the estimate.
 import ./cpu { Byte, Counts, Cpu, OperandBytes, byte_at, fits, is_magnitude, join }
 import ./squares { Squares }
-import ./tables { Memory, TableSet }
+import ./tables { Memory, Table, TableSet }
 
 pub fn byte_tables(squares: Squares) -> TableSet {
   squares.tables(1).union(TableSet.of(:byte_reciprocals))
@@ -137,7 +137,7 @@ fn length_of(value: Int) -> OperandBytes {
 }
 
 // Whether a number has exactly so many bytes, and its highest bit is set.
-spec fn is_scaled(value: Int, length: Int) -> Bool {
+pub spec fn is_scaled(value: Int, length: Int) -> Bool {
   1 << (8 * length - 1) <= value < 1 << (8 * length)
 }
 
@@ -222,6 +222,7 @@ fn estimate_digit(
 ) -> Byte {
   proved require leading >= 128, 0 <= window < 256 * (leading + 1)
   proved require memory.tables.has_all(long_tables(squares))
+  claim result == estimate_of(window, leading)
   claim result * (leading + 1) <= window
   claim result + max_shortfall >= 255 or window < (result + max_shortfall + 1) * leading
   claim cpu.took_at_most(old cpu, squares.byte_product_limit()
@@ -233,6 +234,29 @@ fn estimate_digit(
   spec (high, low) = (byte_at(window, 1), byte_at(window, 0))
   proof estimate_is_close(high, low, leading, reciprocal + 256, (product + window) / 256)
   byte_at(cpu.add(product, window, 2), 1)
+}
+
+pub spec fn estimate_of(head: Int, leading: Int) -> Int {
+  require 128 <= leading <= 255
+
+  (head / 256 * Table.leading_reciprocals.entry(leading) + head) / 256
+}
+
+// The same bounds hold of a whole window and divisor, whatever follows their first bytes.
+pub proof fn estimate_is_short(window: Int, divisor: Int, length: OperandBytes) {
+  require is_scaled(divisor, length), 0 <= window < 256 * divisor
+
+  spec (head, leading) = (window >> (8 * (length - 1)), divisor >> (8 * (length - 1)))
+  claim 128 <= leading <= 255 and 0 <= head < 256 * (leading + 1)
+  claim 0 <= estimate_of(head, leading) <= 255
+  claim estimate_of(head, leading) * divisor
+    <= window
+    < (estimate_of(head, leading) + max_shortfall + 1) * divisor
+
+  prove 128 <= leading <= 255 and 0 <= head < 256 * (leading + 1) by { cases length }
+  spec digit = estimate_of(head, leading)
+  estimate_is_close(head / 256, head % 256, leading, 65_536 / (leading + 1), digit)
+  prove digit * divisor <= window < (digit + max_shortfall + 1) * divisor by { cases length }
 }
 
 proof fn estimate_is_close(high: Int, low: Int, leading: Int, reciprocal: Int, digit: Int) {

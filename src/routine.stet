@@ -117,7 +117,13 @@ internal spec fn Routine.value(self, a: Int, b: Int) -> Int {
   if (a < 0) != (b < 0) { -magnitude } else { magnitude }
 }
 
-spec fn Routine.magnitude(self, a: Int, b: Int) -> Int {
+pub proof fn equal_routines_agree(one: Routine, other: Routine, a: Int, b: Int) {
+  require one == other
+  claim one.value(a, b) == other.value(a, b)
+  claim one.tables() == other.tables()
+}
+
+internal spec fn Routine.magnitude(self, a: Int, b: Int) -> Int {
   match @method {
     :shifting | :squares(_) | :reciprocals(_) => @operation.true_result(a, b)
     :rough_reciprocals(_) => reciprocals.rough_quotient(a, b)
@@ -139,7 +145,7 @@ internal fn Routine.run(self, memory: Memory, a: Int, b: Int) -> Answer {
   magnitude = @run_on_magnitudes(edit cpu, memory, x, y)
   value = cpu.negate_if((a < 0) != (b < 0), magnitude, @result_bytes())
   prove x == a.abs() and y == b.abs()
-  proof signs_come_back(@operation, a, b)
+  proof signs_come_back(self, a, b)
   Answer { value, counts: cpu.counts }
 }
 
@@ -163,11 +169,11 @@ internal inline fn Routine.byte_value(self, memory: Memory, a: Int, b: Int) -> I
   if (a < 0) != (b < 0) { -magnitude } else { magnitude }
 }
 
-proof fn signs_come_back(operation: Operation, a: Int, b: Int) {
-  require operation.accepts(a, b)
+pub proof fn signs_come_back(routine: Routine, a: Int, b: Int) {
+  require routine.operation.accepts(a, b)
 
-  spec magnitude = operation.true_result(a.abs(), b.abs())
-  claim operation.true_result(a, b) == if (a < 0) != (b < 0) { -magnitude } else { magnitude }
+  spec magnitude = routine.magnitude(a.abs(), b.abs())
+  claim routine.value(a, b) == if (a < 0) != (b < 0) { -magnitude } else { magnitude }
 }
 
 internal fn Routine.operand_bytes(self) -> (OperandBytes, OperandBytes) {

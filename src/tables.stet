@@ -118,10 +118,41 @@ pub inline fn Memory.look_up(self, edit cpu: Cpu, table: Table, index: Int) -> I
   cpu.read(@contents, table.address(index), table.entry_bytes)
 }
 
-// The kernels read by address, and count their own lookups.
-pub inline fn Memory.byte(self, at: Int) -> Byte { @contents[at] }
+// The kernels read by address, and count their own lookups. They have to prove that each address is
+// in a table of the plan, which `entry_is_stored` shows.
+pub inline fn Memory.byte(self, at: Int) -> Byte {
+  proved require @is_built(at)
+  claim result == @stored_at(at, 1)
 
-pub inline fn Memory.word(self, at: Int) -> Int { @contents.load_le16(at) }
+  @contents[at]
+}
+
+pub inline fn Memory.word(self, at: Int) -> Int {
+  proved require @is_built(at), @is_built(at + 1)
+  claim result == @stored_at(at, 2)
+
+  @contents.load_le16(at)
+}
+
+pub spec fn Memory.is_built(self, at: Int) -> Bool {
+  opaque
+
+  claim if result { 0 <= at < memory_size }
+
+  Table.all.any(table => @tables.has(table) and table.covers(at))
+}
+
+pub spec fn Memory.stored_at(self, at: Int, size: Int) -> Int { stored(@contents, at, size) }
+
+pub proof fn entry_is_stored(memory: Memory, table: Table, index: Int) {
+  require memory.tables.has(table), table.first <= index <= table.last
+
+  spec at = table.address(index)
+  claim memory.is_built(at) and memory.is_built(at + table.entry_bytes - 1)
+  claim memory.stored_at(at, table.entry_bytes) == table.entry(index)
+
+  prove table.covers(at) and table.covers(at + table.entry_bytes - 1) by { cases table }
+}
 
 internal inline fn Table.address(self, index: Int) -> Int {
   @start + (index - @first) * @entry_bytes
