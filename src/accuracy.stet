@@ -1,5 +1,6 @@
 // How far off a result may be, and how far off an approximate routine really gets.
-import ./routine { Routine }
+import ./kernel { Kernel }
+import ./routine { Routine, equal_routines_agree }
 import ./tables { Memory }
 
 // The error that a caller accepts in each result.
@@ -107,56 +108,115 @@ pub proof fn equal_routines_err_alike(error: WorstError, one: Routine, other: Ro
   }
 }
 
-// Runs a byte routine on every input that it accepts.
+// Runs a byte routine's kernel, which is what a caller runs, on every input that it accepts.
 pub fn measure(routine: Routine) -> WorstError {
   proved require routine.operation.is_on_bytes()
   claim result.is_worst_of(routine)
 
-  memory = Memory.new(routine.tables())
+  (kernel, memory) = (Kernel.new(routine), Memory.new(routine.tables()))
   (a_bits, b_bits) = routine.operation.widths()
   (a_end, b_end) = (1 << (a_bits - 1), 1 << (b_bits - 1))
   var worst = WorstError {}
+  proof nothing_comes_before(worst, routine, -a_end)
   for a in -a_end..a_end {
-    invariant worst.is_tight_for(routine)
+    invariant worst.is_worst_before(routine, a, -b_end)
 
     (first, end) = if routine.operation is :square(_) { (a, a + 1) } else { (-b_end, b_end) }
+    proof refused_are_skipped(worst, routine, (a, -b_end), (a, first))
     for b in first..end {
-      invariant every x in -a_end..a {
-        every y in -128..128 { worst.covers_call(routine, x, y) }
+      invariant worst.is_worst_before(routine, a, b)
+
+      if b == 0 and routine.operation is :divide(_, _) {
+        proof refused_are_skipped(worst, routine, (a, b), (a, b + 1))
+        continue
       }
 
-      invariant every y in -128..b { worst.covers_call(routine, a, y) }
-      invariant worst.is_tight_for(routine)
-
-      if b == 0 and routine.operation is :divide(_, _) { continue }
+      proof equal_routines_agree(kernel.routine, routine, a, b)
       truth = if routine.operation is :divide(_, _) { a / b } else { a * b }
-      prove routine.operation.accepts(a, b) and truth == routine.operation.true_result(a, b)
-      value = routine.byte_value(memory, a, b)
-      proof still_covers(worst, worst.including(value, truth), routine)
-      worst = worst.including(value, truth)
+      next = worst.including(kernel.run(memory, a, b).value, truth)
+      proof one_more_call(worst, next, routine, a, b)
+      worst = next
     }
+
+    proof refused_are_skipped(worst, routine, (a, end), (a + 1, -b_end))
   }
 
+  proof nothing_comes_after(worst, routine, a_end, -b_end)
   worst
 }
 
-proof fn still_covers(before: WorstError, after: WorstError, routine: Routine) {
-  require after.units >= before.units
-  require if after.per_mille is some(most) { before.per_mille is some(less) and most >= less }
-  claim every a: Int {
-    every b: Int {
-      if before.covers_call(routine, a, b) { after.covers_call(routine, a, b) }
+// Whether an error is the worst of the calls that come before a pair of operands, in their order.
+spec fn WorstError.is_worst_before(self, routine: Routine, a: Int, b: Int) -> Bool {
+  opaque
+
+  @is_tight_for(routine) and every x: Int {
+    every y: Int {
+      if (x, y) < (a, b) { @covers_call(routine, x, y) }
     }
   }
 }
 
-fn WorstError.including(self, value: Int, truth: Int) -> WorstError {
-  claim result.covers(value, truth)
-  claim result.units >= @units
-  claim if result.per_mille is some(after) { @per_mille is some(before) and after >= before }
-  claim every tolerance: Tolerance {
-    if tolerance.admits(self) and tolerance.allows(value, truth) { tolerance.admits(result) }
+proof fn nothing_comes_before(error: WorstError, routine: Routine, a: Int) {
+  require error == WorstError {}, a == -(1 << (routine.operation.widths().0 - 1))
+  claim error.is_worst_before(routine, a, -(1 << (routine.operation.widths().1 - 1)))
+}
+
+proof fn nothing_comes_after(error: WorstError, routine: Routine, a: Int, b: Int) {
+  require error.is_worst_before(routine, a, b), a == 1 << (routine.operation.widths().0 - 1)
+  claim error.is_worst_of(routine)
+
+  prove every x: Int {
+    every y: Int {
+      if (x, y) >= (a, b) { not routine.operation.accepts(x, y) }
+    }
   }
+}
+
+proof fn refused_are_skipped(
+  error: WorstError,
+  routine: Routine,
+  from: (Int, Int),
+  to: (Int, Int),
+) {
+  require error.is_worst_before(routine, from.0, from.1)
+  require every x: Int {
+    every y: Int {
+      if from <= (x, y) and (x, y) < to { not routine.operation.accepts(x, y) }
+    }
+  }
+
+  claim error.is_worst_before(routine, to.0, to.1)
+}
+
+proof fn one_more_call(before: WorstError, after: WorstError, routine: Routine, a: Int, b: Int) {
+  require before.is_worst_before(routine, a, b), routine.operation.accepts(a, b)
+  require after.extends(before, routine.value(a, b), routine.operation.true_result(a, b))
+  claim after.is_worst_before(routine, a, b + 1)
+
+  prove after.covers_call(routine, a, b)
+  prove every x: Int {
+    every y: Int {
+      if before.covers_call(routine, x, y) { after.covers_call(routine, x, y) }
+    }
+  }
+
+  prove after.is_tight_for(routine)
+}
+
+// Whether an error is the least that covers both an earlier one and another answer.
+spec fn WorstError.extends(self, before: WorstError, value: Int, truth: Int) -> Bool {
+  opaque
+
+  @covers(value, truth)
+    and @units >= before.units
+    and (if @per_mille is some(most) { before.per_mille is some(less) and most >= less })
+    and every tolerance: Tolerance {
+      if tolerance.admits(before) and tolerance.allows(value, truth) { tolerance.admits(self) }
+    }
+}
+
+fn WorstError.including(self, value: Int, truth: Int) -> WorstError {
+  claim result.extends(self, value, truth)
 
   error = (value - truth).abs()
   per_mille: Int? = match @per_mille {

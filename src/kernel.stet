@@ -104,6 +104,17 @@ pub spec fn Kernel.can_run(self, memory: Memory, a: Int, b: Int) -> Bool {
   @routine.operation.accepts(a, b) and memory.tables.has_all(@routine.tables())
 }
 
+pub inline fn Kernel.run(self, memory: Memory, a: Operand, b: Operand) -> Answer {
+  proved require @can_run(memory, a, b)
+  claim result.value == @routine.value(a, b)
+
+  match @kind {
+    :product => @multiply(memory, a, b)
+    :square => @square(memory, a)
+    :quotient => @divide(memory, a, b)
+  }
+}
+
 // In these three, each kind of squares has an arm of its own, so that it's compiled as a constant.
 
 pub inline fn Kernel.multiply(self, memory: Memory, a: Operand, b: Operand) -> Answer {

@@ -25,13 +25,7 @@ fn Rivals.expect_same(self, a: Int, other: Int) {
   expect @kernel.fits(a, b) == is_accepted
   if not is_accepted { return }
 
-  answer = match @routine.operation {
-    :square(_) => @kernel.square(@memory, a)
-    :multiply(_, _) => @kernel.multiply(@memory, a, b)
-    :divide(_, _) => @kernel.divide(@memory, a, b)
-  }
-
-  expect answer == @routine.run(@memory, a, b)
+  expect @kernel.run(@memory, a, b) == @routine.run(@memory, a, b)
 }
 
 test "a kernel gives its routine's value and counts, for every pair of bytes" {

@@ -149,26 +149,6 @@ internal fn Routine.run(self, memory: Memory, a: Int, b: Int) -> Answer {
   Answer { value, counts: cpu.counts }
 }
 
-// The value that `run` gives. An approximate method is called directly, since measuring an error
-// makes up to 65,536 of these calls and has no use for their counts.
-internal inline fn Routine.byte_value(self, memory: Memory, a: Int, b: Int) -> Int {
-  proved require @operation.is_on_bytes(),
-    @operation.accepts(a, b),
-    memory.tables.has_all(@tables())
-  claim result == @value(a, b)
-
-  var cpu = Cpu.new()
-  (x, y) = (a.abs(), b.abs())
-  magnitude = match (@method, @operation) {
-    (:rough_reciprocals(squares), _) => reciprocals.estimate(edit cpu, memory, squares, x, y)
-    (:logarithms(scale), :divide(_, _)) => scale.divide(edit cpu, memory, x, y)
-    (:logarithms(scale), _) => scale.multiply(edit cpu, memory, x, y)
-    else => return @run(memory, a, b).value
-  }
-
-  if (a < 0) != (b < 0) { -magnitude } else { magnitude }
-}
-
 pub proof fn signs_come_back(routine: Routine, a: Int, b: Int) {
   require routine.operation.accepts(a, b)
 
