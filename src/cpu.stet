@@ -1,7 +1,7 @@
 // The handheld's processor, which can add, subtract and shift one byte at a time.
 //
-// Every routine does its arithmetic here, so its counts are those of the steps that it really took.
-// A number of several bytes is kept in one Int. Adding two of them stands for a chain of byte
+// A plain routine keeps its numbers in Registers, which only this module can look into, so it can't
+// take a step that isn't counted. Adding two numbers of several bytes stands for a chain of byte
 // additions, each of which takes the carry of the one before, and is counted as that many. Each
 // step requires its numbers to fit the bytes that it's charged for, so none can be undercounted.
 
@@ -12,7 +12,6 @@ pub type OperandBytes = Int where 1 <= it <= 4
 pub type Length = Int where 1 <= it <= 8
 
 pub type Byte = Int where 0 <= it <= 255
-pub type Bit = Int where 0 <= it <= 1
 
 // The steps that some work takes. Each is on a single byte.
 pub data Counts {
@@ -53,9 +52,81 @@ pub fn Counts.is_within(self, limit: Counts) -> Bool {
   @lookups <= limit.lookups and @additions <= limit.additions and @shifts <= limit.shifts
 }
 
-pub type Cpu { pub readonly counts: Counts }
+// Whether an unsigned number can be held in so many bytes.
+pub spec fn fits(value: Int, bytes: Int) -> Bool { 0 <= value < 1 << (8 * bytes) }
+
+// Whether a number is the absolute value of a signed operand of so many bytes.
+pub spec fn is_magnitude(value: Int, bytes: Int) -> Bool { 0 <= value <= 1 << (8 * bytes - 1) }
+
+pub spec fn byte_at(value: Int, at: Int) -> Byte {
+  require at >= 0
+
+  (value >> (8 * at)) & 0xff
+}
+
+pub spec fn low_bytes(value: Int, count: OperandBytes) -> Int { value & ((1 << (8 * count)) - 1) }
+
+pub proof fn one_more_byte(value: Int, at: Int) {
+  require fits(value, 4), 1 <= at <= 3
+  claim low_bytes(value, at + 1) == low_bytes(value, at) + (byte_at(value, at) << (8 * at))
+}
+
+// A number on the handheld. It's sealed, so that other modules can't even compare two with `==`.
+pub type Register { held: Held<Int> }
+
+sealed Held
+
+pub inline fn Register.new(value: Int) -> Register { Register { held: Held(value) } }
+
+inline fn Register.number(self) -> Int { reveal @held }
+
+pub spec fn Register.value(self) -> Int { @number() }
+
+// These take no steps, as they only test a flag or a bit, or say which bytes are meant.
+
+pub fn Register.is_zero(self) -> Bool { @number() == 0 }
+
+pub fn Register.is_negative(self) -> Bool { @number() < 0 }
+
+pub fn Register.has_bit(self, bit: Int) -> Bool {
+  proved require 0 <= bit < 32
+
+  (@number() >> bit) & 1 == 1
+}
+
+pub fn Register.byte(self, at: Int) -> Register {
+  proved require 0 <= at <= 4
+  claim result.value() == byte_at(@value(), at)
+
+  Register((@number() >> (8 * at)) & 0xff)
+}
+
+pub fn Register.low_bytes(self, count: OperandBytes) -> Register {
+  claim result.value() == low_bytes(@value(), count)
+
+  Register(@number() & ((1 << (8 * count)) - 1))
+}
+
+pub fn Register.bytes_from(self, at: Int) -> Register {
+  proved require 0 <= at <= 4
+
+  Register(@number() >> (8 * at))
+}
+
+// Puts two numbers side by side.
+pub fn join(high: Register, low: Register, low_length: Length) -> Register {
+  proved require high.value() >= 0, low_length <= 7, fits(low.value(), low_length)
+
+  Register((high.number() << (8 * low_length)) + low.number())
+}
+
+// It can't be copied, as the steps of a copy would be lost.
+pub unique type Cpu { pub readonly counts: Counts }
 
 pub fn Cpu.new() -> Cpu { Cpu { counts: Counts {} } }
+
+// The only way to get a number out of a Register, after which the processor takes no more steps.
+pub fn Cpu.finish(take self, answer: Register) -> (Int, Counts) { (answer.number(), @counts) }
 
 // Whether the steps that were taken since `before` are within a limit.
 pub spec fn Cpu.took_at_most(self, before: Cpu, limit: Counts) -> Bool {
@@ -64,100 +135,93 @@ pub spec fn Cpu.took_at_most(self, before: Cpu, limit: Counts) -> Bool {
     and @counts.shifts <= before.counts.shifts + limit.shifts
 }
 
-// Whether an unsigned number can be held in so many bytes.
-pub spec fn fits(value: Int, bytes: Int) -> Bool { 0 <= value < 1 << (8 * bytes) }
-
-// Whether a number is the absolute value of a signed operand of so many bytes.
-pub spec fn is_magnitude(value: Int, bytes: Int) -> Bool { 0 <= value <= 1 << (8 * bytes - 1) }
-
-// Reads a table's entry, of one byte or two.
-pub fn Cpu.read(edit self, table: [u8], at: Int, bytes: Int) -> Int {
-  proved require 1 <= bytes <= 2, 0 <= at <= table.size - bytes
+// Reads an entry of one byte or two, from a table whose entry 0 would be at `origin`.
+pub inline fn Cpu.read(
+  edit self,
+  memory: [u8],
+  origin: Int,
+  index: Register,
+  bytes: Int,
+) -> Register {
+  proved require 1 <= bytes <= 2, 0 <= origin + index.value() * bytes <= memory.size - bytes
 
   @counts.lookups += bytes
-  if bytes == 1 { table[at] } else { table.load_le16(at) }
+  at = origin + index.number() * bytes
+  Register(if bytes == 1 { memory[at] } else { memory.load_le16(at) })
 }
 
-pub fn Cpu.add(edit self, a: Int, b: Int, bytes: Length) -> Int {
-  proved require a >= 0, b >= 0, fits(a + b, bytes)
+pub fn Cpu.add(edit self, a: Register, b: Register, bytes: Length) -> Register {
+  proved require a.value() >= 0, b.value() >= 0, fits(a.value() + b.value(), bytes)
 
   @counts.additions += bytes
-  a + b
+  Register(a.number() + b.number())
 }
 
 // Adds a part to the bytes of a total from `at` up, and leaves those below alone.
-pub fn Cpu.add_at(edit self, total: Int, part: Int, at: Int, bytes: Length) -> Int {
-  proved require total >= 0, part >= 0, 0 <= at <= 3, fits(total + (part << (8 * at)), at + bytes)
+pub fn Cpu.add_at(edit self, total: Register, part: Register, at: Int, bytes: Length) -> Register {
+  proved require total.value() >= 0, part.value() >= 0, 0 <= at <= 3
+  proved require fits(total.value() + (part.value() << (8 * at)), at + bytes)
 
   @counts.additions += bytes
-  total + (part << (8 * at))
+  Register(total.number() + (part.number() << (8 * at)))
 }
 
 // The carry is kept, as the result's ninth bit.
-pub fn Cpu.add_bytes(edit self, a: Byte, b: Byte) -> Int {
+pub fn Cpu.add_bytes(edit self, a: Register, b: Register) -> Register {
+  proved require fits(a.value(), 1), fits(b.value(), 1)
+
   @counts.additions += 1
-  a + b
+  Register(a.number() + b.number())
 }
 
 // The borrow is kept, as the result's sign.
-pub fn Cpu.subtract_bytes(edit self, a: Byte, b: Byte) -> Int {
+pub fn Cpu.subtract_bytes(edit self, a: Register, b: Register) -> Register {
+  proved require fits(a.value(), 1), fits(b.value(), 1)
+
   @counts.additions += 1
-  a - b
+  Register(a.number() - b.number())
 }
 
-pub fn Cpu.subtract(edit self, a: Int, b: Int, bytes: Length) -> Int {
-  proved require fits(a, bytes), 0 <= b <= a
+pub fn Cpu.subtract(edit self, a: Register, b: Register, bytes: Length) -> Register {
+  proved require fits(a.value(), bytes), 0 <= b.value() <= a.value()
 
   @counts.additions += bytes
-  a - b
+  Register(a.number() - b.number())
 }
 
 // Returns none if the subtraction borrows, so it also serves as a comparison.
-pub fn Cpu.try_subtract(edit self, a: Int, b: Int, bytes: Length) -> Int? {
-  proved require fits(a, bytes), fits(b, bytes)
+pub fn Cpu.try_subtract(edit self, a: Register, b: Register, bytes: Length) -> Register? {
+  proved require fits(a.value(), bytes), fits(b.value(), bytes)
 
   @counts.additions += bytes
-  if a >= b { a - b } else { none }
+  if a.number() >= b.number() { Register(a.number() - b.number()) } else { none }
 }
 
 // Gives or removes a sign. A negative number is in two's complement, with its sign in a flag.
-pub fn Cpu.negate_if(edit self, is_needed: Bool, value: Int, bytes: Length) -> Int {
-  proved require fits(value, bytes) or fits(-value, bytes)
+pub fn Cpu.negate_if(edit self, is_needed: Bool, a: Register, bytes: Length) -> Register {
+  proved require fits(a.value(), bytes) or fits(-a.value(), bytes)
 
   @counts.additions += if is_needed { bytes } else { 0 }
-  if is_needed { -value } else { value }
+  Register(if is_needed { -a.number() } else { a.number() })
 }
 
 // Doubles a number, and puts the carry in its lowest bit.
-pub fn Cpu.shift_left(edit self, value: Int, carry: Bit, bytes: Length) -> Int {
-  proved require value >= 0, fits(2 * value + carry, bytes)
+pub fn Cpu.shift_left(edit self, a: Register, carry: Bool, bytes: Length) -> Register {
+  proved require a.value() >= 0, fits(2 * a.value() + Int(carry), bytes)
 
   @counts.shifts += bytes
-  (value << 1) + carry
+  Register((a.number() << 1) + Int(carry))
 }
 
 // Halves a number, puts the carry in its highest bit, and also returns the bit that fell out.
-pub fn Cpu.shift_right(edit self, value: Int, carry: Bit, bytes: OperandBytes) -> (Int, Bit) {
-  proved require fits(value, bytes)
+pub fn Cpu.shift_right(
+  edit self,
+  a: Register,
+  carry: Bool,
+  bytes: OperandBytes,
+) -> (Register, Bool) {
+  proved require fits(a.value(), bytes)
 
   @counts.shifts += bytes
-  ((value >> 1) + (carry << (8 * bytes - 1)), value & 1)
-}
-
-// The functions below take no steps, as they only say which bytes are meant.
-
-pub fn byte_at(value: Int, at: Int) -> Byte { (value >> (8 * at)) & 0xff }
-
-pub fn low_bytes(value: Int, count: OperandBytes) -> Int { value & ((1 << (8 * count)) - 1) }
-
-pub proof fn one_more_byte(value: Int, at: Int) {
-  require fits(value, 4), 1 <= at <= 3
-  claim low_bytes(value, at + 1) == low_bytes(value, at) + (byte_at(value, at) << (8 * at))
-}
-
-// Puts two numbers side by side.
-pub fn join(high: Int, low: Int, low_length: Length) -> Int {
-  proved require high >= 0, low_length <= 7, fits(low, low_length)
-
-  (high << (8 * low_length)) + low
+  (Register((a.number() >> 1) + (Int(carry) << (8 * bytes - 1))), a.number() & 1 == 1)
 }

@@ -1,5 +1,5 @@
 // Multiplies and divides one-byte magnitudes approximately, by adding and subtracting logarithms.
-import ./cpu { Byte, Counts, Cpu, fits }
+import ./cpu { Counts, Cpu, Register, fits, is_magnitude }
 import ./tables { Memory, Table, TableSet }
 
 // A fine scale has half the error of a coarse one, and twice the antilogarithms.
@@ -20,51 +20,63 @@ pub const multiply_limit = Counts { lookups: 4, additions: 1 }
 pub const square_limit = Counts { lookups: 3, additions: 1 }
 pub const divide_limit = Counts { lookups: 3, additions: 1 }
 
-internal inline fn Scale.multiply(self, edit cpu: Cpu, memory: Memory, a: Byte, b: Byte) -> Int {
-  proved require a <= 128, b <= 128, memory.tables.has_all(@multiply_tables())
-  claim result == @product(a, b) and fits(result, 2)
+internal fn Scale.multiply(
+  self,
+  edit cpu: Cpu,
+  memory: Memory,
+  a: Register,
+  b: Register,
+) -> Register {
+  spec x = a.value()
+  spec y = b.value()
+  proved require is_magnitude(x, 1), is_magnitude(y, 1), memory.tables.has_all(@multiply_tables())
+  claim result.value() == @product(x, y) and fits(result.value(), 2)
   claim cpu.took_at_most(old cpu, multiply_limit)
 
-  if a == 0 or b == 0 { return 0 }
+  if a.is_zero() or b.is_zero() { return Register(0) }
   sum = cpu.add_bytes(memory.look_up(edit cpu, @logs, a), memory.look_up(edit cpu, @logs, b))
   @antilog(edit cpu, memory, sum)
 }
 
-internal fn Scale.square(self, edit cpu: Cpu, memory: Memory, a: Byte) -> Int {
-  proved require a <= 128, memory.tables.has_all(@multiply_tables())
-  claim result == @product(a, a) and fits(result, 2)
+internal fn Scale.square(self, edit cpu: Cpu, memory: Memory, a: Register) -> Register {
+  spec x = a.value()
+  proved require is_magnitude(x, 1), memory.tables.has_all(@multiply_tables())
+  claim result.value() == @product(x, x) and fits(result.value(), 2)
   claim cpu.took_at_most(old cpu, square_limit)
 
-  if a == 0 { return 0 }
+  if a.is_zero() { return Register(0) }
   log = memory.look_up(edit cpu, @logs, a)
   @antilog(edit cpu, memory, cpu.add_bytes(log, log))
 }
 
-internal inline fn Scale.divide(
+internal fn Scale.divide(
   self,
   edit cpu: Cpu,
   memory: Memory,
-  dividend: Byte,
-  divisor: Byte,
-) -> Int {
-  proved require dividend <= 128, 1 <= divisor <= 128, memory.tables.has_all(@divide_tables())
-  claim result == @quotient(dividend, divisor) and fits(result, 1)
+  dividend: Register,
+  divisor: Register,
+) -> Register {
+  spec x = dividend.value()
+  spec y = divisor.value()
+  proved require is_magnitude(x, 1), 1 <= y <= 128, memory.tables.has_all(@divide_tables())
+  claim result.value() == @quotient(x, y) and fits(result.value(), 1)
   claim cpu.took_at_most(old cpu, divide_limit)
 
-  if dividend == 0 { return 0 }
+  if dividend.is_zero() { return Register(0) }
   top = memory.look_up(edit cpu, @logs, dividend)
   bottom = memory.look_up(edit cpu, @logs, divisor)
-  difference = cpu.try_subtract(top, bottom, 1) else return 0
+  difference = cpu.try_subtract(top, bottom, 1) else return Register(0)
   memory.look_up(edit cpu, @antilogs, difference)
 }
 
 // The upper table starts at 128 or at 256, so a flag from the addition says which one to read.
-inline fn Scale.antilog(self, edit cpu: Cpu, memory: Memory, log: Int) -> Int {
-  proved require 0 <= log <= @upper_antilogs.last, memory.tables.has_all(@multiply_tables())
-  claim result == @antilog_of(log) and fits(result, 2)
+inline fn Scale.antilog(self, edit cpu: Cpu, memory: Memory, log: Register) -> Register {
+  proved require 0 <= log.value() <= @upper_antilogs.last, memory.tables.has_all(@multiply_tables())
+  claim result.value() == @antilog_of(log.value()) and fits(result.value(), 2)
   claim cpu.took_at_most(old cpu, Counts { lookups: 2 })
 
-  memory.look_up(edit cpu, if log <= @antilogs.last { @antilogs } else { @upper_antilogs }, log)
+  is_upper = log.has_bit(if self is :coarse { 7 } else { 8 })
+  memory.look_up(edit cpu, if is_upper { @upper_antilogs } else { @antilogs }, log)
 }
 
 // What the functions above return, in terms of the tables' entries.

@@ -1,12 +1,16 @@
+import ./helpers { number_in }
+
 test "powers of two come out exactly" {
   scale = each(Scale.all)
   memory = Memory.new(scale.multiply_tables())
   var cpu = Cpu.new()
   for i in 0..8 {
-    expect scale.square(edit cpu, memory, 1 << i) == 1 << (2 * i)
+    expect number_in(scale.square(edit cpu, memory, Register(1 << i))) == 1 << (2 * i)
     for j in 0..8 {
-      expect scale.multiply(edit cpu, memory, 1 << i, 1 << j) == 1 << (i + j)
-      expect scale.divide(edit cpu, memory, 1 << i, 1 << j) == (1 << i) / (1 << j)
+      expect number_in(scale.multiply(edit cpu, memory, Register(1 << i), Register(1 << j)))
+        == 1 << (i + j)
+      expect number_in(scale.divide(edit cpu, memory, Register(1 << i), Register(1 << j)))
+        == (1 << i) / (1 << j)
     }
   }
 }
@@ -15,7 +19,7 @@ test "a product, worked by hand" {
   // At 36 steps to a doubling, 100 is at step 239 and 7 at step 101. Step 340 is 696.6.
   memory = Memory.new(Scale.fine.multiply_tables())
   var cpu = Cpu.new()
-  expect Scale.fine.multiply(edit cpu, memory, 100, 7) == 697
+  expect number_in(Scale.fine.multiply(edit cpu, memory, Register(100), Register(7))) == 697
   expect cpu.counts == multiply_limit
 }
 
@@ -23,7 +27,9 @@ test "zero has no logarithm, and needs none" {
   scale = each(Scale.all)
   memory = Memory.new(scale.multiply_tables())
   var cpu = Cpu.new()
-  expect scale.multiply(edit cpu, memory, 0, 9) == 0 and scale.multiply(edit cpu, memory, 9, 0) == 0
-  expect scale.square(edit cpu, memory, 0) == 0 and scale.divide(edit cpu, memory, 0, 9) == 0
+  expect number_in(scale.multiply(edit cpu, memory, Register(0), Register(9))) == 0
+    and number_in(scale.multiply(edit cpu, memory, Register(9), Register(0))) == 0
+  expect number_in(scale.square(edit cpu, memory, Register(0))) == 0
+    and number_in(scale.divide(edit cpu, memory, Register(0), Register(9))) == 0
   expect cpu.counts == Counts {}
 }

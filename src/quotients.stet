@@ -83,6 +83,7 @@ pub inline fn by_rough_reciprocal(
   claim result.value == reciprocals.rough_quotient(dividend, divisor)
   claim dividend / divisor <= result.value <= min(dividend / divisor + 1, dividend)
 
+  proof reciprocals.rough_quotient_is_close(dividend, divisor)
   proof entry_is_stored(memory, :byte_reciprocals, max(divisor, 2))
   reciprocal = memory.byte(Table.byte_reciprocals.start + max(divisor, 2) - 2)
   estimate = products.of_bytes(memory, squares, dividend, reciprocal) >> 8

@@ -1,5 +1,5 @@
 // Divides magnitudes by multiplying by a reciprocal from a table, and then mending the estimate.
-import ./cpu { Byte, Counts, Cpu, OperandBytes, byte_at, fits, is_magnitude, join }
+import ./cpu { Byte, Counts, Cpu, OperandBytes, Register, byte_at, fits, is_magnitude, join }
 import ./squares { Squares }
 import ./tables { Memory, Table, TableSet }
 
@@ -15,23 +15,34 @@ pub spec fn rough_quotient(dividend: Int, divisor: Int) -> Int {
   if divisor < 2 { dividend } else { dividend * Int(256).ceil_div(divisor) / 256 }
 }
 
+pub proof fn rough_quotient_is_close(dividend: Byte, divisor: Byte) {
+  require dividend <= 128, 1 <= divisor <= 128
+
+  spec truth = dividend / divisor
+  claim truth <= rough_quotient(dividend, divisor) <= min(truth + 1, dividend)
+}
+
 // Returns the quotient of two one-byte magnitudes, or one more than that.
-pub inline fn estimate(
+pub fn estimate(
   edit cpu: Cpu,
   memory: Memory,
   squares: Squares,
-  dividend: Byte,
-  divisor: Byte,
-) -> Byte {
-  proved require dividend <= 128, 1 <= divisor <= 128, memory.tables.has_all(byte_tables(squares))
-  claim result == rough_quotient(dividend, divisor)
-  claim dividend / divisor <= result <= min(dividend / divisor + 1, dividend)
+  dividend: Register,
+  divisor: Register,
+) -> Register {
+  spec x = dividend.value()
+  spec y = divisor.value()
+  proved require is_magnitude(x, 1), 1 <= y <= 128, memory.tables.has_all(byte_tables(squares))
+  claim result.value() == rough_quotient(x, y)
+  claim x / y <= result.value() <= min(x / y + 1, x)
   claim cpu.took_at_most(old cpu, estimate_limit(squares))
 
+  proof rough_quotient_is_close(x, y)
+
   // The reciprocal of 1 would be 256, which isn't a byte.
-  if cpu.try_subtract(divisor, 2, 1) is none { return dividend }
+  if cpu.try_subtract(divisor, Register(2), 1) is none { return dividend }
   reciprocal = memory.look_up(edit cpu, :byte_reciprocals, divisor)
-  byte_at(squares.byte_product(edit cpu, memory, dividend, reciprocal), 1)
+  squares.byte_product(edit cpu, memory, dividend, reciprocal).byte(1)
 }
 
 pub fn divide_byte_limit(squares: Squares) -> Counts {
@@ -42,17 +53,19 @@ pub fn divide_byte(
   edit cpu: Cpu,
   memory: Memory,
   squares: Squares,
-  dividend: Byte,
-  divisor: Byte,
-) -> Int {
-  proved require dividend <= 128, 1 <= divisor <= 128, memory.tables.has_all(byte_tables(squares))
-  claim result == dividend / divisor
+  dividend: Register,
+  divisor: Register,
+) -> Register {
+  spec x = dividend.value()
+  spec y = divisor.value()
+  proved require is_magnitude(x, 1), 1 <= y <= 128, memory.tables.has_all(byte_tables(squares))
+  claim result.value() == x / y
   claim cpu.took_at_most(old cpu, divide_byte_limit(squares))
 
   quotient = estimate(edit cpu, memory, squares, dividend, divisor)
   product = squares.byte_product(edit cpu, memory, quotient, divisor)
   if cpu.try_subtract(dividend, product, 1) is none {
-    cpu.subtract(quotient, 1, 1)
+    cpu.subtract(quotient, Register(1), 1)
   } else {
     quotient
   }
@@ -95,45 +108,63 @@ pub fn divide(
   edit cpu: Cpu,
   memory: Memory,
   squares: Squares,
-  dividend: Int,
+  dividend: Register,
   dividend_bytes: OperandBytes,
-  divisor: Int,
+  divisor: Register,
   divisor_bytes: OperandBytes,
-) -> Int {
-  proved require is_magnitude(dividend, dividend_bytes), is_magnitude(divisor, divisor_bytes)
-  proved require divisor > 0, memory.tables.has_all(long_tables(squares))
-  claim result == dividend / divisor
+) -> Register {
+  spec x = dividend.value()
+  spec y = divisor.value()
+  proved require is_magnitude(x, dividend_bytes), is_magnitude(y, divisor_bytes)
+  proved require y > 0, memory.tables.has_all(long_tables(squares))
+  claim result.value() == x / y
   claim cpu.took_at_most(old cpu, divide_limit(squares, dividend_bytes, divisor_bytes))
 
   length = length_of(divisor)
-  if length > dividend_bytes { return 0 }
+  proof limit_covers_length(squares, dividend_bytes, divisor_bytes, length)
+  if length > dividend_bytes { return Register(0) }
 
   var top = dividend, bottom = divisor
   spec var doublings = 0
-  while byte_at(bottom, length - 1) < 128 {
-    invariant 0 <= doublings <= 7 and fits(bottom, length)
-    invariant top == dividend << doublings and bottom == divisor << doublings
+  while not bottom.has_bit(8 * length - 1) {
+    invariant 0 <= doublings <= 7 and fits(bottom.value(), length)
+    invariant top.value() == x << doublings and bottom.value() == y << doublings
     invariant cpu.took_at_most(old cpu, Counts {
       shifts: doublings * (length + dividend_bytes + 1),
     })
 
     decreases 7 - doublings
 
-    top = cpu.shift_left(top, 0, dividend_bytes + 1)
-    bottom = cpu.shift_left(bottom, 0, length)
+    top = cpu.shift_left(top, false, dividend_bytes + 1)
+    bottom = cpu.shift_left(bottom, false, length)
     spec doublings += 1
   }
 
-  prove top / bottom == dividend / divisor by { cases doublings }
+  prove top.value() / bottom.value() == x / y by { cases doublings }
   divide_scaled(edit cpu, memory, squares, top, dividend_bytes - length + 1, bottom, length)
 }
 
-// The bytes of a number, without its leading zeros.
-fn length_of(value: Int) -> OperandBytes {
-  proved require value > 0, fits(value, 4)
-  claim fits(value, result) and not fits(value, result - 1)
+proof fn limit_covers_length(
+  squares: Squares,
+  dividend_bytes: OperandBytes,
+  divisor_bytes: OperandBytes,
+  length: OperandBytes,
+) {
+  spec limit = divide_limit(squares, dividend_bytes, divisor_bytes)
+  claim Counts {}.is_within(limit)
+  claim if length <= min(dividend_bytes, divisor_bytes) {
+    limit_for_length(squares, dividend_bytes, length).is_within(limit)
+  }
+}
 
-  if value < 1 << 8 { 1 } else if value < 1 << 16 { 2 } else if value < 1 << 24 { 3 } else { 4 }
+// The bytes of a number, without its leading zeros.
+fn length_of(number: Register) -> OperandBytes {
+  proved require number.value() > 0, fits(number.value(), 4)
+  claim fits(number.value(), result) and not fits(number.value(), result - 1)
+
+  if not number.byte(3).is_zero() { return 4 }
+  if not number.byte(2).is_zero() { return 3 }
+  if number.byte(1).is_zero() { 1 } else { 2 }
 }
 
 // Whether a number has exactly so many bytes, and its highest bit is set.
@@ -145,24 +176,26 @@ fn divide_scaled(
   edit cpu: Cpu,
   memory: Memory,
   squares: Squares,
-  dividend: Int,
+  dividend: Register,
   digits: OperandBytes,
-  divisor: Int,
+  divisor: Register,
   length: OperandBytes,
-) -> Int {
-  proved require is_scaled(divisor, length), 0 <= dividend < divisor << (8 * digits)
+) -> Register {
+  spec x = dividend.value()
+  spec y = divisor.value()
+  proved require is_scaled(y, length), 0 <= x < y << (8 * digits)
   proved require memory.tables.has_all(long_tables(squares))
-  claim result == dividend / divisor
+  claim result.value() == x / y
   claim cpu.took_at_most(old cpu, digit_limit(squares, length).times(digits))
 
-  var quotient = 0, remainder = dividend >> (8 * digits)
+  var quotient = Register(0), remainder = dividend.bytes_from(digits)
   for at in reverse 0..digits {
-    invariant 0 <= remainder < divisor and fits(quotient, digits - at)
-    invariant quotient * divisor + remainder == dividend >> (8 * at)
+    invariant 0 <= remainder.value() < y and fits(quotient.value(), digits - at)
+    invariant quotient.value() * y + remainder.value() == x >> (8 * at)
     invariant cpu.took_at_most(old cpu, digit_limit(squares, length).times(digits - at))
 
-    window = join(remainder, byte_at(dividend, at), 1)
-    prove dividend >> (8 * at) == 256 * (dividend >> (8 * (at + 1))) + byte_at(dividend, at)
+    window = join(remainder, dividend.byte(at), 1)
+    prove x >> (8 * at) == 256 * (x >> (8 * (at + 1))) + byte_at(x, at)
     (digit, rest) = divide_digit(edit cpu, memory, squares, window, divisor, length)
     quotient = join(quotient, digit, 1)
     remainder = rest
@@ -184,30 +217,33 @@ fn divide_digit(
   edit cpu: Cpu,
   memory: Memory,
   squares: Squares,
-  window: Int,
-  divisor: Int,
+  window: Register,
+  divisor: Register,
   length: OperandBytes,
-) -> (Byte, Int) {
-  proved require is_scaled(divisor, length), 0 <= window < 256 * divisor
+) -> (Register, Register) {
+  spec x = window.value()
+  spec y = divisor.value()
+  proved require is_scaled(y, length), 0 <= x < 256 * y
   proved require memory.tables.has_all(long_tables(squares))
-  claim result.0 * divisor + result.1 == window and 0 <= result.1 < divisor
+  claim result.0.value() * y + result.1.value() == x
+  claim fits(result.0.value(), 1) and 0 <= result.1.value() < y
   claim cpu.took_at_most(old cpu, digit_limit(squares, length))
 
-  below = 8 * (length - 1)
-  var digit = estimate_digit(edit cpu, memory, squares, window >> below, divisor >> below)
-  prove digit * divisor <= window < (digit + max_shortfall + 1) * divisor by { cases length }
+  proof estimate_is_short(x, y, length)
+  (head, leading) = (window.bytes_from(length - 1), divisor.bytes_from(length - 1))
+  var digit = estimate_digit(edit cpu, memory, squares, head, leading)
   var rest = cpu.subtract(window, squares.row(edit cpu, memory, divisor, length, digit), length + 1)
-  spec first = digit
+  spec first = digit.value()
   spec before = cpu
   loop {
-    invariant first <= digit <= first + max_shortfall
-      and digit * divisor + rest == window
-      and rest >= 0
-    invariant cpu.took_at_most(before, Counts { additions: (digit - first) * (length + 2) })
-    decreases rest
+    invariant first <= digit.value() <= first + max_shortfall
+      and digit.value() * y + rest.value() == x
+      and rest.value() >= 0
+    invariant cpu.took_at_most(before, Counts { additions: (digit.value() - first) * (length + 2) })
+    decreases rest.value()
 
     rest = cpu.try_subtract(rest, divisor, length + 1) else return (digit, rest)
-    digit = cpu.add(digit, 1, 1)
+    digit = cpu.add(digit, Register(1), 1)
   }
 }
 
@@ -217,23 +253,28 @@ fn estimate_digit(
   edit cpu: Cpu,
   memory: Memory,
   squares: Squares,
-  window: Int,
-  leading: Byte,
-) -> Byte {
-  proved require leading >= 128, 0 <= window < 256 * (leading + 1)
+  head: Register,
+  leading: Register,
+) -> Register {
+  spec x = head.value()
+  spec y = leading.value()
+  proved require 128 <= y <= 255, 0 <= x < 256 * (y + 1)
   proved require memory.tables.has_all(long_tables(squares))
-  claim result == estimate_of(window, leading)
-  claim result * (leading + 1) <= window
-  claim result + max_shortfall >= 255 or window < (result + max_shortfall + 1) * leading
+  claim result.value() == estimate_of(x, y)
   claim cpu.took_at_most(old cpu, squares.byte_product_limit()
     .plus(Counts { lookups: 1, additions: 2 }))
 
-  // The table leaves out each reciprocal's leading 256. Adding the window makes up for that.
+  // The table leaves out each reciprocal's leading 256. Adding the head makes up for that.
   reciprocal = memory.look_up(edit cpu, :leading_reciprocals, leading)
-  product = squares.byte_product(edit cpu, memory, byte_at(window, 1), reciprocal)
-  spec (high, low) = (byte_at(window, 1), byte_at(window, 0))
-  proof estimate_is_close(high, low, leading, reciprocal + 256, (product + window) / 256)
-  byte_at(cpu.add(product, window, 2), 1)
+  product = squares.byte_product(edit cpu, memory, head.byte(1), reciprocal)
+  proof estimate_is_close(
+    x / 256,
+    x % 256,
+    y,
+    reciprocal.value() + 256,
+    (product.value() + x) / 256,
+  )
+  cpu.add(product, head, 2).byte(1)
 }
 
 pub spec fn estimate_of(head: Int, leading: Int) -> Int {
@@ -242,7 +283,7 @@ pub spec fn estimate_of(head: Int, leading: Int) -> Int {
   (head / 256 * Table.leading_reciprocals.entry(leading) + head) / 256
 }
 
-// The same bounds hold of a whole window and divisor, whatever follows their first bytes.
+// An estimate is never too high, and is short by at most `max_shortfall`.
 pub proof fn estimate_is_short(window: Int, divisor: Int, length: OperandBytes) {
   require is_scaled(divisor, length), 0 <= window < 256 * divisor
 

@@ -1,3 +1,5 @@
+import ./helpers { number_in }
+
 test "a digit's estimate is never high, and its worst shortfall is the one that's allowed for" {
   memory = Memory.new(long_tables(:quarter))
   var cpu = Cpu.new(), worst = 0
@@ -5,7 +7,8 @@ test "a digit's estimate is never high, and its worst shortfall is the one that'
   // The estimate is at its worst for the smallest leading bytes.
   for leading in [128, 129, 130, 131, 132, 133, 134, 135, 191, 254, 255] {
     for window in 0..256 * (leading + 1) {
-      digit = estimate_digit(edit cpu, memory, :quarter, window, leading)
+      digit =
+        number_in(estimate_digit(edit cpu, memory, :quarter, Register(window), Register(leading)))
       expect digit <= window / (leading + 1)
       worst = max(worst, min(window / leading, 255) - digit)
     }
@@ -19,15 +22,18 @@ test "a dividend just under, at and over a multiple of its divisor" (divisor: u1
   memory = Memory.new(long_tables(squares))
   var cpu = Cpu.new()
   (d, q) = (Int(divisor) + 1, Int(quotient) / 4 + 1)
-  expect divide(edit cpu, memory, squares, d * q - 1, 4, d, 4) == q - 1
-  expect divide(edit cpu, memory, squares, d * q, 4, d, 4) == q
-  expect divide(edit cpu, memory, squares, d * q + d - 1, 4, d, 4) == q
+  expect number_in(divide(edit cpu, memory, squares, Register(d * q - 1), 4, Register(d), 4))
+    == q - 1
+  expect number_in(divide(edit cpu, memory, squares, Register(d * q), 4, Register(d), 4)) == q
+  expect number_in(divide(edit cpu, memory, squares, Register(d * q + d - 1), 4, Register(d), 4))
+    == q
 }
 
 test "a long division's counts, worked by hand" {
   memory = Memory.new(long_tables(:quarter))
   var cpu = Cpu.new()
-  expect divide(edit cpu, memory, :quarter, 10_000, 2, 0x4000, 2) == 0
+  expect number_in(divide(edit cpu, memory, :quarter, Register(10_000), 2, Register(0x4000), 2))
+    == 0
 
   // One doubling of 3 bytes and 2 makes that 0x004e20 / 0x8000, which has a single digit.
   // - Its estimate takes the reciprocal 252, the product 0 × 252, and an addition of 2 bytes.

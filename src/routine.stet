@@ -1,6 +1,6 @@
 // A routine is one way to do one signed operation. It takes the signs off, has its method work on
 // the magnitudes, and puts the right sign back.
-import ./cpu { Counts, Cpu, Length, OperandBytes, fits, is_magnitude }
+import ./cpu { Counts, Cpu, Length, OperandBytes, Register, fits, is_magnitude }
 import ./logarithms { Scale }
 import ./operation { Operation, bytes_for }
 import ./reciprocals
@@ -138,15 +138,27 @@ internal fn Routine.run(self, memory: Memory, a: Int, b: Int) -> Answer {
   claim result.counts.is_within(@limit())
   claim terminates
 
+  // So there's no second processor to take steps on, or to get a number out of a Register with.
+  claim Cpu.new.calls.size == 1
+
   var cpu = Cpu.new()
+  answer = @run_on(edit cpu, memory, Register(a), Register(b))
+  (value, counts) = cpu.finish(answer)
+  Answer { value, counts }
+}
+
+fn Routine.run_on(self, edit cpu: Cpu, memory: Memory, a: Register, b: Register) -> Register {
+  proved require @operation.accepts(a.value(), b.value()), memory.tables.has_all(@tables())
+  claim result.value() == @value(a.value(), b.value())
+  claim cpu.took_at_most(old cpu, @limit())
+
   (a_bytes, b_bytes) = @operand_bytes()
-  x = cpu.negate_if(a < 0, a, a_bytes)
-  y = if @operation is :square(_) { x } else { cpu.negate_if(b < 0, b, b_bytes) }
+  x = cpu.negate_if(a.is_negative(), a, a_bytes)
+  y = if @operation is :square(_) { x } else { cpu.negate_if(b.is_negative(), b, b_bytes) }
   magnitude = @run_on_magnitudes(edit cpu, memory, x, y)
-  value = cpu.negate_if((a < 0) != (b < 0), magnitude, @result_bytes())
-  prove x == a.abs() and y == b.abs()
-  proof signs_come_back(self, a, b)
-  Answer { value, counts: cpu.counts }
+  prove x.value() == a.value().abs() and y.value() == b.value().abs()
+  proof signs_come_back(self, a.value(), b.value())
+  cpu.negate_if(a.is_negative() != b.is_negative(), magnitude, @result_bytes())
 }
 
 pub proof fn signs_come_back(routine: Routine, a: Int, b: Int) {
@@ -191,13 +203,20 @@ internal fn Routine.magnitude_limit(self) -> Counts {
   }
 }
 
-fn Routine.run_on_magnitudes(self, edit cpu: Cpu, memory: Memory, a: Int, b: Int) -> Int {
+fn Routine.run_on_magnitudes(
+  self,
+  edit cpu: Cpu,
+  memory: Memory,
+  a: Register,
+  b: Register,
+) -> Register {
   proved require memory.tables.has_all(@tables())
-  proved require is_magnitude(a, @operand_bytes().0), is_magnitude(b, @operand_bytes().1)
-  proved require if @operation is :divide(_, _) { b > 0 }
-  proved require if @operation is :square(_) { b == a }
-  claim fits(result, @result_bytes())
-  claim result == @magnitude(a, b)
+  proved require is_magnitude(a.value(), @operand_bytes().0),
+    is_magnitude(b.value(), @operand_bytes().1)
+  proved require if @operation is :divide(_, _) { b.value() > 0 }
+  proved require if @operation is :square(_) { b.value() == a.value() }
+  claim fits(result.value(), @result_bytes())
+  claim result.value() == @magnitude(a.value(), b.value())
   claim cpu.took_at_most(old cpu, @magnitude_limit())
 
   // A product takes the fewest steps with its longer operand first.

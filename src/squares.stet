@@ -1,6 +1,6 @@
 // Multiplies and squares magnitudes by looking up squares. Longer numbers go a byte at a time.
 import ./cpu {
-  Byte, Counts, Cpu, OperandBytes, byte_at, fits, is_magnitude, join, low_bytes, one_more_byte,
+  Counts, Cpu, OperandBytes, Register, byte_at, fits, is_magnitude, join, low_bytes, one_more_byte,
 }
 import ./tables { Memory, Table, TableSet }
 
@@ -25,12 +25,13 @@ internal spec fn Squares.reach(self, memory: Memory, largest: Int) -> Bool {
 }
 
 // The handheld keeps an upper table right after the lower one, so it has no choice to make here.
-inline fn Squares.look_up(self, edit cpu: Cpu, memory: Memory, index: Int) -> Int {
-  proved require 0 <= index <= @upper.last
-  proved require memory.tables.has(if index <= @lower.last { @lower } else { @upper })
-  claim result == if self is :whole { index * index } else { index * index / 4 }
+inline fn Squares.look_up(self, edit cpu: Cpu, memory: Memory, index: Register) -> Register {
+  spec n = index.value()
+  proved require 0 <= n <= @upper.last
+  proved require memory.tables.has(if n <= @lower.last { @lower } else { @upper })
+  claim result.value() == if self is :whole { n * n } else { n * n / 4 }
 
-  memory.look_up(edit cpu, if index <= @lower.last { @lower } else { @upper }, index)
+  memory.look_up_across(edit cpu, @lower, @upper, index)
 }
 
 internal fn Squares.byte_product_limit(self) -> Counts {
@@ -44,14 +45,17 @@ internal inline fn Squares.byte_product(
   self,
   edit cpu: Cpu,
   memory: Memory,
-  a: Byte,
-  b: Byte,
-) -> Int {
-  proved require @reach(memory, max(a, b))
-  claim result == a * b
+  a: Register,
+  b: Register,
+) -> Register {
+  spec x = a.value()
+  spec y = b.value()
+  proved require fits(x, 1), fits(y, 1), @reach(memory, max(x, y))
+  claim result.value() == x * y
   claim cpu.took_at_most(old cpu, @byte_product_limit())
 
-  distance = cpu.negate_if(a < b, cpu.subtract_bytes(a, b), 1)
+  difference = cpu.subtract_bytes(a, b)
+  distance = cpu.negate_if(difference.is_negative(), difference, 1)
   match self {
     :quarter => {
       sum = cpu.add_bytes(a, b)
@@ -60,12 +64,12 @@ internal inline fn Squares.byte_product(
     :whole => {
       // An odd distance is halved as if the larger byte were one less, which leaves the product
       // short by the smaller.
-      smaller = min(a, b)
-      (half, odd) = cpu.shift_right(distance, 0, 1)
+      smaller = if difference.is_negative() { a } else { b }
+      (half, is_odd) = cpu.shift_right(distance, false, 1)
       middle = cpu.add(smaller, half, 1)
       product =
         cpu.subtract(@look_up(edit cpu, memory, middle), @look_up(edit cpu, memory, half), 2)
-      if odd == 1 { cpu.add(product, smaller, 2) } else { product }
+      if is_odd { cpu.add(product, smaller, 2) } else { product }
     }
   }
 }
@@ -79,20 +83,22 @@ internal inline fn Squares.row(
   self,
   edit cpu: Cpu,
   memory: Memory,
-  a: Int,
+  a: Register,
   a_bytes: OperandBytes,
-  b: Byte,
-) -> Int {
-  proved require fits(a, a_bytes), @reach(memory, max(a, b))
-  claim result == a * b
+  b: Register,
+) -> Register {
+  spec x = a.value()
+  spec y = b.value()
+  proved require fits(x, a_bytes), fits(y, 1), @reach(memory, max(x, y))
+  claim result.value() == x * y
   claim cpu.took_at_most(old cpu, @row_limit(a_bytes))
 
-  var total = @byte_product(edit cpu, memory, byte_at(a, 0), b)
+  var total = @byte_product(edit cpu, memory, a.byte(0), b)
   for at in 1..a_bytes {
-    invariant total == low_bytes(a, at) * b
+    invariant total.value() == low_bytes(x, at) * y
 
-    proof one_more_byte(a, at)
-    total = cpu.add_at(total, @byte_product(edit cpu, memory, byte_at(a, at), b), at, 2)
+    proof one_more_byte(x, at)
+    total = cpu.add_at(total, @byte_product(edit cpu, memory, a.byte(at), b), at, 2)
   }
 
   total
@@ -106,21 +112,23 @@ internal fn Squares.multiply(
   self,
   edit cpu: Cpu,
   memory: Memory,
-  a: Int,
+  a: Register,
   a_bytes: OperandBytes,
-  b: Int,
+  b: Register,
   b_bytes: OperandBytes,
-) -> Int {
-  proved require is_magnitude(a, a_bytes), is_magnitude(b, b_bytes), @reach(memory, max(a, b))
-  claim result == a * b
+) -> Register {
+  spec x = a.value()
+  spec y = b.value()
+  proved require is_magnitude(x, a_bytes), is_magnitude(y, b_bytes), @reach(memory, max(x, y))
+  claim result.value() == x * y
   claim cpu.took_at_most(old cpu, @multiply_limit(a_bytes, b_bytes))
 
-  var total = @row(edit cpu, memory, a, a_bytes, byte_at(b, 0))
+  var total = @row(edit cpu, memory, a, a_bytes, b.byte(0))
   for at in 1..b_bytes {
-    invariant total == a * low_bytes(b, at)
+    invariant total.value() == x * low_bytes(y, at)
 
-    proof one_more_byte(b, at)
-    total = cpu.add_at(total, @row(edit cpu, memory, a, a_bytes, byte_at(b, at)), at, a_bytes + 1)
+    proof one_more_byte(y, at)
+    total = cpu.add_at(total, @row(edit cpu, memory, a, a_bytes, b.byte(at)), at, a_bytes + 1)
   }
 
   total
@@ -130,9 +138,10 @@ fn Squares.byte_square_limit(self) -> Counts {
   Counts { lookups: 2, additions: if self is :whole { 0 } else { 1 } }
 }
 
-fn Squares.byte_square(self, edit cpu: Cpu, memory: Memory, a: Byte) -> Int {
-  proved require @reach(memory, a)
-  claim result == a * a
+fn Squares.byte_square(self, edit cpu: Cpu, memory: Memory, a: Register) -> Register {
+  spec x = a.value()
+  proved require fits(x, 1), @reach(memory, x)
+  claim result.value() == x * x
   claim cpu.took_at_most(old cpu, @byte_square_limit())
 
   index = if self is :whole { a } else { cpu.add_bytes(a, a) }
@@ -156,22 +165,23 @@ internal fn Squares.square(
   self,
   edit cpu: Cpu,
   memory: Memory,
-  a: Int,
+  a: Register,
   bytes: OperandBytes,
-) -> Int {
-  proved require is_magnitude(a, bytes), @reach(memory, a)
-  claim result == a * a
+) -> Register {
+  spec x = a.value()
+  proved require is_magnitude(x, bytes), @reach(memory, x)
+  claim result.value() == x * x
   claim cpu.took_at_most(old cpu, @square_limit(bytes))
 
-  var total = @byte_square(edit cpu, memory, byte_at(a, 0))
+  var total = @byte_square(edit cpu, memory, a.byte(0))
   for at in 1..bytes {
-    invariant total == low_bytes(a, at) * low_bytes(a, at)
+    invariant total.value() == low_bytes(x, at) * low_bytes(x, at)
     invariant cpu.took_at_most(old cpu, @square_limit(at))
 
-    proof one_more_byte(a, at)
-    top = byte_at(a, at)
+    proof one_more_byte(x, at)
+    top = a.byte(at)
     total = join(@byte_square(edit cpu, memory, top), total, 2 * at)
-    cross = @row(edit cpu, memory, low_bytes(a, at), at, top)
+    cross = @row(edit cpu, memory, a.low_bytes(at), at, top)
     total = cpu.add_at(total, cpu.add(cross, cross, at + 2), at, at + 2)
   }
 

@@ -1,3 +1,5 @@
+import ./helpers { number_in }
+
 test "every pair of unsigned bytes, and the limit is reached" {
   squares = each(Squares.all)
   memory = Memory.new(squares.tables(2))
@@ -5,7 +7,7 @@ test "every pair of unsigned bytes, and the limit is reached" {
   for a in 0..256 {
     for b in 0..256 {
       var cpu = Cpu.new()
-      expect squares.byte_product(edit cpu, memory, a, b) == a * b
+      expect number_in(squares.byte_product(edit cpu, memory, Register(a), Register(b))) == a * b
       if cpu.counts == squares.byte_product_limit() { is_limit_reached = true }
     }
   }
@@ -17,7 +19,9 @@ test "a square takes fewer lookups than a product" {
   memory = Memory.new(Squares.quarter.tables(4))
   var multiplying = Cpu.new(), squaring = Cpu.new()
   a = 0x7654_3210
-  expect Squares.quarter.multiply(edit multiplying, memory, a, 4, a, 4) == a * a
-  expect Squares.quarter.square(edit squaring, memory, a, 4) == a * a
+  expect number_in(
+    Squares.quarter.multiply(edit multiplying, memory, Register(a), 4, Register(a), 4)
+  ) == a * a
+  expect number_in(Squares.quarter.square(edit squaring, memory, Register(a), 4)) == a * a
   expect multiplying.counts.lookups == 16 * 4 and squaring.counts.lookups == 4 * 2 + 6 * 4
 }

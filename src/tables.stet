@@ -1,5 +1,5 @@
 // The tables that a plan can choose from, and the bytes of those that it chose.
-import ./cpu { Byte, Cpu }
+import ./cpu { Byte, Cpu, Register }
 
 // Each table has an entry for every index from `first` to `last`. An upper table carries on where
 // the one before it stops. It's separate so that a plan which doesn't reach it needn't pay for it.
@@ -111,11 +111,28 @@ pub fn Memory.bytes_of(self, table: Table) -> [u8] {
 }
 
 // Reads an entry from the bytes that were built. Each of its bytes counts as a lookup.
-pub inline fn Memory.look_up(self, edit cpu: Cpu, table: Table, index: Int) -> Int {
-  proved require @tables.has(table), table.first <= index <= table.last
-  claim result == table.entry(index)
+pub inline fn Memory.look_up(self, edit cpu: Cpu, table: Table, index: Register) -> Register {
+  proved require @tables.has(table), table.first <= index.value() <= table.last
+  claim result.value() == table.entry(index.value())
 
-  cpu.read(@contents, table.address(index), table.entry_bytes)
+  cpu.read(@contents, table.address(0), index, table.entry_bytes)
+}
+
+// Reads a table and the upper one that follows it as if they were one, with no test of the index.
+pub inline fn Memory.look_up_across(
+  self,
+  edit cpu: Cpu,
+  lower: Table,
+  upper: Table,
+  index: Register,
+) -> Register {
+  spec table = if index.value() <= lower.last { lower } else { upper }
+  proved require upper.address(0) == lower.address(0), upper.entry_bytes == lower.entry_bytes
+  proved require @tables.has(table), table.first <= index.value() <= table.last
+  claim result.value() == table.entry(index.value())
+
+  proof entry_is_stored(self, table, index.value())
+  cpu.read(@contents, lower.address(0), index, lower.entry_bytes)
 }
 
 // The kernels read by address, and count their own lookups. They have to prove that each address is

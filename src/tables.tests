@@ -1,3 +1,5 @@
+import ./helpers { number_in }
+
 test "a table's bytes, worked by hand" {
   memory = Memory.new(TableSet.of(:quarter_squares).union(TableSet.of(:upper_quarter_squares)))
   expect memory.bytes_of(:quarter_squares)[..12] == [0, 0, 0, 0, 1, 0, 2, 0, 4, 0, 6, 0]
@@ -23,7 +25,7 @@ test "every entry reads back, and counts a lookup for each of its bytes" {
   memory = Memory.new(TableSet.of(table))
   var cpu = Cpu.new()
   for index in table.first..=table.last {
-    expect memory.look_up(edit cpu, table, index) == table.entry(index)
+    expect number_in(memory.look_up(edit cpu, table, Register(index))) == table.entry(index)
   }
 
   expect cpu.counts.lookups == table.bytes()
