@@ -52,6 +52,35 @@ pub fn Counts.is_within(self, limit: Counts) -> Bool {
   @lookups <= limit.lookups and @additions <= limit.additions and @shifts <= limit.shifts
 }
 
+// Counts, as a claim works them out. Each plain routine has a formula for the steps that it takes,
+// and its kernel is proved to count by the same one.
+pub spec data Steps { lookups: Int = 0, additions: Int = 0, shifts: Int = 0 }
+
+internal spec fn Counts.steps(self) -> Steps { @saving(0) }
+
+// The steps of some work that takes its limit, but for so many additions.
+internal spec fn Counts.saving(self, additions: Int) -> Steps {
+  Steps { lookups: @lookups, additions: @additions - additions, shifts: @shifts }
+}
+
+pub spec fn Steps.plus(self, other: Steps) -> Steps {
+  Steps {
+    lookups: @lookups + other.lookups,
+    additions: @additions + other.additions,
+    shifts: @shifts + other.shifts,
+  }
+}
+
+pub spec fn Steps.times(self, n: Int) -> Steps {
+  Steps { lookups: @lookups * n, additions: @additions * n, shifts: @shifts * n }
+}
+
+pub spec fn Steps.is_within(self, limit: Counts) -> Bool {
+  0 <= @lookups <= limit.lookups
+    and 0 <= @additions <= limit.additions
+    and 0 <= @shifts <= limit.shifts
+}
+
 // Whether an unsigned number can be held in so many bytes.
 pub spec fn fits(value: Int, bytes: Int) -> Bool { 0 <= value < 1 << (8 * bytes) }
 
@@ -128,11 +157,9 @@ pub fn Cpu.new() -> Cpu { Cpu { counts: Counts {} } }
 // The only way to get a number out of a Register, after which the processor takes no more steps.
 pub fn Cpu.finish(take self, answer: Register) -> (Int, Counts) { (answer.number(), @counts) }
 
-// Whether the steps that were taken since `before` are within a limit.
-pub spec fn Cpu.took_at_most(self, before: Cpu, limit: Counts) -> Bool {
-  @counts.lookups <= before.counts.lookups + limit.lookups
-    and @counts.additions <= before.counts.additions + limit.additions
-    and @counts.shifts <= before.counts.shifts + limit.shifts
+// Whether these are just the steps that were taken since `before`.
+pub spec fn Cpu.took(self, before: Cpu, steps: Steps) -> Bool {
+  @counts.steps() == before.counts.steps().plus(steps)
 }
 
 // Reads an entry of one byte or two, from a table whose entry 0 would be at `origin`.

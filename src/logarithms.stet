@@ -1,5 +1,5 @@
 // Multiplies and divides one-byte magnitudes approximately, by adding and subtracting logarithms.
-import ./cpu { Counts, Cpu, Register, fits, is_magnitude }
+import ./cpu { Counts, Cpu, Register, Steps, fits, is_magnitude }
 import ./tables { Memory, Table, TableSet }
 
 // A fine scale has half the error of a coarse one, and twice the antilogarithms.
@@ -31,7 +31,7 @@ internal fn Scale.multiply(
   spec y = b.value()
   proved require is_magnitude(x, 1), is_magnitude(y, 1), memory.tables.has_all(@multiply_tables())
   claim result.value() == @product(x, y) and fits(result.value(), 2)
-  claim cpu.took_at_most(old cpu, multiply_limit)
+  claim cpu.took(old cpu, @multiply_steps(x, y))
 
   if a.is_zero() or b.is_zero() { return Register(0) }
   sum = cpu.add_bytes(memory.look_up(edit cpu, @logs, a), memory.look_up(edit cpu, @logs, b))
@@ -42,7 +42,7 @@ internal fn Scale.square(self, edit cpu: Cpu, memory: Memory, a: Register) -> Re
   spec x = a.value()
   proved require is_magnitude(x, 1), memory.tables.has_all(@multiply_tables())
   claim result.value() == @product(x, x) and fits(result.value(), 2)
-  claim cpu.took_at_most(old cpu, square_limit)
+  claim cpu.took(old cpu, @square_steps(x))
 
   if a.is_zero() { return Register(0) }
   log = memory.look_up(edit cpu, @logs, a)
@@ -60,7 +60,7 @@ internal fn Scale.divide(
   spec y = divisor.value()
   proved require is_magnitude(x, 1), 1 <= y <= 128, memory.tables.has_all(@divide_tables())
   claim result.value() == @quotient(x, y) and fits(result.value(), 1)
-  claim cpu.took_at_most(old cpu, divide_limit)
+  claim cpu.took(old cpu, @divide_steps(x, y))
 
   if dividend.is_zero() { return Register(0) }
   top = memory.look_up(edit cpu, @logs, dividend)
@@ -73,7 +73,7 @@ internal fn Scale.divide(
 inline fn Scale.antilog(self, edit cpu: Cpu, memory: Memory, log: Register) -> Register {
   proved require 0 <= log.value() <= @upper_antilogs.last, memory.tables.has_all(@multiply_tables())
   claim result.value() == @antilog_of(log.value()) and fits(result.value(), 2)
-  claim cpu.took_at_most(old cpu, Counts { lookups: 2 })
+  claim cpu.took(old cpu, Steps { lookups: @antilog_bytes(log.value()) })
 
   is_upper = log.has_bit(if self is :coarse { 7 } else { 8 })
   memory.look_up(edit cpu, if is_upper { @upper_antilogs } else { @antilogs }, log)
@@ -92,4 +92,31 @@ internal spec fn Scale.quotient(self, a: Int, b: Int) -> Int {
 spec fn Scale.antilog_of(self, log: Int) -> Int {
   if log < 0 or log > @upper_antilogs.last { return 0 }
   if log <= @antilogs.last { @antilogs.entry(log) } else { @upper_antilogs.entry(log) }
+}
+
+// The steps that they take. A zero takes none.
+
+internal spec fn Scale.multiply_steps(self, a: Int, b: Int) -> Steps {
+  claim result.is_within(multiply_limit)
+
+  if not (1 <= a <= 128 and 1 <= b <= 128) { return Steps {} }
+  Steps { lookups: 2 + @antilog_bytes(@logs.entry(a) + @logs.entry(b)), additions: 1 }
+}
+
+internal spec fn Scale.square_steps(self, a: Int) -> Steps {
+  claim result.is_within(square_limit)
+
+  if not (1 <= a <= 128) { return Steps {} }
+  Steps { lookups: 1 + @antilog_bytes(2 * @logs.entry(a)), additions: 1 }
+}
+
+internal spec fn Scale.divide_steps(self, a: Int, b: Int) -> Steps {
+  claim result.is_within(divide_limit)
+
+  if not (1 <= a <= 128 and 1 <= b <= 128) { return Steps {} }
+  Steps { lookups: 2 + Int(@logs.entry(a) >= @logs.entry(b)), additions: 1 }
+}
+
+spec fn Scale.antilog_bytes(self, log: Int) -> Int {
+  if log <= @antilogs.last { 1 } else { 2 }
 }

@@ -1,7 +1,7 @@
 // Divides magnitudes by multiplying by a reciprocal from a table, and then mending the estimate.
-import ./cpu { Byte, Counts, Cpu, OperandBytes, Register, byte_at, fits, is_magnitude, join }
+import ./cpu { Byte, Counts, Cpu, OperandBytes, Register, Steps, byte_at, fits, is_magnitude, join }
 import ./squares { Squares }
-import ./tables { Memory, Table, TableSet }
+import ./tables { Memory, TableSet }
 
 pub fn byte_tables(squares: Squares) -> TableSet {
   squares.tables(1).union(TableSet.of(:byte_reciprocals))
@@ -22,6 +22,13 @@ pub proof fn rough_quotient_is_close(dividend: Byte, divisor: Byte) {
   claim truth <= rough_quotient(dividend, divisor) <= min(truth + 1, dividend)
 }
 
+pub spec fn estimate_steps(squares: Squares, dividend: Int, divisor: Int) -> Steps {
+  claim result.is_within(estimate_limit(squares))
+
+  if divisor < 2 { return Steps { additions: 1 } }
+  estimate_limit(squares).saving(squares.savings(dividend, Int(256).ceil_div(divisor)))
+}
+
 // Returns the quotient of two one-byte magnitudes, or one more than that.
 pub fn estimate(
   edit cpu: Cpu,
@@ -35,7 +42,7 @@ pub fn estimate(
   proved require is_magnitude(x, 1), 1 <= y <= 128, memory.tables.has_all(byte_tables(squares))
   claim result.value() == rough_quotient(x, y)
   claim x / y <= result.value() <= min(x / y + 1, x)
-  claim cpu.took_at_most(old cpu, estimate_limit(squares))
+  claim cpu.took(old cpu, estimate_steps(squares, x, y))
 
   proof rough_quotient_is_close(x, y)
 
@@ -49,6 +56,16 @@ pub fn divide_byte_limit(squares: Squares) -> Counts {
   estimate_limit(squares).plus(squares.byte_product_limit()).plus(Counts { additions: 2 })
 }
 
+// The estimate is multiplied back and compared, and only mended if it's too high.
+pub spec fn divide_byte_steps(squares: Squares, dividend: Int, divisor: Int) -> Steps {
+  claim result.is_within(divide_byte_limit(squares))
+
+  quotient = rough_quotient(dividend, divisor)
+  estimate_steps(squares, dividend, divisor)
+    .plus(squares.byte_product_limit().saving(squares.savings(quotient, divisor)))
+    .plus(Steps { additions: 1 + Int(dividend < quotient * divisor) })
+}
+
 pub fn divide_byte(
   edit cpu: Cpu,
   memory: Memory,
@@ -60,7 +77,7 @@ pub fn divide_byte(
   spec y = divisor.value()
   proved require is_magnitude(x, 1), 1 <= y <= 128, memory.tables.has_all(byte_tables(squares))
   claim result.value() == x / y
-  claim cpu.took_at_most(old cpu, divide_byte_limit(squares))
+  claim cpu.took(old cpu, divide_byte_steps(squares, x, y))
 
   quotient = estimate(edit cpu, memory, squares, dividend, divisor)
   product = squares.byte_product(edit cpu, memory, quotient, divisor)
@@ -76,7 +93,7 @@ pub fn long_tables(squares: Squares) -> TableSet {
 }
 
 // The most by which the estimate of a digit can fall short.
-const max_shortfall = 4
+pub const max_shortfall = 4
 
 // A short divisor leaves more digits to find, and a long one makes each of them slower, so this
 // takes the worst of its possible lengths.
@@ -102,6 +119,57 @@ fn limit_for_length(
   scaling.plus(digit_limit(squares, length).times(dividend_bytes - length + 1))
 }
 
+pub spec fn divide_steps(
+  squares: Squares,
+  dividend: Int,
+  dividend_bytes: OperandBytes,
+  divisor: Int,
+) -> Steps {
+  require is_magnitude(dividend, dividend_bytes), is_magnitude(divisor, 4), divisor > 0
+
+  (length, doublings) = shape_of(divisor)
+  if length > dividend_bytes { return Steps {} }
+  Steps { shifts: doublings * (length + dividend_bytes + 1) }.plus(
+    scaled_steps(
+      squares,
+      dividend << doublings,
+      dividend_bytes - length + 1,
+      divisor << doublings,
+      length,
+    )
+  )
+}
+
+// A divisor's length, and the doublings that set its highest bit.
+pub spec fn shape_of(divisor: Int) -> (OperandBytes, Int) {
+  require is_magnitude(divisor, 4), divisor > 0
+  claim 0 <= result.1 <= 7 and is_scaled(divisor << result.1, result.0)
+  claim fits(divisor, result.0) and not fits(divisor, result.0 - 1)
+
+  zeros = u32(divisor).leading_zeros()
+  (4 - zeros / 8, zeros % 8)
+}
+
+pub proof fn divide_is_within_limit(
+  squares: Squares,
+  dividend: Int,
+  dividend_bytes: OperandBytes,
+  divisor: Int,
+  divisor_bytes: OperandBytes,
+) {
+  require is_magnitude(dividend, dividend_bytes), is_magnitude(divisor, divisor_bytes), divisor > 0
+  claim divide_steps(squares, dividend, dividend_bytes, divisor)
+    .is_within(divide_limit(squares, dividend_bytes, divisor_bytes))
+
+  spec length = shape_of(divisor).0
+  limit_covers_length(squares, dividend_bytes, divisor_bytes, length)
+  prove length <= divisor_bytes
+  prove if length <= dividend_bytes {
+    divide_steps(squares, dividend, dividend_bytes, divisor)
+      .is_within(limit_for_length(squares, dividend_bytes, length))
+  }
+}
+
 // Long division in base 256. One table of 128 reciprocals serves for every divisor, since both
 // numbers are first doubled until the divisor's leading byte is at least 128.
 pub fn divide(
@@ -118,10 +186,10 @@ pub fn divide(
   proved require is_magnitude(x, dividend_bytes), is_magnitude(y, divisor_bytes)
   proved require y > 0, memory.tables.has_all(long_tables(squares))
   claim result.value() == x / y
-  claim cpu.took_at_most(old cpu, divide_limit(squares, dividend_bytes, divisor_bytes))
+  claim cpu.took(old cpu, divide_steps(squares, x, dividend_bytes, y))
 
   length = length_of(divisor)
-  proof limit_covers_length(squares, dividend_bytes, divisor_bytes, length)
+  prove length == shape_of(y).0
   if length > dividend_bytes { return Register(0) }
 
   var top = dividend, bottom = divisor
@@ -129,9 +197,7 @@ pub fn divide(
   while not bottom.has_bit(8 * length - 1) {
     invariant 0 <= doublings <= 7 and fits(bottom.value(), length)
     invariant top.value() == x << doublings and bottom.value() == y << doublings
-    invariant cpu.took_at_most(old cpu, Counts {
-      shifts: doublings * (length + dividend_bytes + 1),
-    })
+    invariant cpu.took(old cpu, Steps { shifts: doublings * (length + dividend_bytes + 1) })
 
     decreases 7 - doublings
 
@@ -140,6 +206,7 @@ pub fn divide(
     spec doublings += 1
   }
 
+  prove doublings == shape_of(y).1 by { cases doublings }
   prove top.value() / bottom.value() == x / y by { cases doublings }
   divide_scaled(edit cpu, memory, squares, top, dividend_bytes - length + 1, bottom, length)
 }
@@ -172,6 +239,53 @@ pub spec fn is_scaled(value: Int, length: Int) -> Bool {
   1 << (8 * length - 1) <= value < 1 << (8 * length)
 }
 
+pub spec fn scaled_steps(
+  squares: Squares,
+  dividend: Int,
+  digits: Int,
+  divisor: Int,
+  length: OperandBytes,
+) -> Steps {
+  require is_scaled(divisor, length), dividend >= 0, 0 <= digits <= 4
+  claim result.is_within(digit_limit(squares, length).times(digits))
+
+  digit_limit(squares, length)
+    .times(digits)
+    .saving(scaled_savings(squares, dividend, digits, divisor, length))
+}
+
+// The last digit comes from the dividend's last byte, and what the digits before it leave.
+pub spec fn scaled_savings(
+  squares: Squares,
+  dividend: Int,
+  digits: Int,
+  divisor: Int,
+  length: OperandBytes,
+) -> Int {
+  require is_scaled(divisor, length), dividend >= 0, 0 <= digits <= 4
+  claim 0 <= result <= digits * (7 * length + 11)
+  decreases digits
+
+  if digits == 0 { return 0 }
+  scaled_savings(squares, dividend / 256, digits - 1, divisor, length)
+    + digit_savings(squares, last_window(dividend, divisor), divisor, length)
+}
+
+pub spec fn last_window(dividend: Int, divisor: Int) -> Int {
+  require dividend >= 0, divisor > 0
+  claim 0 <= result < 256 * divisor
+
+  dividend / 256 % divisor * 256 + dividend % 256
+}
+
+pub proof fn is_last_window(dividend: Int, divisor: Int, quotient: Int, window: Int) {
+  require dividend >= 0, 0 <= window < 256 * divisor, dividend == 256 * quotient * divisor + window
+  claim window == last_window(dividend, divisor)
+
+  prove dividend / 256 == quotient * divisor + window / 256
+  prove dividend / 256 % divisor == window / 256
+}
+
 fn divide_scaled(
   edit cpu: Cpu,
   memory: Memory,
@@ -186,16 +300,18 @@ fn divide_scaled(
   proved require is_scaled(y, length), 0 <= x < y << (8 * digits)
   proved require memory.tables.has_all(long_tables(squares))
   claim result.value() == x / y
-  claim cpu.took_at_most(old cpu, digit_limit(squares, length).times(digits))
+  claim cpu.took(old cpu, scaled_steps(squares, x, digits, y, length))
 
   var quotient = Register(0), remainder = dividend.bytes_from(digits)
   for at in reverse 0..digits {
     invariant 0 <= remainder.value() < y and fits(quotient.value(), digits - at)
     invariant quotient.value() * y + remainder.value() == x >> (8 * at)
-    invariant cpu.took_at_most(old cpu, digit_limit(squares, length).times(digits - at))
+    invariant cpu.took(old cpu, scaled_steps(squares, x >> (8 * at), digits - at, y, length))
 
     window = join(remainder, dividend.byte(at), 1)
     prove x >> (8 * at) == 256 * (x >> (8 * (at + 1))) + byte_at(x, at)
+    proof is_last_window(x >> (8 * at), y, quotient.value(), window.value())
+    prove (x >> (8 * at)) / 256 == x >> (8 * (at + 1))
     (digit, rest) = divide_digit(edit cpu, memory, squares, window, divisor, length)
     quotient = join(quotient, digit, 1)
     remainder = rest
@@ -204,12 +320,34 @@ fn divide_scaled(
   quotient
 }
 
-fn digit_limit(squares: Squares, length: OperandBytes) -> Counts {
+pub fn digit_limit(squares: Squares, length: OperandBytes) -> Counts {
   estimating = squares.byte_product_limit().plus(Counts { lookups: 1, additions: 2 })
 
   // One subtraction for the estimate, a trial for each correction, and the trial that fails.
   mending = Counts { additions: (max_shortfall + 2) * (length + 1) + max_shortfall }
   estimating.plus(squares.row_limit(length)).plus(mending)
+}
+
+// A digit saves on its estimate's product, on its row, and on each correction that it doesn't need.
+pub spec fn digit_savings(
+  squares: Squares,
+  window: Int,
+  divisor: Int,
+  length: OperandBytes,
+) -> Int {
+  opaque
+
+  require is_scaled(divisor, length), 0 <= window < 256 * divisor
+  claim 0 <= result <= 7 * length + 11
+
+  proof estimate_is_short(window, divisor, length)
+
+  (head, leading) = (window >> (8 * (length - 1)), divisor >> (8 * (length - 1)))
+  first = estimate_of(head, leading)
+  prove first <= window / divisor <= first + max_shortfall
+  squares.savings(head / 256, reciprocal_of(leading))
+    + squares.row_savings(divisor, length, first)
+    + (first + max_shortfall - window / divisor) * (length + 2)
 }
 
 // Returns one byte of a quotient, and the remainder.
@@ -227,7 +365,7 @@ fn divide_digit(
   proved require memory.tables.has_all(long_tables(squares))
   claim result.0.value() * y + result.1.value() == x
   claim fits(result.0.value(), 1) and 0 <= result.1.value() < y
-  claim cpu.took_at_most(old cpu, digit_limit(squares, length))
+  claim cpu.took(old cpu, digit_limit(squares, length).saving(digit_savings(squares, x, y, length)))
 
   proof estimate_is_short(x, y, length)
   (head, leading) = (window.bytes_from(length - 1), divisor.bytes_from(length - 1))
@@ -239,9 +377,10 @@ fn divide_digit(
     invariant first <= digit.value() <= first + max_shortfall
       and digit.value() * y + rest.value() == x
       and rest.value() >= 0
-    invariant cpu.took_at_most(before, Counts { additions: (digit.value() - first) * (length + 2) })
+    invariant cpu.took(before, Steps { additions: (digit.value() - first) * (length + 2) })
     decreases rest.value()
 
+    prove if rest.value() < y { digit.value() == x / y }
     rest = cpu.try_subtract(rest, divisor, length + 1) else return (digit, rest)
     digit = cpu.add(digit, Register(1), 1)
   }
@@ -261,8 +400,12 @@ fn estimate_digit(
   proved require 128 <= y <= 255, 0 <= x < 256 * (y + 1)
   proved require memory.tables.has_all(long_tables(squares))
   claim result.value() == estimate_of(x, y)
-  claim cpu.took_at_most(old cpu, squares.byte_product_limit()
-    .plus(Counts { lookups: 1, additions: 2 }))
+  claim cpu.took(
+    old cpu,
+    squares.byte_product_limit()
+      .saving(squares.savings(x / 256, reciprocal_of(y)))
+      .plus(Steps { lookups: 1, additions: 2 }),
+  )
 
   // The table leaves out each reciprocal's leading 256. Adding the head makes up for that.
   reciprocal = memory.look_up(edit cpu, :leading_reciprocals, leading)
@@ -277,10 +420,16 @@ fn estimate_digit(
   cpu.add(product, head, 2).byte(1)
 }
 
+pub spec fn reciprocal_of(leading: Int) -> Int {
+  require leading > 0
+
+  65_536 / (leading + 1) - 256
+}
+
 pub spec fn estimate_of(head: Int, leading: Int) -> Int {
   require 128 <= leading <= 255
 
-  (head / 256 * Table.leading_reciprocals.entry(leading) + head) / 256
+  (head / 256 * reciprocal_of(leading) + head) / 256
 }
 
 // An estimate is never too high, and is short by at most `max_shortfall`.

@@ -1,6 +1,6 @@
 // A routine is one way to do one signed operation. It takes the signs off, has its method work on
 // the magnitudes, and puts the right sign back.
-import ./cpu { Counts, Cpu, Length, OperandBytes, Register, fits, is_magnitude }
+import ./cpu { Counts, Cpu, Length, OperandBytes, Register, Steps, fits, is_magnitude }
 import ./logarithms { Scale }
 import ./operation { Operation, bytes_for }
 import ./reciprocals
@@ -132,10 +132,59 @@ internal spec fn Routine.magnitude(self, a: Int, b: Int) -> Int {
   }
 }
 
+// The steps that a routine takes. A square negates its one operand once, and never its result.
+internal spec fn Routine.steps(self, a: Int, b: Int) -> Steps {
+  opaque
+
+  require @operation.accepts(a, b)
+  claim result.is_within(@limit())
+
+  @magnitude_steps(a.abs(), b.abs()).plus(Steps { additions: @negations(a, b) })
+}
+
+internal spec fn Routine.negations(self, a: Int, b: Int) -> Int {
+  (a_bytes, b_bytes) = @operand_bytes()
+  (if a < 0 { a_bytes } else { 0 })
+    + (if b < 0 and @operation is not :square(_) { b_bytes } else { 0 })
+    + (if (a < 0) != (b < 0) { @result_bytes() } else { 0 })
+}
+
+// Whether two numbers are the magnitudes of operands that a routine could be given.
+internal spec fn Routine.takes_magnitudes(self, a: Int, b: Int) -> Bool {
+  is_magnitude(a, @operand_bytes().0)
+    and is_magnitude(b, @operand_bytes().1)
+    and (if @operation is :divide(_, _) { b > 0 })
+    and (if @operation is :square(_) { b == a })
+}
+
+internal spec fn Routine.magnitude_steps(self, a: Int, b: Int) -> Steps {
+  require @takes_magnitudes(a, b)
+  claim result.is_within(@magnitude_limit())
+
+  (a_bytes, b_bytes) = @operand_bytes()
+  (longer, shorter) = (max(a_bytes, b_bytes), min(a_bytes, b_bytes))
+  (x, y) = if a_bytes < b_bytes { (b, a) } else { (a, b) }
+  match (@method, @operation) {
+    (:shifting, :divide(_, _)) => shifting.divide_limit(a_bytes, b_bytes).steps()
+    (:shifting, _) => shifting.multiply_steps(longer, y, shorter)
+    (:squares(squares), :square(_)) => squares.square_steps(a, a_bytes)
+    (:squares(squares), _) => squares.multiply_steps(x, longer, y, shorter)
+    (:reciprocals(squares), _) if longer == 1 => reciprocals.divide_byte_steps(squares, a, b)
+    (:reciprocals(squares), _) => {
+      proof reciprocals.divide_is_within_limit(squares, a, a_bytes, b, b_bytes)
+      reciprocals.divide_steps(squares, a, a_bytes, b)
+    }
+    (:rough_reciprocals(squares), _) => reciprocals.estimate_steps(squares, a, b)
+    (:logarithms(scale), :multiply(_, _)) => scale.multiply_steps(a, b)
+    (:logarithms(scale), :square(_)) => scale.square_steps(a)
+    (:logarithms(scale), :divide(_, _)) => scale.divide_steps(a, b)
+  }
+}
+
 internal fn Routine.run(self, memory: Memory, a: Int, b: Int) -> Answer {
   proved require @operation.accepts(a, b), memory.tables.has_all(@tables())
   claim result.value == @value(a, b)
-  claim result.counts.is_within(@limit())
+  claim result.counts.steps() == @steps(a, b) and result.counts.is_within(@limit())
   claim terminates
 
   // So there's no second processor to take steps on, or to get a number out of a Register with.
@@ -150,7 +199,7 @@ internal fn Routine.run(self, memory: Memory, a: Int, b: Int) -> Answer {
 fn Routine.run_on(self, edit cpu: Cpu, memory: Memory, a: Register, b: Register) -> Register {
   proved require @operation.accepts(a.value(), b.value()), memory.tables.has_all(@tables())
   claim result.value() == @value(a.value(), b.value())
-  claim cpu.took_at_most(old cpu, @limit())
+  claim cpu.took(old cpu, @steps(a.value(), b.value()))
 
   (a_bytes, b_bytes) = @operand_bytes()
   x = cpu.negate_if(a.is_negative(), a, a_bytes)
@@ -211,13 +260,10 @@ fn Routine.run_on_magnitudes(
   b: Register,
 ) -> Register {
   proved require memory.tables.has_all(@tables())
-  proved require is_magnitude(a.value(), @operand_bytes().0),
-    is_magnitude(b.value(), @operand_bytes().1)
-  proved require if @operation is :divide(_, _) { b.value() > 0 }
-  proved require if @operation is :square(_) { b.value() == a.value() }
+  proved require @takes_magnitudes(a.value(), b.value())
   claim fits(result.value(), @result_bytes())
   claim result.value() == @magnitude(a.value(), b.value())
-  claim cpu.took_at_most(old cpu, @magnitude_limit())
+  claim cpu.took(old cpu, @magnitude_steps(a.value(), b.value()))
 
   // A product takes the fewest steps with its longer operand first.
   (a_bytes, b_bytes) = @operand_bytes()

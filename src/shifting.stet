@@ -1,8 +1,16 @@
 // Multiplies and divides magnitudes one bit at a time, with no tables.
-import ./cpu { Counts, Cpu, OperandBytes, Register, fits, is_magnitude, join }
+import ./cpu { Counts, Cpu, OperandBytes, Register, Steps, fits, is_magnitude, join }
 
 pub fn multiply_limit(a_bytes: OperandBytes, b_bytes: OperandBytes) -> Counts {
   Counts { additions: 8 * b_bytes * a_bytes, shifts: 8 * b_bytes * (a_bytes + b_bytes) }
+}
+
+// There's an addition for each set bit.
+pub spec fn multiply_steps(a_bytes: OperandBytes, b: Int, b_bytes: OperandBytes) -> Steps {
+  require is_magnitude(b, b_bytes)
+  claim result.is_within(multiply_limit(a_bytes, b_bytes))
+
+  Steps { additions: b.count_ones() * a_bytes, shifts: 8 * b_bytes * (a_bytes + b_bytes) }
 }
 
 // Takes a pass for each bit of b, so that should be the shorter operand.
@@ -17,7 +25,7 @@ pub fn multiply(
   spec y = b.value()
   proved require is_magnitude(x, a_bytes), is_magnitude(y, b_bytes)
   claim result.value() == x * y
-  claim cpu.took_at_most(old cpu, multiply_limit(a_bytes, b_bytes))
+  claim cpu.took(old cpu, multiply_steps(a_bytes, y, b_bytes))
 
   // The product moves into `low` from the top, as b leaves it from the bottom.
   var high = Register(0), low = b
@@ -26,13 +34,14 @@ pub fn multiply(
     invariant 0 <= high.value() <= x and 0 <= moved < 1 << pass and fits(low.value(), b_bytes)
     invariant low.value() == moved * (1 << (8 * b_bytes - pass)) + (y >> pass)
     invariant high.value() * (1 << pass) + moved + x * (y >> pass) * (1 << pass) == x * y
-    invariant cpu.took_at_most(old cpu, Counts {
-      additions: pass * a_bytes,
+    invariant cpu.took(old cpu, Steps {
+      additions: (y.count_ones() - (y >> pass).count_ones()) * a_bytes,
       shifts: pass * (a_bytes + b_bytes),
     })
 
     prove low.value() & 1 == (y >> pass) & 1
     prove y >> pass == 2 * (y >> (pass + 1)) + (low.value() & 1)
+    proof one_more_bit(y, pass)
     if low.has_bit(0) { high = cpu.add(high, a, a_bytes) }
     (halved, carry) = cpu.shift_right(high, false, a_bytes)
     spec moved += Int(carry) * (1 << pass)
@@ -41,6 +50,12 @@ pub fn multiply(
   }
 
   join(high, low, b_bytes)
+}
+
+proof fn one_more_bit(value: Int, bit: Int) {
+  require is_magnitude(value, 4), 0 <= bit < 32
+  claim (value >> bit).count_ones() == (value >> (bit + 1)).count_ones() + ((value >> bit) & 1)
+  claim 0 <= value.count_ones() - (value >> bit).count_ones() <= bit
 }
 
 pub fn divide_limit(dividend_bytes: OperandBytes, divisor_bytes: OperandBytes) -> Counts {
@@ -59,13 +74,13 @@ pub fn divide(
   spec y = divisor.value()
   proved require is_magnitude(x, dividend_bytes), is_magnitude(y, divisor_bytes), y > 0
   claim result.value() == x / y
-  claim cpu.took_at_most(old cpu, divide_limit(dividend_bytes, divisor_bytes))
+  claim cpu.took(old cpu, divide_limit(dividend_bytes, divisor_bytes).steps())
 
   // On the handheld, the quotient and the dividend share their bytes. The shift that takes in a bit
   // of the one also gives out the next bit of the other.
   var quotient = Register(0), remainder = Register(0)
   for bit in reverse 0..8 * dividend_bytes {
-    invariant cpu.took_at_most(old cpu, Counts {
+    invariant cpu.took(old cpu, Steps {
       additions: (8 * dividend_bytes - bit) * divisor_bytes,
       shifts: (8 * dividend_bytes - bit) * (dividend_bytes + divisor_bytes),
     })

@@ -1,6 +1,7 @@
 // Multiplies and squares magnitudes by looking up squares. Longer numbers go a byte at a time.
 import ./cpu {
-  Counts, Cpu, OperandBytes, Register, byte_at, fits, is_magnitude, join, low_bytes, one_more_byte,
+  Counts, Cpu, OperandBytes, Register, Steps, byte_at, fits, is_magnitude, join, low_bytes,
+  one_more_byte,
 }
 import ./tables { Memory, Table, TableSet }
 
@@ -41,6 +42,14 @@ internal fn Squares.byte_product_limit(self) -> Counts {
   }
 }
 
+// A product of bytes needn't negate their difference if the first isn't the smaller. With whole
+// squares, it needn't make up for a difference that's even.
+internal spec fn Squares.savings(self, a: Int, b: Int) -> Int {
+  claim 0 <= result <= if self is :whole { 3 } else { 1 }
+
+  Int(a >= b) + if self is :whole and (a - b) % 2 == 0 { 2 } else { 0 }
+}
+
 internal inline fn Squares.byte_product(
   self,
   edit cpu: Cpu,
@@ -52,7 +61,7 @@ internal inline fn Squares.byte_product(
   spec y = b.value()
   proved require fits(x, 1), fits(y, 1), @reach(memory, max(x, y))
   claim result.value() == x * y
-  claim cpu.took_at_most(old cpu, @byte_product_limit())
+  claim cpu.took(old cpu, @byte_product_limit().saving(@savings(x, y)))
 
   difference = cpu.subtract_bytes(a, b)
   distance = cpu.negate_if(difference.is_negative(), difference, 1)
@@ -78,6 +87,14 @@ internal fn Squares.row_limit(self, a_bytes: OperandBytes) -> Counts {
   @byte_product_limit().times(a_bytes).plus(Counts { additions: 2 * (a_bytes - 1) })
 }
 
+internal spec fn Squares.row_savings(self, a: Int, a_bytes: Int, b: Int) -> Int {
+  require 0 <= a_bytes <= 4
+  claim 0 <= result <= 3 * a_bytes
+
+  if a_bytes == 0 { return 0 }
+  @row_savings(a, a_bytes - 1, b) + @savings(byte_at(a, a_bytes - 1), b)
+}
+
 // One row of a long multiplication, which is an unsigned number times a byte.
 internal inline fn Squares.row(
   self,
@@ -91,11 +108,12 @@ internal inline fn Squares.row(
   spec y = b.value()
   proved require fits(x, a_bytes), fits(y, 1), @reach(memory, max(x, y))
   claim result.value() == x * y
-  claim cpu.took_at_most(old cpu, @row_limit(a_bytes))
+  claim cpu.took(old cpu, @row_limit(a_bytes).saving(@row_savings(x, a_bytes, y)))
 
   var total = @byte_product(edit cpu, memory, a.byte(0), b)
   for at in 1..a_bytes {
     invariant total.value() == low_bytes(x, at) * y
+    invariant cpu.took(old cpu, @row_limit(at).saving(@row_savings(x, at, y)))
 
     proof one_more_byte(x, at)
     total = cpu.add_at(total, @byte_product(edit cpu, memory, a.byte(at), b), at, 2)
@@ -106,6 +124,32 @@ internal inline fn Squares.row(
 
 internal fn Squares.multiply_limit(self, a_bytes: OperandBytes, b_bytes: OperandBytes) -> Counts {
   @row_limit(a_bytes).times(b_bytes).plus(Counts { additions: (a_bytes + 1) * (b_bytes - 1) })
+}
+
+internal spec fn Squares.multiply_savings(
+  self,
+  a: Int,
+  a_bytes: OperandBytes,
+  b: Int,
+  b_bytes: Int,
+) -> Int {
+  require 0 <= b_bytes <= 4
+  claim 0 <= result <= 3 * a_bytes * b_bytes
+
+  if b_bytes == 0 { return 0 }
+  @multiply_savings(a, a_bytes, b, b_bytes - 1) + @row_savings(a, a_bytes, byte_at(b, b_bytes - 1))
+}
+
+internal spec fn Squares.multiply_steps(
+  self,
+  a: Int,
+  a_bytes: OperandBytes,
+  b: Int,
+  b_bytes: OperandBytes,
+) -> Steps {
+  claim result.is_within(@multiply_limit(a_bytes, b_bytes))
+
+  @multiply_limit(a_bytes, b_bytes).saving(@multiply_savings(a, a_bytes, b, b_bytes))
 }
 
 internal fn Squares.multiply(
@@ -121,11 +165,12 @@ internal fn Squares.multiply(
   spec y = b.value()
   proved require is_magnitude(x, a_bytes), is_magnitude(y, b_bytes), @reach(memory, max(x, y))
   claim result.value() == x * y
-  claim cpu.took_at_most(old cpu, @multiply_limit(a_bytes, b_bytes))
+  claim cpu.took(old cpu, @multiply_steps(x, a_bytes, y, b_bytes))
 
   var total = @row(edit cpu, memory, a, a_bytes, b.byte(0))
   for at in 1..b_bytes {
     invariant total.value() == x * low_bytes(y, at)
+    invariant cpu.took(old cpu, @multiply_steps(x, a_bytes, y, at))
 
     proof one_more_byte(y, at)
     total = cpu.add_at(total, @row(edit cpu, memory, a, a_bytes, b.byte(at)), at, a_bytes + 1)
@@ -142,7 +187,7 @@ fn Squares.byte_square(self, edit cpu: Cpu, memory: Memory, a: Register) -> Regi
   spec x = a.value()
   proved require fits(x, 1), @reach(memory, x)
   claim result.value() == x * x
-  claim cpu.took_at_most(old cpu, @byte_square_limit())
+  claim cpu.took(old cpu, @byte_square_limit().steps())
 
   index = if self is :whole { a } else { cpu.add_bytes(a, a) }
   @look_up(edit cpu, memory, index)
@@ -159,6 +204,19 @@ internal fn Squares.square_limit(self, bytes: OperandBytes) -> Counts {
   limit
 }
 
+internal spec fn Squares.square_savings(self, a: Int, bytes: OperandBytes) -> Int {
+  claim 0 <= 2 * result <= 3 * bytes * (bytes - 1)
+
+  if bytes == 1 { return 0 }
+  @square_savings(a, bytes - 1) + @row_savings(a, bytes - 1, byte_at(a, bytes - 1))
+}
+
+internal spec fn Squares.square_steps(self, a: Int, bytes: OperandBytes) -> Steps {
+  claim result.is_within(@square_limit(bytes))
+
+  @square_limit(bytes).saving(@square_savings(a, bytes))
+}
+
 // Each pair of different bytes is multiplied once and added twice, which saves almost half of the
 // lookups that `multiply` would make.
 internal fn Squares.square(
@@ -171,16 +229,20 @@ internal fn Squares.square(
   spec x = a.value()
   proved require is_magnitude(x, bytes), @reach(memory, x)
   claim result.value() == x * x
-  claim cpu.took_at_most(old cpu, @square_limit(bytes))
+  claim cpu.took(old cpu, @square_steps(x, bytes))
 
   var total = @byte_square(edit cpu, memory, a.byte(0))
   for at in 1..bytes {
     invariant total.value() == low_bytes(x, at) * low_bytes(x, at)
-    invariant cpu.took_at_most(old cpu, @square_limit(at))
+    invariant cpu.took(old cpu, @square_steps(x, at))
 
     proof one_more_byte(x, at)
     top = a.byte(at)
     total = join(@byte_square(edit cpu, memory, top), total, 2 * at)
+    prove @row_savings(low_bytes(x, at), at, top.value()) == @row_savings(x, at, top.value()) by {
+      cases at
+    }
+
     cross = @row(edit cpu, memory, a.low_bytes(at), at, top)
     total = cpu.add_at(total, cpu.add(cross, cross, at + 2), at, at + 2)
   }
