@@ -51,9 +51,8 @@ pub fn Calculator.table_bytes(self, table: Table) -> [u8] {
 
 pub fn Calculator.multiply(self, need: Int, a: Int, b: Int) -> Answer fails Refusal {
   claim succeeds == (@operation_of(need) is some(:multiply(_, _)) and @accepts(need, a, b))
-  claim if succeeds { is_accurate(@plan.choices[need], result.value, a * b) }
-  tested claim if succeeds { keeps_promises(@plan.choices[need], result, a * b) }
-  tested claim same as Calculator.plain_multiply
+  claim if succeeds { keeps_promises(@plan.choices[need], result, a * b) }
+  claim same as Calculator.plain_multiply
   claim never allocates
 
   kernel = @kernels.get(need) else fail :no_such_need(need)
@@ -66,9 +65,8 @@ pub fn Calculator.multiply(self, need: Int, a: Int, b: Int) -> Answer fails Refu
 
 pub fn Calculator.square(self, need: Int, a: Int) -> Answer fails Refusal {
   claim succeeds == (@operation_of(need) is some(:square(_)) and @accepts(need, a, a))
-  claim if succeeds { is_accurate(@plan.choices[need], result.value, a * a) }
-  tested claim if succeeds { keeps_promises(@plan.choices[need], result, a * a) }
-  tested claim same as Calculator.plain_square
+  claim if succeeds { keeps_promises(@plan.choices[need], result, a * a) }
+  claim same as Calculator.plain_square
   claim never allocates
 
   kernel = @kernels.get(need) else fail :no_such_need(need)
@@ -137,6 +135,7 @@ fn Calculator.plain_divide(self, need: Int, a: Int, b: Int) -> Answer fails Refu
 fn run(choice: Offer, memory: Memory, a: Int, b: Int) -> Answer fails Refusal {
   proved require memory.tables.has_all(choice.tables)
   claim succeeds == choice.need.operation.accepts(a, b)
+  claim if succeeds { choice.routine.gives(a, b, result) }
   claim if succeeds {
     keeps_promises(choice, result, choice.need.operation.true_result(a, b))
   }

@@ -4,9 +4,9 @@
 // Most of a routine's steps don't depend on its operands, so a kernel has them counted beforehand.
 // Each call then allows for those that do.
 import masks
-import ./cpu { Counts }
+import ./cpu { Counts, OperandBytes, Steps }
 import ./operation { Operation }
-import ./products { Magnitude, Pairs }
+import ./products { Magnitude, Pairs, is_block, is_triangle }
 import ./quotients { Divisor }
 import ./routine { Answer, Method, Routine, signs_come_back }
 import ./tables { Memory }
@@ -39,6 +39,23 @@ pub type Kernel {
   claim @a_bytes == @routine.operand_bytes().0
   claim @longer == max(@routine.operand_bytes().0, @routine.operand_bytes().1)
   claim @is_swapped == (@routine.operand_bytes().0 < @routine.operand_bytes().1)
+  claim if @kind is :square {
+    is_triangle(@lanes, @longer)
+  } else {
+    is_block(@lanes, 0, @longer, shorter_of(@routine))
+  }
+  claim @lookups == starting_counts(@routine).lookups
+    and @shifts == starting_counts(@routine).shifts
+  claim every signs in 0..4 {
+    @additions[signs]
+        == starting_counts(@routine).additions
+          + @routine.negations(if signs % 2 == 0 { -1 } else { 0 }, if signs < 2 { -1 } else { 0 })
+      or (@kind is :square and 1 <= signs <= 2)
+  }
+
+spec fn shorter_of(routine: Routine) -> OperandBytes {
+  min(routine.operand_bytes().0, routine.operand_bytes().1)
+}
 
 table kind_of(operation: Operation) -> Kind {
   :multiply(_, _) => :product
@@ -119,19 +136,22 @@ pub inline fn Kernel.run(self, memory: Memory, a: Operand, b: Operand) -> Answer
 
 pub inline fn Kernel.multiply(self, memory: Memory, a: Operand, b: Operand) -> Answer {
   proved require @kind is :product, @can_run(memory, a, b)
-  claim result.value == @routine.value(a, b)
+  claim @routine.gives(a, b, result)
 
   x: Magnitude = (if @is_swapped { b } else { a }).abs()
   y: Magnitude = (if @is_swapped { a } else { b }).abs()
+  proof signs_are_counted(self, a, b)
   var lookups = Int(@lookups), additions = Int(@additions[sign_index(a, b)]), magnitude = 0
   match @method {
     :squares(:quarter) => {
       pairs = Pairs(u32(x), u32(y))
+      proof products.block_is_saved(:quarter, x, y, @lanes, 0, @longer, shorter_of(@routine))
       additions -= pairs.skipped_additions(:quarter, @lanes)
       magnitude = pairs.product(memory, :quarter)
     }
     :squares(:whole) => {
       pairs = Pairs(u32(x), u32(y))
+      proof products.block_is_saved(:whole, x, y, @lanes, 0, @longer, shorter_of(@routine))
       additions -= pairs.skipped_additions(:whole, @lanes)
       magnitude = pairs.product(memory, :whole)
     }
@@ -146,6 +166,8 @@ pub inline fn Kernel.multiply(self, memory: Memory, a: Operand, b: Operand) -> A
   }
 
   prove magnitude == @routine.magnitude(a.abs(), b.abs())
+  prove @routine.magnitude_steps(a.abs(), b.abs())
+    == Steps { lookups, additions: additions - @routine.negations(a, b), shifts: @shifts }
   proof signs_come_back(@routine, a, b)
   Answer {
     value: with_sign(magnitude, a, b),
@@ -155,16 +177,19 @@ pub inline fn Kernel.multiply(self, memory: Memory, a: Operand, b: Operand) -> A
 
 pub inline fn Kernel.square(self, memory: Memory, a: Operand) -> Answer {
   proved require @kind is :square, @can_run(memory, a, a)
-  claim result.value == @routine.value(a, a)
+  claim @routine.gives(a, a, result)
 
   x: Magnitude = a.abs()
+  proof signs_are_counted(self, a, a)
   var lookups = Int(@lookups), additions = Int(@additions[sign_index(a, a)]), value = 0
   match @method {
     :squares(:quarter) => {
+      proof products.triangle_is_saved(:quarter, x, @lanes, @longer)
       additions -= Pairs(u32(x), u32(x)).skipped_additions(:quarter, @lanes)
       value = products.square_by_squares(memory, :quarter, x)
     }
     :squares(:whole) => {
+      proof products.triangle_is_saved(:whole, x, @lanes, @longer)
       additions -= Pairs(u32(x), u32(x)).skipped_additions(:whole, @lanes)
       value = products.square_by_squares(memory, :whole, x)
     }
@@ -179,6 +204,10 @@ pub inline fn Kernel.square(self, memory: Memory, a: Operand) -> Answer {
     }
   }
 
+  prove value == @routine.magnitude(x, x)
+  prove @routine.magnitude_steps(x, x)
+    == Steps { lookups, additions: additions - @routine.negations(a, a), shifts: @shifts }
+  proof signs_come_back(@routine, a, a)
   Answer { value, counts: Counts { lookups, additions, shifts: @shifts } }
 }
 
@@ -208,6 +237,13 @@ pub inline fn Kernel.divide(self, memory: Memory, a: Operand, b: Operand) -> Ans
 
 // It's 0 if both are negative, 1 if only b is, 2 if only a is, and otherwise 3.
 inline fn sign_index(a: Int, b: Int) -> Int { 3 + (a >> 63) + 2 * (b >> 63) }
+
+proof fn signs_are_counted(kernel: Kernel, a: Operand, b: Operand) {
+  require kernel.routine.operation.accepts(a, b)
+  claim kernel.additions[sign_index(a, b)]
+    == starting_counts(kernel.routine).additions + kernel.routine.negations(a, b)
+  claim kernel.routine.takes_magnitudes(a.abs(), b.abs())
+}
 
 inline fn with_sign(magnitude: Int, a: Int, b: Int) -> Int {
   if a ^ b < 0 { -magnitude } else { magnitude }

@@ -3,7 +3,7 @@
 // A mix of needs and operands defeats the host's branch predictor, so this code chooses with masks
 // and seldom branches. Every value still comes from shifts, additions and the plan's tables.
 import masks
-import ./cpu { Byte, byte_at }
+import ./cpu { Byte, OperandBytes, byte_at }
 import ./logarithms { Scale }
 import ./squares { Squares }
 import ./tables { Memory, entry_is_stored }
@@ -110,11 +110,142 @@ pub inline fn Pairs.new(first: u32, second: u32) -> Pairs {
 // How many fewer additions than their limit some of the pairs take. It agrees with
 // `additions_for_bytes`.
 pub inline fn Pairs.skipped_additions(self, squares: Squares, lanes: u16) -> Int {
+  claim result == savings_in(squares, @first, @second, lanes)
+
   negations = (@in_order & lanes).count_ones()
+  proof ones_are_counted(@in_order, lanes)
+  prove every lane in 0..16 {
+    lane_savings(squares, @first, @second, lanes, lane)
+      == both_have(@in_order, lanes, lane)
+        + if squares is :whole and has_bit(lanes, lane) and @distance[lane] & 1 == 0 {
+          2
+        } else {
+          0
+        }
+  }
+
   if squares is :quarter { return negations }
 
   even = masks.bitmask_x16(lane => @distance[lane] & 1 == 0)
+  proof ones_are_counted(even, lanes)
+  prove every lane in 0..16 {
+    lane_savings(squares, @first, @second, lanes, lane)
+      == both_have(@in_order, lanes, lane) + 2 * both_have(even, lanes, lane)
+  }
+
   negations + 2 * (even & lanes).count_ones()
+}
+
+pub spec fn savings_in(squares: Squares, first: Int, second: Int, lanes: u16) -> Int {
+  range_list(0, 16).sum(lane => lane_savings(squares, first, second, lanes, lane))
+}
+
+spec fn lane_savings(squares: Squares, first: Int, second: Int, lanes: u16, lane: Int) -> Int {
+  opaque
+
+  if not has_bit(lanes, lane) { return 0 }
+  squares.savings(byte_at(first, lane % 4), byte_at(second, lane / 4))
+}
+
+spec fn both_have(a: u16, b: u16, lane: Int) -> Int { Int(has_bit(a, lane) and has_bit(b, lane)) }
+
+proof fn ones_are_counted(a: u16, b: u16) {
+  claim (a & b).count_ones() == range_list(0, 16).sum(lane => both_have(a, b, lane))
+}
+
+// Whether some lanes pair the first number's bytes from..end with the second's first few.
+pub spec fn is_block(lanes: u16, from: Int, end: Int, rows: Int) -> Bool {
+  every lane in 0..16 {
+    has_bit(lanes, lane) == (from <= lane % 4 < end and lane / 4 < rows)
+  }
+}
+
+// Whether some lanes pair each of a number's bytes with those below it.
+pub spec fn is_triangle(lanes: u16, rows: Int) -> Bool {
+  every lane in 0..16 { has_bit(lanes, lane) == (lane % 4 < lane / 4 < rows) }
+}
+
+spec fn savings_in_row(squares: Squares, first: Int, second: Int, lanes: u16, j: Position) -> Int {
+  lane_savings(squares, first, second, lanes, 4 * j)
+    + lane_savings(squares, first, second, lanes, 4 * j + 1)
+    + lane_savings(squares, first, second, lanes, 4 * j + 2)
+    + lane_savings(squares, first, second, lanes, 4 * j + 3)
+}
+
+proof fn rows_add_up(squares: Squares, first: Int, second: Int, lanes: u16) {
+  claim savings_in(squares, first, second, lanes)
+    == savings_in_row(squares, first, second, lanes, 0)
+      + savings_in_row(squares, first, second, lanes, 1)
+      + savings_in_row(squares, first, second, lanes, 2)
+      + savings_in_row(squares, first, second, lanes, 3)
+}
+
+proof fn row_is_saved(
+  squares: Squares,
+  first: Int,
+  second: Int,
+  lanes: u16,
+  j: Position,
+  from: Position,
+  length: Int,
+) {
+  require first >= 0, 0 <= length <= 4 - from
+  require every i in 0..4 { has_bit(lanes, 4 * j + i) == (from <= i < from + length) }
+  claim savings_in_row(squares, first, second, lanes, j)
+    == squares.row_savings(first >> (8 * from), length, byte_at(second, j))
+
+  prove every i in 0..4 {
+    lane_savings(squares, first, second, lanes, 4 * j + i)
+      == if from <= i < from + length {
+        squares.savings(byte_at(first >> (8 * from), i - from), byte_at(second, j))
+      } else {
+        0
+      }
+  }
+
+  prove savings_in_row(squares, first, second, lanes, j)
+      == squares.row_savings(first >> (8 * from), length, byte_at(second, j)) by {
+    cases length
+  }
+}
+
+pub proof fn block_is_saved(
+  squares: Squares,
+  first: Int,
+  second: Int,
+  lanes: u16,
+  from: Position,
+  length: OperandBytes,
+  rows: Int,
+) {
+  require first >= 0, from + length <= 4, 0 <= rows <= 4, is_block(lanes, from, from + length, rows)
+  claim savings_in(squares, first, second, lanes)
+    == squares.multiply_savings(first >> (8 * from), length, second, rows)
+
+  rows_add_up(squares, first, second, lanes)
+  prove every j in 0..4 {
+    savings_in_row(squares, first, second, lanes, j)
+      == if j < rows {
+        squares.row_savings(first >> (8 * from), length, byte_at(second, j))
+      } else {
+        0
+      }
+  } by {
+    row_is_saved(squares, first, second, lanes, j, from, if j < rows { length } else { 0 })
+  }
+}
+
+pub proof fn triangle_is_saved(squares: Squares, a: Int, lanes: u16, bytes: OperandBytes) {
+  require a >= 0, is_triangle(lanes, bytes)
+  claim savings_in(squares, a, a, lanes) == squares.square_savings(a, bytes)
+
+  rows_add_up(squares, a, a, lanes)
+  prove every j in 0..4 {
+    savings_in_row(squares, a, a, lanes, j)
+      == if j < bytes { squares.row_savings(a, j, byte_at(a, j)) } else { 0 }
+  } by {
+    row_is_saved(squares, a, a, lanes, j, 0, if j < bytes { j } else { 0 })
+  }
 }
 
 // A long multiplication. Most numbers are shorter than their widths, so it often needs only the
@@ -122,6 +253,7 @@ pub inline fn Pairs.skipped_additions(self, squares: Squares, lanes: u16) -> Int
 pub inline fn Pairs.product(self, memory: Memory, squares: Squares) -> Int {
   proved require @first <= 1 << 31, @second <= 1 << 31, squares.reach(memory, max(@first, @second))
   claim result == @first * @second
+  claim never panics
 
   var halves = [u8(0); 16], middles = [u8(0); 16], shortfalls = [u8(0); 16]
   for lane in 0..16 {
@@ -137,6 +269,7 @@ pub inline fn Pairs.product(self, memory: Memory, squares: Squares) -> Int {
   }
 
   proof multiplies_out(self)
+  proof upper_halves_are_small(self)
   match squares {
     :quarter => add_up(@is_short, _ => 0, (i, j) => @by_quarters(memory, i, j))
     :whole => add_up(
@@ -146,7 +279,7 @@ pub inline fn Pairs.product(self, memory: Memory, squares: Squares) -> Int {
         proof squares_give_product(@a[i], @b[j], @smaller[i + 4 * j], @distance[i + 4 * j])
         product =
           entry(memory, squares, middles[i + 4 * j]) - entry(memory, squares, halves[i + 4 * j])
-        prove product == @a[i] * @b[j] - shortfalls[i + 4 * j]
+        prove product == @a[i] * @b[j] - shortfalls[i + 4 * j] and 0 <= product <= 255 * 255
         product
       },
     )
@@ -155,7 +288,7 @@ pub inline fn Pairs.product(self, memory: Memory, squares: Squares) -> Int {
 
 inline fn Pairs.by_quarters(self, memory: Memory, i: Position, j: Position) -> Int {
   proved require Squares.quarter.reach(memory, max(@first, @second))
-  claim result == @a[i] * @b[j]
+  claim result == @a[i] * @b[j] and 0 <= result <= 255 * 255
 
   proof squares_give_product(@a[i], @b[j], @smaller[i + 4 * j], @distance[i + 4 * j])
   entry(memory, :quarter, Int(@a[i]) + @b[j]) - entry(memory, :quarter, @distance[i + 4 * j])
@@ -185,6 +318,18 @@ spec fn Pairs.row(self, j: Position) -> Int {
     + 0x100 * (@a[1] * @b[j])
     + 0x1_0000 * (@a[2] * @b[j])
     + 0x100_0000 * (@a[3] * @b[j])
+}
+
+// So adding up the pairs doesn't overflow.
+proof fn upper_halves_are_small(pairs: Pairs) {
+  require pairs.first <= 1 << 31, pairs.second <= 1 << 31
+
+  spec a = pairs.a
+  spec b = pairs.b
+  claim a[2] * b[2] + 0x100 * (a[3] * b[2] + a[2] * b[3]) + 0x1_0000 * (a[3] * b[3]) <= 1 << 30
+
+  prove a[2] + 0x100 * a[3] <= 1 << 15 and b[2] + 0x100 * b[3] <= 1 << 15
+  prove (a[2] + 0x100 * a[3]) * (b[2] + 0x100 * b[3]) <= 1 << 30
 }
 
 proof fn multiplies_out(pairs: Pairs) {
@@ -273,6 +418,8 @@ pub inline fn of_bytes(memory: Memory, squares: Squares, a: Byte, b: Byte) -> In
 // A product of two bytes negates their difference if the first is the smaller. With whole squares,
 // it also makes up for a difference that's odd.
 pub inline fn additions_for_bytes(squares: Squares, a: Byte, b: Byte) -> Int {
+  claim result == squares.byte_product_limit().additions - squares.savings(a, b)
+
   4 + Int(a < b) + if squares is :whole { 2 * ((a ^ b) & 1) } else { 0 }
 }
 
@@ -309,7 +456,7 @@ pub inline fn by_logarithms(
   b: ByteMagnitude,
 ) -> (Int, Int) {
   proved require memory.tables.has_all(scale.multiply_tables())
-  claim result.0 == scale.product(a, b)
+  claim result.0 == scale.product(a, b) and result.1 == scale.multiply_steps(a, b).lookups
 
   log = logarithm(memory, scale, a) + logarithm(memory, scale, b)
 

@@ -121,6 +121,7 @@ pub proof fn equal_routines_agree(one: Routine, other: Routine, a: Int, b: Int) 
   require one == other
   claim one.value(a, b) == other.value(a, b)
   claim one.tables() == other.tables()
+  claim if one.operation.accepts(a, b) { one.steps(a, b) == other.steps(a, b) }
 }
 
 internal spec fn Routine.magnitude(self, a: Int, b: Int) -> Int {
@@ -130,6 +131,13 @@ internal spec fn Routine.magnitude(self, a: Int, b: Int) -> Int {
     :logarithms(scale) if @operation is :divide(_, _) => scale.quotient(a, b)
     :logarithms(scale) => scale.product(a, b)
   }
+}
+
+// Whether an answer has a routine's value and its steps. That leaves only one answer.
+internal spec fn Routine.gives(self, a: Int, b: Int, answer: Answer) -> Bool {
+  @operation.accepts(a, b)
+    and answer.value == @value(a, b)
+    and answer.counts.steps() == @steps(a, b)
 }
 
 // The steps that a routine takes. A square negates its one operand once, and never its result.
@@ -183,8 +191,7 @@ internal spec fn Routine.magnitude_steps(self, a: Int, b: Int) -> Steps {
 
 internal fn Routine.run(self, memory: Memory, a: Int, b: Int) -> Answer {
   proved require @operation.accepts(a, b), memory.tables.has_all(@tables())
-  claim result.value == @value(a, b)
-  claim result.counts.steps() == @steps(a, b) and result.counts.is_within(@limit())
+  claim @gives(a, b, result) and result.counts.is_within(@limit())
   claim terminates
 
   // So there's no second processor to take steps on, or to get a number out of a Register with.
