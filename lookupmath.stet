@@ -7,6 +7,8 @@
 
 pub module
 
+must be proved
+
 import ./src/accuracy
 import ./src/calculator
 import ./src/cpu

@@ -81,14 +81,10 @@ pub fn Calculator.square(self, need: Int, a: Int) -> Answer fails Refusal {
 pub fn Calculator.divide(self, need: Int, a: Int, b: Int) -> Answer fails Refusal {
   claim succeeds == (@operation_of(need) is some(:divide(_, _)) and @accepts(need, a, b))
   claim if succeeds {
-    b != 0 and is_accurate(@plan.choices[need], result.value, a / b)
-  }
-
-  tested claim if succeeds {
     b != 0 and keeps_promises(@plan.choices[need], result, a / b)
   }
 
-  tested claim same as Calculator.plain_divide
+  claim same as Calculator.plain_divide
   claim never allocates
 
   kernel = @kernels.get(need) else fail :no_such_need(need)

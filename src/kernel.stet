@@ -123,7 +123,7 @@ pub spec fn Kernel.can_run(self, memory: Memory, a: Int, b: Int) -> Bool {
 
 pub inline fn Kernel.run(self, memory: Memory, a: Operand, b: Operand) -> Answer {
   proved require @can_run(memory, a, b)
-  claim result.value == @routine.value(a, b)
+  claim @routine.gives(a, b, result)
 
   match @kind {
     :product => @multiply(memory, a, b)
@@ -214,10 +214,11 @@ pub inline fn Kernel.square(self, memory: Memory, a: Operand) -> Answer {
 pub inline fn Kernel.divide(self, memory: Memory, a: Operand, b: Operand) -> Answer {
   require b != 0
   proved require @kind is :quotient, @can_run(memory, a, b)
-  claim result.value == @routine.value(a, b)
+  claim @routine.gives(a, b, result)
 
   x: Magnitude = a.abs()
   y: Divisor = b.abs()
+  proof signs_are_counted(self, a, b)
   Answer { value, counts } = match @method {
     :reciprocals(:quarter) if @longer == 1 => quotients.by_byte_reciprocal(memory, :quarter, x, y)
     :reciprocals(:whole) if @longer == 1 => quotients.by_byte_reciprocal(memory, :whole, x, y)
@@ -230,6 +231,8 @@ pub inline fn Kernel.divide(self, memory: Memory, a: Operand, b: Operand) -> Ans
   }
 
   prove value == @routine.magnitude(x, y)
+  prove @routine.magnitude_steps(x, y)
+    == counts.steps().plus(Steps { additions: starting_counts(@routine).additions })
   proof signs_come_back(@routine, a, b)
   additions = counts.additions + @additions[sign_index(a, b)]
   Answer { value: with_sign(value, a, b), counts: Counts { ..counts, additions } }

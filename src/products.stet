@@ -110,7 +110,7 @@ pub inline fn Pairs.new(first: u32, second: u32) -> Pairs {
 // How many fewer additions than their limit some of the pairs take. It agrees with
 // `additions_for_bytes`.
 pub inline fn Pairs.skipped_additions(self, squares: Squares, lanes: u16) -> Int {
-  claim result == savings_in(squares, @first, @second, lanes)
+  claim result == savings_in(squares, @first, @second, lanes) and 0 <= result <= 192
 
   negations = (@in_order & lanes).count_ones()
   proof ones_are_counted(@in_order, lanes)

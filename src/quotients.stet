@@ -1,10 +1,15 @@
 // Divides magnitudes by the handheld's methods, arranged to be quick on the host, as
 // src/products.stet is. An Answer here has the steps that the handheld would take, but no signs.
+part proofs/long_division
+
 import masks
-import ./cpu { Byte, Counts, OperandBytes }
+import ./cpu { Byte, Counts, OperandBytes, Steps, byte_at, is_magnitude }
 import ./logarithms { Scale }
 import ./products { ByteMagnitude, Magnitude, Pairs }
-import ./reciprocals { estimate_is_short, estimate_of }
+import ./reciprocals {
+  digit_savings, estimate_is_short, estimate_of, last_window, max_shortfall, reciprocal_of,
+  scaled_savings, shape_of,
+}
 import ./routine { Answer }
 import ./squares { Squares }
 import ./tables { Memory, Table, entry_is_stored }
@@ -60,6 +65,7 @@ pub inline fn by_logarithms(
 ) -> Answer {
   proved require memory.tables.has_all(scale.divide_tables())
   claim result.value == scale.quotient(dividend, divisor)
+  claim result.counts.steps() == scale.divide_steps(dividend, divisor)
 
   difference =
     products.logarithm(memory, scale, dividend) - products.logarithm(memory, scale, divisor)
@@ -82,6 +88,7 @@ pub inline fn by_rough_reciprocal(
   proved require memory.tables.has_all(reciprocals.byte_tables(squares))
   claim result.value == reciprocals.rough_quotient(dividend, divisor)
   claim dividend / divisor <= result.value <= min(dividend / divisor + 1, dividend)
+  claim result.counts.steps() == reciprocals.estimate_steps(squares, dividend, divisor)
 
   proof reciprocals.rough_quotient_is_close(dividend, divisor)
   proof entry_is_stored(memory, :byte_reciprocals, max(divisor, 2))
@@ -106,6 +113,7 @@ pub inline fn by_byte_reciprocal(
 ) -> Answer {
   proved require memory.tables.has_all(reciprocals.byte_tables(squares))
   claim result.value == dividend / divisor
+  claim result.counts.steps() == reciprocals.divide_byte_steps(squares, dividend, divisor)
 
   Answer { value: estimate, counts } = by_rough_reciprocal(memory, squares, dividend, divisor)
   excess = Int(dividend < products.of_bytes(memory, squares, estimate, divisor))
@@ -174,7 +182,10 @@ pub inline fn by_long_division(
   divisor: Divisor,
 ) -> Answer {
   proved require memory.tables.has_all(reciprocals.long_tables(squares))
+  proved require is_magnitude(dividend, dividend_bytes)
   claim result.value == dividend / divisor
+  claim result.counts.steps()
+    == reciprocals.divide_steps(squares, dividend, dividend_bytes, divisor)
 
   scaling = u32(divisor).leading_zeros()
   scaled = u32(divisor) << scaling
@@ -182,19 +193,32 @@ pub inline fn by_long_division(
   proof entry_is_stored(memory, :leading_reciprocals, scaled >> 24)
   reciprocal = memory.byte(Table.leading_reciprocals.start + (scaled >> 24) - 128)
   layout = layouts[Int(squares)][dividend_bytes - 1][scaling >> 3]
+  spec division = division_of(squares, dividend, dividend_bytes, divisor)
+  prove shape_of(divisor) == (4 - (scaling >> 3), scaling & 7)
+    and reciprocal == reciprocal_of(scaled >> 24)
+  proof layouts_are_right(squares, dividend_bytes, division.length)
 
   // Every leading zero of the quotient takes the same steps, so only the digits after those are
   // worked out. Each of them puts its own additions in place of a zero's.
   zero_additions = products.additions_for_bytes(squares, 0, reciprocal)
   var additions = layout.additions + layout.digits * zero_additions
   var quotient = 0, estimates: u32 = 0
+  proof if dividend < divisor {
+    leading_zeros_are_counted(division, layout, dividend_bytes, 0)
+  }
+
   if dividend >= divisor {
+    proof first_window_fits(dividend, dividend_bytes, divisor)
     var digits_left = (scaling - u32(dividend).leading_zeros()) >> 3
     var window = dividend << (scaling - 8 * digits_left)
-    proof first_window_fits(dividend, divisor)
+    proof leading_zeros_are_counted(division, layout, dividend_bytes, digits_left + 1)
     loop {
       invariant 0 <= 8 * digits_left <= scaling and 0 <= window < 256 * scaled and quotient >= 0
       invariant dividend << (scaling - 8 * digits_left) == 256 * quotient * scaled + window
+      invariant digits_left < division.digits
+        and estimates < 1 << (8 * (division.digits - digits_left - 1))
+      invariant additions == division.additions(digits_left + 1, estimates)
+      invariant quotient < 1 << (8 * (3 - digits_left)) and -1000 <= additions <= 1000
       decreases digits_left
 
       proof estimate_is_short(window, scaled, 4)
@@ -206,13 +230,20 @@ pub inline fn by_long_division(
       // The estimate is short by at most 4, which three passes make up.
       mended = take_passes(window - row(memory, squares, scaled, estimate), scaled, 3)
       corrections = mended & 7
-      quotient = (quotient << 8) + estimate + corrections
       prove window == (estimate + corrections) * scaled + (mended >> 3)
         and 0 <= mended >> 3 < scaled
+      proof doublings_come_first(dividend, scaling, digits_left)
+      proof one_more_digit(
+        division, digits_left, quotient, window, estimates, estimate, corrections,
+      )
+      prove (estimates << 8) | u32(estimate) == 256 * estimates + estimate
+      prove estimate + corrections <= 255
+      quotient = (quotient << 8) + estimate + corrections
       prove dividend << (scaling - 8 * digits_left) == quotient * scaled + (mended >> 3)
       estimates = (estimates << 8) | u32(estimate)
       additions += products.additions_for_bytes(squares, high, reciprocal) - zero_additions
       additions += corrections * layout.additions_per_correction
+      prove additions == division.additions(digits_left, estimates)
       proof if digits_left == 0 {
         scaling_cancels(dividend, divisor, 1 << scaling, quotient, mended >> 3)
       }
@@ -224,24 +255,11 @@ pub inline fn by_long_division(
     }
   }
 
+  prove additions == division.additions(0, estimates) and -1000 <= additions <= 1000
+  proof rows_are_counted(squares, dividend, dividend_bytes, divisor, layout, estimates)
   additions -= Pairs(scaled, estimates).skipped_additions(squares, layout.lanes)
   shifts = layout.shifts + (scaling & 7) * layout.shifts_per_doubling
   Answer { value: quotient, counts: Counts { lookups: layout.lookups, additions, shifts } }
-}
-
-proof fn first_window_fits(dividend: Magnitude, divisor: Divisor) {
-  require dividend >= divisor
-
-  spec scaling = u32(divisor).leading_zeros()
-  spec digits_left = (scaling - u32(dividend).leading_zeros()) >> 3
-  claim 0 <= 8 * digits_left <= scaling
-  claim dividend << (scaling - 8 * digits_left) < 256 * (divisor << scaling)
-}
-
-proof fn scaling_cancels(dividend: Int, divisor: Int, factor: Int, quotient: Int, rest: Int) {
-  require dividend >= 0, divisor > 0, factor > 0, 0 <= rest < divisor * factor
-  require dividend * factor == quotient * (divisor * factor) + rest
-  claim quotient == dividend / divisor
 }
 
 // The lower half is zero unless the divisor has more than 16 bits.
