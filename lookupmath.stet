@@ -8,6 +8,8 @@
 pub module
 
 must be proved
+must not panic
+must terminate
 
 import ./src/accuracy
 import ./src/calculator

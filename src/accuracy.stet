@@ -1,6 +1,6 @@
 // How far off a result may be, and how far off an approximate routine really gets.
 import ./kernel { Kernel }
-import ./routine { Routine, equal_routines_agree }
+import ./routine { Routine, byte_values_are_small, equal_routines_agree }
 import ./tables { Memory }
 
 // The error that a caller accepts in each result.
@@ -119,12 +119,12 @@ pub fn measure(routine: Routine) -> WorstError {
   var worst = WorstError {}
   proof nothing_comes_before(worst, routine, -a_end)
   for a in -a_end..a_end {
-    invariant worst.is_worst_before(routine, a, -b_end)
+    invariant worst.is_worst_before(routine, a, -b_end) and worst.is_small()
 
     (first, end) = if routine.operation is :square(_) { (a, a + 1) } else { (-b_end, b_end) }
     proof refused_are_skipped(worst, routine, (a, -b_end), (a, first))
     for b in first..end {
-      invariant worst.is_worst_before(routine, a, b)
+      invariant worst.is_worst_before(routine, a, b) and worst.is_small()
 
       if b == 0 and routine.operation is :divide(_, _) {
         proof refused_are_skipped(worst, routine, (a, b), (a, b + 1))
@@ -132,6 +132,7 @@ pub fn measure(routine: Routine) -> WorstError {
       }
 
       proof equal_routines_agree(kernel.routine, routine, a, b)
+      proof byte_values_are_small(routine, a, b)
       truth = if routine.operation is :divide(_, _) { a / b } else { a * b }
       next = worst.including(kernel.run(memory, a, b).value, truth)
       proof one_more_call(worst, next, routine, a, b)
@@ -215,8 +216,11 @@ spec fn WorstError.extends(self, before: WorstError, value: Int, truth: Int) -> 
     }
 }
 
+spec fn WorstError.is_small(self) -> Bool { 0 <= (@per_mille else 0) <= 1000 << 17 }
+
 fn WorstError.including(self, value: Int, truth: Int) -> WorstError {
-  claim result.extends(self, value, truth)
+  proved require -(1 << 16) < value < 1 << 16, -(1 << 16) < truth < 1 << 16, @is_small()
+  claim result.extends(self, value, truth) and result.is_small()
 
   error = (value - truth).abs()
   per_mille: Int? = match @per_mille {

@@ -28,6 +28,10 @@ Counts is Shown {
 }
 
 pub fn Counts.plus(self, other: Counts) -> Counts {
+  require Int.min_value() <= @lookups + other.lookups <= Int.max_value()
+  require Int.min_value() <= @additions + other.additions <= Int.max_value()
+  require Int.min_value() <= @shifts + other.shifts <= Int.max_value()
+
   Counts {
     lookups: @lookups + other.lookups,
     additions: @additions + other.additions,
@@ -36,6 +40,10 @@ pub fn Counts.plus(self, other: Counts) -> Counts {
 }
 
 pub fn Counts.times(self, n: Int) -> Counts {
+  require Int.min_value() <= @lookups * n <= Int.max_value()
+  require Int.min_value() <= @additions * n <= Int.max_value()
+  require Int.min_value() <= @shifts * n <= Int.max_value()
+
   Counts { lookups: @lookups * n, additions: @additions * n, shifts: @shifts * n }
 }
 
@@ -145,6 +153,7 @@ pub fn Register.bytes_from(self, at: Int) -> Register {
 // Puts two numbers side by side.
 pub fn join(high: Register, low: Register, low_length: Length) -> Register {
   proved require high.value() >= 0, low_length <= 7, fits(low.value(), low_length)
+  proved require (high.value() << (8 * low_length)) + low.value() <= Int.max_value()
 
   Register((high.number() << (8 * low_length)) + low.number())
 }
@@ -162,6 +171,14 @@ pub spec fn Cpu.took(self, before: Cpu, steps: Steps) -> Bool {
   @counts.steps() == before.counts.steps().plus(steps)
 }
 
+// Whether so many more steps can be counted with no overflow.
+pub spec fn Cpu.has_room(self, limit: Counts) -> Bool {
+  max(
+    @counts.lookups + limit.lookups,
+    max(@counts.additions + limit.additions, @counts.shifts + limit.shifts),
+  ) <= Int.max_value()
+}
+
 // Reads an entry of one byte or two, from a table whose entry 0 would be at `origin`.
 pub inline fn Cpu.read(
   edit self,
@@ -170,7 +187,10 @@ pub inline fn Cpu.read(
   index: Register,
   bytes: Int,
 ) -> Register {
-  proved require 1 <= bytes <= 2, 0 <= origin + index.value() * bytes <= memory.size - bytes
+  proved require 1 <= bytes <= 2,
+    0 <= origin + index.value() * bytes <= memory.size - bytes,
+    fits(index.value(), 2)
+  proved require @has_room(Counts { lookups: bytes })
 
   @counts.lookups += bytes
   at = origin + index.number() * bytes
@@ -178,7 +198,8 @@ pub inline fn Cpu.read(
 }
 
 pub fn Cpu.add(edit self, a: Register, b: Register, bytes: Length) -> Register {
-  proved require a.value() >= 0, b.value() >= 0, fits(a.value() + b.value(), bytes)
+  proved require a.value() >= 0, b.value() >= 0, fits(a.value() + b.value(), min(bytes, 7))
+  proved require @has_room(Counts { additions: bytes })
 
   @counts.additions += bytes
   Register(a.number() + b.number())
@@ -188,6 +209,8 @@ pub fn Cpu.add(edit self, a: Register, b: Register, bytes: Length) -> Register {
 pub fn Cpu.add_at(edit self, total: Register, part: Register, at: Int, bytes: Length) -> Register {
   proved require total.value() >= 0, part.value() >= 0, 0 <= at <= 3
   proved require fits(total.value() + (part.value() << (8 * at)), at + bytes)
+  proved require total.value() + (part.value() << (8 * at)) <= Int.max_value()
+  proved require @has_room(Counts { additions: bytes })
 
   @counts.additions += bytes
   Register(total.number() + (part.number() << (8 * at)))
@@ -196,6 +219,7 @@ pub fn Cpu.add_at(edit self, total: Register, part: Register, at: Int, bytes: Le
 // The carry is kept, as the result's ninth bit.
 pub fn Cpu.add_bytes(edit self, a: Register, b: Register) -> Register {
   proved require fits(a.value(), 1), fits(b.value(), 1)
+  proved require @has_room(Counts { additions: 1 })
 
   @counts.additions += 1
   Register(a.number() + b.number())
@@ -204,6 +228,7 @@ pub fn Cpu.add_bytes(edit self, a: Register, b: Register) -> Register {
 // The borrow is kept, as the result's sign.
 pub fn Cpu.subtract_bytes(edit self, a: Register, b: Register) -> Register {
   proved require fits(a.value(), 1), fits(b.value(), 1)
+  proved require @has_room(Counts { additions: 1 })
 
   @counts.additions += 1
   Register(a.number() - b.number())
@@ -211,6 +236,7 @@ pub fn Cpu.subtract_bytes(edit self, a: Register, b: Register) -> Register {
 
 pub fn Cpu.subtract(edit self, a: Register, b: Register, bytes: Length) -> Register {
   proved require fits(a.value(), bytes), 0 <= b.value() <= a.value()
+  proved require @has_room(Counts { additions: bytes })
 
   @counts.additions += bytes
   Register(a.number() - b.number())
@@ -219,6 +245,7 @@ pub fn Cpu.subtract(edit self, a: Register, b: Register, bytes: Length) -> Regis
 // Returns none if the subtraction borrows, so it also serves as a comparison.
 pub fn Cpu.try_subtract(edit self, a: Register, b: Register, bytes: Length) -> Register? {
   proved require fits(a.value(), bytes), fits(b.value(), bytes)
+  proved require @has_room(Counts { additions: bytes })
 
   @counts.additions += bytes
   if a.number() >= b.number() { Register(a.number() - b.number()) } else { none }
@@ -226,7 +253,8 @@ pub fn Cpu.try_subtract(edit self, a: Register, b: Register, bytes: Length) -> R
 
 // Gives or removes a sign. A negative number is in two's complement, with its sign in a flag.
 pub fn Cpu.negate_if(edit self, is_needed: Bool, a: Register, bytes: Length) -> Register {
-  proved require fits(a.value(), bytes) or fits(-a.value(), bytes)
+  proved require fits(a.value(), bytes) or fits(-a.value(), bytes), a.value() > Int.min_value()
+  proved require @has_room(Counts { additions: if is_needed { bytes } else { 0 } })
 
   @counts.additions += if is_needed { bytes } else { 0 }
   Register(if is_needed { -a.number() } else { a.number() })
@@ -234,7 +262,8 @@ pub fn Cpu.negate_if(edit self, is_needed: Bool, a: Register, bytes: Length) -> 
 
 // Doubles a number, and puts the carry in its lowest bit.
 pub fn Cpu.shift_left(edit self, a: Register, carry: Bool, bytes: Length) -> Register {
-  proved require a.value() >= 0, fits(2 * a.value() + Int(carry), bytes)
+  proved require a.value() >= 0, fits(2 * a.value() + Int(carry), min(bytes, 7))
+  proved require @has_room(Counts { shifts: bytes })
 
   @counts.shifts += bytes
   Register((a.number() << 1) + Int(carry))
@@ -248,6 +277,7 @@ pub fn Cpu.shift_right(
   bytes: OperandBytes,
 ) -> (Register, Bool) {
   proved require fits(a.value(), bytes)
+  proved require @has_room(Counts { shifts: bytes })
 
   @counts.shifts += bytes
   (Register((a.number() >> 1) + (Int(carry) << (8 * bytes - 1))), a.number() & 1 == 1)

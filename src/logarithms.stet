@@ -30,6 +30,7 @@ internal fn Scale.multiply(
   spec x = a.value()
   spec y = b.value()
   proved require is_magnitude(x, 1), is_magnitude(y, 1), memory.tables.has_all(@multiply_tables())
+  proved require cpu.has_room(multiply_limit)
   claim result.value() == @product(x, y) and fits(result.value(), 2)
   claim cpu.took(old cpu, @multiply_steps(x, y))
 
@@ -41,6 +42,7 @@ internal fn Scale.multiply(
 internal fn Scale.square(self, edit cpu: Cpu, memory: Memory, a: Register) -> Register {
   spec x = a.value()
   proved require is_magnitude(x, 1), memory.tables.has_all(@multiply_tables())
+  proved require cpu.has_room(square_limit)
   claim result.value() == @product(x, x) and fits(result.value(), 2)
   claim cpu.took(old cpu, @square_steps(x))
 
@@ -59,6 +61,7 @@ internal fn Scale.divide(
   spec x = dividend.value()
   spec y = divisor.value()
   proved require is_magnitude(x, 1), 1 <= y <= 128, memory.tables.has_all(@divide_tables())
+  proved require cpu.has_room(divide_limit)
   claim result.value() == @quotient(x, y) and fits(result.value(), 1)
   claim cpu.took(old cpu, @divide_steps(x, y))
 
@@ -72,6 +75,7 @@ internal fn Scale.divide(
 // The upper table starts at 128 or at 256, so a flag from the addition says which one to read.
 inline fn Scale.antilog(self, edit cpu: Cpu, memory: Memory, log: Register) -> Register {
   proved require 0 <= log.value() <= @upper_antilogs.last, memory.tables.has_all(@multiply_tables())
+  proved require cpu.has_room(Counts { lookups: 2 })
   claim result.value() == @antilog_of(log.value()) and fits(result.value(), 2)
   claim cpu.took(old cpu, Steps { lookups: @antilog_bytes(log.value()) })
 

@@ -24,6 +24,19 @@ pub spec fn Need.is_met_by(self, method: Method) -> Bool {
 pub data Prices { lookup: u16 = 4, addition: u16 = 3, shift: u16 = 5 }
 
 pub fn Prices.cycles(self, counts: Counts) -> Int {
+  require Int.min_value()
+    <= counts.lookups * @lookup + counts.additions * @addition + counts.shifts * @shift
+    <= Int.max_value()
+  claim result == @price_of(counts)
+
+  Int(
+    i128(counts.lookups) * @lookup
+      + i128(counts.additions) * @addition
+      + i128(counts.shifts) * @shift
+  )
+}
+
+pub spec fn Prices.price_of(self, counts: Counts) -> Int {
   counts.lookups * @lookup + counts.additions * @addition + counts.shifts * @shift
 }
 
@@ -38,6 +51,7 @@ pub type Offer {
 }
   claim @routine.operation == @need.operation
   claim @tables == @routine.tables() and @limit == @routine.limit()
+  claim 0 <= @cycles < 1 << 32
   claim if @routine.method.is_exact() {
     @error == WorstError {}
   } else {
@@ -84,7 +98,7 @@ fn Measurements.error_of(edit self, routine: Routine) -> WorstError {
 
 internal fn Menu.new(need: Need, prices: Prices, edit measurements: Measurements) -> Menu {
   claim result.need == need
-  claim every offer in result.offers { offer.cycles == prices.cycles(offer.limit) }
+  claim every offer in result.offers { offer.cycles == prices.price_of(offer.limit) }
 
   routines = routines_for(need.operation)
   var offers = List<Offer>()
@@ -96,7 +110,7 @@ internal fn Menu.new(need: Need, prices: Prices, edit measurements: Measurements
     }
 
     invariant every offer in offers {
-      offer.need == need and offer.cycles == prices.cycles(offer.limit)
+      offer.need == need and offer.cycles == prices.price_of(offer.limit)
     }
 
     invariant every done in routines[..at] {
@@ -121,7 +135,7 @@ fn make_offer(
   proved require routine.operation == need.operation
   claim if need.is_met_by(routine.method) { result is not none }
   claim if result is some(offer) {
-    offer.need == need and offer.routine == routine and offer.cycles == prices.cycles(offer.limit)
+    offer.need == need and offer.routine == routine and offer.cycles == prices.price_of(offer.limit)
   }
 
   var error = WorstError {}

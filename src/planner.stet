@@ -70,7 +70,7 @@ pub fn Planner.new(needs: [Need], prices: Prices = Prices {}) -> Planner {
   claim result.menus.size == needs.size
   claim every at, menu in result.menus {
     menu.need == needs[at]
-      and every offer in menu.offers { offer.cycles == prices.cycles(offer.limit) }
+      and every offer in menu.offers { offer.cycles == prices.price_of(offer.limit) }
   }
 
   var measurements = Measurements.new(), menus = List<Menu>()
@@ -216,7 +216,9 @@ fn cycles_with(menus: [Menu], tables: TableSet) -> i128 {
   claim result == least_cycles(menus, tables)
 
   var total: i128 = 0
-  for menu in menus {
+  for at, menu in menus {
+    invariant 0 <= total <= at << 64
+
     total += i128(menu.need.calls) * quickest(menu, tables).cycles
   }
 

@@ -40,6 +40,7 @@ pub fn estimate(
   spec x = dividend.value()
   spec y = divisor.value()
   proved require is_magnitude(x, 1), 1 <= y <= 128, memory.tables.has_all(byte_tables(squares))
+  proved require cpu.has_room(estimate_limit(squares))
   claim result.value() == rough_quotient(x, y)
   claim x / y <= result.value() <= min(x / y + 1, x)
   claim cpu.took(old cpu, estimate_steps(squares, x, y))
@@ -76,6 +77,7 @@ pub fn divide_byte(
   spec x = dividend.value()
   spec y = divisor.value()
   proved require is_magnitude(x, 1), 1 <= y <= 128, memory.tables.has_all(byte_tables(squares))
+  proved require cpu.has_room(divide_byte_limit(squares))
   claim result.value() == x / y
   claim cpu.took(old cpu, divide_byte_steps(squares, x, y))
 
@@ -185,10 +187,12 @@ pub fn divide(
   spec y = divisor.value()
   proved require is_magnitude(x, dividend_bytes), is_magnitude(y, divisor_bytes)
   proved require y > 0, memory.tables.has_all(long_tables(squares))
+  proved require cpu.has_room(divide_limit(squares, dividend_bytes, divisor_bytes))
   claim result.value() == x / y
   claim cpu.took(old cpu, divide_steps(squares, x, dividend_bytes, y))
 
   length = length_of(divisor)
+  proof limit_covers_length(squares, dividend_bytes, divisor_bytes, length)
   prove length == shape_of(y).0
   if length > dividend_bytes { return Register(0) }
 
@@ -299,6 +303,7 @@ fn divide_scaled(
   spec y = divisor.value()
   proved require is_scaled(y, length), 0 <= x < y << (8 * digits)
   proved require memory.tables.has_all(long_tables(squares))
+  proved require cpu.has_room(digit_limit(squares, length).times(digits))
   claim result.value() == x / y
   claim cpu.took(old cpu, scaled_steps(squares, x, digits, y, length))
 
@@ -363,6 +368,7 @@ fn divide_digit(
   spec y = divisor.value()
   proved require is_scaled(y, length), 0 <= x < 256 * y
   proved require memory.tables.has_all(long_tables(squares))
+  proved require cpu.has_room(digit_limit(squares, length))
   claim result.0.value() * y + result.1.value() == x
   claim fits(result.0.value(), 1) and 0 <= result.1.value() < y
   claim cpu.took(old cpu, digit_limit(squares, length).saving(digit_savings(squares, x, y, length)))
@@ -399,6 +405,8 @@ fn estimate_digit(
   spec y = leading.value()
   proved require 128 <= y <= 255, 0 <= x < 256 * (y + 1)
   proved require memory.tables.has_all(long_tables(squares))
+  proved require cpu.has_room(squares.byte_product_limit()
+    .plus(Counts { lookups: 1, additions: 2 }))
   claim result.value() == estimate_of(x, y)
   claim cpu.took(
     old cpu,

@@ -105,7 +105,12 @@ internal fn Routine.tables(self) -> TableSet {
 }
 
 // The most steps of each kind that a call can take.
-internal fn Routine.limit(self) -> Counts { @sign_limit().plus(@magnitude_limit()) }
+internal fn Routine.limit(self) -> Counts {
+  claim Counts {}.is_within(result)
+    and result.is_within(Counts { lookups: 500, additions: 500, shifts: 500 })
+
+  @sign_limit().plus(@magnitude_limit())
+}
 
 // What a routine returns. It doesn't depend on the memory, so an error that's measured with one
 // copy of the tables holds for any other.
@@ -205,6 +210,7 @@ internal fn Routine.run(self, memory: Memory, a: Int, b: Int) -> Answer {
 
 fn Routine.run_on(self, edit cpu: Cpu, memory: Memory, a: Register, b: Register) -> Register {
   proved require @operation.accepts(a.value(), b.value()), memory.tables.has_all(@tables())
+  proved require cpu.has_room(@limit())
   claim result.value() == @value(a.value(), b.value())
   claim cpu.took(old cpu, @steps(a.value(), b.value()))
 
@@ -215,6 +221,13 @@ fn Routine.run_on(self, edit cpu: Cpu, memory: Memory, a: Register, b: Register)
   prove x.value() == a.value().abs() and y.value() == b.value().abs()
   proof signs_come_back(self, a.value(), b.value())
   cpu.negate_if(a.is_negative() != b.is_negative(), magnitude, @result_bytes())
+}
+
+pub proof fn byte_values_are_small(routine: Routine, a: Int, b: Int) {
+  require routine.operation.is_on_bytes(), routine.operation.accepts(a, b)
+  claim routine.value(a, b).abs() < 1 << 16 and routine.operation.true_result(a, b).abs() < 1 << 16
+
+  if routine.operation is :divide(_, _) { reciprocals.rough_quotient_is_close(a.abs(), b.abs()) }
 }
 
 pub proof fn signs_come_back(routine: Routine, a: Int, b: Int) {
@@ -268,6 +281,7 @@ fn Routine.run_on_magnitudes(
 ) -> Register {
   proved require memory.tables.has_all(@tables())
   proved require @takes_magnitudes(a.value(), b.value())
+  proved require cpu.has_room(@magnitude_limit())
   claim fits(result.value(), @result_bytes())
   claim result.value() == @magnitude(a.value(), b.value())
   claim cpu.took(old cpu, @magnitude_steps(a.value(), b.value()))

@@ -24,6 +24,7 @@ pub fn multiply(
   spec x = a.value()
   spec y = b.value()
   proved require is_magnitude(x, a_bytes), is_magnitude(y, b_bytes)
+  proved require cpu.has_room(multiply_limit(a_bytes, b_bytes))
   claim result.value() == x * y
   claim cpu.took(old cpu, multiply_steps(a_bytes, y, b_bytes))
 
@@ -73,6 +74,7 @@ pub fn divide(
   spec x = dividend.value()
   spec y = divisor.value()
   proved require is_magnitude(x, dividend_bytes), is_magnitude(y, divisor_bytes), y > 0
+  proved require cpu.has_room(divide_limit(dividend_bytes, divisor_bytes))
   claim result.value() == x / y
   claim cpu.took(old cpu, divide_limit(dividend_bytes, divisor_bytes).steps())
 

@@ -30,6 +30,7 @@ inline fn Squares.look_up(self, edit cpu: Cpu, memory: Memory, index: Register) 
   spec n = index.value()
   proved require 0 <= n <= @upper.last
   proved require memory.tables.has(if n <= @lower.last { @lower } else { @upper })
+  proved require cpu.has_room(Counts { lookups: 2 })
   claim result.value() == if self is :whole { n * n } else { n * n / 4 }
 
   memory.look_up_across(edit cpu, @lower, @upper, index)
@@ -60,6 +61,7 @@ internal inline fn Squares.byte_product(
   spec x = a.value()
   spec y = b.value()
   proved require fits(x, 1), fits(y, 1), @reach(memory, max(x, y))
+  proved require cpu.has_room(@byte_product_limit())
   claim result.value() == x * y
   claim cpu.took(old cpu, @byte_product_limit().saving(@savings(x, y)))
 
@@ -107,6 +109,7 @@ internal inline fn Squares.row(
   spec x = a.value()
   spec y = b.value()
   proved require fits(x, a_bytes), fits(y, 1), @reach(memory, max(x, y))
+  proved require cpu.has_room(@row_limit(a_bytes))
   claim result.value() == x * y
   claim cpu.took(old cpu, @row_limit(a_bytes).saving(@row_savings(x, a_bytes, y)))
 
@@ -164,6 +167,7 @@ internal fn Squares.multiply(
   spec x = a.value()
   spec y = b.value()
   proved require is_magnitude(x, a_bytes), is_magnitude(y, b_bytes), @reach(memory, max(x, y))
+  proved require cpu.has_room(@multiply_limit(a_bytes, b_bytes))
   claim result.value() == x * y
   claim cpu.took(old cpu, @multiply_steps(x, a_bytes, y, b_bytes))
 
@@ -186,6 +190,7 @@ fn Squares.byte_square_limit(self) -> Counts {
 fn Squares.byte_square(self, edit cpu: Cpu, memory: Memory, a: Register) -> Register {
   spec x = a.value()
   proved require fits(x, 1), @reach(memory, x)
+  proved require cpu.has_room(@byte_square_limit())
   claim result.value() == x * x
   claim cpu.took(old cpu, @byte_square_limit().steps())
 
@@ -228,6 +233,7 @@ internal fn Squares.square(
 ) -> Register {
   spec x = a.value()
   proved require is_magnitude(x, bytes), @reach(memory, x)
+  proved require cpu.has_room(@square_limit(bytes))
   claim result.value() == x * x
   claim cpu.took(old cpu, @square_steps(x, bytes))
 

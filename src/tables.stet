@@ -1,5 +1,5 @@
 // The tables that a plan can choose from, and the bytes of those that it chose.
-import ./cpu { Byte, Cpu, Register }
+import ./cpu { Byte, Counts, Cpu, Register }
 
 // Each table has an entry for every index from `first` to `last`. An upper table carries on where
 // the one before it stops. It's separate so that a plan which doesn't reach it needn't pay for it.
@@ -33,25 +33,43 @@ pub fn Table.bytes(self) -> Size { (@last - @first + 1) * @entry_bytes }
 // What a table holds. This runs on the machine that builds the tables, which can multiply.
 internal fn Table.entry(self, index: Int) -> Int {
   require @first <= index <= @last
+  claim 0 <= result < if @entry_bytes == 1 { 0x100 } else { 0x1_0000 }
+  claim if self is :coarse_logs { result <= 7 * coarse_steps }
+  claim if self is :fine_logs { result <= 7 * fine_steps }
 
   match self {
     :squares | :upper_squares => index * index
     :quarter_squares | :upper_quarter_squares => index * index / 4
     :byte_reciprocals => Int(256).ceil_div(index)
     :leading_reciprocals => 65_536 / (index + 1) - 256
-    :coarse_logs => logarithm(index, coarse_steps)
-    :fine_logs => logarithm(index, fine_steps)
-    :coarse_antilogs | :upper_coarse_antilogs => antilogarithm(index, coarse_steps)
-    :fine_antilogs | :upper_fine_antilogs => antilogarithm(index, fine_steps)
+    :coarse_logs => coarse_logs[index - 1]
+    :fine_logs => fine_logs[index - 1]
+    :coarse_antilogs | :upper_coarse_antilogs => coarse_antilogs[index]
+    :fine_antilogs | :upper_fine_antilogs => fine_antilogs[index]
   }
 }
 
-fn logarithm(value: Int, steps: Int) -> Int {
-  (F64(value).log2() * F64(steps)).round().to_int(0, 7 * steps) else panic("a value is over 128")
+// These are worked out as the package is compiled, since a proof can't follow the floats. So a bad
+// entry would stop the build, and not the caller's program.
+const coarse_logs = List.filled_by(128, at => logarithm(at + 1, coarse_steps) else panic("no byte"))
+const fine_logs = List.filled_by(128, at => logarithm(at + 1, fine_steps) else panic("no byte"))
+
+const coarse_antilogs = List.filled_by(
+  2 * 7 * coarse_steps + 1,
+  log => antilogarithm(log, coarse_steps) else panic("no word"),
+)
+
+const fine_antilogs = List.filled_by(
+  2 * 7 * fine_steps + 1,
+  log => antilogarithm(log, fine_steps) else panic("no word"),
+)
+
+fn logarithm(value: Int, steps: Int) -> Int? {
+  (F64(value).log2() * F64(steps)).round().to_int(0, 255)
 }
 
-fn antilogarithm(log: Int, steps: Int) -> Int {
-  (F64(log) / F64(steps)).exp2().round().to_int(1, 128 * 128) else panic("a product is too large")
+fn antilogarithm(log: Int, steps: Int) -> Int? {
+  (F64(log) / F64(steps)).exp2().round().to_int(1, 128 * 128)
 }
 
 // Whether some bytes are a table's entries, in order, each with its low byte first.
@@ -113,6 +131,7 @@ pub fn Memory.bytes_of(self, table: Table) -> [u8] {
 // Reads an entry from the bytes that were built. Each of its bytes counts as a lookup.
 pub inline fn Memory.look_up(self, edit cpu: Cpu, table: Table, index: Register) -> Register {
   proved require @tables.has(table), table.first <= index.value() <= table.last
+  proved require cpu.has_room(Counts { lookups: table.entry_bytes })
   claim result.value() == table.entry(index.value())
 
   cpu.read(@contents, table.address(0), index, table.entry_bytes)
@@ -129,6 +148,7 @@ pub inline fn Memory.look_up_across(
   spec table = if index.value() <= lower.last { lower } else { upper }
   proved require upper.address(0) == lower.address(0), upper.entry_bytes == lower.entry_bytes
   proved require @tables.has(table), table.first <= index.value() <= table.last
+  proved require cpu.has_room(Counts { lookups: lower.entry_bytes })
   claim result.value() == table.entry(index.value())
 
   proof entry_is_stored(self, table, index.value())
@@ -172,6 +192,8 @@ pub proof fn entry_is_stored(memory: Memory, table: Table, index: Int) {
 }
 
 internal inline fn Table.address(self, index: Int) -> Int {
+  require 0 <= index <= @last
+
   @start + (index - @first) * @entry_bytes
 }
 
