@@ -197,11 +197,17 @@ pub inline fn Cpu.read(
   Register(if bytes == 1 { memory[at] } else { memory.load_le16(at) })
 }
 
+fn Cpu.count_additions(edit self, count: Size) {
+  proved require @has_room(Counts { additions: count })
+
+  @counts.additions += count
+}
+
 pub fn Cpu.add(edit self, a: Register, b: Register, bytes: Length) -> Register {
   proved require a.value() >= 0, b.value() >= 0, fits(a.value() + b.value(), min(bytes, 7))
   proved require @has_room(Counts { additions: bytes })
 
-  @counts.additions += bytes
+  @count_additions(bytes)
   Register(a.number() + b.number())
 }
 
@@ -212,7 +218,7 @@ pub fn Cpu.add_at(edit self, total: Register, part: Register, at: Int, bytes: Le
   proved require total.value() + (part.value() << (8 * at)) <= Int.max_value()
   proved require @has_room(Counts { additions: bytes })
 
-  @counts.additions += bytes
+  @count_additions(bytes)
   Register(total.number() + (part.number() << (8 * at)))
 }
 
@@ -221,7 +227,7 @@ pub fn Cpu.add_bytes(edit self, a: Register, b: Register) -> Register {
   proved require fits(a.value(), 1), fits(b.value(), 1)
   proved require @has_room(Counts { additions: 1 })
 
-  @counts.additions += 1
+  @count_additions(1)
   Register(a.number() + b.number())
 }
 
@@ -230,7 +236,7 @@ pub fn Cpu.subtract_bytes(edit self, a: Register, b: Register) -> Register {
   proved require fits(a.value(), 1), fits(b.value(), 1)
   proved require @has_room(Counts { additions: 1 })
 
-  @counts.additions += 1
+  @count_additions(1)
   Register(a.number() - b.number())
 }
 
@@ -238,7 +244,7 @@ pub fn Cpu.subtract(edit self, a: Register, b: Register, bytes: Length) -> Regis
   proved require fits(a.value(), bytes), 0 <= b.value() <= a.value()
   proved require @has_room(Counts { additions: bytes })
 
-  @counts.additions += bytes
+  @count_additions(bytes)
   Register(a.number() - b.number())
 }
 
@@ -247,7 +253,7 @@ pub fn Cpu.try_subtract(edit self, a: Register, b: Register, bytes: Length) -> R
   proved require fits(a.value(), bytes), fits(b.value(), bytes)
   proved require @has_room(Counts { additions: bytes })
 
-  @counts.additions += bytes
+  @count_additions(bytes)
   if a.number() >= b.number() { Register(a.number() - b.number()) } else { none }
 }
 
@@ -256,7 +262,7 @@ pub fn Cpu.negate_if(edit self, is_needed: Bool, a: Register, bytes: Length) -> 
   proved require fits(a.value(), bytes) or fits(-a.value(), bytes), a.value() > Int.min_value()
   proved require @has_room(Counts { additions: if is_needed { bytes } else { 0 } })
 
-  @counts.additions += if is_needed { bytes } else { 0 }
+  @count_additions(if is_needed { bytes } else { 0 })
   Register(if is_needed { -a.number() } else { a.number() })
 }
 

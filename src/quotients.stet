@@ -248,7 +248,7 @@ pub inline fn by_long_division(
         scaling_cancels(dividend, divisor, 1 << scaling, quotient, mended >> 3)
       }
 
-      if digits_left == 0 { break }
+      if digits_left <= 0 { break }
 
       digits_left -= 1
       window = (mended >> 3) << 8

@@ -198,18 +198,18 @@ pub fn divide(
 
   var top = dividend, bottom = divisor
   spec var doublings = 0
-  while not bottom.has_bit(8 * length - 1) {
-    invariant 0 <= doublings <= 7 and fits(bottom.value(), length)
+  for pass in 0..7 {
+    invariant doublings == pass and fits(bottom.value(), length)
     invariant top.value() == x << doublings and bottom.value() == y << doublings
     invariant cpu.took(old cpu, Steps { shifts: doublings * (length + dividend_bytes + 1) })
 
-    decreases 7 - doublings
-
+    if bottom.has_bit(8 * length - 1) { break }
     top = cpu.shift_left(top, false, dividend_bytes + 1)
     bottom = cpu.shift_left(bottom, false, length)
     spec doublings += 1
   }
 
+  prove is_scaled(bottom.value(), length)
   prove doublings == shape_of(y).1 by { cases doublings }
   prove top.value() / bottom.value() == x / y by { cases doublings }
   divide_scaled(edit cpu, memory, squares, top, dividend_bytes - length + 1, bottom, length)
@@ -379,17 +379,19 @@ fn divide_digit(
   var rest = cpu.subtract(window, squares.row(edit cpu, memory, divisor, length, digit), length + 1)
   spec first = digit.value()
   spec before = cpu
-  loop {
-    invariant first <= digit.value() <= first + max_shortfall
+  for corrections in 0..max_shortfall + 1 {
+    invariant digit.value() == first + corrections
+      and corrections <= max_shortfall
       and digit.value() * y + rest.value() == x
       and rest.value() >= 0
     invariant cpu.took(before, Steps { additions: (digit.value() - first) * (length + 2) })
-    decreases rest.value()
 
     prove if rest.value() < y { digit.value() == x / y }
-    rest = cpu.try_subtract(rest, divisor, length + 1) else return (digit, rest)
+    rest = cpu.try_subtract(rest, divisor, length + 1) else break
     digit = cpu.add(digit, Register(1), 1)
   }
+
+  (digit, rest)
 }
 
 // Estimates a digit from the window's first two bytes and the divisor's first. The table has the

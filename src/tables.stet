@@ -33,7 +33,8 @@ pub fn Table.bytes(self) -> Size { (@last - @first + 1) * @entry_bytes }
 // What a table holds. This runs on the machine that builds the tables, which can multiply.
 internal fn Table.entry(self, index: Int) -> Int {
   require @first <= index <= @last
-  claim 0 <= result < if @entry_bytes == 1 { 0x100 } else { 0x1_0000 }
+  claim 0 <= result <= 0xffff
+  claim @entry_bytes != 1 or result <= 0xff
   claim if self is :coarse_logs { result <= 7 * coarse_steps }
   claim if self is :fine_logs { result <= 7 * fine_steps }
 
