@@ -103,6 +103,8 @@ pub fn Kernel.new(routine: Routine) -> Kernel {
 // Squares count down from their limit, and a division by shifting always reaches its own. A product
 // by shifting always takes its shifts, and the other methods count from nothing.
 fn starting_counts(routine: Routine) -> Counts {
+  claim 0 <= result.lookups <= 500, 0 <= result.additions <= 500, 0 <= result.shifts <= 500
+
   limit = routine.magnitude_limit()
   match (routine.method, routine.operation) {
     (:squares(_), _) | (:shifting, :divide(_, _)) => limit

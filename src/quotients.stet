@@ -172,6 +172,9 @@ fn layouts_for(squares: Squares) -> [[Layout; 4]; 4] {
   rows
 }
 
+// A count of additions that's being worked out. It's far wider than any can be.
+type Tally = Int where -10_000 <= it <= 10_000
+
 // The long division of reciprocals.divide, with the same estimate for each digit. Every divisor is
 // scaled to four bytes here, so that each part of a window is in a fixed place.
 pub inline fn by_long_division(
@@ -188,7 +191,7 @@ pub inline fn by_long_division(
     == reciprocals.divide_steps(squares, dividend, dividend_bytes, divisor)
 
   scaling = u32(divisor).leading_zeros()
-  scaled = u32(divisor) << scaling
+  scaled = scaled_up(divisor)
   prove 1 << 31 <= scaled and scaled == divisor * (1 << scaling)
   proof entry_is_stored(memory, :leading_reciprocals, scaled >> 24)
   reciprocal = memory.byte(Table.leading_reciprocals.start + (scaled >> 24) - 128)
@@ -201,7 +204,7 @@ pub inline fn by_long_division(
   // Every leading zero of the quotient takes the same steps, so only the digits after those are
   // worked out. Each of them puts its own additions in place of a zero's.
   zero_additions = products.additions_for_bytes(squares, 0, reciprocal)
-  var additions = layout.additions + layout.digits * zero_additions
+  var additions: Tally = layout.additions + layout.digits * zero_additions
   var quotient = 0, estimates: u32 = 0
   proof if dividend < divisor {
     leading_zeros_are_counted(division, layout, dividend_bytes, 0)
@@ -210,7 +213,7 @@ pub inline fn by_long_division(
   if dividend >= divisor {
     proof first_window_fits(dividend, dividend_bytes, divisor)
     var digits_left = (scaling - u32(dividend).leading_zeros()) >> 3
-    var window = dividend << (scaling - 8 * digits_left)
+    var window = first_window(dividend, scaling - 8 * digits_left)
     proof leading_zeros_are_counted(division, layout, dividend_bytes, digits_left + 1)
     loop {
       invariant 0 <= 8 * digits_left <= scaling and 0 <= window < 256 * scaled and quotient >= 0
@@ -218,11 +221,11 @@ pub inline fn by_long_division(
       invariant digits_left < division.digits
         and estimates < 1 << (8 * (division.digits - digits_left - 1))
       invariant additions == division.additions(digits_left + 1, estimates)
-      invariant quotient < 1 << (8 * (3 - digits_left)) and -1000 <= additions <= 1000
+      invariant quotient < 1 << (8 * (3 - digits_left))
       decreases digits_left
 
       proof estimate_is_short(window, scaled, 4)
-      high: Byte = window >> 32
+      high = high_byte(window)
       estimate: Byte = (products.of_bytes(memory, squares, high, reciprocal) + (window >> 24)) >> 8
 
       prove estimate == estimate_of(window >> 24, scaled >> 24)
@@ -241,8 +244,8 @@ pub inline fn by_long_division(
       quotient = (quotient << 8) + estimate + corrections
       prove dividend << (scaling - 8 * digits_left) == quotient * scaled + (mended >> 3)
       estimates = (estimates << 8) | u32(estimate)
-      additions += products.additions_for_bytes(squares, high, reciprocal) - zero_additions
-      additions += corrections * layout.additions_per_correction
+      estimating = products.additions_for_bytes(squares, high, reciprocal) - zero_additions
+      additions += estimating + corrections * layout.additions_per_correction
       prove additions == division.additions(digits_left, estimates)
       proof if digits_left == 0 {
         scaling_cancels(dividend, divisor, 1 << scaling, quotient, mended >> 3)
@@ -255,11 +258,25 @@ pub inline fn by_long_division(
     }
   }
 
-  prove additions == division.additions(0, estimates) and -1000 <= additions <= 1000
+  prove additions == division.additions(0, estimates)
   proof rows_are_counted(squares, dividend, dividend_bytes, divisor, layout, estimates)
   additions -= Pairs(scaled, estimates).skipped_additions(squares, layout.lanes)
   shifts = layout.shifts + (scaling & 7) * layout.shifts_per_doubling
   Answer { value: quotient, counts: Counts { lookups: layout.lookups, additions, shifts } }
+}
+
+fn scaled_up(divisor: Divisor) -> u32 { u32(divisor) << u32(divisor).leading_zeros() }
+
+fn first_window(dividend: Magnitude, bits: Int) -> Int {
+  proved require 0 <= bits < 32
+
+  dividend << bits
+}
+
+fn high_byte(window: Int) -> Byte {
+  proved require 0 <= window < 1 << 40
+
+  window >> 32
 }
 
 // The lower half is zero unless the divisor has more than 16 bits.

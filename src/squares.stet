@@ -199,14 +199,11 @@ fn Squares.byte_square(self, edit cpu: Cpu, memory: Memory, a: Register) -> Regi
 }
 
 internal fn Squares.square_limit(self, bytes: OperandBytes) -> Counts {
-  var limit = @byte_square_limit()
-  for at in 1..bytes {
-    // A byte's own square, a row, and two additions of that row.
-    limit =
-      limit.plus(@byte_square_limit()).plus(@row_limit(at)).plus(Counts { additions: 2 * (at + 2) })
-  }
-
-  limit
+  // Each byte has its own square, and is paired with each byte below it. For each byte after the
+  // first, a row joins those pairs, and two additions put it in twice.
+  pairs = bytes * (bytes - 1) / 2
+  joining = Counts { additions: 4 * pairs + 2 * (bytes - 1) }
+  @byte_square_limit().times(bytes).plus(@byte_product_limit().times(pairs)).plus(joining)
 }
 
 internal spec fn Squares.square_savings(self, a: Int, bytes: OperandBytes) -> Int {
