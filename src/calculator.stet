@@ -1,5 +1,6 @@
 // Builds a plan's tables, and does its operations with them.
 import ./accuracy { admitted_is_allowed }
+import ./cpu { Counts }
 import ./kernel { Kernel }
 import ./offers { Offer }
 import ./operation { Operation, has_width }
@@ -54,6 +55,8 @@ pub fn Calculator.multiply(self, need: Int, a: Int, b: Int) -> Answer fails Refu
   claim if succeeds { keeps_promises(@plan.choices[need], result, a * b) }
   claim same as Calculator.plain_multiply
   claim never allocates
+  claim never panics
+  claim terminates
 
   kernel = @kernels.get(need) else fail :no_such_need(need)
   if kernel.kind is not :product { fail :wrong_operation(@plan.choices[need].need.operation) }
@@ -68,6 +71,8 @@ pub fn Calculator.square(self, need: Int, a: Int) -> Answer fails Refusal {
   claim if succeeds { keeps_promises(@plan.choices[need], result, a * a) }
   claim same as Calculator.plain_square
   claim never allocates
+  claim never panics
+  claim terminates
 
   kernel = @kernels.get(need) else fail :no_such_need(need)
   if kernel.kind is not :square { fail :wrong_operation(@plan.choices[need].need.operation) }
@@ -86,6 +91,8 @@ pub fn Calculator.divide(self, need: Int, a: Int, b: Int) -> Answer fails Refusa
 
   claim same as Calculator.plain_divide
   claim never allocates
+  claim never panics
+  claim terminates
 
   kernel = @kernels.get(need) else fail :no_such_need(need)
   if kernel.kind is not :quotient { fail :wrong_operation(@plan.choices[need].need.operation) }
@@ -101,6 +108,8 @@ pub fn Calculator.divide(self, need: Int, a: Int, b: Int) -> Answer fails Refusa
 fn Calculator.plain_multiply(self, need: Int, a: Int, b: Int) -> Answer fails Refusal {
   claim succeeds == (@operation_of(need) is some(:multiply(_, _)) and @accepts(need, a, b))
   claim if succeeds { keeps_promises(@plan.choices[need], result, a * b) }
+  claim never panics
+  claim terminates
 
   choice = @plan.choices.get(need) else fail :no_such_need(need)
   if choice.need.operation is not :multiply(_, _) { fail :wrong_operation(choice.need.operation) }
@@ -110,6 +119,8 @@ fn Calculator.plain_multiply(self, need: Int, a: Int, b: Int) -> Answer fails Re
 fn Calculator.plain_square(self, need: Int, a: Int) -> Answer fails Refusal {
   claim succeeds == (@operation_of(need) is some(:square(_)) and @accepts(need, a, a))
   claim if succeeds { keeps_promises(@plan.choices[need], result, a * a) }
+  claim never panics
+  claim terminates
 
   choice = @plan.choices.get(need) else fail :no_such_need(need)
   if choice.need.operation is not :square(_) { fail :wrong_operation(choice.need.operation) }
@@ -121,6 +132,9 @@ fn Calculator.plain_divide(self, need: Int, a: Int, b: Int) -> Answer fails Refu
   claim if succeeds {
     b != 0 and keeps_promises(@plan.choices[need], result, a / b)
   }
+
+  claim never panics
+  claim terminates
 
   choice = @plan.choices.get(need) else fail :no_such_need(need)
   if choice.need.operation is not :divide(_, _) { fail :wrong_operation(choice.need.operation) }
@@ -143,7 +157,9 @@ fn run(choice: Offer, memory: Memory, a: Int, b: Int) -> Answer fails Refusal {
 
 // All that the plan promises of an answer.
 pub spec fn keeps_promises(choice: Offer, answer: Answer, truth: Int) -> Bool {
-  is_accurate(choice, answer.value, truth) and answer.counts.is_within(choice.limit)
+  is_accurate(choice, answer.value, truth)
+    and Counts {}.is_within(answer.counts)
+    and answer.counts.is_within(choice.limit)
 }
 
 pub spec fn is_accurate(choice: Offer, value: Int, truth: Int) -> Bool {

@@ -1,0 +1,58 @@
+// Proofs that a caller could write, from its list of needs to its answers. They're in the caller's
+// own terms, so they would catch a slip in one of the package's definitions, or a missing claim.
+must be proved
+must not panic
+
+import lookupmath { Calculator, Need, Planner, Prices, Table }
+
+// An exact product is never wrong, and no operands that fit are refused.
+fn area(width: i16, height: i8, spare_bytes: Size) -> Int? {
+  claim result == some(Int(width) * height)
+
+  calculator = calculator_for(Need { operation: :multiply(16, 8), calls: 1 }, spare_bytes)
+  calculator.multiply(0, width, height).value catch _ { none }
+}
+
+// An operand that's too wide never gets an answer.
+fn square(side: Int, spare_bytes: Size) -> Int? {
+  claim if -2048 <= side <= 2047 { result == some(side * side) } else { result is none }
+
+  calculator = calculator_for(Need { operation: :square(12), calls: 1 }, spare_bytes)
+  calculator.square(0, side).value catch _ { none }
+}
+
+// An approximate quotient is never further off than I said, and a zero divisor gets no answer.
+fn speed(distance: i8, time: i8, slack: Size, spare_bytes: Size) -> Int? {
+  claim (result is none) == (time == 0)
+  claim if result is some(value) { -slack <= value - Int(distance) / time <= slack }
+
+  need = Need { operation: :divide(8, 8), calls: 1, tolerance: :units(slack) }
+  calculator_for(need, spare_bytes).divide(0, distance, time).value catch _ { none }
+}
+
+// A call never takes longer than it was priced at, so a frame that was planned to fit does.
+fn is_on_time(a: i32, b: i32, prices: Prices, spare_bytes: Size) -> Bool {
+  claim result
+
+  planner = Planner([Need { operation: :multiply(32, 32), calls: 1 }], prices)
+  calculator = Calculator(planner.plan(spare_bytes))
+  answer = calculator.multiply(0, a, b) catch _ { return false }
+  prices.cycles(answer.counts) <= calculator.plan.cycles
+}
+
+fn calculator_for(need: Need, spare_bytes: Size) -> Calculator {
+  claim result.plan.choices.size == 1 and result.plan.choices[0].need == need
+
+  // What I copy to the handheld never overruns its memory.
+  claim Table.all.sum(table => result.table_bytes(table).size) <= spare_bytes
+
+  Calculator(Planner([need]).plan(spare_bytes))
+}
+
+fn main() -> u8 {
+  is_right = area(-1234, 56, 1024) == -69_104
+    and square(2048, 512) is none
+    and speed(100, 0, 2, 256) is none
+    and is_on_time(-1, -1, Prices {}, 2048)
+  if is_right { 0 } else { 1 }
+}
