@@ -54,6 +54,7 @@ pub fn Calculator.multiply(self, need: Int, a: Int, b: Int) -> Answer fails Refu
   claim succeeds == (@operation_of(need) is some(:multiply(_, _)) and @accepts(need, a, b))
   claim if succeeds { keeps_promises(@plan.choices[need], result, a * b) }
   claim same as Calculator.plain_multiply
+  claim Table.entry never called  // So an entry has to be read from the plan's tables.
   claim never allocates
   claim never panics
   claim terminates
@@ -70,6 +71,7 @@ pub fn Calculator.square(self, need: Int, a: Int) -> Answer fails Refusal {
   claim succeeds == (@operation_of(need) is some(:square(_)) and @accepts(need, a, a))
   claim if succeeds { keeps_promises(@plan.choices[need], result, a * a) }
   claim same as Calculator.plain_square
+  claim Table.entry never called
   claim never allocates
   claim never panics
   claim terminates
@@ -90,6 +92,7 @@ pub fn Calculator.divide(self, need: Int, a: Int, b: Int) -> Answer fails Refusa
   }
 
   claim same as Calculator.plain_divide
+  claim Table.entry never called
   claim never allocates
   claim never panics
   claim terminates
