@@ -1,4 +1,6 @@
 // How far off a result may be, and how far off an approximate routine really gets.
+part proofs/measuring
+
 import ./kernel { Kernel }
 import ./routine { Routine, byte_values_are_small, equal_routines_agree }
 import ./tables { Memory }
@@ -89,25 +91,6 @@ internal spec fn WorstError.is_worst_of(self, routine: Routine) -> Bool {
   @holds_for(routine) and @is_tight_for(routine)
 }
 
-pub proof fn equal_routines_err_alike(error: WorstError, one: Routine, other: Routine) {
-  require one == other, error.is_worst_of(one)
-  claim error.is_worst_of(other)
-
-  prove every a: Int {
-    every b: Int { one.value(a, b) == other.value(a, b) }
-  }
-
-  prove every a: Int {
-    every b: Int {
-      error.covers_call(one, a, b) and error.covers_call(other, a, b)
-    }
-  }
-
-  prove every tolerance: Tolerance {
-    if tolerance.is_met_by(other) { tolerance.is_met_by(one) }
-  }
-}
-
 // Runs a byte routine's kernel, which is what a caller runs, on every input that it accepts.
 pub fn measure(routine: Routine) -> WorstError {
   proved require routine.operation.is_on_bytes()
@@ -145,78 +128,6 @@ pub fn measure(routine: Routine) -> WorstError {
   proof nothing_comes_after(worst, routine, a_end, -b_end)
   worst
 }
-
-// Whether an error is the worst of the calls that come before a pair of operands, in their order.
-spec fn WorstError.is_worst_before(self, routine: Routine, a: Int, b: Int) -> Bool {
-  opaque
-
-  @is_tight_for(routine) and every x: Int {
-    every y: Int {
-      if (x, y) < (a, b) { @covers_call(routine, x, y) }
-    }
-  }
-}
-
-proof fn nothing_comes_before(error: WorstError, routine: Routine, a: Int) {
-  require error == WorstError {}, a == -(1 << (routine.operation.widths().0 - 1))
-  claim error.is_worst_before(routine, a, -(1 << (routine.operation.widths().1 - 1)))
-}
-
-proof fn nothing_comes_after(error: WorstError, routine: Routine, a: Int, b: Int) {
-  require error.is_worst_before(routine, a, b), a == 1 << (routine.operation.widths().0 - 1)
-  claim error.is_worst_of(routine)
-
-  prove every x: Int {
-    every y: Int {
-      if (x, y) >= (a, b) { not routine.operation.accepts(x, y) }
-    }
-  }
-}
-
-proof fn refused_are_skipped(
-  error: WorstError,
-  routine: Routine,
-  from: (Int, Int),
-  to: (Int, Int),
-) {
-  require error.is_worst_before(routine, from.0, from.1)
-  require every x: Int {
-    every y: Int {
-      if from <= (x, y) and (x, y) < to { not routine.operation.accepts(x, y) }
-    }
-  }
-
-  claim error.is_worst_before(routine, to.0, to.1)
-}
-
-proof fn one_more_call(before: WorstError, after: WorstError, routine: Routine, a: Int, b: Int) {
-  require before.is_worst_before(routine, a, b), routine.operation.accepts(a, b)
-  require after.extends(before, routine.value(a, b), routine.operation.true_result(a, b))
-  claim after.is_worst_before(routine, a, b + 1)
-
-  prove after.covers_call(routine, a, b)
-  prove every x: Int {
-    every y: Int {
-      if before.covers_call(routine, x, y) { after.covers_call(routine, x, y) }
-    }
-  }
-
-  prove after.is_tight_for(routine)
-}
-
-// Whether an error is the least that covers both an earlier one and another answer.
-spec fn WorstError.extends(self, before: WorstError, value: Int, truth: Int) -> Bool {
-  opaque
-
-  @covers(value, truth)
-    and @units >= before.units
-    and (if @per_mille is some(most) { before.per_mille is some(less) and most >= less })
-    and every tolerance: Tolerance {
-      if tolerance.admits(before) and tolerance.allows(value, truth) { tolerance.admits(self) }
-    }
-}
-
-spec fn WorstError.is_small(self) -> Bool { 0 <= (@per_mille else 0) <= 1000 << 17 }
 
 fn WorstError.including(self, value: Int, truth: Int) -> WorstError {
   proved require -(1 << 16) < value < 1 << 16, -(1 << 16) < truth < 1 << 16, @is_small()

@@ -2,6 +2,8 @@
 //
 // A mix of needs and operands defeats the host's branch predictor, so this code chooses with masks
 // and seldom branches. Every value still comes from shifts, additions and the plan's tables.
+part proofs/lane_products, proofs/lane_savings
+
 import masks
 import ./cpu { Byte, OperandBytes, byte_at }
 import ./logarithms { Scale }
@@ -43,21 +45,6 @@ pub simd fn by_shifting(a: Magnitude, b: Magnitude) -> Int {
 
   prove lanes_below(b, 8) == b
   total
-}
-
-// The bits of a number that a lane takes from its first few bytes.
-spec fn lane_bits(b: Magnitude, lane: Int, bytes: Int) -> Int {
-  require 0 <= lane < 8, 0 <= bytes <= 4
-  claim 0 <= result <= b
-
-  b & (0x0101_0101 << lane) & ((1 << (8 * bytes)) - 1)
-}
-
-spec fn lanes_below(b: Magnitude, lane: Int) -> Int {
-  require 0 <= lane <= 8
-  claim 0 <= result <= b
-
-  b & (0x0101_0101 * ((1 << lane) - 1))
 }
 
 // Every pair of bytes from two numbers, ready for its lookups. Lane i + 4j is for byte i of the
@@ -136,118 +123,6 @@ pub inline fn Pairs.skipped_additions(self, squares: Squares, lanes: u16) -> Int
   negations + 2 * (even & lanes).count_ones()
 }
 
-pub spec fn savings_in(squares: Squares, first: Int, second: Int, lanes: u16) -> Int {
-  range_list(0, 16).sum(lane => lane_savings(squares, first, second, lanes, lane))
-}
-
-spec fn lane_savings(squares: Squares, first: Int, second: Int, lanes: u16, lane: Int) -> Int {
-  opaque
-
-  if not has_bit(lanes, lane) { return 0 }
-  squares.savings(byte_at(first, lane % 4), byte_at(second, lane / 4))
-}
-
-spec fn both_have(a: u16, b: u16, lane: Int) -> Int { Int(has_bit(a, lane) and has_bit(b, lane)) }
-
-proof fn ones_are_counted(a: u16, b: u16) {
-  claim (a & b).count_ones() == range_list(0, 16).sum(lane => both_have(a, b, lane))
-}
-
-// Whether some lanes pair the first number's bytes from..end with the second's first few.
-pub spec fn is_block(lanes: u16, from: Int, end: Int, rows: Int) -> Bool {
-  every lane in 0..16 {
-    has_bit(lanes, lane) == (from <= lane % 4 < end and lane / 4 < rows)
-  }
-}
-
-// Whether some lanes pair each of a number's bytes with those below it.
-pub spec fn is_triangle(lanes: u16, rows: Int) -> Bool {
-  every lane in 0..16 { has_bit(lanes, lane) == (lane % 4 < lane / 4 < rows) }
-}
-
-spec fn savings_in_row(squares: Squares, first: Int, second: Int, lanes: u16, j: Position) -> Int {
-  lane_savings(squares, first, second, lanes, 4 * j)
-    + lane_savings(squares, first, second, lanes, 4 * j + 1)
-    + lane_savings(squares, first, second, lanes, 4 * j + 2)
-    + lane_savings(squares, first, second, lanes, 4 * j + 3)
-}
-
-proof fn rows_add_up(squares: Squares, first: Int, second: Int, lanes: u16) {
-  claim savings_in(squares, first, second, lanes)
-    == savings_in_row(squares, first, second, lanes, 0)
-      + savings_in_row(squares, first, second, lanes, 1)
-      + savings_in_row(squares, first, second, lanes, 2)
-      + savings_in_row(squares, first, second, lanes, 3)
-}
-
-proof fn row_is_saved(
-  squares: Squares,
-  first: Int,
-  second: Int,
-  lanes: u16,
-  j: Position,
-  from: Position,
-  length: Int,
-) {
-  require first >= 0, 0 <= length <= 4 - from
-  require every i in 0..4 { has_bit(lanes, 4 * j + i) == (from <= i < from + length) }
-  claim savings_in_row(squares, first, second, lanes, j)
-    == squares.row_savings(first >> (8 * from), length, byte_at(second, j))
-
-  prove every i in 0..4 {
-    lane_savings(squares, first, second, lanes, 4 * j + i)
-      == if from <= i < from + length {
-        squares.savings(byte_at(first >> (8 * from), i - from), byte_at(second, j))
-      } else {
-        0
-      }
-  }
-
-  prove savings_in_row(squares, first, second, lanes, j)
-      == squares.row_savings(first >> (8 * from), length, byte_at(second, j)) by {
-    cases length
-  }
-}
-
-pub proof fn block_is_saved(
-  squares: Squares,
-  first: Int,
-  second: Int,
-  lanes: u16,
-  from: Position,
-  length: OperandBytes,
-  rows: Int,
-) {
-  require first >= 0, from + length <= 4, 0 <= rows <= 4, is_block(lanes, from, from + length, rows)
-  claim savings_in(squares, first, second, lanes)
-    == squares.multiply_savings(first >> (8 * from), length, second, rows)
-
-  rows_add_up(squares, first, second, lanes)
-  prove every j in 0..4 {
-    savings_in_row(squares, first, second, lanes, j)
-      == if j < rows {
-        squares.row_savings(first >> (8 * from), length, byte_at(second, j))
-      } else {
-        0
-      }
-  } by {
-    row_is_saved(squares, first, second, lanes, j, from, if j < rows { length } else { 0 })
-  }
-}
-
-pub proof fn triangle_is_saved(squares: Squares, a: Int, lanes: u16, bytes: OperandBytes) {
-  require a >= 0, is_triangle(lanes, bytes)
-  claim savings_in(squares, a, a, lanes) == squares.square_savings(a, bytes)
-
-  rows_add_up(squares, a, a, lanes)
-  prove every j in 0..4 {
-    savings_in_row(squares, a, a, lanes, j)
-      == if j < bytes { squares.row_savings(a, j, byte_at(a, j)) } else { 0 }
-  } by {
-    row_is_saved(squares, a, a, lanes, j, 0, if j < bytes { j } else { 0 })
-  }
-}
-
 // A long multiplication. Most numbers are shorter than their widths, so it often needs only the
 // four pairs of the lower halves.
 pub inline fn Pairs.product(self, memory: Memory, squares: Squares) -> Int {
@@ -294,15 +169,6 @@ inline fn Pairs.by_quarters(self, memory: Memory, i: Position, j: Position) -> I
   entry(memory, :quarter, Int(@a[i]) + @b[j]) - entry(memory, :quarter, @distance[i + 4 * j])
 }
 
-proof fn squares_give_product(a: Int, b: Int, smaller: Int, distance: Int) {
-  require 0 <= smaller == min(a, b), distance == (a - b).abs()
-
-  spec half = distance >> 1
-  claim (a + b) * (a + b) / 4 - distance * distance / 4 == a * b
-  claim (smaller + half) * (smaller + half) - half * half
-    == a * b - if distance & 1 == 1 { smaller } else { 0 }
-}
-
 inline fn shortfall_of_row(shortfalls: [u8; 16], j: Position) -> Int {
   claim result
     == shortfalls[4 * j]
@@ -311,38 +177,6 @@ inline fn shortfall_of_row(shortfalls: [u8; 16], j: Position) -> Int {
       + 0x100_0000 * shortfalls[4 * j + 3]
 
   shortfalls.load_le32(4 * j)
-}
-
-spec fn Pairs.row(self, j: Position) -> Int {
-  @a[0] * @b[j]
-    + 0x100 * (@a[1] * @b[j])
-    + 0x1_0000 * (@a[2] * @b[j])
-    + 0x100_0000 * (@a[3] * @b[j])
-}
-
-// So adding up the pairs doesn't overflow.
-proof fn upper_halves_are_small(pairs: Pairs) {
-  require pairs.first <= 1 << 31, pairs.second <= 1 << 31
-
-  spec a = pairs.a
-  spec b = pairs.b
-  claim a[2] * b[2] + 0x100 * (a[3] * b[2] + a[2] * b[3]) + 0x1_0000 * (a[3] * b[3]) <= 1 << 30
-
-  prove a[2] + 0x100 * a[3] <= 1 << 15 and b[2] + 0x100 * b[3] <= 1 << 15
-  prove (a[2] + 0x100 * a[3]) * (b[2] + 0x100 * b[3]) <= 1 << 30
-}
-
-proof fn multiplies_out(pairs: Pairs) {
-  claim pairs.first * pairs.second
-    == pairs.row(0) + 0x100 * pairs.row(1) + 0x1_0000 * pairs.row(2) + 0x100_0000 * pairs.row(3)
-  claim if pairs.is_short {
-    pairs.a[2] == 0 and pairs.a[3] == 0 and pairs.b[2] == 0 and pairs.b[3] == 0
-  }
-
-  prove pairs.first
-    == pairs.a[0] + 0x100 * pairs.a[1] + 0x1_0000 * pairs.a[2] + 0x100_0000 * pairs.a[3]
-  prove pairs.second
-    == pairs.b[0] + 0x100 * pairs.b[1] + 0x1_0000 * pairs.b[2] + 0x100_0000 * pairs.b[3]
 }
 
 // Adds each pair's product in its place, along with what each row is short by.
