@@ -100,11 +100,15 @@ pub fn measure(routine: Routine) -> WorstError {
   (a_bits, b_bits) = routine.operation.widths()
   (a_end, b_end) = (1 << (a_bits - 1), 1 << (b_bits - 1))
   var worst = WorstError {}
+
+  // The proof goes through every pair of Ints in order, and skips those that would be refused.
   proof nothing_comes_before(worst, routine, -a_end)
   for a in -a_end..a_end {
     invariant worst.is_worst_before(routine, a, -b_end) and worst.is_small()
 
     (first, end) = if routine.operation is :square(_) { (a, a + 1) } else { (-b_end, b_end) }
+
+    // A square refuses any other second operand.
     proof refused_are_skipped(worst, routine, (a, -b_end), (a, first))
     for b in first..end {
       invariant worst.is_worst_before(routine, a, b) and worst.is_small()
@@ -122,9 +126,11 @@ pub fn measure(routine: Routine) -> WorstError {
       worst = next
     }
 
+    // The rest of this row, and the start of the next, are too wide.
     proof refused_are_skipped(worst, routine, (a, end), (a + 1, -b_end))
   }
 
+  // So is every later row.
   proof nothing_comes_after(worst, routine, a_end, -b_end)
   worst
 }

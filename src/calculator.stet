@@ -180,8 +180,6 @@ proof fn value_is_accurate(choice: Offer, a: Int, b: Int) {
   // These operands were among those that the error was measured on.
   prove if not choice.routine.method.is_exact() { choice.error.covers_call(choice.routine, a, b) }
 
-  prove choice.error.covers(value, truth)
-
   // The routine was only offered because that error is within the tolerance.
   admitted_is_allowed(choice.need.tolerance, choice.error, value, truth)
 }

@@ -1,5 +1,5 @@
 // What a handheld needs, and the ways to meet each need that are accurate enough for it.
-import ./accuracy { Tolerance, WorstError, equal_routines_err_alike, measure }
+import ./accuracy { Tolerance, WorstError, measure }
 import ./cpu { Counts }
 import ./operation { Operation }
 import ./routine { Method, Routine, routines_for }
@@ -92,7 +92,6 @@ fn Measurements.error_of(edit self, routine: Routine) -> WorstError {
 
   measurement =
     @made.get_or_insert_by(routine, () => Measurement { routine, error: measure(routine) })
-  proof equal_routines_err_alike(measurement.error, measurement.routine, routine)
   measurement.error
 }
 

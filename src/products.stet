@@ -43,7 +43,6 @@ pub simd fn by_shifting(a: Magnitude, b: Magnitude) -> Int {
     total += sums[bit]
   }
 
-  prove lanes_below(b, 8) == b
   total
 }
 

@@ -165,11 +165,6 @@ pub proof fn divide_is_within_limit(
 
   spec length = shape_of(divisor).0
   limit_covers_length(squares, dividend_bytes, divisor_bytes, length)
-  prove length <= divisor_bytes
-  prove if length <= dividend_bytes {
-    divide_steps(squares, dividend, dividend_bytes, divisor)
-      .is_within(limit_for_length(squares, dividend_bytes, length))
-  }
 }
 
 // Long division in base 256. One table of 128 reciprocals serves for every divisor, since both
@@ -210,8 +205,8 @@ pub fn divide(
   }
 
   prove is_scaled(bottom.value(), length)
-  prove doublings == shape_of(y).1 by { cases doublings }
-  prove top.value() / bottom.value() == x / y by { cases doublings }
+  prove doublings == shape_of(y).1
+  prove top.value() / bottom.value() == x / y
   divide_scaled(edit cpu, memory, squares, top, dividend_bytes - length + 1, bottom, length)
 }
 
@@ -285,9 +280,6 @@ pub spec fn last_window(dividend: Int, divisor: Int) -> Int {
 pub proof fn is_last_window(dividend: Int, divisor: Int, quotient: Int, window: Int) {
   require dividend >= 0, 0 <= window < 256 * divisor, dividend == 256 * quotient * divisor + window
   claim window == last_window(dividend, divisor)
-
-  prove dividend / 256 == quotient * divisor + window / 256
-  prove dividend / 256 % divisor == window / 256
 }
 
 fn divide_scaled(
@@ -316,7 +308,6 @@ fn divide_scaled(
     window = join(remainder, dividend.byte(at), 1)
     prove x >> (8 * at) == 256 * (x >> (8 * (at + 1))) + byte_at(x, at)
     proof is_last_window(x >> (8 * at), y, quotient.value(), window.value())
-    prove (x >> (8 * at)) / 256 == x >> (8 * (at + 1))
     (digit, rest) = divide_digit(edit cpu, memory, squares, window, divisor, length)
     quotient = join(quotient, digit, 1)
     remainder = rest
@@ -420,13 +411,6 @@ fn estimate_digit(
   // The table leaves out each reciprocal's leading 256. Adding the head makes up for that.
   reciprocal = memory.look_up(edit cpu, :leading_reciprocals, leading)
   product = squares.byte_product(edit cpu, memory, head.byte(1), reciprocal)
-  proof estimate_is_close(
-    x / 256,
-    x % 256,
-    y,
-    reciprocal.value() + 256,
-    (product.value() + x) / 256,
-  )
   cpu.add(product, head, 2).byte(1)
 }
 
@@ -456,7 +440,6 @@ pub proof fn estimate_is_short(window: Int, divisor: Int, length: OperandBytes) 
   prove 128 <= leading <= 255 and 0 <= head < 256 * (leading + 1) by { cases length }
   spec digit = estimate_of(head, leading)
   estimate_is_close(head / 256, head % 256, leading, 65_536 / (leading + 1), digit)
-  prove digit * divisor <= window < (digit + max_shortfall + 1) * divisor by { cases length }
 }
 
 proof fn estimate_is_close(high: Int, low: Int, leading: Int, reciprocal: Int, digit: Int) {

@@ -242,10 +242,6 @@ internal fn Squares.square(
     proof one_more_byte(x, at)
     top = a.byte(at)
     total = join(@byte_square(edit cpu, memory, top), total, 2 * at)
-    prove @row_savings(low_bytes(x, at), at, top.value()) == @row_savings(x, at, top.value()) by {
-      cases at
-    }
-
     cross = @row(edit cpu, memory, a.low_bytes(at), at, top)
     total = cpu.add_at(total, cpu.add(cross, cross, at + 2), at, at + 2)
   }

@@ -152,7 +152,6 @@ pub inline fn Memory.look_up_across(
   proved require cpu.has_room(Counts { lookups: lower.entry_bytes })
   claim result.value() == table.entry(index.value())
 
-  proof entry_is_stored(self, table, index.value())
   cpu.read(@contents, lower.address(0), index, lower.entry_bytes)
 }
 
@@ -188,8 +187,6 @@ pub proof fn entry_is_stored(memory: Memory, table: Table, index: Int) {
   spec at = table.address(index)
   claim memory.is_built(at) and memory.is_built(at + table.entry_bytes - 1)
   claim memory.stored_at(at, table.entry_bytes) == table.entry(index)
-
-  prove table.covers(at) and table.covers(at + table.entry_bytes - 1) by { cases table }
 }
 
 internal inline fn Table.address(self, index: Int) -> Int {

@@ -52,7 +52,4 @@ proof fn upper_halves_are_small(pairs: Pairs) {
   spec a = pairs.a
   spec b = pairs.b
   claim a[2] * b[2] + 0x100 * (a[3] * b[2] + a[2] * b[3]) + 0x1_0000 * (a[3] * b[3]) <= 1 << 30
-
-  prove a[2] + 0x100 * a[3] <= 1 << 15 and b[2] + 0x100 * b[3] <= 1 << 15
-  prove (a[2] + 0x100 * a[3]) * (b[2] + 0x100 * b[3]) <= 1 << 30
 }

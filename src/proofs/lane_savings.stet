@@ -67,11 +67,6 @@ proof fn row_is_saved(
         0
       }
   }
-
-  prove savings_in_row(squares, first, second, lanes, j)
-      == squares.row_savings(first >> (8 * from), length, byte_at(second, j)) by {
-    cases length
-  }
 }
 
 pub proof fn block_is_saved(

@@ -89,12 +89,8 @@ proof fn zeros_save_alike(division: Division, part: Int, count: Int) {
 
   if count > 0 {
     zeros_save_alike(division, part / 256, count - 1)
-    reciprocals.is_last_window(part, bottom, 0, part)
     estimate_is_short(part, bottom, length)
-    prove (part >> (8 * (length - 1))) / 256 == 0 by { cases length }
-    prove estimate_of(part >> (8 * (length - 1)), bottom >> (8 * (length - 1))) == 0
-    prove digit_savings(squares, part, bottom, length)
-      == squares.row_savings(bottom, length, 0) + division.savings(0, 0)
+    prove (part >> (8 * (length - 1))) / 256 == 0
   }
 }
 
@@ -114,9 +110,6 @@ proof fn leading_zeros_are_counted(
   claim division.additions(left, 0) == layout.additions + layout.digits * zero
 
   zeros_save_alike(division, division.top >> (8 * left), division.digits - left)
-  prove division.scaled() >> 24 == division.bottom >> (8 * (division.length - 1)) by {
-    cases division.length
-  }
 }
 
 // The kernel's window has the handheld's in its upper bytes, and the rest of the dividend below.
@@ -132,20 +125,7 @@ proof fn windows_agree(division: Division, at: Int, quotient: Int, window: Int, 
   claim bottom >> (8 * (length - 1)) == division.scaled() >> 24
 
   spec upper = window >> (8 * (4 - length))
-  prove division.top >> (8 * at) == 256 * quotient * bottom + upper by {
-    cases length
-    cases at
-  }
-
-  prove 0 <= upper < 256 * bottom and digit * bottom <= upper < (digit + 1) * bottom by {
-    cases length
-  }
-
   reciprocals.is_last_window(division.top >> (8 * at), bottom, quotient, upper)
-  prove upper >> (8 * (length - 1)) == window >> 24
-      and bottom >> (8 * (length - 1)) == division.scaled() >> 24 by {
-    cases length
-  }
 }
 
 proof fn one_more_estimate(division: Division, estimates: Int, estimate: Byte, done: Int) {
@@ -156,13 +136,7 @@ proof fn one_more_estimate(division: Division, estimates: Int, estimate: Byte, d
     == squares.multiply_savings(bottom, length, estimates, done)
       + squares.row_savings(bottom, length, estimate)
 
-  prove byte_at(256 * estimates + estimate, 0) == estimate
-  if done > 0 {
-    one_more_estimate(division, estimates, estimate, done - 1)
-    prove byte_at(256 * estimates + estimate, done) == byte_at(estimates, done - 1) by {
-      cases done
-    }
-  }
+  if done > 0 { one_more_estimate(division, estimates, estimate, done - 1) }
 }
 
 proof fn one_more_digit(
@@ -197,13 +171,9 @@ proof fn one_more_digit(
   spec (part, done) = (division.top >> (8 * at), division.digits - at - 1)
   windows_agree(division, at, quotient, window, estimate + corrections)
   one_more_estimate(division, estimates, estimate, done)
-  prove part / 256 == division.top >> (8 * (at + 1)) by { cases at }
-  prove (window >> 24) / 256 == window >> 32
+  prove part / 256 == division.top >> (8 * (at + 1))
   prove digit_savings(squares, last_window(part, bottom), bottom, length)
     == squares.row_savings(bottom, length, estimate) + division.savings(window >> 32, corrections)
-  prove scaled_savings(squares, part, done + 1, bottom, length)
-    == scaled_savings(squares, part / 256, done, bottom, length)
-      + digit_savings(squares, last_window(part, bottom), bottom, length)
 }
 
 proof fn rows_are_counted(
@@ -235,9 +205,7 @@ proof fn rows_are_counted(
     division.length,
     division.digits,
   )
-  prove division.scaled() >> (8 * (4 - division.length)) == division.bottom by {
-    cases division.length
-  }
+  prove division.scaled() >> (8 * (4 - division.length)) == division.bottom
 }
 
 proof fn first_window_fits(dividend: Magnitude, dividend_bytes: OperandBytes, divisor: Divisor) {

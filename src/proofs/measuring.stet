@@ -72,22 +72,3 @@ spec fn WorstError.extends(self, before: WorstError, value: Int, truth: Int) -> 
 }
 
 spec fn WorstError.is_small(self) -> Bool { 0 <= (@per_mille else 0) <= 1000 << 17 }
-
-pub proof fn equal_routines_err_alike(error: WorstError, one: Routine, other: Routine) {
-  require one == other, error.is_worst_of(one)
-  claim error.is_worst_of(other)
-
-  prove every a: Int {
-    every b: Int { one.value(a, b) == other.value(a, b) }
-  }
-
-  prove every a: Int {
-    every b: Int {
-      error.covers_call(one, a, b) and error.covers_call(other, a, b)
-    }
-  }
-
-  prove every tolerance: Tolerance {
-    if tolerance.is_met_by(other) { tolerance.is_met_by(one) }
-  }
-}
