@@ -52,6 +52,7 @@ pub type Offer {
   claim @routine.operation == @need.operation
   claim @tables == @routine.tables() and @limit == @routine.limit()
   claim 0 <= @cycles < 1 << 32
+  claim if @need.tolerance is :exact { @routine.method.is_exact() }
   claim if @routine.method.is_exact() {
     @error == WorstError {}
   } else {
