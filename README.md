@@ -6,7 +6,8 @@ the quickest methods whose tables fit your spare memory, builds those tables, an
 arithmetic with only additions, shifts and lookups. Each answer comes with the steps that it takes
 on the handheld, a byte at a time.
 
-Add it with `stet add PATH_TO_THIS_FOLDER handheld/lookupmath`.
+Add it with `stet add PATH_TO_THIS_FOLDER handheld/lookupmath`. The first time, that takes a few
+minutes, as it checks the proof that the package can't panic.
 
 ```stet
 import handheld/lookupmath { Calculator, Need, Planner }
@@ -73,35 +74,54 @@ then ask for. bench/main.stet times single operations, and bench/games.stet time
 Each method is written twice. Its *plain routine* (src/routine.stet) takes the handheld's steps one at
 a time and counts them, so that's the one to port. A Calculator runs its *kernel* (src/kernel.stet),
 which gets the value from the same tables, or by shifting. A kernel does several steps at once, skips
-those on leading zeros, and works out the counts from the operands.
+those on leading zeros, and works out the counts from the operands. Both are proved to match
+`Routine.value` and `Routine.steps`, so a change to a method's steps has to be made in all three.
 
 ## What's proved
 
-These hold for every call that returns.
+These are proved of the calls that you make, so your own proofs can rely on them.
+test/caller_proofs.stet has some that do.
 
-- The tables that are built add up to the plan's bytes, and those fit your spare memory.
-- No combination of the offers in `planner.menus` that fits is cheaper than the plan, and none that's
-  as cheap takes fewer bytes.
-- A call succeeds exactly when its need is for that operation and accepts its operands. It never
-  allocates.
-
-These are proved of the plain routines. That a Calculator gives the same answers is only tested.
-
+**Answers**
 - An exact operation gives the true integer result.
-- An approximate one is within its stated error, and within your tolerance.
-- An operation reads no table that isn't in the plan.
-- No call counts more lookups, additions or shifts than its offer's limit. Every number that's added
-  or shifted fits in the bytes that the step is counted for.
+- An approximate one is within its stated error, and within your tolerance. That error is the least
+  that covers every input.
+- A call succeeds exactly when its need is for that operation, its operands are within their widths,
+  and it doesn't divide by zero. It never allocates.
+
+**Tables**
+- The tables that are built add up to the plan's bytes, and those fit your spare memory.
+- A call reads no address outside the plan's tables, and works out no entry for itself.
+- `table_bytes` gives a table's entries in order, low byte first, and nothing for a table that isn't
+  in the plan. What each entry should be is taken from src/tables.stet.
+
+**Counts**
+- A call gives the value, the counts and the refusals of its plain routine. That routine's numbers
+  are in Registers, which only the `Cpu` can add, shift, compare or look up with, so every such step
+  is counted. Every number fits in the bytes that its step is counted for.
+- No count is negative, or more than its offer's limit.
+
+**Plans**
+- Each method in the table above is offered if it does your operation at your widths, and is exact
+  or within your tolerance on every input. An exact need is offered only exact methods.
+- No combination of those offers that fits is cheaper than the plan, and none that's as cheap takes
+  fewer bytes. An offer is priced by its limit, which may be more than any call takes.
+
+**Panics**
+- Nothing in the package panics or runs forever, unless memory runs out. `Counts.plus`,
+  `Counts.times` and `Prices.cycles` require their results to fit in an Int. That's checked at run
+  time wherever your own call of one isn't proved to meet it.
 
 ## What's only tested
 
-- That each kernel gives its plain routine's value and counts, with only that routine's tables built.
-  They're compared on every pair of signed bytes, at the edges of wider operands, and on generated
-  operands of every width and length. So your own proofs can't yet rely on an answer's value or counts.
-- That a width accepts just its own range, and that every method which is accurate enough is offered.
-- That a stated error is really reached, and isn't just an upper bound.
-- That counts and prices agree with examples worked by hand. Moves and branches aren't counted, and
-  nothing has been run on a real handheld.
 - That the limits are close. Some call reaches each one's lookups and shifts, and at least 88% of its
   additions, or 70% for a wide division by reciprocals. So that method may be priced a little high.
-- That nothing panics. Some indexes and sums keep their checks at run time.
+- That the logarithm tables hold rounded logarithms and antilogarithms. The stated errors are proved
+  of whatever they hold.
+- That the `Cpu` charges what a handheld would. Counts and prices agree with examples worked by hand.
+  Moves, branches and tests of a flag or a bit aren't counted, and nothing has been run on a real
+  handheld.
+- The wording of plans, offers and refusals.
+
+Nothing checks that a kernel doesn't use the host's multiply or divide for a value, since the answer
+would be the same. A plain routine can't.
