@@ -111,6 +111,9 @@ test/caller_proofs.stet has some that do.
 - Nothing in the package panics or runs forever, unless memory runs out. `Counts.plus`,
   `Counts.times` and `Prices.cycles` require their results to fit in an Int. That's checked at run
   time wherever your own call of one isn't proved to meet it.
+- Your own functions can `claim never panics` of their calls. But `must not panic` in your program
+  won't accept them, so use `must only panic explicitly`. And `stet add` still counts 4 guards as
+  unproved, though `stet prove` here proves every one.
 
 ## What's only tested
 

@@ -1,13 +1,13 @@
 // Proofs that a caller could write, from its list of needs to its answers. They're in the caller's
 // own terms, so they would catch a slip in one of the package's definitions, or a missing claim.
 must be proved
-must not panic
 
 import lookupmath { Calculator, Need, Planner, Prices, Table }
 
 // An exact product is never wrong, and no operands that fit are refused.
 fn area(width: i16, height: i8, spare_bytes: Size) -> Int? {
   claim result == some(Int(width) * height)
+  claim never panics
 
   calculator = calculator_for(Need { operation: :multiply(16, 8), calls: 1 }, spare_bytes)
   calculator.multiply(0, width, height).value catch _ { none }
@@ -16,6 +16,7 @@ fn area(width: i16, height: i8, spare_bytes: Size) -> Int? {
 // An operand that's too wide never gets an answer.
 fn square(side: Int, spare_bytes: Size) -> Int? {
   claim if -2048 <= side <= 2047 { result == some(side * side) } else { result is none }
+  claim never panics
 
   calculator = calculator_for(Need { operation: :square(12), calls: 1 }, spare_bytes)
   calculator.square(0, side).value catch _ { none }
@@ -25,6 +26,7 @@ fn square(side: Int, spare_bytes: Size) -> Int? {
 fn speed(distance: i8, time: i8, slack: Size, spare_bytes: Size) -> Int? {
   claim (result is none) == (time == 0)
   claim if result is some(value) { -slack <= value - Int(distance) / time <= slack }
+  claim never panics
 
   need = Need { operation: :divide(8, 8), calls: 1, tolerance: :units(slack) }
   calculator_for(need, spare_bytes).divide(0, distance, time).value catch _ { none }
