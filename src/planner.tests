@@ -45,6 +45,19 @@ test "prices decide what's worth a table" {
   expect Planner(needs, Prices { lookup: 0, addition: 0, shift: 0 }).plan(4096).tables.bytes() == 0
 }
 
+// Shifting takes 416 to 428 cycles for the first and 232 to 244 for the second, whatever the
+// operands. Reciprocals never take more than 400 and 238.
+test "a wide division gets the tables that make its every call quicker" {
+  operation: Operation = each(Operation.divide(16, 16), Operation.divide(8, 24))
+  expect methods(Planner([Need { operation, calls: 1 }]).plan(1024)) == [:reciprocals(:whole)]
+}
+
+// The slowest product takes 110 cycles by shifting, and 112 by quarter squares.
+test "no memory goes to a table that's slower than shifting" {
+  planner = Planner([Need { operation: :multiply(8, 8), calls: 1 }], Prices { lookup: 22 })
+  expect methods(planner.plan(1024)) == [:shifting]
+}
+
 test "a need that's never called gets no table of its own, but may share one" {
   idle = Need { operation: :square(8), calls: 0 }
   expect Planner([idle]).plan(4096).tables.bytes() == 0
