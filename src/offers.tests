@@ -1,4 +1,7 @@
+import random
+import ./operation { Bits }
 import ./routine { Method }
+import ./tables { Memory }
 
 fn menu_for(operation: Operation, tolerance: Tolerance) -> Menu {
   var measurements = Measurements.new()
@@ -42,4 +45,60 @@ test approximate_methods {
 test "each step has its own price" {
   prices = Prices { lookup: 100, addition: 10, shift: 1 }
   expect prices.cycles(Counts { lookups: 1, additions: 2, shifts: 3 }) == 123
+}
+
+// Every byte. For a wider operand, numbers of each length that are likely to take the most steps.
+fn slow_operands(edit rng: random.Rng, bits: Bits) -> List<Int> {
+  if bits == 8 { return List.filled_by(256, at => at - 128) }
+
+  var magnitudes = [0x7fff_ffff, 0x0202_0202, 0x0403_0201].map(bytes => bytes >> (32 - bits))
+  for byte in 0..bits / 8 {
+    least = 1 << (8 * byte)
+    magnitudes.extend(List.filled_by(12, _ => least + rng.below(least)))
+  }
+
+  magnitudes.extend(List.filled_by(60, _ => rng.below(1 << (bits - 1))))
+  magnitudes + magnitudes.map(magnitude => -magnitude)
+}
+
+// The different counts that some slow calls take.
+fn slow_counts(routine: Routine) -> List<Counts> {
+  var rng = random.new(1), counts = Set<Counts>()
+  memory = Memory.new(routine.tables())
+  (a_bits, b_bits) = routine.operation.widths()
+  seconds = slow_operands(edit rng, b_bits)
+  for a in slow_operands(edit rng, a_bits) {
+    for other in seconds {
+      b = if routine.operation is :square(_) { a } else { other }
+      if routine.operation.accepts(a, b) { counts.add(routine.run(memory, a, b).counts) }
+    }
+  }
+
+  counts.keys()
+}
+
+// A price that's too high would make a good method lose.
+test "an offer is priced at what its slowest call takes" {
+  (a_bits, b_bits) = (each(8, 16, 24, 32), each(8, 16, 24, 32))
+  operation = each(Operation.multiply(a_bits, b_bits), :square(a_bits), :divide(a_bits, b_bits))
+  need = Need { operation, calls: 1, tolerance: :units(1000) }
+  var measurements = Measurements.new()
+  for routine in routines_for(operation) {
+    counts = slow_counts(routine)
+
+    // A long division's price allows for more corrections than its digits may need.
+    is_long = routine.method is :reciprocals(_) and not operation.is_on_bytes()
+    for (prices, percent_if_long) in [
+      (Prices {}, 92),
+      (Prices { lookup: 1, addition: 0, shift: 0 }, 100),
+      (Prices { lookup: 0, addition: 1, shift: 0 }, 84),
+      (Prices { lookup: 0, addition: 0, shift: 1 }, 100),
+      (Prices { lookup: 9, addition: 0, shift: 4 }, 100),
+    ] {
+      offer = make_offer(need, routine, prices, edit measurements) else panic("all are offered")
+      slowest = counts.map(call => prices.cycles(call)).max() else panic("some are accepted")
+      percent = if is_long { percent_if_long } else { 100 }
+      expect offer.cycles * percent <= slowest * 100 <= offer.cycles * 100
+    }
+  }
 }
