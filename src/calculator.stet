@@ -5,7 +5,7 @@ import ./kernel { Kernel }
 import ./offers { Offer }
 import ./operation { Operation, has_width }
 import ./planner { Plan }
-import ./routine { Answer, equal_routines_agree }
+import ./routine { Answer, equal_routines_agree, has_worst_case }
 import ./tables { Memory, Table }
 
 pub type Refusal =
@@ -63,6 +63,7 @@ pub fn Calculator.multiply(self, need: Int, a: Int, b: Int) -> Answer fails Refu
   if kernel.kind is not :product { fail :wrong_operation(@plan.choices[need].need.operation) }
   if not kernel.fits(a, b) { fail :too_wide(@plan.choices[need].need.operation) }
   proof value_is_accurate(@plan.choices[need], a, b)
+  proof steps_are_priced(@plan.choices[need], a, b)
   proof equal_routines_agree(kernel.routine, @plan.choices[need].routine, a, b)
   kernel.multiply(@memory, a, b)
 }
@@ -80,6 +81,7 @@ pub fn Calculator.square(self, need: Int, a: Int) -> Answer fails Refusal {
   if kernel.kind is not :square { fail :wrong_operation(@plan.choices[need].need.operation) }
   if not kernel.fits(a, a) { fail :too_wide(@plan.choices[need].need.operation) }
   proof value_is_accurate(@plan.choices[need], a, a)
+  proof steps_are_priced(@plan.choices[need], a, a)
   proof equal_routines_agree(kernel.routine, @plan.choices[need].routine, a, a)
   kernel.square(@memory, a)
 }
@@ -102,6 +104,7 @@ pub fn Calculator.divide(self, need: Int, a: Int, b: Int) -> Answer fails Refusa
   if b == 0 { fail :division_by_zero }
   if not kernel.fits(a, b) { fail :too_wide(@plan.choices[need].need.operation) }
   proof value_is_accurate(@plan.choices[need], a, b)
+  proof steps_are_priced(@plan.choices[need], a, b)
   proof equal_routines_agree(kernel.routine, @plan.choices[need].routine, a, b)
   kernel.divide(@memory, a, b)
 }
@@ -155,6 +158,7 @@ fn run(choice: Offer, memory: Memory, a: Int, b: Int) -> Answer fails Refusal {
 
   if not choice.need.operation.accepts(a, b) { fail :too_wide(choice.need.operation) }
   proof value_is_accurate(choice, a, b)
+  proof steps_are_priced(choice, a, b)
   choice.routine.run(memory, a, b)
 }
 
@@ -163,6 +167,7 @@ pub spec fn keeps_promises(choice: Offer, answer: Answer, truth: Int) -> Bool {
   is_accurate(choice, answer.value, truth)
     and Counts {}.is_within(answer.counts)
     and answer.counts.is_within(choice.limit)
+    and choice.prices.price_of(answer.counts) <= choice.cycles
 }
 
 pub spec fn is_accurate(choice: Offer, value: Int, truth: Int) -> Bool {
@@ -182,6 +187,19 @@ proof fn value_is_accurate(choice: Offer, a: Int, b: Int) {
 
   // The routine was only offered because that error is within the tolerance.
   admitted_is_allowed(choice.need.tolerance, choice.error, value, truth)
+}
+
+proof fn steps_are_priced(choice: Offer, a: Int, b: Int) {
+  require choice.need.operation.accepts(a, b)
+  claim every counts: Counts {
+    if counts.steps() == choice.routine.steps(a, b) {
+      Counts {}.is_within(counts)
+        and counts.is_within(choice.limit)
+        and choice.prices.price_of(counts) <= choice.cycles
+    }
+  }
+
+  has_worst_case(choice.routine, a, b)
 }
 
 pub spec fn Calculator.operation_of(self, need: Int) -> Operation? {

@@ -1,6 +1,6 @@
 // What a handheld needs, and the ways to meet each need that are accurate enough for it.
 import ./accuracy { Tolerance, WorstError, measure }
-import ./cpu { Counts }
+import ./cpu { Counts, OperandBytes }
 import ./operation { Operation }
 import ./routine { Method, Routine, routines_for }
 import ./tables { TableSet }
@@ -40,18 +40,29 @@ pub spec fn Prices.price_of(self, counts: Counts) -> Int {
   counts.lookups * @lookup + counts.additions * @addition + counts.shifts * @shift
 }
 
+// The price of a routine's dearest worst case.
+fn Prices.of_slowest_call(self, routine: Routine) -> Int {
+  claim 0 <= result < 1 << 32 and result <= @price_of(routine.limit())
+  claim every length: OperandBytes { @price_of(routine.worst_case(length)) <= result }
+
+  var most = 0
+  for length in 1..5 { most = max(most, @cycles(routine.worst_case(length))) }
+  most
+}
+
 // A way to meet a need, with what it costs and how far off it can be.
 pub type Offer {
   pub readonly need: Need,
   pub readonly routine: Routine,
   pub readonly tables: TableSet,
   pub readonly limit: Counts,  // No call takes more steps of any kind.
-  pub readonly cycles: Int,    // The price of that limit.
+  pub readonly prices: Prices,
+  pub readonly cycles: Int,  // No call costs more at those prices.
   pub readonly error: WorstError,
 }
   claim @routine.operation == @need.operation
   claim @tables == @routine.tables() and @limit == @routine.limit()
-  claim 0 <= @cycles < 1 << 32
+  claim 0 <= @cycles < 1 << 32 and @cycles == @prices.of_slowest_call(@routine)
   claim if @need.tolerance is :exact { @routine.method.is_exact() }
   claim if @routine.method.is_exact() {
     @error == WorstError {}
@@ -98,7 +109,7 @@ fn Measurements.error_of(edit self, routine: Routine) -> WorstError {
 
 internal fn Menu.new(need: Need, prices: Prices, edit measurements: Measurements) -> Menu {
   claim result.need == need
-  claim every offer in result.offers { offer.cycles == prices.price_of(offer.limit) }
+  claim every offer in result.offers { offer.prices == prices }
 
   routines = routines_for(need.operation)
   var offers = List<Offer>()
@@ -109,9 +120,7 @@ internal fn Menu.new(need: Need, prices: Prices, edit measurements: Measurements
       offers.is_empty()
     }
 
-    invariant every offer in offers {
-      offer.need == need and offer.cycles == prices.price_of(offer.limit)
-    }
+    invariant every offer in offers { offer.need == need and offer.prices == prices }
 
     invariant every done in routines[..at] {
       if need.is_met_by(done.method) {
@@ -135,7 +144,7 @@ fn make_offer(
   proved require routine.operation == need.operation
   claim if need.is_met_by(routine.method) { result is not none }
   claim if result is some(offer) {
-    offer.need == need and offer.routine == routine and offer.cycles == prices.price_of(offer.limit)
+    offer.need == need and offer.routine == routine and offer.prices == prices
   }
 
   var error = WorstError {}
@@ -145,6 +154,6 @@ fn make_offer(
     if not need.tolerance.admits(error) { return none }
   }
 
-  limit = routine.limit()
-  Offer { need, routine, tables: routine.tables(), limit, cycles: prices.cycles(limit), error }
+  cycles = prices.of_slowest_call(routine)
+  Offer { need, routine, tables: routine.tables(), limit: routine.limit(), prices, cycles, error }
 }

@@ -16,7 +16,7 @@ fn summary(menu: Menu) -> List<(Method, Int, Int)> {
 // A byte product's signs take 3 additions, on top of the steps of its method.
 test "the offers for a byte product, worked by hand" {
   expect summary(menu_for(:multiply(8, 8), :per_mille(1000))) == [
-    (:shifting, 0, (8 + 3) * 3 + 16 * 5),
+    (:shifting, 0, (7 + 3) * 3 + 16 * 5),
     (:squares(:quarter), 257 * 2, 4 * 4 + (5 + 3) * 3),
     (:squares(:whole), 129 * 2, 4 * 4 + (7 + 3) * 3 + 5),
     (:logarithms(:fine), 128 + 256 + 249 * 2, 4 * 4 + (1 + 3) * 3),
@@ -51,7 +51,9 @@ test "each step has its own price" {
 fn slow_operands(edit rng: random.Rng, bits: Bits) -> List<Int> {
   if bits == 8 { return List.filled_by(256, at => at - 128) }
 
-  var magnitudes = [0x7fff_ffff, 0x0202_0202, 0x0403_0201].map(bytes => bytes >> (32 - bits))
+  // These are for shifting, for products and for squares by squares, and for a long division.
+  var magnitudes =
+    [0x7fff_ffff, 0x0202_0202, 0x0403_0201, 0x7ff3_c3c3].map(bytes => bytes >> (32 - bits))
   for byte in 0..bits / 8 {
     least = 1 << (8 * byte)
     magnitudes.extend(List.filled_by(12, _ => least + rng.below(least)))

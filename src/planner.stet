@@ -47,7 +47,7 @@ spec fn is_matched(rungs: [Rung], bytes: Int, cycles: Int) -> Bool {
 pub type Plan {
   pub readonly choices: List<Offer>,  // One for each need, in the same order.
   pub readonly tables: TableSet,
-  pub readonly cycles: i128,  // For all of the needs' calls, if each takes its limit.
+  pub readonly cycles: i128,  // For all of the needs' calls, if each is as slow as its price.
 }
   claim every choice in @choices { @tables.has_all(choice.tables) }
   claim @cycles == total_cycles(@choices)
@@ -69,8 +69,7 @@ pub spec fn total_cycles(choices: [Offer]) -> Int {
 pub fn Planner.new(needs: [Need], prices: Prices = Prices {}) -> Planner {
   claim result.menus.size == needs.size
   claim every at, menu in result.menus {
-    menu.need == needs[at]
-      and every offer in menu.offers { offer.cycles == prices.price_of(offer.limit) }
+    menu.need == needs[at] and every offer in menu.offers { offer.prices == prices }
   }
 
   var measurements = Measurements.new(), menus = List<Menu>()

@@ -53,12 +53,15 @@ pub fn estimate(
   squares.byte_product(edit cpu, memory, dividend, reciprocal).byte(1)
 }
 
+// Mending takes no extra addition. An estimate is only too high for a dividend that's at least its
+// reciprocal, and their product has then saved one.
 pub fn divide_byte_limit(squares: Squares) -> Counts {
-  estimate_limit(squares).plus(squares.byte_product_limit()).plus(Counts { additions: 2 })
+  estimate_limit(squares).plus(squares.byte_product_limit()).plus(Counts { additions: 1 })
 }
 
 // The estimate is multiplied back and compared, and only mended if it's too high.
 pub spec fn divide_byte_steps(squares: Squares, dividend: Int, divisor: Int) -> Steps {
+  require is_magnitude(dividend, 1), 1 <= divisor <= 128
   claim result.is_within(divide_byte_limit(squares))
 
   quotient = rough_quotient(dividend, divisor)
@@ -81,6 +84,7 @@ pub fn divide_byte(
   claim result.value() == x / y
   claim cpu.took(old cpu, divide_byte_steps(squares, x, y))
 
+  prove divide_byte_steps(squares, x, y).is_within(divide_byte_limit(squares))
   quotient = estimate(edit cpu, memory, squares, dividend, divisor)
   product = squares.byte_product(edit cpu, memory, quotient, divisor)
   if cpu.try_subtract(dividend, product, 1) is none {
@@ -94,8 +98,10 @@ pub fn long_tables(squares: Squares) -> TableSet {
   squares.tables(2).union(TableSet.of(:leading_reciprocals))
 }
 
-// The most by which the estimate of a digit can fall short.
+// The most by which the estimate of a digit can fall short. A quotient's first digit is at most
+// 128, so its estimate is closer.
 pub const max_shortfall = 4
+const max_first_shortfall = 2
 
 // A short divisor leaves more digits to find, and a long one makes each of them slower, so this
 // takes the worst of its possible lengths.
@@ -119,6 +125,22 @@ fn limit_for_length(
 ) -> Counts {
   scaling = Counts { shifts: 7 * (length + dividend_bytes + 1) }
   scaling.plus(digit_limit(squares, length).times(dividend_bytes - length + 1))
+}
+
+// The most steps of a division whose divisor has so many bytes without its leading zeros. Its first
+// digit needs fewer corrections, and is never more than the leading byte that it's multiplied by.
+pub fn divide_worst_case(
+  squares: Squares,
+  dividend_bytes: OperandBytes,
+  length: OperandBytes,
+) -> Counts {
+  if length > dividend_bytes { return Counts {} }
+  limit_for_length(squares, dividend_bytes, length)
+    .plus(Counts { additions: -first_digit_savings(length) })
+}
+
+fn first_digit_savings(length: OperandBytes) -> Int {
+  (max_shortfall - max_first_shortfall) * (length + 2) + 1
 }
 
 pub spec fn divide_steps(
@@ -165,6 +187,67 @@ pub proof fn divide_is_within_limit(
 
   spec length = shape_of(divisor).0
   limit_covers_length(squares, dividend_bytes, divisor_bytes, length)
+}
+
+pub proof fn divide_is_within_worst_case(
+  squares: Squares,
+  dividend: Int,
+  dividend_bytes: OperandBytes,
+  divisor: Int,
+) {
+  require is_magnitude(dividend, dividend_bytes), is_magnitude(divisor, 4), divisor > 0
+
+  spec (length, doublings) = (shape_of(divisor).0, shape_of(divisor).1)
+  claim divide_steps(squares, dividend, dividend_bytes, divisor)
+    .is_within(divide_worst_case(squares, dividend_bytes, length))
+
+  if length <= dividend_bytes {
+    first_digit_saves(
+      squares,
+      dividend << doublings,
+      dividend_bytes - length + 1,
+      divisor << doublings,
+      length,
+    )
+  }
+}
+
+proof fn first_digit_saves(
+  squares: Squares,
+  dividend: Int,
+  digits: OperandBytes,
+  divisor: Int,
+  length: OperandBytes,
+) {
+  require is_scaled(divisor, length), 0 <= dividend <= 1 << (8 * (length + digits) - 2)
+  claim scaled_savings(squares, dividend, digits, divisor, length) >= first_digit_savings(length)
+  decreases digits
+
+  if digits > 1 {
+    first_digit_saves(squares, dividend / 256, digits - 1, divisor, length)
+  } else {
+    is_last_window(dividend, divisor, 0, dividend)
+    first_window_saves(squares, dividend, divisor, length)
+  }
+}
+
+proof fn first_window_saves(squares: Squares, window: Int, divisor: Int, length: OperandBytes) {
+  require is_scaled(divisor, length), 0 <= window <= 1 << (8 * length + 6)
+  claim digit_savings(squares, window, divisor, length) >= first_digit_savings(length)
+
+  spec (head, leading) = (window >> (8 * (length - 1)), divisor >> (8 * (length - 1)))
+  estimate_is_short(window, divisor, length)
+  first_estimate_is_closer(head, leading)
+  spec first = estimate_of(head, leading)
+  prove window < (first + max_first_shortfall + 1) * divisor by { cases length }
+  prove window / divisor <= first + max_first_shortfall
+  prove squares.row_savings(divisor, length, first) >= 1 by { cases length }
+}
+
+proof fn first_estimate_is_closer(head: Int, leading: Int) {
+  require 128 <= leading <= 255, 0 <= head <= 128 * 128
+  claim estimate_of(head, leading) <= 128
+  claim head < (estimate_of(head, leading) + max_first_shortfall + 1) * leading by { cases leading }
 }
 
 // Long division in base 256. One table of 128 reciprocals serves for every divisor, since both

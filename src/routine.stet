@@ -106,10 +106,34 @@ internal fn Routine.tables(self) -> TableSet {
 
 // The most steps of each kind that a call can take.
 internal fn Routine.limit(self) -> Counts {
+  @worst_case(1).max(@worst_case(2)).max(@worst_case(3)).max(@worst_case(4))
+}
+
+// The steps of the slowest call whose second operand has so many bytes without its leading zeros.
+// That only matters to a long division, where one length takes the most shifts and another the most
+// lookups, so that no call takes its whole limit.
+internal fn Routine.worst_case(self, length: OperandBytes) -> Counts {
   claim Counts {}.is_within(result)
     and result.is_within(Counts { lookups: 500, additions: 500, shifts: 500 })
 
-  @sign_limit().plus(@magnitude_limit())
+  (a_bytes, b_bytes) = @operand_bytes()
+  @sign_limit().plus(match (@method, @operation) {
+    (:squares(squares), :square(_)) => squares.square_worst_case(a_bytes)
+    (:reciprocals(squares), _) if not @operation.is_on_bytes() =>
+      reciprocals.divide_worst_case(squares, a_bytes, min(length, b_bytes))
+    else => @magnitude_limit()
+  })
+}
+
+pub proof fn has_worst_case(routine: Routine, a: Int, b: Int) {
+  require routine.operation.accepts(a, b)
+
+  spec length = reciprocals.shape_of(max(b.abs(), 1)).0
+  claim routine.steps(a, b).is_within(routine.worst_case(length))
+
+  if routine.method is :reciprocals(squares) {
+    reciprocals.divide_is_within_worst_case(squares, a.abs(), routine.operand_bytes().0, b.abs())
+  }
 }
 
 // What a routine returns. It doesn't depend on the memory, so an error that's measured with one
@@ -150,7 +174,6 @@ internal spec fn Routine.steps(self, a: Int, b: Int) -> Steps {
   opaque
 
   require @operation.accepts(a, b)
-  claim result.is_within(@limit())
 
   @magnitude_steps(a.abs(), b.abs()).plus(Steps { additions: @negations(a, b) })
 }
@@ -196,7 +219,7 @@ internal spec fn Routine.magnitude_steps(self, a: Int, b: Int) -> Steps {
 
 internal fn Routine.run(self, memory: Memory, a: Int, b: Int) -> Answer {
   proved require @operation.accepts(a, b), memory.tables.has_all(@tables())
-  claim @gives(a, b, result) and result.counts.is_within(@limit())
+  claim @gives(a, b, result)
   claim terminates
 
   // So there's no second processor to take steps on, or to get a number out of a Register with.
@@ -210,7 +233,7 @@ internal fn Routine.run(self, memory: Memory, a: Int, b: Int) -> Answer {
 
 fn Routine.run_on(self, edit cpu: Cpu, memory: Memory, a: Register, b: Register) -> Register {
   proved require @operation.accepts(a.value(), b.value()), memory.tables.has_all(@tables())
-  proved require cpu.has_room(@limit())
+  proved require cpu.has_room(@sign_limit().plus(@magnitude_limit()))
   claim result.value() == @value(a.value(), b.value())
   claim cpu.took(old cpu, @steps(a.value(), b.value()))
 
@@ -255,6 +278,7 @@ fn Routine.sign_limit(self) -> Counts {
   Counts { additions: max(a_bytes, b_bytes) + result_bytes }
 }
 
+// It allows for every step that a method has, even those that never come in the same call.
 internal fn Routine.magnitude_limit(self) -> Counts {
   (a_bytes, b_bytes) = @operand_bytes()
   (longer, shorter) = (max(a_bytes, b_bytes), min(a_bytes, b_bytes))

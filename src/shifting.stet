@@ -1,8 +1,9 @@
 // Multiplies and divides magnitudes one bit at a time, with no tables.
 import ./cpu { Counts, Cpu, OperandBytes, Register, Steps, fits, is_magnitude, join }
 
+// One bit of a signed operand is its sign, so a magnitude never has all of them set.
 pub fn multiply_limit(a_bytes: OperandBytes, b_bytes: OperandBytes) -> Counts {
-  Counts { additions: 8 * b_bytes * a_bytes, shifts: 8 * b_bytes * (a_bytes + b_bytes) }
+  Counts { additions: (8 * b_bytes - 1) * a_bytes, shifts: 8 * b_bytes * (a_bytes + b_bytes) }
 }
 
 // There's an addition for each set bit.
@@ -43,6 +44,7 @@ pub fn multiply(
     prove low.value() & 1 == (y >> pass) & 1
     prove y >> pass == 2 * (y >> (pass + 1)) + (low.value() & 1)
     proof one_more_bit(y, pass)
+    proof has_a_clear_bit(y, b_bytes, pass + 1)
     if low.has_bit(0) { high = cpu.add(high, a, a_bytes) }
     (halved, carry) = cpu.shift_right(high, false, a_bytes)
     spec moved += Int(carry) * (1 << pass)
@@ -57,6 +59,11 @@ proof fn one_more_bit(value: Int, bit: Int) {
   require is_magnitude(value, 4), 0 <= bit < 32
   claim (value >> bit).count_ones() == (value >> (bit + 1)).count_ones() + ((value >> bit) & 1)
   claim 0 <= value.count_ones() - (value >> bit).count_ones() <= bit
+}
+
+proof fn has_a_clear_bit(value: Int, bytes: OperandBytes, bit: Int) {
+  require is_magnitude(value, bytes), 0 <= bit <= 32
+  claim value.count_ones() - (value >> bit).count_ones() < 8 * bytes
 }
 
 pub fn divide_limit(dividend_bytes: OperandBytes, divisor_bytes: OperandBytes) -> Counts {

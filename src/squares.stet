@@ -206,6 +206,12 @@ internal fn Squares.square_limit(self, bytes: OperandBytes) -> Counts {
   @byte_square_limit().times(bytes).plus(@byte_product_limit().times(pairs)).plus(joining)
 }
 
+// Of any three bytes, two differ by an even number, and of any four, two pairs do.
+internal fn Squares.square_worst_case(self, bytes: OperandBytes) -> Counts {
+  even_pairs = if self is :whole { max(bytes - 2, 0) } else { 0 }
+  @square_limit(bytes).plus(Counts { additions: -2 * even_pairs })
+}
+
 internal spec fn Squares.square_savings(self, a: Int, bytes: OperandBytes) -> Int {
   claim 0 <= 2 * result <= 3 * bytes * (bytes - 1)
 
@@ -214,7 +220,7 @@ internal spec fn Squares.square_savings(self, a: Int, bytes: OperandBytes) -> In
 }
 
 internal spec fn Squares.square_steps(self, a: Int, bytes: OperandBytes) -> Steps {
-  claim result.is_within(@square_limit(bytes))
+  claim result.is_within(@square_worst_case(bytes))
 
   @square_limit(bytes).saving(@square_savings(a, bytes))
 }
