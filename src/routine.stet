@@ -109,8 +109,8 @@ internal fn Routine.limit(self) -> Counts {
   @worst_case(1).max(@worst_case(2)).max(@worst_case(3)).max(@worst_case(4))
 }
 
-// The steps of the slowest call whose second operand has so many bytes without its leading zeros.
-// That only matters to a long division, where one length takes the most shifts and another the most
+// The most steps of a call whose second operand has so many bytes without its leading zeros. That
+// only matters to a long division, where one length takes the most shifts and another the most
 // lookups, so that no call takes its whole limit.
 internal fn Routine.worst_case(self, length: OperandBytes) -> Counts {
   claim Counts {}.is_within(result)
@@ -278,7 +278,7 @@ fn Routine.sign_limit(self) -> Counts {
   Counts { additions: max(a_bytes, b_bytes) + result_bytes }
 }
 
-// It allows for every step that a method has, even those that never come in the same call.
+// It may allow for steps that never come in the same call, so offers are priced by `worst_case`.
 internal fn Routine.magnitude_limit(self) -> Counts {
   (a_bytes, b_bytes) = @operand_bytes()
   (longer, shorter) = (max(a_bytes, b_bytes), min(a_bytes, b_bytes))

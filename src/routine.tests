@@ -90,7 +90,7 @@ test "only bytes are approximated" {
   expect routines_for(operation).all(routine => routine.method.is_exact())
 }
 
-// Plans are priced by these limits, so one that's far too high would make a good method lose.
+// A plan states these limits, so one that's far too high would mislead its reader.
 test "some call comes close to each limit" {
   a_bits: Bits = each(8, 16, 24, 32)
   b_bits: Bits = each(8, 16, 24, 32)
@@ -104,7 +104,7 @@ test "some call comes close to each limit" {
       if b != 0 { most = most.max(routine.run(memory, a, b).counts) }
     }
 
-    // A long division's limit supposes that every digit's estimate is as short as it can be.
+    // A long division's limit supposes that each later digit's estimate is as short as it can be.
     is_long = routine.method is :reciprocals(_) and not routine.operation.is_on_bytes()
     percent = if is_long { 70 } else { 88 }
     limit = routine.limit()

@@ -1,0 +1,63 @@
+// Why a long division's first digit always saves some additions.
+part of reciprocals
+
+pub proof fn divide_is_within_worst_case(
+  squares: Squares,
+  dividend: Int,
+  dividend_bytes: OperandBytes,
+  divisor: Int,
+) {
+  require is_magnitude(dividend, dividend_bytes), is_magnitude(divisor, 4), divisor > 0
+
+  spec (length, doublings) = (shape_of(divisor).0, shape_of(divisor).1)
+  claim divide_steps(squares, dividend, dividend_bytes, divisor)
+    .is_within(divide_worst_case(squares, dividend_bytes, length))
+
+  if length <= dividend_bytes {
+    first_digit_saves(
+      squares,
+      dividend << doublings,
+      dividend_bytes - length + 1,
+      divisor << doublings,
+      length,
+    )
+  }
+}
+
+proof fn first_digit_saves(
+  squares: Squares,
+  dividend: Int,
+  digits: OperandBytes,
+  divisor: Int,
+  length: OperandBytes,
+) {
+  require is_scaled(divisor, length), 0 <= dividend <= 1 << (8 * (length + digits) - 2)
+  claim scaled_savings(squares, dividend, digits, divisor, length) >= first_digit_savings(length)
+  decreases digits
+
+  if digits > 1 {
+    first_digit_saves(squares, dividend / 256, digits - 1, divisor, length)
+  } else {
+    is_last_window(dividend, divisor, 0, dividend)
+    first_window_saves(squares, dividend, divisor, length)
+  }
+}
+
+proof fn first_window_saves(squares: Squares, window: Int, divisor: Int, length: OperandBytes) {
+  require is_scaled(divisor, length), 0 <= window <= 1 << (8 * length + 6)
+  claim digit_savings(squares, window, divisor, length) >= first_digit_savings(length)
+
+  spec (head, leading) = (window >> (8 * (length - 1)), divisor >> (8 * (length - 1)))
+  estimate_is_short(window, divisor, length)
+  first_estimate_is_closer(head, leading)
+  spec first = estimate_of(head, leading)
+  prove window < (first + max_first_shortfall + 1) * divisor by { cases length }
+  prove window / divisor <= first + max_first_shortfall
+  prove squares.row_savings(divisor, length, first) >= 1 by { cases length }
+}
+
+proof fn first_estimate_is_closer(head: Int, leading: Int) {
+  require 128 <= leading <= 255, 0 <= head <= 128 * 128
+  claim estimate_of(head, leading) <= 128
+  claim head < (estimate_of(head, leading) + max_first_shortfall + 1) * leading by { cases leading }
+}
