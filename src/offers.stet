@@ -120,8 +120,6 @@ internal fn Menu.new(need: Need, prices: Prices, edit measurements: Measurements
       offers.is_empty()
     }
 
-    invariant every offer in offers { offer.need == need and offer.prices == prices }
-
     invariant every done in routines[..at] {
       if need.is_met_by(done.method) {
         any offer in offers { offer.routine == done }

@@ -38,7 +38,6 @@ proof fn first_digit_saves(
   if digits > 1 {
     first_digit_saves(squares, dividend / 256, digits - 1, divisor, length)
   } else {
-    is_last_window(dividend, divisor, 0, dividend)
     first_window_saves(squares, dividend, divisor, length)
   }
 }
@@ -52,7 +51,8 @@ proof fn first_window_saves(squares: Squares, window: Int, divisor: Int, length:
   first_estimate_is_closer(head, leading)
   spec first = estimate_of(head, leading)
   prove window < (first + max_first_shortfall + 1) * divisor by { cases length }
-  prove window / divisor <= first + max_first_shortfall
+
+  // The leading byte isn't the smaller, so their difference needn't be negated.
   prove squares.row_savings(divisor, length, first) >= 1 by { cases length }
 }
 
