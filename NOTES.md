@@ -3,6 +3,10 @@
 ## Open questions about the spec
 - **Is "quickest" the worst case or the average?** The spec gives no spread of operands, so plans are
   priced by the worst case, which is what a frame's deadline needs.
+- **Is it enough that a wide division's price is a safe bound?** By reciprocals, it's up to 7% above
+  the slowest call at the default prices. So with 640 to 1,149 bytes, `:divide(24, 8)` is planned by
+  shifting, at 570 cycles, though reciprocals never take more than 565. Pricing it by the slowest call
+  that a search finds would mend that, but a plan's "at most" would then be tested and not proved.
 - **What does a step cost?** The spec counts lookups and additions. Shifts are counted too, or plain
   shifting would look almost free. The caller may price all three. Moves, branches and tests of a
   flag or a bit aren't counted.

@@ -43,8 +43,11 @@ at most 22050 cycles, with 768 bytes of tables
 - A tolerance is `:exact`, `:units(n)` or `:per_mille(n)`, measured from the true integer result.
 - A call fails with a `Refusal` if an operand is too wide, a divisor is 0, or the need is for some
   other operation.
-- Plans are priced by each method's worst case, at 4 cycles a lookup, 3 an addition and 5 a shift,
+- Plans are priced by each method's slowest call, at 4 cycles a lookup, 3 an addition and 5 a shift,
   each of one byte. For your own, write `Planner(needs, Prices { lookup: 8, addition: 4, shift: 4 })`.
+  Widths are first rounded up to whole bytes.
+- An offer's `limit` has the most steps of each kind. In a wide division by reciprocals those come
+  from different calls, so they may add up to more than its `cycles`.
 - `planner.menus` has every offer that was weighed, and `plan.choices` has those that won.
 - `calculator.table_bytes(table)` gives the bytes to copy to the handheld, for each table in
   `plan.tables.list()`. src/tables.stet defines them. Put an upper table right after its lower one.
@@ -68,7 +71,7 @@ demo/main.stet plans a racing game for four sizes of memory. Build it with
 
 On a PC, a call takes 7 to 50 ns, and about 15 in a game's mix. Making a Planner for 40 needs takes
 about 1 ms, most of it to measure errors, and each plan after that takes under 1 µs. A Planner weighs
-every size of memory at once, which takes 75 ms for 10,000 needs, however small the plan that you
+every size of memory at once, which takes about 90 ms for 10,000 needs, however small the plan that you
 then ask for. bench/main.stet times single operations, and bench/games.stet times five whole games.
 
 Each method is written twice. Its *plain routine* (src/routine.stet) takes the handheld's steps one at
@@ -99,13 +102,14 @@ test/caller_proofs.stet has some that do.
 - A call gives the value, the counts and the refusals of its plain routine. That routine's numbers
   are in Registers, which only the `Cpu` can add, shift, compare or look up with, so every such step
   is counted. Every number fits in the bytes that its step is counted for.
-- No count is negative, or more than its offer's limit.
+- No count is negative, or more than its offer's limit, and no call costs more than its offer's
+  cycles.
 
 **Plans**
 - Each method in the table above is offered if it does your operation at your widths, and is exact
   or within your tolerance on every input. An exact need is offered only exact methods.
 - No combination of those offers that fits is cheaper than the plan, and none that's as cheap takes
-  fewer bytes. An offer is priced by its limit, which may be more than any call takes.
+  fewer bytes. That goes by the offers' cycles. That those aren't too high is only tested.
 
 **Panics**
 - Nothing in the package panics or runs forever, unless memory runs out. `Counts.plus`,
@@ -117,8 +121,9 @@ test/caller_proofs.stet has some that do.
 
 ## What's only tested
 
-- That the limits are close. Some call reaches each one's lookups and shifts, and at least 88% of its
-  additions, or 70% for a wide division by reciprocals. So that method may be priced a little high.
+- That no offer is overpriced. At widths of 8, 16, 24 and 32 bits, some call takes all of its cycles.
+  The exception is a wide division by reciprocals, where some call takes at least 92% of them at the
+  default prices, or 84% if only additions are priced. So it can lose to a slightly slower method.
 - That the logarithm tables hold rounded logarithms and antilogarithms. The stated errors are proved
   of whatever they hold.
 - That the `Cpu` charges what a handheld would. Counts and prices agree with examples worked by hand.
