@@ -10,6 +10,11 @@
 - **What does a step cost?** The spec counts lookups and additions. Shifts are counted too, or plain
   shifting would look almost free. The caller may price all three. Moves, branches and tests of a
   flag or a bit aren't counted.
+- **Is finding an entry free?** I took it that it is. But a two-byte entry's bytes are side by side,
+  so a 6502 has to double its index, which could add about 20 cycles to a 40-cycle byte product. Separate
+  tables of low and high bytes would avoid that, and would change what `table_bytes` gives.
+- **Should a narrow operand get a smaller table?** It doesn't. A 4-bit product needs 258 bytes to
+  beat shifting, though it reads only the first 18, and a 9-bit one is priced as a 16-bit one.
 - **Does code use the spare memory?** Only tables are charged to it, as the spec names no processor.
 - **Must the host take each of the handheld's steps?** I took it that it needn't. A value has to come
   from the plan's method and tables, and never from the host's multiply or divide. Its counts have to

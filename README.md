@@ -99,9 +99,9 @@ test/caller_proofs.stet has some that do.
   in the plan. What each entry should be is taken from src/tables.stet.
 
 **Counts**
-- A call gives the value, the counts and the refusals of its plain routine. That routine's numbers
-  are in Registers, which only the `Cpu` can add, shift, compare or look up with, so every such step
-  is counted. Every number fits in the bytes that its step is counted for.
+- A call gives the value, the counts and the refusals of its plain routine. Every step that the
+  routine takes on the `Cpu` is counted, and its numbers, apart from a sign or a carry, fit in the
+  bytes that it's counted for.
 - No count is negative, or more than its offer's limit, and no call costs more than its offer's
   cycles.
 
@@ -114,7 +114,8 @@ test/caller_proofs.stet has some that do.
 **Panics**
 - Nothing in the package panics or runs forever, unless memory runs out. `Counts.plus`,
   `Counts.times` and `Prices.cycles` require their results to fit in an Int. That's checked at run
-  time wherever your own call of one isn't proved to meet it.
+  time wherever your own call of one isn't proved to meet it. So is a width outside 1 to 32, or a
+  negative size or tolerance. Each of those stops your program, and isn't a `Refusal`.
 - Your own functions can `claim never panics` of their calls. But `must not panic` in your program
   won't accept them, so use `must only panic explicitly`. And `stet add` still counts 4 guards as
   unproved, though `stet prove` here proves every one.
@@ -127,9 +128,10 @@ test/caller_proofs.stet has some that do.
 - That the logarithm tables hold rounded logarithms and antilogarithms. The stated errors are proved
   of whatever they hold.
 - That the `Cpu` charges what a handheld would. Counts and prices agree with examples worked by hand.
-  Moves, branches and tests of a flag or a bit aren't counted, and nothing has been run on a real
-  handheld.
+  Moves, branches, tests of a flag or a bit, and working out an entry's address aren't counted, and
+  nothing has been run on a real handheld.
 - The wording of plans, offers and refusals.
 
-Nothing checks that a kernel doesn't use the host's multiply or divide for a value, since the answer
-would be the same. A plain routine can't.
+Nothing checks that a value doesn't come from the host's multiply or divide, since the answer would be
+the same. A plain routine's numbers are in Registers, so it can't use those by accident, but it could
+by reading a Register bit by bit.

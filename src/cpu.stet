@@ -1,9 +1,9 @@
 // The handheld's processor, which can add, subtract and shift one byte at a time.
 //
 // A plain routine keeps its numbers in Registers, which only this module can look into, so it can't
-// take a step that isn't counted. Adding two numbers of several bytes stands for a chain of byte
-// additions, each of which takes the carry of the one before, and is counted as that many. Each
-// step requires its numbers to fit the bytes that it's charged for, so none can be undercounted.
+// take an uncounted step by accident. Adding two numbers of several bytes stands for a chain of
+// byte additions, each of which takes the carry of the one before, and is counted as that many.
+// Each step requires its numbers to fit the bytes that it's charged for, so none is undercounted.
 
 // The bytes in an operand.
 pub type OperandBytes = Int where 1 <= it <= 4
