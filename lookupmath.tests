@@ -21,6 +21,16 @@ test "a product and its counts, worked by hand" {
     == Answer { value: -69_104, counts: Counts { lookups: 8, additions: 5 + 4 + 2 + 2 + 3 } }
 }
 
+test "a product that's counted with no shifts needs none to find its entries" {
+  calculator = calculator_for([Need { operation: :multiply(8, 8), calls: 1 }], 514)
+  expect calculator.multiply(0, 27, -100)
+    == Answer { value: -2700, counts: Counts { lookups: 4, additions: 8, shifts: 0 } }
+
+  // That's entry 127, which is 4032, less entry 73, which is 1332.
+  bytes = calculator.table_bytes(:quarter_squares)
+  expect bytes[127] == 192 and bytes[73] == 52
+}
+
 test "exact needs get true results from any plan" (a: i32, b: i32, spare_bytes: u16) {
   calculator = calculator_for(one_of_each(32, 32), spare_bytes % 1200)
   expect calculator.multiply(0, a, b).value == Int(a) * b
