@@ -192,6 +192,10 @@ pub inline fn Cpu.read(
     fits(index.value(), 2)
   proved require @has_room(Counts { lookups: bytes })
 
+  // All that a lookup can do is add the index to a fixed address, and read the one byte there.
+  claim result.value() == memory[origin + index.value()]
+  claim @took(old self, Steps { lookups: 1 })
+
   @counts.lookups += bytes
   at = origin + index.number() * bytes
   Register(if bytes == 1 { memory[at] } else { memory.load_le16(at) })

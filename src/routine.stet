@@ -6,7 +6,7 @@ import ./operation { Operation, bytes_for }
 import ./reciprocals
 import ./shifting
 import ./squares { Squares }
-import ./tables { Memory, TableSet }
+import ./tables { Memory, Table, TableSet }
 
 // A reciprocal has to be multiplied by, so those methods say which squares they use for that.
 pub type Method =
@@ -224,6 +224,11 @@ internal fn Routine.run(self, memory: Memory, a: Int, b: Int) -> Answer {
 
   // So there's no second processor to take steps on, or to get a number out of a Register with.
   claim Cpu.new.calls.size == 1
+
+  // So an entry isn't worked out, or read in the kernels' way, which the handheld can't do.
+  claim Table.entry never called
+  claim Memory.byte never called
+  claim Memory.word never called
 
   var cpu = Cpu.new()
   answer = @run_on(edit cpu, memory, Register(a), Register(b))
