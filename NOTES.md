@@ -10,9 +10,6 @@
 - **What does a step cost?** The spec counts lookups and additions. Shifts are counted too, or plain
   shifting would look almost free. The caller may price all three. Moves, branches and tests of a
   flag or a bit aren't counted.
-- **Is finding an entry free?** I took it that it is. But a two-byte entry's bytes are side by side,
-  so a 6502 has to double its index, which could add about 20 cycles to a 40-cycle byte product. Separate
-  tables of low and high bytes would avoid that, and would change what `table_bytes` gives.
 - **Should a narrow operand get a smaller table?** It doesn't. A 4-bit product needs 258 bytes to
   beat shifting, though it reads only the first 18, and a 9-bit one is priced as a 16-bit one.
 - **Does code use the spare memory?** Only tables are charged to it, as the spec names no processor.
@@ -25,12 +22,17 @@
 2. An approximate operation is never further off than its stated error. That error was checked on
    every input, and is one that I said I'd accept.
 3. My plan's tables fit in my spare memory, with a shared table counted once, and its operations read
-   no others.
+   no others. My runs add up to its bytes.
 4. No offered combination that fits is cheaper than my plan.
-5. No call takes more lookups, additions or shifts than my plan says.
+5. With the bytes that I'm given, placed as README.md says, no call takes more lookups, additions or
+   shifts than my plan says, even to find an entry.
 6. An operand that's too wide, or a divisor of zero, is refused. It never gets a wrong answer.
+7. An entry's low byte, plus 256 times its high byte if it has one, is the entry that the operations
+   use.
 
 ## Other rules
+- The plain routines read the very runs that a maker is given. The kernels may hold the same entries
+  in any form.
 - Among equally quick plans, the one with the fewest bytes of tables wins.
 - A need that's never called gets no table of its own, but may use one that's there for another need.
 - A need that's marked exact is offered only exact methods, even where its operands are so narrow that

@@ -49,8 +49,6 @@ at most 22050 cycles, with 768 bytes of tables
 - An offer's `limit` has the most steps of each kind. In a wide division by reciprocals those come
   from different calls, so they may add up to more than its `cycles`.
 - `planner.menus` has every offer that was weighed, and `plan.choices` has those that won.
-- `calculator.table_bytes(table)` gives the bytes to copy to the handheld, for each table in
-  `plan.tables.list()`. src/tables.stet defines them. Put an upper table right after its lower one.
 
 demo/main.stet plans a racing game for four sizes of memory. Build it with
 `stet build demo/main.stet -o tmp/demo`.
@@ -67,6 +65,38 @@ demo/main.stet plans a racing game for four sizes of memory. Build it with
 | Fine logarithms | all three | 882, or 384 to divide | not offered | 2.0%, or 1 to divide |
 | Coarse logarithms | all three | 506, or 256 to divide | not offered | 5.6%, or 2 to divide |
 
+## Placing the tables
+
+For each table in `plan.tables.list()`, `calculator.runs(table)` gives the bytes to copy to the
+handheld, as a `low` run and a `high` one. Each is in the order of its indexes, and an entry is its
+low byte plus 256 times its high byte. A table of one-byte entries has an empty high run, and one
+that isn't in the plan has two empty runs. src/tables.stet defines the entries.
+
+| Table | Its first byte is for index | Bytes in the low run | In the high run |
+|-|-|-|-|
+| `squares` | 0 | 129 | 129 |
+| `upper_squares` | 129 | 127 | 127 |
+| `quarter_squares` | 0 | 257 | 257 |
+| `upper_quarter_squares` | 257 | 254 | 254 |
+| `byte_reciprocals` | 2 | 127 | none |
+| `leading_reciprocals` | 128 | 128 | none |
+| `coarse_logs` | 1 | 128 | none |
+| `coarse_antilogs` | 0 | 128 | none |
+| `upper_coarse_antilogs` | 128 | 125 | 125 |
+| `fine_logs` | 1 | 128 | none |
+| `fine_antilogs` | 0 | 256 | none |
+| `upper_fine_antilogs` | 256 | 249 | 249 |
+
+- Put the low run of `upper_squares` right after the low run of `squares`, and its high run right
+  after the high one. Do the same for `upper_quarter_squares` and `quarter_squares`. One index then
+  reaches both tables, with no test.
+- Every other run can go anywhere, even those of the upper antilogarithms, which a flag chooses.
+- A lookup reads one byte, at a fixed address plus the index. That address is the run's own less its
+  first index, which is `table.first`. So with `fine_logs` at 0x300, the logarithm of n is at
+  0x2ff + n. The same index finds both bytes of an entry, and is never scaled.
+- An index of quarter squares or of `upper_fine_antilogs` may have nine bits. The ninth is the carry
+  of the addition that made it.
+
 ## Speed
 
 On a PC, a call takes 7 to 50 ns, and about 15 in a game's mix. Making a Planner for 40 needs takes
@@ -76,9 +106,10 @@ then ask for. bench/main.stet times single operations, and bench/games.stet time
 
 Each method is written twice. Its *plain routine* (src/routine.stet) takes the handheld's steps one at
 a time and counts them, so that's the one to port. A Calculator runs its *kernel* (src/kernel.stet),
-which gets the value from the same tables, or by shifting. A kernel does several steps at once, skips
-those on leading zeros, and works out the counts from the operands. Both are proved to match
-`Routine.value` and `Routine.steps`, so a change to a method's steps has to be made in all three.
+which gets the value from the same entries, or by shifting. A kernel reads each entry whole, does
+several steps at once, skips those on leading zeros, and works out the counts from the operands. Both
+are proved to match `Routine.value` and `Routine.steps`, so a change to a method's steps has to be
+made in all three.
 
 ## What's proved
 
@@ -93,15 +124,18 @@ test/caller_proofs.stet has some that do.
   and it doesn't divide by zero. It never allocates.
 
 **Tables**
-- The tables that are built add up to the plan's bytes, and those fit your spare memory.
+- Your runs add up to the plan's bytes, and those fit your spare memory.
 - A call reads no address outside the plan's tables, and works out no entry for itself.
-- `table_bytes` gives a table's entries in order, low byte first, and nothing for a table that isn't
-  in the plan. What each entry should be is taken from src/tables.stet.
+- `runs` gives the low and high bytes of the entries that the calls use, in order, and nothing for a
+  table that isn't in the plan. What each entry should be is taken from src/tables.stet.
 
 **Counts**
 - A call gives the value, the counts and the refusals of its plain routine. Every step that the
   routine takes on the `Cpu` is counted, and its numbers, apart from a sign or a carry, fit in the
   bytes that it's counted for.
+- Each lookup of a plain routine reads one byte, at a given address plus the index. It stays inside
+  one run, or a run of squares and the upper one that follows it. Reading an entry takes a lookup for
+  each of its bytes, and no other step.
 - No count is negative, or more than its offer's limit, and no call costs more than its offer's
   cycles.
 
@@ -128,8 +162,8 @@ test/caller_proofs.stet has some that do.
 - That the logarithm tables hold rounded logarithms and antilogarithms. The stated errors are proved
   of whatever they hold.
 - That the `Cpu` charges what a handheld would. Counts and prices agree with examples worked by hand.
-  Moves, branches, tests of a flag or a bit, and working out an entry's address aren't counted, and
-  nothing has been run on a real handheld.
+  Moves, branches and tests of a flag or a bit aren't counted, and nothing has been run on a real
+  handheld.
 - The wording of plans, offers and refusals.
 
 Nothing checks that a value doesn't come from the host's multiply or divide, since the answer would be

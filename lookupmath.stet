@@ -44,6 +44,7 @@ pub type TableSet = tables.TableSet
 
 // Using it.
 pub type Calculator = calculator.Calculator
+pub type Runs = tables.Runs
 pub type Answer = routine.Answer
 pub type Counts = cpu.Counts
 pub type Refusal = calculator.Refusal

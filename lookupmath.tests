@@ -27,8 +27,9 @@ test "a product that's counted with no shifts needs none to find its entries" {
     == Answer { value: -2700, counts: Counts { lookups: 4, additions: 8, shifts: 0 } }
 
   // That's entry 127, which is 4032, less entry 73, which is 1332.
-  bytes = calculator.table_bytes(:quarter_squares)
-  expect bytes[127] == 192 and bytes[73] == 52
+  runs = calculator.runs(:quarter_squares)
+  expect runs.low[127] == 192 and runs.high[127] == 15
+  expect runs.low[73] == 52 and runs.high[73] == 5
 }
 
 test "exact needs get true results from any plan" (a: i32, b: i32, spare_bytes: u16) {
@@ -59,7 +60,7 @@ test "the stated error is the worst that the calculator really makes" {
 test "the tables that are built fit the spare memory" (spare_bytes: u16) {
   needs = one_of_each(4, 4, :units(9)) + one_of_each(32, 16)
   calculator = calculator_for(needs, spare_bytes % 2200)
-  built = Table.all.sum(table => calculator.table_bytes(table).size)
+  built = Table.all.sum(table => calculator.runs(table).bytes())
   expect built == calculator.plan.tables.bytes() and built <= spare_bytes % 2200
 }
 

@@ -105,7 +105,11 @@ fn plan_every_size(planner: Planner) -> u64 {
 fn tables_digest(calculator: Calculator) -> u64 {
   var digest: u64 = 0
   for table in Table.all {
-    for byte in calculator.table_bytes(table) { digest = mix(digest, byte) }
+    runs = calculator.runs(table)
+    for at, low in runs.low {
+      digest = mix(digest, low)
+      if runs.high.get(at) is some(high) { digest = mix(digest, high) }
+    }
   }
 
   digest

@@ -6,7 +6,7 @@ import ./offers { Offer }
 import ./operation { Operation, has_width }
 import ./planner { Plan }
 import ./routine { Answer, equal_routines_agree, has_worst_case }
-import ./tables { Memory, Table }
+import ./tables { Memory, Runs, Table }
 
 pub type Refusal =
   | no_such_need(Int)
@@ -34,20 +34,20 @@ pub type Calculator { pub readonly plan: Plan, kernels: List<Kernel>, memory: Me
 
 pub fn Calculator.new(take plan: Plan) -> Calculator {
   claim result.plan == old plan
-  claim Table.all.sum(table => result.table_bytes(table).size) == result.plan.tables.bytes()
+  claim Table.all.sum(table => result.runs(table).bytes()) == result.plan.tables.bytes()
 
   memory = Memory.new(plan.tables)
   kernels = plan.choices.map(choice => Kernel.new(choice.routine))
   Calculator { plan, kernels, memory }
 }
 
-// The bytes to copy to the handheld, which the operations here read too. An entry's low byte comes
-// first. It's empty for a table that isn't in the plan.
-pub fn Calculator.table_bytes(self, table: Table) -> [u8] {
-  claim result.size == if @plan.tables.has(table) { table.bytes() } else { 0 }
+// The bytes to copy to the handheld, which the plain routines read too. Both runs are empty for a
+// table that isn't in the plan. README.md says how to place them.
+pub fn Calculator.runs(self, table: Table) -> Runs {
+  claim result.bytes() == if @plan.tables.has(table) { table.bytes() } else { 0 }
   claim if @plan.tables.has(table) { table.is_spelled_by(result) }
 
-  @memory.bytes_of(table)
+  @memory.runs_of(table)
 }
 
 pub fn Calculator.multiply(self, need: Int, a: Int, b: Int) -> Answer fails Refusal {

@@ -179,26 +179,18 @@ pub spec fn Cpu.has_room(self, limit: Counts) -> Bool {
   ) <= Int.max_value()
 }
 
-// Reads an entry of one byte or two, from a table whose entry 0 would be at `origin`.
-pub inline fn Cpu.read(
-  edit self,
-  memory: [u8],
-  origin: Int,
-  index: Register,
-  bytes: Int,
-) -> Register {
-  proved require 1 <= bytes <= 2,
-    0 <= origin + index.value() * bytes <= memory.size - bytes,
-    fits(index.value(), 2)
-  proved require @has_room(Counts { lookups: bytes })
+// Reads a byte of a run, where `origin` is the position that index 0 would have. It's the only step
+// that reads memory.
+pub inline fn Cpu.read(edit self, run: [u8], origin: Int, index: Register) -> Register {
+  proved require 0 <= origin + index.value() < run.size, fits(index.value(), 2)
+  proved require @has_room(Counts { lookups: 1 })
 
   // All that a lookup can do is add the index to a fixed address, and read the one byte there.
-  claim result.value() == memory[origin + index.value()]
+  claim result.value() == run[origin + index.value()]
   claim @took(old self, Steps { lookups: 1 })
 
-  @counts.lookups += bytes
-  at = origin + index.number() * bytes
-  Register(if bytes == 1 { memory[at] } else { memory.load_le16(at) })
+  @counts.lookups += 1
+  Register(run[origin + index.number()])
 }
 
 fn Cpu.count_additions(edit self, count: Size) {

@@ -269,7 +269,7 @@ inline fn entry(memory: Memory, squares: Squares, index: Int) -> Int {
     if index <= squares.lower.last { squares.lower } else { squares.upper },
     index,
   )
-  memory.word(squares.lower.start + 2 * index)
+  memory.entry_at(squares.lower.start + index)
 }
 
 // Zero has no logarithm, so it gets that of 1, and the caller drops the answer.
@@ -278,7 +278,7 @@ pub inline fn logarithm(memory: Memory, scale: Scale, a: ByteMagnitude) -> Byte 
   claim result == scale.logs.entry(max(a, 1))
 
   proof entry_is_stored(memory, scale.logs, max(a, 1))
-  memory.byte(scale.logs.start + max(a, 1) - 1)
+  memory.entry_at(scale.logs.start + max(a, 1) - 1)
 }
 
 // Returns the product, and the lookups that it took.
@@ -293,15 +293,14 @@ pub inline fn by_logarithms(
 
   log = logarithm(memory, scale, a) + logarithm(memory, scale, b)
 
-  // The upper table follows the lower one, and each of its entries takes a second byte.
+  // The upper table follows the lower one here, and each of its entries takes a second lookup.
   is_upper = Int(log >= scale.upper_antilogs.first)
-  at = scale.antilogs.start + log + max(log - scale.upper_antilogs.first, 0)
   proof entry_is_stored(
     memory,
     if is_upper == 1 { scale.upper_antilogs } else { scale.antilogs },
     log,
   )
-  antilog = memory.byte(at) + ((memory.byte(at + is_upper) & -is_upper) << 8)
+  antilog = memory.entry_at(scale.antilogs.start + log)
   is_needed = -Int(min(a, b) > 0)
   (antilog & is_needed, (3 + is_upper) & is_needed)
 }

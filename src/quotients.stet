@@ -73,7 +73,7 @@ pub inline fn by_logarithms(
   is_found = is_needed & Int(difference >= 0)
   proof entry_is_stored(memory, scale.antilogs, max(difference, 0))
   Answer {
-    value: memory.byte(scale.antilogs.start + max(difference, 0)) & -is_found,
+    value: memory.entry_at(scale.antilogs.start + max(difference, 0)) & -is_found,
     counts: Counts { lookups: 2 * is_needed + is_found, additions: is_needed },
   }
 }
@@ -92,7 +92,7 @@ pub inline fn by_rough_reciprocal(
 
   proof reciprocals.rough_quotient_is_close(dividend, divisor)
   proof entry_is_stored(memory, :byte_reciprocals, max(divisor, 2))
-  reciprocal = memory.byte(Table.byte_reciprocals.start + max(divisor, 2) - 2)
+  reciprocal = memory.entry_at(Table.byte_reciprocals.start + max(divisor, 2) - 2)
   estimate = products.of_bytes(memory, squares, dividend, reciprocal) >> 8
   is_needed = -Int(divisor > 1)
   Answer {
@@ -194,7 +194,7 @@ pub inline fn by_long_division(
   scaled = scaled_up(divisor)
   prove 1 << 31 <= scaled and scaled == divisor * (1 << scaling)
   proof entry_is_stored(memory, :leading_reciprocals, scaled >> 24)
-  reciprocal = memory.byte(Table.leading_reciprocals.start + (scaled >> 24) - 128)
+  reciprocal = memory.entry_at(Table.leading_reciprocals.start + (scaled >> 24) - 128)
   layout = layouts[Int(squares)][dividend_bytes - 1][scaling >> 3]
   spec division = division_of(squares, dividend, dividend_bytes, divisor)
   prove shape_of(divisor) == (4 - (scaling >> 3), scaling & 7)

@@ -25,11 +25,11 @@ internal spec fn Squares.reach(self, memory: Memory, largest: Int) -> Bool {
   memory.tables.has(@lower) and (largest <= 128 or memory.tables.has(@upper))
 }
 
-// The handheld keeps an upper table right after the lower one, so it has no choice to make here.
+// An upper table's runs carry on from the lower one's, so the handheld has no choice to make here.
 inline fn Squares.look_up(self, edit cpu: Cpu, memory: Memory, index: Register) -> Register {
   spec n = index.value()
   proved require 0 <= n <= @upper.last
-  proved require memory.tables.has(if n <= @lower.last { @lower } else { @upper })
+  proved require memory.tables.has(@lower), n <= @lower.last or memory.tables.has(@upper)
   proved require cpu.has_room(Counts { lookups: 2 })
   claim result.value() == if self is :whole { n * n } else { n * n / 4 }
 

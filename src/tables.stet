@@ -1,34 +1,38 @@
 // The tables that a plan can choose from, and the bytes of those that it chose.
-import ./cpu { Byte, Counts, Cpu, Register }
+import arrays
+import ./cpu { Counts, Cpu, Register, Steps, fits, join }
 
 // Each table has an entry for every index from `first` to `last`. An upper table carries on where
 // the one before it stops. It's separate so that a plan which doesn't reach it needn't pay for it.
-// `start` is its address in a Memory.
+// `start` is the place of its first entry in a Memory, and means nothing on the handheld.
 pub table Table         | first: Int | last: Int | entry_bytes: Int | start: Int {
   squares               | 0          | 128       | 2                | 0
-  upper_squares         | 129        | 255       | 2                | 258
-  quarter_squares       | 0          | 256       | 2                | 512
-  upper_quarter_squares | 257        | 510       | 2                | 1026
-  byte_reciprocals      | 2          | 128       | 1                | 1534
-  leading_reciprocals   | 128        | 255       | 1                | 1661
-  coarse_logs           | 1          | 128       | 1                | 1789
-  coarse_antilogs       | 0          | 127       | 1                | 1917
-  upper_coarse_antilogs | 128        | 252       | 2                | 2045
-  fine_logs             | 1          | 128       | 1                | 2295
-  fine_antilogs         | 0          | 255       | 1                | 2423
-  upper_fine_antilogs   | 256        | 504       | 2                | 2679
+  upper_squares         | 129        | 255       | 2                | 129
+  quarter_squares       | 0          | 256       | 2                | 256
+  upper_quarter_squares | 257        | 510       | 2                | 513
+  byte_reciprocals      | 2          | 128       | 1                | 767
+  leading_reciprocals   | 128        | 255       | 1                | 894
+  coarse_logs           | 1          | 128       | 1                | 1022
+  coarse_antilogs       | 0          | 127       | 1                | 1150
+  upper_coarse_antilogs | 128        | 252       | 2                | 1278
+  fine_logs             | 1          | 128       | 1                | 1403
+  fine_antilogs         | 0          | 255       | 1                | 1531
+  upper_fine_antilogs   | 256        | 504       | 2                | 1787
 }
 
 const table_count = 12
 pub const set_count = 1 << table_count
-const memory_size = 3177
+const entry_count = 2036
 
 // The steps of a logarithm to each doubling. 128 is seven doublings, so these are the most for
 // which a sum of two coarse logarithms, or a single fine one, is still a byte.
 const coarse_steps = 18
 const fine_steps = 36
 
-pub fn Table.bytes(self) -> Size { (@last - @first + 1) * @entry_bytes }
+// Its entries, and so the bytes in each of its runs.
+fn Table.size(self) -> Size { @last - @first + 1 }
+
+pub fn Table.bytes(self) -> Size { @size() * @entry_bytes }
 
 // What a table holds. This runs on the machine that builds the tables, which can multiply.
 internal fn Table.entry(self, index: Int) -> Int {
@@ -73,11 +77,23 @@ fn antilogarithm(log: Int, steps: Int) -> Int? {
   (F64(log) / F64(steps)).exp2().round().to_int(1, 128 * 128)
 }
 
-// Whether some bytes are a table's entries, in order, each with its low byte first.
-pub spec fn Table.is_spelled_by(self, bytes: [u8]) -> Bool {
-  bytes.size == @bytes() and every index in @first..=@last {
-    stored(bytes, (index - @first) * @entry_bytes, @entry_bytes) == @entry(index)
-  }
+// A table's low bytes and its high bytes, each in the order of its indexes. They're kept apart so
+// that the handheld never has to scale an index. One-byte entries leave the high run empty.
+pub data Runs { low: [u8], high: [u8] }
+
+pub fn Runs.bytes(self) -> Int { @low.size + @high.size }
+
+// Whether two runs have a table's entries, and nothing else.
+pub spec fn Table.is_spelled_by(self, runs: Runs) -> Bool {
+  runs.low.size == @size()
+    and runs.high.size == (if @entry_bytes == 2 { @size() } else { 0 })
+    and every index in @first..=@last { runs.entry(index - @first) == @entry(index) }
+}
+
+spec fn Runs.entry(self, at: Int) -> Int {
+  require 0 <= at < @low.size
+
+  @low[at] + if at < @high.size { 256 * @high[at] } else { 0 }
 }
 
 // It has a bit for each table, so a table that's added twice is only in it once.
@@ -97,45 +113,79 @@ pub fn TableSet.bytes(self) -> Int {
   Table.all.sum(table => if @has(table) { table.bytes() } else { 0 })
 }
 
-// The handheld's spare memory. Each table has a fixed place in it, so a lookup follows no pointer
-// and needs no test of its address. The place of one that wasn't chosen is left as zeros.
-pub type Memory { pub readonly tables: TableSet, contents: [u8; memory_size] }
+// The tables that were built. The plain routines read their runs, as the handheld does. The kernels
+// read whole entries, since joining bytes would make a wide product take half as long again.
+// Each table has a fixed place, so a kernel follows no pointer and needs no test of its address.
+// The place of one that wasn't chosen is left as zeros.
+pub type Memory {
+  pub readonly tables: TableSet,
+  entries: [u16; entry_count],
+  low: [u8; entry_count],
+  high: [u8; entry_count],
+}
   claim every table: Table {
-    if @tables.has(table) { holds(@contents, table) } else { is_blank(@contents, table) }
+    if @tables.has(table) { holds(@entries, table) } else { is_blank(@entries, table) }
   }
+  claim every at in 0..entry_count { @low[at] + 256 * @high[at] == @entries[at] }
 
 pub fn Memory.new(tables: TableSet) -> Memory {
   claim result.tables == tables
 
-  var contents = [u8(0); memory_size]
+  var entries = [u16(0); entry_count]
   for at, table in Table.all {
     invariant every done: Table {
       if Int(done) < at and tables.has(done) {
-        holds(contents, done)
+        holds(entries, done)
       } else {
-        is_blank(contents, done)
+        is_blank(entries, done)
       }
     }
 
-    if tables.has(table) { build(edit contents, table) }
+    if tables.has(table) { build(edit entries, table) }
   }
 
-  Memory { tables, contents }
+  low = arrays.map(entries, entry => u8(entry & 0xff))
+  high = arrays.map(entries, entry => u8(entry >> 8))
+  Memory { tables, entries, low, high }
 }
 
-pub fn Memory.bytes_of(self, table: Table) -> [u8] {
-  claim if @tables.has(table) { table.is_spelled_by(result) } else { result.is_empty() }
+pub fn Memory.runs_of(self, table: Table) -> Runs {
+  claim if @tables.has(table) { table.is_spelled_by(result) } else { result.bytes() == 0 }
 
-  @contents[table.start..table.start + if @tables.has(table) { table.bytes() } else { 0 }]
+  @runs_from(table, if @tables.has(table) { table.size() } else { 0 })
 }
 
-// Reads an entry from the bytes that were built. Each of its bytes counts as a lookup.
+// The runs of a table, each with the upper table's right after it, if that's in the plan.
+fn Memory.joined_runs(self, lower: Table, upper: Table) -> Runs {
+  proved require upper.is_placed_after(lower), @tables.has(lower)
+  claim result.low == @runs_of(lower).low + @runs_of(upper).low
+  claim result.high == @runs_of(lower).high + @runs_of(upper).high
+
+  @runs_from(lower, lower.size() + if @tables.has(upper) { upper.size() } else { 0 })
+}
+
+// These are the only tables whose runs a maker has to put together.
+spec fn Table.is_placed_after(self, lower: Table) -> Bool {
+  (lower, self) is (:squares, :upper_squares) | (:quarter_squares, :upper_quarter_squares)
+}
+
+// So many entries, from a table's first.
+fn Memory.runs_from(self, table: Table, size: Size) -> Runs {
+  proved require table.start + size <= entry_count
+
+  (start, end) = (table.start, table.start + size)
+  high_end = if table.entry_bytes == 2 { end } else { start }
+  Runs { low: @low[start..end], high: @high[start..high_end] }
+}
+
+// Reads an entry from the runs that a maker is given, with a lookup for each of its bytes.
 pub inline fn Memory.look_up(self, edit cpu: Cpu, table: Table, index: Register) -> Register {
   proved require @tables.has(table), table.first <= index.value() <= table.last
   proved require cpu.has_room(Counts { lookups: table.entry_bytes })
   claim result.value() == table.entry(index.value())
+  claim cpu.took(old cpu, Steps { lookups: table.entry_bytes })
 
-  cpu.read(@contents, table.address(0), index, table.entry_bytes)
+  @runs_of(table).read(edit cpu, table.first, index)
 }
 
 // Reads a table and the upper one that follows it as if they were one, with no test of the index.
@@ -147,83 +197,78 @@ pub inline fn Memory.look_up_across(
   index: Register,
 ) -> Register {
   spec table = if index.value() <= lower.last { lower } else { upper }
-  proved require upper.address(0) == lower.address(0), upper.entry_bytes == lower.entry_bytes
+  proved require upper.is_placed_after(lower), @tables.has(lower)
   proved require @tables.has(table), table.first <= index.value() <= table.last
-  proved require cpu.has_room(Counts { lookups: lower.entry_bytes })
+  proved require cpu.has_room(Counts { lookups: 2 })
   claim result.value() == table.entry(index.value())
+  claim cpu.took(old cpu, Steps { lookups: 2 })
 
-  cpu.read(@contents, lower.address(0), index, lower.entry_bytes)
+  @joined_runs(lower, upper).read(edit cpu, lower.first, index)
+}
+
+// The same index finds both bytes of an entry.
+fn Runs.read(self, edit cpu: Cpu, first: Int, index: Register) -> Register {
+  spec lookups = if @high.is_empty() { 1 } else { 2 }
+  proved require first >= 0, fits(index.value(), 2), 0 <= index.value() - first < @low.size
+  proved require @high.is_empty() or @high.size == @low.size
+  proved require cpu.has_room(Counts { lookups })
+  claim result.value() == @entry(index.value() - first)
+  claim cpu.took(old cpu, Steps { lookups })
+
+  low = cpu.read(@low, -first, index)
+  if @high.is_empty() { low } else { join(cpu.read(@high, -first, index), low, 1) }
 }
 
 // The kernels read by address, and count their own lookups. They have to prove that each address is
 // in a table of the plan, which `entry_is_stored` shows.
-pub inline fn Memory.byte(self, at: Int) -> Byte {
+pub inline fn Memory.entry_at(self, at: Int) -> Int {
   proved require @is_built(at)
-  claim result == @stored_at(at, 1)
+  claim result == @stored_at(at)
 
-  @contents[at]
-}
-
-pub inline fn Memory.word(self, at: Int) -> Int {
-  proved require @is_built(at), @is_built(at + 1)
-  claim result == @stored_at(at, 2)
-
-  @contents.load_le16(at)
+  @entries[at]
 }
 
 pub spec fn Memory.is_built(self, at: Int) -> Bool {
   opaque
 
-  claim if result { 0 <= at < memory_size }
+  claim if result { 0 <= at < entry_count }
 
   Table.all.any(table => @tables.has(table) and table.covers(at))
 }
 
-pub spec fn Memory.stored_at(self, at: Int, size: Int) -> Int { stored(@contents, at, size) }
+pub spec fn Memory.stored_at(self, at: Int) -> Int {
+  if 0 <= at < entry_count { @entries[at] } else { -1 }
+}
 
 pub proof fn entry_is_stored(memory: Memory, table: Table, index: Int) {
   require memory.tables.has(table), table.first <= index <= table.last
 
   spec at = table.address(index)
-  claim memory.is_built(at) and memory.is_built(at + table.entry_bytes - 1)
-  claim memory.stored_at(at, table.entry_bytes) == table.entry(index)
+  claim memory.is_built(at) and memory.stored_at(at) == table.entry(index)
 }
 
 internal inline fn Table.address(self, index: Int) -> Int {
   require 0 <= index <= @last
 
-  @start + (index - @first) * @entry_bytes
+  @start + index - @first
 }
 
-// An entry's low byte comes first.
-fn build(edit contents: [u8; memory_size], table: Table) {
-  claim holds(contents, table)
-  claim every at in 0..memory_size { table.covers(at) or contents[at] == (old contents)[at] }
+fn build(edit entries: [u16; entry_count], table: Table) {
+  claim holds(entries, table)
+  claim every at in 0..entry_count { table.covers(at) or entries[at] == (old entries)[at] }
 
   for index in table.first..table.last + 1 {
-    (at, entry) = (table.address(index), table.entry(index))
-    if table.entry_bytes == 1 {
-      contents[at] = u8(entry)
-    } else {
-      contents.store_le16(at, u16(entry))
-    }
+    entries[table.address(index)] = u16(table.entry(index))
   }
 }
 
-spec fn holds(contents: [u8], table: Table) -> Bool {
-  every index in table.first..=table.last {
-    stored(contents, table.address(index), table.entry_bytes) == table.entry(index)
-  }
+spec fn holds(entries: [u16; entry_count], table: Table) -> Bool {
+  every index in table.first..=table.last { entries[table.address(index)] == table.entry(index) }
 }
 
-spec fn is_blank(contents: [u8; memory_size], table: Table) -> Bool {
-  every at in table.start..table.start + table.bytes() { contents[at] == 0 }
+spec fn is_blank(entries: [u16; entry_count], table: Table) -> Bool {
+  every at in table.start..table.start + table.size() { entries[at] == 0 }
 }
 
 // Whether an address is in a table's place.
-spec fn Table.covers(self, at: Int) -> Bool { @start <= at < @start + @bytes() }
-
-spec fn stored(bytes: [u8], at: Int, size: Int) -> Int {
-  if at < 0 or at + size > bytes.size or size < 1 { return -1 }
-  if size == 1 { bytes[at] } else { bytes[at] + 256 * bytes[at + 1] }
-}
+spec fn Table.covers(self, at: Int) -> Bool { @start <= at < @start + @size() }

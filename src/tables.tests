@@ -2,16 +2,18 @@ import ./helpers { number_in }
 
 test "a table's bytes, worked by hand" {
   memory = Memory.new(TableSet.of(:quarter_squares).union(TableSet.of(:upper_quarter_squares)))
-  expect memory.bytes_of(:quarter_squares)[..12] == [0, 0, 0, 0, 1, 0, 2, 0, 4, 0, 6, 0]
-  expect memory.bytes_of(:upper_quarter_squares).last_items(2) == [0x01, 0xfe]  // 255 squared
+  lower = memory.runs_of(:quarter_squares)
+  upper = memory.runs_of(:upper_quarter_squares)
+  expect lower.low[..6] == [0, 0, 1, 2, 4, 6] and lower.high[..6] == [0, 0, 0, 0, 0, 0]
+  expect upper.low.last() == 0x01 and upper.high.last() == 0xfe  // 255 squared
 }
 
 test "only the chosen tables are built, and they take the bytes that were promised" (
   set: TableSet,
 ) {
   memory = Memory.new(set)
-  expect Table.all.filter(table => not memory.bytes_of(table).is_empty()) == set.list()
-  expect Table.all.sum(table => memory.bytes_of(table).size) == set.bytes()
+  expect Table.all.filter(table => memory.runs_of(table).bytes() > 0) == set.list()
+  expect Table.all.sum(table => memory.runs_of(table).bytes()) == set.bytes()
 }
 
 test "a shared table is counted once" {
@@ -35,33 +37,35 @@ test "each table starts where the one before it ends" {
   var end = 0
   for table in Table.all {
     expect table.start == end
-    end += table.bytes()
+    end += table.size()
   }
 
-  expect end == memory_size
+  expect end == entry_count
 }
 
-// These were worked out apart from the code, since the claim on `bytes_of` takes the entries as
-// given.
+// These were worked out apart from the code, since the claim on `runs_of` takes the entries as
+// given. A row has the first and last few bytes of the low run, and then of the high one.
 test "each table's first and last bytes" {
   ends: List<(Table, List<u8>, List<u8>)> = [
-    (:squares, [0, 0, 1, 0], [0x01, 0x3f, 0x00, 0x40]),
-    (:upper_squares, [0x01, 0x41, 0x04, 0x42], [0x04, 0xfc, 0x01, 0xfe]),
-    (:quarter_squares, [0, 0, 0, 0], [0x80, 0x3f, 0x00, 0x40]),
-    (:upper_quarter_squares, [0x80, 0x40, 0x01, 0x41], [0x02, 0xfd, 0x01, 0xfe]),
-    (:byte_reciprocals, [128, 86, 64, 52], [3, 3, 3, 2]),
-    (:leading_reciprocals, [252, 248, 244, 240], [3, 2, 1, 0]),
-    (:coarse_logs, [0, 18, 29, 36], [125, 126, 126, 126]),
-    (:coarse_antilogs, [1, 1, 1, 1], [119, 123, 128, 133]),
-    (:upper_coarse_antilogs, [138, 0, 144, 0], [0x95, 0x3d, 0x00, 0x40]),
-    (:fine_logs, [0, 36, 57, 72], [251, 251, 252, 252]),
-    (:fine_antilogs, [1, 1, 1, 1], [128, 130, 133, 136]),
-    (:upper_fine_antilogs, [138, 0, 141, 0], [0xc8, 0x3e, 0x00, 0x40]),
+    (:squares, [0, 1, 0x01, 0x00], [0, 0, 0x3f, 0x40]),
+    (:upper_squares, [0x01, 0x04, 0x04, 0x01], [0x41, 0x42, 0xfc, 0xfe]),
+    (:quarter_squares, [0, 0, 0x80, 0x00], [0, 0, 0x3f, 0x40]),
+    (:upper_quarter_squares, [0x80, 0x01, 0x02, 0x01], [0x40, 0x41, 0xfd, 0xfe]),
+    (:byte_reciprocals, [128, 86, 64, 52, 3, 3, 3, 2], []),
+    (:leading_reciprocals, [252, 248, 244, 240, 3, 2, 1, 0], []),
+    (:coarse_logs, [0, 18, 29, 36, 125, 126, 126, 126], []),
+    (:coarse_antilogs, [1, 1, 1, 1, 119, 123, 128, 133], []),
+    (:upper_coarse_antilogs, [138, 144, 0x95, 0x00], [0, 0, 0x3d, 0x40]),
+    (:fine_logs, [0, 36, 57, 72, 251, 251, 252, 252], []),
+    (:fine_antilogs, [1, 1, 1, 1, 128, 130, 133, 136], []),
+    (:upper_fine_antilogs, [138, 141, 0xc8, 0x00], [0, 0, 0x3e, 0x40]),
   ]
 
-  for (table, first, last) in ends {
+  for (table, low, high) in ends {
     memory = Memory.new(TableSet.of(table))
-    bytes = memory.bytes_of(table)
-    expect bytes.first_items(4) == first and bytes.last_items(4) == last
+    runs = memory.runs_of(table)
+    count = low.size / 2
+    expect concat([runs.low.first_items(count), runs.low.last_items(count)]) == low
+    expect concat([runs.high.first_items(count), runs.high.last_items(count)]) == high
   }
 }

@@ -46,7 +46,7 @@ fn calculator_for(need: Need, spare_bytes: Size) -> Calculator {
   claim result.plan.choices.size == 1 and result.plan.choices[0].need == need
 
   // What I copy to the handheld never overruns its memory.
-  claim Table.all.sum(table => result.table_bytes(table).size) <= spare_bytes
+  claim Table.all.sum(table => result.runs(table).bytes()) <= spare_bytes
 
   Calculator(Planner([need]).plan(spare_bytes))
 }
