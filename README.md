@@ -133,9 +133,9 @@ test/caller_proofs.stet has some that do.
 - A call gives the value, the counts and the refusals of its plain routine. Every step that the
   routine takes on the `Cpu` is counted, and its numbers, apart from a sign or a carry, fit in the
   bytes that it's counted for.
-- Each lookup of a plain routine reads one byte, at a given address plus the index. It stays inside
-  one run, or a run of squares and the upper one that follows it. Reading an entry takes a lookup for
-  each of its bytes, and no other step.
+- Each lookup of a plain routine reads one byte of the runs that you're given, at the index less the
+  table's first. It stays inside one run, or a run of squares and the upper one after it. Reading an
+  entry takes a lookup for each of its bytes, and no other step.
 - No count is negative, or more than its offer's limit, and no call costs more than its offer's
   cycles.
 

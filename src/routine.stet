@@ -228,6 +228,7 @@ internal fn Routine.run(self, memory: Memory, a: Int, b: Int) -> Answer {
   // So an entry isn't worked out, or read in the kernels' way, which the handheld can't do.
   claim Table.entry never called
   claim Memory.entry_at never called
+  claim never uses Cpu.read except [Memory.look_up, Memory.look_up_across]
 
   var cpu = Cpu.new()
   answer = @run_on(edit cpu, memory, Register(a), Register(b))

@@ -158,8 +158,6 @@ pub fn Memory.runs_of(self, table: Table) -> Runs {
 // The runs of a table, each with the upper table's right after it, if that's in the plan.
 fn Memory.joined_runs(self, lower: Table, upper: Table) -> Runs {
   proved require upper.is_placed_after(lower), @tables.has(lower)
-  claim result.low == @runs_of(lower).low + @runs_of(upper).low
-  claim result.high == @runs_of(lower).high + @runs_of(upper).high
 
   @runs_from(lower, lower.size() + if @tables.has(upper) { upper.size() } else { 0 })
 }
@@ -185,6 +183,12 @@ pub inline fn Memory.look_up(self, edit cpu: Cpu, table: Table, index: Register)
   claim result.value() == table.entry(index.value())
   claim cpu.took(old cpu, Steps { lookups: table.entry_bytes })
 
+  // So it works wherever a maker puts the runs, and only the index varies.
+  spec runs = @runs_of(table)
+  claim before Cpu.read(_, run, origin, at) {
+    (run == runs.low or run == runs.high) and origin == -table.first and at.value() == index.value()
+  }
+
   @runs_of(table).read(edit cpu, table.first, index)
 }
 
@@ -202,6 +206,14 @@ pub inline fn Memory.look_up_across(
   proved require cpu.has_room(Counts { lookups: 2 })
   claim result.value() == table.entry(index.value())
   claim cpu.took(old cpu, Steps { lookups: 2 })
+
+  spec below = @runs_of(lower)
+  spec above = @runs_of(upper)
+  claim before Cpu.read(_, run, origin, at) {
+    (run == below.low + above.low or run == below.high + above.high)
+      and origin == -lower.first
+      and at.value() == index.value()
+  }
 
   @joined_runs(lower, upper).read(edit cpu, lower.first, index)
 }
