@@ -110,3 +110,72 @@ test "refusals in words" {
   expect "{Refusal.too_wide(:divide(12, 4))}" == "an operand is too wide to divide 12 by 4 bits"
   expect "{Refusal.division_by_zero}" == "can't divide by zero"
 }
+
+// A calculator for one need, once it's known to have the method and the price that were expected.
+fn planned(need: Need, spare_bytes: Size, method: Method, cycles: Int) -> Calculator {
+  calculator = calculator_for([need], spare_bytes)
+  expect calculator.plan.choices[0].routine.method == method and calculator.plan.cycles == cycles
+  calculator
+}
+
+fn joined(calculator: Calculator, lower: Table, upper: Table) -> (List<u8>, List<u8>) {
+  (below, above) = (calculator.runs(lower), calculator.runs(upper))
+  (concat([below.low, above.low]), concat([below.high, above.high]))
+}
+
+test "a byte product has the runs of the lower quarter squares, and no others" {
+  calculator = planned(Need { operation: :multiply(8, 8), calls: 1 }, 514, :squares(:quarter), 40)
+  Runs { low, high } = calculator.runs(:quarter_squares)
+  expect low.size == 257 and high.size == 257
+  expect low[..8] == [0, 0, 1, 2, 4, 6, 9, 12] and low.last_items(2) == [128, 0]
+  expect high[..32].all(byte => byte == 0) and high[32] == 1 and high.last_items(2) == [63, 64]
+
+  absent = calculator.runs(each(Table.upper_quarter_squares, Table.squares))
+  expect absent.low.is_empty() and absent.high.is_empty()
+}
+
+test "the upper quarter squares carry on from the lower ones, in each run" {
+  need = Need { operation: :multiply(16, 16), calls: 1 }
+  calculator = planned(need, 1022, :squares(:quarter), 163)
+  (low, high) = joined(calculator, :quarter_squares, :upper_quarter_squares)
+  expect low.size == 511 and high.size == 511
+  expect [256, 257, 510].map(at => (low[at], high[at])) == [(0, 64), (128, 64), (1, 254)]
+  expect calculator.multiply(0, 255, 255)
+    == Answer { value: 65_025, counts: Counts { lookups: 16, additions: 24, shifts: 0 } }
+}
+
+test "the upper squares carry on from the lower ones, in each run" {
+  calculator = planned(Need { operation: :square(16), calls: 1 }, 512, :squares(:whole), 82)
+  (low, high) = joined(calculator, :squares, :upper_squares)
+  expect low.size == 256 and high.size == 256
+  expect [128, 129, 255].map(at => (low[at], high[at])) == [(0, 64), (1, 65), (1, 254)]
+  expect calculator.square(0, -200)
+    == Answer { value: 40_000, counts: Counts { lookups: 8, additions: 12, shifts: 1 } }
+}
+
+test "of the fine logarithms' tables, only the upper antilogarithms have a high run" {
+  need = Need { operation: :multiply(8, 8), calls: 1, tolerance: :per_mille(20) }
+  calculator = planned(need, 882, :logarithms(:fine), 28)
+  (logs, antilogs) = (calculator.runs(:fine_logs), calculator.runs(:fine_antilogs))
+  expect logs.low.size == 128 and logs.low[..4] == [0, 36, 57, 72] and logs.high.is_empty()
+  expect antilogs.low.size == 256 and antilogs.high.is_empty()
+
+  Runs { low, high } = calculator.runs(:upper_fine_antilogs)
+  expect low.size == 249 and low[..2] == [138, 141] and low.last_items(2) == [200, 0]
+  expect high.size == 249 and high[..2] == [0, 0] and high.last_items(2) == [62, 64]
+  expect calculator.multiply(0, 100, 100)
+    == Answer { value: 9931, counts: Counts { lookups: 4, additions: 1, shifts: 0 } }
+}
+
+test "a wide division by reciprocals has five runs" {
+  need = Need { operation: :divide(16, 16), calls: 1 }
+  calculator = planned(need, 1150, :reciprocals(:quarter), 371)
+  sizes = Table.all.flat_map(table => {
+    runs = calculator.runs(table)
+    [runs.low.size, runs.high.size].filter(size => size > 0)
+  })
+
+  expect sizes == [257, 257, 254, 254, 128]
+  expect calculator.divide(0, -30_147, 1)
+    == Answer { value: -30_147, counts: Counts { lookups: 18, additions: 50, shifts: 28 } }
+}

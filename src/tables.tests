@@ -69,3 +69,42 @@ test "each table's first and last bytes" {
     expect concat([runs.high.first_items(count), runs.high.last_items(count)]) == high
   }
 }
+
+// README.md's table, for the runs that a maker may put anywhere: their tables, the index of their
+// first byte, and the bytes in the low run and in the high one.
+const placings: List<(List<Table>, Int, Int, Int)> = [
+  ([:squares, :upper_squares], 0, 129 + 127, 129 + 127),
+  ([:quarter_squares, :upper_quarter_squares], 0, 257 + 254, 257 + 254),
+  ([:byte_reciprocals], 2, 127, 0),
+  ([:leading_reciprocals], 128, 128, 0),
+  ([:coarse_logs], 1, 128, 0),
+  ([:coarse_antilogs], 0, 128, 0),
+  ([:upper_coarse_antilogs], 128, 125, 125),
+  ([:fine_logs], 1, 128, 0),
+  ([:fine_antilogs], 0, 256, 0),
+  ([:upper_fine_antilogs], 256, 249, 249),
+]
+
+test "with the runs placed as README.md says, the index alone finds each entry that's used" {
+  (tables, first, low_size, high_size) = each(placings)
+  memory = Memory.new(TableSet { bits: set_count - 1 })
+  low = tables.flat_map(table => copy memory.runs_of(table).low)
+  high = tables.flat_map(table => copy memory.runs_of(table).high)
+  expect low.size == low_size and high.size == high_size
+
+  var cpu = Cpu.new()
+  for table in tables {
+    for index in table.first..=table.last {
+      entry = Int(low[index - first])
+        + if high_size > 0 { 256 * Int(high[index - first]) } else { 0 }
+      read = match tables {
+        [lower, upper] => memory.look_up_across(edit cpu, lower, upper, Register(index))
+        else => memory.look_up(edit cpu, table, Register(index))
+      }
+
+      expect number_in(read) == entry and memory.entry_at(table.address(index)) == entry
+    }
+  }
+
+  expect cpu.counts == Counts { lookups: low_size + high_size }
+}
