@@ -1,21 +1,7 @@
 # Notes
 
 ## Open questions about the spec
-- **Is "quickest" the worst case or the average?** The spec gives no spread of operands, so plans are
-  priced by the worst case, which is what a frame's deadline needs.
-- **Is it enough that a wide division's price is a safe bound?** By reciprocals, it's up to 7% above
-  the slowest call at the default prices. So with 640 to 1,149 bytes, `:divide(24, 8)` is planned by
-  shifting, at 570 cycles, though reciprocals never take more than 565. Pricing it by the slowest call
-  that a search finds would mend that, but a plan's "at most" would then be tested and not proved.
-- **What does a step cost?** The spec counts lookups and additions. Shifts are counted too, or plain
-  shifting would look almost free. The caller may price all three. Moves, branches and tests of a
-  flag or a bit aren't counted.
-- **Should a narrow operand get a smaller table?** It doesn't. A 4-bit product needs 258 bytes to
-  beat shifting, though it reads only the first 18, and a 9-bit one is priced as a 16-bit one.
-- **Does code use the spare memory?** Only tables are charged to it, as the spec names no processor.
-- **Must the host take each of the handheld's steps?** I took it that it needn't. A value has to come
-  from the plan's method and tables, and never from the host's multiply or divide. Its counts have to
-  be the handheld's, but may be worked out from the operands.
+None.
 
 ## Rules that must always hold
 1. An operation that's marked exact gives me the true integer result, for any operands of its widths.
@@ -31,11 +17,18 @@
    use.
 
 ## Other rules
+- Plans go by the worst case, and not the average.
+- A proved bound is enough for a wide division's price, even where no call reaches it.
+- Lookups, additions and shifts are counted. Moves, branches and tests of a flag or a bit aren't.
+- Only tables are charged to the spare memory.
+- The host may work out the counts, so long as they equal the plain routine's. A value comes from the
+  plan's method and tables, and never from the host's multiply or divide.
 - The plain routines read the very runs that a maker is given. The kernels may hold the same entries
   in any form.
 - Among equally quick plans, the one with the fewest bytes of tables wins.
 - A need that's never called gets no table of its own, but may use one that's there for another need.
 - A need that's marked exact is offered only exact methods, even where its operands are so narrow that
   an approximate one happens never to err.
-- A width is rounded up to whole bytes for its counts and tables. The width as given decides which
-  operands are accepted, and which inputs an error is checked on.
+- A width is rounded up to whole bytes for its counts and tables, so a narrow operand gets no smaller
+  table. The width as given decides which operands are accepted, and which inputs an error is checked
+  on.
