@@ -1,5 +1,4 @@
 // The tables that a plan can choose from, and the bytes of those that it chose.
-import arrays
 import ./cpu { Counts, Cpu, Register, Steps, fits, join }
 
 // Each table has an entry for every index from `first` to `last`. An upper table carries on where
@@ -144,8 +143,12 @@ pub fn Memory.new(tables: TableSet) -> Memory {
     if tables.has(table) { build(edit entries, table) }
   }
 
-  low = arrays.map(entries, entry => u8(entry & 0xff))
-  high = arrays.map(entries, entry => u8(entry >> 8))
+  var low = [u8(0); entry_count], high = [u8(0); entry_count]
+  for at in 0..entry_count {
+    low[at] = u8(entries[at] & 0xff)
+    high[at] = u8(entries[at] >> 8)
+  }
+
   Memory { tables, entries, low, high }
 }
 
