@@ -4,7 +4,8 @@
 None.
 
 ## Rules that must always hold
-1. An operation that's marked exact gives me the true integer result, for any operands of its widths.
+1. An operation that's marked exact gives me the true integer result, for any operands of its widths,
+   signed or unsigned, up to the very top of each range.
 2. An approximate operation is never further off than its stated error. That error was checked on
    every input, and is one that I said I'd accept.
 3. My plan's tables fit in my spare memory, with a shared table counted once, and its operations read
@@ -15,6 +16,9 @@ None.
 6. An operand that's too wide, or a divisor of zero, is refused. It never gets a wrong answer.
 7. An entry's low byte, plus 256 times its high byte if it has one, is the entry that the operations
    use.
+8. Declaring an operand unsigned never gives me a slower plan than declaring it signed and one bit
+   wider, whatever my other needs, memory and prices.
+9. A negative number is never taken for an unsigned operand.
 
 ## Other rules
 - Plans go by the worst case, and not the average.
@@ -32,3 +36,12 @@ None.
 - A width is rounded up to whole bytes for its counts and tables, so a narrow operand gets no smaller
   table. The width as given decides which operands are accepted, and which inputs an error is checked
   on.
+- An unsigned operand that leaves the top bit of its last byte clear takes no more tables or steps than
+  a signed one of as many bytes.
+- An unsigned operand is never negated, and a result is negated only when just one operand is negative.
+  A price has no negation that can't happen.
+- A carry is a flag, so an unsigned operand that fills its bytes takes no extra step for one.
+- In a division of bytes, a divisor above 128 reads the reciprocal of 128, which is 2. That lookup is
+  counted like any other.
+- A product by shifting goes through the bits of the operand with fewer bytes, or else of the second,
+  whichever of them is unsigned.
