@@ -95,6 +95,9 @@ pub spec fn fits(value: Int, bytes: Int) -> Bool { 0 <= value < 1 << (8 * bytes)
 // Whether a number is the absolute value of a signed operand of so many bytes.
 pub spec fn is_magnitude(value: Int, bytes: Int) -> Bool { 0 <= value <= 1 << (8 * bytes - 1) }
 
+// Whether two magnitudes have a product that's sure to fit in an Int.
+pub spec fn can_multiply(a: Int, b: Int) -> Bool { min(a, b) <= 1 << 31 }
+
 pub spec fn byte_at(value: Int, at: Int) -> Byte {
   require at >= 0
 
@@ -207,6 +210,25 @@ pub fn Cpu.add(edit self, a: Register, b: Register, bytes: Length) -> Register {
   Register(a.number() + b.number())
 }
 
+// Returns the bytes of the sum, and the carry out of the last of them.
+pub fn Cpu.add_with_carry_out(
+  edit self,
+  a: Register,
+  b: Register,
+  bytes: OperandBytes,
+) -> (Register, Bool) {
+  proved require fits(a.value(), bytes), fits(b.value(), bytes)
+  proved require @has_room(Counts { additions: bytes })
+
+  @count_additions(bytes)
+  split_carry(a.number() + b.number(), bytes)
+}
+
+fn split_carry(number: Int, bytes: OperandBytes) -> (Register, Bool) {
+  carry = number >= 1 << (8 * bytes)
+  (Register(if carry { number - (1 << (8 * bytes)) } else { number }), carry)
+}
+
 // Adds a part to the bytes of a total from `at` up, and leaves those below alone.
 pub fn Cpu.add_at(edit self, total: Register, part: Register, at: Int, bytes: Length) -> Register {
   proved require total.value() >= 0, part.value() >= 0, 0 <= at <= 3
@@ -253,6 +275,20 @@ pub fn Cpu.try_subtract(edit self, a: Register, b: Register, bytes: Length) -> R
   if a.number() >= b.number() { Register(a.number() - b.number()) } else { none }
 }
 
+// Subtracts from a number whose highest bit is in the carry, which pays for the borrow.
+pub fn Cpu.subtract_from_carried(
+  edit self,
+  a: Register,
+  b: Register,
+  bytes: OperandBytes,
+) -> Register {
+  proved require fits(b.value(), bytes), 0 <= a.value() < b.value()
+  proved require @has_room(Counts { additions: bytes })
+
+  @count_additions(bytes)
+  Register((1 << (8 * bytes)) + a.number() - b.number())
+}
+
 // Gives or removes a sign. A negative number is in two's complement, with its sign in a flag.
 pub fn Cpu.negate_if(edit self, is_needed: Bool, a: Register, bytes: Length) -> Register {
   proved require fits(a.value(), bytes) or fits(-a.value(), bytes), a.value() > Int.min_value()
@@ -269,6 +305,20 @@ pub fn Cpu.shift_left(edit self, a: Register, carry: Bool, bytes: Length) -> Reg
 
   @counts.shifts += bytes
   Register((a.number() << 1) + Int(carry))
+}
+
+// The same, and also returns the bit that fell out.
+pub fn Cpu.shift_left_with_carry_out(
+  edit self,
+  a: Register,
+  carry: Bool,
+  bytes: OperandBytes,
+) -> (Register, Bool) {
+  proved require fits(a.value(), bytes)
+  proved require @has_room(Counts { shifts: bytes })
+
+  @counts.shifts += bytes
+  split_carry((a.number() << 1) + Int(carry), bytes)
 }
 
 // Halves a number, puts the carry in its highest bit, and also returns the bit that fell out.

@@ -118,6 +118,8 @@ internal fn Routine.worst_case(self, length: OperandBytes) -> Counts {
 
   (a_bytes, b_bytes) = @operand_bytes()
   @sign_limit().plus(match (@method, @operation) {
+    (:shifting, :multiply(_, _) | :square(_)) =>
+      shifting.multiply_worst_case(max(a_bytes, b_bytes), min(a_bytes, b_bytes), is_b_full: false)
     (:squares(squares), :square(_)) => squares.square_worst_case(a_bytes)
     (:reciprocals(squares), _) if not @operation.is_on_bytes() =>
       reciprocals.divide_worst_case(squares, a_bytes, min(length, b_bytes))

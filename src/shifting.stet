@@ -1,15 +1,23 @@
 // Multiplies and divides magnitudes one bit at a time, with no tables.
-import ./cpu { Counts, Cpu, OperandBytes, Register, Steps, fits, is_magnitude, join }
+import ./cpu { Counts, Cpu, OperandBytes, Register, Steps, can_multiply, fits, is_magnitude, join }
 
-// One bit of a signed operand is its sign, so a magnitude never has all of them set.
 pub fn multiply_limit(a_bytes: OperandBytes, b_bytes: OperandBytes) -> Counts {
-  Counts { additions: (8 * b_bytes - 1) * a_bytes, shifts: 8 * b_bytes * (a_bytes + b_bytes) }
+  Counts { additions: 8 * b_bytes * a_bytes, shifts: 8 * b_bytes * (a_bytes + b_bytes) }
+}
+
+// Only an unsigned operand that fills its bytes can have all of their bits set in its magnitude.
+pub fn multiply_worst_case(
+  a_bytes: OperandBytes,
+  b_bytes: OperandBytes,
+  is_b_full: Bool,
+) -> Counts {
+  multiply_limit(a_bytes, b_bytes).plus(Counts { additions: if is_b_full { 0 } else { -a_bytes } })
 }
 
 // There's an addition for each set bit.
 pub spec fn multiply_steps(a_bytes: OperandBytes, b: Int, b_bytes: OperandBytes) -> Steps {
-  require is_magnitude(b, b_bytes)
-  claim result.is_within(multiply_limit(a_bytes, b_bytes))
+  require fits(b, b_bytes)
+  claim result.is_within(multiply_worst_case(a_bytes, b_bytes, not is_magnitude(b, b_bytes)))
 
   Steps { additions: b.count_ones() * a_bytes, shifts: 8 * b_bytes * (a_bytes + b_bytes) }
 }
@@ -24,7 +32,7 @@ pub fn multiply(
 ) -> Register {
   spec x = a.value()
   spec y = b.value()
-  proved require is_magnitude(x, a_bytes), is_magnitude(y, b_bytes)
+  proved require fits(x, a_bytes), fits(y, b_bytes), can_multiply(x, y)
   proved require cpu.has_room(multiply_limit(a_bytes, b_bytes))
   claim result.value() == x * y
   claim cpu.took(old cpu, multiply_steps(a_bytes, y, b_bytes))
@@ -44,9 +52,13 @@ pub fn multiply(
     prove low.value() & 1 == (y >> pass) & 1
     prove y >> pass == 2 * (y >> (pass + 1)) + (low.value() & 1)
     proof one_more_bit(y, pass)
-    proof has_a_clear_bit(y, b_bytes, pass + 1)
-    if low.has_bit(0) { high = cpu.add(high, a, a_bytes) }
-    (halved, carry) = cpu.shift_right(high, false, a_bytes)
+    (sum, overflow) = if low.has_bit(0) {
+      cpu.add_with_carry_out(high, a, a_bytes)
+    } else {
+      (high, false)
+    }
+
+    (halved, carry) = cpu.shift_right(sum, overflow, a_bytes)
     spec moved += Int(carry) * (1 << pass)
     high = halved
     low = cpu.shift_right(low, carry, b_bytes).0
@@ -56,14 +68,9 @@ pub fn multiply(
 }
 
 proof fn one_more_bit(value: Int, bit: Int) {
-  require is_magnitude(value, 4), 0 <= bit < 32
+  require fits(value, 4), 0 <= bit < 32
   claim (value >> bit).count_ones() == (value >> (bit + 1)).count_ones() + ((value >> bit) & 1)
   claim 0 <= value.count_ones() - (value >> bit).count_ones() <= bit
-}
-
-proof fn has_a_clear_bit(value: Int, bytes: OperandBytes, bit: Int) {
-  require is_magnitude(value, bytes), 0 <= bit <= 32
-  claim value.count_ones() - (value >> bit).count_ones() < 8 * bytes
 }
 
 pub fn divide_limit(dividend_bytes: OperandBytes, divisor_bytes: OperandBytes) -> Counts {
@@ -80,7 +87,7 @@ pub fn divide(
 ) -> Register {
   spec x = dividend.value()
   spec y = divisor.value()
-  proved require is_magnitude(x, dividend_bytes), is_magnitude(y, divisor_bytes), y > 0
+  proved require fits(x, dividend_bytes), fits(y, divisor_bytes), y > 0
   proved require cpu.has_room(divide_limit(dividend_bytes, divisor_bytes))
   claim result.value() == x / y
   claim cpu.took(old cpu, divide_limit(dividend_bytes, divisor_bytes).steps())
@@ -97,10 +104,17 @@ pub fn divide(
     invariant 0 <= remainder.value() < y and quotient.value() >= 0
     invariant quotient.value() * y + remainder.value() == x >> bit
 
-    remainder = cpu.shift_left(remainder, dividend.has_bit(bit), divisor_bytes)
-    reduced = cpu.try_subtract(remainder, divisor, divisor_bytes)
+    // A remainder that outgrows the divisor's bytes is sure to be the larger.
+    (doubled, overflow) =
+      cpu.shift_left_with_carry_out(remainder, dividend.has_bit(bit), divisor_bytes)
+    reduced: Register? = if overflow {
+      cpu.subtract_from_carried(doubled, divisor, divisor_bytes)
+    } else {
+      cpu.try_subtract(doubled, divisor, divisor_bytes)
+    }
+
     quotient = cpu.shift_left(quotient, reduced is not none, dividend_bytes)
-    remainder = reduced else remainder
+    remainder = reduced else doubled
   }
 
   quotient
