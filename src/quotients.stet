@@ -85,7 +85,7 @@ pub inline fn by_rough_reciprocal(
   dividend: ByteMagnitude,
   divisor: ByteDivisor,
 ) -> Answer {
-  proved require memory.tables.has_all(reciprocals.byte_tables(squares))
+  proved require memory.tables.has_all(reciprocals.byte_tables(squares, max(dividend, divisor)))
   claim result.value == reciprocals.rough_quotient(dividend, divisor)
   claim dividend / divisor <= result.value <= min(dividend / divisor + 1, dividend)
   claim result.counts.steps() == reciprocals.estimate_steps(squares, dividend, divisor)
@@ -111,7 +111,7 @@ pub inline fn by_byte_reciprocal(
   dividend: ByteMagnitude,
   divisor: ByteDivisor,
 ) -> Answer {
-  proved require memory.tables.has_all(reciprocals.byte_tables(squares))
+  proved require memory.tables.has_all(reciprocals.byte_tables(squares, max(dividend, divisor)))
   claim result.value == dividend / divisor
   claim result.counts.steps() == reciprocals.divide_byte_steps(squares, dividend, divisor)
 

@@ -5,8 +5,9 @@ import ./cpu { Byte, Counts, Cpu, OperandBytes, Register, Steps, byte_at, fits, 
 import ./squares { Squares }
 import ./tables { Memory, TableSet }
 
-pub fn byte_tables(squares: Squares) -> TableSet {
-  squares.tables(1).union(TableSet.of(:byte_reciprocals))
+// They're for a division of bytes whose magnitudes are at most `largest`.
+pub fn byte_tables(squares: Squares, largest: Int) -> TableSet {
+  squares.tables(largest).union(TableSet.of(:byte_reciprocals))
 }
 
 pub fn estimate_limit(squares: Squares) -> Counts {
@@ -18,7 +19,7 @@ pub spec fn rough_quotient(dividend: Int, divisor: Int) -> Int {
 }
 
 pub proof fn rough_quotient_is_close(dividend: Byte, divisor: Byte) {
-  require dividend <= 128, 1 <= divisor <= 128
+  require divisor >= 1
 
   spec truth = dividend / divisor
   claim truth <= rough_quotient(dividend, divisor) <= min(truth + 1, dividend)
@@ -41,7 +42,7 @@ pub fn estimate(
 ) -> Register {
   spec x = dividend.value()
   spec y = divisor.value()
-  proved require is_magnitude(x, 1), 1 <= y <= 128, memory.tables.has_all(byte_tables(squares))
+  proved require fits(x, 1), 1 <= y <= 255, memory.tables.has_all(byte_tables(squares, max(x, y)))
   proved require cpu.has_room(estimate_limit(squares))
   claim result.value() == rough_quotient(x, y)
   claim x / y <= result.value() <= min(x / y + 1, x)
@@ -51,7 +52,10 @@ pub fn estimate(
 
   // The reciprocal of 1 would be 256, which isn't a byte.
   if cpu.try_subtract(divisor, Register(2), 1) is none { return dividend }
-  reciprocal = memory.look_up(edit cpu, :byte_reciprocals, divisor)
+
+  // The table ends at 128, whose reciprocal is 2, as is that of every byte above it.
+  index = if divisor.has_bit(7) { Register(128) } else { divisor }
+  reciprocal = memory.look_up(edit cpu, :byte_reciprocals, index)
   squares.byte_product(edit cpu, memory, dividend, reciprocal).byte(1)
 }
 
@@ -63,7 +67,7 @@ pub fn divide_byte_limit(squares: Squares) -> Counts {
 
 // The estimate is multiplied back and compared, and only mended if it's too high.
 pub spec fn divide_byte_steps(squares: Squares, dividend: Int, divisor: Int) -> Steps {
-  require is_magnitude(dividend, 1), 1 <= divisor <= 128
+  require fits(dividend, 1), 1 <= divisor <= 255
   claim result.is_within(divide_byte_limit(squares))
 
   quotient = rough_quotient(dividend, divisor)
@@ -81,7 +85,7 @@ pub fn divide_byte(
 ) -> Register {
   spec x = dividend.value()
   spec y = divisor.value()
-  proved require is_magnitude(x, 1), 1 <= y <= 128, memory.tables.has_all(byte_tables(squares))
+  proved require fits(x, 1), 1 <= y <= 255, memory.tables.has_all(byte_tables(squares, max(x, y)))
   proved require cpu.has_room(divide_byte_limit(squares))
   claim result.value() == x / y
   claim cpu.took(old cpu, divide_byte_steps(squares, x, y))
@@ -89,7 +93,9 @@ pub fn divide_byte(
   prove divide_byte_steps(squares, x, y).is_within(divide_byte_limit(squares))
   quotient = estimate(edit cpu, memory, squares, dividend, divisor)
   product = squares.byte_product(edit cpu, memory, quotient, divisor)
-  if cpu.try_subtract(dividend, product, 1) is none {
+
+  // The product is at most a divisor more than the dividend, so it may have a ninth bit.
+  if cpu.try_subtract(dividend, product.byte(0), 1) is none or product.has_bit(8) {
     cpu.subtract(quotient, Register(1), 1)
   } else {
     quotient
@@ -97,11 +103,11 @@ pub fn divide_byte(
 }
 
 pub fn long_tables(squares: Squares) -> TableSet {
-  squares.tables(2).union(TableSet.of(:leading_reciprocals))
+  squares.tables(255).union(TableSet.of(:leading_reciprocals))
 }
 
-// The most by which the estimate of a digit can fall short. A quotient's first digit is at most
-// 128, so its estimate is closer.
+// The most by which the estimate of a digit can fall short. Unless the dividend fills its bytes, a
+// quotient's first digit is at most 128, so its estimate is closer.
 pub const max_shortfall = 4
 const max_first_shortfall = 2
 
@@ -129,16 +135,18 @@ fn limit_for_length(
   scaling.plus(digit_limit(squares, length).times(dividend_bytes - length + 1))
 }
 
-// The most steps of a division whose divisor has so many bytes without its leading zeros. Its first
-// digit needs fewer corrections, and is never more than the leading byte that it's multiplied by.
+// The most steps of a division whose divisor has so many bytes without its leading zeros. Unless
+// the dividend is unsigned and fills its bytes, the first digit needs fewer corrections, and is
+// never more than the leading byte that it's multiplied by.
 pub fn divide_worst_case(
   squares: Squares,
   dividend_bytes: OperandBytes,
+  is_dividend_full: Bool,
   length: OperandBytes,
 ) -> Counts {
   if length > dividend_bytes { return Counts {} }
   limit_for_length(squares, dividend_bytes, length)
-    .plus(Counts { additions: -first_digit_savings(length) })
+    .plus(Counts { additions: if is_dividend_full { 0 } else { -first_digit_savings(length) } })
 }
 
 fn first_digit_savings(length: OperandBytes) -> Int {
@@ -151,7 +159,7 @@ pub spec fn divide_steps(
   dividend_bytes: OperandBytes,
   divisor: Int,
 ) -> Steps {
-  require is_magnitude(dividend, dividend_bytes), is_magnitude(divisor, 4), divisor > 0
+  require fits(dividend, dividend_bytes), fits(divisor, 4), divisor > 0
 
   (length, doublings) = shape_of(divisor)
   if length > dividend_bytes { return Steps {} }
@@ -168,7 +176,7 @@ pub spec fn divide_steps(
 
 // A divisor's length, and the doublings that set its highest bit.
 pub spec fn shape_of(divisor: Int) -> (OperandBytes, Int) {
-  require is_magnitude(divisor, 4), divisor > 0
+  require fits(divisor, 4), divisor > 0
   claim 0 <= result.1 <= 7 and is_scaled(divisor << result.1, result.0)
   claim fits(divisor, result.0) and not fits(divisor, result.0 - 1)
 
@@ -183,7 +191,7 @@ pub proof fn divide_is_within_limit(
   divisor: Int,
   divisor_bytes: OperandBytes,
 ) {
-  require is_magnitude(dividend, dividend_bytes), is_magnitude(divisor, divisor_bytes), divisor > 0
+  require fits(dividend, dividend_bytes), fits(divisor, divisor_bytes), divisor > 0
   claim divide_steps(squares, dividend, dividend_bytes, divisor)
     .is_within(divide_limit(squares, dividend_bytes, divisor_bytes))
 
@@ -204,7 +212,7 @@ pub fn divide(
 ) -> Register {
   spec x = dividend.value()
   spec y = divisor.value()
-  proved require is_magnitude(x, dividend_bytes), is_magnitude(y, divisor_bytes)
+  proved require fits(x, dividend_bytes), fits(y, divisor_bytes)
   proved require y > 0, memory.tables.has_all(long_tables(squares))
   proved require cpu.has_room(divide_limit(squares, dividend_bytes, divisor_bytes))
   claim result.value() == x / y

@@ -42,3 +42,31 @@ test "a long division's counts, worked by hand" {
   expect cpu.counts
     == Counts { lookups: 1 + 3 * 4, additions: (5 + 2) + (4 + 4 + 2) + (3 + 3), shifts: 3 + 2 }
 }
+
+test "every pair of unsigned bytes, and the limit is reached" {
+  squares = each(Squares.all)
+  memory = Memory.new(byte_tables(squares, 255))
+  var most = Counts {}
+  for a in 0..256 {
+    for b in 1..256 {
+      var cpu = Cpu.new()
+      expect number_in(divide_byte(edit cpu, memory, squares, Register(a), Register(b))) == a / b
+      most = most.max(cpu.counts)
+      rough = number_in(estimate(edit cpu, memory, squares, Register(a), Register(b)))
+      expect a / b <= rough <= a / b + 1
+    }
+  }
+
+  expect most == divide_byte_limit(squares)
+}
+
+test "a long division of magnitudes that fill their bytes" (a: u32, b: u32) {
+  squares = each(Squares.all)
+  memory = Memory.new(long_tables(squares))
+  var cpu = Cpu.new()
+  x = Int(a) | (1 << 31)
+  for dropped in 0..32 {
+    y = (Int(b) | (1 << 31)) >> dropped
+    expect number_in(divide(edit cpu, memory, squares, Register(x), 4, Register(y), 4)) == x / y
+  }
+}

@@ -95,10 +95,10 @@ internal fn Routine.tables(self) -> TableSet {
   (a_bytes, b_bytes) = @operand_bytes()
   match @method {
     :shifting => TableSet {}
-    :squares(squares) => squares.tables(max(a_bytes, b_bytes))
-    :reciprocals(squares) if @operation.is_on_bytes() => reciprocals.byte_tables(squares)
+    :squares(squares) => squares.tables(1 << (8 * max(a_bytes, b_bytes) - 1))
+    :reciprocals(squares) if @operation.is_on_bytes() => reciprocals.byte_tables(squares, 128)
     :reciprocals(squares) => reciprocals.long_tables(squares)
-    :rough_reciprocals(squares) => reciprocals.byte_tables(squares)
+    :rough_reciprocals(squares) => reciprocals.byte_tables(squares, 128)
     :logarithms(scale) if @operation is :divide(_, _) => scale.divide_tables()
     :logarithms(scale) => scale.multiply_tables()
   }
@@ -122,7 +122,7 @@ internal fn Routine.worst_case(self, length: OperandBytes) -> Counts {
       shifting.multiply_worst_case(max(a_bytes, b_bytes), min(a_bytes, b_bytes), is_b_full: false)
     (:squares(squares), :square(_)) => squares.square_worst_case(a_bytes)
     (:reciprocals(squares), _) if not @operation.is_on_bytes() =>
-      reciprocals.divide_worst_case(squares, a_bytes, min(length, b_bytes))
+      reciprocals.divide_worst_case(squares, a_bytes, false, min(length, b_bytes))
     else => @magnitude_limit()
   })
 }
@@ -134,7 +134,13 @@ pub proof fn has_worst_case(routine: Routine, a: Int, b: Int) {
   claim routine.steps(a, b).is_within(routine.worst_case(length))
 
   if routine.method is :reciprocals(squares) {
-    reciprocals.divide_is_within_worst_case(squares, a.abs(), routine.operand_bytes().0, b.abs())
+    reciprocals.divide_is_within_worst_case(
+      squares,
+      a.abs(),
+      routine.operand_bytes().0,
+      false,
+      b.abs(),
+    )
   }
 }
 

@@ -1,6 +1,6 @@
 // Multiplies and squares magnitudes by looking up squares. Longer numbers go a byte at a time.
 import ./cpu {
-  Counts, Cpu, OperandBytes, Register, Steps, byte_at, fits, is_magnitude, join, low_bytes,
+  Counts, Cpu, OperandBytes, Register, Steps, byte_at, can_multiply, fits, join, low_bytes,
   one_more_byte,
 }
 import ./tables { Memory, Table, TableSet }
@@ -14,10 +14,10 @@ pub table Squares | lower: Table     | upper: Table {
   quarter         | :quarter_squares | :upper_quarter_squares
 }
 
-// A one-byte magnitude is at most 128, so the upper table is only reached with a longer operand.
-internal fn Squares.tables(self, longest: OperandBytes) -> TableSet {
+// The upper table is only reached with a magnitude above 128, which a signed byte never has.
+internal fn Squares.tables(self, largest: Int) -> TableSet {
   lower = TableSet.of(@lower)
-  if longest == 1 { lower } else { lower.union(TableSet.of(@upper)) }
+  if largest <= 128 { lower } else { lower.union(TableSet.of(@upper)) }
 }
 
 // Whether the memory has the tables for bytes that are as large as this.
@@ -166,7 +166,8 @@ internal fn Squares.multiply(
 ) -> Register {
   spec x = a.value()
   spec y = b.value()
-  proved require is_magnitude(x, a_bytes), is_magnitude(y, b_bytes), @reach(memory, max(x, y))
+  proved require fits(x, a_bytes), fits(y, b_bytes), can_multiply(x, y)
+  proved require @reach(memory, max(x, y))
   proved require cpu.has_room(@multiply_limit(a_bytes, b_bytes))
   claim result.value() == x * y
   claim cpu.took(old cpu, @multiply_steps(x, a_bytes, y, b_bytes))
@@ -235,7 +236,7 @@ internal fn Squares.square(
   bytes: OperandBytes,
 ) -> Register {
   spec x = a.value()
-  proved require is_magnitude(x, bytes), @reach(memory, x)
+  proved require fits(x, bytes), can_multiply(x, x), @reach(memory, x)
   proved require cpu.has_room(@square_limit(bytes))
   claim result.value() == x * x
   claim cpu.took(old cpu, @square_steps(x, bytes))

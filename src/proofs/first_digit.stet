@@ -1,19 +1,21 @@
-// Why a long division's first digit always saves some additions.
+// Why a long division's first digit saves some additions, unless its dividend fills its bytes.
 part of reciprocals
 
 pub proof fn divide_is_within_worst_case(
   squares: Squares,
   dividend: Int,
   dividend_bytes: OperandBytes,
+  is_dividend_full: Bool,
   divisor: Int,
 ) {
-  require is_magnitude(dividend, dividend_bytes), is_magnitude(divisor, 4), divisor > 0
+  require fits(dividend, dividend_bytes), fits(divisor, 4), divisor > 0
+  require is_dividend_full or is_magnitude(dividend, dividend_bytes)
 
   spec (length, doublings) = (shape_of(divisor).0, shape_of(divisor).1)
   claim divide_steps(squares, dividend, dividend_bytes, divisor)
-    .is_within(divide_worst_case(squares, dividend_bytes, length))
+    .is_within(divide_worst_case(squares, dividend_bytes, is_dividend_full, length))
 
-  if length <= dividend_bytes {
+  if length <= dividend_bytes and not is_dividend_full {
     first_digit_saves(
       squares,
       dividend << doublings,
