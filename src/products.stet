@@ -5,20 +5,21 @@
 part proofs/lane_products, proofs/lane_savings
 
 import masks
-import ./cpu { Byte, OperandBytes, byte_at }
+import ./cpu { Byte, OperandBytes, byte_at, can_multiply }
 import ./logarithms { Scale }
 import ./squares { Squares }
 import ./tables { Memory, entry_is_stored }
 
-// The absolute value of an operand, and of one that's a single byte.
-pub type Magnitude = Int where 0 <= it <= 1 << 31
-pub type ByteMagnitude = Int where 0 <= it <= 128
+// The absolute value of an operand, and of one that the logarithms reach.
+pub type Magnitude = Int where 0 <= it < 1 << 32
+pub type SmallMagnitude = Int where 0 <= it <= 128
 
 pub type Half = Int where 0 <= it <= 0xffff
 type Position = Int where 0 <= it <= 3
 
 // Adds up one number, shifted by each set bit of the other. A lane takes one bit of each byte.
 pub simd fn by_shifting(a: Magnitude, b: Magnitude) -> Int {
+  proved require can_multiply(a, b)
   claim result == a * b
 
   var shifted = [0; 8], sums = [0; 8]
@@ -125,7 +126,7 @@ pub inline fn Pairs.skipped_additions(self, squares: Squares, lanes: u16) -> Int
 // A long multiplication. Most numbers are shorter than their widths, so it often needs only the
 // four pairs of the lower halves.
 pub inline fn Pairs.product(self, memory: Memory, squares: Squares) -> Int {
-  proved require @first <= 1 << 31, @second <= 1 << 31, squares.reach(memory, max(@first, @second))
+  proved require can_multiply(@first, @second), squares.reach(memory, max(@first, @second))
   claim result == @first * @second
   claim never panics
 
@@ -197,7 +198,7 @@ inline fn add_block(i: Position, j: Position, product: fn(Position, Position) ->
 
 // Multiplies each pair of different bytes once, and adds it twice.
 pub inline fn square_by_squares(memory: Memory, squares: Squares, a: Magnitude) -> Int {
-  proved require squares.reach(memory, a)
+  proved require can_multiply(a, a), squares.reach(memory, a)
   claim result == a * a
 
   (low, high) = (a & 0xffff, a >> 16)
@@ -273,7 +274,7 @@ inline fn entry(memory: Memory, squares: Squares, index: Int) -> Int {
 }
 
 // Zero has no logarithm, so it gets that of 1, and the caller drops the answer.
-pub inline fn logarithm(memory: Memory, scale: Scale, a: ByteMagnitude) -> Byte {
+pub inline fn logarithm(memory: Memory, scale: Scale, a: SmallMagnitude) -> Byte {
   proved require memory.tables.has(scale.logs)
   claim result == scale.logs.entry(max(a, 1))
 
@@ -285,8 +286,8 @@ pub inline fn logarithm(memory: Memory, scale: Scale, a: ByteMagnitude) -> Byte 
 pub inline fn by_logarithms(
   memory: Memory,
   scale: Scale,
-  a: ByteMagnitude,
-  b: ByteMagnitude,
+  a: SmallMagnitude,
+  b: SmallMagnitude,
 ) -> (Int, Int) {
   proved require memory.tables.has_all(scale.multiply_tables())
   claim result.0 == scale.product(a, b) and result.1 == scale.multiply_steps(a, b).lookups

@@ -3,9 +3,9 @@
 part proofs/long_division
 
 import masks
-import ./cpu { Byte, Counts, OperandBytes, Steps, byte_at, is_magnitude }
+import ./cpu { Byte, Counts, OperandBytes, Steps, byte_at, fits }
 import ./logarithms { Scale }
-import ./products { ByteMagnitude, Magnitude, Pairs }
+import ./products { Magnitude, Pairs, SmallMagnitude }
 import ./reciprocals {
   digit_savings, estimate_is_short, estimate_of, last_window, max_shortfall, reciprocal_of,
   scaled_savings, shape_of,
@@ -14,8 +14,9 @@ import ./routine { Answer }
 import ./squares { Squares }
 import ./tables { Memory, Table, entry_is_stored }
 
-pub type Divisor = Int where 1 <= it <= 1 << 31
-pub type ByteDivisor = Int where 1 <= it <= 128
+pub type Divisor = Int where 1 <= it < 1 << 32
+pub type ByteDivisor = Int where 1 <= it <= 255
+type SmallDivisor = Int where 1 <= it <= 128
 
 // The handheld takes a pass for each bit of the dividend, but most of those find leading zeros.
 pub inline fn by_shifting(dividend: Magnitude, divisor: Divisor) -> Int {
@@ -60,8 +61,8 @@ inline fn take_passes(dividend: Int, divisor: Int, passes: Int) -> Int {
 pub inline fn by_logarithms(
   memory: Memory,
   scale: Scale,
-  dividend: ByteMagnitude,
-  divisor: ByteDivisor,
+  dividend: SmallMagnitude,
+  divisor: SmallDivisor,
 ) -> Answer {
   proved require memory.tables.has_all(scale.divide_tables())
   claim result.value == scale.quotient(dividend, divisor)
@@ -79,10 +80,11 @@ pub inline fn by_logarithms(
 }
 
 // A divisor of 1 has no reciprocal, so it's looked up as if it were 2, and that answer is dropped.
+// One above 128 has the same reciprocal as 128, where the table ends.
 pub inline fn by_rough_reciprocal(
   memory: Memory,
   squares: Squares,
-  dividend: ByteMagnitude,
+  dividend: Byte,
   divisor: ByteDivisor,
 ) -> Answer {
   proved require memory.tables.has_all(reciprocals.byte_tables(squares, max(dividend, divisor)))
@@ -91,8 +93,9 @@ pub inline fn by_rough_reciprocal(
   claim result.counts.steps() == reciprocals.estimate_steps(squares, dividend, divisor)
 
   proof reciprocals.rough_quotient_is_close(dividend, divisor)
-  proof entry_is_stored(memory, :byte_reciprocals, max(divisor, 2))
-  reciprocal = memory.entry_at(Table.byte_reciprocals.start + max(divisor, 2) - 2)
+  index = divisor.clamp(2, 128)
+  proof entry_is_stored(memory, :byte_reciprocals, index)
+  reciprocal = memory.entry_at(Table.byte_reciprocals.start + index - 2)
   estimate = products.of_bytes(memory, squares, dividend, reciprocal) >> 8
   is_needed = -Int(divisor > 1)
   Answer {
@@ -108,7 +111,7 @@ pub inline fn by_rough_reciprocal(
 pub inline fn by_byte_reciprocal(
   memory: Memory,
   squares: Squares,
-  dividend: ByteMagnitude,
+  dividend: Byte,
   divisor: ByteDivisor,
 ) -> Answer {
   proved require memory.tables.has_all(reciprocals.byte_tables(squares, max(dividend, divisor)))
@@ -185,7 +188,7 @@ pub inline fn by_long_division(
   divisor: Divisor,
 ) -> Answer {
   proved require memory.tables.has_all(reciprocals.long_tables(squares))
-  proved require is_magnitude(dividend, dividend_bytes)
+  proved require fits(dividend, dividend_bytes)
   claim result.value == dividend / divisor
   claim result.counts.steps()
     == reciprocals.divide_steps(squares, dividend, dividend_bytes, divisor)

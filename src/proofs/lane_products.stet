@@ -47,9 +47,10 @@ proof fn multiplies_out(pairs: Pairs) {
 
 // So adding up the pairs doesn't overflow.
 proof fn upper_halves_are_small(pairs: Pairs) {
-  require pairs.first <= 1 << 31, pairs.second <= 1 << 31
+  require can_multiply(pairs.first, pairs.second)
 
   spec a = pairs.a
   spec b = pairs.b
-  claim a[2] * b[2] + 0x100 * (a[3] * b[2] + a[2] * b[3]) + 0x1_0000 * (a[3] * b[3]) <= 1 << 30
+  claim a[2] * b[2] + 0x100 * (a[3] * b[2] + a[2] * b[3]) + 0x1_0000 * (a[3] * b[3])
+    <= 0x8000 * 0xffff
 }

@@ -186,8 +186,7 @@ proof fn rows_are_counted(
 ) {
   spec division = division_of(squares, dividend, dividend_bytes, divisor)
 
-  require is_magnitude(dividend, dividend_bytes),
-    layout.is_for(squares, dividend_bytes, division.length)
+  require fits(dividend, dividend_bytes), layout.is_for(squares, dividend_bytes, division.length)
 
   claim reciprocals.divide_steps(squares, dividend, dividend_bytes, divisor) == Steps {
     lookups: layout.lookups,
@@ -209,7 +208,7 @@ proof fn rows_are_counted(
 }
 
 proof fn first_window_fits(dividend: Magnitude, dividend_bytes: OperandBytes, divisor: Divisor) {
-  require dividend >= divisor, is_magnitude(dividend, dividend_bytes)
+  require dividend >= divisor, fits(dividend, dividend_bytes)
 
   spec scaling = u32(divisor).leading_zeros()
   spec digits_left = (scaling - u32(dividend).leading_zeros()) >> 3
