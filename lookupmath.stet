@@ -26,8 +26,12 @@ import ./src/tables
 pub type Need = offers.Need
 pub type Operation = operation.Operation
 pub type Bits = operation.Bits
+pub type Width = operation.Width
 pub type Tolerance = accuracy.Tolerance
 pub type Prices = offers.Prices
+
+// The width of an operand that takes 0 to 2^bits - 1, as in `:multiply(16, unsigned(8))`.
+pub fn unsigned(bits: Bits) -> Width { operation.unsigned(bits) }
 
 // Choosing a plan, and seeing what was weighed.
 pub type Planner = planner.Planner

@@ -109,6 +109,11 @@ test "refusals in words" {
   expect "{Refusal.wrong_operation(:square(8))}" == "that need is to square 8 bits"
   expect "{Refusal.too_wide(:divide(12, 4))}" == "an operand is too wide to divide 12 by 4 bits"
   expect "{Refusal.division_by_zero}" == "can't divide by zero"
+  expect "{Refusal.negative_operand}" == "an unsigned operand can't be negative"
+  expect "{Refusal.wrong_operation(:square(unsigned(16)))}"
+    == "that need is to square unsigned 16 bits"
+  expect "{Refusal.too_wide(:divide(unsigned(12), 4))}"
+    == "an operand is too wide to divide unsigned 12 by 4 bits"
 }
 
 // A calculator for one need, once it's known to have the method and the price that were expected.
@@ -178,4 +183,40 @@ test "a wide division by reciprocals has five runs" {
   expect sizes == [257, 257, 254, 254, 128]
   expect calculator.divide(0, -30_147, 1)
     == Answer { value: -30_147, counts: Counts { lookups: 18, additions: 50, shifts: 28 } }
+}
+
+test "an unsigned operand is accepted from 0 to the top of its range, and no further" {
+  bits: Bits = each(1, 7, 8, 12, 31, 32)
+  (width, most) = (unsigned(bits), (1 << bits) - 1)
+  needs =
+    [Operation.multiply(width, 4), :divide(4, width)].map(operation => Need { operation, calls: 1 })
+  calculator = calculator_for(needs, each(0, 4096))
+  expect calculator.multiply(0, 0, -8).value == 0
+  expect calculator.multiply(0, most, -8).value == -8 * most
+  expect calculator.divide(1, -8, most).value == -8 / most
+  for beyond in [most + 1, Int.max_value()] {
+    expect calculator.multiply(0, beyond, -1) fails :too_wide(_)
+    expect calculator.divide(1, -1, beyond) fails :too_wide(_)
+  }
+
+  for negative in [-1, -most, Int.min_value()] {
+    expect calculator.multiply(0, negative, 1) fails :negative_operand
+    expect calculator.divide(1, 1, negative) fails :negative_operand
+  }
+}
+
+test "where several refusals apply, the first in their order is given" {
+  calculator = calculator_for([Need { operation: :divide(unsigned(8), unsigned(8)), calls: 1 }], 0)
+  expect calculator.divide(1, -1, 0) fails :no_such_need(1)
+  expect calculator.multiply(0, -1, 0) fails :wrong_operation(_)
+  expect calculator.divide(0, -1, 0) fails :division_by_zero
+  expect calculator.divide(0, -1, 256) fails :negative_operand
+  expect calculator.divide(0, 256, -1) fails :negative_operand
+  expect calculator.divide(0, 256, 1) fails :too_wide(_)
+}
+
+test "a signed operand that's too far below zero is too wide, even beside an unsigned one" {
+  calculator = calculator_for([Need { operation: :multiply(8, unsigned(8)), calls: 1 }], 0)
+  expect calculator.multiply(0, -129, 1) fails :too_wide(_)
+  expect calculator.multiply(0, -129, -1) fails :negative_operand
 }

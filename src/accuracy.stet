@@ -97,19 +97,20 @@ pub fn measure(routine: Routine) -> WorstError {
   claim result.is_worst_of(routine)
 
   (kernel, memory) = (Kernel.new(routine), Memory.new(routine.tables()))
-  (a_bits, b_bits) = routine.operation.widths()
-  (a_end, b_end) = (1 << (a_bits - 1), 1 << (b_bits - 1))
+  (a_width, b_width) = routine.operation.operands()
+  (a_first, a_end) = (a_width.least(), a_width.most() + 1)
+  (b_first, b_end) = (b_width.least(), b_width.most() + 1)
   var worst = WorstError {}
 
   // The proof goes through every pair of Ints in order, and skips those that would be refused.
-  proof nothing_comes_before(worst, routine, -a_end)
-  for a in -a_end..a_end {
-    invariant worst.is_worst_before(routine, a, -b_end) and worst.is_small()
+  proof nothing_comes_before(worst, routine, a_first)
+  for a in a_first..a_end {
+    invariant worst.is_worst_before(routine, a, b_first) and worst.is_small()
 
-    (first, end) = if routine.operation is :square(_) { (a, a + 1) } else { (-b_end, b_end) }
+    (first, end) = if routine.operation is :square(_) { (a, a + 1) } else { (b_first, b_end) }
 
     // A square refuses any other second operand.
-    proof refused_are_skipped(worst, routine, (a, -b_end), (a, first))
+    proof refused_are_skipped(worst, routine, (a, b_first), (a, first))
     for b in first..end {
       invariant worst.is_worst_before(routine, a, b) and worst.is_small()
 
@@ -127,11 +128,11 @@ pub fn measure(routine: Routine) -> WorstError {
     }
 
     // The rest of this row, and the start of the next, are too wide.
-    proof refused_are_skipped(worst, routine, (a, end), (a + 1, -b_end))
+    proof refused_are_skipped(worst, routine, (a, end), (a + 1, b_first))
   }
 
   // So is every later row.
-  proof nothing_comes_after(worst, routine, a_end, -b_end)
+  proof nothing_comes_after(worst, routine, a_end, b_first)
   worst
 }
 

@@ -13,6 +13,7 @@ pub type Refusal =
   | wrong_operation(Operation)  // It has the operation that the need is really for.
   | too_wide(Operation)
   | division_by_zero
+  | negative_operand  // It was given for an unsigned one.
 
 Refusal is Shown {
   fn text(self) -> Text {
@@ -21,6 +22,7 @@ Refusal is Shown {
       :wrong_operation(operation) => "that need is to {operation}"
       :too_wide(operation) => "an operand is too wide to {operation}"
       :division_by_zero => "can't divide by zero"
+      :negative_operand => "an unsigned operand can't be negative"
     }
   }
 }
@@ -61,7 +63,7 @@ pub fn Calculator.multiply(self, need: Int, a: Int, b: Int) -> Answer fails Refu
 
   kernel = @kernels.get(need) else fail :no_such_need(need)
   if kernel.kind is not :product { fail :wrong_operation(@plan.choices[need].need.operation) }
-  if not kernel.fits(a, b) { fail :too_wide(@plan.choices[need].need.operation) }
+  if not kernel.fits(a, b) { fail out_of_range(@plan.choices[need].need.operation, a, b) }
   proof value_is_accurate(@plan.choices[need], a, b)
   proof steps_are_priced(@plan.choices[need], a, b)
   proof equal_routines_agree(kernel.routine, @plan.choices[need].routine, a, b)
@@ -79,7 +81,7 @@ pub fn Calculator.square(self, need: Int, a: Int) -> Answer fails Refusal {
 
   kernel = @kernels.get(need) else fail :no_such_need(need)
   if kernel.kind is not :square { fail :wrong_operation(@plan.choices[need].need.operation) }
-  if not kernel.fits(a, a) { fail :too_wide(@plan.choices[need].need.operation) }
+  if not kernel.fits(a, a) { fail out_of_range(@plan.choices[need].need.operation, a, a) }
   proof value_is_accurate(@plan.choices[need], a, a)
   proof steps_are_priced(@plan.choices[need], a, a)
   proof equal_routines_agree(kernel.routine, @plan.choices[need].routine, a, a)
@@ -102,11 +104,18 @@ pub fn Calculator.divide(self, need: Int, a: Int, b: Int) -> Answer fails Refusa
   kernel = @kernels.get(need) else fail :no_such_need(need)
   if kernel.kind is not :quotient { fail :wrong_operation(@plan.choices[need].need.operation) }
   if b == 0 { fail :division_by_zero }
-  if not kernel.fits(a, b) { fail :too_wide(@plan.choices[need].need.operation) }
+  if not kernel.fits(a, b) { fail out_of_range(@plan.choices[need].need.operation, a, b) }
   proof value_is_accurate(@plan.choices[need], a, b)
   proof steps_are_priced(@plan.choices[need], a, b)
   proof equal_routines_agree(kernel.routine, @plan.choices[need].routine, a, b)
   kernel.divide(@memory, a, b)
+}
+
+// Why some operands aren't within their widths. A negative one comes before one that's too wide.
+fn out_of_range(operation: Operation, a: Int, b: Int) -> Refusal {
+  (a_width, b_width) = operation.operands()
+  is_negative = (a < 0 and a_width.is_unsigned()) or (b < 0 and b_width.is_unsigned())
+  if is_negative { :negative_operand } else { :too_wide(operation) }
 }
 
 // The plain versions take the handheld's steps one at a time. Only claims and tests call them.
@@ -156,7 +165,7 @@ fn run(choice: Offer, memory: Memory, a: Int, b: Int) -> Answer fails Refusal {
     keeps_promises(choice, result, choice.need.operation.true_result(a, b))
   }
 
-  if not choice.need.operation.accepts(a, b) { fail :too_wide(choice.need.operation) }
+  if not choice.need.operation.accepts(a, b) { fail out_of_range(choice.need.operation, a, b) }
   proof value_is_accurate(choice, a, b)
   proof steps_are_priced(choice, a, b)
   choice.routine.run(memory, a, b)
@@ -209,9 +218,9 @@ pub spec fn Calculator.operation_of(self, need: Int) -> Operation? {
 // The operands that a need has to take. It has to refuse all others.
 pub spec fn Calculator.accepts(self, need: Int, a: Int, b: Int) -> Bool {
   match @operation_of(need) {
-    some(:multiply(a_bits, b_bits)) => has_width(a, a_bits) and has_width(b, b_bits)
-    some(:square(bits)) => has_width(a, bits) and b == a
-    some(:divide(a_bits, b_bits)) => has_width(a, a_bits) and has_width(b, b_bits) and b != 0
+    some(:multiply(first, second)) => has_width(a, first) and has_width(b, second)
+    some(:square(width)) => has_width(a, width) and b == a
+    some(:divide(first, second)) => has_width(a, first) and has_width(b, second) and b != 0
     none => false
   }
 }

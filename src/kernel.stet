@@ -13,7 +13,7 @@ import ./tables { Memory }
 
 pub type Kind = product | square | quotient
 
-type Operand = Int where -(1 << 31) <= it < 1 << 31
+type Operand = Int where -(1 << 31) <= it < 1 << 32
 
 pub type Kernel {
   pub readonly routine: ProofOnly<Routine>,
@@ -34,8 +34,10 @@ pub type Kernel {
   shifts: u16,
 } where 1 <= a_bytes <= 4
   claim @kind == kind_of(@routine.operation) and @method == @routine.method
-  claim @a_most == (1 << (@routine.operation.widths().0 - 1)) - 1 and @a_least == -@a_most - 1
-  claim @b_most == (1 << (@routine.operation.widths().1 - 1)) - 1 and @b_least == -@b_most - 1
+  claim @a_least == @routine.operation.operands().0.least()
+    and @a_most == @routine.operation.operands().0.most()
+  claim @b_least == @routine.operation.operands().1.least()
+    and @b_most == @routine.operation.operands().1.most()
   claim @a_bytes == @routine.operand_bytes().0
   claim @longer == max(@routine.operand_bytes().0, @routine.operand_bytes().1)
   claim @is_swapped == (@routine.operand_bytes().0 < @routine.operand_bytes().1)
@@ -66,7 +68,7 @@ table kind_of(operation: Operation) -> Kind {
 pub fn Kernel.new(routine: Routine) -> Kernel {
   claim result.routine == routine
 
-  (a_bits, b_bits) = routine.operation.widths()
+  (a, b) = routine.operation.operands()
   (a_bytes, b_bytes) = routine.operand_bytes()
   (longer, shorter) = (max(a_bytes, b_bytes), min(a_bytes, b_bytes))
   kind = kind_of(routine.operation)
@@ -86,10 +88,10 @@ pub fn Kernel.new(routine: Routine) -> Kernel {
     routine: proof_only(routine),
     kind,
     method: routine.method,
-    a_least: -(1 << (a_bits - 1)),
-    a_most: (1 << (a_bits - 1)) - 1,
-    b_least: -(1 << (b_bits - 1)),
-    b_most: (1 << (b_bits - 1)) - 1,
+    a_least: a.least(),
+    a_most: a.most(),
+    b_least: b.least(),
+    b_most: b.most(),
     a_bytes: u8(a_bytes),
     longer: u8(longer),
     is_swapped: a_bytes < b_bytes,

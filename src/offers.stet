@@ -10,6 +10,8 @@ pub data Need {
   calls: u32,  // How often it occurs, over any period that's the same for all of the needs.
   tolerance: Tolerance = :exact,
 }
+  where operation.fits_in_answer(),
+    "a product of two unsigned 32-bit operands may not fit in an Int"
 
 // Whether a method does a need's operation, and is accurate enough on every input.
 pub spec fn Need.is_met_by(self, method: Method) -> Bool {

@@ -1,43 +1,102 @@
 // The operations that a handheld can ask for, and what each one's true result is.
-import ./cpu { OperandBytes }
+import ./cpu { OperandBytes, fits, is_magnitude }
 
-// The width of a signed operand, including its sign bit.
+// The bits of an operand, including its sign bit if it has one.
 pub type Bits = Int where 1 <= it <= 32
 
+// How an operand is declared: as plain `Bits` if it's signed, and otherwise by `unsigned`. It's a
+// marked Int, and not a variant, so that a signed one can be written as a bare number.
+pub type Width = Int where 1 <= it <= 32 or unsigned_mark + 1 <= it <= unsigned_mark + 32
+
+// It's far from any number that someone might give as a width by mistake.
+const unsigned_mark = 1 << 40
+
+// The width of an operand that takes 0 to 2^bits - 1.
+pub fn unsigned(bits: Bits) -> Width {
+  claim result.is_unsigned() and result.bits() == bits
+
+  unsigned_mark + bits
+}
+
+Width is Shown {
+  fn text(self) -> Text {
+    if @is_unsigned() { "unsigned {@bits()}" } else { "{@bits()}" }
+  }
+}
+
+pub fn Width.is_unsigned(self) -> Bool { self > unsigned_mark }
+
+pub fn Width.bits(self) -> Bits {
+  if @is_unsigned() { self - unsigned_mark } else { self }
+}
+
+// The ends of its range.
+pub fn Width.least(self) -> Int {
+  if @is_unsigned() { 0 } else { -(1 << (@bits() - 1)) }
+}
+
+pub fn Width.most(self) -> Int { (1 << (@bits() - Int(not @is_unsigned()))) - 1 }
+
+internal fn Width.bytes(self) -> OperandBytes { (@bits() + 7) / 8 }
+
+// Whether it's unsigned, and has the top bit of its last byte. Any other width has no magnitude
+// that a signed operand of as many bytes doesn't.
+internal fn Width.is_full(self) -> Bool { @is_unsigned() and @bits() % 8 == 0 }
+
+internal fn Width.largest_magnitude(self) -> Int {
+  claim fits(result, @bytes()) and @is_full() != is_magnitude(result, @bytes())
+
+  max(-@least(), @most())
+}
+
 // Each case has the widths of its operands. A quotient is rounded toward zero.
-pub type Operation = multiply(Bits, Bits) | square(Bits) | divide(Bits, Bits)
+pub type Operation = multiply(Width, Width) | square(Width) | divide(Width, Width)
 
 Operation is Shown {
   fn text(self) -> Text {
     match self {
       :multiply(a, b) => "multiply {a} by {b} bits"
-      :square(bits) => "square {bits} bits"
+      :square(width) => "square {width} bits"
       :divide(a, b) => "divide {a} by {b} bits"
     }
   }
 }
 
 // A square is treated as having two operands, which are the same.
-pub fn Operation.widths(self) -> (Bits, Bits) {
+pub fn Operation.operands(self) -> (Width, Width) {
   match self {
     :multiply(a, b) | :divide(a, b) => (a, b)
-    :square(bits) => (bits, bits)
+    :square(width) => (width, width)
   }
 }
 
+// The bits of each operand, whether it's signed or not.
+pub fn Operation.widths(self) -> (Bits, Bits) { (@operands().0.bits(), @operands().1.bits()) }
+
 pub fn Operation.is_on_bytes(self) -> Bool { @widths().0 <= 8 and @widths().1 <= 8 }
 
-// Whether a number is one of the 2^bits that a signed width has, half of which are negative. Claims
-// use this, so that they don't share a slip with the code's own tests of a range.
-pub spec fn has_width(value: Int, bits: Bits) -> Bool {
-  -Int(2).power(bits) <= 2 * value < Int(2).power(bits)
+internal fn Operation.largest_magnitude(self) -> Int {
+  max(@operands().0.largest_magnitude(), @operands().1.largest_magnitude())
+}
+
+// Whether every result fits in an Int. A product of two unsigned 32-bit operands may not.
+pub fn Operation.fits_in_answer(self) -> Bool {
+  self is :divide(_, _) or @operands() != (unsigned(32), unsigned(32))
+}
+
+// Whether a number is one of the 2^bits that a width has. Half of a signed width's are negative,
+// and none of an unsigned one's. Claims use this, so that they don't share a slip with the code's
+// own tests of a range.
+pub spec fn has_width(value: Int, width: Width) -> Bool {
+  count = Int(2).power(width.bits())
+  if width.is_unsigned() { 0 <= value < count } else { -count <= 2 * value < count }
 }
 
 pub fn Operation.accepts(self, a: Int, b: Int) -> Bool {
   match self {
-    :multiply(a_bits, b_bits) => is_in_range(a, a_bits) and is_in_range(b, b_bits)
-    :square(bits) => is_in_range(a, bits) and b == a
-    :divide(a_bits, b_bits) => is_in_range(a, a_bits) and is_in_range(b, b_bits) and b != 0
+    :multiply(a_width, b_width) => is_in_range(a, a_width) and is_in_range(b, b_width)
+    :square(width) => is_in_range(a, width) and b == a
+    :divide(a_width, b_width) => is_in_range(a, a_width) and is_in_range(b, b_width) and b != 0
   }
 }
 
@@ -46,10 +105,8 @@ pub spec fn Operation.true_result(self, a: Int, b: Int) -> Int {
   if self is :divide(_, _) and b != 0 { a / b } else { a * b }
 }
 
-pub fn is_in_range(value: Int, bits: Bits) -> Bool {
-  claim result == has_width(value, bits)
+pub fn is_in_range(value: Int, width: Width) -> Bool {
+  claim result == has_width(value, width)
 
-  -(1 << (bits - 1)) <= value < 1 << (bits - 1)
+  width.least() <= value <= width.most()
 }
-
-pub fn bytes_for(bits: Bits) -> OperandBytes { (bits + 7) / 8 }

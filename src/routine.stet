@@ -1,8 +1,8 @@
-// A routine is one way to do one signed operation. It takes the signs off, has its method work on
+// A routine is one way to do one operation. It takes any signs off, has its method work on
 // the magnitudes, and puts the right sign back.
-import ./cpu { Counts, Cpu, Length, OperandBytes, Register, Steps, fits, is_magnitude }
+import ./cpu { Counts, Cpu, Length, OperandBytes, Register, Steps, can_multiply, fits }
 import ./logarithms { Scale }
-import ./operation { Operation, bytes_for }
+import ./operation { Operation, Width }
 import ./reciprocals
 import ./shifting
 import ./squares { Squares }
@@ -51,11 +51,16 @@ pub fn Method.is_exact(self) -> Bool {
 pub spec fn Method.is_listed_for(self, operation: Operation) -> Bool {
   match operation {
     :multiply(a, b) =>
-      self is :shifting | :squares(_) or (self is :logarithms(_) and max(a, b) <= 8)
-    :square(bits) => self is :shifting | :squares(_) or (self is :logarithms(_) and bits <= 8)
-    :divide(a, b) =>
-      self is :shifting | :reciprocals(_) or (self is not :squares(_) and max(a, b) <= 8)
+      self is :shifting | :squares(_) or (self is :logarithms(_) and has_logs(a) and has_logs(b))
+    :square(a) => self is :shifting | :squares(_) or (self is :logarithms(_) and has_logs(a))
+    :divide(a, b) => self is :shifting | :reciprocals(_)
+      or (self is :rough_reciprocals(_) and max(a.bits(), b.bits()) <= 8)
+      or (self is :logarithms(_) and has_logs(a) and has_logs(b))
   }
+}
+
+spec fn has_logs(width: Width) -> Bool {
+  width.bits() <= if width.is_unsigned() { 7 } else { 8 }
 }
 
 // The approximate methods only work on bytes, where every input can be checked.
@@ -67,14 +72,16 @@ internal fn Method.suits(self, operation: Operation) -> Bool {
     :squares(_) => operation is not :divide(_, _)
     :reciprocals(_) => operation is :divide(_, _)
     :rough_reciprocals(_) => operation is :divide(_, _) and operation.is_on_bytes()
-    :logarithms(_) => operation.is_on_bytes()
+    :logarithms(scale) => operation.largest_magnitude() <= scale.logs.last
   }
 }
 
-pub data Routine { operation: Operation, method: Method } where method.suits(operation)
+pub data Routine { operation: Operation, method: Method }
+  where method.suits(operation) and operation.fits_in_answer()
 
 // Every way to do an operation.
 pub fn routines_for(operation: Operation) -> List<Routine> {
+  proved require operation.fits_in_answer()
   claim result.size > 0 and result[0].method is :shifting
   claim every routine in result { routine.operation == operation }
   claim every method: Method {
@@ -92,13 +99,13 @@ pub fn routines_for(operation: Operation) -> List<Routine> {
 pub data Answer { value: Int, counts: Counts }
 
 internal fn Routine.tables(self) -> TableSet {
-  (a_bytes, b_bytes) = @operand_bytes()
+  largest = @operation.largest_magnitude()
   match @method {
     :shifting => TableSet {}
-    :squares(squares) => squares.tables(1 << (8 * max(a_bytes, b_bytes) - 1))
-    :reciprocals(squares) if @operation.is_on_bytes() => reciprocals.byte_tables(squares, 128)
+    :squares(squares) => squares.tables(largest)
+    :reciprocals(squares) if @operation.is_on_bytes() => reciprocals.byte_tables(squares, largest)
     :reciprocals(squares) => reciprocals.long_tables(squares)
-    :rough_reciprocals(squares) => reciprocals.byte_tables(squares, 128)
+    :rough_reciprocals(squares) => reciprocals.byte_tables(squares, largest)
     :logarithms(scale) if @operation is :divide(_, _) => scale.divide_tables()
     :logarithms(scale) => scale.multiply_tables()
   }
@@ -116,13 +123,14 @@ internal fn Routine.worst_case(self, length: OperandBytes) -> Counts {
   claim Counts {}.is_within(result)
     and result.is_within(Counts { lookups: 500, additions: 500, shifts: 500 })
 
-  (a_bytes, b_bytes) = @operand_bytes()
+  (a, b) = @operation.operands()
+  (longer, shorter) = if a.bytes() < b.bytes() { (b, a) } else { (a, b) }
   @sign_limit().plus(match (@method, @operation) {
     (:shifting, :multiply(_, _) | :square(_)) =>
-      shifting.multiply_worst_case(max(a_bytes, b_bytes), min(a_bytes, b_bytes), is_b_full: false)
-    (:squares(squares), :square(_)) => squares.square_worst_case(a_bytes)
+      shifting.multiply_worst_case(longer.bytes(), shorter.bytes(), shorter.is_full())
+    (:squares(squares), :square(_)) => squares.square_worst_case(a.bytes())
     (:reciprocals(squares), _) if not @operation.is_on_bytes() =>
-      reciprocals.divide_worst_case(squares, a_bytes, false, min(length, b_bytes))
+      reciprocals.divide_worst_case(squares, a.bytes(), a.is_full(), min(length, b.bytes()))
     else => @magnitude_limit()
   })
 }
@@ -133,12 +141,13 @@ pub proof fn has_worst_case(routine: Routine, a: Int, b: Int) {
   spec length = reciprocals.shape_of(max(b.abs(), 1)).0
   claim routine.steps(a, b).is_within(routine.worst_case(length))
 
+  spec first = routine.operation.operands().0
   if routine.method is :reciprocals(squares) {
     reciprocals.divide_is_within_worst_case(
       squares,
       a.abs(),
-      routine.operand_bytes().0,
-      false,
+      first.bytes(),
+      first.is_full(),
       b.abs(),
     )
   }
@@ -195,9 +204,9 @@ internal spec fn Routine.negations(self, a: Int, b: Int) -> Int {
 
 // Whether two numbers are the magnitudes of operands that a routine could be given.
 internal spec fn Routine.takes_magnitudes(self, a: Int, b: Int) -> Bool {
-  is_magnitude(a, @operand_bytes().0)
-    and is_magnitude(b, @operand_bytes().1)
-    and (if @operation is :divide(_, _) { b > 0 })
+  0 <= a <= @operation.operands().0.largest_magnitude()
+    and 0 <= b <= @operation.operands().1.largest_magnitude()
+    and (if @operation is :divide(_, _) { b > 0 } else { can_multiply(a, b) })
     and (if @operation is :square(_) { b == a })
 }
 
@@ -274,8 +283,8 @@ pub proof fn signs_come_back(routine: Routine, a: Int, b: Int) {
 }
 
 internal fn Routine.operand_bytes(self) -> (OperandBytes, OperandBytes) {
-  (a_bits, b_bits) = @operation.widths()
-  (bytes_for(a_bits), bytes_for(b_bits))
+  (a, b) = @operation.operands()
+  (a.bytes(), b.bytes())
 }
 
 internal fn Routine.result_bytes(self) -> Length {
@@ -283,12 +292,17 @@ internal fn Routine.result_bytes(self) -> Length {
   if @operation is :divide(_, _) { a_bytes } else { a_bytes + b_bytes }
 }
 
-// At worst, the longer operand and the result are negated. With two negative operands, the result
-// isn't.
+// At worst, the longer of the signed operands and the result are negated. With two negative
+// operands, the result isn't.
 fn Routine.sign_limit(self) -> Counts {
-  (a_bytes, b_bytes) = @operand_bytes()
+  (a, b) = @operation.operands()
+  if a.is_unsigned() and b.is_unsigned() { return Counts {} }
   result_bytes = if @operation is :square(_) { 0 } else { @result_bytes() }
-  Counts { additions: max(a_bytes, b_bytes) + result_bytes }
+  Counts { additions: max(negated_bytes(a), negated_bytes(b)) + result_bytes }
+}
+
+fn negated_bytes(width: Width) -> Int {
+  if width.is_unsigned() { 0 } else { width.bytes() }
 }
 
 // It may allow for steps that never come in the same call, so offers are priced by `worst_case`.

@@ -13,12 +13,12 @@ spec fn WorstError.is_worst_before(self, routine: Routine, a: Int, b: Int) -> Bo
 }
 
 proof fn nothing_comes_before(error: WorstError, routine: Routine, a: Int) {
-  require error == WorstError {}, a == -(1 << (routine.operation.widths().0 - 1))
-  claim error.is_worst_before(routine, a, -(1 << (routine.operation.widths().1 - 1)))
+  require error == WorstError {}, a == routine.operation.operands().0.least()
+  claim error.is_worst_before(routine, a, routine.operation.operands().1.least())
 }
 
 proof fn nothing_comes_after(error: WorstError, routine: Routine, a: Int, b: Int) {
-  require error.is_worst_before(routine, a, b), a == 1 << (routine.operation.widths().0 - 1)
+  require error.is_worst_before(routine, a, b), a == routine.operation.operands().0.most() + 1
   claim error.is_worst_of(routine)
 
   prove every x: Int {
