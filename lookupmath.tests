@@ -220,3 +220,106 @@ test "a signed operand that's too far below zero is too wide, even beside an uns
   expect calculator.multiply(0, -129, 1) fails :too_wide(_)
   expect calculator.multiply(0, -129, -1) fails :negative_operand
 }
+
+fn once(operation: Operation, tolerance: Tolerance = :exact) -> Need {
+  Need { operation, calls: 1, tolerance }
+}
+
+fn answer_of(value: Int, lookups: Int, additions: Int, shifts: Int) -> Answer {
+  Answer { value, counts: Counts { lookups, additions, shifts } }
+}
+
+test "a product of unsigned bytes takes the upper squares, and no negations" {
+  need = once(:multiply(unsigned(8), unsigned(8)))
+  by_quarters = planned(need, 1022, :squares(:quarter), 31)
+  expect by_quarters.multiply(0, 255, 255) == answer_of(65_025, 4, 4, 0)
+  expect by_quarters.multiply(0, 200, 255) == answer_of(51_000, 4, 5, 0)
+  expect planned(need, each(1021, 512), :squares(:whole), 42).plan.tables.bytes() == 512
+  expect planned(need, 511, :shifting, 104).multiply(0, 255, 255) == answer_of(65_025, 0, 8, 16)
+}
+
+test "a mixed product negates only its signed operand and its result" {
+  needs = [once(:multiply(16, unsigned(8))), once(:multiply(8, unsigned(16)))]
+  expect planned(needs[0], 1022, :squares(:quarter), 83).multiply(0, -32_768, 255)
+    == answer_of(-8_355_840, 8, 17, 0)
+
+  calculator = calculator_for(needs, 1022)
+  text = "{calculator.plan}"
+  expect text.contains("\n  multiply 16 by unsigned 8 bits: quarter squares, in 83 cycles")
+  expect text.contains("\n  multiply 8 by unsigned 16 bits: quarter squares, in 80 cycles")
+  expect calculator.plan.tables.bytes() == 1022
+  expect calculator.multiply(1, -128, 65_535) == answer_of(-8_388_480, 8, 14, 0)
+}
+
+test "a square of an unsigned word" {
+  calculator = planned(once(:square(unsigned(16))), 512, :squares(:whole), 76)
+  expect calculator.square(0, 65_535) == answer_of(4_294_836_225, 8, 10, 1)
+  expect calculator.square(0, 65_536) fails :too_wide(_)
+  expect calculator.square(0, -1) fails :negative_operand
+}
+
+test "a quotient of unsigned bytes uses the byte reciprocals" {
+  operation = Operation.divide(unsigned(8), unsigned(8))
+  pairs = [(200, 3), (128, 255), (255, 1)]
+  rough = planned(once(operation, :units(1)), 1149, :rough_reciprocals(:quarter), 38)
+  expect rough.plan.choices[0].error.units == 1
+  expect pairs.map(((a, b)) => rough.divide(0, a, b).value) == [67, 1, 255]
+
+  exact = planned(once(operation), 1149, :reciprocals(:quarter), 72)
+  expect pairs.map(((a, b)) => exact.divide(0, a, b).value) == [66, 0, 255]
+  _ = planned(once(operation, each(Tolerance.exact, :units(1))), 638, :shifting, 104)
+}
+
+test "an unsigned counter can be divided" {
+  need = once(:divide(unsigned(32), unsigned(16)))
+  for calculator in [
+    planned(need, 0, :shifting, 1152),
+    planned(need, 1150, :reciprocals(:quarter), 770),
+  ] {
+    expect calculator.divide(0, 4_294_967_295, 65_535).value == 65_537
+    expect calculator.divide(0, 4_000_000_000, 40_001).value == 99_997
+    expect calculator.divide(0, -1, 0) fails :division_by_zero
+    expect calculator.divide(0, -1, 65_536) fails :negative_operand
+  }
+
+  mixed = calculator_for([once(:divide(unsigned(8), 8))], each(0, 639, 1149))
+  expect mixed.divide(0, 255, -1).value == -255
+}
+
+test "logarithms and the lower squares reach unsigned 7 bits, but not 8" {
+  narrow = Operation.multiply(unsigned(7), unsigned(7))
+  _ = planned(once(narrow), 514, :squares(:quarter), 31)
+  calculator = planned(once(narrow, :per_mille(20)), 882, :logarithms(:fine), 19)
+  expect "{calculator.plan}".ends_with("off by at most 286, and at most 2.0%")
+  expect calculator.multiply(0, 100, 100).value == 9931
+
+  need = once(:multiply(unsigned(8), unsigned(8)), :per_mille(20))
+  expect "{planned(need, 882, :squares(:whole), 42).plan}".ends_with(", exact")
+}
+
+test "the widest operands, by every method" {
+  (spare_bytes, method) =
+    each((0, Method.shifting), (512, :squares(:whole)), (1022, :squares(:quarter)))
+  needs = [once(:multiply(unsigned(32), 32)), once(:multiply(unsigned(32), unsigned(31)))]
+  calculator = calculator_for(needs, spare_bytes)
+  expect calculator.plan.choices.all(choice => choice.routine.method == method)
+  expect calculator.multiply(0, 4_294_967_295, -2_147_483_648).value == -9_223_372_034_707_292_160
+  expect calculator.multiply(1, 4_294_967_295, 2_147_483_647).value == 9_223_372_030_412_324_865
+
+  dividing = calculator_for([once(:divide(unsigned(32), unsigned(32)))], spare_bytes + 128)
+  expect dividing.divide(0, 4_294_967_295, 2_147_483_648).value == 1
+}
+
+test "an unsigned operand with its top bit clear costs what a signed one does" {
+  calculator = planned(once(:multiply(16, unsigned(12))), 0, :shifting, 428)
+  _ = planned(once(:multiply(16, 13)), 0, :shifting, 428)
+  expect calculator.multiply(0, -3, 4095).value == -12_285
+  expect calculator.multiply(0, -3, 4096) fails :too_wide(_)
+}
+
+test "an unsigned bit is 0 or 1" {
+  calculator = calculator_for([once(:square(unsigned(1)))], 0)
+  expect calculator.square(0, 0).value == 0 and calculator.square(0, 1).value == 1
+  expect calculator.square(0, 2) fails :too_wide(_)
+  expect calculator.square(0, -1) fails :negative_operand
+}
