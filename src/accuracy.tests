@@ -1,4 +1,4 @@
-import ./operation { Operation }
+import ./operation { Operation, unsigned }
 import ./routine { Method }
 import ./squares { Squares }
 
@@ -24,6 +24,16 @@ test "an exact routine has no error" {
 
 test "narrow operands are only checked on their own range" {
   expect worst_of(:multiply(3, 3), :logarithms(:fine)) == WorstError {}
+}
+
+test "an unsigned operand is checked from 0 to the top of its range" {
+  // Its magnitudes are those of a signed operand that's a bit wider, but for that one's largest.
+  expect worst_of(:square(unsigned(7)), :logarithms(:fine)).units == 286
+  expect worst_of(:square(7), :logarithms(:fine)).units < 286
+
+  // An estimate is only too high for a dividend of at least 256 / divisor.
+  expect worst_of(:divide(unsigned(1), unsigned(8)), :rough_reciprocals(:quarter)) == WorstError {}
+  expect worst_of(:divide(unsigned(8), unsigned(2)), :rough_reciprocals(:quarter)).units == 1
 }
 
 test "a share is rounded up, and a wrong zero has none" {

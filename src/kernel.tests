@@ -1,14 +1,10 @@
 import random
-import ./operation { Bits, Operation }
+import ./helpers { every_mix }
+import ./operation { Bits, Width }
 import ./routine { routines_for }
 
 fn routines(a_bits: Bits, b_bits: Bits) -> List<Routine> {
-  operations: List<Operation> = [
-    :multiply(a_bits, b_bits),
-    :square(a_bits),
-    :divide(a_bits, b_bits),
-  ]
-  operations.flat_map(routines_for)
+  every_mix(a_bits, b_bits).flat_map(routines_for)
 }
 
 // A routine and its kernel, with only the tables that the routine asks for.
@@ -30,15 +26,16 @@ fn Rivals.expect_same(self, a: Int, other: Int) {
 
 test "a kernel gives its routine's value and counts, for every pair of bytes" {
   rivals = Rivals(each(routines(8, 8)))
-  for a in -129..=128 {
-    for b in -129..=128 { rivals.expect_same(a, b) }
+  (first, second) = rivals.routine.operation.operands()
+  for a in first.least() - 1..=first.most() + 1 {
+    for b in second.least() - 1..=second.most() + 1 { rivals.expect_same(a, b) }
   }
 }
 
 // The ends of a width's range, and the numbers around each byte's edge.
 fn edges(bits: Bits) -> List<Int> {
   var values = List<Int>()
-  for bit in [0, 7, 8, 15, 16, 23, 24, bits - 1] {
+  for bit in [0, 7, 8, 15, 16, 23, 24, bits - 1, bits] {
     for near in [(1 << bit) - 1, 1 << bit, (1 << bit) + 1] { values.extend([near, -near]) }
   }
 
@@ -56,9 +53,8 @@ test "a kernel gives its routine's value and counts, at the edges of each width"
   }
 }
 
-fn any_operand(edit rng: random.Rng, bits: Bits) -> Int {
-  half = 1 << (bits - 1)
-  (rng.below(2 * half) - half) >> rng.below(bits)
+fn any_operand(edit rng: random.Rng, width: Width) -> Int {
+  (width.least() + rng.below(1 << width.bits())) >> rng.below(width.bits())
 }
 
 test "a kernel gives its routine's value and counts, for operands of every length" (
@@ -69,8 +65,9 @@ test "a kernel gives its routine's value and counts, for operands of every lengt
   var rng = random.new(seed)
   for routine in routines(a_bits, b_bits) {
     rivals = Rivals(routine)
+    (first, second) = routine.operation.operands()
     for _ in 0..100 {
-      rivals.expect_same(any_operand(edit rng, a_bits), any_operand(edit rng, b_bits))
+      rivals.expect_same(any_operand(edit rng, first), any_operand(edit rng, second))
     }
   }
 }

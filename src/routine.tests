@@ -1,9 +1,6 @@
 import random
+import ./helpers { every_mix }
 import ./operation { Bits }
-
-fn operations(a_bits: Bits, b_bits: Bits) -> List<Operation> {
-  [:multiply(a_bits, b_bits), :square(a_bits), :divide(a_bits, b_bits)]
-}
 
 fn exact_routines(operation: Operation) -> List<Routine> {
   routines_for(operation).filter(routine => routine.method.is_exact())
@@ -21,18 +18,18 @@ fn expect_exact(routine: Routine, memory: Memory, a: Int, other: Int) {
 // The ends of a width's range, and the numbers around each byte's edge.
 fn edges(bits: Bits) -> List<Int> {
   var values = List<Int>()
-  for bit in [0, 7, 8, 15, 16, 23, 24, bits - 1] {
+  for bit in [0, 7, 8, 15, 16, 23, 24, bits - 1, bits] {
     for near in [(1 << bit) - 1, 1 << bit, (1 << bit) + 1] { values.extend([near, -near]) }
   }
 
   values
 }
 
-test "every pair of signed bytes" {
-  for routine in exact_routines(each(operations(8, 8))) {
+test "every pair of bytes, signed or not" {
+  for routine in exact_routines(each(every_mix(8, 8))) {
     memory = Memory.new(routine.tables())
-    for a in -128..128 {
-      for b in -128..128 { expect_exact(routine, memory, a, b) }
+    for a in -128..256 {
+      for b in -128..256 { expect_exact(routine, memory, a, b) }
     }
   }
 }
@@ -40,7 +37,7 @@ test "every pair of signed bytes" {
 test "the edges of each width" {
   a_bits: Bits = each(1, 8, 9, 16, 24, 32)
   b_bits: Bits = each(1, 8, 9, 16, 24, 32)
-  for routine in operations(a_bits, b_bits).flat_map(exact_routines) {
+  for routine in every_mix(a_bits, b_bits).flat_map(exact_routines) {
     memory = Memory.new(routine.tables())
     for a in edges(a_bits) {
       for b in edges(b_bits) { expect_exact(routine, memory, a, b) }
@@ -49,10 +46,15 @@ test "the edges of each width" {
 }
 
 test "any operands of any widths" (a: i32, a_bits: Bits, b: i32, b_bits: Bits) {
-  for routine in operations(a_bits, b_bits).flat_map(exact_routines) {
+  for routine in every_mix(a_bits, b_bits).flat_map(exact_routines) {
     memory = Memory.new(routine.tables())
-    expect_exact(routine, memory, a >> (32 - a_bits), b >> (32 - b_bits))
+    (first, second) = routine.operation.operands()
+    expect_exact(routine, memory, top_bits(a, first), top_bits(b, second))
   }
+}
+
+fn top_bits(number: i32, width: Width) -> Int {
+  (if width.is_unsigned() { Int(u32.wrap(number)) } else { Int(number) }) >> (32 - width.bits())
 }
 
 test "a quotient is rounded toward zero, and may be wider than its dividend" {
@@ -72,11 +74,11 @@ test "each negation is counted" {
 }
 
 test "an approximate result never has the wrong sign" {
-  operation = each(operations(8, 8))
+  operation = each(every_mix(8, 8))
   for routine in routines_for(operation).filter(routine => not routine.method.is_exact()) {
     memory = Memory.new(routine.tables())
-    for a in -128..128 {
-      for b in -128..128 {
+    for a in -128..256 {
+      for b in -128..256 {
         if not operation.accepts(a, b) { continue }
         value = routine.run(memory, a, b).value
         expect value == 0 or value.sign() == a.sign() * b.sign()
@@ -86,7 +88,7 @@ test "an approximate result never has the wrong sign" {
 }
 
 test "only bytes are approximated" {
-  operation = each(operations(9, 8) + [:multiply(8, 9), :divide(8, 9)])
+  operation = each(every_mix(9, 8) + [:multiply(8, 9), :divide(8, 9)])
   expect routines_for(operation).all(routine => routine.method.is_exact())
 }
 
@@ -95,12 +97,13 @@ test "some call comes close to each limit" {
   a_bits: Bits = each(8, 16, 24, 32)
   b_bits: Bits = each(8, 16, 24, 32)
   var rng = random.new(1)
-  for routine in operations(a_bits, b_bits).flat_map(routines_for) {
+  for routine in every_mix(a_bits, b_bits).flat_map(routines_for) {
     memory = Memory.new(routine.tables())
+    (first, second) = routine.operation.operands()
     var most = Counts {}
     for _ in 0..1500 {
-      a = busy_operand(edit rng, a_bits)
-      b = if routine.operation is :square(_) { a } else { busy_operand(edit rng, b_bits) }
+      a = busy_operand(edit rng, first)
+      b = if routine.operation is :square(_) { a } else { busy_operand(edit rng, second) }
       if b != 0 { most = most.max(routine.run(memory, a, b).counts) }
     }
 
@@ -114,13 +117,13 @@ test "some call comes close to each limit" {
 }
 
 // An operand of any sign and length, which often has all of its bits set.
-fn busy_operand(edit rng: random.Rng, bits: Bits) -> Int {
-  largest = (1 << (bits - 1)) - 1
+fn busy_operand(edit rng: random.Rng, width: Width) -> Int {
+  largest = width.most()
   magnitude = match rng.below(3) {
     0 => largest
     1 => rng.below(largest + 1)
-    else => rng.below(largest + 1) >> rng.below(bits)
+    else => rng.below(largest + 1) >> rng.below(width.bits())
   }
 
-  if rng.below(2) == 0 { magnitude } else { -magnitude }
+  if width.is_unsigned() or rng.below(2) == 0 { magnitude } else { -magnitude }
 }

@@ -1,21 +1,24 @@
 // Uses the package as a caller would, with a need for every operation of every width in one plan.
-import lookupmath { Calculator, Need, Operation, Planner }
+import lookupmath { Calculator, Need, Operation, Planner, Width, unsigned }
 import random
 
 fn every_operation() -> List<Operation> {
   var operations = List<Operation>()
-  for a in 1..=32 {
+  widths = List<Width>.filled_by(64, at => if at < 32 { at + 1 } else { unsigned(at - 31) })
+  for a in widths {
     operations.push(:square(a))
-    for b in 1..=32 { operations.extend([:multiply(a, b), :divide(a, b)]) }
+    for b in widths { operations.extend([:multiply(a, b), :divide(a, b)]) }
   }
 
-  operations
+  operations.filter(operation => operation.fits_in_answer())
 }
 
 // Both ends of a width's range, and some numbers of every length between them.
-fn operands(edit rng: random.Rng, bits: Int) -> List<Int> {
-  half = 1 << (bits - 1)
-  [-half, half - 1] + List.filled_by(12, _ => (rng.below(2 * half) - half) >> rng.below(bits))
+fn operands(edit rng: random.Rng, width: Width) -> List<Int> {
+  count = 1 << width.bits()
+  least = if width.is_unsigned() { 0 } else { -count / 2 }
+  between = List.filled_by(12, _ => (least + rng.below(count)) >> rng.below(width.bits()))
+  [least, least + count - 1] + between
 }
 
 fn is_right(calculator: Calculator, need: Int, a: Int, b: Int) -> Bool {
@@ -37,9 +40,9 @@ fn main() -> u8 {
   for spare_bytes in [0, 700, 4096] {
     calculator = Calculator(planner.plan(spare_bytes))
     for need, choice in calculator.plan.choices {
-      (a_bits, b_bits) = choice.need.operation.widths()
-      seconds = operands(edit rng, b_bits)
-      for a in operands(edit rng, a_bits) {
+      (a_width, b_width) = choice.need.operation.operands()
+      seconds = operands(edit rng, b_width)
+      for a in operands(edit rng, a_width) {
         b = seconds.first_where(b => not is_right(calculator, need, a, b)) else continue
         Log.line("{choice.need.operation} is wrong for {a} and {b}, in {spare_bytes} bytes")
         return 1
