@@ -22,8 +22,9 @@ pub simd fn by_shifting(a: Magnitude, b: Magnitude) -> Int {
   proved require can_multiply(a, b)
   claim result == a * b
 
-  var shifted = [0; 8], sums = [0; 8]
-  for bit in 0..8 { shifted[bit] = a << bit }
+  // Any two magnitudes have a product that fits in a u64, so the lanes need no guards.
+  var shifted = [u64(0); 8], sums = [u64(0); 8]
+  for bit in 0..8 { shifted[bit] = u64(a) << bit }
   for byte in 0..4 {
     for bit in 0..8 {
       invariant every lane in 0..8 { sums[lane] == a * lane_bits(b, lane, byte + Int(lane < bit)) }
@@ -36,7 +37,7 @@ pub simd fn by_shifting(a: Magnitude, b: Magnitude) -> Int {
     }
   }
 
-  var total = 0
+  var total: u64 = 0
   for bit in 0..8 {
     invariant total == a * lanes_below(b, bit)
 
@@ -44,7 +45,7 @@ pub simd fn by_shifting(a: Magnitude, b: Magnitude) -> Int {
     total += sums[bit]
   }
 
-  total
+  Int(total)
 }
 
 // Every pair of bytes from two numbers, ready for its lookups. Lane i + 4j is for byte i of the
