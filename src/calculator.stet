@@ -5,6 +5,7 @@ import ./kernel { Kernel }
 import ./offers { Offer }
 import ./operation { Operation, has_width }
 import ./planner { Plan }
+import ./reciprocals { shape_of }
 import ./routine { Answer, equal_routines_agree, has_worst_case }
 import ./tables { Memory, Runs, Table }
 
@@ -55,6 +56,10 @@ pub fn Calculator.runs(self, table: Table) -> Runs {
 pub fn Calculator.multiply(self, need: Int, a: Int, b: Int) -> Answer fails Refusal {
   claim succeeds == (@operation_of(need) is some(:multiply(_, _)) and @accepts(need, a, b))
   claim if succeeds { keeps_promises(@plan.choices[need], result, a * b) }
+  claim if @operation_of(need) is some(:multiply(_, _)) and @is_negative_for_unsigned(need, a, b) {
+    fails :negative_operand
+  }
+
   claim same as Calculator.plain_multiply
   claim Table.entry never called  // So an entry has to be read from the plan's tables.
   claim never allocates
@@ -73,6 +78,10 @@ pub fn Calculator.multiply(self, need: Int, a: Int, b: Int) -> Answer fails Refu
 pub fn Calculator.square(self, need: Int, a: Int) -> Answer fails Refusal {
   claim succeeds == (@operation_of(need) is some(:square(_)) and @accepts(need, a, a))
   claim if succeeds { keeps_promises(@plan.choices[need], result, a * a) }
+  claim if @operation_of(need) is some(:square(_)) and @is_negative_for_unsigned(need, a, a) {
+    fails :negative_operand
+  }
+
   claim same as Calculator.plain_square
   claim Table.entry never called
   claim never allocates
@@ -93,6 +102,10 @@ pub fn Calculator.divide(self, need: Int, a: Int, b: Int) -> Answer fails Refusa
   claim succeeds == (@operation_of(need) is some(:divide(_, _)) and @accepts(need, a, b))
   claim if succeeds {
     b != 0 and keeps_promises(@plan.choices[need], result, a / b)
+  }
+
+  claim if @operation_of(need) is some(:divide(_, _)) and @is_negative_for_unsigned(need, a, b) {
+    if b == 0 { fails :division_by_zero } else { fails :negative_operand }
   }
 
   claim same as Calculator.plain_divide
@@ -209,6 +222,14 @@ proof fn steps_are_priced(choice: Offer, a: Int, b: Int) {
   }
 
   has_worst_case(choice.routine, a, b)
+  spec worst = choice.routine.worst_case(shape_of(max(b.abs(), 1)).0)
+  prove worst.is_within(choice.limit)
+  prove choice.prices.price_of(worst) <= choice.cycles
+  prove every counts: Counts {
+    if counts.is_within(worst) {
+      choice.prices.price_of(counts) <= choice.prices.price_of(worst)
+    }
+  }
 }
 
 pub spec fn Calculator.operation_of(self, need: Int) -> Operation? {
@@ -221,6 +242,15 @@ pub spec fn Calculator.accepts(self, need: Int, a: Int, b: Int) -> Bool {
     some(:multiply(first, second)) => has_width(a, first) and has_width(b, second)
     some(:square(width)) => has_width(a, width) and b == a
     some(:divide(first, second)) => has_width(a, first) and has_width(b, second) and b != 0
+    none => false
+  }
+}
+
+pub spec fn Calculator.is_negative_for_unsigned(self, need: Int, a: Int, b: Int) -> Bool {
+  match @operation_of(need) {
+    some(:multiply(first, second)) | some(:divide(first, second)) =>
+      (first.is_unsigned() and a < 0) or (second.is_unsigned() and b < 0)
+    some(:square(width)) => width.is_unsigned() and a < 0
     none => false
   }
 }

@@ -98,6 +98,11 @@ pub spec fn is_magnitude(value: Int, bytes: Int) -> Bool { 0 <= value <= 1 << (8
 // Whether two magnitudes have a product that's sure to fit in an Int.
 pub spec fn can_multiply(a: Int, b: Int) -> Bool { min(a, b) <= 1 << 31 }
 
+pub proof fn product_fits(a: Int, a_bytes: OperandBytes, b: Int, b_bytes: OperandBytes) {
+  require fits(a, a_bytes), fits(b, b_bytes)
+  claim fits(a * b, a_bytes + b_bytes)
+}
+
 pub spec fn byte_at(value: Int, at: Int) -> Byte {
   require at >= 0
 

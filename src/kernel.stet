@@ -5,10 +5,10 @@
 // Each call then allows for those that do.
 import masks
 import ./cpu { Counts, OperandBytes, Steps }
-import ./operation { Operation }
+import ./operation { Operation, has_width }
 import ./products { Magnitude, Pairs, is_block, is_triangle }
 import ./quotients { Divisor }
-import ./routine { Answer, Method, Routine, signs_come_back }
+import ./routine { Answer, Method, Routine, magnitudes_are_taken, signs_come_back }
 import ./tables { Memory }
 
 pub type Kind = product | square | quotient
@@ -117,6 +117,9 @@ fn starting_counts(routine: Routine) -> Counts {
 
 // Whether the operands are within their widths.
 pub inline fn Kernel.fits(self, a: Int, b: Int) -> Bool {
+  spec widths = @routine.operation.operands()
+  claim result == (has_width(a, widths.0) and has_width(b, widths.1))
+
   @a_least <= a <= @a_most and @b_least <= b <= @b_most
 }
 
@@ -145,6 +148,8 @@ pub inline fn Kernel.multiply(self, memory: Memory, a: Operand, b: Operand) -> A
   x: Magnitude = (if @is_swapped { b } else { a }).abs()
   y: Magnitude = (if @is_swapped { a } else { b }).abs()
   proof signs_are_counted(self, a, b)
+  prove if @method is :squares(squares) { squares.reach(memory, max(x, y)) }
+  prove if @method is :logarithms(_) { max(x, y) <= 128 }
   var lookups = Int(@lookups), additions = Int(@additions[sign_index(a, b)]), magnitude = 0
   match @method {
     :squares(:quarter) => {
@@ -250,6 +255,8 @@ proof fn signs_are_counted(kernel: Kernel, a: Operand, b: Operand) {
   claim kernel.additions[sign_index(a, b)]
     == starting_counts(kernel.routine).additions + kernel.routine.negations(a, b)
   claim kernel.routine.takes_magnitudes(a.abs(), b.abs())
+
+  magnitudes_are_taken(kernel.routine, a, b)
 }
 
 inline fn with_sign(magnitude: Int, a: Int, b: Int) -> Int {

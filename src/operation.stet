@@ -110,3 +110,10 @@ pub fn is_in_range(value: Int, width: Width) -> Bool {
 
   width.least() <= value <= width.most()
 }
+
+pub proof fn magnitude_is_bounded(value: Int, width: Width) {
+  require is_in_range(value, width)
+  claim value.abs() <= width.largest_magnitude() and fits(value.abs(), width.bytes())
+  claim width.is_full() or is_magnitude(value.abs(), width.bytes())
+  claim width == unsigned(32) or value.abs() <= 1 << 31
+}

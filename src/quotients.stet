@@ -192,6 +192,7 @@ pub inline fn by_long_division(
   claim result.value == dividend / divisor
   claim result.counts.steps()
     == reciprocals.divide_steps(squares, dividend, dividend_bytes, divisor)
+  claim never panics
 
   scaling = u32(divisor).leading_zeros()
   scaled = scaled_up(divisor)
@@ -229,6 +230,8 @@ pub inline fn by_long_division(
 
       proof estimate_is_short(window, scaled, 4)
       high = high_byte(window)
+      prove high == (window >> 24) / 256
+      prove 0 <= high * reciprocal + (window >> 24) < 1 << 16
       estimate: Byte = (products.of_bytes(memory, squares, high, reciprocal) + (window >> 24)) >> 8
 
       prove estimate == estimate_of(window >> 24, scaled >> 24)

@@ -55,6 +55,7 @@ pub fn estimate(
 
   // The table ends at 128, whose reciprocal is 2, as is that of every byte above it.
   index = if divisor.has_bit(7) { Register(128) } else { divisor }
+  prove Int(256).ceil_div(index.value()) == Int(256).ceil_div(y)
   reciprocal = memory.look_up(edit cpu, :byte_reciprocals, index)
   squares.byte_product(edit cpu, memory, dividend, reciprocal).byte(1)
 }

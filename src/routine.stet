@@ -1,8 +1,10 @@
 // A routine is one way to do one operation. It takes any signs off, has its method work on
 // the magnitudes, and puts the right sign back.
-import ./cpu { Counts, Cpu, Length, OperandBytes, Register, Steps, can_multiply, fits }
+import ./cpu {
+  Counts, Cpu, Length, OperandBytes, Register, Steps, can_multiply, fits, product_fits,
+}
 import ./logarithms { Scale }
-import ./operation { Operation, Width }
+import ./operation { Operation, Width, magnitude_is_bounded }
 import ./reciprocals
 import ./shifting
 import ./squares { Squares }
@@ -141,7 +143,11 @@ pub proof fn has_worst_case(routine: Routine, a: Int, b: Int) {
   spec length = reciprocals.shape_of(max(b.abs(), 1)).0
   claim routine.steps(a, b).is_within(routine.worst_case(length))
 
-  spec first = routine.operation.operands().0
+  spec (first, second) = (routine.operation.operands().0, routine.operation.operands().1)
+  magnitudes_are_taken(routine, a, b)
+  magnitude_is_bounded(a, first)
+  magnitude_is_bounded(b, second)
+  negations_are_limited(routine, a, b)
   if routine.method is :reciprocals(squares) {
     reciprocals.divide_is_within_worst_case(
       squares,
@@ -151,6 +157,11 @@ pub proof fn has_worst_case(routine: Routine, a: Int, b: Int) {
       b.abs(),
     )
   }
+}
+
+proof fn negations_are_limited(routine: Routine, a: Int, b: Int) {
+  require routine.operation.accepts(a, b)
+  claim 0 <= routine.negations(a, b) <= routine.sign_limit().additions
 }
 
 // What a routine returns. It doesn't depend on the memory, so an error that's measured with one
@@ -204,10 +215,20 @@ internal spec fn Routine.negations(self, a: Int, b: Int) -> Int {
 
 // Whether two numbers are the magnitudes of operands that a routine could be given.
 internal spec fn Routine.takes_magnitudes(self, a: Int, b: Int) -> Bool {
-  0 <= a <= @operation.operands().0.largest_magnitude()
-    and 0 <= b <= @operation.operands().1.largest_magnitude()
+  fits(a, @operand_bytes().0)
+    and fits(b, @operand_bytes().1)
+    and max(a, b) <= @operation.largest_magnitude()
     and (if @operation is :divide(_, _) { b > 0 } else { can_multiply(a, b) })
     and (if @operation is :square(_) { b == a })
+}
+
+pub proof fn magnitudes_are_taken(routine: Routine, a: Int, b: Int) {
+  require routine.operation.accepts(a, b)
+  claim routine.takes_magnitudes(a.abs(), b.abs())
+  claim Int.min_value() < routine.operation.true_result(a, b) <= Int.max_value()
+
+  magnitude_is_bounded(a, routine.operation.operands().0)
+  magnitude_is_bounded(b, routine.operation.operands().1)
 }
 
 internal spec fn Routine.magnitude_steps(self, a: Int, b: Int) -> Steps {
@@ -260,6 +281,7 @@ fn Routine.run_on(self, edit cpu: Cpu, memory: Memory, a: Register, b: Register)
   claim cpu.took(old cpu, @steps(a.value(), b.value()))
 
   (a_bytes, b_bytes) = @operand_bytes()
+  proof magnitudes_are_taken(self, a.value(), b.value())
   x = cpu.negate_if(a.is_negative(), a, a_bytes)
   y = if @operation is :square(_) { x } else { cpu.negate_if(b.is_negative(), b, b_bytes) }
   magnitude = @run_on_magnitudes(edit cpu, memory, x, y)
@@ -272,6 +294,9 @@ pub proof fn byte_values_are_small(routine: Routine, a: Int, b: Int) {
   require routine.operation.is_on_bytes(), routine.operation.accepts(a, b)
   claim routine.value(a, b).abs() < 1 << 16 and routine.operation.true_result(a, b).abs() < 1 << 16
 
+  magnitudes_are_taken(routine, a, b)
+  prove a.abs() <= 255 and b.abs() <= 255
+  prove (a * b).abs() <= 255 * 255
   if routine.operation is :divide(_, _) { reciprocals.rough_quotient_is_close(a.abs(), b.abs()) }
 }
 
@@ -341,6 +366,7 @@ fn Routine.run_on_magnitudes(
   (a_bytes, b_bytes) = @operand_bytes()
   (longer, shorter) = (max(a_bytes, b_bytes), min(a_bytes, b_bytes))
   (x, y) = if a_bytes < b_bytes { (b, a) } else { (a, b) }
+  proof product_fits(a.value(), a_bytes, b.value(), b_bytes)
   match (@method, @operation) {
     (:shifting, :divide(_, _)) => shifting.divide(edit cpu, a, a_bytes, b, b_bytes)
     (:shifting, _) => shifting.multiply(edit cpu, x, longer, y, shorter)

@@ -53,4 +53,5 @@ proof fn upper_halves_are_small(pairs: Pairs) {
   spec b = pairs.b
   claim a[2] * b[2] + 0x100 * (a[3] * b[2] + a[2] * b[3]) + 0x1_0000 * (a[3] * b[3])
     <= 0x8000 * 0xffff
+  claim pairs.first * pairs.second <= Int.max_value()
 }
