@@ -1,7 +1,9 @@
 // What a handheld needs, and the ways to meet each need that are accurate enough for it.
-import ./accuracy { Tolerance, WorstError, measure }
+part proofs/unsigned_offers
+
+import ./accuracy { Tolerance, WorstError, admitted_is_allowed, measure }
 import ./cpu { Counts, OperandBytes }
-import ./operation { Operation }
+import ./operation { Operation, Width }
 import ./routine { Method, Routine, routines_for }
 import ./tables { TableSet }
 
@@ -19,6 +21,14 @@ pub spec fn Need.is_met_by(self, method: Method) -> Bool {
     and (method.is_exact()
       or (@tolerance is not :exact
         and @tolerance.is_met_by(Routine { operation: @operation, method })))
+}
+
+// Whether a need is the same as another, except that it may have an unsigned operand wherever that
+// has a signed one that's a bit wider.
+pub spec fn Need.is_unsigned_form_of(self, other: Need) -> Bool {
+  @operation.is_unsigned_form_of(other.operation)
+    and @calls == other.calls
+    and @tolerance == other.tolerance
 }
 
 // The cycles that each kind of step takes. The defaults are a 6502's, with its numbers in page
@@ -46,9 +56,19 @@ pub spec fn Prices.price_of(self, counts: Counts) -> Int {
 fn Prices.of_slowest_call(self, routine: Routine) -> Int {
   claim 0 <= result < 1 << 32 and result <= @price_of(routine.limit())
   claim every length: OperandBytes { @price_of(routine.worst_case(length)) <= result }
+  claim any length in 1..5 { result == @price_of(routine.worst_case(length)) }
 
   var most = 0
-  for length in 1..5 { most = max(most, @cycles(routine.worst_case(length))) }
+  for length in 1..5 {
+    invariant if length == 1 {
+      most == 0
+    } else {
+      any done in 1..length { most == @price_of(routine.worst_case(done)) }
+    }
+
+    most = max(most, @cycles(routine.worst_case(length)))
+  }
+
   most
 }
 

@@ -92,6 +92,20 @@ pub spec fn has_width(value: Int, width: Width) -> Bool {
   if width.is_unsigned() { 0 <= value < count } else { -count <= 2 * value < count }
 }
 
+// Whether a width is the same as another, or is unsigned where that's signed and one bit wider.
+pub spec fn Width.is_unsigned_form_of(self, other: Width) -> Bool {
+  self == other or (@is_unsigned() and not other.is_unsigned() and other.bits() == @bits() + 1)
+}
+
+pub spec fn Operation.is_unsigned_form_of(self, other: Operation) -> Bool {
+  match (self, other) {
+    (:multiply(a, b), :multiply(other_a, other_b)) | (:divide(a, b), :divide(other_a, other_b)) =>
+      a.is_unsigned_form_of(other_a) and b.is_unsigned_form_of(other_b)
+    (:square(a), :square(other_a)) => a.is_unsigned_form_of(other_a)
+    else => false
+  }
+}
+
 pub fn Operation.accepts(self, a: Int, b: Int) -> Bool {
   match self {
     :multiply(a_width, b_width) => is_in_range(a, a_width) and is_in_range(b, b_width)

@@ -3,7 +3,7 @@
 // Needs only affect each other through the tables that they share. Once the set of tables is fixed,
 // each simply takes its quickest offer within that set. So the search is over sets of tables, and
 // its time grows only in step with the number of needs. It's made once, for all sizes of memory.
-import ./offers { Measurements, Menu, Need, Offer, Prices }
+import ./offers { Measurements, Menu, Need, Offer, Prices, has_offer_as_good }
 import ./tables { Table, TableSet }
 import ./unions { Unions, is_closed }
 
@@ -96,6 +96,10 @@ pub fn Planner.plan(self, spare_bytes: Size) -> Plan {
     }
   }
 
+  claim every tables: TableSet {
+    if tables.bytes() <= spare_bytes { result.cycles <= least_cycles(@menus, tables) }
+  }
+
   rung = @ladder[@ladder.partition_point(rung => rung.bytes <= spare_bytes) - 1]
   choices = @menus.map(menu => quickest(menu, rung.tables))
   prove every other: TableSet {
@@ -107,6 +111,37 @@ pub fn Planner.plan(self, spare_bytes: Size) -> Plan {
   }
 
   Plan { choices, tables: rung.tables, cycles: rung.cycles }
+}
+
+// Declaring operands unsigned never gives a slower plan than declaring them signed and a bit wider.
+pub proof fn Planner.is_never_slower_than(
+  self,
+  signed: Planner,
+  prices: Prices,
+  spare_bytes: Size,
+) {
+  require @menus.size == signed.menus.size, @is_priced_at(prices), signed.is_priced_at(prices)
+  require every at, menu in @menus { menu.need.is_unsigned_form_of(signed.menus[at].need) }
+  claim @plan(spare_bytes).cycles <= signed.plan(spare_bytes).cycles
+
+  spec rival = signed.plan(spare_bytes)
+  prove every at, menu in @menus {
+    quickest(menu, rival.tables).cycles <= rival.choices[at].cycles
+      and menu.need.calls == rival.choices[at].need.calls
+  } by {
+    prove signed.menus[at].offers.has(rival.choices[at])
+    prove rival.choices[at].need == signed.menus[at].need and rival.choices[at].prices == prices
+    prove rival.tables.has_all(rival.choices[at].tables)
+    has_offer_as_good(menu, rival.choices[at])
+  }
+
+  each_is_as_quick(@menus, rival.tables, rival.choices)
+}
+
+pub spec fn Planner.is_priced_at(self, prices: Prices) -> Bool {
+  every menu in @menus {
+    every offer in menu.offers { offer.prices == prices }
+  }
 }
 
 // Returns the sets that are quicker than every smaller one, from the empty set up. Of two that tie
@@ -249,4 +284,14 @@ proof fn none_is_quicker(menus: [Menu], tables: TableSet, choices: [Offer]) {
   } {
     least_cycles(menus, tables) <= total_cycles(choices)
   }
+}
+
+proof fn each_is_as_quick(menus: [Menu], tables: TableSet, choices: [Offer]) {
+  require choices.size == menus.size
+  require every at, menu in menus {
+    quickest(menu, tables).cycles <= choices[at].cycles
+      and menu.need.calls == choices[at].need.calls
+  }
+
+  claim least_cycles(menus, tables) <= total_cycles(choices)
 }

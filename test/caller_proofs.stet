@@ -2,7 +2,7 @@
 // own terms, so they would catch a slip in one of the package's definitions, or a missing claim.
 must be proved
 
-import lookupmath { Calculator, Need, Planner, Prices, Table }
+import lookupmath { Calculator, Need, Planner, Prices, Table, unsigned }
 
 // An exact product is never wrong, and no operands that fit are refused.
 fn area(width: i16, height: i8, spare_bytes: Size) -> Int? {
@@ -42,6 +42,25 @@ fn is_on_time(a: i32, b: i32, prices: Prices, spare_bytes: Size) -> Bool {
   prices.cycles(answer.counts) <= calculator.plan.cycles
 }
 
+// An unsigned operand takes its whole range, and a negative number is never taken for one.
+fn scaled(count: Int, factor: i32, spare_bytes: Size) -> Int? {
+  claim if 0 <= count <= 4_294_967_295 { result == some(count * factor) } else { result is none }
+  claim never panics
+
+  need = Need { operation: :multiply(unsigned(32), 32), calls: 1 }
+  calculator_for(need, spare_bytes).multiply(0, count, factor).value catch _ { none }
+}
+
+// Declaring a byte unsigned never slows my plan, whatever else I need.
+fn is_no_slower(other: Need, prices: Prices, spare_bytes: Size) -> Bool {
+  claim result
+
+  as_unsigned = Planner([Need { operation: :divide(unsigned(8), 8), calls: 50 }, other], prices)
+  as_signed = Planner([Need { operation: :divide(9, 8), calls: 50 }, other], prices)
+  proof as_unsigned.is_never_slower_than(as_signed, prices, spare_bytes)
+  as_unsigned.plan(spare_bytes).cycles <= as_signed.plan(spare_bytes).cycles
+}
+
 fn calculator_for(need: Need, spare_bytes: Size) -> Calculator {
   claim result.plan.choices.size == 1 and result.plan.choices[0].need == need
 
@@ -56,5 +75,8 @@ fn main() -> u8 {
     and square(2048, 512) is none
     and speed(100, 0, 2, 256) is none
     and is_on_time(-1, -1, Prices {}, 2048)
+    and scaled(4_294_967_295, -2, 1024) == -8_589_934_590
+    and scaled(-1, 1, 1024) is none
+    and is_no_slower(Need { operation: :divide(32, 16), calls: 900 }, Prices {}, 1150)
   if is_right { 0 } else { 1 }
 }
