@@ -1,8 +1,8 @@
 # lookupmath
 
-A Stet package for a handheld with no multiply instruction. You list the signed products, squares
-and quotients that you need, how often each occurs, and the error that you can accept. It chooses
-the quickest methods whose tables fit your spare memory, builds those tables, and does the
+A Stet package for a handheld with no multiply instruction. You list the products, squares and
+quotients that you need, how often each occurs, and the error that you can accept. It chooses the
+quickest methods whose tables fit your spare memory, builds those tables, and does the
 arithmetic with only additions, shifts and lookups. Each answer comes with the steps that it takes
 on the handheld, a byte at a time.
 
@@ -39,10 +39,12 @@ at most 22050 cycles, with 768 bytes of tables
 ```
 
 - An operation is `:multiply(a, b)`, `:square(a)` or `:divide(a, b)`, with widths of 1 to 32 bits,
-  sign included. Results are Ints, so none overflows. Quotients are rounded toward zero.
+  sign included. An operand is signed unless its width is `unsigned(n)`. Results are Ints, so none
+  overflows. Quotients are rounded toward zero.
 - A tolerance is `:exact`, `:units(n)` or `:per_mille(n)`, measured from the true integer result.
-- A call fails with a `Refusal` if an operand is too wide, a divisor is 0, or the need is for some
-  other operation.
+- A call fails with a `Refusal` if there's no such need, the need is for some other operation, a
+  divisor is 0, an unsigned operand is negative, or an operand is too wide. If several apply, you get
+  the first of those.
 - Plans are priced by each method's slowest call, at 4 cycles a lookup, 3 an addition and 5 a shift,
   each of one byte. For your own, write `Planner(needs, Prices { lookup: 8, addition: 4, shift: 4 })`.
   Widths are first rounded up to whole bytes.
@@ -53,17 +55,52 @@ at most 22050 cycles, with 768 bytes of tables
 demo/main.stet plans a racing game for four sizes of memory. Build it with
 `stet build demo/main.stet -o tmp/demo`.
 
+## Unsigned operands
+
+```stet
+import handheld/lookupmath { Need, Planner, unsigned }
+
+fn main() {
+  planner = Planner([
+    Need { operation: :multiply(16, unsigned(8)), calls: 200 },
+    Need { operation: :divide(unsigned(8), unsigned(8)), calls: 50, tolerance: :units(1) },
+  ])
+
+  Console.print("{planner.plan(spare_bytes: 1200)}")
+}
+```
+```text
+at most 18500 cycles, with 1149 bytes of tables
+  quarter_squares: 514 bytes
+  upper_quarter_squares: 508 bytes
+  byte_reciprocals: 127 bytes
+  multiply 16 by unsigned 8 bits: quarter squares, in 83 cycles (8 lookups, 17 additions, 0 shifts), exact
+  divide unsigned 8 by unsigned 8 bits: rough reciprocals and quarter squares, in 38 cycles (5 lookups, 6 additions, 0 shifts), off by at most 1
+```
+
+- `unsigned(n)` takes 0 to 2^n - 1, for n from 1 to 32. Either operand can be unsigned, whatever the
+  other is. It's never negated, so you don't pay for a sign.
+- You can't declare a product of two unsigned 32-bit operands, or the square of one, as it may not fit
+  in an Int. `operation.fits_in_answer()` says whether an operation can be declared.
+- To read a `Width` back, from a pattern or from `operation.operands()`, use its `bits()`,
+  `is_unsigned()`, `least()` and `most()`. An unsigned one is an Int with a mark added, so don't do
+  arithmetic on it. `operation.widths()` gives just the bits.
+
 ## The methods
 
-| Method | Does | Bytes of tables, for 8 bits | For wider operands | Worst error on 8 bits |
-|-|-|-|-|-|
-| Shifting | all three | 0 | 0 | exact |
-| Quarter squares | multiply, square | 514 | 1,022 | exact |
-| Whole squares, which are slower but half the size | multiply, square | 258 | 512 | exact |
-| Reciprocals | divide | 127, and squares | 128, and squares | exact |
-| Rough reciprocals | divide | 127, and squares | not offered | 1 |
-| Fine logarithms | all three | 882, or 384 to divide | not offered | 2.0%, or 1 to divide |
-| Coarse logarithms | all three | 506, or 256 to divide | not offered | 5.6%, or 2 to divide |
+The widest operand decides which methods a need gets, and their bytes of tables.
+
+| Method | Does | Up to 8 bits, or unsigned 7 | Unsigned 8 bits | Wider | Worst error |
+|-|-|-|-|-|-|
+| Shifting | all three | 0 | 0 | 0 | exact |
+| Quarter squares | multiply, square | 514 | 1,022 | 1,022 | exact |
+| Whole squares, which are slower but half the size | multiply, square | 258 | 512 | 512 | exact |
+| Reciprocals | divide | 127, and squares | 127, and squares | 128, and squares | exact |
+| Rough reciprocals | divide | 127, and squares | 127, and squares | not offered | 1 |
+| Fine logarithms | all three | 882, or 384 to divide | not offered | not offered | 2.0%, or 1 to divide |
+| Coarse logarithms | all three | 506, or 256 to divide | not offered | not offered | 5.6%, or 2 to divide |
+
+"And squares" is either kind, at its size in the same column. Signed and unsigned needs share tables.
 
 ## Placing the tables
 
@@ -96,6 +133,7 @@ that isn't in the plan has two empty runs. src/tables.stet defines the entries.
   0x2ff + n. The same index finds both bytes of an entry, and is never scaled.
 - An index of quarter squares or of `upper_fine_antilogs` may have nine bits. The ninth is the carry
   of the addition that made it.
+- A divisor above 128 reads `byte_reciprocals` at 128, as its reciprocal is 2 too.
 
 ## Speed
 
@@ -113,8 +151,8 @@ made in all three.
 
 ## What's proved
 
-These are proved of the calls that you make, so your own proofs can rely on them.
-test/caller_proofs.stet has some that do.
+These are proved of the calls that you make, for any mix of signed and unsigned operands, so your own
+proofs can rely on them. test/caller_proofs.stet has some that do.
 
 **Answers**
 - An exact operation gives the true integer result.
@@ -122,6 +160,8 @@ test/caller_proofs.stet has some that do.
   that covers every input.
 - A call succeeds exactly when its need is for that operation, its operands are within their widths,
   and it doesn't divide by zero. It never allocates.
+- A negative number for an unsigned operand is refused as negative, unless the need is missing or for
+  another operation, or the divisor is 0.
 
 **Tables**
 - Your runs add up to the plan's bytes, and those fit your spare memory.
@@ -144,27 +184,33 @@ test/caller_proofs.stet has some that do.
   or within your tolerance on every input. An exact need is offered only exact methods.
 - No combination of those offers that fits is cheaper than the plan, and none that's as cheap takes
   fewer bytes. That goes by the offers' cycles. That those aren't too high is only tested.
+- Declaring operands unsigned never gives a slower plan than declaring them signed and one bit wider,
+  whatever your other needs, memory and prices. The lemma is `Planner.is_never_slower_than`.
 
 **Panics**
 - Nothing in the package panics or runs forever, unless memory runs out. `Counts.plus`,
   `Counts.times` and `Prices.cycles` require their results to fit in an Int. That's checked at run
-  time wherever your own call of one isn't proved to meet it. So is a width outside 1 to 32, or a
-  negative size or tolerance. Each of those stops your program, and isn't a `Refusal`.
+  time wherever your own call of one isn't proved to meet it. So is a width outside 1 to 32, a
+  need whose result may not fit, or a negative size or tolerance. Each of those stops your program,
+  and isn't a `Refusal`.
 - Your own functions can `claim never panics` of their calls. But `must not panic` in your program
   won't accept them, so use `must only panic explicitly`. And `stet add` still counts 4 guards as
   unproved, though `stet prove` here proves every one.
 
 ## What's only tested
 
-- That no offer is overpriced. At widths of 8, 16, 24 and 32 bits, some call takes all of its cycles.
-  The exception is a wide division by reciprocals, where some call takes at least 92% of them at the
-  default prices, or 84% if only additions are priced. So it can lose to a slightly slower method.
+- That no offer is overpriced. At widths of 8, 16, 24 and 32 bits, signed or not, some call takes all
+  of its cycles. The exception is a wide division by reciprocals, where some call takes at least 92% of
+  them at the default prices, or 84% if only additions are priced. With an unsigned dividend, that's
+  91% and 82%. So it can lose to a slightly slower method.
+- That an unsigned operand with its top bit clear takes no more tables or steps than a signed one of as
+  many bytes.
 - That the logarithm tables hold rounded logarithms and antilogarithms. The stated errors are proved
   of whatever they hold.
 - That the `Cpu` charges what a handheld would. Counts and prices agree with examples worked by hand.
   Moves, branches and tests of a flag or a bit aren't counted, and nothing has been run on a real
   handheld.
-- The wording of plans, offers and refusals.
+- The wording of plans, offers and refusals, and the rest of the order of refusals.
 
 Nothing checks that a value doesn't come from the host's multiply or divide, since the answer would be
 the same. A plain routine's numbers are in Registers, so it can't use those by accident, but it could
