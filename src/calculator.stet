@@ -225,11 +225,6 @@ proof fn steps_are_priced(choice: Offer, a: Int, b: Int) {
   spec worst = choice.routine.worst_case(shape_of(max(b.abs(), 1)).0)
   prove worst.is_within(choice.limit)
   prove choice.prices.price_of(worst) <= choice.cycles
-  prove every counts: Counts {
-    if counts.is_within(worst) {
-      choice.prices.price_of(counts) <= choice.prices.price_of(worst)
-    }
-  }
 }
 
 pub spec fn Calculator.operation_of(self, need: Int) -> Operation? {

@@ -130,7 +130,6 @@ pub proof fn Planner.is_never_slower_than(
       and menu.need.calls == rival.choices[at].need.calls
   } by {
     prove signed.menus[at].offers.has(rival.choices[at])
-    prove rival.choices[at].need == signed.menus[at].need and rival.choices[at].prices == prices
     prove rival.tables.has_all(rival.choices[at].tables)
     has_offer_as_good(menu, rival.choices[at])
   }

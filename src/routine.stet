@@ -294,9 +294,9 @@ pub proof fn byte_values_are_small(routine: Routine, a: Int, b: Int) {
   require routine.operation.is_on_bytes(), routine.operation.accepts(a, b)
   claim routine.value(a, b).abs() < 1 << 16 and routine.operation.true_result(a, b).abs() < 1 << 16
 
-  magnitudes_are_taken(routine, a, b)
   prove a.abs() <= 255 and b.abs() <= 255
   prove (a * b).abs() <= 255 * 255
+
   if routine.operation is :divide(_, _) { reciprocals.rough_quotient_is_close(a.abs(), b.abs()) }
 }
 

@@ -32,7 +32,6 @@ proof fn stand_in_meets(need: Need, rival: Offer) {
   spec method = stand_in(rival.routine, need.operation)
   claim need.is_met_by(method)
 
-  prove method.is_listed_for(need.operation)
   if not method.is_exact() {
     spec routine = Routine { operation: need.operation, method }
     prove every a: Int {
@@ -78,9 +77,7 @@ proof fn takes_no_more_cycles(routine: Routine, rival: Routine, prices: Prices) 
   prove every length: OperandBytes {
     prices.price_of(routine.worst_case(length)) <= prices.of_slowest_call(rival)
   } by {
-    spec shortened = min(length, routine.operand_bytes().1)
     takes_no_more_steps(routine, rival, length)
-    fewer_steps_cost_less(prices, routine.worst_case(length), rival.worst_case(shortened))
   }
 }
 
@@ -98,9 +95,4 @@ proof fn grows_only_if_full(width: Width, rival: Width) {
   require width.is_unsigned_form_of(rival)
   claim width == rival
     or (not rival.is_full() and rival.bytes() == width.bytes() + Int(width.is_full()))
-}
-
-proof fn fewer_steps_cost_less(prices: Prices, fewer: Counts, more: Counts) {
-  require fewer.is_within(more)
-  claim prices.price_of(fewer) <= prices.price_of(more)
 }
