@@ -194,7 +194,7 @@ proofs can rely on them. test/caller_proofs.stet has some that do.
   need whose result may not fit, or a negative size or tolerance. Each of those stops your program,
   and isn't a `Refusal`.
 - Your own functions can `claim never panics` of their calls. But `must not panic` in your program
-  won't accept them, so use `must only panic explicitly`. And `stet add` still counts 4 guards as
+  won't accept them, so use `must only panic explicitly`. And `stet add` still counts 6 guards as
   unproved, though `stet prove` here proves every one.
 
 ## What's only tested
