@@ -1,7 +1,11 @@
 # Notes
 
 ## Open questions about the spec
-None.
+1. What should I get when my plan's tables fit my spare memory, but their image doesn't? Its gaps take
+   room too: 514 bytes of quarter squares make an image of at least 769. Copying that into 514 spare
+   bytes would overwrite whatever follows them, against rule 3, and plans have to stay as they are. So
+   for now that image is refused. The other ways are to plan with the gaps counted, or to pack the runs
+   without lining them up.
 
 ## Rules that must always hold
 1. An operation that's marked exact gives me the true integer result, for any operands of its widths,
@@ -19,12 +23,23 @@ None.
 8. Declaring an operand unsigned never gives me a slower plan than declaring it signed and one bit
    wider, whatever my other needs, memory and prices.
 9. A negative number is never taken for an unsigned operand.
+10. With an image copied to my address, each of my plan's runs is there whole, at the address that I'm
+    given for it.
+11. No two runs of an image overlap.
 
 ## Other rules
 - Plans go by the worst case, and not the average.
 - A proved bound is enough for a wide division's price, even where no call reaches it.
 - Lookups, additions and shifts are counted. Moves, branches and tests of a flag or a bit aren't.
-- Only tables are charged to the spare memory.
+- Only tables are charged to the spare memory when a plan is chosen. An image has to fit in it with its
+  gaps, even the one before its first run.
+- An image has the runs in the order in which the plan lists its tables, low before high, with no empty
+  ones. Squares of either kind go with their upper table: low, upper low, high, upper high.
+- Each run begins at the first address, past the earlier runs, whose low byte is that of its table's
+  first index. Gaps hold 255, and nothing follows the last run.
+- An image that starts outside 0 to 65535, or has a byte past 65535, is refused for that, even if it's
+  also too large for my spare memory. Spare memory that goes past 65535 is no reason to refuse one.
+- No newline follows the last line of a printed image.
 - The host may work out the counts, so long as they equal the plain routine's. A value comes from the
   plan's method and tables, and never from the host's multiply or divide.
 - The plain routines read the very runs that a maker is given. The kernels may hold the same entries
