@@ -14,6 +14,7 @@ must terminate
 import ./src/accuracy
 import ./src/calculator
 import ./src/cpu
+import ./src/image
 import ./src/logarithms
 import ./src/offers
 import ./src/operation
@@ -49,6 +50,8 @@ pub type TableSet = tables.TableSet
 // Using it.
 pub type Calculator = calculator.Calculator
 pub type Runs = tables.Runs
+pub type Run = image.Run
+pub type Image = image.Image
 pub type Answer = routine.Answer
 pub type Counts = cpu.Counts
 pub type Refusal = calculator.Refusal
