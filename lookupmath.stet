@@ -52,6 +52,7 @@ pub type Calculator = calculator.Calculator
 pub type Runs = tables.Runs
 pub type Run = image.Run
 pub type Image = image.Image
+pub type ImageRefusal = image.ImageRefusal
 pub type Answer = routine.Answer
 pub type Counts = cpu.Counts
 pub type Refusal = calculator.Refusal

@@ -323,3 +323,92 @@ test "an unsigned bit is 0 or 1" {
   expect calculator.square(0, 2) fails :too_wide(_)
   expect calculator.square(0, -1) fails :negative_operand
 }
+
+fn byte_at(image: Image, address: Int) -> u8 { image.bytes[address - image.start] }
+
+const lines_of_squares = """
+  squares_low = $2000
+  upper_squares_low = $2081
+  squares_high = $2100
+  upper_squares_high = $2181
+  """
+
+test "an image has each run of upper squares right after the lower one" {
+  image = calculator_for([once(:multiply(unsigned(8), unsigned(8)))], 512).image(0x2000)
+  expect image.bytes.size == 512 and "{image}" == lines_of_squares
+  expect byte_at(image, 0x20c8) == 64 and byte_at(image, 0x21c8) == 156  // 200 squared
+  expect image.addresses.get(:upper_squares_high) == 0x2181
+  expect image.addresses.get(:quarter_squares_low) is none
+}
+
+test "the image of README.md's first plan has erased bytes in its gaps" {
+  needs = [
+    Need { operation: :multiply(16, 8), calls: 200 },
+    Need { operation: :divide(8, 8), calls: 50, tolerance: :units(2) },
+  ]
+
+  image = calculator_for(needs, 1024).image(0x2000)
+  expect image.bytes.size == 896
+  expect "{image}" == "{lines_of_squares}\ncoarse_logs_low = $2201\ncoarse_antilogs_low = $2300"
+  expect [0x2200, 0x2201, 0x2280, 0x2300, 0x237f].map(at => byte_at(image, at))
+    == [255, 0, 126, 1, 133]
+  for address in 0x2281..=0x22ff { expect byte_at(image, address) == 255 }
+}
+
+test "the image of README.md's plan with unsigned operands" {
+  needs = [
+    Need { operation: :multiply(16, unsigned(8)), calls: 200 },
+    Need { operation: :divide(unsigned(8), unsigned(8)), calls: 50, tolerance: :units(1) },
+  ]
+
+  image = calculator_for(needs, 1200).image(0xc000)
+  expect image.bytes.size == 1153
+  expect "{image}" == """
+    quarter_squares_low = $C000
+    upper_quarter_squares_low = $C101
+    quarter_squares_high = $C200
+    upper_quarter_squares_high = $C301
+    byte_reciprocals_low = $C402
+    """
+  expect [0xc12c, 0xc32c, 0xc403].map(at => byte_at(image, at)) == [228, 87, 86]
+}
+
+test "an image that starts inside a page begins with a gap" {
+  image = calculator_for([once(:multiply(8, 8))], 1024).image(0x30f0)
+  expect image.bytes.size == 785 and image.bytes[..16] == [255; 16] and image.bytes.last() == 64
+  expect "{image}" == "quarter_squares_low = $3100\nquarter_squares_high = $3300"
+}
+
+test "an image of the fine logarithms, at address 0" {
+  image = calculator_for([once(:multiply(8, 8), :per_mille(20))], 2048).image(0)
+  expect image.bytes.size == 1017 and byte_at(image, 0) == 255 and byte_at(image, 100) == 239
+  expect "{image}" == """
+    fine_logs_low = $0001
+    fine_antilogs_low = $0100
+    upper_fine_antilogs_low = $0200
+    upper_fine_antilogs_high = $0300
+    """
+}
+
+test "the leading reciprocals begin halfway through a page" {
+  image = calculator_for([once(:divide(32, 16))], 2048).image(0x8000)
+  expect image.bytes.size == 1280 and byte_at(image, 0x8480) == 252
+  expect "{image}".ends_with("\nleading_reciprocals_low = $8480")
+}
+
+test "an image may reach the last address, but not pass it" {
+  calculator = calculator_for([once(:multiply(unsigned(8), unsigned(8)))], 512)
+  image = calculator.image(0xfe00)
+  expect image.bytes.size == 512 and byte_at(image, 0xffff) == 254
+  expect calculator.image(each(0xfe01, 0xff00, 0xffff)) fails :outside_addresses
+  expect "{ImageRefusal.outside_addresses}" == "the image must lie within addresses 0 to 65535"
+}
+
+test "a plan with no tables has an empty image, which still has to start at an address" {
+  calculator = calculator_for([once(:multiply(8, 8))], 0)
+  image = calculator.image(65_535)
+  expect image.bytes.is_empty() and image.addresses.is_empty() and "{image}" == ""
+  for start in [-1, 65_536, Int.min_value(), Int.max_value()] {
+    expect calculator.image(start) fails :outside_addresses
+  }
+}

@@ -1,6 +1,7 @@
 // Builds a plan's tables, and does its operations with them.
 import ./accuracy { admitted_is_allowed }
 import ./cpu { Counts }
+import ./image { Image, ImageRefusal }
 import ./kernel { Kernel }
 import ./offers { Offer }
 import ./operation { Operation, has_width }
@@ -52,6 +53,9 @@ pub fn Calculator.runs(self, table: Table) -> Runs {
 
   @memory.runs_of(table)
 }
+
+// All of the plan's runs in one block, to copy to the spare memory that begins at `start`.
+pub fn Calculator.image(self, start: Int) -> Image fails ImageRefusal { Image.new(@memory, start) }
 
 pub fn Calculator.multiply(self, need: Int, a: Int, b: Int) -> Answer fails Refusal {
   claim succeeds == (@operation_of(need) is some(:multiply(_, _)) and @accepts(need, a, b))

@@ -2,6 +2,7 @@
 import ./tables { Memory, Table }
 
 const page_size = 256
+const address_count = 65_536
 const erased: u8 = 255
 
 // Every run that isn't empty, in the order of an image. Its name is its label for an assembler.
@@ -40,8 +41,24 @@ Image is Shown {
   }
 }
 
+pub type ImageRefusal = | outside_addresses
+
+ImageRefusal is Shown {
+  fn text(self) -> Text {
+    match self {
+      :outside_addresses => "the image must lie within addresses 0 to 65535"
+    }
+  }
+}
+
+internal fn Image.new(memory: Memory, start: Int) -> Image fails ImageRefusal {
+  image = lay_out(memory, u16.of(start) else fail :outside_addresses)
+  if start + image.bytes.size > address_count { fail :outside_addresses }
+  image
+}
+
 // This may run past the handheld's last address.
-internal fn lay_out(memory: Memory, start: u16) -> Image {
+fn lay_out(memory: Memory, start: u16) -> Image {
   var bytes = List<u8>(), addresses = Map<Run, Int>()
   for run in Run.all {
     if not memory.tables.has(run.table) { continue }
