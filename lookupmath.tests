@@ -412,3 +412,23 @@ test "a plan with no tables has an empty image, which still has to start at an a
     expect calculator.image(start) fails :outside_addresses
   }
 }
+
+test "an image whose gaps would overrun the spare memory is refused, and its plan still works" {
+  needs = [once(:multiply(8, 8))]
+  tight = calculator_for(needs, each(514, 768))
+  expect tight.image(0x2000) fails :too_large(769)
+  expect tight.runs(:quarter_squares).bytes() == 514 and tight.multiply(0, 27, -100).value == -2700
+  expect "{ImageRefusal.too_large(769)}"
+    == "the image takes 769 bytes with its gaps, which is more than is spare"
+
+  // The gap before the first run counts too.
+  just_enough = calculator_for(needs, 769)
+  expect just_enough.image(0x2000).bytes.size == 769
+  expect just_enough.image(0x1fff) fails :too_large(770)
+}
+
+test "addresses are refused before size, and only the image has to lie within them" {
+  needs = [once(:multiply(8, 8))]
+  expect calculator_for(needs, 514).image(each(-1, 0xfd00)) fails :outside_addresses
+  expect calculator_for(needs, 1 << 56).image(0xfc00).bytes.size == 769
+}

@@ -55,7 +55,9 @@ pub fn Calculator.runs(self, table: Table) -> Runs {
 }
 
 // All of the plan's runs in one block, to copy to the spare memory that begins at `start`.
-pub fn Calculator.image(self, start: Int) -> Image fails ImageRefusal { Image.new(@memory, start) }
+pub fn Calculator.image(self, start: Int) -> Image fails ImageRefusal {
+  Image.new(@memory, start, @plan.spare_bytes)
+}
 
 pub fn Calculator.multiply(self, need: Int, a: Int, b: Int) -> Answer fails Refusal {
   claim succeeds == (@operation_of(need) is some(:multiply(_, _)) and @accepts(need, a, b))

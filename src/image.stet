@@ -41,23 +41,30 @@ Image is Shown {
   }
 }
 
-pub type ImageRefusal = | outside_addresses
+pub type ImageRefusal =
+  | outside_addresses
+  | too_large(Size)  // It has the bytes that the image would take, with its gaps.
 
 ImageRefusal is Shown {
   fn text(self) -> Text {
     match self {
       :outside_addresses => "the image must lie within addresses 0 to 65535"
+      :too_large(bytes) =>
+        "the image takes {bytes} bytes with its gaps, which is more than is spare"
     }
   }
 }
 
-internal fn Image.new(memory: Memory, start: Int) -> Image fails ImageRefusal {
+internal fn Image.new(memory: Memory, start: Int, spare_bytes: Size) -> Image fails ImageRefusal {
   image = lay_out(memory, u16.of(start) else fail :outside_addresses)
   if start + image.bytes.size > address_count { fail :outside_addresses }
+
+  // A plan is chosen by its tables' bytes alone, so their gaps may not fit.
+  if image.bytes.size > spare_bytes { fail :too_large(image.bytes.size) }
   image
 }
 
-// This may run past the handheld's last address.
+// This may run past the spare memory, or the handheld's last address.
 fn lay_out(memory: Memory, start: u16) -> Image {
   var bytes = List<u8>(), addresses = Map<Run, Int>()
   for run in Run.all {

@@ -47,7 +47,8 @@ spec fn is_matched(rungs: [Rung], bytes: Int, cycles: Int) -> Bool {
 pub type Plan {
   pub readonly choices: List<Offer>,  // One for each need, in the same order.
   pub readonly tables: TableSet,
-  pub readonly cycles: i128,  // For all of the needs' calls, if each is as slow as its price.
+  pub readonly cycles: i128,       // For all of the needs' calls, if each is as slow as its price.
+  pub readonly spare_bytes: Size,  // The memory that it was planned for.
 }
   claim every choice in @choices { @tables.has_all(choice.tables) }
   claim @cycles == total_cycles(@choices)
@@ -110,7 +111,7 @@ pub fn Planner.plan(self, spare_bytes: Size) -> Plan {
     none_is_quicker(@menus, other, others)
   }
 
-  Plan { choices, tables: rung.tables, cycles: rung.cycles }
+  Plan { choices, tables: rung.tables, cycles: rung.cycles, spare_bytes }
 }
 
 // Declaring operands unsigned never gives a slower plan than declaring them signed and a bit wider.

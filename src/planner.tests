@@ -139,7 +139,8 @@ fn plain_plan(menus: [Menu], spare_bytes: Size) -> Plan {
     if cost < best_cost { (best, best_cost) = (tables, cost) }
   }
 
-  Plan { choices: menus.map(menu => quickest(menu, best)), tables: best, cycles: best_cost.0 }
+  choices = menus.map(menu => quickest(menu, best))
+  Plan { choices, tables: best, cycles: best_cost.0, spare_bytes }
 }
 
 // Prices this low make many offers tie, and ties have to be settled in the same way too.
