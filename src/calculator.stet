@@ -1,7 +1,7 @@
 // Builds a plan's tables, and does its operations with them.
 import ./accuracy { admitted_is_allowed }
 import ./cpu { Counts }
-import ./image { Image, ImageRefusal }
+import ./image { Image, ImageRefusal, Run, free_after }
 import ./kernel { Kernel }
 import ./offers { Offer }
 import ./operation { Operation, has_width }
@@ -56,6 +56,29 @@ pub fn Calculator.runs(self, table: Table) -> Runs {
 
 // All of the plan's runs in one block, to copy to the spare memory that begins at `start`.
 pub fn Calculator.image(self, start: Int) -> Image fails ImageRefusal {
+  spec end = free_after(Run.all.size, @plan.tables, start)
+  claim if start < 0 or start > 65_535 or end > 65_536 {
+    fails :outside_addresses
+  } else if end - start > @plan.spare_bytes {
+    fails :too_large(_)
+  } else {
+    succeeds and result.start == start and result.bytes.size == end - start
+  }
+
+  claim if succeeds {
+    every run: Run { result.addresses.has(run) == @plan.tables.has(run.table) }
+  }
+
+  claim if succeeds {
+    every run, address in result.addresses {
+      address == run.first_address_from(free_after(Int(run), @plan.tables, start))
+        and result.holds(run.bytes_in(@runs(run.table)), address)
+    }
+  }
+
+  claim never panics
+  claim terminates
+
   Image.new(@memory, start, @plan.spare_bytes)
 }
 

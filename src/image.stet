@@ -1,5 +1,5 @@
 // Lays out a plan's runs as one block of bytes, lined up with the handheld's pages.
-import ./tables { Memory, Table }
+import ./tables { Memory, Runs, Table, TableSet }
 
 const page_size = 256
 const address_count = 65_536
@@ -27,11 +27,58 @@ pub table Run                | table: Table           | is_high: Bool {
   upper_fine_antilogs_high   | :upper_fine_antilogs   | true
 }
 
+// No table's run is missing from that list.
+claim every table: Table {
+  Run.all.count(run => run.table == table and not run.is_high) == 1
+    and Run.all.count(run => run.table == table and run.is_high) == table.entry_bytes - 1
+}
+
+pub spec fn Run.size(self) -> Int { @table.last - @table.first + 1 }
+
+pub spec fn Run.bytes_in(self, runs: Runs) -> [u8] {
+  if @is_high { runs.high } else { runs.low }
+}
+
+// The first free address once so many of the runs have been placed or left out.
+pub spec fn free_after(count: Int, tables: TableSet, start: Int) -> Int {
+  claim start <= result <= start + 512 * max(count, 0)
+
+  run = Run.all.get(count - 1) else return start
+  free = free_after(count - 1, tables, start)
+  if tables.has(run.table) { run.first_address_from(free) + run.size() } else { free }
+}
+
+pub spec fn Run.first_address_from(self, free: Int) -> Int {
+  claim free <= result < free + 256 and result.floor_mod(256) == @table.first % 256
+
+  in_this_page = free - free.floor_mod(256) + @table.first % 256
+  if in_this_page >= free { in_this_page } else { in_this_page + 256 }
+}
+
 // The bytes to copy to the handheld at `start`, and where each run then is, in order.
 pub type Image {
   pub readonly start: Int,
   pub readonly bytes: List<u8>,
   pub readonly addresses: Map<Run, Int>,
+}
+  claim are_apart(@addresses)
+
+// Each run ends before any later one begins.
+pub spec fn are_apart(addresses: Map<Run, Int>) -> Bool {
+  every run, address in addresses {
+    every later, later_address in addresses {
+      if Int(run) < Int(later) { address + run.size() <= later_address }
+    }
+  }
+}
+
+// Whether the handheld has these bytes at an address, once the image is copied to it.
+pub spec fn Image.holds(self, run: [u8], address: Int) -> Bool {
+  has_at(@bytes, run, address - @start)
+}
+
+spec fn has_at(bytes: [u8], run: [u8], offset: Int) -> Bool {
+  0 <= offset <= bytes.size - run.size and every at in 0..run.size { bytes[offset + at] == run[at] }
 }
 
 // A line for each run, to paste into an assembler.
@@ -66,8 +113,32 @@ internal fn Image.new(memory: Memory, start: Int, spare_bytes: Size) -> Image fa
 
 // This may run past the spare memory, or the handheld's last address.
 fn lay_out(memory: Memory, start: u16) -> Image {
+  claim result.start == start
+  claim start + result.bytes.size == free_after(Run.all.size, memory.tables, start)
+  claim every run: Run { result.addresses.has(run) == memory.tables.has(run.table) }
+  claim every run, address in result.addresses {
+    address == run.first_address_from(free_after(Int(run), memory.tables, start))
+      and result.holds(run.bytes_in(memory.runs_of(run.table)), address)
+  }
+
   var bytes = List<u8>(), addresses = Map<Run, Int>()
-  for run in Run.all {
+  for count, run in Run.all {
+    invariant start + bytes.size == free_after(count, memory.tables, start)
+    invariant every done: Run {
+      addresses.has(done) == (Int(done) < count and memory.tables.has(done.table))
+    }
+
+    invariant every done, address in addresses {
+      address == done.first_address_from(free_after(Int(done), memory.tables, start))
+    }
+
+    invariant every done, address in addresses { address + done.size() <= start + bytes.size }
+    invariant every done, address in addresses {
+      has_at(bytes, done.bytes_in(memory.runs_of(done.table)), address - start)
+    }
+
+    invariant are_apart(addresses)
+
     if not memory.tables.has(run.table) { continue }
     free = Int(start) + bytes.size
     gap = (run.table.first - free).floor_mod(page_size)

@@ -89,6 +89,7 @@ pub spec fn Planner.is_combination(self, choices: [Offer], tables: TableSet) -> 
 // Returns the quickest plan that fits, and among those, one with the fewest bytes.
 pub fn Planner.plan(self, spare_bytes: Size) -> Plan {
   claim @is_combination(result.choices, result.tables) and result.tables.bytes() <= spare_bytes
+  claim result.spare_bytes == spare_bytes
   claim every tables: TableSet {
     every choices: List<Offer> {
       if @is_combination(choices, tables) and tables.bytes() <= spare_bytes {
