@@ -76,6 +76,8 @@ pub fn Calculator.image(self, start: Int) -> Image fails ImageRefusal {
     }
   }
 
+  // The counts rely on one index reaching both tables of squares.
+  claim if succeeds { result.joins_squares() }
   claim never panics
   claim terminates
 

@@ -77,6 +77,17 @@ pub spec fn Image.holds(self, run: [u8], address: Int) -> Bool {
   has_at(@bytes, run, address - @start)
 }
 
+// Whether each run of upper squares begins right after the lower one, if the image has both.
+pub spec fn Image.joins_squares(self) -> Bool {
+  every lower, below in @addresses {
+    every upper, above in @addresses {
+      if upper.table.is_placed_after(lower.table) and upper.is_high == lower.is_high {
+        above == below + lower.size()
+      }
+    }
+  }
+}
+
 spec fn has_at(bytes: [u8], run: [u8], offset: Int) -> Bool {
   0 <= offset <= bytes.size - run.size and every at in 0..run.size { bytes[offset + at] == run[at] }
 }
@@ -121,6 +132,8 @@ fn lay_out(memory: Memory, start: u16) -> Image {
       and result.holds(run.bytes_in(memory.runs_of(run.table)), address)
   }
 
+  claim result.joins_squares()
+
   var bytes = List<u8>(), addresses = Map<Run, Int>()
   for count, run in Run.all {
     invariant start + bytes.size == free_after(count, memory.tables, start)
@@ -148,5 +161,25 @@ fn lay_out(memory: Memory, start: u16) -> Image {
     addresses[run] = free + gap
   }
 
+  prove every lower, below in addresses {
+    every upper, above in addresses {
+      if upper.table.is_placed_after(lower.table) and upper.is_high == lower.is_high {
+        above == below + lower.size()
+      }
+    }
+  } by {
+    no_gap_between(lower, upper, memory.tables, start)
+  }
+
   Image { start, bytes, addresses }
+}
+
+proof fn no_gap_between(lower: Run, upper: Run, tables: TableSet, start: Int) {
+  spec below = lower.first_address_from(free_after(Int(lower), tables, start))
+  spec above = upper.first_address_from(free_after(Int(upper), tables, start))
+  claim if upper.table.is_placed_after(lower.table)
+      and upper.is_high == lower.is_high
+      and tables.has(lower.table) {
+    above == below + lower.size()
+  }
 }

@@ -166,7 +166,7 @@ fn Memory.joined_runs(self, lower: Table, upper: Table) -> Runs {
 }
 
 // These are the only tables whose runs a maker has to put together.
-spec fn Table.is_placed_after(self, lower: Table) -> Bool {
+pub spec fn Table.is_placed_after(self, lower: Table) -> Bool {
   (lower, self) is (:squares, :upper_squares) | (:quarter_squares, :upper_quarter_squares)
 }
 

@@ -2,7 +2,7 @@
 // own terms, so they would catch a slip in one of the package's definitions, or a missing claim.
 must be proved
 
-import lookupmath { Calculator, Need, Planner, Prices, Table, unsigned }
+import lookupmath { Calculator, Need, Planner, Prices, Run, Table, unsigned }
 
 // An exact product is never wrong, and no operands that fit are refused.
 fn area(width: i16, height: i8, spare_bytes: Size) -> Int? {
@@ -61,6 +61,42 @@ fn is_no_slower(other: Need, prices: Prices, spare_bytes: Size) -> Bool {
   as_unsigned.plan(spare_bytes).cycles <= as_signed.plan(spare_bytes).cycles
 }
 
+// Copying an image never writes outside my spare memory, or past the handheld's last address.
+fn end_of_image(need: Need, spare_bytes: Size, start: Int) -> Int? {
+  claim if result is some(end) { 0 <= start <= end <= min(start + spare_bytes, 65_536) }
+  claim never panics
+
+  image = Calculator(Planner([need]).plan(spare_bytes)).image(start) catch _ { return none }
+  image.start + image.bytes.size
+}
+
+// At the address that I'm given, an entry has its own byte, and its index has the same low byte as
+// its address.
+fn is_in_place(calculator: Calculator, start: Int, run: Run, index: Int) -> Bool {
+  require calculator.plan.tables.has(run.table), run.table.first <= index <= run.table.last
+  claim result
+  claim never panics
+
+  image = calculator.image(start) catch _ { return true }
+  at = index - run.table.first
+  address = image.addresses[run] + at
+  runs = calculator.runs(run.table)
+  image.bytes[address - start] == (if run.is_high { runs.high[at] } else { runs.low[at] })
+    and address % 256 == index % 256
+}
+
+// No address belongs to two runs.
+fn is_shared(calculator: Calculator, start: Int, one: Run, other: Run, address: Int) -> Bool {
+  require one != other
+  claim not result
+
+  image = calculator.image(start) catch _ { return false }
+  [one, other].all(run => {
+    image.addresses.get(run) is some(first)
+      and first <= address <= first + run.table.last - run.table.first
+  })
+}
+
 fn calculator_for(need: Need, spare_bytes: Size) -> Calculator {
   claim result.plan.choices.size == 1 and result.plan.choices[0].need == need
 
@@ -71,6 +107,7 @@ fn calculator_for(need: Need, spare_bytes: Size) -> Calculator {
 }
 
 fn main() -> u8 {
+  product = Need { operation: :multiply(8, 8), calls: 1 }
   is_right = area(-1234, 56, 1024) == -69_104
     and square(2048, 512) is none
     and speed(100, 0, 2, 256) is none
@@ -78,5 +115,15 @@ fn main() -> u8 {
     and scaled(4_294_967_295, -2, 1024) == -8_589_934_590
     and scaled(-1, 1, 1024) is none
     and is_no_slower(Need { operation: :divide(32, 16), calls: 900 }, Prices {}, 1150)
+    and end_of_image(product, 1024, 0x30f0) == 0x3401
+    and end_of_image(product, 514, 0x2000) is none
+    and is_in_place(calculator_for(product, 1024), 0x30f0, :quarter_squares_high, 256)
+    and not is_shared(
+      calculator_for(product, 1024),
+      0,
+      :quarter_squares_low,
+      :quarter_squares_high,
+      256,
+    )
   if is_right { 0 } else { 1 }
 }
