@@ -33,6 +33,8 @@
 - Lookups, additions and shifts are counted. Moves, branches and tests of a flag or a bit aren't.
 - Only tables are charged to the spare memory when a plan is chosen. An image has to fit in it with its
   gaps, even the one before its first run.
+- A plan remembers the spare memory that it was made for, so plans for two sizes are never `==`. To see
+  whether they chose the same, compare their `choices`.
 - An image has the runs in the order in which the plan lists its tables, low before high, with no empty
   ones. Squares of either kind go with their upper table: low, upper low, high, upper high.
 - Each run begins at the first address, past the earlier runs, whose low byte is that of its table's

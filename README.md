@@ -102,7 +102,44 @@ The widest operand decides which methods a need gets, and their bytes of tables.
 
 "And squares" is either kind, at its size in the same column. Signed and unsigned needs share tables.
 
-## Placing the tables
+## The tables as one image
+
+Give the address at which your spare memory starts, and copy `image.bytes` there as they are.
+
+```stet
+import handheld/lookupmath { Calculator, Need, Planner }
+
+fn main() {
+  planner = Planner([
+    Need { operation: :multiply(16, 8), calls: 200 },
+    Need { operation: :divide(8, 8), calls: 50, tolerance: :units(2) },
+  ])
+
+  image = Calculator(planner.plan(spare_bytes: 1024)).image(start: 0x2000)
+  Console.print("; {image.bytes.size} bytes\n{image}")
+}
+```
+```text
+; 896 bytes
+squares_low = $2000
+upper_squares_low = $2081
+squares_high = $2100
+upper_squares_high = $2181
+coarse_logs_low = $2201
+coarse_antilogs_low = $2300
+```
+
+- The runs are lined up with the 256-byte pages, so the low byte of an index is the low byte of its
+  entry's address. Gaps hold 255. A plan with no tables has an empty image.
+- `image.addresses` maps each of the plan's runs to its address, in order. A `Run` is named as it's
+  printed, as in `image.addresses.get(:squares_low)`.
+- The call fails with an `ImageRefusal`. It's `:outside_addresses` if the start or any byte would be
+  outside 0 to 65535, and otherwise `:too_large(bytes)` if the image is larger than `plan.spare_bytes`.
+- **A plan that fits may have an image that doesn't,** since plans don't count the gaps. The 514 bytes
+  of `quarter_squares` take 769 from the start of a page. Then plan for fewer bytes than
+  `plan.tables.bytes()`, to get smaller tables, or place the runs by hand.
+
+## Placing the tables by hand
 
 For each table in `plan.tables.list()`, `calculator.runs(table)` gives the bytes to copy to the
 handheld, as a `low` run and a `high` one. Each is in the order of its indexes, and an entry is its
@@ -169,6 +206,15 @@ proofs can rely on them. test/caller_proofs.stet has some that do.
 - `runs` gives the low and high bytes of the entries that the calls use, in order, and nothing for a
   table that isn't in the plan. What each entry should be is taken from src/tables.stet.
 
+**Images**
+- With an image copied to your address, each of the plan's runs is there whole, at the address that
+  you're given for it. No two overlap, and no other run has an address.
+- Each run begins at the first address past the earlier runs whose low byte is that of its table's
+  first index, and nothing follows the last. The order is taken from src/image.stet. Each run of upper
+  squares is right after the lower one, as the counts need.
+- You get an image exactly when it lies within 0 to 65535 and fits the spare memory that you planned
+  for.
+
 **Counts**
 - A call gives the value, the counts and the refusals of its plain routine. Every step that the
   routine takes on the `Cpu` is counted, and its numbers, apart from a sign or a carry, fit in the
@@ -210,7 +256,8 @@ proofs can rely on them. test/caller_proofs.stet has some that do.
 - That the `Cpu` charges what a handheld would. Counts and prices agree with examples worked by hand.
   Moves, branches and tests of a flag or a bit aren't counted, and nothing has been run on a real
   handheld.
-- The wording of plans, offers and refusals, and the rest of the order of refusals.
+- That an image has its runs in the order of the plan's tables, and that its gaps hold 255.
+- The wording of plans, offers, images and refusals, and the rest of the order of refusals.
 
 Nothing checks that a value doesn't come from the host's multiply or divide, since the answer would be
 the same. A plain routine's numbers are in Registers, so it can't use those by accident, but it could
