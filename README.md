@@ -202,18 +202,17 @@ proofs can rely on them. test/caller_proofs.stet has some that do.
 
 **Tables**
 - Your runs add up to the plan's bytes, and those fit your spare memory.
-- A call reads no address outside the plan's tables, and works out no entry for itself.
+- A call reads no address outside the plan's tables.
 - `runs` gives the low and high bytes of the entries that the calls use, in order, and nothing for a
   table that isn't in the plan. What each entry should be is taken from src/tables.stet.
 
 **Images**
 - With an image copied to your address, each of the plan's runs is there whole, at the address that
-  you're given for it. No two overlap, and no other run has an address.
+  you're given for it. No two overlap, and a run that isn't in the plan has no address.
 - Each run begins at the first address past the earlier runs whose low byte is that of its table's
-  first index, and nothing follows the last. The order is taken from src/image.stet. Each run of upper
-  squares is right after the lower one, as the counts need.
-- You get an image exactly when it lies within 0 to 65535 and fits the spare memory that you planned
-  for.
+  first index, and nothing follows the last. Each run of upper squares is right after the lower one.
+- You get an image exactly when it lies within 0 to 65535 and, with its gaps, fits the number of bytes
+  that you planned for. So a plan that fits may get no image.
 
 **Counts**
 - A call gives the value, the counts and the refusals of its plain routine. Every step that the
@@ -226,29 +225,31 @@ proofs can rely on them. test/caller_proofs.stet has some that do.
   cycles.
 
 **Plans**
-- Each method in the table above is offered if it does your operation at your widths, and is exact
+- Each method under "The methods" is offered if it does your operation at your widths, and is exact
   or within your tolerance on every input. An exact need is offered only exact methods.
 - No combination of those offers that fits is cheaper than the plan, and none that's as cheap takes
-  fewer bytes. That goes by the offers' cycles. That those aren't too high is only tested.
+  fewer bytes.
 - Declaring operands unsigned never gives a slower plan than declaring them signed and one bit wider,
   whatever your other needs, memory and prices. The lemma is `Planner.is_never_slower_than`.
+- "Cheaper" and "slower" go by the offers' cycles, which can be more than any call takes. So a plan
+  may pass over a method that's really quicker. "What's only tested" says when.
 
 **Panics**
-- Nothing in the package panics or runs forever, unless memory runs out. `Counts.plus`,
-  `Counts.times` and `Prices.cycles` require their results to fit in an Int. That's checked at run
-  time wherever your own call of one isn't proved to meet it. So is a width outside 1 to 32, a
-  need whose result may not fit, or a negative size or tolerance. Each of those stops your program,
-  and isn't a `Refusal`.
+- Given valid arguments, nothing in the package panics or runs forever, unless memory runs out.
+- An invalid argument stops your program, and isn't a `Refusal`. Examples are a width outside 1 to 32,
+  a need whose result may not fit in an Int, and a negative size or tolerance. So are numbers that
+  make `Counts.plus`, `Counts.times` or `Prices.cycles` overflow.
 - Your own functions can `claim never panics` of their calls. But `must not panic` in your program
   won't accept them, so use `must only panic explicitly`. And `stet add` still counts 6 guards as
   unproved, though `stet prove` here proves every one.
 
 ## What's only tested
 
-- That no offer is overpriced. At widths of 8, 16, 24 and 32 bits, signed or not, some call takes all
-  of its cycles. The exception is a wide division by reciprocals, where some call takes at least 92% of
-  them at the default prices, or 84% if only additions are priced. With an unsigned dividend, that's
-  91% and 82%. So it can lose to a slightly slower method.
+- How close an offer's cycles are to its slowest call. At widths of 8, 16, 24 and 32 bits, signed or
+  not, some call takes all of them. The exception is a wide division by reciprocals, where some call
+  takes at least 92% of them at the default prices, or 84% if only additions are priced. With an
+  unsigned dividend, that's 91% and 82%. Other widths are priced as whole bytes, so their cycles can
+  be well above what any call takes.
 - That an unsigned operand with its top bit clear takes no more tables or steps than a signed one of as
   many bytes.
 - That the logarithm tables hold rounded logarithms and antilogarithms. The stated errors are proved
@@ -256,8 +257,11 @@ proofs can rely on them. test/caller_proofs.stet has some that do.
 - That the `Cpu` charges what a handheld would. Counts and prices agree with examples worked by hand.
   Moves, branches and tests of a flag or a bit aren't counted, and nothing has been run on a real
   handheld.
-- That an image has its runs in the order of the plan's tables, and that its gaps hold 255.
-- The wording of plans, offers, images and refusals, and the rest of the order of refusals.
+- That an image has its runs in the order of the plan's tables, that each run has the right name, and
+  that the gaps hold 255.
+- All that's printed for plans, offers, images and refusals, including the addresses that you paste
+  into your assembler.
+- Which refusal a call gets, except for a negative unsigned operand.
 
 Nothing checks that a value doesn't come from the host's multiply or divide, since the answer would be
 the same. A plain routine's numbers are in Registers, so it can't use those by accident, but it could
