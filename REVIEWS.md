@@ -40,3 +40,40 @@ README.md or NOTES.md allows each of these, but they could hurt a user. The wors
    `:divide(8, 8)` within 2 units and 256 bytes, 126 / 1 and 127 / 1 both give 128. Within 1 unit and 384
    bytes, 127 / 1 does. That's within the stated error, but a port that keeps the quotient in a signed
    byte would read -128. Should it stop at 127, or should README.md warn of it?
+
+## 2027-01-09, at e08b314
+
+**No bug found.** I looked where the review above didn't, again from a separate project.
+
+- **A port:** I wrote the plain routines in Python with one-byte steps, knowing only a printed plan, its
+  printed addresses and its image's bytes. Over 2,247 images and 1.06 million calls, with every method,
+  it gave the same values and counts. The printed totals added up.
+- **Other builds:** a release, `--dev`, `--min`, `--no-avx512`, JavaScript and Wasm all printed the same
+  for those plans, images and calls. I ran nothing on Arm, a Mac or Windows.
+- **Wide divisions:** all 17 billion inputs of 24 by 8 bits and of unsigned 16 by 16, with signed and
+  unsigned divisors, by reciprocals and whole squares. Every quotient was right.
+- **Misuse:** 864 calls with several faults at once, or none, got the answer or the refusal that
+  README.md says. Invalid widths, sizes, tolerances and counts stopped the program, even when a Need was
+  edited after it was made.
+- **Ties:** in 3,000 plans with prices and calls of 0 to 2, reversing or doubling the needs changed no
+  table, and a looser tolerance was never slower.
+- **Callers:** 16 tasks shared a Calculator. A caller's own claims proved against the added package, under
+  `must only panic explicitly`, and a false one didn't.
+- README.md's table of methods agrees with the offers for bytes, and the benchmarks are no slower than
+  it says.
+
+### For the owner to decide
+
+README.md and NOTES.md allow both of these. The three above are still open.
+
+1. **"At most N cycles" leaves out moves and branches, and they can change which method is quickest.**
+   The default prices are a 6502's, where an addition is 3 cycles, but loading and storing its byte makes
+   it 9. With 400 bytes, `:divide(8, 8)` spends 385 on tables, for 100 cycles against shifting's 110.
+   With `Prices { addition: 9 }`, those tables take 208 against shifting's 170. A maker who budgets a
+   frame by the printed figure could overrun it. Should the printed plan say what it leaves out, or
+   README.md advise putting moves into the prices?
+2. **A wide division can get the slower method at the default prices, even with whole bytes.** With 640
+   bytes, `:divide(unsigned(16), unsigned(16))` gets shifting, at 416 cycles for every call. Reciprocals
+   and whole squares would fit, and over every input their slowest call takes 394 (62403 / 1), but
+   they're priced at 424. So it is with a signed divisor (428 against 406), and for `:divide(24, 8)`
+   (570 against 568). Is a loss of about 5% worth a closer price?
