@@ -1,11 +1,7 @@
 # Notes
 
 ## Open questions about the spec
-1. What should I get when my plan's tables fit my spare memory, but their image doesn't? Its gaps take
-   room too: 514 bytes of quarter squares make an image of at least 769. Copying that into 514 spare
-   bytes would overwrite whatever follows them, against rule 3, and plans have to stay as they are. So
-   for now that image is refused. The other ways are to plan with the gaps counted, or to pack the runs
-   without lining them up.
+None.
 
 ## Rules that must always hold
 1. An operation that's marked exact gives me the true integer result, for any operands of its widths,
@@ -14,7 +10,8 @@
    every input, and is one that I said I'd accept.
 3. My plan's tables fit in my spare memory, with a shared table counted once, and its operations read
    no others. My runs add up to its bytes.
-4. No offered combination that fits is cheaper than my plan.
+4. No offered combination that fits is cheaper than my plan. If I gave an address, a combination fits
+   when its image does there.
 5. With the bytes that I'm given, placed as README.md says, no call takes more lookups, additions or
    shifts than my plan says, even to find an entry.
 6. An operand that's too wide, or a divisor of zero, is refused. It never gets a wrong answer.
@@ -26,13 +23,14 @@
 10. With an image copied to my address, each of my plan's runs is there whole, at the address that I'm
     given for it.
 11. No two runs of an image overlap.
+12. A plan that I made for an address always has an image there, within my spare memory.
 
 ## Other rules
 - Plans go by the worst case, and not the average.
 - A proved bound is enough for a wide division's price, even where no call reaches it.
 - Lookups, additions and shifts are counted. Moves, branches and tests of a flag or a bit aren't.
-- Only tables are charged to the spare memory when a plan is chosen. An image has to fit in it with its
-  gaps, even the one before its first run.
+- Only tables are charged to the spare memory when a plan is chosen with no address. An image has to fit
+  in it with its gaps, even the one before its first run.
 - A plan remembers the spare memory that it was made for, so plans for two sizes are never `==`. To see
   whether they chose the same, compare their `choices`.
 - An image has the runs in the order in which the plan lists its tables, low before high, with no empty
@@ -46,7 +44,10 @@
   plan's method and tables, and never from the host's multiply or divide.
 - The plain routines read the very runs that a maker is given. The kernels may hold the same entries
   in any form.
-- Among equally quick plans, the one with the fewest bytes of tables wins.
+- Among equally quick plans, the one with the fewest bytes of tables wins, whatever their images take.
+- Where my plan with no address has an image at some address, planning for that address gives the same
+  plan. It's `==`, as a plan doesn't remember an address.
+- Planning for an address is refused only if that's outside 0 to 65535.
 - A need that's never called gets no table of its own, but may use one that's there for another need.
 - A need that's marked exact is offered only exact methods, even where its operands are so narrow that
   an approximate one happens never to err.
