@@ -113,6 +113,29 @@ ImageRefusal is Shown {
   }
 }
 
+// Whether some tables' image lies within the handheld's addresses, and within the spare memory.
+pub spec fn has_image(tables: TableSet, start: Int, spare_bytes: Int) -> Bool {
+  end = free_after(Run.all.size, tables, start)
+  0 <= start <= 65_535 and end <= 65_536 and end - start <= spare_bytes
+}
+
+// Works that out from the runs' sizes, without building any table.
+pub fn image_fits(tables: TableSet, start: u16, spare_bytes: Size) -> Bool {
+  claim result == has_image(tables, start, spare_bytes)
+
+  var free = Int(start)
+  for count, run in Run.all {
+    invariant free == free_after(count, tables, start)
+
+    if tables.has(run.table) { free += run.gap_from(free) + run.table.size() }
+  }
+
+  free <= address_count and free - start <= spare_bytes
+}
+
+// The bytes to skip, so that a run's address has the low byte of its table's first index.
+fn Run.gap_from(self, free: Size) -> Int { (@table.first - free).floor_mod(page_size) }
+
 internal fn Image.new(memory: Memory, start: Int, spare_bytes: Size) -> Image fails ImageRefusal {
   image = lay_out(memory, u16.of(start) else fail :outside_addresses)
   if start + image.bytes.size > address_count { fail :outside_addresses }
@@ -154,7 +177,7 @@ fn lay_out(memory: Memory, start: u16) -> Image {
 
     if not memory.tables.has(run.table) { continue }
     free = Int(start) + bytes.size
-    gap = (run.table.first - free).floor_mod(page_size)
+    gap = run.gap_from(free)
     runs = memory.runs_of(run.table)
     bytes.grow_by(gap, erased)
     bytes.extend(if run.is_high { runs.high } else { runs.low })

@@ -46,3 +46,17 @@ test "so are all of the tables, from every place in a page" {
   memory = Memory.new(TableSet { bits: set_count - 1 })
   for start in 0x2000..0x2100 { expect_plain_layout(memory, u16(start)) }
 }
+
+test "an image is said to fit just when it can be made" (tables: TableSet, start: u16) {
+  memory = Memory.new(tables)
+  size = plain_layout(memory, start).0.size
+
+  // The second start is the last one with the same gaps that leaves room for them.
+  last = Int(start) + (address_count - max(size, 1) - start).floor_div(page_size) * page_size
+  for address in [Int(start), last, last + page_size].filter_map(at => u16.of(at)) {
+    for spare_bytes in [max(size - 1, 0), size, 1 << 56] {
+      is_made = (Image.new(memory, address, spare_bytes).start == address) catch _ { false }
+      expect image_fits(tables, address, spare_bytes) == is_made
+    }
+  }
+}

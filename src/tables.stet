@@ -29,7 +29,7 @@ const coarse_steps = 18
 const fine_steps = 36
 
 // Its entries, and so the bytes in each of its runs.
-fn Table.size(self) -> Size { @last - @first + 1 }
+internal fn Table.size(self) -> Size { @last - @first + 1 }
 
 pub fn Table.bytes(self) -> Size { @size() * @entry_bytes }
 
