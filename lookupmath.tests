@@ -341,13 +341,14 @@ test "an image has each run of upper squares right after the lower one" {
   expect image.addresses.get(:quarter_squares_low) is none
 }
 
-test "the image of README.md's first plan has erased bytes in its gaps" {
-  needs = [
-    Need { operation: :multiply(16, 8), calls: 200 },
-    Need { operation: :divide(8, 8), calls: 50, tolerance: :units(2) },
-  ]
+// README.md's first needs.
+const first_needs: List<Need> = [
+  Need { operation: :multiply(16, 8), calls: 200 },
+  Need { operation: :divide(8, 8), calls: 50, tolerance: :units(2) },
+]
 
-  image = calculator_for(needs, 1024).image(0x2000)
+test "the image of README.md's first plan has erased bytes in its gaps" {
+  image = calculator_for(first_needs, 1024).image(0x2000)
   expect image.bytes.size == 896
   expect "{image}" == "{lines_of_squares}\ncoarse_logs_low = $2201\ncoarse_antilogs_low = $2300"
   expect [0x2200, 0x2201, 0x2280, 0x2300, 0x237f].map(at => byte_at(image, at))
@@ -431,4 +432,66 @@ test "addresses are refused before size, and only the image has to lie within th
   needs = [once(:multiply(8, 8))]
   expect calculator_for(needs, 514).image(each(-1, 0xfd00)) fails :outside_addresses
   expect calculator_for(needs, 1 << 56).image(0xfc00).bytes.size == 769
+}
+
+fn methods_of(plan: Plan) -> List<Method> { plan.choices.map(choice => choice.routine.method) }
+
+test "a plan for an address has an image there, where the plan with no address has none" {
+  planner = Planner(first_needs)
+  plan = planner.plan_at(spare_bytes: 1024, start: 0x2010)
+  expect plan.cycles == 23_750 and plan.tables.bytes() == 639
+  expect methods_of(plan) == [:squares(:whole), :rough_reciprocals(:whole)]
+
+  calculator = Calculator(plan)
+  expect calculator.multiply(0, -1234, 56).value == -69_104
+  image = calculator.image(0x2010)
+  expect image.bytes.size == 881
+  expect "{image}" == """
+    squares_low = $2100
+    upper_squares_low = $2181
+    squares_high = $2200
+    upper_squares_high = $2281
+    byte_reciprocals_low = $2302
+    """
+
+  expect planner.plan(1024).cycles == 22_050
+  expect Calculator(planner.plan(1024)).image(0x2010) fails :too_large(1136)
+}
+
+test "a plan that already has an image at an address is the plan for that address" {
+  planner = Planner(first_needs)
+  plan = planner.plan_at(1024, 0x2000)
+  expect plan == planner.plan(1024) and plan.cycles == 22_050
+  expect methods_of(plan) == [:squares(:whole), :logarithms(:coarse)]
+  expect Calculator(plan).image(0x2000).bytes.size == 896
+}
+
+test "a plan for an address stops at the last one, however much memory is spare" {
+  spare_bytes = each(1024, 1 << 56)
+  plan = Planner(first_needs).plan_at(spare_bytes, 0xfe00)
+  expect plan.cycles == 26_500 and methods_of(plan) == [:squares(:whole), :shifting]
+  expect Calculator(plan).image(0xfe00).bytes.size == 512
+
+  last = Planner(first_needs).plan_at(spare_bytes, 0xffff)
+  expect last.cycles == 40_900 and Calculator(last).image(0xffff).bytes.is_empty()
+}
+
+test "planning is refused only for a start that isn't an address" {
+  planner = Planner(each(first_needs, []))
+  expect planner.plan_at(0, each(0, 65_535)).tables.bytes() == 0
+  for start in [-1, 65_536, Int.min_value(), Int.max_value()] {
+    expect planner.plan_at(1024, start) fails :outside_addresses
+  }
+}
+
+test "a plan for an address gets a table once the last byte of its image fits" {
+  (spare_bytes, method, cycles) = each(
+    (769, Method.squares(:quarter), 40),
+    (768, :squares(:whole), 51),
+    (385, :squares(:whole), 51),
+    (384, :shifting, 110),
+  )
+
+  plan = Planner([once(:multiply(8, 8))]).plan_at(spare_bytes, 0x2000)
+  expect methods_of(plan) == [method] and plan.cycles == cycles
 }

@@ -20,3 +20,11 @@ test "the demo reports its plans, and calculates with the last" {
   expect printed.contains("2000000000 / -54321 = -36818 (")
   expect printed.contains("100 * 7 is about 697 (4 lookups, 1 addition, 0 shifts)")
 }
+
+test "the demo's needs, planned for an address" {
+  (spare_bytes, cycles, table_bytes, image_bytes) =
+    each((1024, 53_262, 767, 1024), (2048, 41_002, 1522, 1785))
+  plan = Planner(needs).plan_at(spare_bytes, 0x2000)
+  expect plan.cycles == cycles and plan.tables.bytes() == table_bytes
+  expect Calculator(plan).image(0x2000).bytes.size == image_bytes
+}

@@ -3,13 +3,18 @@
 // Needs only affect each other through the tables that they share. Once the set of tables is fixed,
 // each simply takes its quickest offer within that set. So the search is over sets of tables, and
 // its time grows only in step with the number of needs. It's made once, for all sizes of memory.
+import ./image { ImageRefusal, image_fits }
 import ./offers { Measurements, Menu, Need, Offer, Prices, has_offer_as_good }
 import ./tables { Table, TableSet }
 import ./unions { Unions, is_closed }
 
 // Has the offers for each need, and the sets of tables that are worth having, so that trying
 // another size of memory measures and searches nothing again.
-pub type Planner { pub readonly menus: List<Menu>, ladder: List<Rung> }
+pub type Planner {
+  pub readonly menus: List<Menu>,
+  rungs: List<Rung>,   // Every set that some combination of offers takes.
+  ladder: List<Rung>,  // Those that can win when only the tables' bytes count.
+}
   claim is_ladder(@ladder, @menus)
 
 pub Planner is Equal
@@ -75,8 +80,9 @@ pub fn Planner.new(needs: [Need], prices: Prices = Prices {}) -> Planner {
 
   var measurements = Measurements.new(), menus = List<Menu>()
   for need in needs { menus.push(Menu.new(need, prices, edit measurements)) }
-  ladder = build_ladder(menus)
-  Planner { menus, ladder }
+  rungs = rungs_for(menus)
+  ladder = keep_quicker(rungs)
+  Planner { menus, rungs, ladder }
 }
 
 // Whether there's one of each need's offers, in order, and a set has all of their tables.
@@ -102,7 +108,21 @@ pub fn Planner.plan(self, spare_bytes: Size) -> Plan {
     if tables.bytes() <= spare_bytes { result.cycles <= least_cycles(@menus, tables) }
   }
 
-  rung = @ladder[@ladder.partition_point(rung => rung.bytes <= spare_bytes) - 1]
+  @plan_with(@ladder[@ladder.partition_point(rung => rung.bytes <= spare_bytes) - 1], spare_bytes)
+}
+
+// Returns the quickest plan whose image fits the spare memory that begins at `start`, and among
+// those, one with the fewest bytes of tables. It fails only if `start` isn't an address.
+pub fn Planner.plan_at(self, spare_bytes: Size, start: Int) -> Plan fails ImageRefusal {
+  address = u16.of(start) else fail :outside_addresses
+
+  // The ladder won't do, as a set that's both larger and slower may still have a smaller image.
+  fitting = @rungs.filter(rung => image_fits(rung.tables, address, spare_bytes))
+  ladder = keep_quicker(fitting)
+  @plan_with(ladder[ladder.size - 1], spare_bytes)
+}
+
+fn Planner.plan_with(self, rung: Rung, spare_bytes: Size) -> Plan {
   choices = @menus.map(menu => quickest(menu, rung.tables))
   prove every other: TableSet {
     every others: List<Offer> {
@@ -145,31 +165,16 @@ pub spec fn Planner.is_priced_at(self, prices: Prices) -> Bool {
   }
 }
 
-// Returns the sets that are quicker than every smaller one, from the empty set up. Of two that tie
-// in both ways, it keeps the one with the lower bits.
-fn build_ladder(menus: [Menu]) -> List<Rung> {
-  claim is_ladder(result, menus)
-
+// Returns the sets from the smallest up. Of two that are as large, the quicker comes first, or else
+// the one with the lower bits.
+fn rungs_for(menus: [Menu]) -> List<Rung> {
   unions = unions_of_offers(menus)
   var rungs = unions.map(tables => {
     Rung { tables, bytes: tables.bytes(), cycles: cycles_with(menus, tables) }
   })
 
-  prove every tables: TableSet {
-    is_matched(rungs, tables.bytes(), least_cycles(menus, tables))
-  } by {
-    used_is_as_good(menus, unions, tables)
-  }
-
   rungs.sort_by(rung => (rung.bytes, rung.cycles, rung.tables.bits))
-  ladder = keep_quicker(rungs)
-  prove every rung in ladder { rung.is_priced(menus) and rung.bytes >= 0 }
-  prove every tables: TableSet {
-    is_matched(ladder, tables.bytes(), least_cycles(menus, tables))
-  }
-
-  prove is_matched(ladder, TableSet {}.bytes(), least_cycles(menus, TableSet {}))
-  ladder
+  rungs
 }
 
 // Keeps each rung that's quicker than all of those before it.

@@ -1,6 +1,8 @@
+import ./calculator { Calculator }
+import ./image { Image }
 import ./operation { Bits, Operation }
 import ./routine { Method }
-import ./tables { set_count }
+import ./tables { Memory, set_count }
 
 fn methods(plan: Plan) -> List<Method> { plan.choices.map(choice => choice.routine.method) }
 
@@ -154,5 +156,56 @@ test "the ladder gives the plain search's plan" (wishes: [Wish; 8], prices: [u8;
   edge = planner.ladder[Int(pick) % planner.ladder.size].bytes
   for spare_bytes in [edge, max(edge - 1, 0), Int(pick) % 3000] {
     expect planner.plan(spare_bytes) == plain_plan(planner.menus, spare_bytes)
+  }
+}
+
+// The plain way: the cycles and tables of every combination of offers, from the best down.
+fn ranked_combinations(menus: [Menu]) -> List<(Int, TableSet)> {
+  var partial: List<(Int, TableSet)> = [(0, TableSet {})]
+  for menu in menus {
+    partial = partial.flat_map(((cycles, tables)) => menu.offers.map(offer => {
+      (cycles + Int(menu.need.calls) * offer.cycles, tables.union(offer.tables))
+    }))
+  }
+
+  partial.sorted_by(((cycles, tables)) => (cycles, tables.bytes()))
+}
+
+// Really lays the image out. It's none if that's refused.
+fn image_size(tables: TableSet, start: Int, spare_bytes: Size) -> Size? {
+  Image.new(Memory.new(tables), start, spare_bytes).bytes.size catch _ { none }
+}
+
+// Low prices make many offers tie, and the last pages cut many images short.
+test "a plan for an address is the best combination that has an image there" (
+  wishes: [Wish; 3],
+  prices: [u8; 3],
+  offset: u8,
+  pick: u16,
+) {
+  planner = Planner(wishes.map(wish => wish.need()), Prices {
+    lookup: prices[0] % 6,
+    addition: prices[1] % 12,
+    shift: prices[2] % 12,
+  })
+
+  combinations = ranked_combinations(planner.menus)
+  picked = combinations[Int(pick) % combinations.size].1
+  for start in [0x2000, 0x2000 + Int(offset), 0xffff - Int(pick) % 2048] {
+    edge = image_size(picked, start, 1 << 56) else 0
+    for spare_bytes in [edge, max(edge - 1, 0), 4096] {
+      plan = planner.plan_at(spare_bytes, start)
+      expect Calculator(plan).image(start).bytes.size <= spare_bytes
+
+      best = combinations.first_where(((_, tables)) => {
+        image_size(tables, start, spare_bytes) is not none
+      })
+
+      expect best.map(((cycles, tables)) => (cycles, tables.bytes()))
+        == (Int(plan.cycles), plan.tables.bytes())
+
+      anywhere = planner.plan(spare_bytes)
+      if image_size(anywhere.tables, start, spare_bytes) is not none { expect plan == anywhere }
+    }
   }
 }
