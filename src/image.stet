@@ -206,3 +206,36 @@ proof fn no_gap_between(lower: Run, upper: Run, tables: TableSet, start: Int) {
     above == below + lower.size()
   }
 }
+
+// Leaving a table out never moves a later run up.
+pub proof fn fewer_tables_fit(fewer: TableSet, tables: TableSet, start: Int, spare_bytes: Int) {
+  require tables.has_all(fewer), has_image(tables, start, spare_bytes)
+  claim has_image(fewer, start, spare_bytes)
+
+  ends_no_later(Run.all.size, fewer, tables, start)
+}
+
+proof fn ends_no_later(count: Int, fewer: TableSet, tables: TableSet, start: Int) {
+  require tables.has_all(fewer)
+  claim free_after(count, fewer, start) <= free_after(count, tables, start)
+
+  if Run.all.get(count - 1) is some(run) {
+    prove if fewer.has(run.table) { tables.has(run.table) }
+    ends_no_later(count - 1, fewer, tables, start)
+  }
+}
+
+pub proof fn image_holds_tables(tables: TableSet, start: Int, spare_bytes: Int) {
+  require has_image(tables, start, spare_bytes)
+  claim tables.bytes() <= spare_bytes
+
+  ends_after_runs(Run.all.size, tables, start)
+}
+
+proof fn ends_after_runs(count: Int, tables: TableSet, start: Int) {
+  require 0 <= count <= Run.all.size
+  claim free_after(count, tables, start) - start
+    >= Run.all[..count].sum(run => if tables.has(run.table) { run.size() } else { 0 })
+
+  if count > 0 { ends_after_runs(count - 1, tables, start) }
+}

@@ -3,7 +3,7 @@
 // Needs only affect each other through the tables that they share. Once the set of tables is fixed,
 // each simply takes its quickest offer within that set. So the search is over sets of tables, and
 // its time grows only in step with the number of needs. It's made once, for all sizes of memory.
-import ./image { ImageRefusal, image_fits }
+import ./image { ImageRefusal, fewer_tables_fit, has_image, image_fits, image_holds_tables }
 import ./offers { Measurements, Menu, Need, Offer, Prices, has_offer_as_good }
 import ./tables { Table, TableSet }
 import ./unions { Unions, is_closed }
@@ -15,7 +15,8 @@ pub type Planner {
   rungs: List<Rung>,   // Every set that some combination of offers takes.
   ladder: List<Rung>,  // Those that can win when only the tables' bytes count.
 }
-  claim is_ladder(@ladder, @menus)
+  claim are_rungs(@rungs, @menus)
+  claim is_ladder(@ladder, @menus) and is_taken_from(@ladder, @rungs)
 
 pub Planner is Equal
 
@@ -24,6 +25,37 @@ data Rung { tables: TableSet, bytes: Int, cycles: i128 }
 
 spec fn Rung.is_priced(self, menus: [Menu]) -> Bool {
   @bytes == @tables.bytes() and @cycles == least_cycles(menus, @tables)
+}
+
+// The order in which ties are settled.
+spec fn Rung.is_no_later_than(self, other: Rung) -> Bool {
+  (@bytes, @cycles, @tables.bits) <= (other.bytes, other.cycles, other.tables.bits)
+}
+
+spec fn is_in_order(rungs: [Rung]) -> Bool {
+  every j in 0..rungs.size {
+    every i in 0..j { rungs[i].is_no_later_than(rungs[j]) }
+  }
+}
+
+// Every set of tables has a part that's among the rungs, and is just as quick.
+spec fn are_rungs(rungs: [Rung], menus: [Menu]) -> Bool {
+  is_in_order(rungs)
+    and every rung in rungs { rung.is_priced(menus) }
+    and every tables: TableSet { has_part_of(rungs, tables, least_cycles(menus, tables)) }
+}
+
+spec fn has_part_of(rungs: [Rung], tables: TableSet, cycles: Int) -> Bool {
+  any rung in rungs { tables.has_all(rung.tables) and rung.cycles <= cycles }
+}
+
+// Each of a ladder's rungs is the first of these to be so quick.
+spec fn is_taken_from(ladder: [Rung], rungs: [Rung]) -> Bool {
+  every rung in ladder {
+    rungs.has(rung) and every other in rungs {
+      if other.cycles <= rung.cycles { rung.is_no_later_than(other) }
+    }
+  }
 }
 
 // Each rung is quicker than those below it, and every set of tables is matched by one.
@@ -82,6 +114,7 @@ pub fn Planner.new(needs: [Need], prices: Prices = Prices {}) -> Planner {
   for need in needs { menus.push(Menu.new(need, prices, edit measurements)) }
   rungs = rungs_for(menus)
   ladder = keep_quicker(rungs)
+  proof ladder_is_whole(ladder, rungs, menus)
   Planner { menus, rungs, ladder }
 }
 
@@ -114,15 +147,57 @@ pub fn Planner.plan(self, spare_bytes: Size) -> Plan {
 // Returns the quickest plan whose image fits the spare memory that begins at `start`, and among
 // those, one with the fewest bytes of tables. It fails only if `start` isn't an address.
 pub fn Planner.plan_at(self, spare_bytes: Size, start: Int) -> Plan fails ImageRefusal {
+  claim if 0 <= start <= 65_535 { succeeds } else { fails :outside_addresses }
+  claim if succeeds {
+    @is_combination(result.choices, result.tables) and result.spare_bytes == spare_bytes
+  }
+
+  claim if succeeds {
+    has_image(result.tables, start, spare_bytes) and result.tables.bytes() <= spare_bytes
+  }
+
+  claim if succeeds {
+    every tables: TableSet {
+      every choices: List<Offer> {
+        if @is_combination(choices, tables) and has_image(tables, start, spare_bytes) {
+          (result.cycles, result.tables.bytes()) <= (total_cycles(choices), tables.bytes())
+        }
+      }
+    }
+  }
+
+  claim if has_image(@plan(spare_bytes).tables, start, spare_bytes) {
+    succeeds and result == @plan(spare_bytes)
+  }
+
+  claim never panics
+  claim terminates
+
   address = u16.of(start) else fail :outside_addresses
 
   // The ladder won't do, as a set that's both larger and slower may still have a smaller image.
   fitting = @rungs.filter(rung => image_fits(rung.tables, address, spare_bytes))
   ladder = keep_quicker(fitting)
-  @plan_with(ladder[ladder.size - 1], spare_bytes)
+  prove every tables: TableSet {
+    if has_image(tables, start, spare_bytes) {
+      is_matched(fitting, tables.bytes(), least_cycles(@menus, tables))
+    }
+  } by {
+    part_fits_too(@rungs, fitting, @menus, tables, start, spare_bytes)
+  }
+
+  prove has_image(TableSet {}, start, spare_bytes)
+  prove is_matched(fitting, TableSet {}.bytes(), least_cycles(@menus, TableSet {}))
+  best = ladder[ladder.size - 1]
+  prove fitting.has(best) and @rungs.has(best) and has_image(best.tables, start, spare_bytes)
+  prove every rung in fitting { (best.cycles, best.bytes) <= (rung.cycles, rung.bytes) }
+  proof image_holds_tables(best.tables, start, spare_bytes)
+  @plan_with(best, spare_bytes)
 }
 
 fn Planner.plan_with(self, rung: Rung, spare_bytes: Size) -> Plan {
+  proved require rung.is_priced(@menus)
+
   choices = @menus.map(menu => quickest(menu, rung.tables))
   prove every other: TableSet {
     every others: List<Offer> {
@@ -168,10 +243,16 @@ pub spec fn Planner.is_priced_at(self, prices: Prices) -> Bool {
 // Returns the sets from the smallest up. Of two that are as large, the quicker comes first, or else
 // the one with the lower bits.
 fn rungs_for(menus: [Menu]) -> List<Rung> {
+  claim are_rungs(result, menus)
+
   unions = unions_of_offers(menus)
   var rungs = unions.map(tables => {
     Rung { tables, bytes: tables.bytes(), cycles: cycles_with(menus, tables) }
   })
+
+  prove every tables: TableSet { has_part_of(rungs, tables, least_cycles(menus, tables)) } by {
+    used_is_as_good(menus, unions, tables)
+  }
 
   rungs.sort_by(rung => (rung.bytes, rung.cycles, rung.tables.bits))
   rungs
@@ -179,12 +260,8 @@ fn rungs_for(menus: [Menu]) -> List<Rung> {
 
 // Keeps each rung that's quicker than all of those before it.
 fn keep_quicker(rungs: [Rung]) -> List<Rung> {
-  proved require every j in 0..rungs.size {
-    every i in 0..j { rungs[i].bytes <= rungs[j].bytes }
-  }
-
-  claim is_climbing(result)
-  claim every rung in result { rungs.has(rung) }
+  proved require is_in_order(rungs)
+  claim is_climbing(result) and is_taken_from(result, rungs)
   claim every rung in rungs { is_matched(result, rung.bytes, rung.cycles) }
 
   var ladder = List<Rung>()
@@ -194,6 +271,59 @@ fn keep_quicker(rungs: [Rung]) -> List<Rung> {
   }
 
   ladder
+}
+
+proof fn ladder_is_whole(ladder: [Rung], rungs: [Rung], menus: [Menu]) {
+  require are_rungs(rungs, menus), is_climbing(ladder), is_taken_from(ladder, rungs)
+  require every rung in rungs { is_matched(ladder, rung.bytes, rung.cycles) }
+  claim is_ladder(ladder, menus)
+
+  prove every rung in ladder { rung.is_priced(menus) and rung.bytes >= 0 }
+  prove every tables: TableSet {
+    is_matched(ladder, tables.bytes(), least_cycles(menus, tables))
+  } by {
+    prove has_part_of(rungs, tables, least_cycles(menus, tables))
+    prove every rung in rungs {
+      if tables.has_all(rung.tables) { rung.bytes <= tables.bytes() }
+    } by {
+      part_is_smaller(rung.tables, tables)
+    }
+  }
+
+  prove is_matched(ladder, TableSet {}.bytes(), least_cycles(menus, TableSet {}))
+}
+
+proof fn part_fits_too(
+  rungs: [Rung],
+  fitting: [Rung],
+  menus: [Menu],
+  tables: TableSet,
+  start: Int,
+  spare_bytes: Int,
+) {
+  require are_rungs(rungs, menus), has_image(tables, start, spare_bytes)
+  require every rung in rungs {
+    if has_image(rung.tables, start, spare_bytes) { fitting.has(rung) }
+  }
+
+  claim is_matched(fitting, tables.bytes(), least_cycles(menus, tables))
+
+  prove has_part_of(rungs, tables, least_cycles(menus, tables))
+  prove every rung in rungs {
+    if tables.has_all(rung.tables) { fitting.has(rung) and rung.bytes <= tables.bytes() }
+  } by {
+    part_is_smaller(rung.tables, tables)
+    fewer_tables_fit(rung.tables, tables, start, spare_bytes)
+  }
+}
+
+proof fn part_is_smaller(part: TableSet, tables: TableSet) {
+  require tables.has_all(part)
+  claim part.bytes() <= tables.bytes()
+
+  prove every table: Table {
+    if part.has(table) { tables.has(table) }
+  }
 }
 
 // Any other set has a table that no offer can use, and is just as quick without it. That leaves a
@@ -239,14 +369,10 @@ proof fn used_is_as_good(menus: [Menu], sets: [TableSet], tables: TableSet) {
   require has_every_union(sets, menus)
 
   spec fewer = used(menus, tables)
-  claim sets.has(fewer) and fewer.bytes() <= tables.bytes()
+  claim sets.has(fewer) and tables.has_all(fewer)
   claim least_cycles(menus, fewer) <= least_cycles(menus, tables)
 
   used_is_listed(menus, sets, tables)
-  prove every table: Table {
-    if fewer.has(table) { tables.has(table) }
-  }
-
   prove every menu in menus {
     quickest(menu, fewer).cycles <= quickest(menu, tables).cycles
   }
