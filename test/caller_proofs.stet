@@ -70,6 +70,26 @@ fn end_of_image(need: Need, spare_bytes: Size, start: Int) -> Int? {
   image.start + image.bytes.size
 }
 
+// Once I've planned for an address, I always get an image there, and it's within my spare memory.
+fn end_of_planned_image(planner: Planner, spare_bytes: Size, start: Int) -> Int? {
+  claim (result is not none) == (0 <= start <= 65_535)
+  claim if result is some(end) { start <= end <= min(start + spare_bytes, 65_536) }
+  claim never panics
+
+  image = Calculator(planner.plan_at(spare_bytes, start)).image(start) catch _ { return none }
+  image.start + image.bytes.size
+}
+
+// Whatever size I plan for by hand, I never find a quicker plan whose image would fit my memory.
+fn is_beaten(planner: Planner, spare_bytes: Size, start: u16, other_bytes: Size) -> Bool {
+  claim not result
+
+  plan = planner.plan_at(spare_bytes, start) catch _ { return true }
+  other = planner.plan(other_bytes)
+  image = Calculator(other).image(start) catch _ { return false }
+  image.bytes.size <= spare_bytes and other.cycles < plan.cycles
+}
+
 // At the address that I'm given, an entry has its own byte, and its index has the same low byte as
 // its address.
 fn is_in_place(calculator: Calculator, start: Int, run: Run, index: Int) -> Bool {
@@ -117,6 +137,8 @@ fn main() -> u8 {
     and is_no_slower(Need { operation: :divide(32, 16), calls: 900 }, Prices {}, 1150)
     and end_of_image(product, 1024, 0x30f0) == 0x3401
     and end_of_image(product, 514, 0x2000) is none
+    and end_of_planned_image(Planner([product]), 514, 0x2000) == 0x2181
+    and not is_beaten(Planner([product]), 768, 0x2000, 1024)
     and is_in_place(calculator_for(product, 1024), 0x30f0, :quarter_squares_high, 256)
     and not is_shared(
       calculator_for(product, 1024),

@@ -37,14 +37,15 @@ fn main() -> u8 {
   planner = Planner(every_operation()
     .map(operation => Need { operation, calls: 1, tolerance: :units(300) }))
   var rng = random.new(1)
-  for spare_bytes in [0, 700, 4096] {
-    calculator = Calculator(planner.plan(spare_bytes))
+  plans = [planner.plan(0), planner.plan(700), planner.plan(4096), planner.plan_at(1024, 0x2010)]
+  for plan in plans {
+    calculator = Calculator(plan)
     for need, choice in calculator.plan.choices {
       (a_width, b_width) = choice.need.operation.operands()
       seconds = operands(edit rng, b_width)
       for a in operands(edit rng, a_width) {
         b = seconds.first_where(b => not is_right(calculator, need, a, b)) else continue
-        Log.line("{choice.need.operation} is wrong for {a} and {b}, in {spare_bytes} bytes")
+        Log.line("{choice.need.operation} is wrong for {a} and {b}, in {plan.spare_bytes} bytes")
         return 1
       }
     }
