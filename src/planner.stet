@@ -166,6 +166,12 @@ pub fn Planner.plan_at(self, spare_bytes: Size, start: Int) -> Plan fails ImageR
     }
   }
 
+  claim if succeeds {
+    every tables: TableSet {
+      if has_image(tables, start, spare_bytes) { result.cycles <= least_cycles(@menus, tables) }
+    }
+  }
+
   claim if has_image(@plan(spare_bytes).tables, start, spare_bytes) {
     succeeds and result == @plan(spare_bytes)
   }
@@ -217,11 +223,31 @@ pub proof fn Planner.is_never_slower_than(
   prices: Prices,
   spare_bytes: Size,
 ) {
-  require @menus.size == signed.menus.size, @is_priced_at(prices), signed.is_priced_at(prices)
-  require every at, menu in @menus { menu.need.is_unsigned_form_of(signed.menus[at].need) }
+  require @is_unsigned_form_of(signed, prices)
   claim @plan(spare_bytes).cycles <= signed.plan(spare_bytes).cycles
 
-  spec rival = signed.plan(spare_bytes)
+  @is_as_quick_with(signed.plan(spare_bytes), signed, prices)
+}
+
+// Nor does it when both are planned for an address.
+pub proof fn Planner.is_never_slower_at(
+  self,
+  signed: Planner,
+  prices: Prices,
+  spare_bytes: Size,
+  start: u16,
+) {
+  require @is_unsigned_form_of(signed, prices)
+  claim @plan_at(spare_bytes, start).cycles <= signed.plan_at(spare_bytes, start).cycles
+
+  @is_as_quick_with(signed.plan_at(spare_bytes, start), signed, prices)
+}
+
+// The other planner's tables would serve this one's needs at least as quickly.
+proof fn Planner.is_as_quick_with(self, rival: Plan, signed: Planner, prices: Prices) {
+  require @is_unsigned_form_of(signed, prices), signed.is_combination(rival.choices, rival.tables)
+  claim least_cycles(@menus, rival.tables) <= rival.cycles
+
   prove every at, menu in @menus {
     quickest(menu, rival.tables).cycles <= rival.choices[at].cycles
       and menu.need.calls == rival.choices[at].need.calls
@@ -232,6 +258,13 @@ pub proof fn Planner.is_never_slower_than(
   }
 
   each_is_as_quick(@menus, rival.tables, rival.choices)
+}
+
+pub spec fn Planner.is_unsigned_form_of(self, signed: Planner, prices: Prices) -> Bool {
+  @menus.size == signed.menus.size
+    and @is_priced_at(prices)
+    and signed.is_priced_at(prices)
+    and every at, menu in @menus { menu.need.is_unsigned_form_of(signed.menus[at].need) }
 }
 
 pub spec fn Planner.is_priced_at(self, prices: Prices) -> Bool {

@@ -51,14 +51,18 @@ fn scaled(count: Int, factor: i32, spare_bytes: Size) -> Int? {
   calculator_for(need, spare_bytes).multiply(0, count, factor).value catch _ { none }
 }
 
-// Declaring a byte unsigned never slows my plan, whatever else I need.
-fn is_no_slower(other: Need, prices: Prices, spare_bytes: Size) -> Bool {
+// Declaring a byte unsigned never slows my plan, whatever else I need and wherever my memory is.
+fn is_no_slower(other: Need, prices: Prices, spare_bytes: Size, start: u16) -> Bool {
   claim result
 
   as_unsigned = Planner([Need { operation: :divide(unsigned(8), 8), calls: 50 }, other], prices)
   as_signed = Planner([Need { operation: :divide(9, 8), calls: 50 }, other], prices)
   proof as_unsigned.is_never_slower_than(as_signed, prices, spare_bytes)
-  as_unsigned.plan(spare_bytes).cycles <= as_signed.plan(spare_bytes).cycles
+  proof as_unsigned.is_never_slower_at(as_signed, prices, spare_bytes, start)
+  placed = as_unsigned.plan_at(spare_bytes, start) catch _ { return false }
+  rival = as_signed.plan_at(spare_bytes, start) catch _ { return false }
+  placed.cycles <= rival.cycles
+    and as_unsigned.plan(spare_bytes).cycles <= as_signed.plan(spare_bytes).cycles
 }
 
 // Copying an image never writes outside my spare memory, or past the handheld's last address.
@@ -134,7 +138,7 @@ fn main() -> u8 {
     and is_on_time(-1, -1, Prices {}, 2048)
     and scaled(4_294_967_295, -2, 1024) == -8_589_934_590
     and scaled(-1, 1, 1024) is none
-    and is_no_slower(Need { operation: :divide(32, 16), calls: 900 }, Prices {}, 1150)
+    and is_no_slower(Need { operation: :divide(32, 16), calls: 900 }, Prices {}, 1150, 0x2010)
     and end_of_image(product, 1024, 0x30f0) == 0x3401
     and end_of_image(product, 514, 0x2000) is none
     and end_of_planned_image(Planner([product]), 514, 0x2000) == 0x2181
