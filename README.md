@@ -104,7 +104,9 @@ The widest operand decides which methods a need gets, and their bytes of tables.
 
 ## The tables as one image
 
-Give the address at which your spare memory starts, and copy `image.bytes` there as they are.
+Plan with `plan_at`, giving your spare bytes and the address at which they start. You get the quickest
+plan whose image fits there, and can use it like any other. Copy `image.bytes` to that address as they
+are.
 
 ```stet
 import handheld/lookupmath { Calculator, Need, Planner }
@@ -115,29 +117,32 @@ fn main() {
     Need { operation: :divide(8, 8), calls: 50, tolerance: :units(2) },
   ])
 
-  image = Calculator(planner.plan(spare_bytes: 1024)).image(start: 0x2000)
-  Console.print("; {image.bytes.size} bytes\n{image}")
+  plan = planner.plan_at(spare_bytes: 1024, start: 0x2010)
+  image = Calculator(plan).image(start: 0x2010)
+  Console.print("; {plan.cycles} cycles, {image.bytes.size} bytes\n{image}")
 }
 ```
 ```text
-; 896 bytes
-squares_low = $2000
-upper_squares_low = $2081
-squares_high = $2100
-upper_squares_high = $2181
-coarse_logs_low = $2201
-coarse_antilogs_low = $2300
+; 23750 cycles, 881 bytes
+squares_low = $2100
+upper_squares_low = $2181
+squares_high = $2200
+upper_squares_high = $2281
+byte_reciprocals_low = $2302
 ```
 
+- A plan with no tables always fits, so `plan_at` fails only for a start outside 0 to 65535, with
+  `:outside_addresses`. Among equally quick plans, it takes the one with the fewest bytes of tables.
 - The runs are lined up with the 256-byte pages, so the low byte of an index is the low byte of its
   entry's address. Gaps hold 255. A plan with no tables has an empty image.
 - `image.addresses` maps each of the plan's runs to its address, in order. A `Run` is named as it's
   printed, as in `image.addresses.get(:squares_low)`.
-- The call fails with an `ImageRefusal`. It's `:outside_addresses` if the start or any byte would be
+- `image` fails with an `ImageRefusal`. It's `:outside_addresses` if the start or any byte would be
   outside 0 to 65535, and otherwise `:too_large(bytes)` if the image is larger than `plan.spare_bytes`.
-- **A plan that fits may have an image that doesn't,** since plans don't count the gaps. The 514 bytes
-  of `quarter_squares` take 769 from the start of a page. Then plan for fewer bytes than
-  `plan.tables.bytes()`, to get smaller tables, or place the runs by hand.
+  It never fails at the address that you planned for.
+- **A plan made with no address may have no image,** since `plan` doesn't count the gaps. For these
+  needs, `planner.plan(1024)` takes 22,050 cycles, but its image at $2010 would take 1,136 bytes. Where
+  such a plan does have an image, as this one has at $2000, `plan_at` gives that same plan.
 
 ## Placing the tables by hand
 
@@ -175,9 +180,10 @@ that isn't in the plan has two empty runs. src/tables.stet defines the entries.
 ## Speed
 
 On a PC, a call takes 7 to 50 ns, and about 15 in a game's mix. Making a Planner for 40 needs takes
-about 1 ms, most of it to measure errors, and each plan after that takes under 1 µs. A Planner weighs
-every size of memory at once, which takes about 90 ms for 10,000 needs, however small the plan that you
-then ask for. bench/main.stet times single operations, and bench/games.stet times five whole games.
+about 1 ms, most of it to measure errors, and each plan after that takes under 1 µs, or a few for an
+address. A Planner weighs every size of memory at once, which takes about 90 ms for 10,000 needs,
+however small the plan that you then ask for. bench/main.stet times single operations, and
+bench/games.stet times five whole games.
 
 Each method is written twice. Its *plain routine* (src/routine.stet) takes the handheld's steps one at
 a time and counts them, so that's the one to port. A Calculator runs its *kernel* (src/kernel.stet),
@@ -212,7 +218,9 @@ proofs can rely on them. test/caller_proofs.stet has some that do.
 - Each run begins at the first address past the earlier runs whose low byte is that of its table's
   first index, and nothing follows the last. Each run of upper squares is right after the lower one.
 - You get an image exactly when it lies within 0 to 65535 and, with its gaps, fits the number of bytes
-  that you planned for. So a plan that fits may get no image.
+  that you planned for. So a plan made with no address may get no image.
+- A plan that you made for an address always has an image there. Planning is refused exactly when that
+  address is outside 0 to 65535.
 
 **Counts**
 - A call gives the value, the counts and the refusals of its plain routine. Every step that the
@@ -228,9 +236,11 @@ proofs can rely on them. test/caller_proofs.stet has some that do.
 - Each method under "The methods" is offered if it does your operation at your widths, and is exact
   or within your tolerance on every input. An exact need is offered only exact methods.
 - No combination of those offers that fits is cheaper than the plan, and none that's as cheap takes
-  fewer bytes.
+  fewer bytes of tables. For `plan_at`, a combination fits when its image does at your address.
+- Where the plan with no address has an image at your address, `plan_at` gives that same plan.
 - Declaring operands unsigned never gives a slower plan than declaring them signed and one bit wider,
-  whatever your other needs, memory and prices. The lemma is `Planner.is_never_slower_than`.
+  whatever your other needs, memory and prices. The lemma is `Planner.is_never_slower_than`, or
+  `Planner.is_never_slower_at` for an address.
 - "Cheaper" and "slower" go by the offers' cycles, which can be more than any call takes. So a plan
   may pass over a method that's really quicker. "What's only tested" says when.
 
