@@ -495,3 +495,31 @@ test "a plan for an address gets a table once the last byte of its image fits" {
   plan = Planner([once(:multiply(8, 8))]).plan_at(spare_bytes, 0x2000)
   expect methods_of(plan) == [method] and plan.cycles == cycles
 }
+
+test "a quotient by coarse logarithms stops at 127, in no more steps" {
+  calculator = planned(once(:divide(8, 8), :units(2)), 256, :logarithms(:coarse), 21)
+  expect calculator.plan.choices[0].error.units == 2
+  for a in [127, 126] { expect calculator.divide(0, a, 1) == answer_of(127, 3, 1, 0) }
+  for a in [-127, -128] {
+    expect calculator.divide(0, a, -1) == answer_of(127, 3, 3, 0)
+  }
+
+  expect calculator.divide(0, -128, 1).value == -128 and calculator.divide(0, 127, -1).value == -128
+  expect calculator.divide(0, 125, 1).value == 123
+}
+
+test "a quotient by fine logarithms stops at 127, signed or not" {
+  calculator = planned(once(:divide(8, 8), :units(1)), 384, :logarithms(:fine), 21)
+  expect calculator.plan.choices[0].error.units == 1
+  expect calculator.divide(0, 127, 1).value == 127 and calculator.divide(0, -128, -1).value == 127
+  expect calculator.divide(0, 126, 1).value == 126
+
+  need = once(:divide(unsigned(7), unsigned(7)), :units(1))
+  expect planned(need, 384, :logarithms(:fine), 15).divide(0, 127, 1).value == 127
+}
+
+test "an exact quotient can be 128, and so can a product by logarithms" {
+  expect calculator_for([once(:divide(8, 8))], 882).divide(0, -128, -1).value == 128
+  calculator = planned(once(:multiply(8, 8), :per_mille(20)), 882, :logarithms(:fine), 28)
+  expect calculator.multiply(0, 2, 64).value == 128 and calculator.multiply(0, 127, 1).value == 128
+}
