@@ -135,6 +135,9 @@ pub fn Calculator.divide(self, need: Int, a: Int, b: Int) -> Answer fails Refusa
     b != 0 and keeps_promises(@plan.choices[need], result, a / b)
   }
 
+  // However it's approximated, a quotient that a signed byte should hold doesn't overflow one.
+  claim if succeeds and b != 0 and -128 <= a / b <= 127 { -128 <= result.value <= 127 }
+
   claim if @operation_of(need) is some(:divide(_, _)) and @is_negative_for_unsigned(need, a, b) {
     if b == 0 { fails :division_by_zero } else { fails :negative_operand }
   }

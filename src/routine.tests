@@ -1,6 +1,6 @@
 import random
 import ./helpers { every_mix }
-import ./operation { Bits }
+import ./operation { Bits, unsigned }
 
 fn exact_routines(operation: Operation) -> List<Routine> {
   routines_for(operation).filter(routine => routine.method.is_exact())
@@ -82,6 +82,19 @@ test "an approximate result never has the wrong sign" {
         if not operation.accepts(a, b) { continue }
         value = routine.run(memory, a, b).value
         expect value == 0 or value.sign() == a.sign() * b.sign()
+      }
+    }
+  }
+}
+
+test "an approximate quotient fits in a signed byte whenever the true one does" {
+  operation = Operation.divide(each(8, unsigned(7), unsigned(8)), each(8, unsigned(7), unsigned(8)))
+  for routine in routines_for(operation).filter(routine => not routine.method.is_exact()) {
+    memory = Memory.new(routine.tables())
+    for a in -128..256 {
+      for b in -128..256 {
+        if not operation.accepts(a, b) or i8.of(a / b) is none { continue }
+        expect -128 <= routine.run(memory, a, b).value <= 127
       }
     }
   }
