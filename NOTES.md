@@ -24,6 +24,7 @@ None.
     given for it.
 11. No two runs of an image overlap.
 12. A plan that I made for an address always has an image there, within my spare memory.
+13. An approximate quotient fits in a signed byte whenever the true one does.
 
 ## Other rules
 - Plans go by the worst case, and not the average.

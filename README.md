@@ -102,6 +102,11 @@ The widest operand decides which methods a need gets, and their bytes of tables.
 
 "And squares" is either kind, at its size in the same column. Signed and unsigned needs share tables.
 
+A quotient by logarithms is always from -128 to 127, so you can keep it in a signed byte. Where the
+tables give 128, it's 127, even for -128 / -1, and -128 stays as it is. Your port has to do that too: if
+the quotient isn't to be negated and its top bit is set, load 127. That takes no lookup, addition or
+shift. An exact -128 / -1 is 128, and products don't stop at 127.
+
 ## The tables as one image
 
 Plan with `plan_at`, giving your spare bytes and the address at which they start. You get the quickest
@@ -201,6 +206,7 @@ proofs can rely on them. test/caller_proofs.stet has some that do.
 - An exact operation gives the true integer result.
 - An approximate one is within its stated error, and within your tolerance. That error is the least
   that covers every input.
+- A quotient fits in a signed byte whenever the true one does, whatever its method.
 - A call succeeds exactly when its need is for that operation, its operands are within their widths,
   and it doesn't divide by zero. It never allocates.
 - A negative number for an unsigned operand is refused as negative, unless the need is missing or for

@@ -7,7 +7,7 @@ import ./offers { Offer }
 import ./operation { Operation, has_width }
 import ./planner { Plan }
 import ./reciprocals { shape_of }
-import ./routine { Answer, equal_routines_agree, has_worst_case }
+import ./routine { Answer, equal_routines_agree, has_worst_case, quotient_fits_byte }
 import ./tables { Memory, Runs, Table }
 
 pub type Refusal =
@@ -154,6 +154,7 @@ pub fn Calculator.divide(self, need: Int, a: Int, b: Int) -> Answer fails Refusa
   if not kernel.fits(a, b) { fail out_of_range(@plan.choices[need].need.operation, a, b) }
   proof value_is_accurate(@plan.choices[need], a, b)
   proof steps_are_priced(@plan.choices[need], a, b)
+  proof quotient_fits_byte(@plan.choices[need].routine, a, b)
   proof equal_routines_agree(kernel.routine, @plan.choices[need].routine, a, b)
   kernel.divide(@memory, a, b)
 }

@@ -235,11 +235,14 @@ pub inline fn Kernel.divide(self, memory: Memory, a: Operand, b: Operand) -> Ans
     :reciprocals(:whole) => quotients.by_long_division(memory, :whole, x, @a_bytes, y)
     :rough_reciprocals(:quarter) => quotients.by_rough_reciprocal(memory, :quarter, x, y)
     :rough_reciprocals(:whole) => quotients.by_rough_reciprocal(memory, :whole, x, y)
-    :logarithms(scale) => quotients.by_logarithms(memory, scale, x, y)
+    :logarithms(scale) => {
+      rough = quotients.by_logarithms(memory, scale, x, y)
+      Answer { ..rough, value: min(rough.value, 127 + Int(a ^ b < 0)) }
+    }
     else => Answer { value: quotients.by_shifting(x, y), counts: Counts { shifts: @shifts } }
   }
 
-  prove value == @routine.magnitude(x, y)
+  prove value == @routine.capped_magnitude(a, b)
   prove @routine.magnitude_steps(x, y)
     == counts.steps().plus(Steps { additions: starting_counts(@routine).additions })
   proof signs_come_back(@routine, a, b)

@@ -90,6 +90,8 @@ internal spec fn Scale.product(self, a: Int, b: Int) -> Int {
 }
 
 internal spec fn Scale.quotient(self, a: Int, b: Int) -> Int {
+  claim 0 <= result <= 128
+
   if 1 <= a <= 128 and 1 <= b <= 128 { @antilog_of(@logs.entry(a) - @logs.entry(b)) } else { 0 }
 }
 

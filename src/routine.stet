@@ -170,8 +170,17 @@ internal spec fn Routine.value(self, a: Int, b: Int) -> Int {
   opaque
 
   if @method.is_exact() { return @operation.true_result(a, b) }
-  magnitude = @magnitude(a.abs(), b.abs())
+  magnitude = @capped_magnitude(a, b)
   if (a < 0) != (b < 0) { -magnitude } else { magnitude }
+}
+
+// A quotient by logarithms can come out as 128, which a signed byte only holds if it's negative.
+fn Routine.stops_at_127(self) -> Bool { @method is :logarithms(_) and @operation is :divide(_, _) }
+
+// The magnitude of the result, for operands that still have their signs.
+internal spec fn Routine.capped_magnitude(self, a: Int, b: Int) -> Int {
+  magnitude = @magnitude(a.abs(), b.abs())
+  if @stops_at_127() and (a < 0) == (b < 0) { min(magnitude, 127) } else { magnitude }
 }
 
 pub proof fn equal_routines_agree(one: Routine, other: Routine, a: Int, b: Int) {
@@ -287,7 +296,11 @@ fn Routine.run_on(self, edit cpu: Cpu, memory: Memory, a: Register, b: Register)
   magnitude = @run_on_magnitudes(edit cpu, memory, x, y)
   prove x.value() == a.value().abs() and y.value() == b.value().abs()
   proof signs_come_back(self, a.value(), b.value())
-  cpu.negate_if(a.is_negative() != b.is_negative(), magnitude, @result_bytes())
+  is_negative = a.is_negative() != b.is_negative()
+
+  // Testing a bit and loading a constant aren't counted.
+  if @stops_at_127() and not is_negative and magnitude.has_bit(7) { return Register(127) }
+  cpu.negate_if(is_negative, magnitude, @result_bytes())
 }
 
 pub proof fn byte_values_are_small(routine: Routine, a: Int, b: Int) {
@@ -300,10 +313,15 @@ pub proof fn byte_values_are_small(routine: Routine, a: Int, b: Int) {
   if routine.operation is :divide(_, _) { reciprocals.rough_quotient_is_close(a.abs(), b.abs()) }
 }
 
+pub proof fn quotient_fits_byte(routine: Routine, a: Int, b: Int) {
+  require routine.operation is :divide(_, _), routine.operation.accepts(a, b)
+  claim if -128 <= a / b <= 127 { -128 <= routine.value(a, b) <= 127 }
+}
+
 pub proof fn signs_come_back(routine: Routine, a: Int, b: Int) {
   require routine.operation.accepts(a, b)
 
-  spec magnitude = routine.magnitude(a.abs(), b.abs())
+  spec magnitude = routine.capped_magnitude(a, b)
   claim routine.value(a, b) == if (a < 0) != (b < 0) { -magnitude } else { magnitude }
 }
 

@@ -40,6 +40,8 @@ internal fn Table.entry(self, index: Int) -> Int {
   claim @entry_bytes != 1 or result <= 0xff
   claim if self is :coarse_logs { result <= 7 * coarse_steps }
   claim if self is :fine_logs { result <= 7 * fine_steps }
+  claim if self is :coarse_antilogs and index <= 7 * coarse_steps { result <= 128 }
+  claim if self is :fine_antilogs and index <= 7 * fine_steps { result <= 128 }
 
   match self {
     :squares | :upper_squares => index * index
