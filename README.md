@@ -48,6 +48,11 @@ at most 22050 cycles, with 768 bytes of tables
 - Plans are priced by each method's slowest call, at 4 cycles a lookup, 3 an addition and 5 a shift,
   each of one byte. For your own, write `Planner(needs, Prices { lookup: 8, addition: 4, shift: 4 })`.
   Widths are first rounded up to whole bytes.
+- **The cycles leave out moves, branches and tests of a flag or a bit,** so your handheld can take more
+  than a plan's "at most". Put the loads and stores of each step into its price, as they can change which
+  method wins. With 400 bytes, an exact `:divide(8, 8)` spends 385 on tables, for 100 cycles against
+  shifting's 110. But on a 6502, an addition takes 9 cycles with the load and store of its byte. With
+  `Prices { addition: 9 }`, those tables take 208 against shifting's 170, so the plan has none.
 - An offer's `limit` has the most steps of each kind. In a wide division by reciprocals those come
   from different calls, so they may add up to more than its `cycles`.
 - `planner.menus` has every offer that was weighed, and `plan.choices` has those that won.

@@ -32,7 +32,7 @@ pub spec fn Need.is_unsigned_form_of(self, other: Need) -> Bool {
 }
 
 // The cycles that each kind of step takes. The defaults are a 6502's, with its numbers in page
-// zero.
+// zero, and leave out the loads and stores around a step.
 pub data Prices { lookup: u16 = 4, addition: u16 = 3, shift: u16 = 5 }
 
 pub fn Prices.cycles(self, counts: Counts) -> Int {

@@ -47,6 +47,16 @@ test "prices decide what's worth a table" {
   expect Planner(needs, Prices { lookup: 0, addition: 0, shift: 0 }).plan(4096).tables.bytes() == 0
 }
 
+test "README.md's example of pricing an addition's load and store" {
+  (prices, by_tables, by_shifting, bytes) =
+    each((Prices {}, 100, 110, 385), (Prices { addition: 9 }, 208, 170, 0))
+  planner = Planner([Need { operation: :divide(8, 8), calls: 1 }], prices)
+  fitting = planner.menus[0].offers.filter(offer => offer.tables.bytes() <= 400)
+  expect fitting.map(offer => (offer.routine.method, offer.cycles))
+    == [(:shifting, by_shifting), (:reciprocals(:whole), by_tables)]
+  expect planner.plan(400).tables.bytes() == bytes
+}
+
 // Shifting takes 416 to 428 cycles for the first and 232 to 244 for the second, whatever the
 // operands. Reciprocals never take more than 400 and 238.
 test "a wide division gets the tables that make its every call quicker" {
