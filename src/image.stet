@@ -140,7 +140,7 @@ internal fn Image.new(memory: Memory, start: Int, spare_bytes: Size) -> Image fa
   image = lay_out(memory, u16.of(start) else fail :outside_addresses)
   if start + image.bytes.size > address_count { fail :outside_addresses }
 
-  // A plan is chosen by its tables' bytes alone, so their gaps may not fit.
+  // The gaps may not fit, unless the plan was made for this address.
   if image.bytes.size > spare_bytes { fail :too_large(image.bytes.size) }
   image
 }
@@ -207,7 +207,7 @@ proof fn no_gap_between(lower: Run, upper: Run, tables: TableSet, start: Int) {
   }
 }
 
-// Leaving a table out never moves a later run up.
+// Leaving a table out never gives a run a higher address.
 pub proof fn fewer_tables_fit(fewer: TableSet, tables: TableSet, start: Int, spare_bytes: Int) {
   require tables.has_all(fewer), has_image(tables, start, spare_bytes)
   claim has_image(fewer, start, spare_bytes)
@@ -219,10 +219,7 @@ proof fn ends_no_later(count: Int, fewer: TableSet, tables: TableSet, start: Int
   require tables.has_all(fewer)
   claim free_after(count, fewer, start) <= free_after(count, tables, start)
 
-  if Run.all.get(count - 1) is some(run) {
-    prove if fewer.has(run.table) { tables.has(run.table) }
-    ends_no_later(count - 1, fewer, tables, start)
-  }
+  if Run.all.get(count - 1) is some(run) { ends_no_later(count - 1, fewer, tables, start) }
 }
 
 pub proof fn image_holds_tables(tables: TableSet, start: Int, spare_bytes: Int) {

@@ -192,8 +192,8 @@ pub fn Planner.plan_at(self, spare_bytes: Size, start: Int) -> Plan fails ImageR
     part_fits_too(@rungs, fitting, @menus, tables, start, spare_bytes)
   }
 
+  // The empty set always fits, so there's a last rung.
   prove has_image(TableSet {}, start, spare_bytes)
-  prove is_matched(fitting, TableSet {}.bytes(), least_cycles(@menus, TableSet {}))
   best = ladder[ladder.size - 1]
   prove fitting.has(best) and @rungs.has(best) and has_image(best.tables, start, spare_bytes)
   prove every rung in fitting { (best.cycles, best.bytes) <= (rung.cycles, rung.bytes) }
@@ -311,11 +311,9 @@ proof fn ladder_is_whole(ladder: [Rung], rungs: [Rung], menus: [Menu]) {
   require every rung in rungs { is_matched(ladder, rung.bytes, rung.cycles) }
   claim is_ladder(ladder, menus)
 
-  prove every rung in ladder { rung.is_priced(menus) and rung.bytes >= 0 }
   prove every tables: TableSet {
     is_matched(ladder, tables.bytes(), least_cycles(menus, tables))
   } by {
-    prove has_part_of(rungs, tables, least_cycles(menus, tables))
     prove every rung in rungs {
       if tables.has_all(rung.tables) { rung.bytes <= tables.bytes() }
     } by {
@@ -326,6 +324,7 @@ proof fn ladder_is_whole(ladder: [Rung], rungs: [Rung], menus: [Menu]) {
   prove is_matched(ladder, TableSet {}.bytes(), least_cycles(menus, TableSet {}))
 }
 
+// A set that has an image has a part among the rungs, and that part has an image too.
 proof fn part_fits_too(
   rungs: [Rung],
   fitting: [Rung],
@@ -341,7 +340,6 @@ proof fn part_fits_too(
 
   claim is_matched(fitting, tables.bytes(), least_cycles(menus, tables))
 
-  prove has_part_of(rungs, tables, least_cycles(menus, tables))
   prove every rung in rungs {
     if tables.has_all(rung.tables) { fitting.has(rung) and rung.bytes <= tables.bytes() }
   } by {
@@ -353,10 +351,6 @@ proof fn part_fits_too(
 proof fn part_is_smaller(part: TableSet, tables: TableSet) {
   require tables.has_all(part)
   claim part.bytes() <= tables.bytes()
-
-  prove every table: Table {
-    if part.has(table) { tables.has(table) }
-  }
 }
 
 // Any other set has a table that no offer can use, and is just as quick without it. That leaves a
