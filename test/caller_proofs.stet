@@ -38,6 +38,11 @@ fn is_on_time(a: i32, b: i32, prices: Prices, spare_bytes: Size) -> Bool {
 
   planner = Planner([Need { operation: :multiply(32, 32), calls: 1 }], prices)
   calculator = Calculator(planner.plan(spare_bytes))
+
+  // The plan has just the one call, at my prices.
+  spec choice = calculator.plan.choices[0]
+  prove choice.need.operation == :multiply(32, 32) and choice.prices == prices
+  prove calculator.plan.cycles == choice.cycles
   answer = calculator.multiply(0, a, b) catch _ { return false }
   prices.cycles(answer.counts) <= calculator.plan.cycles
 }
