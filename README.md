@@ -205,7 +205,9 @@ made in all three.
 ## What's proved
 
 These are proved of the calls that you make, for any mix of signed and unsigned operands, so your own
-proofs can rely on them. test/caller_proofs.stet has some that do.
+proofs can rely on them. test/caller_proofs.stet has some that do. Three of those are proved here but
+not yet in a project that has added the package: `never panics` of `speed` and of `end_of_image`, and
+`is_no_slower`.
 
 **Answers**
 - An exact operation gives the true integer result.
