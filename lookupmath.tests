@@ -1,3 +1,5 @@
+import ./src/helpers { methods_of }
+
 fn calculator_for(needs: [Need], spare_bytes: Size) -> Calculator {
   Calculator(Planner(needs).plan(spare_bytes))
 }
@@ -433,8 +435,6 @@ test "addresses are refused before size, and only the image has to lie within th
   expect calculator_for(needs, 514).image(each(-1, 0xfd00)) fails :outside_addresses
   expect calculator_for(needs, 1 << 56).image(0xfc00).bytes.size == 769
 }
-
-fn methods_of(plan: Plan) -> List<Method> { plan.choices.map(choice => choice.routine.method) }
 
 test "a plan for an address has an image there, where the plan with no address has none" {
   planner = Planner(first_needs)

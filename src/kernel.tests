@@ -1,5 +1,5 @@
 import random
-import ./helpers { every_mix }
+import ./helpers { edges, every_mix }
 import ./operation { Bits, Width }
 import ./routine { routines_for }
 
@@ -30,16 +30,6 @@ test "a kernel gives its routine's value and counts, for every pair of bytes" {
   for a in first.least() - 1..=first.most() + 1 {
     for b in second.least() - 1..=second.most() + 1 { rivals.expect_same(a, b) }
   }
-}
-
-// The ends of a width's range, and the numbers around each byte's edge.
-fn edges(bits: Bits) -> List<Int> {
-  var values = List<Int>()
-  for bit in [0, 7, 8, 15, 16, 23, 24, bits - 1, bits] {
-    for near in [(1 << bit) - 1, 1 << bit, (1 << bit) + 1] { values.extend([near, -near]) }
-  }
-
-  values
 }
 
 test "a kernel gives its routine's value and counts, at the edges of each width" {

@@ -1,17 +1,16 @@
 import ./calculator { Calculator }
+import ./helpers { methods_of }
 import ./image { Image }
 import ./operation { Bits, Operation }
 import ./routine { Method }
 import ./tables { Memory, set_count }
 
-fn methods(plan: Plan) -> List<Method> { plan.choices.map(choice => choice.routine.method) }
-
 test "a table is chosen once its last byte fits" {
   planner = Planner([Need { operation: :multiply(8, 8), calls: 10 }])
-  expect methods(planner.plan(0)) == [:shifting] and methods(planner.plan(257)) == [:shifting]
-  expect methods(planner.plan(258)) == [:squares(:whole)]
-  expect methods(planner.plan(513)) == [:squares(:whole)]
-  expect methods(planner.plan(514)) == [:squares(:quarter)]
+  expect methods_of(planner.plan(0)) == [:shifting] and methods_of(planner.plan(257)) == [:shifting]
+  expect methods_of(planner.plan(258)) == [:squares(:whole)]
+  expect methods_of(planner.plan(513)) == [:squares(:whole)]
+  expect methods_of(planner.plan(514)) == [:squares(:quarter)]
   expect planner.plan(514).cycles == 10 * 40
   expect planner.plan(1 << 56).tables.bytes() == 514
 }
@@ -23,7 +22,7 @@ test "three needs share a table that there's only room for once" {
     Need { operation: :divide(8, 8), calls: 100 },
   ]).plan(514 + 127)
 
-  expect methods(plan) == [:squares(:quarter), :squares(:quarter), :reciprocals(:quarter)]
+  expect methods_of(plan) == [:squares(:quarter), :squares(:quarter), :reciprocals(:quarter)]
   expect plan.tables.list() == [:quarter_squares, :byte_reciprocals]
 }
 
@@ -37,13 +36,13 @@ test "the memory goes to the need that's called more often" {
       Need { operation: :divide(8, 8), calls: u32(quotients), tolerance: :units(2) },
     ])
 
-    expect methods(planner.plan(300)) == expected
+    expect methods_of(planner.plan(300)) == expected
   }
 }
 
 test "prices decide what's worth a table" {
   needs = [Need { operation: :multiply(8, 8), calls: 1 }]
-  expect methods(Planner(needs, Prices { lookup: 100 }).plan(4096)) == [:shifting]
+  expect methods_of(Planner(needs, Prices { lookup: 100 }).plan(4096)) == [:shifting]
   expect Planner(needs, Prices { lookup: 0, addition: 0, shift: 0 }).plan(4096).tables.bytes() == 0
 }
 
@@ -61,20 +60,20 @@ test "README.md's example of pricing an addition's load and store" {
 // operands. Reciprocals never take more than 400 and 238.
 test "a wide division gets the tables that make its every call quicker" {
   operation: Operation = each(Operation.divide(16, 16), Operation.divide(8, 24))
-  expect methods(Planner([Need { operation, calls: 1 }]).plan(1024)) == [:reciprocals(:whole)]
+  expect methods_of(Planner([Need { operation, calls: 1 }]).plan(1024)) == [:reciprocals(:whole)]
 }
 
 // The slowest product takes 110 cycles by shifting, and 112 by quarter squares.
 test "no memory goes to a table that's slower than shifting" {
   planner = Planner([Need { operation: :multiply(8, 8), calls: 1 }], Prices { lookup: 22 })
-  expect methods(planner.plan(1024)) == [:shifting]
+  expect methods_of(planner.plan(1024)) == [:shifting]
 }
 
 test "a need that's never called gets no table of its own, but may share one" {
   idle = Need { operation: :square(8), calls: 0 }
   expect Planner([idle]).plan(4096).tables.bytes() == 0
   plan = Planner([idle, Need { operation: :multiply(8, 8), calls: 1 }]).plan(4096)
-  expect methods(plan) == [:squares(:quarter), :squares(:quarter)]
+  expect methods_of(plan) == [:squares(:quarter), :squares(:quarter)]
 }
 
 test "no needs take no tables" {
@@ -89,30 +88,19 @@ test "the highest counts and prices don't overflow" {
   expect plan.cycles == i128(200) * 0xffff_ffff * 65_535 * (32 * 12 + 8)
 }
 
-// The plain way: the cycles and bytes of every combination of offers.
-fn every_combination(menus: [Menu]) -> List<(Int, Int)> {
-  var partial: List<(Int, List<Table>)> = [(0, [])]
-  for menu in menus {
-    partial = partial.flat_map(((cycles, tables)) => menu.offers.map(offer => {
-      (cycles + Int(menu.need.calls) * offer.cycles, tables + offer.tables.list())
-    }))
-  }
-
-  partial.map(((cycles, tables)) => (cycles, Set.of(tables).keys().sum(table => table.bytes())))
-}
+// A wish is a need that's drawn from a few kinds, so that random ones often share tables.
+data Wish { kind: WishKind, size: WishSize, calls: u8, is_tolerant: Bool }
+type WishKind = product | square | quotient
 
 // Narrow bytes take the same tables as whole ones, and their errors are quicker to measure.
-table Width | bits: Bits {
-  narrow    | 5
-  word      | 16
-  long      | 32
+table WishSize | bits: Bits {
+  narrow       | 5
+  word         | 16
+  long         | 32
 }
 
-type Kind = product | square | quotient
-data Wish { kind: Kind, width: Width, calls: u8, is_tolerant: Bool }
-
 fn Wish.need(self) -> Need {
-  bits = @width.bits
+  bits = @size.bits
   operation: Operation = match @kind {
     :product => :multiply(bits, bits)
     :square => :square(bits)
@@ -120,6 +108,35 @@ fn Wish.need(self) -> Need {
   }
 
   Need { operation, calls: @calls, tolerance: if @is_tolerant { :units(8) } else { :exact } }
+}
+
+// One offer for each need. It lists a table once, however many of the offers use it.
+data Combination { cycles: Int, tables: List<Table> }
+
+// It adds up the tables' bytes for itself, so that it doesn't share a slip with TableSet.
+fn Combination.bytes(self) -> Int { @tables.sum(table => table.bytes()) }
+
+fn Combination.cost(self) -> (Int, Int) { (@cycles, @bytes()) }
+
+fn Plan.cost(self) -> (Int, Int) { (Int(@cycles), @tables.bytes()) }
+
+fn Combination.table_set(self) -> TableSet {
+  var set = TableSet {}
+  for table in @tables { set = set.union(TableSet.of(table)) }
+  set
+}
+
+// The plain way: every combination of offers, from the best down.
+fn every_combination(menus: [Menu]) -> List<Combination> {
+  var combinations: List<Combination> = [Combination { cycles: 0, tables: [] }]
+  for menu in menus {
+    combinations = combinations.flat_map(earlier => menu.offers.map(offer => Combination {
+      cycles: earlier.cycles + Int(menu.need.calls) * offer.cycles,
+      tables: Set.of(earlier.tables + offer.tables.list()).keys(),
+    }))
+  }
+
+  combinations.sorted_by(combination => combination.cost())
 }
 
 test "the plan is the best of every combination" (wishes: [Wish; 4], prices: [u8; 3], pick: u16) {
@@ -132,11 +149,10 @@ test "the plan is the best of every combination" (wishes: [Wish; 4], prices: [u8
   combinations = every_combination(planner.menus)
 
   // The sizes that matter are those at which a combination just fits, or just doesn't.
-  edge = combinations[Int(pick) % combinations.size].1
+  edge = combinations[Int(pick) % combinations.size].bytes()
   for spare_bytes in [edge, max(edge - 1, 0), 4096] {
-    plan = planner.plan(spare_bytes)
-    best = combinations.filter(((_, bytes)) => bytes <= spare_bytes).min()
-    expect best == (Int(plan.cycles), plan.tables.bytes())
+    best = combinations.first_where(combination => combination.bytes() <= spare_bytes)
+    expect best?.cost() == planner.plan(spare_bytes).cost()
   }
 }
 
@@ -169,18 +185,6 @@ test "the ladder gives the plain search's plan" (wishes: [Wish; 8], prices: [u8;
   }
 }
 
-// The plain way: the cycles and tables of every combination of offers, from the best down.
-fn ranked_combinations(menus: [Menu]) -> List<(Int, TableSet)> {
-  var partial: List<(Int, TableSet)> = [(0, TableSet {})]
-  for menu in menus {
-    partial = partial.flat_map(((cycles, tables)) => menu.offers.map(offer => {
-      (cycles + Int(menu.need.calls) * offer.cycles, tables.union(offer.tables))
-    }))
-  }
-
-  partial.sorted_by(((cycles, tables)) => (cycles, tables.bytes()))
-}
-
 // Really lays the image out. It's none if that's refused.
 fn image_size(tables: TableSet, start: Int, spare_bytes: Size) -> Size? {
   Image.new(Memory.new(tables), start, spare_bytes).bytes.size catch _ { none }
@@ -199,20 +203,19 @@ test "a plan for an address is the best combination that has an image there" (
     shift: prices[2] % 12,
   })
 
-  combinations = ranked_combinations(planner.menus)
-  picked = combinations[Int(pick) % combinations.size].1
+  combinations = every_combination(planner.menus)
+  picked = combinations[Int(pick) % combinations.size].table_set()
   for start in [0x2000, 0x2000 + Int(offset), 0xffff - Int(pick) % 2048] {
     edge = image_size(picked, start, 1 << 56) else 0
     for spare_bytes in [edge, max(edge - 1, 0), 4096] {
       plan = planner.plan_at(spare_bytes, start)
       expect Calculator(plan).image(start).bytes.size <= spare_bytes
 
-      best = combinations.first_where(((_, tables)) => {
-        image_size(tables, start, spare_bytes) is not none
+      best = combinations.first_where(combination => {
+        image_size(combination.table_set(), start, spare_bytes) is not none
       })
 
-      expect best.map(((cycles, tables)) => (cycles, tables.bytes()))
-        == (Int(plan.cycles), plan.tables.bytes())
+      expect best?.cost() == plan.cost()
 
       anywhere = planner.plan(spare_bytes)
       if image_size(anywhere.tables, start, spare_bytes) is not none { expect plan == anywhere }

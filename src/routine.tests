@@ -1,5 +1,5 @@
 import random
-import ./helpers { every_mix }
+import ./helpers { edges, every_mix }
 import ./operation { Bits, unsigned }
 
 fn exact_routines(operation: Operation) -> List<Routine> {
@@ -13,16 +13,6 @@ fn expect_exact(routine: Routine, memory: Memory, a: Int, other: Int) {
   answer = routine.run(memory, a, b)
   expect answer.value == if routine.operation is :divide(_, _) { a / b } else { a * b }
   expect answer.counts.is_within(routine.limit())
-}
-
-// The ends of a width's range, and the numbers around each byte's edge.
-fn edges(bits: Bits) -> List<Int> {
-  var values = List<Int>()
-  for bit in [0, 7, 8, 15, 16, 23, 24, bits - 1, bits] {
-    for near in [(1 << bit) - 1, 1 << bit, (1 << bit) + 1] { values.extend([near, -near]) }
-  }
-
-  values
 }
 
 test "every pair of bytes, signed or not" {
