@@ -1,7 +1,7 @@
 import ./src/helpers { methods_of }
 
-fn calculator_for(needs: [Need], spare_bytes: Size) -> Calculator {
-  Calculator(Planner(needs).plan(spare_bytes))
+fn once(operation: Operation, tolerance: Tolerance = :exact) -> Need {
+  Need { operation, calls: 1, tolerance }
 }
 
 fn one_of_each(a_bits: Bits, b_bits: Bits, tolerance: Tolerance = :exact) -> List<Need> {
@@ -10,23 +10,63 @@ fn one_of_each(a_bits: Bits, b_bits: Bits, tolerance: Tolerance = :exact) -> Lis
     :square(a_bits),
     :divide(a_bits, b_bits),
   ]
-  operations.map(operation => Need { operation, calls: 1, tolerance })
+  operations.map(operation => once(operation, tolerance))
 }
 
+// README.md's first needs.
+const first_needs: List<Need> = [
+  Need { operation: :multiply(16, 8), calls: 200 },
+  Need { operation: :divide(8, 8), calls: 50, tolerance: :units(2) },
+]
+
+// Its needs with unsigned operands.
+const unsigned_needs: List<Need> = [
+  Need { operation: :multiply(16, unsigned(8)), calls: 200 },
+  Need { operation: :divide(unsigned(8), unsigned(8)), calls: 50, tolerance: :units(1) },
+]
+
+fn calculator_for(needs: [Need], spare_bytes: Size) -> Calculator {
+  Calculator(Planner(needs).plan(spare_bytes))
+}
+
+// A calculator for one need, once it's known to have the method and the price that were expected.
+fn planned(need: Need, spare_bytes: Size, method: Method, cycles: Int) -> Calculator {
+  calculator = calculator_for([need], spare_bytes)
+  expect calculator.plan.choices[0].routine.method == method and calculator.plan.cycles == cycles
+  calculator
+}
+
+fn answer_of(value: Int, lookups: Int, additions: Int, shifts: Int) -> Answer {
+  Answer { value, counts: Counts { lookups, additions, shifts } }
+}
+
+fn joined(calculator: Calculator, lower: Table, upper: Table) -> (List<u8>, List<u8>) {
+  (below, above) = (calculator.runs(lower), calculator.runs(upper))
+  (concat([below.low, above.low]), concat([below.high, above.high]))
+}
+
+fn byte_at(image: Image, address: Int) -> u8 { image.bytes[address - image.start] }
+
+const lines_of_squares = """
+  squares_low = $2000
+  upper_squares_low = $2081
+  squares_high = $2100
+  upper_squares_high = $2181
+  """
+
 test "a product and its counts, worked by hand" {
-  calculator = calculator_for([Need { operation: :multiply(16, 8), calls: 200 }], 1024)
+  calculator = calculator_for(first_needs[..1], 1024)
 
   // 1234 is the bytes 4 and 210. Each of their products with 56 takes 4 lookups and 4 additions,
   // and one more where the difference is negative. Joining them takes 2, and the signs take 2
   // and 3.
   expect calculator.multiply(need: 0, a: -1234, b: 56)
-    == Answer { value: -69_104, counts: Counts { lookups: 8, additions: 5 + 4 + 2 + 2 + 3 } }
+    == answer_of(-69_104, 8, 5 + 4 + 2 + 2 + 3, 0)
 }
 
 test "a product that's counted with no shifts needs none to find its entries" {
-  calculator = calculator_for([Need { operation: :multiply(8, 8), calls: 1 }], 514)
-  expect calculator.multiply(0, 27, -100)
-    == Answer { value: -2700, counts: Counts { lookups: 4, additions: 8, shifts: 0 } }
+  calculator = calculator_for([once(:multiply(8, 8))], 514)
+  expect calculator.multiply(0, 27, -100) == answer_of(-2700, 4, 8, 0)
 
   // That's entry 127, which is 4032, less entry 73, which is 1332.
   runs = calculator.runs(:quarter_squares)
@@ -118,20 +158,8 @@ test "refusals in words" {
     == "an operand is too wide to divide unsigned 12 by 4 bits"
 }
 
-// A calculator for one need, once it's known to have the method and the price that were expected.
-fn planned(need: Need, spare_bytes: Size, method: Method, cycles: Int) -> Calculator {
-  calculator = calculator_for([need], spare_bytes)
-  expect calculator.plan.choices[0].routine.method == method and calculator.plan.cycles == cycles
-  calculator
-}
-
-fn joined(calculator: Calculator, lower: Table, upper: Table) -> (List<u8>, List<u8>) {
-  (below, above) = (calculator.runs(lower), calculator.runs(upper))
-  (concat([below.low, above.low]), concat([below.high, above.high]))
-}
-
 test "a byte product has the runs of the lower quarter squares, and no others" {
-  calculator = planned(Need { operation: :multiply(8, 8), calls: 1 }, 514, :squares(:quarter), 40)
+  calculator = planned(once(:multiply(8, 8)), 514, :squares(:quarter), 40)
   Runs { low, high } = calculator.runs(:quarter_squares)
   expect low.size == 257 and high.size == 257
   expect low[..8] == [0, 0, 1, 2, 4, 6, 9, 12] and low.last_items(2) == [128, 0]
@@ -142,27 +170,23 @@ test "a byte product has the runs of the lower quarter squares, and no others" {
 }
 
 test "the upper quarter squares carry on from the lower ones, in each run" {
-  need = Need { operation: :multiply(16, 16), calls: 1 }
-  calculator = planned(need, 1022, :squares(:quarter), 163)
+  calculator = planned(once(:multiply(16, 16)), 1022, :squares(:quarter), 163)
   (low, high) = joined(calculator, :quarter_squares, :upper_quarter_squares)
   expect low.size == 511 and high.size == 511
   expect [256, 257, 510].map(at => (low[at], high[at])) == [(0, 64), (128, 64), (1, 254)]
-  expect calculator.multiply(0, 255, 255)
-    == Answer { value: 65_025, counts: Counts { lookups: 16, additions: 24, shifts: 0 } }
+  expect calculator.multiply(0, 255, 255) == answer_of(65_025, 16, 24, 0)
 }
 
 test "the upper squares carry on from the lower ones, in each run" {
-  calculator = planned(Need { operation: :square(16), calls: 1 }, 512, :squares(:whole), 82)
+  calculator = planned(once(:square(16)), 512, :squares(:whole), 82)
   (low, high) = joined(calculator, :squares, :upper_squares)
   expect low.size == 256 and high.size == 256
   expect [128, 129, 255].map(at => (low[at], high[at])) == [(0, 64), (1, 65), (1, 254)]
-  expect calculator.square(0, -200)
-    == Answer { value: 40_000, counts: Counts { lookups: 8, additions: 12, shifts: 1 } }
+  expect calculator.square(0, -200) == answer_of(40_000, 8, 12, 1)
 }
 
 test "of the fine logarithms' tables, only the upper antilogarithms have a high run" {
-  need = Need { operation: :multiply(8, 8), calls: 1, tolerance: :per_mille(20) }
-  calculator = planned(need, 882, :logarithms(:fine), 28)
+  calculator = planned(once(:multiply(8, 8), :per_mille(20)), 882, :logarithms(:fine), 28)
   (logs, antilogs) = (calculator.runs(:fine_logs), calculator.runs(:fine_antilogs))
   expect logs.low.size == 128 and logs.low[..4] == [0, 36, 57, 72] and logs.high.is_empty()
   expect antilogs.low.size == 256 and antilogs.high.is_empty()
@@ -170,28 +194,24 @@ test "of the fine logarithms' tables, only the upper antilogarithms have a high 
   Runs { low, high } = calculator.runs(:upper_fine_antilogs)
   expect low.size == 249 and low[..2] == [138, 141] and low.last_items(2) == [200, 0]
   expect high.size == 249 and high[..2] == [0, 0] and high.last_items(2) == [62, 64]
-  expect calculator.multiply(0, 100, 100)
-    == Answer { value: 9931, counts: Counts { lookups: 4, additions: 1, shifts: 0 } }
+  expect calculator.multiply(0, 100, 100) == answer_of(9931, 4, 1, 0)
 }
 
 test "a wide division by reciprocals has five runs" {
-  need = Need { operation: :divide(16, 16), calls: 1 }
-  calculator = planned(need, 1150, :reciprocals(:quarter), 371)
+  calculator = planned(once(:divide(16, 16)), 1150, :reciprocals(:quarter), 371)
   sizes = Table.all.flat_map(table => {
     runs = calculator.runs(table)
     [runs.low.size, runs.high.size].filter(size => size > 0)
   })
 
   expect sizes == [257, 257, 254, 254, 128]
-  expect calculator.divide(0, -30_147, 1)
-    == Answer { value: -30_147, counts: Counts { lookups: 18, additions: 50, shifts: 28 } }
+  expect calculator.divide(0, -30_147, 1) == answer_of(-30_147, 18, 50, 28)
 }
 
 test "an unsigned operand is accepted from 0 to the top of its range, and no further" {
   bits: Bits = each(1, 7, 8, 12, 31, 32)
   (width, most) = (unsigned(bits), (1 << bits) - 1)
-  needs =
-    [Operation.multiply(width, 4), :divide(4, width)].map(operation => Need { operation, calls: 1 })
+  needs = [once(:multiply(width, 4)), once(:divide(4, width))]
   calculator = calculator_for(needs, each(0, 4096))
   expect calculator.multiply(0, 0, -8).value == 0
   expect calculator.multiply(0, most, -8).value == -8 * most
@@ -208,7 +228,7 @@ test "an unsigned operand is accepted from 0 to the top of its range, and no fur
 }
 
 test "where several refusals apply, the first in their order is given" {
-  calculator = calculator_for([Need { operation: :divide(unsigned(8), unsigned(8)), calls: 1 }], 0)
+  calculator = calculator_for([once(:divide(unsigned(8), unsigned(8)))], 0)
   expect calculator.divide(1, -1, 0) fails :no_such_need(1)
   expect calculator.multiply(0, -1, 0) fails :wrong_operation(_)
   expect calculator.divide(0, -1, 0) fails :division_by_zero
@@ -218,17 +238,9 @@ test "where several refusals apply, the first in their order is given" {
 }
 
 test "a signed operand that's too far below zero is too wide, even beside an unsigned one" {
-  calculator = calculator_for([Need { operation: :multiply(8, unsigned(8)), calls: 1 }], 0)
+  calculator = calculator_for([once(:multiply(8, unsigned(8)))], 0)
   expect calculator.multiply(0, -129, 1) fails :too_wide(_)
   expect calculator.multiply(0, -129, -1) fails :negative_operand
-}
-
-fn once(operation: Operation, tolerance: Tolerance = :exact) -> Need {
-  Need { operation, calls: 1, tolerance }
-}
-
-fn answer_of(value: Int, lookups: Int, additions: Int, shifts: Int) -> Answer {
-  Answer { value, counts: Counts { lookups, additions, shifts } }
 }
 
 test "a product of unsigned bytes takes the upper squares, and no negations" {
@@ -326,15 +338,6 @@ test "an unsigned bit is 0 or 1" {
   expect calculator.square(0, -1) fails :negative_operand
 }
 
-fn byte_at(image: Image, address: Int) -> u8 { image.bytes[address - image.start] }
-
-const lines_of_squares = """
-  squares_low = $2000
-  upper_squares_low = $2081
-  squares_high = $2100
-  upper_squares_high = $2181
-  """
-
 test "an image has each run of upper squares right after the lower one" {
   image = calculator_for([once(:multiply(unsigned(8), unsigned(8)))], 512).image(0x2000)
   expect image.bytes.size == 512 and "{image}" == lines_of_squares
@@ -342,12 +345,6 @@ test "an image has each run of upper squares right after the lower one" {
   expect image.addresses.get(:upper_squares_high) == 0x2181
   expect image.addresses.get(:quarter_squares_low) is none
 }
-
-// README.md's first needs.
-const first_needs: List<Need> = [
-  Need { operation: :multiply(16, 8), calls: 200 },
-  Need { operation: :divide(8, 8), calls: 50, tolerance: :units(2) },
-]
 
 test "the image of README.md's first plan has erased bytes in its gaps" {
   image = calculator_for(first_needs, 1024).image(0x2000)
@@ -359,12 +356,7 @@ test "the image of README.md's first plan has erased bytes in its gaps" {
 }
 
 test "the image of README.md's plan with unsigned operands" {
-  needs = [
-    Need { operation: :multiply(16, unsigned(8)), calls: 200 },
-    Need { operation: :divide(unsigned(8), unsigned(8)), calls: 50, tolerance: :units(1) },
-  ]
-
-  image = calculator_for(needs, 1200).image(0xc000)
+  image = calculator_for(unsigned_needs, 1200).image(0xc000)
   expect image.bytes.size == 1153
   expect "{image}" == """
     quarter_squares_low = $C000
