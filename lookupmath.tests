@@ -1,3 +1,4 @@
+// Tests what a caller sees. The helpers come first, and then the tests by subject.
 import ./src/helpers { methods_of }
 
 fn once(operation: Operation, tolerance: Tolerance = :exact) -> Need {
@@ -54,6 +55,8 @@ const lines_of_squares = """
   upper_squares_high = $2181
   """
 
+// Answers, and the steps that they take.
+
 test "a product and its counts, worked by hand" {
   calculator = calculator_for(first_needs[..1], 1024)
 
@@ -64,22 +67,72 @@ test "a product and its counts, worked by hand" {
     == answer_of(-69_104, 8, 5 + 4 + 2 + 2 + 3, 0)
 }
 
-test "a product that's counted with no shifts needs none to find its entries" {
-  calculator = calculator_for([once(:multiply(8, 8))], 514)
-  expect calculator.multiply(0, 27, -100) == answer_of(-2700, 4, 8, 0)
-
-  // That's entry 127, which is 4032, less entry 73, which is 1332.
-  runs = calculator.runs(:quarter_squares)
-  expect runs.low[127] == 192 and runs.high[127] == 15
-  expect runs.low[73] == 52 and runs.high[73] == 5
-}
-
 test "exact needs get true results from any plan" (a: i32, b: i32, spare_bytes: u16) {
   calculator = calculator_for(one_of_each(32, 32), spare_bytes % 1200)
   expect calculator.multiply(0, a, b).value == Int(a) * b
   expect calculator.square(1, a).value == Int(a) * a
   if b != 0 { expect calculator.divide(2, a, b).value == Int(a) / b }
 }
+
+test "the widest operands, by every method" {
+  (spare_bytes, method) =
+    each((0, Method.shifting), (512, :squares(:whole)), (1022, :squares(:quarter)))
+  needs = [once(:multiply(unsigned(32), 32)), once(:multiply(unsigned(32), unsigned(31)))]
+  calculator = calculator_for(needs, spare_bytes)
+  expect calculator.plan.choices.all(choice => choice.routine.method == method)
+  expect calculator.multiply(0, 4_294_967_295, -2_147_483_648).value == -9_223_372_034_707_292_160
+  expect calculator.multiply(1, 4_294_967_295, 2_147_483_647).value == 9_223_372_030_412_324_865
+
+  dividing = calculator_for([once(:divide(unsigned(32), unsigned(32)))], spare_bytes + 128)
+  expect dividing.divide(0, 4_294_967_295, 2_147_483_648).value == 1
+}
+
+test "an unsigned counter can be divided" {
+  need = once(:divide(unsigned(32), unsigned(16)))
+  for calculator in [
+    planned(need, 0, :shifting, 1152),
+    planned(need, 1150, :reciprocals(:quarter), 770),
+  ] {
+    expect calculator.divide(0, 4_294_967_295, 65_535).value == 65_537
+    expect calculator.divide(0, 4_000_000_000, 40_001).value == 99_997
+    expect calculator.divide(0, -1, 0) fails :division_by_zero
+    expect calculator.divide(0, -1, 65_536) fails :negative_operand
+  }
+
+  mixed = calculator_for([once(:divide(unsigned(8), 8))], each(0, 639, 1149))
+  expect mixed.divide(0, 255, -1).value == -255
+}
+
+test "a product of unsigned bytes takes the upper squares, and no negations" {
+  need = once(:multiply(unsigned(8), unsigned(8)))
+  by_quarters = planned(need, 1022, :squares(:quarter), 31)
+  expect by_quarters.multiply(0, 255, 255) == answer_of(65_025, 4, 4, 0)
+  expect by_quarters.multiply(0, 200, 255) == answer_of(51_000, 4, 5, 0)
+  expect planned(need, each(1021, 512), :squares(:whole), 42).plan.tables.bytes() == 512
+  expect planned(need, 511, :shifting, 104).multiply(0, 255, 255) == answer_of(65_025, 0, 8, 16)
+}
+
+test "a mixed product negates only its signed operand and its result" {
+  needs = [once(:multiply(16, unsigned(8))), once(:multiply(8, unsigned(16)))]
+  expect planned(needs[0], 1022, :squares(:quarter), 83).multiply(0, -32_768, 255)
+    == answer_of(-8_355_840, 8, 17, 0)
+
+  calculator = calculator_for(needs, 1022)
+  text = "{calculator.plan}"
+  expect text.contains("\n  multiply 16 by unsigned 8 bits: quarter squares, in 83 cycles")
+  expect text.contains("\n  multiply 8 by unsigned 16 bits: quarter squares, in 80 cycles")
+  expect calculator.plan.tables.bytes() == 1022
+  expect calculator.multiply(1, -128, 65_535) == answer_of(-8_388_480, 8, 14, 0)
+}
+
+test "an unsigned operand with its top bit clear costs what a signed one does" {
+  calculator = planned(once(:multiply(16, unsigned(12))), 0, :shifting, 428)
+  _ = planned(once(:multiply(16, 13)), 0, :shifting, 428)
+  expect calculator.multiply(0, -3, 4095).value == -12_285
+  expect calculator.multiply(0, -3, 4096) fails :too_wide(_)
+}
+
+// Approximate answers.
 
 test "the stated error is the worst that the calculator really makes" {
   (tolerance, spare_bytes) = each((Tolerance.units(1000), 506), (Tolerance.units(286), 882))
@@ -99,12 +152,58 @@ test "the stated error is the worst that the calculator really makes" {
   expect worst == calculator.plan.choices.map(choice => choice.error.units)
 }
 
-test "the tables that are built fit the spare memory" (spare_bytes: u16) {
-  needs = one_of_each(4, 4, :units(9)) + one_of_each(32, 16)
-  calculator = calculator_for(needs, spare_bytes % 2200)
-  built = Table.all.sum(table => calculator.runs(table).bytes())
-  expect built == calculator.plan.tables.bytes() and built <= spare_bytes % 2200
+test "logarithms and the lower squares reach unsigned 7 bits, but not 8" {
+  narrow = Operation.multiply(unsigned(7), unsigned(7))
+  _ = planned(once(narrow), 514, :squares(:quarter), 31)
+  calculator = planned(once(narrow, :per_mille(20)), 882, :logarithms(:fine), 19)
+  expect "{calculator.plan}".ends_with("off by at most 286, and at most 2.0%")
+  expect calculator.multiply(0, 100, 100).value == 9931
+
+  need = once(:multiply(unsigned(8), unsigned(8)), :per_mille(20))
+  expect "{planned(need, 882, :squares(:whole), 42).plan}".ends_with(", exact")
 }
+
+test "a quotient of unsigned bytes uses the byte reciprocals" {
+  operation = Operation.divide(unsigned(8), unsigned(8))
+  pairs = [(200, 3), (128, 255), (255, 1)]
+  rough = planned(once(operation, :units(1)), 1149, :rough_reciprocals(:quarter), 38)
+  expect rough.plan.choices[0].error.units == 1
+  expect pairs.map(((a, b)) => rough.divide(0, a, b).value) == [67, 1, 255]
+
+  exact = planned(once(operation), 1149, :reciprocals(:quarter), 72)
+  expect pairs.map(((a, b)) => exact.divide(0, a, b).value) == [66, 0, 255]
+  _ = planned(once(operation, each(Tolerance.exact, :units(1))), 638, :shifting, 104)
+}
+
+test "a quotient by coarse logarithms stops at 127, in no more steps" {
+  calculator = planned(once(:divide(8, 8), :units(2)), 256, :logarithms(:coarse), 21)
+  expect calculator.plan.choices[0].error.units == 2
+  for a in [127, 126] { expect calculator.divide(0, a, 1) == answer_of(127, 3, 1, 0) }
+  for a in [-127, -128] {
+    expect calculator.divide(0, a, -1) == answer_of(127, 3, 3, 0)
+  }
+
+  expect calculator.divide(0, -128, 1).value == -128 and calculator.divide(0, 127, -1).value == -128
+  expect calculator.divide(0, 125, 1).value == 123
+}
+
+test "a quotient by fine logarithms stops at 127, signed or not" {
+  calculator = planned(once(:divide(8, 8), :units(1)), 384, :logarithms(:fine), 21)
+  expect calculator.plan.choices[0].error.units == 1
+  expect calculator.divide(0, 127, 1).value == 127 and calculator.divide(0, -128, -1).value == 127
+  expect calculator.divide(0, 126, 1).value == 126
+
+  need = once(:divide(unsigned(7), unsigned(7)), :units(1))
+  expect planned(need, 384, :logarithms(:fine), 15).divide(0, 127, 1).value == 127
+}
+
+test "an exact quotient can be 128, and so can a product by logarithms" {
+  expect calculator_for([once(:divide(8, 8))], 882).divide(0, -128, -1).value == 128
+  calculator = planned(once(:multiply(8, 8), :per_mille(20)), 882, :logarithms(:fine), 28)
+  expect calculator.multiply(0, 2, 64).value == 128 and calculator.multiply(0, 127, 1).value == 128
+}
+
+// Widths, and the calls that are refused.
 
 test "operands are accepted to the ends of their widths, and no further" {
   calculator = calculator_for(one_of_each(12, 4), each(0, 4096))
@@ -136,6 +235,45 @@ test "the narrowest width has -1 and 0, and the widest has an i32's range" {
   }
 }
 
+test "an unsigned operand is accepted from 0 to the top of its range, and no further" {
+  bits: Bits = each(1, 7, 8, 12, 31, 32)
+  (width, most) = (unsigned(bits), (1 << bits) - 1)
+  needs = [once(:multiply(width, 4)), once(:divide(4, width))]
+  calculator = calculator_for(needs, each(0, 4096))
+  expect calculator.multiply(0, 0, -8).value == 0
+  expect calculator.multiply(0, most, -8).value == -8 * most
+  expect calculator.divide(1, -8, most).value == -8 / most
+  for beyond in [most + 1, Int.max_value()] {
+    expect calculator.multiply(0, beyond, -1) fails :too_wide(_)
+    expect calculator.divide(1, -1, beyond) fails :too_wide(_)
+  }
+
+  for negative in [-1, -most, Int.min_value()] {
+    expect calculator.multiply(0, negative, 1) fails :negative_operand
+    expect calculator.divide(1, 1, negative) fails :negative_operand
+  }
+}
+
+test "an unsigned bit is 0 or 1" {
+  calculator = calculator_for([once(:square(unsigned(1)))], 0)
+  expect calculator.square(0, 0).value == 0 and calculator.square(0, 1).value == 1
+  expect calculator.square(0, 2) fails :too_wide(_)
+  expect calculator.square(0, -1) fails :negative_operand
+}
+
+test "a square of an unsigned word" {
+  calculator = planned(once(:square(unsigned(16))), 512, :squares(:whole), 76)
+  expect calculator.square(0, 65_535) == answer_of(4_294_836_225, 8, 10, 1)
+  expect calculator.square(0, 65_536) fails :too_wide(_)
+  expect calculator.square(0, -1) fails :negative_operand
+}
+
+test "a signed operand that's too far below zero is too wide, even beside an unsigned one" {
+  calculator = calculator_for([once(:multiply(8, unsigned(8)))], 0)
+  expect calculator.multiply(0, -129, 1) fails :too_wide(_)
+  expect calculator.multiply(0, -129, -1) fails :negative_operand
+}
+
 test "a call has to name a need for its own operation" {
   calculator = calculator_for(one_of_each(8, 8), 0)
   expect calculator.multiply(2, 1, 1) fails :wrong_operation(:divide(8, 8))
@@ -144,6 +282,16 @@ test "a call has to name a need for its own operation" {
   expect calculator.multiply(3, 1, 1) fails :no_such_need(3)
   expect calculator.square(-1, 1) fails :no_such_need(-1)
   expect calculator.divide(3, 1, 1) fails :no_such_need(3)
+}
+
+test "where several refusals apply, the first in their order is given" {
+  calculator = calculator_for([once(:divide(unsigned(8), unsigned(8)))], 0)
+  expect calculator.divide(1, -1, 0) fails :no_such_need(1)
+  expect calculator.multiply(0, -1, 0) fails :wrong_operation(_)
+  expect calculator.divide(0, -1, 0) fails :division_by_zero
+  expect calculator.divide(0, -1, 256) fails :negative_operand
+  expect calculator.divide(0, 256, -1) fails :negative_operand
+  expect calculator.divide(0, 256, 1) fails :too_wide(_)
 }
 
 test "refusals in words" {
@@ -156,6 +304,25 @@ test "refusals in words" {
     == "that need is to square unsigned 16 bits"
   expect "{Refusal.too_wide(:divide(unsigned(12), 4))}"
     == "an operand is too wide to divide unsigned 12 by 4 bits"
+}
+
+// The tables' runs.
+
+test "the tables that are built fit the spare memory" (spare_bytes: u16) {
+  needs = one_of_each(4, 4, :units(9)) + one_of_each(32, 16)
+  calculator = calculator_for(needs, spare_bytes % 2200)
+  built = Table.all.sum(table => calculator.runs(table).bytes())
+  expect built == calculator.plan.tables.bytes() and built <= spare_bytes % 2200
+}
+
+test "a product that's counted with no shifts needs none to find its entries" {
+  calculator = calculator_for([once(:multiply(8, 8))], 514)
+  expect calculator.multiply(0, 27, -100) == answer_of(-2700, 4, 8, 0)
+
+  // That's entry 127, which is 4032, less entry 73, which is 1332.
+  runs = calculator.runs(:quarter_squares)
+  expect runs.low[127] == 192 and runs.high[127] == 15
+  expect runs.low[73] == 52 and runs.high[73] == 5
 }
 
 test "a byte product has the runs of the lower quarter squares, and no others" {
@@ -208,135 +375,7 @@ test "a wide division by reciprocals has five runs" {
   expect calculator.divide(0, -30_147, 1) == answer_of(-30_147, 18, 50, 28)
 }
 
-test "an unsigned operand is accepted from 0 to the top of its range, and no further" {
-  bits: Bits = each(1, 7, 8, 12, 31, 32)
-  (width, most) = (unsigned(bits), (1 << bits) - 1)
-  needs = [once(:multiply(width, 4)), once(:divide(4, width))]
-  calculator = calculator_for(needs, each(0, 4096))
-  expect calculator.multiply(0, 0, -8).value == 0
-  expect calculator.multiply(0, most, -8).value == -8 * most
-  expect calculator.divide(1, -8, most).value == -8 / most
-  for beyond in [most + 1, Int.max_value()] {
-    expect calculator.multiply(0, beyond, -1) fails :too_wide(_)
-    expect calculator.divide(1, -1, beyond) fails :too_wide(_)
-  }
-
-  for negative in [-1, -most, Int.min_value()] {
-    expect calculator.multiply(0, negative, 1) fails :negative_operand
-    expect calculator.divide(1, 1, negative) fails :negative_operand
-  }
-}
-
-test "where several refusals apply, the first in their order is given" {
-  calculator = calculator_for([once(:divide(unsigned(8), unsigned(8)))], 0)
-  expect calculator.divide(1, -1, 0) fails :no_such_need(1)
-  expect calculator.multiply(0, -1, 0) fails :wrong_operation(_)
-  expect calculator.divide(0, -1, 0) fails :division_by_zero
-  expect calculator.divide(0, -1, 256) fails :negative_operand
-  expect calculator.divide(0, 256, -1) fails :negative_operand
-  expect calculator.divide(0, 256, 1) fails :too_wide(_)
-}
-
-test "a signed operand that's too far below zero is too wide, even beside an unsigned one" {
-  calculator = calculator_for([once(:multiply(8, unsigned(8)))], 0)
-  expect calculator.multiply(0, -129, 1) fails :too_wide(_)
-  expect calculator.multiply(0, -129, -1) fails :negative_operand
-}
-
-test "a product of unsigned bytes takes the upper squares, and no negations" {
-  need = once(:multiply(unsigned(8), unsigned(8)))
-  by_quarters = planned(need, 1022, :squares(:quarter), 31)
-  expect by_quarters.multiply(0, 255, 255) == answer_of(65_025, 4, 4, 0)
-  expect by_quarters.multiply(0, 200, 255) == answer_of(51_000, 4, 5, 0)
-  expect planned(need, each(1021, 512), :squares(:whole), 42).plan.tables.bytes() == 512
-  expect planned(need, 511, :shifting, 104).multiply(0, 255, 255) == answer_of(65_025, 0, 8, 16)
-}
-
-test "a mixed product negates only its signed operand and its result" {
-  needs = [once(:multiply(16, unsigned(8))), once(:multiply(8, unsigned(16)))]
-  expect planned(needs[0], 1022, :squares(:quarter), 83).multiply(0, -32_768, 255)
-    == answer_of(-8_355_840, 8, 17, 0)
-
-  calculator = calculator_for(needs, 1022)
-  text = "{calculator.plan}"
-  expect text.contains("\n  multiply 16 by unsigned 8 bits: quarter squares, in 83 cycles")
-  expect text.contains("\n  multiply 8 by unsigned 16 bits: quarter squares, in 80 cycles")
-  expect calculator.plan.tables.bytes() == 1022
-  expect calculator.multiply(1, -128, 65_535) == answer_of(-8_388_480, 8, 14, 0)
-}
-
-test "a square of an unsigned word" {
-  calculator = planned(once(:square(unsigned(16))), 512, :squares(:whole), 76)
-  expect calculator.square(0, 65_535) == answer_of(4_294_836_225, 8, 10, 1)
-  expect calculator.square(0, 65_536) fails :too_wide(_)
-  expect calculator.square(0, -1) fails :negative_operand
-}
-
-test "a quotient of unsigned bytes uses the byte reciprocals" {
-  operation = Operation.divide(unsigned(8), unsigned(8))
-  pairs = [(200, 3), (128, 255), (255, 1)]
-  rough = planned(once(operation, :units(1)), 1149, :rough_reciprocals(:quarter), 38)
-  expect rough.plan.choices[0].error.units == 1
-  expect pairs.map(((a, b)) => rough.divide(0, a, b).value) == [67, 1, 255]
-
-  exact = planned(once(operation), 1149, :reciprocals(:quarter), 72)
-  expect pairs.map(((a, b)) => exact.divide(0, a, b).value) == [66, 0, 255]
-  _ = planned(once(operation, each(Tolerance.exact, :units(1))), 638, :shifting, 104)
-}
-
-test "an unsigned counter can be divided" {
-  need = once(:divide(unsigned(32), unsigned(16)))
-  for calculator in [
-    planned(need, 0, :shifting, 1152),
-    planned(need, 1150, :reciprocals(:quarter), 770),
-  ] {
-    expect calculator.divide(0, 4_294_967_295, 65_535).value == 65_537
-    expect calculator.divide(0, 4_000_000_000, 40_001).value == 99_997
-    expect calculator.divide(0, -1, 0) fails :division_by_zero
-    expect calculator.divide(0, -1, 65_536) fails :negative_operand
-  }
-
-  mixed = calculator_for([once(:divide(unsigned(8), 8))], each(0, 639, 1149))
-  expect mixed.divide(0, 255, -1).value == -255
-}
-
-test "logarithms and the lower squares reach unsigned 7 bits, but not 8" {
-  narrow = Operation.multiply(unsigned(7), unsigned(7))
-  _ = planned(once(narrow), 514, :squares(:quarter), 31)
-  calculator = planned(once(narrow, :per_mille(20)), 882, :logarithms(:fine), 19)
-  expect "{calculator.plan}".ends_with("off by at most 286, and at most 2.0%")
-  expect calculator.multiply(0, 100, 100).value == 9931
-
-  need = once(:multiply(unsigned(8), unsigned(8)), :per_mille(20))
-  expect "{planned(need, 882, :squares(:whole), 42).plan}".ends_with(", exact")
-}
-
-test "the widest operands, by every method" {
-  (spare_bytes, method) =
-    each((0, Method.shifting), (512, :squares(:whole)), (1022, :squares(:quarter)))
-  needs = [once(:multiply(unsigned(32), 32)), once(:multiply(unsigned(32), unsigned(31)))]
-  calculator = calculator_for(needs, spare_bytes)
-  expect calculator.plan.choices.all(choice => choice.routine.method == method)
-  expect calculator.multiply(0, 4_294_967_295, -2_147_483_648).value == -9_223_372_034_707_292_160
-  expect calculator.multiply(1, 4_294_967_295, 2_147_483_647).value == 9_223_372_030_412_324_865
-
-  dividing = calculator_for([once(:divide(unsigned(32), unsigned(32)))], spare_bytes + 128)
-  expect dividing.divide(0, 4_294_967_295, 2_147_483_648).value == 1
-}
-
-test "an unsigned operand with its top bit clear costs what a signed one does" {
-  calculator = planned(once(:multiply(16, unsigned(12))), 0, :shifting, 428)
-  _ = planned(once(:multiply(16, 13)), 0, :shifting, 428)
-  expect calculator.multiply(0, -3, 4095).value == -12_285
-  expect calculator.multiply(0, -3, 4096) fails :too_wide(_)
-}
-
-test "an unsigned bit is 0 or 1" {
-  calculator = calculator_for([once(:square(unsigned(1)))], 0)
-  expect calculator.square(0, 0).value == 0 and calculator.square(0, 1).value == 1
-  expect calculator.square(0, 2) fails :too_wide(_)
-  expect calculator.square(0, -1) fails :negative_operand
-}
+// Images.
 
 test "an image has each run of upper squares right after the lower one" {
   image = calculator_for([once(:multiply(unsigned(8), unsigned(8)))], 512).image(0x2000)
@@ -391,14 +430,6 @@ test "the leading reciprocals begin halfway through a page" {
   expect "{image}".ends_with("\nleading_reciprocals_low = $8480")
 }
 
-test "an image may reach the last address, but not pass it" {
-  calculator = calculator_for([once(:multiply(unsigned(8), unsigned(8)))], 512)
-  image = calculator.image(0xfe00)
-  expect image.bytes.size == 512 and byte_at(image, 0xffff) == 254
-  expect calculator.image(each(0xfe01, 0xff00, 0xffff)) fails :outside_addresses
-  expect "{ImageRefusal.outside_addresses}" == "the image must lie within addresses 0 to 65535"
-}
-
 test "a plan with no tables has an empty image, which still has to start at an address" {
   calculator = calculator_for([once(:multiply(8, 8))], 0)
   image = calculator.image(65_535)
@@ -406,6 +437,16 @@ test "a plan with no tables has an empty image, which still has to start at an a
   for start in [-1, 65_536, Int.min_value(), Int.max_value()] {
     expect calculator.image(start) fails :outside_addresses
   }
+}
+
+// Images that are refused.
+
+test "an image may reach the last address, but not pass it" {
+  calculator = calculator_for([once(:multiply(unsigned(8), unsigned(8)))], 512)
+  image = calculator.image(0xfe00)
+  expect image.bytes.size == 512 and byte_at(image, 0xffff) == 254
+  expect calculator.image(each(0xfe01, 0xff00, 0xffff)) fails :outside_addresses
+  expect "{ImageRefusal.outside_addresses}" == "the image must lie within addresses 0 to 65535"
 }
 
 test "an image whose gaps would overrun the spare memory is refused, and its plan still works" {
@@ -427,6 +468,8 @@ test "addresses are refused before size, and only the image has to lie within th
   expect calculator_for(needs, 514).image(each(-1, 0xfd00)) fails :outside_addresses
   expect calculator_for(needs, 1 << 56).image(0xfc00).bytes.size == 769
 }
+
+// Plans for an address.
 
 test "a plan for an address has an image there, where the plan with no address has none" {
   planner = Planner(first_needs)
@@ -458,6 +501,18 @@ test "a plan that already has an image at an address is the plan for that addres
   expect Calculator(plan).image(0x2000).bytes.size == 896
 }
 
+test "a plan for an address gets a table once the last byte of its image fits" {
+  (spare_bytes, method, cycles) = each(
+    (769, Method.squares(:quarter), 40),
+    (768, :squares(:whole), 51),
+    (385, :squares(:whole), 51),
+    (384, :shifting, 110),
+  )
+
+  plan = Planner([once(:multiply(8, 8))]).plan_at(spare_bytes, 0x2000)
+  expect methods_of(plan) == [method] and plan.cycles == cycles
+}
+
 test "a plan for an address stops at the last one, however much memory is spare" {
   spare_bytes = each(1024, 1 << 56)
   plan = Planner(first_needs).plan_at(spare_bytes, 0xfe00)
@@ -474,44 +529,4 @@ test "planning is refused only for a start that isn't an address" {
   for start in [-1, 65_536, Int.min_value(), Int.max_value()] {
     expect planner.plan_at(1024, start) fails :outside_addresses
   }
-}
-
-test "a plan for an address gets a table once the last byte of its image fits" {
-  (spare_bytes, method, cycles) = each(
-    (769, Method.squares(:quarter), 40),
-    (768, :squares(:whole), 51),
-    (385, :squares(:whole), 51),
-    (384, :shifting, 110),
-  )
-
-  plan = Planner([once(:multiply(8, 8))]).plan_at(spare_bytes, 0x2000)
-  expect methods_of(plan) == [method] and plan.cycles == cycles
-}
-
-test "a quotient by coarse logarithms stops at 127, in no more steps" {
-  calculator = planned(once(:divide(8, 8), :units(2)), 256, :logarithms(:coarse), 21)
-  expect calculator.plan.choices[0].error.units == 2
-  for a in [127, 126] { expect calculator.divide(0, a, 1) == answer_of(127, 3, 1, 0) }
-  for a in [-127, -128] {
-    expect calculator.divide(0, a, -1) == answer_of(127, 3, 3, 0)
-  }
-
-  expect calculator.divide(0, -128, 1).value == -128 and calculator.divide(0, 127, -1).value == -128
-  expect calculator.divide(0, 125, 1).value == 123
-}
-
-test "a quotient by fine logarithms stops at 127, signed or not" {
-  calculator = planned(once(:divide(8, 8), :units(1)), 384, :logarithms(:fine), 21)
-  expect calculator.plan.choices[0].error.units == 1
-  expect calculator.divide(0, 127, 1).value == 127 and calculator.divide(0, -128, -1).value == 127
-  expect calculator.divide(0, 126, 1).value == 126
-
-  need = once(:divide(unsigned(7), unsigned(7)), :units(1))
-  expect planned(need, 384, :logarithms(:fine), 15).divide(0, 127, 1).value == 127
-}
-
-test "an exact quotient can be 128, and so can a product by logarithms" {
-  expect calculator_for([once(:divide(8, 8))], 882).divide(0, -128, -1).value == 128
-  calculator = planned(once(:multiply(8, 8), :per_mille(20)), 882, :logarithms(:fine), 28)
-  expect calculator.multiply(0, 2, 64).value == 128 and calculator.multiply(0, 127, 1).value == 128
 }
