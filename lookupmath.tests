@@ -132,6 +132,24 @@ test "an unsigned operand with its top bit clear costs what a signed one does" {
   expect calculator.multiply(0, -3, 4096) fails :too_wide(_)
 }
 
+test "a product by shifting goes through the bits of its shorter operand, or else its second" {
+  expect calculator_for([once(:multiply(8, 16))], 0).multiply(0, 127, 256)
+    == answer_of(32_512, 0, 14, 24)
+  expect calculator_for([once(:multiply(16, 8))], 0).multiply(0, 256, 127)
+    == answer_of(32_512, 0, 14, 24)
+
+  of_bytes = calculator_for([once(:multiply(8, 8))], 0)
+  expect of_bytes.multiply(0, 127, 1) == answer_of(127, 0, 1, 16)
+  expect of_bytes.multiply(0, 1, 127) == answer_of(127, 0, 7, 16)
+}
+
+test "a divisor with more bytes than its dividend takes no steps but for the signs" {
+  calculator = calculator_for([once(:divide(8, 24))], 1024)
+  expect methods_of(calculator.plan) == [:reciprocals(:whole)]
+  expect calculator.divide(0, 100, 300) == answer_of(0, 0, 0, 0)
+  expect calculator.divide(0, -100, 300) == answer_of(0, 0, 2, 0)
+}
+
 // Approximate answers.
 
 test "the stated error is the worst that the calculator really makes" {
@@ -203,7 +221,25 @@ test "an exact quotient can be 128, and so can a product by logarithms" {
   expect calculator.multiply(0, 2, 64).value == 128 and calculator.multiply(0, 127, 1).value == 128
 }
 
+test "a quotient stops at 127 where a product by the same logarithms doesn't" {
+  needs = [once(:divide(8, 8), :units(2)), once(:multiply(8, 8), :per_mille(20))]
+  calculator = calculator_for(needs, 4096)
+  expect methods_of(calculator.plan) == [:logarithms(:fine), :logarithms(:fine)]
+  expect calculator.plan.tables.bytes() == 882 and calculator.plan.cycles == 49
+  expect calculator.divide(0, 127, 1).value == 127 and calculator.multiply(1, 127, 1).value == 128
+}
+
 // Widths, and the calls that are refused.
+
+test "an operation gives its operands back" {
+  operation = Operation.divide(12, unsigned(12))
+  (first, second) = operation.operands()
+  expect "{first}" == "12" and not first.is_unsigned()
+  expect first.least() == -2048 and first.most() == 2047
+  expect "{second}" == "unsigned 12" and second.is_unsigned()
+  expect second.least() == 0 and second.most() == 4095
+  expect first.bits() == 12 and second.bits() == 12 and operation.widths() == (12, 12)
+}
 
 test "operands are accepted to the ends of their widths, and no further" {
   calculator = calculator_for(one_of_each(12, 4), each(0, 4096))
@@ -493,6 +529,23 @@ test "a plan for an address has an image there, where the plan with no address h
   expect Calculator(planner.plan(1024)).image(0x2010) fails :too_large(1136)
 }
 
+test "a plan for an address gives up the reciprocals that its image has no room for" {
+  planner = Planner(unsigned_needs)
+  plan = planner.plan_at(1200, 0xc080)
+  expect plan.cycles == 21_800 and methods_of(plan) == [:squares(:quarter), :shifting]
+
+  image = Calculator(plan).image(0xc080)
+  expect image.bytes.size == 1151
+  expect "{image}" == """
+    quarter_squares_low = $C100
+    upper_quarter_squares_low = $C201
+    quarter_squares_high = $C300
+    upper_quarter_squares_high = $C401
+    """
+
+  expect Calculator(planner.plan(1200)).image(0xc080) fails :too_large(1281)
+}
+
 test "a plan that already has an image at an address is the plan for that address" {
   planner = Planner(first_needs)
   plan = planner.plan_at(1024, 0x2000)
@@ -511,6 +564,35 @@ test "a plan for an address gets a table once the last byte of its image fits" {
 
   plan = Planner([once(:multiply(8, 8))]).plan_at(spare_bytes, 0x2000)
   expect methods_of(plan) == [method] and plan.cycles == cycles
+}
+
+test "a plan for an address gets the coarse logarithms once their image fits" {
+  planner = Planner([once(:multiply(8, 8), :per_mille(56))])
+  plan = planner.plan_at(765, 0x4000)
+  expect methods_of(plan) == [:logarithms(:coarse)] and plan.cycles == 28
+
+  image = Calculator(plan).image(0x4000)
+  expect image.bytes.size == 765
+  expect "{image}" == """
+    coarse_logs_low = $4001
+    coarse_antilogs_low = $4100
+    upper_coarse_antilogs_low = $4180
+    upper_coarse_antilogs_high = $4280
+    """
+
+  smaller = planner.plan_at(764, 0x4000)
+  expect methods_of(smaller) == [:squares(:whole)] and smaller.cycles == 51
+}
+
+test "a plan remembers its spare memory, but not its address" {
+  planner = Planner([once(:multiply(8, 8))])
+  calculator = Calculator(planner.plan_at(385, 0x2000))
+  expect calculator.image(each(0x2000, 0x4000)).bytes.size == 385
+  expect calculator.image(0x2001) fails :too_large(640)
+  expect calculator.image(0x1fff) fails :too_large(386)
+  expect planner.plan_at(1024, 0x2000) == planner.plan_at(1024, 0x30f0)
+  expect planner.plan(514).choices == planner.plan(600).choices
+  expect planner.plan(514) != planner.plan(600)
 }
 
 test "a plan for an address stops at the last one, however much memory is spare" {
