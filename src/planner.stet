@@ -3,6 +3,8 @@
 // Needs only affect each other through the tables that they share. Once the set of tables is fixed,
 // each simply takes its quickest offer within that set. So the search is over sets of tables, and
 // its time grows only in step with the number of needs. It's made once, for all sizes of memory.
+part proofs/whole_ladder, proofs/best_at_address, proofs/unsigned_plans
+
 import ./image { ImageRefusal, fewer_tables_fit, has_image, image_fits, image_holds_tables }
 import ./offers { Measurements, Menu, Need, Offer, Prices, has_offer_as_good }
 import ./tables { Table, TableSet }
@@ -23,64 +25,6 @@ pub Planner is Equal
 // A set of tables, with its size and the cycles of the quickest plan that it allows.
 data Rung { tables: TableSet, bytes: Int, cycles: i128 }
 
-spec fn Rung.is_priced(self, menus: [Menu]) -> Bool {
-  @bytes == @tables.bytes() and @cycles == least_cycles(menus, @tables)
-}
-
-// The order in which ties are settled.
-spec fn Rung.is_no_later_than(self, other: Rung) -> Bool {
-  (@bytes, @cycles, @tables.bits) <= (other.bytes, other.cycles, other.tables.bits)
-}
-
-spec fn is_in_order(rungs: [Rung]) -> Bool {
-  every j in 0..rungs.size {
-    every i in 0..j { rungs[i].is_no_later_than(rungs[j]) }
-  }
-}
-
-// Every set of tables has a part that's among the rungs, and is just as quick.
-spec fn are_rungs(rungs: [Rung], menus: [Menu]) -> Bool {
-  is_in_order(rungs)
-    and every rung in rungs { rung.is_priced(menus) }
-    and every tables: TableSet { has_part_of(rungs, tables, least_cycles(menus, tables)) }
-}
-
-spec fn has_part_of(rungs: [Rung], tables: TableSet, cycles: Int) -> Bool {
-  any rung in rungs { tables.has_all(rung.tables) and rung.cycles <= cycles }
-}
-
-// Each of a ladder's rungs is the first of these to be so quick.
-spec fn is_taken_from(ladder: [Rung], rungs: [Rung]) -> Bool {
-  every rung in ladder {
-    rungs.has(rung) and every other in rungs {
-      if other.cycles <= rung.cycles { rung.is_no_later_than(other) }
-    }
-  }
-}
-
-// Each rung is quicker than those below it, and every set of tables is matched by one.
-spec fn is_ladder(ladder: [Rung], menus: [Menu]) -> Bool {
-  ladder.size > 0
-    and ladder[0].bytes == 0
-    and every rung in ladder { rung.is_priced(menus) }
-    and is_climbing(ladder)
-    and every tables: TableSet {
-      is_matched(ladder, tables.bytes(), least_cycles(menus, tables))
-    }
-}
-
-spec fn is_climbing(ladder: [Rung]) -> Bool {
-  every j in 0..ladder.size {
-    every i in 0..j {
-      ladder[i].bytes <= ladder[j].bytes and ladder[i].cycles > ladder[j].cycles
-    }
-  }
-}
-
-spec fn is_matched(rungs: [Rung], bytes: Int, cycles: Int) -> Bool {
-  any rung in rungs { rung.bytes <= bytes and rung.cycles <= cycles }
-}
-
 pub type Plan {
   pub readonly choices: List<Offer>,  // One for each need, in the same order.
   pub readonly tables: TableSet,
@@ -100,10 +44,6 @@ Plan is Shown {
   }
 }
 
-pub spec fn total_cycles(choices: [Offer]) -> Int {
-  choices.sum(choice => choice.need.calls * choice.cycles)
-}
-
 pub fn Planner.new(needs: [Need], prices: Prices = Prices {}) -> Planner {
   claim result.menus.size == needs.size
   claim every at, menu in result.menus {
@@ -116,13 +56,6 @@ pub fn Planner.new(needs: [Need], prices: Prices = Prices {}) -> Planner {
   ladder = keep_quicker(rungs)
   proof ladder_is_whole(ladder, rungs, menus)
   Planner { menus, rungs, ladder }
-}
-
-// Whether there's one of each need's offers, in order, and a set has all of their tables.
-pub spec fn Planner.is_combination(self, choices: [Offer], tables: TableSet) -> Bool {
-  choices.size == @menus.size and every at, choice in choices {
-    @menus[at].offers.has(choice) and tables.has_all(choice.tables)
-  }
 }
 
 // Returns the quickest plan that fits, and among those, one with the fewest bytes.
@@ -216,63 +149,6 @@ fn Planner.plan_with(self, rung: Rung, spare_bytes: Size) -> Plan {
   Plan { choices, tables: rung.tables, cycles: rung.cycles, spare_bytes }
 }
 
-// Declaring operands unsigned never gives a slower plan than declaring them signed and a bit wider.
-pub proof fn Planner.is_never_slower_than(
-  self,
-  signed: Planner,
-  prices: Prices,
-  spare_bytes: Size,
-) {
-  require @is_unsigned_form_of(signed, prices)
-  claim @plan(spare_bytes).cycles <= signed.plan(spare_bytes).cycles
-
-  @is_as_quick_with(signed.plan(spare_bytes), signed, prices)
-}
-
-// Nor does it when both are planned for an address.
-pub proof fn Planner.is_never_slower_at(
-  self,
-  signed: Planner,
-  prices: Prices,
-  spare_bytes: Size,
-  start: u16,
-) {
-  require @is_unsigned_form_of(signed, prices)
-  claim @plan_at(spare_bytes, start).cycles <= signed.plan_at(spare_bytes, start).cycles
-
-  @is_as_quick_with(signed.plan_at(spare_bytes, start), signed, prices)
-}
-
-// The other planner's tables would serve this one's needs at least as quickly.
-proof fn Planner.is_as_quick_with(self, rival: Plan, signed: Planner, prices: Prices) {
-  require @is_unsigned_form_of(signed, prices), signed.is_combination(rival.choices, rival.tables)
-  claim least_cycles(@menus, rival.tables) <= rival.cycles
-
-  prove every at, menu in @menus {
-    quickest(menu, rival.tables).cycles <= rival.choices[at].cycles
-      and menu.need.calls == rival.choices[at].need.calls
-  } by {
-    prove signed.menus[at].offers.has(rival.choices[at])
-    prove rival.tables.has_all(rival.choices[at].tables)
-    has_offer_as_good(menu, rival.choices[at])
-  }
-
-  each_is_as_quick(@menus, rival.tables, rival.choices)
-}
-
-pub spec fn Planner.is_unsigned_form_of(self, signed: Planner, prices: Prices) -> Bool {
-  @menus.size == signed.menus.size
-    and @is_priced_at(prices)
-    and signed.is_priced_at(prices)
-    and every at, menu in @menus { menu.need.is_unsigned_form_of(signed.menus[at].need) }
-}
-
-pub spec fn Planner.is_priced_at(self, prices: Prices) -> Bool {
-  every menu in @menus {
-    every offer in menu.offers { offer.prices == prices }
-  }
-}
-
 // Returns the sets from the smallest up. Of two that are as large, the quicker comes first, or else
 // the one with the lower bits.
 fn rungs_for(menus: [Menu]) -> List<Rung> {
@@ -306,53 +182,6 @@ fn keep_quicker(rungs: [Rung]) -> List<Rung> {
   ladder
 }
 
-proof fn ladder_is_whole(ladder: [Rung], rungs: [Rung], menus: [Menu]) {
-  require are_rungs(rungs, menus), is_climbing(ladder), is_taken_from(ladder, rungs)
-  require every rung in rungs { is_matched(ladder, rung.bytes, rung.cycles) }
-  claim is_ladder(ladder, menus)
-
-  prove every tables: TableSet {
-    is_matched(ladder, tables.bytes(), least_cycles(menus, tables))
-  } by {
-    prove every rung in rungs {
-      if tables.has_all(rung.tables) { rung.bytes <= tables.bytes() }
-    } by {
-      part_is_smaller(rung.tables, tables)
-    }
-  }
-
-  prove is_matched(ladder, TableSet {}.bytes(), least_cycles(menus, TableSet {}))
-}
-
-// A set that has an image has a part among the rungs, and that part has an image too.
-proof fn part_fits_too(
-  rungs: [Rung],
-  fitting: [Rung],
-  menus: [Menu],
-  tables: TableSet,
-  start: Int,
-  spare_bytes: Int,
-) {
-  require are_rungs(rungs, menus), has_image(tables, start, spare_bytes)
-  require every rung in rungs {
-    if has_image(rung.tables, start, spare_bytes) { fitting.has(rung) }
-  }
-
-  claim is_matched(fitting, tables.bytes(), least_cycles(menus, tables))
-
-  prove every rung in rungs {
-    if tables.has_all(rung.tables) { fitting.has(rung) and rung.bytes <= tables.bytes() }
-  } by {
-    part_is_smaller(rung.tables, tables)
-    fewer_tables_fit(rung.tables, tables, start, spare_bytes)
-  }
-}
-
-proof fn part_is_smaller(part: TableSet, tables: TableSet) {
-  require tables.has_all(part)
-  claim part.bytes() <= tables.bytes()
-}
-
 // Any other set has a table that no offer can use, and is just as quick without it. That leaves a
 // few hundred sets at most.
 fn unions_of_offers(menus: [Menu]) -> List<TableSet> {
@@ -368,41 +197,6 @@ fn unions_of_offers(menus: [Menu]) -> List<TableSet> {
   }
 
   unions.sets
-}
-
-spec fn has_every_union(sets: [TableSet], menus: [Menu]) -> Bool {
-  is_closed(sets) and every menu in menus {
-    every offer in menu.offers { sets.has(offer.tables) }
-  }
-}
-
-// The tables that the quickest offers within a set really use.
-spec fn used(menus: [Menu], tables: TableSet) -> TableSet {
-  claim tables.has_all(result)
-  claim every menu in menus { result.has_all(quickest(menu, tables).tables) }
-
-  last = menus.last() else return TableSet {}
-  used(menus[..menus.size - 1], tables).union(quickest(last, tables).tables)
-}
-
-proof fn used_is_listed(menus: [Menu], sets: [TableSet], tables: TableSet) {
-  require has_every_union(sets, menus)
-  claim sets.has(used(menus, tables))
-
-  if menus.size > 0 { used_is_listed(menus[..menus.size - 1], sets, tables) }
-}
-
-proof fn used_is_as_good(menus: [Menu], sets: [TableSet], tables: TableSet) {
-  require has_every_union(sets, menus)
-
-  spec fewer = used(menus, tables)
-  claim sets.has(fewer) and tables.has_all(fewer)
-  claim least_cycles(menus, fewer) <= least_cycles(menus, tables)
-
-  used_is_listed(menus, sets, tables)
-  prove every menu in menus {
-    quickest(menu, fewer).cycles <= quickest(menu, tables).cycles
-  }
 }
 
 fn cycles_with(menus: [Menu], tables: TableSet) -> i128 {
@@ -433,24 +227,59 @@ fn quickest(menu: Menu, tables: TableSet) -> read Offer {
   menu.offers[best]
 }
 
+// The rest is for claims, including a caller's own.
+
+// Whether there's one of each need's offers, in order, and a set has all of their tables.
+pub spec fn Planner.is_combination(self, choices: [Offer], tables: TableSet) -> Bool {
+  choices.size == @menus.size and every at, choice in choices {
+    @menus[at].offers.has(choice) and tables.has_all(choice.tables)
+  }
+}
+
+pub spec fn total_cycles(choices: [Offer]) -> Int {
+  choices.sum(choice => choice.need.calls * choice.cycles)
+}
+
 spec fn least_cycles(menus: [Menu], tables: TableSet) -> Int {
   menus.sum(menu => menu.need.calls * quickest(menu, tables).cycles)
 }
 
-proof fn none_is_quicker(menus: [Menu], tables: TableSet, choices: [Offer]) {
-  claim if choices.size == menus.size and every at, choice in choices {
-    menus[at].offers.has(choice) and tables.has_all(choice.tables)
-  } {
-    least_cycles(menus, tables) <= total_cycles(choices)
-  }
+// Declaring operands unsigned never gives a slower plan than declaring them signed and a bit wider.
+pub proof fn Planner.is_never_slower_than(
+  self,
+  signed: Planner,
+  prices: Prices,
+  spare_bytes: Size,
+) {
+  require @is_unsigned_form_of(signed, prices)
+  claim @plan(spare_bytes).cycles <= signed.plan(spare_bytes).cycles
+
+  @is_as_quick_with(signed.plan(spare_bytes), signed, prices)
 }
 
-proof fn each_is_as_quick(menus: [Menu], tables: TableSet, choices: [Offer]) {
-  require choices.size == menus.size
-  require every at, menu in menus {
-    quickest(menu, tables).cycles <= choices[at].cycles
-      and menu.need.calls == choices[at].need.calls
-  }
+// Nor does it when both are planned for an address.
+pub proof fn Planner.is_never_slower_at(
+  self,
+  signed: Planner,
+  prices: Prices,
+  spare_bytes: Size,
+  start: u16,
+) {
+  require @is_unsigned_form_of(signed, prices)
+  claim @plan_at(spare_bytes, start).cycles <= signed.plan_at(spare_bytes, start).cycles
 
-  claim least_cycles(menus, tables) <= total_cycles(choices)
+  @is_as_quick_with(signed.plan_at(spare_bytes, start), signed, prices)
+}
+
+pub spec fn Planner.is_unsigned_form_of(self, signed: Planner, prices: Prices) -> Bool {
+  @menus.size == signed.menus.size
+    and @is_priced_at(prices)
+    and signed.is_priced_at(prices)
+    and every at, menu in @menus { menu.need.is_unsigned_form_of(signed.menus[at].need) }
+}
+
+pub spec fn Planner.is_priced_at(self, prices: Prices) -> Bool {
+  every menu in @menus {
+    every offer in menu.offers { offer.prices == prices }
+  }
 }
