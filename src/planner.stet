@@ -2,7 +2,7 @@
 //
 // Needs only affect each other through the tables that they share. Once the set of tables is fixed,
 // each simply takes its quickest offer within that set. So the search is over sets of tables, and
-// its time grows only in step with the number of needs. It's made once, for all sizes of memory.
+// its time grows only in step with the number of needs.
 part proofs/whole_ladder, proofs/best_at_address, proofs/unsigned_plans
 
 import ./image { ImageRefusal, fewer_tables_fit, has_image, image_fits, image_holds_tables }
@@ -10,20 +10,24 @@ import ./offers { Measurements, Menu, Need, Offer, Prices, has_offer_as_good }
 import ./tables { Table, TableSet }
 import ./unions { Unions, is_closed }
 
-// Has the offers for each need, and the sets of tables that are worth having, so that trying
-// another size of memory measures and searches nothing again.
+// Measures every offer and prices every candidate once, for all sizes of memory. After that, `plan`
+// looks a size up on the ladder, and `plan_at` takes one pass over the candidates.
 pub type Planner {
   pub readonly menus: List<Menu>,
-  rungs: List<Rung>,   // Every set that some combination of offers takes.
-  ladder: List<Rung>,  // Those that can win when only the tables' bytes count.
+
+  // Every set of tables that some combination of offers takes, from the smallest up.
+  candidates: List<Candidate>,
+
+  // Its rungs are the candidates that can win when only the tables' bytes count.
+  ladder: List<Candidate>,
 }
-  claim are_rungs(@rungs, @menus)
-  claim is_ladder(@ladder, @menus) and is_taken_from(@ladder, @rungs)
+  claim are_candidates(@candidates, @menus)
+  claim is_ladder(@ladder, @menus) and is_taken_from(@ladder, @candidates)
 
 pub Planner is Equal
 
 // A set of tables, with its size and the cycles of the quickest plan that it allows.
-data Rung { tables: TableSet, bytes: Int, cycles: i128 }
+data Candidate { tables: TableSet, bytes: Int, cycles: i128 }
 
 pub type Plan {
   pub readonly choices: List<Offer>,  // One for each need, in the same order.
@@ -52,10 +56,10 @@ pub fn Planner.new(needs: [Need], prices: Prices = Prices {}) -> Planner {
 
   var measurements = Measurements.new(), menus = List<Menu>()
   for need in needs { menus.push(Menu.new(need, prices, edit measurements)) }
-  rungs = rungs_for(menus)
-  ladder = keep_quicker(rungs)
-  proof ladder_is_whole(ladder, rungs, menus)
-  Planner { menus, rungs, ladder }
+  candidates = candidates_for(menus)
+  ladder = ladder_from(candidates)
+  proof ladder_is_whole(ladder, candidates, menus)
+  Planner { menus, candidates, ladder }
 }
 
 // Returns the quickest plan that fits, and among those, one with the fewest bytes.
@@ -113,31 +117,35 @@ pub fn Planner.plan_at(self, spare_bytes: Size, start: Int) -> Plan fails ImageR
   claim terminates
 
   address = u16.of(start) else fail :outside_addresses
-
-  // The ladder won't do, as a set that's both larger and slower may still have a smaller image.
-  fitting = @rungs.filter(rung => image_fits(rung.tables, address, spare_bytes))
-  ladder = keep_quicker(fitting)
-  prove every tables: TableSet {
-    if has_image(tables, start, spare_bytes) {
-      is_matched(fitting, tables.bytes(), least_cycles(@menus, tables))
-    }
-  } by {
-    part_fits_too(@rungs, fitting, @menus, tables, start, spare_bytes)
-  }
-
-  // The empty set always fits, so there's a last rung.
-  prove has_image(TableSet {}, start, spare_bytes)
-  best = ladder[ladder.size - 1]
-  prove fitting.has(best) and @rungs.has(best) and has_image(best.tables, start, spare_bytes)
-  prove every rung in fitting { (best.cycles, best.bytes) <= (rung.cycles, rung.bytes) }
-  proof image_holds_tables(best.tables, start, spare_bytes)
+  best = @quickest_at(address, spare_bytes)
+  proof best_at_address(self, best, start, spare_bytes)
   @plan_with(best, spare_bytes)
 }
 
-fn Planner.plan_with(self, rung: Rung, spare_bytes: Size) -> Plan {
-  proved require rung.is_priced(@menus)
+// The ladder won't do here, as a set that's both larger and slower may still have a smaller image.
+// Among candidates that are equally quick, it returns the first.
+fn Planner.quickest_at(self, start: u16, spare_bytes: Size) -> Candidate {
+  claim result.is_best_of(@candidates, start, spare_bytes) and @candidates.has(result)
 
-  choices = @menus.map(menu => quickest(menu, rung.tables))
+  var best = @ladder[0]  // It has no tables, so it fits anywhere.
+  for at, candidate in @candidates {
+    invariant best.is_best_of(@candidates[..at], start, spare_bytes) and @candidates.has(best)
+    invariant every later in @candidates[at..] { best.is_no_later_than(later) }
+
+    if candidate.cycles < best.cycles and image_fits(candidate.tables, start, spare_bytes) {
+      best = candidate
+    }
+  }
+
+  best
+}
+
+fn Planner.plan_with(self, candidate: Candidate, spare_bytes: Size) -> Plan {
+  proved require candidate.is_priced(@menus)
+
+  choices = @menus.map(menu => quickest(menu, candidate.tables))
+
+  // So the best set of tables gives the best combination of offers, as `plan` and `plan_at` claim.
   prove every other: TableSet {
     every others: List<Offer> {
       if @is_combination(others, other) { least_cycles(@menus, other) <= total_cycles(others) }
@@ -146,37 +154,37 @@ fn Planner.plan_with(self, rung: Rung, spare_bytes: Size) -> Plan {
     none_is_quicker(@menus, other, others)
   }
 
-  Plan { choices, tables: rung.tables, cycles: rung.cycles, spare_bytes }
+  Plan { choices, tables: candidate.tables, cycles: candidate.cycles, spare_bytes }
 }
 
 // Returns the sets from the smallest up. Of two that are as large, the quicker comes first, or else
 // the one with the lower bits.
-fn rungs_for(menus: [Menu]) -> List<Rung> {
-  claim are_rungs(result, menus)
+fn candidates_for(menus: [Menu]) -> List<Candidate> {
+  claim are_candidates(result, menus)
 
   unions = unions_of_offers(menus)
-  var rungs = unions.map(tables => {
-    Rung { tables, bytes: tables.bytes(), cycles: cycles_with(menus, tables) }
+  var candidates = unions.map(tables => {
+    Candidate { tables, bytes: tables.bytes(), cycles: cycles_with(menus, tables) }
   })
 
-  prove every tables: TableSet { has_part_of(rungs, tables, least_cycles(menus, tables)) } by {
+  prove every tables: TableSet { has_part_of(candidates, tables, least_cycles(menus, tables)) } by {
     used_is_as_good(menus, unions, tables)
   }
 
-  rungs.sort_by(rung => (rung.bytes, rung.cycles, rung.tables.bits))
-  rungs
+  candidates.sort_by(candidate => (candidate.bytes, candidate.cycles, candidate.tables.bits))
+  candidates
 }
 
-// Keeps each rung that's quicker than all of those before it.
-fn keep_quicker(rungs: [Rung]) -> List<Rung> {
-  proved require is_in_order(rungs)
-  claim is_climbing(result) and is_taken_from(result, rungs)
-  claim every rung in rungs { is_matched(result, rung.bytes, rung.cycles) }
+// Keeps each candidate that's quicker than all of those before it.
+fn ladder_from(candidates: [Candidate]) -> List<Candidate> {
+  proved require is_in_order(candidates)
+  claim is_climbing(result) and is_taken_from(result, candidates)
+  claim every candidate in candidates { is_matched(result, candidate.bytes, candidate.cycles) }
 
-  var ladder = List<Rung>()
-  for rung in rungs {
-    if ladder.last() is some(below) and below.cycles <= rung.cycles { continue }
-    ladder.push(rung)
+  var ladder = List<Candidate>()
+  for candidate in candidates {
+    if ladder.last() is some(below) and below.cycles <= candidate.cycles { continue }
+    ladder.push(candidate)
   }
 
   ladder

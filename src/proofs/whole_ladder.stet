@@ -2,43 +2,45 @@
 // rungs.
 part of planner
 
-spec fn Rung.is_priced(self, menus: [Menu]) -> Bool {
+spec fn Candidate.is_priced(self, menus: [Menu]) -> Bool {
   @bytes == @tables.bytes() and @cycles == least_cycles(menus, @tables)
 }
 
 // The order in which ties are settled.
-spec fn Rung.is_no_later_than(self, other: Rung) -> Bool {
+spec fn Candidate.is_no_later_than(self, other: Candidate) -> Bool {
   (@bytes, @cycles, @tables.bits) <= (other.bytes, other.cycles, other.tables.bits)
 }
 
-spec fn is_in_order(rungs: [Rung]) -> Bool {
-  every j in 0..rungs.size {
-    every i in 0..j { rungs[i].is_no_later_than(rungs[j]) }
+spec fn is_in_order(candidates: [Candidate]) -> Bool {
+  every j in 0..candidates.size {
+    every i in 0..j { candidates[i].is_no_later_than(candidates[j]) }
   }
 }
 
-// Every set of tables has a part that's among the rungs, and is just as quick.
-spec fn are_rungs(rungs: [Rung], menus: [Menu]) -> Bool {
-  is_in_order(rungs)
-    and every rung in rungs { rung.is_priced(menus) }
-    and every tables: TableSet { has_part_of(rungs, tables, least_cycles(menus, tables)) }
+// Every set of tables has a part that's among the candidates, and is just as quick.
+spec fn are_candidates(candidates: [Candidate], menus: [Menu]) -> Bool {
+  is_in_order(candidates)
+    and every candidate in candidates { candidate.is_priced(menus) }
+    and every tables: TableSet { has_part_of(candidates, tables, least_cycles(menus, tables)) }
 }
 
-spec fn has_part_of(rungs: [Rung], tables: TableSet, cycles: Int) -> Bool {
-  any rung in rungs { tables.has_all(rung.tables) and rung.cycles <= cycles }
+spec fn has_part_of(candidates: [Candidate], tables: TableSet, cycles: Int) -> Bool {
+  any candidate in candidates {
+    tables.has_all(candidate.tables) and candidate.cycles <= cycles
+  }
 }
 
-// Each of a ladder's rungs is the first of these to be so quick.
-spec fn is_taken_from(ladder: [Rung], rungs: [Rung]) -> Bool {
+// Each of a ladder's rungs is the first candidate to be so quick.
+spec fn is_taken_from(ladder: [Candidate], candidates: [Candidate]) -> Bool {
   every rung in ladder {
-    rungs.has(rung) and every other in rungs {
+    candidates.has(rung) and every other in candidates {
       if other.cycles <= rung.cycles { rung.is_no_later_than(other) }
     }
   }
 }
 
 // Each rung is quicker than those below it, and every set of tables is matched by one.
-spec fn is_ladder(ladder: [Rung], menus: [Menu]) -> Bool {
+spec fn is_ladder(ladder: [Candidate], menus: [Menu]) -> Bool {
   ladder.size > 0
     and ladder[0].bytes == 0
     and every rung in ladder { rung.is_priced(menus) }
@@ -48,7 +50,7 @@ spec fn is_ladder(ladder: [Rung], menus: [Menu]) -> Bool {
     }
 }
 
-spec fn is_climbing(ladder: [Rung]) -> Bool {
+spec fn is_climbing(ladder: [Candidate]) -> Bool {
   every j in 0..ladder.size {
     every i in 0..j {
       ladder[i].bytes <= ladder[j].bytes and ladder[i].cycles > ladder[j].cycles
@@ -56,8 +58,8 @@ spec fn is_climbing(ladder: [Rung]) -> Bool {
   }
 }
 
-spec fn is_matched(rungs: [Rung], bytes: Int, cycles: Int) -> Bool {
-  any rung in rungs { rung.bytes <= bytes and rung.cycles <= cycles }
+spec fn is_matched(candidates: [Candidate], bytes: Int, cycles: Int) -> Bool {
+  any candidate in candidates { candidate.bytes <= bytes and candidate.cycles <= cycles }
 }
 
 spec fn has_every_union(sets: [TableSet], menus: [Menu]) -> Bool {
@@ -95,18 +97,18 @@ proof fn used_is_as_good(menus: [Menu], sets: [TableSet], tables: TableSet) {
   }
 }
 
-proof fn ladder_is_whole(ladder: [Rung], rungs: [Rung], menus: [Menu]) {
-  require are_rungs(rungs, menus), is_climbing(ladder), is_taken_from(ladder, rungs)
-  require every rung in rungs { is_matched(ladder, rung.bytes, rung.cycles) }
+proof fn ladder_is_whole(ladder: [Candidate], candidates: [Candidate], menus: [Menu]) {
+  require are_candidates(candidates, menus), is_climbing(ladder), is_taken_from(ladder, candidates)
+  require every candidate in candidates { is_matched(ladder, candidate.bytes, candidate.cycles) }
   claim is_ladder(ladder, menus)
 
   prove every tables: TableSet {
     is_matched(ladder, tables.bytes(), least_cycles(menus, tables))
   } by {
-    prove every rung in rungs {
-      if tables.has_all(rung.tables) { rung.bytes <= tables.bytes() }
+    prove every candidate in candidates {
+      if tables.has_all(candidate.tables) { candidate.bytes <= tables.bytes() }
     } by {
-      part_is_smaller(rung.tables, tables)
+      part_is_smaller(candidate.tables, tables)
     }
   }
 
