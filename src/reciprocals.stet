@@ -1,5 +1,5 @@
 // Divides magnitudes by multiplying by a reciprocal from a table, and then mending the estimate.
-part proofs/first_digit
+part proofs/estimates, proofs/first_digit
 
 import ./cpu { Byte, Counts, Cpu, OperandBytes, Register, Steps, byte_at, fits, is_magnitude, join }
 import ./squares { Squares }
@@ -16,13 +16,6 @@ pub fn estimate_limit(squares: Squares) -> Counts {
 
 pub spec fn rough_quotient(dividend: Int, divisor: Int) -> Int {
   if divisor < 2 { dividend } else { dividend * Int(256).ceil_div(divisor) / 256 }
-}
-
-pub proof fn rough_quotient_is_close(dividend: Byte, divisor: Byte) {
-  require divisor >= 1
-
-  spec truth = dividend / divisor
-  claim truth <= rough_quotient(dividend, divisor) <= min(truth + 1, dividend)
 }
 
 pub spec fn estimate_steps(squares: Squares, dividend: Int, divisor: Int) -> Steps {
@@ -185,21 +178,6 @@ pub spec fn shape_of(divisor: Int) -> (OperandBytes, Int) {
   (4 - zeros / 8, zeros % 8)
 }
 
-pub proof fn divide_is_within_limit(
-  squares: Squares,
-  dividend: Int,
-  dividend_bytes: OperandBytes,
-  divisor: Int,
-  divisor_bytes: OperandBytes,
-) {
-  require fits(dividend, dividend_bytes), fits(divisor, divisor_bytes), divisor > 0
-  claim divide_steps(squares, dividend, dividend_bytes, divisor)
-    .is_within(divide_limit(squares, dividend_bytes, divisor_bytes))
-
-  spec length = shape_of(divisor).0
-  limit_covers_length(squares, dividend_bytes, divisor_bytes, length)
-}
-
 // Long division in base 256. One table of 128 reciprocals serves for every divisor, since both
 // numbers are first doubled until the divisor's leading byte is at least 128.
 pub fn divide(
@@ -241,19 +219,6 @@ pub fn divide(
   prove doublings == shape_of(y).1
   prove top.value() / bottom.value() == x / y
   divide_scaled(edit cpu, memory, squares, top, dividend_bytes - length + 1, bottom, length)
-}
-
-proof fn limit_covers_length(
-  squares: Squares,
-  dividend_bytes: OperandBytes,
-  divisor_bytes: OperandBytes,
-  length: OperandBytes,
-) {
-  spec limit = divide_limit(squares, dividend_bytes, divisor_bytes)
-  claim Counts {}.is_within(limit)
-  claim if length <= min(dividend_bytes, divisor_bytes) {
-    limit_for_length(squares, dividend_bytes, length).is_within(limit)
-  }
 }
 
 // The bytes of a number, without its leading zeros.
@@ -308,11 +273,6 @@ pub spec fn last_window(dividend: Int, divisor: Int) -> Int {
   claim 0 <= result < 256 * divisor
 
   dividend / 256 % divisor * 256 + dividend % 256
-}
-
-pub proof fn is_last_window(dividend: Int, divisor: Int, quotient: Int, window: Int) {
-  require dividend >= 0, 0 <= window < 256 * divisor, dividend == 256 * quotient * divisor + window
-  claim window == last_window(dividend, divisor)
 }
 
 fn divide_scaled(
@@ -457,34 +417,4 @@ pub spec fn estimate_of(head: Int, leading: Int) -> Int {
   require 128 <= leading <= 255
 
   (head / 256 * reciprocal_of(leading) + head) / 256
-}
-
-// An estimate is never too high, and is short by at most `max_shortfall`.
-pub proof fn estimate_is_short(window: Int, divisor: Int, length: OperandBytes) {
-  require is_scaled(divisor, length), 0 <= window < 256 * divisor
-
-  spec (head, leading) = (window >> (8 * (length - 1)), divisor >> (8 * (length - 1)))
-  claim 128 <= leading <= 255 and 0 <= head < 256 * (leading + 1)
-  claim 0 <= estimate_of(head, leading) <= 255
-  claim estimate_of(head, leading) * divisor
-    <= window
-    < (estimate_of(head, leading) + max_shortfall + 1) * divisor
-
-  prove 128 <= leading <= 255 and 0 <= head < 256 * (leading + 1) by { cases length }
-  spec digit = estimate_of(head, leading)
-  estimate_is_close(head / 256, head % 256, leading, 65_536 / (leading + 1), digit)
-}
-
-proof fn estimate_is_close(high: Int, low: Int, leading: Int, reciprocal: Int, digit: Int) {
-  require 128 <= leading <= 255, 0 <= high <= leading, 0 <= low <= 255
-  require reciprocal == 65_536 / (leading + 1), digit == (high * reciprocal + low) / 256
-  claim 0 <= digit <= 255 and digit * (leading + 1) <= 256 * high + low
-  claim digit + max_shortfall >= 255 or 256 * high + low < (digit + max_shortfall + 1) * leading
-
-  next = leading + 1
-  sum = high * reciprocal + low
-
-  // Rounding the reciprocal down costs less than `next` parts in 65,536.
-  prove 65_536 - leading <= reciprocal * next <= 65_536
-  prove 256 * digit * next <= sum * next <= (256 * digit + 255) * next
 }

@@ -1,5 +1,7 @@
 // A routine is one way to do one operation. It takes any signs off, has its method work on
 // the magnitudes, and puts the right sign back.
+part proofs/routine_facts
+
 import ./cpu {
   Counts, Cpu, Length, OperandBytes, Register, Steps, can_multiply, fits, product_fits,
 }
@@ -113,156 +115,17 @@ internal fn Routine.tables(self) -> TableSet {
   }
 }
 
-// The most steps of each kind that a call can take.
-internal fn Routine.limit(self) -> Counts {
-  @worst_case(1).max(@worst_case(2)).max(@worst_case(3)).max(@worst_case(4))
-}
-
-// The most steps of a call whose second operand has so many bytes without its leading zeros. That
-// only matters to a long division, where one length takes the most shifts and another the most
-// lookups, so that no call takes its whole limit.
-internal fn Routine.worst_case(self, length: OperandBytes) -> Counts {
-  claim Counts {}.is_within(result)
-    and result.is_within(Counts { lookups: 500, additions: 500, shifts: 500 })
-
+internal fn Routine.operand_bytes(self) -> (OperandBytes, OperandBytes) {
   (a, b) = @operation.operands()
-  (longer, shorter) = if a.bytes() < b.bytes() { (b, a) } else { (a, b) }
-  @sign_limit().plus(match (@method, @operation) {
-    (:shifting, :multiply(_, _) | :square(_)) =>
-      shifting.multiply_worst_case(longer.bytes(), shorter.bytes(), shorter.is_full())
-    (:squares(squares), :square(_)) => squares.square_worst_case(a.bytes())
-    (:reciprocals(squares), _) if not @operation.is_on_bytes() =>
-      reciprocals.divide_worst_case(squares, a.bytes(), a.is_full(), min(length, b.bytes()))
-    else => @magnitude_limit()
-  })
+  (a.bytes(), b.bytes())
 }
 
-pub proof fn has_worst_case(routine: Routine, a: Int, b: Int) {
-  require routine.operation.accepts(a, b)
-
-  spec length = reciprocals.shape_of(max(b.abs(), 1)).0
-  claim routine.steps(a, b).is_within(routine.worst_case(length))
-
-  spec (first, second) = (routine.operation.operands().0, routine.operation.operands().1)
-  magnitudes_are_taken(routine, a, b)
-  magnitude_is_bounded(a, first)
-  magnitude_is_bounded(b, second)
-  negations_are_limited(routine, a, b)
-  if routine.method is :reciprocals(squares) {
-    reciprocals.divide_is_within_worst_case(
-      squares,
-      a.abs(),
-      first.bytes(),
-      first.is_full(),
-      b.abs(),
-    )
-  }
-}
-
-proof fn negations_are_limited(routine: Routine, a: Int, b: Int) {
-  require routine.operation.accepts(a, b)
-  claim 0 <= routine.negations(a, b) <= routine.sign_limit().additions
-}
-
-// What a routine returns. It doesn't depend on the memory, so an error that's measured with one
-// copy of the tables holds for any other.
-internal spec fn Routine.value(self, a: Int, b: Int) -> Int {
-  opaque
-
-  if @method.is_exact() { return @operation.true_result(a, b) }
-  magnitude = @capped_magnitude(a, b)
-  if (a < 0) != (b < 0) { -magnitude } else { magnitude }
-}
-
-// A quotient by logarithms can come out as 128, which a signed byte only holds if it's negative.
-fn Routine.stops_at_127(self) -> Bool { @method is :logarithms(_) and @operation is :divide(_, _) }
-
-// The magnitude of the result, for operands that still have their signs.
-internal spec fn Routine.capped_magnitude(self, a: Int, b: Int) -> Int {
-  magnitude = @magnitude(a.abs(), b.abs())
-  if @stops_at_127() and (a < 0) == (b < 0) { min(magnitude, 127) } else { magnitude }
-}
-
-pub proof fn equal_routines_agree(one: Routine, other: Routine, a: Int, b: Int) {
-  require one == other
-  claim one.value(a, b) == other.value(a, b)
-  claim one.tables() == other.tables()
-  claim if one.operation.accepts(a, b) { one.steps(a, b) == other.steps(a, b) }
-}
-
-internal spec fn Routine.magnitude(self, a: Int, b: Int) -> Int {
-  match @method {
-    :shifting | :squares(_) | :reciprocals(_) => @operation.true_result(a, b)
-    :rough_reciprocals(_) => reciprocals.rough_quotient(a, b)
-    :logarithms(scale) if @operation is :divide(_, _) => scale.quotient(a, b)
-    :logarithms(scale) => scale.product(a, b)
-  }
-}
-
-// Whether an answer has a routine's value and its steps. That leaves only one answer.
-internal spec fn Routine.gives(self, a: Int, b: Int, answer: Answer) -> Bool {
-  @operation.accepts(a, b)
-    and answer.value == @value(a, b)
-    and answer.counts.steps() == @steps(a, b)
-}
-
-// The steps that a routine takes. A square negates its one operand once, and never its result.
-internal spec fn Routine.steps(self, a: Int, b: Int) -> Steps {
-  opaque
-
-  require @operation.accepts(a, b)
-
-  @magnitude_steps(a.abs(), b.abs()).plus(Steps { additions: @negations(a, b) })
-}
-
-internal spec fn Routine.negations(self, a: Int, b: Int) -> Int {
+internal fn Routine.result_bytes(self) -> Length {
   (a_bytes, b_bytes) = @operand_bytes()
-  (if a < 0 { a_bytes } else { 0 })
-    + (if b < 0 and @operation is not :square(_) { b_bytes } else { 0 })
-    + (if (a < 0) != (b < 0) { @result_bytes() } else { 0 })
+  if @operation is :divide(_, _) { a_bytes } else { a_bytes + b_bytes }
 }
 
-// Whether two numbers are the magnitudes of operands that a routine could be given.
-internal spec fn Routine.takes_magnitudes(self, a: Int, b: Int) -> Bool {
-  fits(a, @operand_bytes().0)
-    and fits(b, @operand_bytes().1)
-    and max(a, b) <= @operation.largest_magnitude()
-    and (if @operation is :divide(_, _) { b > 0 } else { can_multiply(a, b) })
-    and (if @operation is :square(_) { b == a })
-}
-
-pub proof fn magnitudes_are_taken(routine: Routine, a: Int, b: Int) {
-  require routine.operation.accepts(a, b)
-  claim routine.takes_magnitudes(a.abs(), b.abs())
-  claim Int.min_value() < routine.operation.true_result(a, b) <= Int.max_value()
-
-  magnitude_is_bounded(a, routine.operation.operands().0)
-  magnitude_is_bounded(b, routine.operation.operands().1)
-}
-
-internal spec fn Routine.magnitude_steps(self, a: Int, b: Int) -> Steps {
-  require @takes_magnitudes(a, b)
-  claim result.is_within(@magnitude_limit())
-
-  (a_bytes, b_bytes) = @operand_bytes()
-  (longer, shorter) = (max(a_bytes, b_bytes), min(a_bytes, b_bytes))
-  (x, y) = if a_bytes < b_bytes { (b, a) } else { (a, b) }
-  match (@method, @operation) {
-    (:shifting, :divide(_, _)) => shifting.divide_limit(a_bytes, b_bytes).steps()
-    (:shifting, _) => shifting.multiply_steps(longer, y, shorter)
-    (:squares(squares), :square(_)) => squares.square_steps(a, a_bytes)
-    (:squares(squares), _) => squares.multiply_steps(x, longer, y, shorter)
-    (:reciprocals(squares), _) if longer == 1 => reciprocals.divide_byte_steps(squares, a, b)
-    (:reciprocals(squares), _) => {
-      proof reciprocals.divide_is_within_limit(squares, a, a_bytes, b, b_bytes)
-      reciprocals.divide_steps(squares, a, a_bytes, b)
-    }
-    (:rough_reciprocals(squares), _) => reciprocals.estimate_steps(squares, a, b)
-    (:logarithms(scale), :multiply(_, _)) => scale.multiply_steps(a, b)
-    (:logarithms(scale), :square(_)) => scale.square_steps(a)
-    (:logarithms(scale), :divide(_, _)) => scale.divide_steps(a, b)
-  }
-}
+// The plain routine, which is the code to port. A port can skip its claims and its proof steps.
 
 internal fn Routine.run(self, memory: Memory, a: Int, b: Int) -> Answer {
   proved require @operation.accepts(a, b), memory.tables.has_all(@tables())
@@ -303,69 +166,6 @@ fn Routine.run_on(self, edit cpu: Cpu, memory: Memory, a: Register, b: Register)
   cpu.negate_if(is_negative, magnitude, @result_bytes())
 }
 
-pub proof fn byte_values_are_small(routine: Routine, a: Int, b: Int) {
-  require routine.operation.is_on_bytes(), routine.operation.accepts(a, b)
-  claim routine.value(a, b).abs() < 1 << 16 and routine.operation.true_result(a, b).abs() < 1 << 16
-
-  prove a.abs() <= 255 and b.abs() <= 255
-  prove (a * b).abs() <= 255 * 255
-
-  if routine.operation is :divide(_, _) { reciprocals.rough_quotient_is_close(a.abs(), b.abs()) }
-}
-
-pub proof fn quotient_fits_byte(routine: Routine, a: Int, b: Int) {
-  require routine.operation is :divide(_, _), routine.operation.accepts(a, b)
-  claim if -128 <= a / b <= 127 { -128 <= routine.value(a, b) <= 127 }
-}
-
-pub proof fn signs_come_back(routine: Routine, a: Int, b: Int) {
-  require routine.operation.accepts(a, b)
-
-  spec magnitude = routine.capped_magnitude(a, b)
-  claim routine.value(a, b) == if (a < 0) != (b < 0) { -magnitude } else { magnitude }
-}
-
-internal fn Routine.operand_bytes(self) -> (OperandBytes, OperandBytes) {
-  (a, b) = @operation.operands()
-  (a.bytes(), b.bytes())
-}
-
-internal fn Routine.result_bytes(self) -> Length {
-  (a_bytes, b_bytes) = @operand_bytes()
-  if @operation is :divide(_, _) { a_bytes } else { a_bytes + b_bytes }
-}
-
-// At worst, the longer of the signed operands and the result are negated. With two negative
-// operands, the result isn't.
-fn Routine.sign_limit(self) -> Counts {
-  (a, b) = @operation.operands()
-  if a.is_unsigned() and b.is_unsigned() { return Counts {} }
-  result_bytes = if @operation is :square(_) { 0 } else { @result_bytes() }
-  Counts { additions: max(negated_bytes(a), negated_bytes(b)) + result_bytes }
-}
-
-fn negated_bytes(width: Width) -> Int {
-  if width.is_unsigned() { 0 } else { width.bytes() }
-}
-
-// It may allow for steps that never come in the same call, so offers are priced by `worst_case`.
-internal fn Routine.magnitude_limit(self) -> Counts {
-  (a_bytes, b_bytes) = @operand_bytes()
-  (longer, shorter) = (max(a_bytes, b_bytes), min(a_bytes, b_bytes))
-  match (@method, @operation) {
-    (:shifting, :divide(_, _)) => shifting.divide_limit(a_bytes, b_bytes)
-    (:shifting, _) => shifting.multiply_limit(longer, shorter)
-    (:squares(squares), :square(_)) => squares.square_limit(a_bytes)
-    (:squares(squares), _) => squares.multiply_limit(longer, shorter)
-    (:reciprocals(squares), _) if longer == 1 => reciprocals.divide_byte_limit(squares)
-    (:reciprocals(squares), _) => reciprocals.divide_limit(squares, a_bytes, b_bytes)
-    (:rough_reciprocals(squares), _) => reciprocals.estimate_limit(squares)
-    (:logarithms(_), :multiply(_, _)) => logarithms.multiply_limit
-    (:logarithms(_), :square(_)) => logarithms.square_limit
-    (:logarithms(_), :divide(_, _)) => logarithms.divide_limit
-  }
-}
-
 fn Routine.run_on_magnitudes(
   self,
   edit cpu: Cpu,
@@ -398,5 +198,146 @@ fn Routine.run_on_magnitudes(
     (:logarithms(scale), :multiply(_, _)) => scale.multiply(edit cpu, memory, a, b)
     (:logarithms(scale), :square(_)) => scale.square(edit cpu, memory, a)
     (:logarithms(scale), :divide(_, _)) => scale.divide(edit cpu, memory, a, b)
+  }
+}
+
+// A quotient by logarithms can come out as 128, which a signed byte only holds if it's negative.
+fn Routine.stops_at_127(self) -> Bool { @method is :logarithms(_) and @operation is :divide(_, _) }
+
+// What it returns and the steps that it takes, as claims work them out.
+
+// Whether an answer has a routine's value and its steps. That leaves only one answer.
+internal spec fn Routine.gives(self, a: Int, b: Int, answer: Answer) -> Bool {
+  @operation.accepts(a, b)
+    and answer.value == @value(a, b)
+    and answer.counts.steps() == @steps(a, b)
+}
+
+// What a routine returns. It doesn't depend on the memory, so an error that's measured with one
+// copy of the tables holds for any other.
+internal spec fn Routine.value(self, a: Int, b: Int) -> Int {
+  opaque
+
+  if @method.is_exact() { return @operation.true_result(a, b) }
+  magnitude = @capped_magnitude(a, b)
+  if (a < 0) != (b < 0) { -magnitude } else { magnitude }
+}
+
+// The magnitude of the result, for operands that still have their signs.
+internal spec fn Routine.capped_magnitude(self, a: Int, b: Int) -> Int {
+  magnitude = @magnitude(a.abs(), b.abs())
+  if @stops_at_127() and (a < 0) == (b < 0) { min(magnitude, 127) } else { magnitude }
+}
+
+internal spec fn Routine.magnitude(self, a: Int, b: Int) -> Int {
+  match @method {
+    :shifting | :squares(_) | :reciprocals(_) => @operation.true_result(a, b)
+    :rough_reciprocals(_) => reciprocals.rough_quotient(a, b)
+    :logarithms(scale) if @operation is :divide(_, _) => scale.quotient(a, b)
+    :logarithms(scale) => scale.product(a, b)
+  }
+}
+
+// The steps that a routine takes. A square negates its one operand once, and never its result.
+internal spec fn Routine.steps(self, a: Int, b: Int) -> Steps {
+  opaque
+
+  require @operation.accepts(a, b)
+
+  @magnitude_steps(a.abs(), b.abs()).plus(Steps { additions: @negations(a, b) })
+}
+
+internal spec fn Routine.negations(self, a: Int, b: Int) -> Int {
+  (a_bytes, b_bytes) = @operand_bytes()
+  (if a < 0 { a_bytes } else { 0 })
+    + (if b < 0 and @operation is not :square(_) { b_bytes } else { 0 })
+    + (if (a < 0) != (b < 0) { @result_bytes() } else { 0 })
+}
+
+// Whether two numbers are the magnitudes of operands that a routine could be given.
+internal spec fn Routine.takes_magnitudes(self, a: Int, b: Int) -> Bool {
+  fits(a, @operand_bytes().0)
+    and fits(b, @operand_bytes().1)
+    and max(a, b) <= @operation.largest_magnitude()
+    and (if @operation is :divide(_, _) { b > 0 } else { can_multiply(a, b) })
+    and (if @operation is :square(_) { b == a })
+}
+
+internal spec fn Routine.magnitude_steps(self, a: Int, b: Int) -> Steps {
+  require @takes_magnitudes(a, b)
+  claim result.is_within(@magnitude_limit())
+
+  (a_bytes, b_bytes) = @operand_bytes()
+  (longer, shorter) = (max(a_bytes, b_bytes), min(a_bytes, b_bytes))
+  (x, y) = if a_bytes < b_bytes { (b, a) } else { (a, b) }
+  match (@method, @operation) {
+    (:shifting, :divide(_, _)) => shifting.divide_limit(a_bytes, b_bytes).steps()
+    (:shifting, _) => shifting.multiply_steps(longer, y, shorter)
+    (:squares(squares), :square(_)) => squares.square_steps(a, a_bytes)
+    (:squares(squares), _) => squares.multiply_steps(x, longer, y, shorter)
+    (:reciprocals(squares), _) if longer == 1 => reciprocals.divide_byte_steps(squares, a, b)
+    (:reciprocals(squares), _) => {
+      proof reciprocals.divide_is_within_limit(squares, a, a_bytes, b, b_bytes)
+      reciprocals.divide_steps(squares, a, a_bytes, b)
+    }
+    (:rough_reciprocals(squares), _) => reciprocals.estimate_steps(squares, a, b)
+    (:logarithms(scale), :multiply(_, _)) => scale.multiply_steps(a, b)
+    (:logarithms(scale), :square(_)) => scale.square_steps(a)
+    (:logarithms(scale), :divide(_, _)) => scale.divide_steps(a, b)
+  }
+}
+
+// The most steps of each kind that a call can take.
+internal fn Routine.limit(self) -> Counts {
+  @worst_case(1).max(@worst_case(2)).max(@worst_case(3)).max(@worst_case(4))
+}
+
+// The most steps of a call whose second operand has so many bytes without its leading zeros. That
+// only matters to a long division, where one length takes the most shifts and another the most
+// lookups, so that no call takes its whole limit.
+internal fn Routine.worst_case(self, length: OperandBytes) -> Counts {
+  claim Counts {}.is_within(result)
+    and result.is_within(Counts { lookups: 500, additions: 500, shifts: 500 })
+
+  (a, b) = @operation.operands()
+  (longer, shorter) = if a.bytes() < b.bytes() { (b, a) } else { (a, b) }
+  @sign_limit().plus(match (@method, @operation) {
+    (:shifting, :multiply(_, _) | :square(_)) =>
+      shifting.multiply_worst_case(longer.bytes(), shorter.bytes(), shorter.is_full())
+    (:squares(squares), :square(_)) => squares.square_worst_case(a.bytes())
+    (:reciprocals(squares), _) if not @operation.is_on_bytes() =>
+      reciprocals.divide_worst_case(squares, a.bytes(), a.is_full(), min(length, b.bytes()))
+    else => @magnitude_limit()
+  })
+}
+
+// At worst, the longer of the signed operands and the result are negated. With two negative
+// operands, the result isn't.
+fn Routine.sign_limit(self) -> Counts {
+  (a, b) = @operation.operands()
+  if a.is_unsigned() and b.is_unsigned() { return Counts {} }
+  result_bytes = if @operation is :square(_) { 0 } else { @result_bytes() }
+  Counts { additions: max(negated_bytes(a), negated_bytes(b)) + result_bytes }
+}
+
+fn negated_bytes(width: Width) -> Int {
+  if width.is_unsigned() { 0 } else { width.bytes() }
+}
+
+// It may allow for steps that never come in the same call, so offers are priced by `worst_case`.
+internal fn Routine.magnitude_limit(self) -> Counts {
+  (a_bytes, b_bytes) = @operand_bytes()
+  (longer, shorter) = (max(a_bytes, b_bytes), min(a_bytes, b_bytes))
+  match (@method, @operation) {
+    (:shifting, :divide(_, _)) => shifting.divide_limit(a_bytes, b_bytes)
+    (:shifting, _) => shifting.multiply_limit(longer, shorter)
+    (:squares(squares), :square(_)) => squares.square_limit(a_bytes)
+    (:squares(squares), _) => squares.multiply_limit(longer, shorter)
+    (:reciprocals(squares), _) if longer == 1 => reciprocals.divide_byte_limit(squares)
+    (:reciprocals(squares), _) => reciprocals.divide_limit(squares, a_bytes, b_bytes)
+    (:rough_reciprocals(squares), _) => reciprocals.estimate_limit(squares)
+    (:logarithms(_), :multiply(_, _)) => logarithms.multiply_limit
+    (:logarithms(_), :square(_)) => logarithms.square_limit
+    (:logarithms(_), :divide(_, _)) => logarithms.divide_limit
   }
 }

@@ -67,12 +67,6 @@ pub fn multiply(
   join(high, low, b_bytes)
 }
 
-proof fn one_more_bit(value: Int, bit: Int) {
-  require fits(value, 4), 0 <= bit < 32
-  claim (value >> bit).count_ones() == (value >> (bit + 1)).count_ones() + ((value >> bit) & 1)
-  claim 0 <= value.count_ones() - (value >> bit).count_ones() <= bit
-}
-
 pub fn divide_limit(dividend_bytes: OperandBytes, divisor_bytes: OperandBytes) -> Counts {
   passes = 8 * dividend_bytes
   Counts { additions: passes * divisor_bytes, shifts: passes * (dividend_bytes + divisor_bytes) }
@@ -118,4 +112,10 @@ pub fn divide(
   }
 
   quotient
+}
+
+proof fn one_more_bit(value: Int, bit: Int) {
+  require fits(value, 4), 0 <= bit < 32
+  claim (value >> bit).count_ones() == (value >> (bit + 1)).count_ones() + ((value >> bit) & 1)
+  claim 0 <= value.count_ones() - (value >> bit).count_ones() <= bit
 }
