@@ -66,7 +66,7 @@ pub spec data Steps { lookups: Int = 0, additions: Int = 0, shifts: Int = 0 }
 
 internal spec fn Counts.steps(self) -> Steps { @saving(0) }
 
-// The steps of some work that takes its limit, but for so many additions.
+// The steps of some work that takes its budget, but for so many additions.
 internal spec fn Counts.saving(self, additions: Int) -> Steps {
   Steps { lookups: @lookups, additions: @additions - additions, shifts: @shifts }
 }
@@ -180,10 +180,10 @@ pub spec fn Cpu.took(self, before: Cpu, steps: Steps) -> Bool {
 }
 
 // Whether so many more steps can be counted with no overflow.
-pub spec fn Cpu.has_room(self, limit: Counts) -> Bool {
+pub spec fn Cpu.has_room(self, budget: Counts) -> Bool {
   max(
-    @counts.lookups + limit.lookups,
-    max(@counts.additions + limit.additions, @counts.shifts + limit.shifts),
+    @counts.lookups + budget.lookups,
+    max(@counts.additions + budget.additions, @counts.shifts + budget.shifts),
   ) <= Int.max_value()
 }
 

@@ -102,15 +102,15 @@ pub fn Kernel.new(routine: Routine) -> Kernel {
   }
 }
 
-// Squares count down from their limit, and a division by shifting always reaches its own. A product
-// by shifting always takes its shifts, and the other methods count from nothing.
+// Squares count down from their budget, and a division by shifting always reaches its own. A
+// product by shifting always takes its shifts, and the other methods count from nothing.
 fn starting_counts(routine: Routine) -> Counts {
   claim 0 <= result.lookups <= 500, 0 <= result.additions <= 500, 0 <= result.shifts <= 500
 
-  limit = routine.magnitude_limit()
+  budget = routine.magnitude_budget()
   match (routine.method, routine.operation) {
-    (:squares(_), _) | (:shifting, :divide(_, _)) => limit
-    (:shifting, _) => Counts { shifts: limit.shifts }
+    (:squares(_), _) | (:shifting, :divide(_, _)) => budget
+    (:shifting, _) => Counts { shifts: budget.shifts }
     else => Counts {}
   }
 }

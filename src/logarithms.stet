@@ -16,9 +16,9 @@ internal fn Scale.multiply_tables(self) -> TableSet {
   @divide_tables().union(TableSet.of(@upper_antilogs))
 }
 
-pub const multiply_limit = Counts { lookups: 4, additions: 1 }
-pub const square_limit = Counts { lookups: 3, additions: 1 }
-pub const divide_limit = Counts { lookups: 3, additions: 1 }
+pub const multiply_budget = Counts { lookups: 4, additions: 1 }
+pub const square_budget = Counts { lookups: 3, additions: 1 }
+pub const divide_budget = Counts { lookups: 3, additions: 1 }
 
 internal fn Scale.multiply(
   self,
@@ -30,7 +30,7 @@ internal fn Scale.multiply(
   spec x = a.value()
   spec y = b.value()
   proved require is_magnitude(x, 1), is_magnitude(y, 1), memory.tables.has_all(@multiply_tables())
-  proved require cpu.has_room(multiply_limit)
+  proved require cpu.has_room(multiply_budget)
   claim result.value() == @product(x, y) and fits(result.value(), 2)
   claim cpu.took(old cpu, @multiply_steps(x, y))
 
@@ -42,7 +42,7 @@ internal fn Scale.multiply(
 internal fn Scale.square(self, edit cpu: Cpu, memory: Memory, a: Register) -> Register {
   spec x = a.value()
   proved require is_magnitude(x, 1), memory.tables.has_all(@multiply_tables())
-  proved require cpu.has_room(square_limit)
+  proved require cpu.has_room(square_budget)
   claim result.value() == @product(x, x) and fits(result.value(), 2)
   claim cpu.took(old cpu, @square_steps(x))
 
@@ -61,7 +61,7 @@ internal fn Scale.divide(
   spec x = dividend.value()
   spec y = divisor.value()
   proved require is_magnitude(x, 1), 1 <= y <= 128, memory.tables.has_all(@divide_tables())
-  proved require cpu.has_room(divide_limit)
+  proved require cpu.has_room(divide_budget)
   claim result.value() == @quotient(x, y) and fits(result.value(), 1)
   claim cpu.took(old cpu, @divide_steps(x, y))
 
@@ -103,21 +103,21 @@ spec fn Scale.antilog_of(self, log: Int) -> Int {
 // The steps that they take. A zero takes none.
 
 internal spec fn Scale.multiply_steps(self, a: Int, b: Int) -> Steps {
-  claim result.is_within(multiply_limit)
+  claim result.is_within(multiply_budget)
 
   if not (1 <= a <= 128 and 1 <= b <= 128) { return Steps {} }
   Steps { lookups: 2 + @antilog_bytes(@logs.entry(a) + @logs.entry(b)), additions: 1 }
 }
 
 internal spec fn Scale.square_steps(self, a: Int) -> Steps {
-  claim result.is_within(square_limit)
+  claim result.is_within(square_budget)
 
   if not (1 <= a <= 128) { return Steps {} }
   Steps { lookups: 1 + @antilog_bytes(2 * @logs.entry(a)), additions: 1 }
 }
 
 internal spec fn Scale.divide_steps(self, a: Int, b: Int) -> Steps {
-  claim result.is_within(divide_limit)
+  claim result.is_within(divide_budget)
 
   if not (1 <= a <= 128 and 1 <= b <= 128) { return Steps {} }
   Steps { lookups: 2 + Int(@logs.entry(a) >= @logs.entry(b)), additions: 1 }

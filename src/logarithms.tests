@@ -20,7 +20,7 @@ test "a product, worked by hand" {
   memory = Memory.new(Scale.fine.multiply_tables())
   var cpu = Cpu.new()
   expect number_in(Scale.fine.multiply(edit cpu, memory, Register(100), Register(7))) == 697
-  expect cpu.counts == multiply_limit
+  expect cpu.counts == multiply_budget
 }
 
 test "zero has no logarithm, and needs none" {

@@ -95,7 +95,7 @@ pub inline fn Pairs.new(first: u32, second: u32) -> Pairs {
   }
 }
 
-// How many fewer additions than their limit some of the pairs take. It agrees with
+// How many fewer additions than their budget some of the pairs take. It agrees with
 // `additions_for_bytes`.
 pub inline fn Pairs.skipped_additions(self, squares: Squares, lanes: u16) -> Int {
   claim result == savings_in(squares, @first, @second, lanes) and 0 <= result <= 192
@@ -253,7 +253,7 @@ pub inline fn of_bytes(memory: Memory, squares: Squares, a: Byte, b: Byte) -> In
 // A product of two bytes negates their difference if the first is the smaller. With whole squares,
 // it also makes up for a difference that's odd.
 pub inline fn additions_for_bytes(squares: Squares, a: Byte, b: Byte) -> Int {
-  claim result == squares.byte_product_limit().additions - squares.savings(a, b)
+  claim result == squares.byte_product_budget().additions - squares.savings(a, b)
 
   4 + Int(a < b) + if squares is :whole { 2 * ((a ^ b) & 1) } else { 0 }
 }

@@ -138,7 +138,7 @@ data Layout {
   digits: u8,  // There are none if the divisor has more bytes than the dividend can.
   lanes: u16,  // The pairs of a byte of the scaled divisor and a digit that are multiplied.
   lookups: u8,
-  additions: u8,  // They leave out each estimate's product, and have every other at its limit.
+  additions: u8,  // They leave out each estimate's product, and have every other at its budget.
   shifts: u8,
   shifts_per_doubling: u8,
   additions_per_correction: u8,
@@ -148,10 +148,10 @@ fn Layout.new(squares: Squares, dividend_bytes: OperandBytes, length: OperandByt
   digits = max(dividend_bytes - length + 1, 0)
 
   // A digit takes an estimate, a row, the row's subtraction, and a trial that fails.
-  product = squares.byte_product_limit()
+  product = squares.byte_product_budget()
   estimating = Counts { ..product, lookups: product.lookups + 1, additions: 2 }
   subtracting = Counts { additions: 2 * (length + 1) }
-  counts = estimating.plus(squares.row_limit(length)).plus(subtracting).times(digits)
+  counts = estimating.plus(squares.row_budget(length)).plus(subtracting).times(digits)
   Layout {
     digits: u8(digits),
     lanes: masks.bitmask_x16(lane => lane % 4 >= 4 - length and lane / 4 < digits),

@@ -10,8 +10,8 @@ pub fn byte_tables(squares: Squares, largest: Int) -> TableSet {
   squares.tables(largest).union(TableSet.of(:byte_reciprocals))
 }
 
-pub fn estimate_limit(squares: Squares) -> Counts {
-  squares.byte_product_limit().plus(Counts { lookups: 1, additions: 1 })
+pub fn estimate_budget(squares: Squares) -> Counts {
+  squares.byte_product_budget().plus(Counts { lookups: 1, additions: 1 })
 }
 
 pub spec fn rough_quotient(dividend: Int, divisor: Int) -> Int {
@@ -19,10 +19,10 @@ pub spec fn rough_quotient(dividend: Int, divisor: Int) -> Int {
 }
 
 pub spec fn estimate_steps(squares: Squares, dividend: Int, divisor: Int) -> Steps {
-  claim result.is_within(estimate_limit(squares))
+  claim result.is_within(estimate_budget(squares))
 
   if divisor < 2 { return Steps { additions: 1 } }
-  estimate_limit(squares).saving(squares.savings(dividend, Int(256).ceil_div(divisor)))
+  estimate_budget(squares).saving(squares.savings(dividend, Int(256).ceil_div(divisor)))
 }
 
 // Returns the quotient of two one-byte magnitudes, or one more than that.
@@ -36,7 +36,7 @@ pub fn estimate(
   spec x = dividend.value()
   spec y = divisor.value()
   proved require fits(x, 1), 1 <= y <= 255, memory.tables.has_all(byte_tables(squares, max(x, y)))
-  proved require cpu.has_room(estimate_limit(squares))
+  proved require cpu.has_room(estimate_budget(squares))
   claim result.value() == rough_quotient(x, y)
   claim x / y <= result.value() <= min(x / y + 1, x)
   claim cpu.took(old cpu, estimate_steps(squares, x, y))
@@ -55,18 +55,18 @@ pub fn estimate(
 
 // Mending takes no extra addition. An estimate is only too high for a dividend that's at least its
 // reciprocal, and their product has then saved one.
-pub fn divide_byte_limit(squares: Squares) -> Counts {
-  estimate_limit(squares).plus(squares.byte_product_limit()).plus(Counts { additions: 1 })
+pub fn divide_byte_budget(squares: Squares) -> Counts {
+  estimate_budget(squares).plus(squares.byte_product_budget()).plus(Counts { additions: 1 })
 }
 
 // The estimate is multiplied back and compared, and only mended if it's too high.
 pub spec fn divide_byte_steps(squares: Squares, dividend: Int, divisor: Int) -> Steps {
   require fits(dividend, 1), 1 <= divisor <= 255
-  claim result.is_within(divide_byte_limit(squares))
+  claim result.is_within(divide_byte_budget(squares))
 
   quotient = rough_quotient(dividend, divisor)
   estimate_steps(squares, dividend, divisor)
-    .plus(squares.byte_product_limit().saving(squares.savings(quotient, divisor)))
+    .plus(squares.byte_product_budget().saving(squares.savings(quotient, divisor)))
     .plus(Steps { additions: 1 + Int(dividend < quotient * divisor) })
 }
 
@@ -80,11 +80,11 @@ pub fn divide_byte(
   spec x = dividend.value()
   spec y = divisor.value()
   proved require fits(x, 1), 1 <= y <= 255, memory.tables.has_all(byte_tables(squares, max(x, y)))
-  proved require cpu.has_room(divide_byte_limit(squares))
+  proved require cpu.has_room(divide_byte_budget(squares))
   claim result.value() == x / y
   claim cpu.took(old cpu, divide_byte_steps(squares, x, y))
 
-  prove divide_byte_steps(squares, x, y).is_within(divide_byte_limit(squares))
+  prove divide_byte_steps(squares, x, y).is_within(divide_byte_budget(squares))
   quotient = estimate(edit cpu, memory, squares, dividend, divisor)
   product = squares.byte_product(edit cpu, memory, quotient, divisor)
 
@@ -107,26 +107,26 @@ const max_first_shortfall = 2
 
 // A short divisor leaves more digits to find, and a long one makes each of them slower, so this
 // takes the worst of its possible lengths.
-pub fn divide_limit(
+pub fn divide_budget(
   squares: Squares,
   dividend_bytes: OperandBytes,
   divisor_bytes: OperandBytes,
 ) -> Counts {
-  var limit = Counts {}
+  var budget = Counts {}
   for length in 1..min(dividend_bytes, divisor_bytes) + 1 {
-    limit = limit.max(limit_for_length(squares, dividend_bytes, length))
+    budget = budget.max(budget_for_length(squares, dividend_bytes, length))
   }
 
-  limit
+  budget
 }
 
-fn limit_for_length(
+fn budget_for_length(
   squares: Squares,
   dividend_bytes: OperandBytes,
   length: OperandBytes,
 ) -> Counts {
   scaling = Counts { shifts: 7 * (length + dividend_bytes + 1) }
-  scaling.plus(digit_limit(squares, length).times(dividend_bytes - length + 1))
+  scaling.plus(digit_budget(squares, length).times(dividend_bytes - length + 1))
 }
 
 // The most steps of a division whose divisor has so many bytes without its leading zeros. Unless
@@ -139,7 +139,7 @@ pub fn divide_worst_case(
   length: OperandBytes,
 ) -> Counts {
   if length > dividend_bytes { return Counts {} }
-  limit_for_length(squares, dividend_bytes, length)
+  budget_for_length(squares, dividend_bytes, length)
     .plus(Counts { additions: if is_dividend_full { 0 } else { -first_digit_savings(length) } })
 }
 
@@ -193,12 +193,12 @@ pub fn divide(
   spec y = divisor.value()
   proved require fits(x, dividend_bytes), fits(y, divisor_bytes)
   proved require y > 0, memory.tables.has_all(long_tables(squares))
-  proved require cpu.has_room(divide_limit(squares, dividend_bytes, divisor_bytes))
+  proved require cpu.has_room(divide_budget(squares, dividend_bytes, divisor_bytes))
   claim result.value() == x / y
   claim cpu.took(old cpu, divide_steps(squares, x, dividend_bytes, y))
 
   length = length_of(divisor)
-  proof limit_covers_length(squares, dividend_bytes, divisor_bytes, length)
+  proof budget_covers_length(squares, dividend_bytes, divisor_bytes, length)
   prove length == shape_of(y).0
   if length > dividend_bytes { return Register(0) }
 
@@ -244,9 +244,9 @@ pub spec fn scaled_steps(
   length: OperandBytes,
 ) -> Steps {
   require is_scaled(divisor, length), dividend >= 0, 0 <= digits <= 4
-  claim result.is_within(digit_limit(squares, length).times(digits))
+  claim result.is_within(digit_budget(squares, length).times(digits))
 
-  digit_limit(squares, length)
+  digit_budget(squares, length)
     .times(digits)
     .saving(scaled_savings(squares, dividend, digits, divisor, length))
 }
@@ -288,7 +288,7 @@ fn divide_scaled(
   spec y = divisor.value()
   proved require is_scaled(y, length), 0 <= x < y << (8 * digits)
   proved require memory.tables.has_all(long_tables(squares))
-  proved require cpu.has_room(digit_limit(squares, length).times(digits))
+  proved require cpu.has_room(digit_budget(squares, length).times(digits))
   claim result.value() == x / y
   claim cpu.took(old cpu, scaled_steps(squares, x, digits, y, length))
 
@@ -309,12 +309,12 @@ fn divide_scaled(
   quotient
 }
 
-pub fn digit_limit(squares: Squares, length: OperandBytes) -> Counts {
-  estimating = squares.byte_product_limit().plus(Counts { lookups: 1, additions: 2 })
+pub fn digit_budget(squares: Squares, length: OperandBytes) -> Counts {
+  estimating = squares.byte_product_budget().plus(Counts { lookups: 1, additions: 2 })
 
   // One subtraction for the estimate, a trial for each correction, and the trial that fails.
   mending = Counts { additions: (max_shortfall + 2) * (length + 1) + max_shortfall }
-  estimating.plus(squares.row_limit(length)).plus(mending)
+  estimating.plus(squares.row_budget(length)).plus(mending)
 }
 
 // A digit saves on its estimate's product, on its row, and on each correction that it doesn't need.
@@ -352,10 +352,13 @@ fn divide_digit(
   spec y = divisor.value()
   proved require is_scaled(y, length), 0 <= x < 256 * y
   proved require memory.tables.has_all(long_tables(squares))
-  proved require cpu.has_room(digit_limit(squares, length))
+  proved require cpu.has_room(digit_budget(squares, length))
   claim result.0.value() * y + result.1.value() == x
   claim fits(result.0.value(), 1) and 0 <= result.1.value() < y
-  claim cpu.took(old cpu, digit_limit(squares, length).saving(digit_savings(squares, x, y, length)))
+  claim cpu.took(
+    old cpu,
+    digit_budget(squares, length).saving(digit_savings(squares, x, y, length)),
+  )
 
   proof estimate_is_short(x, y, length)
   (head, leading) = (window.bytes_from(length - 1), divisor.bytes_from(length - 1))
@@ -391,12 +394,12 @@ fn estimate_digit(
   spec y = leading.value()
   proved require 128 <= y <= 255, 0 <= x < 256 * (y + 1)
   proved require memory.tables.has_all(long_tables(squares))
-  proved require cpu.has_room(squares.byte_product_limit()
+  proved require cpu.has_room(squares.byte_product_budget()
     .plus(Counts { lookups: 1, additions: 2 }))
   claim result.value() == estimate_of(x, y)
   claim cpu.took(
     old cpu,
-    squares.byte_product_limit()
+    squares.byte_product_budget()
       .saving(squares.savings(x / 256, reciprocal_of(y)))
       .plus(Steps { lookups: 1, additions: 2 }),
   )

@@ -43,7 +43,7 @@ test "a long division's counts, worked by hand" {
     == Counts { lookups: 1 + 3 * 4, additions: (5 + 2) + (4 + 4 + 2) + (3 + 3), shifts: 3 + 2 }
 }
 
-test "every pair of unsigned bytes, and the limit is reached" {
+test "every pair of unsigned bytes, and the budget is reached" {
   squares = each(Squares.all)
   memory = Memory.new(byte_tables(squares, 255))
   var most = Counts {}
@@ -57,7 +57,7 @@ test "every pair of unsigned bytes, and the limit is reached" {
     }
   }
 
-  expect most == divide_byte_limit(squares)
+  expect most == divide_byte_budget(squares)
 }
 
 test "a long division of magnitudes that fill their bytes" (a: u32, b: u32) {

@@ -1,6 +1,6 @@
 // A routine is one way to do one operation. It takes any signs off, has its method work on
-// the magnitudes, and puts the right sign back.
-part proofs/routine_facts
+// the magnitudes, and puts the right sign back. src/bounds.stet says how many steps that can take.
+part bounds, proofs/routine_facts
 
 import ./cpu {
   Counts, Cpu, Length, OperandBytes, Register, Steps, can_multiply, fits, product_fits,
@@ -148,7 +148,7 @@ internal fn Routine.run(self, memory: Memory, a: Int, b: Int) -> Answer {
 
 fn Routine.run_on(self, edit cpu: Cpu, memory: Memory, a: Register, b: Register) -> Register {
   proved require @operation.accepts(a.value(), b.value()), memory.tables.has_all(@tables())
-  proved require cpu.has_room(@sign_limit().plus(@magnitude_limit()))
+  proved require cpu.has_room(@sign_worst_case().plus(@magnitude_budget()))
   claim result.value() == @value(a.value(), b.value())
   claim cpu.took(old cpu, @steps(a.value(), b.value()))
 
@@ -175,7 +175,7 @@ fn Routine.run_on_magnitudes(
 ) -> Register {
   proved require memory.tables.has_all(@tables())
   proved require @takes_magnitudes(a.value(), b.value())
-  proved require cpu.has_room(@magnitude_limit())
+  proved require cpu.has_room(@magnitude_budget())
   claim fits(result.value(), @result_bytes())
   claim result.value() == @magnitude(a.value(), b.value())
   claim cpu.took(old cpu, @magnitude_steps(a.value(), b.value()))
@@ -265,79 +265,24 @@ internal spec fn Routine.takes_magnitudes(self, a: Int, b: Int) -> Bool {
 
 internal spec fn Routine.magnitude_steps(self, a: Int, b: Int) -> Steps {
   require @takes_magnitudes(a, b)
-  claim result.is_within(@magnitude_limit())
+  claim result.is_within(@magnitude_budget())
 
   (a_bytes, b_bytes) = @operand_bytes()
   (longer, shorter) = (max(a_bytes, b_bytes), min(a_bytes, b_bytes))
   (x, y) = if a_bytes < b_bytes { (b, a) } else { (a, b) }
   match (@method, @operation) {
-    (:shifting, :divide(_, _)) => shifting.divide_limit(a_bytes, b_bytes).steps()
+    (:shifting, :divide(_, _)) => shifting.divide_budget(a_bytes, b_bytes).steps()
     (:shifting, _) => shifting.multiply_steps(longer, y, shorter)
     (:squares(squares), :square(_)) => squares.square_steps(a, a_bytes)
     (:squares(squares), _) => squares.multiply_steps(x, longer, y, shorter)
     (:reciprocals(squares), _) if longer == 1 => reciprocals.divide_byte_steps(squares, a, b)
     (:reciprocals(squares), _) => {
-      proof reciprocals.divide_is_within_limit(squares, a, a_bytes, b, b_bytes)
+      proof reciprocals.divide_is_within_budget(squares, a, a_bytes, b, b_bytes)
       reciprocals.divide_steps(squares, a, a_bytes, b)
     }
     (:rough_reciprocals(squares), _) => reciprocals.estimate_steps(squares, a, b)
     (:logarithms(scale), :multiply(_, _)) => scale.multiply_steps(a, b)
     (:logarithms(scale), :square(_)) => scale.square_steps(a)
     (:logarithms(scale), :divide(_, _)) => scale.divide_steps(a, b)
-  }
-}
-
-// The most steps of each kind that a call can take.
-internal fn Routine.limit(self) -> Counts {
-  @worst_case(1).max(@worst_case(2)).max(@worst_case(3)).max(@worst_case(4))
-}
-
-// The most steps of a call whose second operand has so many bytes without its leading zeros. That
-// only matters to a long division, where one length takes the most shifts and another the most
-// lookups, so that no call takes its whole limit.
-internal fn Routine.worst_case(self, length: OperandBytes) -> Counts {
-  claim Counts {}.is_within(result)
-    and result.is_within(Counts { lookups: 500, additions: 500, shifts: 500 })
-
-  (a, b) = @operation.operands()
-  (longer, shorter) = if a.bytes() < b.bytes() { (b, a) } else { (a, b) }
-  @sign_limit().plus(match (@method, @operation) {
-    (:shifting, :multiply(_, _) | :square(_)) =>
-      shifting.multiply_worst_case(longer.bytes(), shorter.bytes(), shorter.is_full())
-    (:squares(squares), :square(_)) => squares.square_worst_case(a.bytes())
-    (:reciprocals(squares), _) if not @operation.is_on_bytes() =>
-      reciprocals.divide_worst_case(squares, a.bytes(), a.is_full(), min(length, b.bytes()))
-    else => @magnitude_limit()
-  })
-}
-
-// At worst, the longer of the signed operands and the result are negated. With two negative
-// operands, the result isn't.
-fn Routine.sign_limit(self) -> Counts {
-  (a, b) = @operation.operands()
-  if a.is_unsigned() and b.is_unsigned() { return Counts {} }
-  result_bytes = if @operation is :square(_) { 0 } else { @result_bytes() }
-  Counts { additions: max(negated_bytes(a), negated_bytes(b)) + result_bytes }
-}
-
-fn negated_bytes(width: Width) -> Int {
-  if width.is_unsigned() { 0 } else { width.bytes() }
-}
-
-// It may allow for steps that never come in the same call, so offers are priced by `worst_case`.
-internal fn Routine.magnitude_limit(self) -> Counts {
-  (a_bytes, b_bytes) = @operand_bytes()
-  (longer, shorter) = (max(a_bytes, b_bytes), min(a_bytes, b_bytes))
-  match (@method, @operation) {
-    (:shifting, :divide(_, _)) => shifting.divide_limit(a_bytes, b_bytes)
-    (:shifting, _) => shifting.multiply_limit(longer, shorter)
-    (:squares(squares), :square(_)) => squares.square_limit(a_bytes)
-    (:squares(squares), _) => squares.multiply_limit(longer, shorter)
-    (:reciprocals(squares), _) if longer == 1 => reciprocals.divide_byte_limit(squares)
-    (:reciprocals(squares), _) => reciprocals.divide_limit(squares, a_bytes, b_bytes)
-    (:rough_reciprocals(squares), _) => reciprocals.estimate_limit(squares)
-    (:logarithms(_), :multiply(_, _)) => logarithms.multiply_limit
-    (:logarithms(_), :square(_)) => logarithms.square_limit
-    (:logarithms(_), :divide(_, _)) => logarithms.divide_limit
   }
 }

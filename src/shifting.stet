@@ -1,7 +1,7 @@
 // Multiplies and divides magnitudes one bit at a time, with no tables.
 import ./cpu { Counts, Cpu, OperandBytes, Register, Steps, can_multiply, fits, is_magnitude, join }
 
-pub fn multiply_limit(a_bytes: OperandBytes, b_bytes: OperandBytes) -> Counts {
+pub fn multiply_budget(a_bytes: OperandBytes, b_bytes: OperandBytes) -> Counts {
   Counts { additions: 8 * b_bytes * a_bytes, shifts: 8 * b_bytes * (a_bytes + b_bytes) }
 }
 
@@ -11,7 +11,7 @@ pub fn multiply_worst_case(
   b_bytes: OperandBytes,
   is_b_full: Bool,
 ) -> Counts {
-  multiply_limit(a_bytes, b_bytes).plus(Counts { additions: if is_b_full { 0 } else { -a_bytes } })
+  multiply_budget(a_bytes, b_bytes).plus(Counts { additions: if is_b_full { 0 } else { -a_bytes } })
 }
 
 // There's an addition for each set bit.
@@ -33,7 +33,7 @@ pub fn multiply(
   spec x = a.value()
   spec y = b.value()
   proved require fits(x, a_bytes), fits(y, b_bytes), can_multiply(x, y)
-  proved require cpu.has_room(multiply_limit(a_bytes, b_bytes))
+  proved require cpu.has_room(multiply_budget(a_bytes, b_bytes))
   claim result.value() == x * y
   claim cpu.took(old cpu, multiply_steps(a_bytes, y, b_bytes))
 
@@ -67,7 +67,7 @@ pub fn multiply(
   join(high, low, b_bytes)
 }
 
-pub fn divide_limit(dividend_bytes: OperandBytes, divisor_bytes: OperandBytes) -> Counts {
+pub fn divide_budget(dividend_bytes: OperandBytes, divisor_bytes: OperandBytes) -> Counts {
   passes = 8 * dividend_bytes
   Counts { additions: passes * divisor_bytes, shifts: passes * (dividend_bytes + divisor_bytes) }
 }
@@ -82,9 +82,9 @@ pub fn divide(
   spec x = dividend.value()
   spec y = divisor.value()
   proved require fits(x, dividend_bytes), fits(y, divisor_bytes), y > 0
-  proved require cpu.has_room(divide_limit(dividend_bytes, divisor_bytes))
+  proved require cpu.has_room(divide_budget(dividend_bytes, divisor_bytes))
   claim result.value() == x / y
-  claim cpu.took(old cpu, divide_limit(dividend_bytes, divisor_bytes).steps())
+  claim cpu.took(old cpu, divide_budget(dividend_bytes, divisor_bytes).steps())
 
   // On the handheld, the quotient and the dividend share their bytes. The shift that takes in a bit
   // of the one also gives out the next bit of the other.

@@ -36,7 +36,7 @@ inline fn Squares.look_up(self, edit cpu: Cpu, memory: Memory, index: Register) 
   memory.look_up_across(edit cpu, @lower, @upper, index)
 }
 
-internal fn Squares.byte_product_limit(self) -> Counts {
+internal fn Squares.byte_product_budget(self) -> Counts {
   match self {
     :whole => Counts { lookups: 4, additions: 7, shifts: 1 }
     :quarter => Counts { lookups: 4, additions: 5 }
@@ -61,9 +61,9 @@ internal inline fn Squares.byte_product(
   spec x = a.value()
   spec y = b.value()
   proved require fits(x, 1), fits(y, 1), @reach(memory, max(x, y))
-  proved require cpu.has_room(@byte_product_limit())
+  proved require cpu.has_room(@byte_product_budget())
   claim result.value() == x * y
-  claim cpu.took(old cpu, @byte_product_limit().saving(@savings(x, y)))
+  claim cpu.took(old cpu, @byte_product_budget().saving(@savings(x, y)))
 
   difference = cpu.subtract_bytes(a, b)
   distance = cpu.negate_if(difference.is_negative(), difference, 1)
@@ -85,8 +85,8 @@ internal inline fn Squares.byte_product(
   }
 }
 
-internal fn Squares.row_limit(self, a_bytes: OperandBytes) -> Counts {
-  @byte_product_limit().times(a_bytes).plus(Counts { additions: 2 * (a_bytes - 1) })
+internal fn Squares.row_budget(self, a_bytes: OperandBytes) -> Counts {
+  @byte_product_budget().times(a_bytes).plus(Counts { additions: 2 * (a_bytes - 1) })
 }
 
 internal spec fn Squares.row_savings(self, a: Int, a_bytes: Int, b: Int) -> Int {
@@ -109,14 +109,14 @@ internal inline fn Squares.row(
   spec x = a.value()
   spec y = b.value()
   proved require fits(x, a_bytes), fits(y, 1), @reach(memory, max(x, y))
-  proved require cpu.has_room(@row_limit(a_bytes))
+  proved require cpu.has_room(@row_budget(a_bytes))
   claim result.value() == x * y
-  claim cpu.took(old cpu, @row_limit(a_bytes).saving(@row_savings(x, a_bytes, y)))
+  claim cpu.took(old cpu, @row_budget(a_bytes).saving(@row_savings(x, a_bytes, y)))
 
   var total = @byte_product(edit cpu, memory, a.byte(0), b)
   for at in 1..a_bytes {
     invariant total.value() == low_bytes(x, at) * y
-    invariant cpu.took(old cpu, @row_limit(at).saving(@row_savings(x, at, y)))
+    invariant cpu.took(old cpu, @row_budget(at).saving(@row_savings(x, at, y)))
 
     proof one_more_byte(x, at)
     total = cpu.add_at(total, @byte_product(edit cpu, memory, a.byte(at), b), at, 2)
@@ -125,8 +125,8 @@ internal inline fn Squares.row(
   total
 }
 
-internal fn Squares.multiply_limit(self, a_bytes: OperandBytes, b_bytes: OperandBytes) -> Counts {
-  @row_limit(a_bytes).times(b_bytes).plus(Counts { additions: (a_bytes + 1) * (b_bytes - 1) })
+internal fn Squares.multiply_budget(self, a_bytes: OperandBytes, b_bytes: OperandBytes) -> Counts {
+  @row_budget(a_bytes).times(b_bytes).plus(Counts { additions: (a_bytes + 1) * (b_bytes - 1) })
 }
 
 internal spec fn Squares.multiply_savings(
@@ -150,9 +150,9 @@ internal spec fn Squares.multiply_steps(
   b: Int,
   b_bytes: OperandBytes,
 ) -> Steps {
-  claim result.is_within(@multiply_limit(a_bytes, b_bytes))
+  claim result.is_within(@multiply_budget(a_bytes, b_bytes))
 
-  @multiply_limit(a_bytes, b_bytes).saving(@multiply_savings(a, a_bytes, b, b_bytes))
+  @multiply_budget(a_bytes, b_bytes).saving(@multiply_savings(a, a_bytes, b, b_bytes))
 }
 
 internal fn Squares.multiply(
@@ -168,7 +168,7 @@ internal fn Squares.multiply(
   spec y = b.value()
   proved require fits(x, a_bytes), fits(y, b_bytes), can_multiply(x, y)
   proved require @reach(memory, max(x, y))
-  proved require cpu.has_room(@multiply_limit(a_bytes, b_bytes))
+  proved require cpu.has_room(@multiply_budget(a_bytes, b_bytes))
   claim result.value() == x * y
   claim cpu.took(old cpu, @multiply_steps(x, a_bytes, y, b_bytes))
 
@@ -184,33 +184,33 @@ internal fn Squares.multiply(
   total
 }
 
-fn Squares.byte_square_limit(self) -> Counts {
+fn Squares.byte_square_budget(self) -> Counts {
   Counts { lookups: 2, additions: if self is :whole { 0 } else { 1 } }
 }
 
 fn Squares.byte_square(self, edit cpu: Cpu, memory: Memory, a: Register) -> Register {
   spec x = a.value()
   proved require fits(x, 1), @reach(memory, x)
-  proved require cpu.has_room(@byte_square_limit())
+  proved require cpu.has_room(@byte_square_budget())
   claim result.value() == x * x
-  claim cpu.took(old cpu, @byte_square_limit().steps())
+  claim cpu.took(old cpu, @byte_square_budget().steps())
 
   index = if self is :whole { a } else { cpu.add_bytes(a, a) }
   @look_up(edit cpu, memory, index)
 }
 
-internal fn Squares.square_limit(self, bytes: OperandBytes) -> Counts {
+internal fn Squares.square_budget(self, bytes: OperandBytes) -> Counts {
   // Each byte has its own square, and is paired with each byte below it. For each byte after the
   // first, a row joins those pairs, and two additions put it in twice.
   pairs = bytes * (bytes - 1) / 2
   joining = Counts { additions: 4 * pairs + 2 * (bytes - 1) }
-  @byte_square_limit().times(bytes).plus(@byte_product_limit().times(pairs)).plus(joining)
+  @byte_square_budget().times(bytes).plus(@byte_product_budget().times(pairs)).plus(joining)
 }
 
 // Of any three bytes, two differ by an even number, and of any four, two pairs do.
 internal fn Squares.square_worst_case(self, bytes: OperandBytes) -> Counts {
   even_pairs = if self is :whole { max(bytes - 2, 0) } else { 0 }
-  @square_limit(bytes).plus(Counts { additions: -2 * even_pairs })
+  @square_budget(bytes).plus(Counts { additions: -2 * even_pairs })
 }
 
 internal spec fn Squares.square_savings(self, a: Int, bytes: OperandBytes) -> Int {
@@ -223,7 +223,7 @@ internal spec fn Squares.square_savings(self, a: Int, bytes: OperandBytes) -> In
 internal spec fn Squares.square_steps(self, a: Int, bytes: OperandBytes) -> Steps {
   claim result.is_within(@square_worst_case(bytes))
 
-  @square_limit(bytes).saving(@square_savings(a, bytes))
+  @square_budget(bytes).saving(@square_savings(a, bytes))
 }
 
 // Each pair of different bytes is multiplied once and added twice, which saves almost half of the
@@ -237,7 +237,7 @@ internal fn Squares.square(
 ) -> Register {
   spec x = a.value()
   proved require fits(x, bytes), can_multiply(x, x), @reach(memory, x)
-  proved require cpu.has_room(@square_limit(bytes))
+  proved require cpu.has_room(@square_budget(bytes))
   claim result.value() == x * x
   claim cpu.took(old cpu, @square_steps(x, bytes))
 

@@ -1,18 +1,18 @@
 import ./helpers { number_in }
 
-test "every pair of unsigned bytes, and the limit is reached" {
+test "every pair of unsigned bytes, and the budget is reached" {
   squares = each(Squares.all)
   memory = Memory.new(squares.tables(255))
-  var is_limit_reached = false
+  var is_budget_reached = false
   for a in 0..256 {
     for b in 0..256 {
       var cpu = Cpu.new()
       expect number_in(squares.byte_product(edit cpu, memory, Register(a), Register(b))) == a * b
-      if cpu.counts == squares.byte_product_limit() { is_limit_reached = true }
+      if cpu.counts == squares.byte_product_budget() { is_budget_reached = true }
     }
   }
 
-  expect is_limit_reached
+  expect is_budget_reached
 }
 
 test "a square takes fewer lookups than a product" {

@@ -44,7 +44,7 @@ pub proof fn is_last_window(dividend: Int, divisor: Int, quotient: Int, window: 
   claim window == last_window(dividend, divisor)
 }
 
-pub proof fn divide_is_within_limit(
+pub proof fn divide_is_within_budget(
   squares: Squares,
   dividend: Int,
   dividend_bytes: OperandBytes,
@@ -53,21 +53,21 @@ pub proof fn divide_is_within_limit(
 ) {
   require fits(dividend, dividend_bytes), fits(divisor, divisor_bytes), divisor > 0
   claim divide_steps(squares, dividend, dividend_bytes, divisor)
-    .is_within(divide_limit(squares, dividend_bytes, divisor_bytes))
+    .is_within(divide_budget(squares, dividend_bytes, divisor_bytes))
 
   spec length = shape_of(divisor).0
-  limit_covers_length(squares, dividend_bytes, divisor_bytes, length)
+  budget_covers_length(squares, dividend_bytes, divisor_bytes, length)
 }
 
-proof fn limit_covers_length(
+proof fn budget_covers_length(
   squares: Squares,
   dividend_bytes: OperandBytes,
   divisor_bytes: OperandBytes,
   length: OperandBytes,
 ) {
-  spec limit = divide_limit(squares, dividend_bytes, divisor_bytes)
-  claim Counts {}.is_within(limit)
+  spec budget = divide_budget(squares, dividend_bytes, divisor_bytes)
+  claim Counts {}.is_within(budget)
   claim if length <= min(dividend_bytes, divisor_bytes) {
-    limit_for_length(squares, dividend_bytes, length).is_within(limit)
+    budget_for_length(squares, dividend_bytes, length).is_within(budget)
   }
 }

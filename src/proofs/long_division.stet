@@ -11,13 +11,13 @@ spec fn Layout.is_for(
   dividend_bytes: OperandBytes,
   length: OperandBytes,
 ) -> Bool {
-  limit = reciprocals.digit_limit(squares, length)
-  left_out = squares.byte_product_limit().additions + max_shortfall * (length + 2)
+  budget = reciprocals.digit_budget(squares, length)
+  left_out = squares.byte_product_budget().additions + max_shortfall * (length + 2)
   @digits == digits_for(dividend_bytes, length)
     and products.is_block(@lanes, 4 - length, 4, @digits)
-    and @lookups == @digits * limit.lookups
-    and @additions == @digits * (limit.additions - left_out)
-    and @shifts == @digits * limit.shifts
+    and @lookups == @digits * budget.lookups
+    and @additions == @digits * (budget.additions - left_out)
+    and @shifts == @digits * budget.shifts
     and @shifts_per_doubling == (if @digits > 0 { length + dividend_bytes + 1 } else { 0 })
     and @additions_per_correction == length + 2
 }
@@ -54,7 +54,7 @@ spec fn Division.additions(self, left: Int, estimates: Int) -> Int {
   claim -1000 <= result <= 1000
 
   done = @digits - left
-  @digits * reciprocals.digit_limit(@squares, @length).additions
+  @digits * reciprocals.digit_budget(@squares, @length).additions
     - scaled_savings(@squares, @top >> (8 * left), done, @bottom, @length)
     + @squares.multiply_savings(@bottom, @length, estimates, done)
     - left * @savings(0, 0)
@@ -105,7 +105,7 @@ proof fn leading_zeros_are_counted(
     layout.digits == division.digits
   require 0 <= left <= division.digits, division.top >> (8 * left) < division.bottom
 
-  spec zero = division.squares.byte_product_limit().additions
+  spec zero = division.squares.byte_product_budget().additions
     - division.squares.savings(0, reciprocal_of(division.scaled() >> 24))
   claim division.additions(left, 0) == layout.additions + layout.digits * zero
 

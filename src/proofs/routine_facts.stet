@@ -49,7 +49,7 @@ pub proof fn has_worst_case(routine: Routine, a: Int, b: Int) {
   magnitudes_are_taken(routine, a, b)
   magnitude_is_bounded(a, first)
   magnitude_is_bounded(b, second)
-  negations_are_limited(routine, a, b)
+  negations_are_bounded(routine, a, b)
   if routine.method is :reciprocals(squares) {
     reciprocals.divide_is_within_worst_case(
       squares,
@@ -61,7 +61,7 @@ pub proof fn has_worst_case(routine: Routine, a: Int, b: Int) {
   }
 }
 
-proof fn negations_are_limited(routine: Routine, a: Int, b: Int) {
+proof fn negations_are_bounded(routine: Routine, a: Int, b: Int) {
   require routine.operation.accepts(a, b)
-  claim 0 <= routine.negations(a, b) <= routine.sign_limit().additions
+  claim 0 <= routine.negations(a, b) <= routine.sign_worst_case().additions
 }
