@@ -15,7 +15,8 @@ internal fn Routine.magnitude_budget(self) -> Counts {
     (:shifting, _) => shifting.multiply_budget(longer, shorter)
     (:squares(squares), :square(_)) => squares.square_budget(a_bytes)
     (:squares(squares), _) => squares.multiply_budget(longer, shorter)
-    (:reciprocals(squares), _) if longer == 1 => reciprocals.divide_byte_budget(squares)
+    (:reciprocals(squares), _) if @operation.is_on_bytes() =>
+      reciprocals.divide_byte_budget(squares)
     (:reciprocals(squares), _) => reciprocals.divide_budget(squares, a_bytes, b_bytes)
     (:rough_reciprocals(squares), _) => reciprocals.estimate_budget(squares)
     (:logarithms(_), :multiply(_, _)) => logarithms.multiply_budget

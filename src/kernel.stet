@@ -123,6 +123,12 @@ pub inline fn Kernel.fits(self, a: Int, b: Int) -> Bool {
   @a_least <= a <= @a_most and @b_least <= b <= @b_most
 }
 
+inline fn Kernel.is_on_bytes(self) -> Bool {
+  claim result == @routine.operation.is_on_bytes()
+
+  @longer == 1
+}
+
 // Whether a call is one that the kernel is for, with its routine's tables built.
 pub spec fn Kernel.can_run(self, memory: Memory, a: Int, b: Int) -> Bool {
   @routine.operation.accepts(a, b) and memory.tables.has_all(@routine.tables())
@@ -229,8 +235,8 @@ pub inline fn Kernel.divide(self, memory: Memory, a: Operand, b: Operand) -> Ans
   y: Divisor = b.abs()
   proof signs_are_counted(self, a, b)
   Answer { value, counts } = match @method {
-    :reciprocals(:quarter) if @longer == 1 => quotients.by_byte_reciprocal(memory, :quarter, x, y)
-    :reciprocals(:whole) if @longer == 1 => quotients.by_byte_reciprocal(memory, :whole, x, y)
+    :reciprocals(:quarter) if @is_on_bytes() => quotients.by_byte_reciprocal(memory, :quarter, x, y)
+    :reciprocals(:whole) if @is_on_bytes() => quotients.by_byte_reciprocal(memory, :whole, x, y)
     :reciprocals(:quarter) => quotients.by_long_division(memory, :quarter, x, @a_bytes, y)
     :reciprocals(:whole) => quotients.by_long_division(memory, :whole, x, @a_bytes, y)
     :rough_reciprocals(:quarter) => quotients.by_rough_reciprocal(memory, :quarter, x, y)

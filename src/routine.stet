@@ -190,7 +190,7 @@ fn Routine.run_on_magnitudes(
     (:shifting, _) => shifting.multiply(edit cpu, x, longer, y, shorter)
     (:squares(squares), :square(_)) => squares.square(edit cpu, memory, a, a_bytes)
     (:squares(squares), _) => squares.multiply(edit cpu, memory, x, longer, y, shorter)
-    (:reciprocals(squares), _) if longer == 1 =>
+    (:reciprocals(squares), _) if @operation.is_on_bytes() =>
       reciprocals.divide_byte(edit cpu, memory, squares, a, b)
     (:reciprocals(squares), _) =>
       reciprocals.divide(edit cpu, memory, squares, a, a_bytes, b, b_bytes)
@@ -275,7 +275,8 @@ internal spec fn Routine.magnitude_steps(self, a: Int, b: Int) -> Steps {
     (:shifting, _) => shifting.multiply_steps(longer, y, shorter)
     (:squares(squares), :square(_)) => squares.square_steps(a, a_bytes)
     (:squares(squares), _) => squares.multiply_steps(x, longer, y, shorter)
-    (:reciprocals(squares), _) if longer == 1 => reciprocals.divide_byte_steps(squares, a, b)
+    (:reciprocals(squares), _) if @operation.is_on_bytes() =>
+      reciprocals.divide_byte_steps(squares, a, b)
     (:reciprocals(squares), _) => {
       proof reciprocals.divide_is_within_budget(squares, a, a_bytes, b, b_bytes)
       reciprocals.divide_steps(squares, a, a_bytes, b)
