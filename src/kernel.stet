@@ -180,7 +180,7 @@ pub inline fn Kernel.multiply(self, memory: Memory, a: Operand, b: Operand) -> A
     }
   }
 
-  prove magnitude == @routine.magnitude(a.abs(), b.abs())
+  prove magnitude == @routine.magnitude(a.abs(), b.abs(), signs_differ(a, b))
   prove @routine.magnitude_steps(a.abs(), b.abs())
     == Steps { lookups, additions: additions - @routine.negations(a, b), shifts: @shifts }
   proof signs_come_back(@routine, a, b)
@@ -219,7 +219,7 @@ pub inline fn Kernel.square(self, memory: Memory, a: Operand) -> Answer {
     }
   }
 
-  prove value == @routine.magnitude(x, x)
+  prove value == @routine.magnitude(x, x, false)
   prove @routine.magnitude_steps(x, x)
     == Steps { lookups, additions: additions - @routine.negations(a, a), shifts: @shifts }
   proof signs_come_back(@routine, a, a)
@@ -241,14 +241,11 @@ pub inline fn Kernel.divide(self, memory: Memory, a: Operand, b: Operand) -> Ans
     :reciprocals(:whole) => quotients.by_long_division(memory, :whole, x, @a_bytes, y)
     :rough_reciprocals(:quarter) => quotients.by_rough_reciprocal(memory, :quarter, x, y)
     :rough_reciprocals(:whole) => quotients.by_rough_reciprocal(memory, :whole, x, y)
-    :logarithms(scale) => {
-      rough = quotients.by_logarithms(memory, scale, x, y)
-      Answer { ..rough, value: min(rough.value, 127 + Int(a ^ b < 0)) }
-    }
+    :logarithms(scale) => quotients.by_logarithms(memory, scale, x, y, signs_differ(a, b))
     else => Answer { value: quotients.by_shifting(x, y), counts: Counts { shifts: @shifts } }
   }
 
-  prove value == @routine.capped_magnitude(a, b)
+  prove value == @routine.magnitude(x, y, signs_differ(a, b))
   prove @routine.magnitude_steps(x, y)
     == counts.steps().plus(Steps { additions: starting_counts(@routine).additions })
   proof signs_come_back(@routine, a, b)
@@ -268,6 +265,13 @@ proof fn signs_are_counted(kernel: Kernel, a: Operand, b: Operand) {
   magnitudes_are_taken(kernel.routine, a, b)
 }
 
+// Their exclusive or has its sign bit set just when one of them does, which takes only one test.
+inline fn signs_differ(a: Int, b: Int) -> Bool {
+  claim result == ((a < 0) != (b < 0))
+
+  a ^ b < 0
+}
+
 inline fn with_sign(magnitude: Int, a: Int, b: Int) -> Int {
-  if a ^ b < 0 { -magnitude } else { magnitude }
+  if signs_differ(a, b) { -magnitude } else { magnitude }
 }

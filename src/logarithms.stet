@@ -51,25 +51,31 @@ internal fn Scale.square(self, edit cpu: Cpu, memory: Memory, a: Register) -> Re
   @antilog(edit cpu, memory, cpu.add_bytes(log, log))
 }
 
+// The tables can give 128, which a signed byte only holds if it's negative. So a quotient that
+// won't be negated stops at 127.
 internal fn Scale.divide(
   self,
   edit cpu: Cpu,
   memory: Memory,
   dividend: Register,
   divisor: Register,
+  is_negative: Bool,
 ) -> Register {
   spec x = dividend.value()
   spec y = divisor.value()
   proved require is_magnitude(x, 1), 1 <= y <= 128, memory.tables.has_all(@divide_tables())
   proved require cpu.has_room(divide_budget)
-  claim result.value() == @quotient(x, y) and fits(result.value(), 1)
+  claim result.value() == @quotient(x, y, is_negative) and fits(result.value(), 1)
   claim cpu.took(old cpu, @divide_steps(x, y))
 
   if dividend.is_zero() { return Register(0) }
   top = memory.look_up(edit cpu, @logs, dividend)
   bottom = memory.look_up(edit cpu, @logs, divisor)
   difference = cpu.try_subtract(top, bottom, 1) else return Register(0)
-  memory.look_up(edit cpu, @antilogs, difference)
+  quotient = memory.look_up(edit cpu, @antilogs, difference)
+
+  // Testing a bit and loading a constant aren't counted.
+  if not is_negative and quotient.has_bit(7) { Register(127) } else { quotient }
 }
 
 // The upper table starts at 128 or at 256, so a flag from the addition says which one to read.
@@ -89,10 +95,12 @@ internal spec fn Scale.product(self, a: Int, b: Int) -> Int {
   if 1 <= a <= 128 and 1 <= b <= 128 { @antilog_of(@logs.entry(a) + @logs.entry(b)) } else { 0 }
 }
 
-internal spec fn Scale.quotient(self, a: Int, b: Int) -> Int {
-  claim 0 <= result <= 128
+internal spec fn Scale.quotient(self, a: Int, b: Int, is_negative: Bool) -> Int {
+  claim 0 <= result <= if is_negative { 128 } else { 127 }
 
-  if 1 <= a <= 128 and 1 <= b <= 128 { @antilog_of(@logs.entry(a) - @logs.entry(b)) } else { 0 }
+  if not (1 <= a <= 128 and 1 <= b <= 128) { return 0 }
+  antilog = @antilog_of(@logs.entry(a) - @logs.entry(b))
+  if is_negative { antilog } else { min(antilog, 127) }
 }
 
 spec fn Scale.antilog_of(self, log: Int) -> Int {

@@ -1,6 +1,6 @@
 import ./helpers { number_in }
 
-test "powers of two come out exactly" {
+test "powers of two come out exactly, but for a quotient of 128 that won't be negated" {
   scale = each(Scale.all)
   memory = Memory.new(scale.multiply_tables())
   var cpu = Cpu.new()
@@ -9,8 +9,11 @@ test "powers of two come out exactly" {
     for j in 0..8 {
       expect number_in(scale.multiply(edit cpu, memory, Register(1 << i), Register(1 << j)))
         == 1 << (i + j)
-      expect number_in(scale.divide(edit cpu, memory, Register(1 << i), Register(1 << j)))
-        == (1 << i) / (1 << j)
+      for is_negative in [true, false] {
+        quotient = scale.divide(edit cpu, memory, Register(1 << i), Register(1 << j), is_negative)
+        is_stopped = i - j == 7 and not is_negative
+        expect number_in(quotient) == if is_stopped { 127 } else { (1 << i) / (1 << j) }
+      }
     }
   }
 }
@@ -30,6 +33,6 @@ test "zero has no logarithm, and needs none" {
   expect number_in(scale.multiply(edit cpu, memory, Register(0), Register(9))) == 0
     and number_in(scale.multiply(edit cpu, memory, Register(9), Register(0))) == 0
   expect number_in(scale.square(edit cpu, memory, Register(0))) == 0
-    and number_in(scale.divide(edit cpu, memory, Register(0), Register(9))) == 0
+    and number_in(scale.divide(edit cpu, memory, Register(0), Register(9), false)) == 0
   expect cpu.counts == Counts {}
 }

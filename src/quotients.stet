@@ -57,15 +57,17 @@ inline fn take_passes(dividend: Int, divisor: Int, passes: Int) -> Int {
   bits
 }
 
-// A zero dividend is looked up as if it were 1, and that answer is dropped.
+// A zero dividend is looked up as if it were 1, and that answer is dropped. A quotient stops at
+// the largest magnitude that a signed byte holds with its sign.
 pub inline fn by_logarithms(
   memory: Memory,
   scale: Scale,
   dividend: SmallMagnitude,
   divisor: SmallDivisor,
+  is_negative: Bool,
 ) -> Answer {
   proved require memory.tables.has_all(scale.divide_tables())
-  claim result.value == scale.quotient(dividend, divisor)
+  claim result.value == scale.quotient(dividend, divisor, is_negative)
   claim result.counts.steps() == scale.divide_steps(dividend, divisor)
 
   difference =
@@ -73,8 +75,9 @@ pub inline fn by_logarithms(
   is_needed = Int(dividend > 0)
   is_found = is_needed & Int(difference >= 0)
   proof entry_is_stored(memory, scale.antilogs, max(difference, 0))
+  antilog = memory.entry_at(scale.antilogs.start + max(difference, 0))
   Answer {
-    value: memory.entry_at(scale.antilogs.start + max(difference, 0)) & -is_found,
+    value: min(antilog & -is_found, if is_negative { 128 } else { 127 }),
     counts: Counts { lookups: 2 * is_needed + is_found, additions: is_needed },
   }
 }

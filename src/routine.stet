@@ -156,28 +156,27 @@ fn Routine.run_on(self, edit cpu: Cpu, memory: Memory, a: Register, b: Register)
   proof magnitudes_are_taken(self, a.value(), b.value())
   x = cpu.negate_if(a.is_negative(), a, a_bytes)
   y = if @operation is :square(_) { x } else { cpu.negate_if(b.is_negative(), b, b_bytes) }
-  magnitude = @run_on_magnitudes(edit cpu, memory, x, y)
+  is_negative = a.is_negative() != b.is_negative()
+  magnitude = @run_on_magnitudes(edit cpu, memory, x, y, is_negative)
   prove x.value() == a.value().abs() and y.value() == b.value().abs()
   proof signs_come_back(self, a.value(), b.value())
-  is_negative = a.is_negative() != b.is_negative()
-
-  // Testing a bit and loading a constant aren't counted.
-  if @stops_at_127() and not is_negative and magnitude.has_bit(7) { return Register(127) }
   cpu.negate_if(is_negative, magnitude, @result_bytes())
 }
 
+// `is_negative` is the sign that the result will get. Only a quotient by logarithms depends on it.
 fn Routine.run_on_magnitudes(
   self,
   edit cpu: Cpu,
   memory: Memory,
   a: Register,
   b: Register,
+  is_negative: Bool,
 ) -> Register {
   proved require memory.tables.has_all(@tables())
   proved require @takes_magnitudes(a.value(), b.value())
   proved require cpu.has_room(@magnitude_budget())
   claim fits(result.value(), @result_bytes())
-  claim result.value() == @magnitude(a.value(), b.value())
+  claim result.value() == @magnitude(a.value(), b.value(), is_negative)
   claim cpu.took(old cpu, @magnitude_steps(a.value(), b.value()))
 
   // A product takes the fewest steps with its longer operand first.
@@ -197,12 +196,9 @@ fn Routine.run_on_magnitudes(
     (:rough_reciprocals(squares), _) => reciprocals.estimate(edit cpu, memory, squares, a, b)
     (:logarithms(scale), :multiply(_, _)) => scale.multiply(edit cpu, memory, a, b)
     (:logarithms(scale), :square(_)) => scale.square(edit cpu, memory, a)
-    (:logarithms(scale), :divide(_, _)) => scale.divide(edit cpu, memory, a, b)
+    (:logarithms(scale), :divide(_, _)) => scale.divide(edit cpu, memory, a, b, is_negative)
   }
 }
-
-// A quotient by logarithms can come out as 128, which a signed byte only holds if it's negative.
-fn Routine.stops_at_127(self) -> Bool { @method is :logarithms(_) and @operation is :divide(_, _) }
 
 // What it returns and the steps that it takes, as claims work them out.
 
@@ -219,21 +215,16 @@ internal spec fn Routine.value(self, a: Int, b: Int) -> Int {
   opaque
 
   if @method.is_exact() { return @operation.true_result(a, b) }
-  magnitude = @capped_magnitude(a, b)
-  if (a < 0) != (b < 0) { -magnitude } else { magnitude }
+  is_negative = (a < 0) != (b < 0)
+  magnitude = @magnitude(a.abs(), b.abs(), is_negative)
+  if is_negative { -magnitude } else { magnitude }
 }
 
-// The magnitude of the result, for operands that still have their signs.
-internal spec fn Routine.capped_magnitude(self, a: Int, b: Int) -> Int {
-  magnitude = @magnitude(a.abs(), b.abs())
-  if @stops_at_127() and (a < 0) == (b < 0) { min(magnitude, 127) } else { magnitude }
-}
-
-internal spec fn Routine.magnitude(self, a: Int, b: Int) -> Int {
+internal spec fn Routine.magnitude(self, a: Int, b: Int, is_negative: Bool) -> Int {
   match @method {
     :shifting | :squares(_) | :reciprocals(_) => @operation.true_result(a, b)
     :rough_reciprocals(_) => reciprocals.rough_quotient(a, b)
-    :logarithms(scale) if @operation is :divide(_, _) => scale.quotient(a, b)
+    :logarithms(scale) if @operation is :divide(_, _) => scale.quotient(a, b, is_negative)
     :logarithms(scale) => scale.product(a, b)
   }
 }

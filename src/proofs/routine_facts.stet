@@ -13,8 +13,9 @@ pub proof fn magnitudes_are_taken(routine: Routine, a: Int, b: Int) {
 pub proof fn signs_come_back(routine: Routine, a: Int, b: Int) {
   require routine.operation.accepts(a, b)
 
-  spec magnitude = routine.capped_magnitude(a, b)
-  claim routine.value(a, b) == if (a < 0) != (b < 0) { -magnitude } else { magnitude }
+  spec is_negative = (a < 0) != (b < 0)
+  spec magnitude = routine.magnitude(a.abs(), b.abs(), is_negative)
+  claim routine.value(a, b) == if is_negative { -magnitude } else { magnitude }
 }
 
 pub proof fn equal_routines_agree(one: Routine, other: Routine, a: Int, b: Int) {
