@@ -171,8 +171,9 @@ pub inline fn Kernel.multiply(self, memory: Memory, a: Operand, b: Operand) -> A
       magnitude = pairs.product(memory, :whole)
     }
     :logarithms(scale) => {
-      (magnitude, lookups) = products.by_logarithms(memory, scale, x, y)
-      additions += Int(lookups > 0)
+      answer = products.by_logarithms(memory, scale, x, y)
+      (magnitude, lookups) = (answer.value, answer.counts.lookups)
+      additions += answer.counts.additions
     }
     else => {
       additions += y.count_ones() * @longer
@@ -209,9 +210,9 @@ pub inline fn Kernel.square(self, memory: Memory, a: Operand) -> Answer {
       value = products.square_by_squares(memory, :whole, x)
     }
     :logarithms(scale) => {
-      (value, lookups) = products.by_logarithms(memory, scale, x, x)
-      additions += Int(x > 0)
-      lookups -= Int(x > 0)  // The handheld reads the logarithm once.
+      answer = products.square_by_logarithms(memory, scale, x)
+      (value, lookups) = (answer.value, answer.counts.lookups)
+      additions += answer.counts.additions
     }
     else => {
       additions += x.count_ones() * @longer

@@ -1,12 +1,14 @@
 // Multiplies magnitudes by the handheld's methods, arranged to be quick on the host.
 //
 // A mix of needs and operands defeats the host's branch predictor, so this code chooses with masks
-// and seldom branches. Every value still comes from shifts, additions and the plan's tables.
+// and seldom branches. Every value still comes from shifts, additions and the plan's tables. An
+// Answer here has the steps that the handheld would take, but no signs.
 part proofs/lane_products, proofs/lane_savings
 
 import masks
-import ./cpu { Byte, OperandBytes, byte_at, can_multiply }
+import ./cpu { Byte, Counts, OperandBytes, byte_at, can_multiply }
 import ./logarithms { Scale }
+import ./routine { Answer }
 import ./squares { Squares }
 import ./tables { Memory, entry_is_stored }
 
@@ -283,26 +285,56 @@ pub inline fn logarithm(memory: Memory, scale: Scale, a: SmallMagnitude) -> Byte
   memory.entry_at(scale.logs.start + max(a, 1) - 1)
 }
 
-// Returns the product, and the lookups that it took.
 pub inline fn by_logarithms(
   memory: Memory,
   scale: Scale,
   a: SmallMagnitude,
   b: SmallMagnitude,
-) -> (Int, Int) {
+) -> Answer {
   proved require memory.tables.has_all(scale.multiply_tables())
-  claim result.0 == scale.product(a, b) and result.1 == scale.multiply_steps(a, b).lookups
+  claim result.value == scale.product(a, b)
+  claim result.counts.steps() == scale.multiply_steps(a, b)
 
   log = logarithm(memory, scale, a) + logarithm(memory, scale, b)
+  from_logarithm(memory, scale, log, logs_read: 2, is_needed: min(a, b) > 0)
+}
+
+// The handheld reads a square's logarithm once, and adds it to itself.
+pub inline fn square_by_logarithms(memory: Memory, scale: Scale, a: SmallMagnitude) -> Answer {
+  proved require memory.tables.has_all(scale.multiply_tables())
+  claim result.value == scale.product(a, a)
+  claim result.counts.steps() == scale.square_steps(a)
+
+  log = logarithm(memory, scale, a)
+  from_logarithm(memory, scale, log + log, logs_read: 1, is_needed: a > 0)
+}
+
+// Finishes a product from its logarithm. If an operand is zero, that isn't needed, and the handheld
+// takes no steps.
+inline fn from_logarithm(
+  memory: Memory,
+  scale: Scale,
+  log: Int,
+  logs_read: Byte,
+  is_needed: Bool,
+) -> Answer {
+  proved require memory.tables.has_all(scale.multiply_tables()),
+    0 <= log <= scale.upper_antilogs.last
 
   // The upper table follows the lower one here, and each of its entries takes a second lookup.
-  is_upper = Int(log >= scale.upper_antilogs.first)
-  proof entry_is_stored(
-    memory,
-    if is_upper == 1 { scale.upper_antilogs } else { scale.antilogs },
-    log,
-  )
+  is_upper = log >= scale.upper_antilogs.first
+  proof entry_is_stored(memory, if is_upper { scale.upper_antilogs } else { scale.antilogs }, log)
   antilog = memory.entry_at(scale.antilogs.start + log)
-  is_needed = -Int(min(a, b) > 0)
-  (antilog & is_needed, (3 + is_upper) & is_needed)
+  lookups = logs_read + 1 + Int(is_upper)
+  Answer {
+    value: only_if(is_needed, antilog),
+    counts: Counts { lookups: only_if(is_needed, lookups), additions: Int(is_needed) },
+  }
+}
+
+// Returns a number or 0 with no branch, as -1 has every bit set.
+pub inline fn only_if(is_needed: Bool, number: Int) -> Int {
+  claim result == if is_needed { number } else { 0 }
+
+  number & -Int(is_needed)
 }

@@ -1,5 +1,5 @@
 // Divides magnitudes by the handheld's methods, arranged to be quick on the host, as
-// src/products.stet is. An Answer here has the steps that the handheld would take, but no signs.
+// src/products.stet is. Here too, an Answer has the handheld's steps, but no signs.
 part proofs/long_division
 
 import masks
