@@ -2,7 +2,7 @@
 part proofs/measuring
 
 import ./kernel { Kernel }
-import ./routine { Routine, byte_values_are_small, equal_routines_agree }
+import ./routine { Routine, byte_result_bound, byte_values_are_small, equal_routines_agree }
 import ./tables { Memory }
 
 // The error that a caller accepts in each result.
@@ -137,7 +137,8 @@ pub fn measure(routine: Routine) -> WorstError {
 }
 
 fn WorstError.including(self, value: Int, truth: Int) -> WorstError {
-  proved require -(1 << 16) < value < 1 << 16, -(1 << 16) < truth < 1 << 16, @is_small()
+  proved require -byte_result_bound < value < byte_result_bound
+  proved require -byte_result_bound < truth < byte_result_bound, @is_small()
   claim result.extends(self, value, truth) and result.is_small()
 
   error = (value - truth).abs()

@@ -7,6 +7,10 @@
 // - The *limit* has the most steps of each kind in any worst case. It's what an offer states.
 part of routine
 
+// No bound has more steps of any kind. It's a round number, well above the 256 shifts that are the
+// most of all. It only serves to show that a kernel's counts fit in a u16, and a price in 32 bits.
+pub const step_ceiling = 500
+
 internal fn Routine.magnitude_budget(self) -> Counts {
   (a_bytes, b_bytes) = @operand_bytes()
   (longer, shorter) = (max(a_bytes, b_bytes), min(a_bytes, b_bytes))
@@ -29,8 +33,11 @@ internal fn Routine.magnitude_budget(self) -> Counts {
 // only matters to a long division, where one length takes the most shifts and another the most
 // lookups, so that no call takes its whole limit.
 internal fn Routine.worst_case(self, length: OperandBytes) -> Counts {
-  claim Counts {}.is_within(result)
-    and result.is_within(Counts { lookups: 500, additions: 500, shifts: 500 })
+  claim Counts {}.is_within(result) and result.is_within(Counts {
+    lookups: step_ceiling,
+    additions: step_ceiling,
+    shifts: step_ceiling,
+  })
 
   (a, b) = @operation.operands()
   (longer, shorter) = if a.bytes() < b.bytes() { (b, a) } else { (a, b) }

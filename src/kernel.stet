@@ -8,7 +8,7 @@ import ./cpu { Counts, OperandBytes, Steps }
 import ./operation { Operation, has_width }
 import ./products { Magnitude, Pairs, is_block, is_triangle }
 import ./quotients { Divisor }
-import ./routine { Answer, Method, Routine, magnitudes_are_taken, signs_come_back }
+import ./routine { Answer, Method, Routine, magnitudes_are_taken, signs_come_back, step_ceiling }
 import ./tables { Memory }
 
 pub type Kind = product | square | quotient
@@ -105,7 +105,9 @@ pub fn Kernel.new(routine: Routine) -> Kernel {
 // Squares count down from their budget, and a division by shifting always reaches its own. A
 // product by shifting always takes its shifts, and the other methods count from nothing.
 fn starting_counts(routine: Routine) -> Counts {
-  claim 0 <= result.lookups <= 500, 0 <= result.additions <= 500, 0 <= result.shifts <= 500
+  claim 0 <= result.lookups <= step_ceiling,
+    0 <= result.additions <= step_ceiling,
+    0 <= result.shifts <= step_ceiling
 
   budget = routine.magnitude_budget()
   match (routine.method, routine.operation) {

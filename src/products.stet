@@ -252,6 +252,13 @@ pub inline fn of_bytes(memory: Memory, squares: Squares, a: Byte, b: Byte) -> In
   if sum & 1 == 1 { product + smaller } else { product }
 }
 
+// The steps of `of_bytes` on the handheld. It reads two entries of two bytes each, and with whole
+// squares it halves the difference.
+pub inline fn counts_for_bytes(squares: Squares, a: Byte, b: Byte) -> Counts {
+  additions = additions_for_bytes(squares, a, b)
+  Counts { lookups: 2 * 2, additions, shifts: Int(squares is :whole) }
+}
+
 // A product of two bytes negates their difference if the first is the smaller. With whole squares,
 // it also makes up for a difference that's odd.
 pub inline fn additions_for_bytes(squares: Squares, a: Byte, b: Byte) -> Int {

@@ -5,7 +5,7 @@ part proofs/long_division
 import masks
 import ./cpu { Byte, Counts, OperandBytes, Steps, byte_at, fits }
 import ./logarithms { Scale }
-import ./products { Magnitude, Pairs, SmallMagnitude }
+import ./products { Magnitude, Pairs, SmallMagnitude, only_if }
 import ./reciprocals {
   digit_savings, estimate_is_short, estimate_of, last_window, max_shortfall, reciprocal_of,
   scaled_savings, shape_of,
@@ -72,6 +72,10 @@ pub inline fn by_logarithms(
 
   difference =
     products.logarithm(memory, scale, dividend) - products.logarithm(memory, scale, divisor)
+
+  // The handheld reads and subtracts two logarithms unless the dividend is zero, and then reads an
+  // antilogarithm unless the difference is negative. These are 1 or 0, so they both count those
+  // steps and, when negated, mask the value.
   is_needed = Int(dividend > 0)
   is_found = is_needed & Int(difference >= 0)
   proof entry_is_stored(memory, scale.antilogs, max(difference, 0))
@@ -100,13 +104,17 @@ pub inline fn by_rough_reciprocal(
   proof entry_is_stored(memory, :byte_reciprocals, index)
   reciprocal = memory.entry_at(Table.byte_reciprocals.start + index - 2)
   estimate = products.of_bytes(memory, squares, dividend, reciprocal) >> 8
-  is_needed = -Int(divisor > 1)
+
+  // The handheld always compares the divisor with 2. Unless it's 1, it goes on to look up the
+  // reciprocal and multiply by it.
+  is_needed = divisor > 1
+  product = products.counts_for_bytes(squares, dividend, reciprocal)
   Answer {
-    value: if divisor > 1 { estimate } else { dividend },
+    value: if is_needed { estimate } else { dividend },
     counts: Counts {
-      lookups: 5 & is_needed,
-      additions: 1 + (products.additions_for_bytes(squares, dividend, reciprocal) & is_needed),
-      shifts: Int(squares is :whole) & is_needed,
+      lookups: only_if(is_needed, 1 + product.lookups),
+      additions: 1 + only_if(is_needed, product.additions),
+      shifts: only_if(is_needed, product.shifts),
     },
   }
 }
@@ -123,15 +131,15 @@ pub inline fn by_byte_reciprocal(
 
   Answer { value: estimate, counts } = by_rough_reciprocal(memory, squares, dividend, divisor)
   excess = Int(dividend < products.of_bytes(memory, squares, estimate, divisor))
+
+  // The handheld multiplies the estimate back, compares, and takes 1 off if it's too high.
+  product = products.counts_for_bytes(squares, estimate, divisor)
   Answer {
     value: estimate - excess,
     counts: Counts {
-      lookups: counts.lookups + 4,
-      additions: counts.additions
-        + products.additions_for_bytes(squares, estimate, divisor)
-        + 1
-        + excess,
-      shifts: counts.shifts + Int(squares is :whole),
+      lookups: counts.lookups + product.lookups,
+      additions: counts.additions + product.additions + 1 + excess,
+      shifts: counts.shifts + product.shifts,
     },
   }
 }

@@ -2,7 +2,7 @@
 part proofs/estimates, proofs/first_digit
 
 import ./cpu { Byte, Counts, Cpu, OperandBytes, Register, Steps, byte_at, fits, is_magnitude, join }
-import ./squares { Squares }
+import ./squares { Squares, max_product_savings }
 import ./tables { Memory, TableSet }
 
 // They're for a division of bytes whose magnitudes are at most `largest`.
@@ -144,7 +144,7 @@ pub fn divide_worst_case(
 }
 
 fn first_digit_savings(length: OperandBytes) -> Int {
-  (max_shortfall - max_first_shortfall) * (length + 2) + 1
+  (max_shortfall - max_first_shortfall) * correction_additions(length) + 1
 }
 
 pub spec fn divide_steps(
@@ -260,7 +260,7 @@ pub spec fn scaled_savings(
   length: OperandBytes,
 ) -> Int {
   require is_scaled(divisor, length), dividend >= 0, 0 <= digits <= 4
-  claim 0 <= result <= digits * (7 * length + 11)
+  claim 0 <= result <= digits * max_digit_savings(length)
   decreases digits
 
   if digits == 0 { return 0 }
@@ -327,7 +327,7 @@ pub spec fn digit_savings(
   opaque
 
   require is_scaled(divisor, length), 0 <= window < 256 * divisor
-  claim 0 <= result <= 7 * length + 11
+  claim 0 <= result <= max_digit_savings(length)
 
   proof estimate_is_short(window, divisor, length)
 
@@ -336,8 +336,18 @@ pub spec fn digit_savings(
   prove first <= window / divisor <= first + max_shortfall
   squares.savings(head / 256, reciprocal_of(leading))
     + squares.row_savings(divisor, length, first)
-    + (first + max_shortfall - window / divisor) * (length + 2)
+    + (first + max_shortfall - window / divisor) * correction_additions(length)
 }
+
+// A digit takes a product of bytes for its estimate, and one for each byte of its row. At best,
+// each of those saves all that it can, and no correction is needed.
+spec fn max_digit_savings(length: OperandBytes) -> Int {
+  (1 + length) * max_product_savings + max_shortfall * correction_additions(length)
+}
+
+// A correction subtracts the divisor from a window, which is a byte longer, and adds 1 to the
+// digit.
+fn correction_additions(length: OperandBytes) -> Int { (length + 1) + 1 }
 
 // Returns one byte of a quotient, and the remainder.
 fn divide_digit(
@@ -371,7 +381,9 @@ fn divide_digit(
       and corrections <= max_shortfall
       and digit.value() * y + rest.value() == x
       and rest.value() >= 0
-    invariant cpu.took(before, Steps { additions: (digit.value() - first) * (length + 2) })
+    invariant cpu.took(before, Steps {
+      additions: (digit.value() - first) * correction_additions(length),
+    })
 
     prove if rest.value() < y { digit.value() == x / y }
     rest = cpu.try_subtract(rest, divisor, length + 1) else break

@@ -43,10 +43,13 @@ internal fn Squares.byte_product_budget(self) -> Counts {
   }
 }
 
+// The most additions that `savings` can be.
+pub const max_product_savings = 3
+
 // A product of bytes needn't negate their difference if the first isn't the smaller. With whole
 // squares, it needn't make up for a difference that's even.
 internal spec fn Squares.savings(self, a: Int, b: Int) -> Int {
-  claim 0 <= result <= if self is :whole { 3 } else { 1 }
+  claim 0 <= result <= if self is :whole { max_product_savings } else { 1 }
 
   Int(a >= b) + if self is :whole and (a - b) % 2 == 0 { 2 } else { 0 }
 }
@@ -91,7 +94,7 @@ internal fn Squares.row_budget(self, a_bytes: OperandBytes) -> Counts {
 
 internal spec fn Squares.row_savings(self, a: Int, a_bytes: Int, b: Int) -> Int {
   require 0 <= a_bytes <= 4
-  claim 0 <= result <= 3 * a_bytes
+  claim 0 <= result <= max_product_savings * a_bytes
 
   if a_bytes == 0 { return 0 }
   @row_savings(a, a_bytes - 1, b) + @savings(byte_at(a, a_bytes - 1), b)
@@ -137,7 +140,7 @@ internal spec fn Squares.multiply_savings(
   b_bytes: Int,
 ) -> Int {
   require 0 <= b_bytes <= 4
-  claim 0 <= result <= 3 * a_bytes * b_bytes
+  claim 0 <= result <= max_product_savings * a_bytes * b_bytes
 
   if b_bytes == 0 { return 0 }
   @multiply_savings(a, a_bytes, b, b_bytes - 1) + @row_savings(a, a_bytes, byte_at(b, b_bytes - 1))
@@ -214,7 +217,7 @@ internal fn Squares.square_worst_case(self, bytes: OperandBytes) -> Counts {
 }
 
 internal spec fn Squares.square_savings(self, a: Int, bytes: OperandBytes) -> Int {
-  claim 0 <= 2 * result <= 3 * bytes * (bytes - 1)
+  claim 0 <= 2 * result <= max_product_savings * bytes * (bytes - 1)
 
   if bytes == 1 { return 0 }
   @square_savings(a, bytes - 1) + @row_savings(a, bytes - 1, byte_at(a, bytes - 1))

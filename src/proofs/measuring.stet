@@ -71,4 +71,9 @@ spec fn WorstError.extends(self, before: WorstError, value: Int, truth: Int) -> 
     }
 }
 
-spec fn WorstError.is_small(self) -> Bool { 0 <= (@per_mille else 0) <= 1000 << 17 }
+// Whether its share can be multiplied by a true result with no overflow. An error is the distance
+// between two results, so it's less than twice their bound. Its share, in thousandths, is largest
+// where the true result is 1.
+spec fn WorstError.is_small(self) -> Bool {
+  0 <= (@per_mille else 0) <= 1000 * 2 * byte_result_bound
+}

@@ -25,9 +25,13 @@ pub proof fn equal_routines_agree(one: Routine, other: Routine, a: Int, b: Int) 
   claim if one.operation.accepts(a, b) { one.steps(a, b) == other.steps(a, b) }
 }
 
+// An operation on bytes has a result whose magnitude fits in two bytes, even if it's approximate.
+pub const byte_result_bound = 1 << 16
+
 pub proof fn byte_values_are_small(routine: Routine, a: Int, b: Int) {
   require routine.operation.is_on_bytes(), routine.operation.accepts(a, b)
-  claim routine.value(a, b).abs() < 1 << 16 and routine.operation.true_result(a, b).abs() < 1 << 16
+  claim routine.value(a, b).abs() < byte_result_bound
+    and routine.operation.true_result(a, b).abs() < byte_result_bound
 
   prove a.abs() <= 255 and b.abs() <= 255
   prove (a * b).abs() <= 255 * 255
