@@ -89,7 +89,7 @@ at most 18500 cycles, with 1149 bytes of tables
   in an Int. `operation.fits_in_answer()` says whether an operation can be declared.
 - To read a `Width` back, from a pattern or from `operation.operands()`, use its `bits()`,
   `is_unsigned()`, `least()` and `most()`. An unsigned one is an Int with a mark added, so don't do
-  arithmetic on it. `operation.widths()` gives just the bits.
+  arithmetic on it. `operation.operand_bits()` gives just the bits.
 
 ## The methods
 
@@ -221,7 +221,7 @@ not yet in a project that has added the package: `never panics` of `speed` and o
 
 **Tables**
 - Your runs add up to the plan's bytes, and those fit your spare memory.
-- A call reads no address outside the plan's tables.
+- A call reads nothing outside the plan's tables.
 - `runs` gives the low and high bytes of the entries that the calls use, in order, and nothing for a
   table that isn't in the plan. What each entry should be is taken from src/tables.stet.
 

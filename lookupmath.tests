@@ -238,7 +238,8 @@ test "an operation gives its operands back" {
   expect first.least() == -2048 and first.most() == 2047
   expect "{second}" == "unsigned 12" and second.is_unsigned()
   expect second.least() == 0 and second.most() == 4095
-  expect first.bits() == 12 and second.bits() == 12 and operation.widths() == (12, 12)
+  expect first.bits() == 12 and second.bits() == 12
+  expect operation.operand_bits() == (12, 12) and operation.widths() == (12, 12)
 }
 
 test "operands are accepted to the ends of their widths, and no further" {

@@ -14,7 +14,7 @@ const calls_per_batch = 2000
 data Call { need: Int, a: Int, b: Int }
 data Times { weighing: Duration = 0s, planning: Duration = 0s, building: Duration = 0s }
 
-fn any_width(edit rng: Rng) -> Bits {
+fn any_bits(edit rng: Rng) -> Bits {
   match rng.below(8) {
     0..=2 => 8
     3..=5 => 16
@@ -24,8 +24,8 @@ fn any_width(edit rng: Rng) -> Bits {
 }
 
 fn any_need(edit rng: Rng, is_tolerant: Bool) -> Need {
-  a_bits = any_width(edit rng)
-  b_bits = if rng.below(2) == 0 { a_bits } else { any_width(edit rng) }
+  a_bits = any_bits(edit rng)
+  b_bits = if rng.below(2) == 0 { a_bits } else { any_bits(edit rng) }
   operation: Operation = match rng.below(10) {
     0..=4 => :multiply(a_bits, b_bits)
     5..=6 => :square(a_bits)
@@ -47,10 +47,10 @@ fn any_operand(edit rng: Rng, bits: Bits) -> Int {
 }
 
 // The lottery has a need's position once for each of its calls.
-fn any_call(edit rng: Rng, widths: [(Bits, Bits)], lottery: [u8]) -> Call {
+fn any_call(edit rng: Rng, bits: [(Bits, Bits)], lottery: [u8]) -> Call {
   need = Int(lottery[rng.below(lottery.size)])
-  a = any_operand(edit rng, widths[need].0)
-  b = any_operand(edit rng, widths[need].1)
+  a = any_operand(edit rng, bits[need].0)
+  b = any_operand(edit rng, bits[need].1)
   Call { need, a, b }
 }
 
@@ -75,14 +75,14 @@ fn play(calculator: Calculator, needs: [Need], calls: [Call]) -> u64 {
 
 // Returns a digest of the answers, and the time that the calls took.
 fn replay(edit rng: Rng, calculator: Calculator, needs: [Need]) -> (u64, Duration) {
-  widths = needs.map(need => need.operation.widths())
+  bits = needs.map(need => need.operation.operand_bits())
   var lottery = List<u8>()
   for at, need in needs { lottery.grow_by(need.calls, u8(at)) }
 
   var digest: u64 = 0, time = 0s, calls = List<Call>()
   for _ in 0..calls_per_replay / calls_per_batch {
     calls.clear()
-    for _ in 0..calls_per_batch { calls.push(any_call(edit rng, widths, lottery)) }
+    for _ in 0..calls_per_batch { calls.push(any_call(edit rng, bits, lottery)) }
     start = Clock.monotonic()
     digest = digest.rotate_left(1) ^ play(calculator, needs, calls)
     time += Clock.monotonic() - start

@@ -7,7 +7,7 @@ const calls = 1_000_000
 
 fn time_calls(operation: Operation, spare_bytes: Size) {
   calculator = Calculator(Planner([Need { operation, calls: 1 }]).plan(spare_bytes))
-  (a_bits, b_bits) = operation.widths()
+  (a_bits, b_bits) = operation.operand_bits()
 
   // The divisors are of every length, since a long division's time depends on that.
   var rng = random.new(1)

@@ -99,7 +99,7 @@ pub fn Calculator.multiply(self, need: Int, a: Int, b: Int) -> Answer fails Refu
 
   kernel = @kernels.get(need) else fail :no_such_need(need)
   if kernel.kind is not :product { fail :wrong_operation(@plan.choices[need].need.operation) }
-  if not kernel.fits(a, b) { fail out_of_range(@plan.choices[need].need.operation, a, b) }
+  if not kernel.is_in_range(a, b) { fail out_of_range(@plan.choices[need].need.operation, a, b) }
   proof value_is_accurate(@plan.choices[need], a, b)
   proof steps_are_priced(@plan.choices[need], a, b)
   proof equal_routines_agree(kernel.routine, @plan.choices[need].routine, a, b)
@@ -121,7 +121,7 @@ pub fn Calculator.square(self, need: Int, a: Int) -> Answer fails Refusal {
 
   kernel = @kernels.get(need) else fail :no_such_need(need)
   if kernel.kind is not :square { fail :wrong_operation(@plan.choices[need].need.operation) }
-  if not kernel.fits(a, a) { fail out_of_range(@plan.choices[need].need.operation, a, a) }
+  if not kernel.is_in_range(a, a) { fail out_of_range(@plan.choices[need].need.operation, a, a) }
   proof value_is_accurate(@plan.choices[need], a, a)
   proof steps_are_priced(@plan.choices[need], a, a)
   proof equal_routines_agree(kernel.routine, @plan.choices[need].routine, a, a)
@@ -151,7 +151,7 @@ pub fn Calculator.divide(self, need: Int, a: Int, b: Int) -> Answer fails Refusa
   kernel = @kernels.get(need) else fail :no_such_need(need)
   if kernel.kind is not :quotient { fail :wrong_operation(@plan.choices[need].need.operation) }
   if b == 0 { fail :division_by_zero }
-  if not kernel.fits(a, b) { fail out_of_range(@plan.choices[need].need.operation, a, b) }
+  if not kernel.is_in_range(a, b) { fail out_of_range(@plan.choices[need].need.operation, a, b) }
   proof value_is_accurate(@plan.choices[need], a, b)
   proof steps_are_priced(@plan.choices[need], a, b)
   proof quotient_fits_byte(@plan.choices[need].routine, a, b)

@@ -118,9 +118,9 @@ fn starting_counts(routine: Routine) -> Counts {
 }
 
 // Whether the operands are within their widths.
-pub inline fn Kernel.fits(self, a: Int, b: Int) -> Bool {
-  spec widths = @routine.operation.operands()
-  claim result == (has_width(a, widths.0) and has_width(b, widths.1))
+pub inline fn Kernel.is_in_range(self, a: Int, b: Int) -> Bool {
+  spec operands = @routine.operation.operands()
+  claim result == (has_width(a, operands.0) and has_width(b, operands.1))
 
   @a_least <= a <= @a_most and @b_least <= b <= @b_most
 }

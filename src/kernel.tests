@@ -18,7 +18,7 @@ fn Rivals.expect_same(self, a: Int, other: Int) {
   b = if @routine.operation is :square(_) { a } else { other }
   if b == 0 and @routine.operation is :divide(_, _) { return }
   is_accepted = @routine.operation.accepts(a, b)
-  expect @kernel.fits(a, b) == is_accepted
+  expect @kernel.is_in_range(a, b) == is_accepted
   if not is_accepted { return }
 
   expect @kernel.run(@memory, a, b) == @routine.run(@memory, a, b)

@@ -71,9 +71,12 @@ pub fn Operation.operands(self) -> (Width, Width) {
 }
 
 // The bits of each operand, whether it's signed or not.
-pub fn Operation.widths(self) -> (Bits, Bits) { (@operands().0.bits(), @operands().1.bits()) }
+pub fn Operation.operand_bits(self) -> (Bits, Bits) { (@operands().0.bits(), @operands().1.bits()) }
 
-pub fn Operation.is_on_bytes(self) -> Bool { @widths().0 <= 8 and @widths().1 <= 8 }
+// The older name of `operand_bits`, which callers may still use. For the Widths, see `operands`.
+pub fn Operation.widths(self) -> (Bits, Bits) { @operand_bits() }
+
+pub fn Operation.is_on_bytes(self) -> Bool { @operand_bits().0 <= 8 and @operand_bits().1 <= 8 }
 
 internal fn Operation.largest_magnitude(self) -> Int {
   max(@operands().0.largest_magnitude(), @operands().1.largest_magnitude())

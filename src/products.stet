@@ -280,16 +280,17 @@ inline fn entry(memory: Memory, squares: Squares, index: Int) -> Int {
     if index <= squares.lower.last { squares.lower } else { squares.upper },
     index,
   )
-  memory.entry_at(squares.lower.start + index)
+  memory.entry_at(squares.lower.slot(index))
 }
 
-// Zero has no logarithm, so it gets that of 1, and the caller drops the answer.
+// Zero has no logarithm, so it gets that of 1, and the caller drops the answer. In both scales, the
+// logarithms begin at index 1 and the antilogarithms at 0, which is quicker than asking `slot`.
 pub inline fn logarithm(memory: Memory, scale: Scale, a: SmallMagnitude) -> Byte {
   proved require memory.tables.has(scale.logs)
   claim result == scale.logs.entry(max(a, 1))
 
   proof entry_is_stored(memory, scale.logs, max(a, 1))
-  memory.entry_at(scale.logs.start + max(a, 1) - 1)
+  memory.entry_at(scale.logs.first_slot() + max(a, 1) - 1)
 }
 
 pub inline fn by_logarithms(
@@ -331,7 +332,7 @@ inline fn from_logarithm(
   // The upper table follows the lower one here, and each of its entries takes a second lookup.
   is_upper = log >= scale.upper_antilogs.first
   proof entry_is_stored(memory, if is_upper { scale.upper_antilogs } else { scale.antilogs }, log)
-  antilog = memory.entry_at(scale.antilogs.start + log)
+  antilog = memory.entry_at(scale.antilogs.first_slot() + log)
   lookups = logs_read + 1 + Int(is_upper)
   Answer {
     value: only_if(is_needed, antilog),

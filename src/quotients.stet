@@ -79,7 +79,7 @@ pub inline fn by_logarithms(
   is_needed = Int(dividend > 0)
   is_found = is_needed & Int(difference >= 0)
   proof entry_is_stored(memory, scale.antilogs, max(difference, 0))
-  antilog = memory.entry_at(scale.antilogs.start + max(difference, 0))
+  antilog = memory.entry_at(scale.antilogs.first_slot() + max(difference, 0))
   Answer {
     value: min(antilog & -is_found, if is_negative { 128 } else { 127 }),
     counts: Counts { lookups: 2 * is_needed + is_found, additions: is_needed },
@@ -102,7 +102,7 @@ pub inline fn by_rough_reciprocal(
   proof reciprocals.rough_quotient_is_close(dividend, divisor)
   index = divisor.clamp(2, 128)
   proof entry_is_stored(memory, :byte_reciprocals, index)
-  reciprocal = memory.entry_at(Table.byte_reciprocals.start + index - 2)
+  reciprocal = memory.entry_at(Table.byte_reciprocals.slot(index))
   estimate = products.of_bytes(memory, squares, dividend, reciprocal) >> 8
 
   // The handheld always compares the divisor with 2. Unless it's 1, it goes on to look up the
@@ -209,7 +209,7 @@ pub inline fn by_long_division(
   scaled = scaled_up(divisor)
   prove 1 << 31 <= scaled and scaled == divisor * (1 << scaling)
   proof entry_is_stored(memory, :leading_reciprocals, scaled >> 24)
-  reciprocal = memory.entry_at(Table.leading_reciprocals.start + (scaled >> 24) - 128)
+  reciprocal = memory.entry_at(Table.leading_reciprocals.slot(scaled >> 24))
   layout = layouts[Int(squares)][dividend_bytes - 1][scaling >> 3]
   spec division = division_of(squares, dividend, dividend_bytes, divisor)
   prove shape_of(divisor) == (4 - (scaling >> 3), scaling & 7)

@@ -3,7 +3,9 @@ import ./cpu { Counts, Cpu, Register, Steps, fits, join }
 
 // Each table has an entry for every index from `first` to `last`. An upper table carries on where
 // the one before it stops. It's separate so that a plan which doesn't reach it needn't pay for it.
-// `start` is the place of its first entry in a Memory, and means nothing on the handheld.
+//
+// `start` is the slot of its first entry in a Memory, and means nothing on the handheld. It keeps
+// that name as callers can read it, but here only `first_slot` does.
 pub table Table         | first: Int | last: Int | entry_bytes: Int | start: Int {
   squares               | 0          | 128       | 2                | 0
   upper_squares         | 129        | 255       | 2                | 129
@@ -116,8 +118,10 @@ pub fn TableSet.bytes(self) -> Int {
 
 // The tables that were built. The plain routines read their runs, as the handheld does. The kernels
 // read whole entries, since joining bytes would make a wide product take half as long again.
-// Each table has a fixed place, so a kernel follows no pointer and needs no test of its address.
-// The place of one that wasn't chosen is left as zeros.
+//
+// A *slot* is a position in these arrays on the host, and has nothing to do with an address on the
+// handheld. Each table has fixed slots, so a kernel follows no pointer and needs no test of its
+// slot. Those of a table that wasn't chosen are left as zeros.
 pub type Memory {
   pub readonly tables: TableSet,
   entries: [u16; entry_count],
@@ -128,6 +132,15 @@ pub type Memory {
     if @tables.has(table) { holds(@entries, table) } else { is_blank(@entries, table) }
   }
   claim every at in 0..entry_count { @low[at] + 256 * @high[at] == @entries[at] }
+
+internal inline fn Table.first_slot(self) -> Int { @start }
+
+// An index past a table's last is in the upper table, whose slots come next.
+internal inline fn Table.slot(self, index: Int) -> Int {
+  proved require 0 <= index < entry_count
+
+  @first_slot() + index - @first
+}
 
 pub fn Memory.new(tables: TableSet) -> Memory {
   claim result.tables == tables
@@ -174,11 +187,11 @@ pub spec fn Table.is_placed_after(self, lower: Table) -> Bool {
 
 // So many entries, from a table's first.
 fn Memory.runs_from(self, table: Table, size: Size) -> Runs {
-  proved require table.start + size <= entry_count
+  proved require table.first_slot() + size <= entry_count
 
-  (start, end) = (table.start, table.start + size)
-  high_end = if table.entry_bytes == 2 { end } else { start }
-  Runs { low: @low[start..end], high: @high[start..high_end] }
+  (first, end) = (table.first_slot(), table.first_slot() + size)
+  high_end = if table.entry_bytes == 2 { end } else { first }
+  Runs { low: @low[first..end], high: @high[first..high_end] }
 }
 
 // Reads an entry from the runs that a maker is given, with a lookup for each of its bytes.
@@ -236,56 +249,48 @@ fn Runs.read(self, edit cpu: Cpu, first: Int, index: Register) -> Register {
   if @high.is_empty() { low } else { join(cpu.read(@high, -first, index), low, 1) }
 }
 
-// The kernels read by address, and count their own lookups. They have to prove that each address is
+// The kernels read by slot, and count their own lookups. They have to prove that each slot is
 // in a table of the plan, which `entry_is_stored` shows.
-pub inline fn Memory.entry_at(self, at: Int) -> Int {
-  proved require @is_built(at)
-  claim result == @stored_at(at)
+pub inline fn Memory.entry_at(self, slot: Int) -> Int {
+  proved require @is_built(slot)
+  claim result == @stored_at(slot)
 
-  @entries[at]
+  @entries[slot]
 }
 
-pub spec fn Memory.is_built(self, at: Int) -> Bool {
+pub spec fn Memory.is_built(self, slot: Int) -> Bool {
   opaque
 
-  claim if result { 0 <= at < entry_count }
+  claim if result { 0 <= slot < entry_count }
 
-  Table.all.any(table => @tables.has(table) and table.covers(at))
+  Table.all.any(table => @tables.has(table) and table.covers(slot))
 }
 
-pub spec fn Memory.stored_at(self, at: Int) -> Int {
-  if 0 <= at < entry_count { @entries[at] } else { -1 }
+pub spec fn Memory.stored_at(self, slot: Int) -> Int {
+  if 0 <= slot < entry_count { @entries[slot] } else { -1 }
 }
 
 pub proof fn entry_is_stored(memory: Memory, table: Table, index: Int) {
   require memory.tables.has(table), table.first <= index <= table.last
 
-  spec at = table.address(index)
-  claim memory.is_built(at) and memory.stored_at(at) == table.entry(index)
-}
-
-internal inline fn Table.address(self, index: Int) -> Int {
-  require 0 <= index <= @last
-
-  @start + index - @first
+  spec slot = table.slot(index)
+  claim memory.is_built(slot) and memory.stored_at(slot) == table.entry(index)
 }
 
 fn build(edit entries: [u16; entry_count], table: Table) {
   claim holds(entries, table)
-  claim every at in 0..entry_count { table.covers(at) or entries[at] == (old entries)[at] }
+  claim every slot in 0..entry_count { table.covers(slot) or entries[slot] == (old entries)[slot] }
 
-  for index in table.first..table.last + 1 {
-    entries[table.address(index)] = u16(table.entry(index))
-  }
+  for index in table.first..table.last + 1 { entries[table.slot(index)] = u16(table.entry(index)) }
 }
 
 spec fn holds(entries: [u16; entry_count], table: Table) -> Bool {
-  every index in table.first..=table.last { entries[table.address(index)] == table.entry(index) }
+  every index in table.first..=table.last { entries[table.slot(index)] == table.entry(index) }
 }
 
 spec fn is_blank(entries: [u16; entry_count], table: Table) -> Bool {
-  every at in table.start..table.start + table.size() { entries[at] == 0 }
+  every slot in table.first_slot()..table.first_slot() + table.size() { entries[slot] == 0 }
 }
 
-// Whether an address is in a table's place.
-spec fn Table.covers(self, at: Int) -> Bool { @start <= at < @start + @size() }
+// Whether a slot is one of a table's.
+spec fn Table.covers(self, slot: Int) -> Bool { @first_slot() <= slot < @first_slot() + @size() }

@@ -33,7 +33,7 @@ test "every entry reads back, and counts a lookup for each of its bytes" {
   expect cpu.counts.lookups == table.bytes()
 }
 
-test "each table starts where the one before it ends" {
+test "each table's slots follow those of the one before it" {
   var end = 0
   for table in Table.all {
     expect table.start == end
@@ -102,7 +102,7 @@ test "with the runs placed as README.md says, the index alone finds each entry t
         else => memory.look_up(edit cpu, table, Register(index))
       }
 
-      expect number_in(read) == entry and memory.entry_at(table.address(index)) == entry
+      expect number_in(read) == entry and memory.entry_at(table.slot(index)) == entry
     }
   }
 
