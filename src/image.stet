@@ -27,6 +27,8 @@ pub table Run                | table: Table           | is_high: Bool {
   upper_fine_antilogs_high   | :upper_fine_antilogs   | true
 }
 
+const run_count = Run.all.size
+
 // No table's run is missing from that list.
 claim every table: Table {
   Run.all.count(run => run.table == table and not run.is_high) == 1
@@ -53,6 +55,10 @@ pub spec fn Run.first_address_from(self, free: Int) -> Int {
 
   in_this_page = free - free.floor_mod(256) + @table.first % 256
   if in_this_page >= free { in_this_page } else { in_this_page + 256 }
+}
+
+spec fn Run.address_in(self, tables: TableSet, start: Int) -> Int {
+  @first_address_from(free_after(Int(self), tables, start))
 }
 
 // The bytes to copy to the handheld at `start`, and where each run then is, in order.
@@ -119,55 +125,90 @@ pub spec fn has_image(tables: TableSet, start: Int, spare_bytes: Int) -> Bool {
   0 <= start <= 65_535 and end <= 65_536 and end - start <= spare_bytes
 }
 
-// Works that out from the runs' sizes, without building any table.
+// Where an image's runs go, worked out from their sizes alone. Both planning for an address and
+// building an image go by this, so it's the only code that knows the layout or its limits.
+type Placement {
+  tables: TableSet,
+  start: u16,
+  addresses: [Int; run_count],  // By each run's position. Only those of the tables mean anything.
+  end: Int,                     // It may be past the spare memory, or the handheld's last address.
+}
+  claim @end == free_after(Run.all.size, @tables, @start)
+  claim every run: Run {
+    if @tables.has(run.table) { @addresses[Int(run)] == run.address_in(@tables, @start) }
+  }
+
+inline fn Placement.new(tables: TableSet, start: u16) -> Placement {
+  claim result.tables == tables and result.start == start
+
+  var addresses = [0; run_count], free = Int(start)
+  for count, run in Run.all {
+    invariant free == free_after(count, tables, start)
+    invariant every done: Run {
+      if Int(done) < count and tables.has(done.table) {
+        addresses[Int(done)] == done.address_in(tables, start)
+      }
+    }
+
+    if not tables.has(run.table) { continue }
+
+    // The gap gives the run's address the low byte of its table's first index.
+    addresses[count] = free + (run.table.first - free).floor_mod(page_size)
+    free = addresses[count] + run.table.size()
+  }
+
+  Placement { tables, start, addresses, end: free }
+}
+
+// The image's bytes, with its gaps.
+fn Placement.size(self) -> Size { @end - @start }
+
+fn Placement.refusal(self, spare_bytes: Size) -> ImageRefusal? {
+  if @end > address_count { return :outside_addresses }
+  if @size() > spare_bytes { :too_large(@size()) } else { none }
+}
+
 pub fn image_fits(tables: TableSet, start: u16, spare_bytes: Size) -> Bool {
   claim result == has_image(tables, start, spare_bytes)
 
-  var free = Int(start)
-  for count, run in Run.all {
-    invariant free == free_after(count, tables, start)
-
-    if tables.has(run.table) { free += run.gap_from(free) + run.table.size() }
-  }
-
-  free <= address_count and free - start <= spare_bytes
+  Placement(tables, start).refusal(spare_bytes) is none
 }
-
-// The bytes to skip, so that a run's address has the low byte of its table's first index.
-fn Run.gap_from(self, free: Size) -> Int { (@table.first - free).floor_mod(page_size) }
 
 internal fn Image.new(memory: Memory, start: Int, spare_bytes: Size) -> Image fails ImageRefusal {
-  image = lay_out(memory, u16.of(start) else fail :outside_addresses)
-  if start + image.bytes.size > address_count { fail :outside_addresses }
+  address = u16.of(start) else fail :outside_addresses
 
-  // The gaps may not fit, unless the plan was made for this address.
-  if image.bytes.size > spare_bytes { fail :too_large(image.bytes.size) }
-  image
+  // With no tables, placing the runs would be most of the work.
+  if memory.tables == TableSet {} { return Image { start, bytes: [], addresses: Map() } }
+
+  placement = Placement(memory.tables, address)
+  if placement.refusal(spare_bytes) is some(refusal) { fail refusal }
+  fill(placement, memory)
 }
 
-// This may run past the spare memory, or the handheld's last address.
-fn lay_out(memory: Memory, start: u16) -> Image {
+// Copies each run to its address.
+fn fill(placement: Placement, memory: Memory) -> Image {
+  proved require placement.tables == memory.tables
+
+  spec start = placement.start
   claim result.start == start
   claim start + result.bytes.size == free_after(Run.all.size, memory.tables, start)
   claim every run: Run { result.addresses.has(run) == memory.tables.has(run.table) }
   claim every run, address in result.addresses {
-    address == run.first_address_from(free_after(Int(run), memory.tables, start))
+    address == run.address_in(memory.tables, start)
       and result.holds(run.bytes_in(memory.runs_of(run.table)), address)
   }
 
   claim result.joins_squares()
 
   var bytes = List<u8>(), addresses = Map<Run, Int>()
+  bytes.reserve(placement.size())
   for count, run in Run.all {
     invariant start + bytes.size == free_after(count, memory.tables, start)
     invariant every done: Run {
       addresses.has(done) == (Int(done) < count and memory.tables.has(done.table))
     }
 
-    invariant every done, address in addresses {
-      address == done.first_address_from(free_after(Int(done), memory.tables, start))
-    }
-
+    invariant every done, address in addresses { address == done.address_in(memory.tables, start) }
     invariant every done, address in addresses { address + done.size() <= start + bytes.size }
     invariant every done, address in addresses {
       has_at(bytes, done.bytes_in(memory.runs_of(done.table)), address - start)
@@ -176,12 +217,11 @@ fn lay_out(memory: Memory, start: u16) -> Image {
     invariant are_apart(addresses)
 
     if not memory.tables.has(run.table) { continue }
-    free = Int(start) + bytes.size
-    gap = run.gap_from(free)
+    address = placement.addresses[count]
     runs = memory.runs_of(run.table)
-    bytes.grow_by(gap, erased)
+    bytes.grow_to(address - placement.start, erased)
     bytes.extend(if run.is_high { runs.high } else { runs.low })
-    addresses[run] = free + gap
+    addresses[run] = address
   }
 
   prove every lower, below in addresses {
@@ -194,12 +234,12 @@ fn lay_out(memory: Memory, start: u16) -> Image {
     no_gap_between(lower, upper, memory.tables, start)
   }
 
-  Image { start, bytes, addresses }
+  Image { start: placement.start, bytes, addresses }
 }
 
 proof fn no_gap_between(lower: Run, upper: Run, tables: TableSet, start: Int) {
-  spec below = lower.first_address_from(free_after(Int(lower), tables, start))
-  spec above = upper.first_address_from(free_after(Int(upper), tables, start))
+  spec below = lower.address_in(tables, start)
+  spec above = upper.address_in(tables, start)
   claim if upper.table.is_placed_after(lower.table)
       and upper.is_high == lower.is_high
       and tables.has(lower.table) {

@@ -1,34 +1,13 @@
+import ./helpers { plain_image_size, plain_layout }
 import ./tables { TableSet, set_count }
+
+// The image may run past the handheld's last address.
+fn lay_out(memory: Memory, start: u16) -> Image { fill(Placement(memory.tables, start), memory) }
 
 test "a layout, worked by hand" {
   image = lay_out(Memory.new(TableSet.of(:squares).union(TableSet.of(:coarse_logs))), 0x0aff)
   expect "{image}" == "squares_low = $0B00\nsquares_high = $0C00\ncoarse_logs_low = $0D01"
   expect image.bytes[..5] == [255, 0, 1, 4, 9] and image.bytes.size == 1 + 256 + 256 + 1 + 128
-}
-
-// The plain way takes its order from the tables and not from Run, and pads a byte at a time. It
-// returns the bytes, and each run's label and address.
-fn plain_layout(memory: Memory, start: Int) -> (List<u8>, List<(Text, Int)>) {
-  var bytes = List<u8>(), labels = List<(Text, Int)>()
-  for group in memory.tables.list().chunks_by(table => group_of(table)) {
-    for half in ["low", "high"] {
-      for table in group {
-        run = if half == "low" { memory.runs_of(table).low } else { memory.runs_of(table).high }
-        if run.is_empty() { continue }
-        while u8.wrap(start + bytes.size) != u8.wrap(table.first) { bytes.push(255) }
-        labels.push(("{table.name}_{half}", start + bytes.size))
-        bytes.extend(run)
-      }
-    }
-  }
-
-  (bytes, labels)
-}
-
-table group_of(table: Table) -> Table {
-  :upper_squares         => :squares
-  :upper_quarter_squares => :quarter_squares
-  else                   => table
 }
 
 fn expect_plain_layout(memory: Memory, start: u16) {
@@ -57,6 +36,7 @@ test "an image is said to fit just when it can be made" (tables: TableSet, start
     for spare_bytes in [max(size - 1, 0), size, 1 << 56] {
       is_made = (Image.new(memory, address, spare_bytes).start == address) catch _ { false }
       expect image_fits(tables, address, spare_bytes) == is_made
+      expect is_made == (plain_image_size(tables, address, spare_bytes) is not none)
     }
   }
 }

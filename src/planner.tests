@@ -1,9 +1,8 @@
 import ./calculator { Calculator }
-import ./helpers { methods_of }
-import ./image { Image }
+import ./helpers { methods_of, plain_image_size }
 import ./operation { Bits, Operation }
 import ./routine { Method }
-import ./tables { Memory, set_count }
+import ./tables { set_count }
 
 test "a table is chosen once its last byte fits" {
   planner = Planner([Need { operation: :multiply(8, 8), calls: 10 }])
@@ -185,11 +184,6 @@ test "the ladder gives the plain search's plan" (wishes: [Wish; 8], prices: [u8;
   }
 }
 
-// Really lays the image out. It's none if that's refused.
-fn image_size(tables: TableSet, start: Int, spare_bytes: Size) -> Size? {
-  Image.new(Memory.new(tables), start, spare_bytes).bytes.size catch _ { none }
-}
-
 // Low prices make many offers tie, and the last pages cut many images short.
 test "a plan for an address is the best combination that has an image there" (
   wishes: [Wish; 3],
@@ -206,19 +200,21 @@ test "a plan for an address is the best combination that has an image there" (
   combinations = every_combination(planner.menus)
   picked = combinations[Int(pick) % combinations.size].table_set()
   for start in [0x2000, 0x2000 + Int(offset), 0xffff - Int(pick) % 2048] {
-    edge = image_size(picked, start, 1 << 56) else 0
+    edge = plain_image_size(picked, start, 1 << 56) else 0
     for spare_bytes in [edge, max(edge - 1, 0), 4096] {
       plan = planner.plan_at(spare_bytes, start)
       expect Calculator(plan).image(start).bytes.size <= spare_bytes
 
       best = combinations.first_where(combination => {
-        image_size(combination.table_set(), start, spare_bytes) is not none
+        plain_image_size(combination.table_set(), start, spare_bytes) is not none
       })
 
       expect best?.cost() == plan.cost()
 
       anywhere = planner.plan(spare_bytes)
-      if image_size(anywhere.tables, start, spare_bytes) is not none { expect plan == anywhere }
+      if plain_image_size(anywhere.tables, start, spare_bytes) is not none {
+        expect plan == anywhere
+      }
     }
   }
 }
