@@ -252,6 +252,9 @@ pub inline fn Kernel.divide(self, memory: Memory, a: Operand, b: Operand) -> Ans
   prove @routine.magnitude_steps(x, y)
     == counts.steps().plus(Steps { additions: starting_counts(@routine).additions })
   proof signs_come_back(@routine, a, b)
+
+  // So adding the negations can't overflow.
+  prove -step_ceiling <= counts.additions <= step_ceiling
   additions = counts.additions + @additions[sign_index(a, b)]
   Answer { value: with_sign(value, a, b), counts: Counts { ..counts, additions } }
 }
