@@ -112,12 +112,7 @@ pub fn measure(routine: Routine) -> WorstError {
     // A square refuses any other second operand.
     proof refused_are_skipped(worst, routine, (a, b_first), (a, first))
     for b in first..end {
-      invariant worst.is_worst_before(routine, a, b) and worst.is_small()
-
-      if b == 0 and routine.operation is :divide(_, _) {
-        proof refused_are_skipped(worst, routine, (a, b), (a, b + 1))
-        continue
-      }
+      if b == 0 and routine.operation is :divide(_, _) { continue }
 
       proof equal_routines_agree(kernel.routine, routine, a, b)
       proof byte_values_are_small(routine, a, b)

@@ -289,7 +289,6 @@ pub inline fn logarithm(memory: Memory, scale: Scale, a: SmallMagnitude) -> Byte
   proved require memory.tables.has(scale.logs)
   claim result == scale.logs.entry(max(a, 1))
 
-  proof entry_is_stored(memory, scale.logs, max(a, 1))
   memory.entry_at(scale.logs.first_slot() + max(a, 1) - 1)
 }
 

@@ -55,7 +55,7 @@ proof fn first_window_saves(squares: Squares, window: Int, divisor: Int, length:
   prove window < (first + max_first_shortfall + 1) * divisor by { cases length }
 
   // The leading byte isn't the smaller, so their difference needn't be negated.
-  prove squares.row_savings(divisor, length, first) >= 1 by { cases length }
+  prove squares.row_savings(divisor, length, first) >= 1
 }
 
 proof fn first_estimate_is_closer(head: Int, leading: Int) {

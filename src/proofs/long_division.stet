@@ -90,7 +90,6 @@ proof fn zeros_save_alike(division: Division, part: Int, count: Int) {
   if count > 0 {
     zeros_save_alike(division, part / 256, count - 1)
     estimate_is_short(part, bottom, length)
-    prove (part >> (8 * (length - 1))) / 256 == 0
   }
 }
 

@@ -20,12 +20,6 @@ proof fn nothing_comes_before(error: WorstError, routine: Routine, a: Int) {
 proof fn nothing_comes_after(error: WorstError, routine: Routine, a: Int, b: Int) {
   require error.is_worst_before(routine, a, b), a == routine.operation.operands().0.most() + 1
   claim error.is_worst_of(routine)
-
-  prove every x: Int {
-    every y: Int {
-      if (x, y) >= (a, b) { not routine.operation.accepts(x, y) }
-    }
-  }
 }
 
 proof fn refused_are_skipped(
@@ -49,14 +43,11 @@ proof fn one_more_call(before: WorstError, after: WorstError, routine: Routine, 
   require after.extends(before, routine.value(a, b), routine.operation.true_result(a, b))
   claim after.is_worst_before(routine, a, b + 1)
 
-  prove after.covers_call(routine, a, b)
   prove every x: Int {
     every y: Int {
       if before.covers_call(routine, x, y) { after.covers_call(routine, x, y) }
     }
   }
-
-  prove after.is_tight_for(routine)
 }
 
 // Whether an error is the least that covers both an earlier one and another answer.

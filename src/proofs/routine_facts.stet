@@ -34,9 +34,6 @@ pub proof fn byte_values_are_small(routine: Routine, a: Int, b: Int) {
     and routine.operation.true_result(a, b).abs() < byte_result_bound
 
   prove a.abs() <= 255 and b.abs() <= 255
-  prove (a * b).abs() <= 255 * 255
-
-  if routine.operation is :divide(_, _) { reciprocals.rough_quotient_is_close(a.abs(), b.abs()) }
 }
 
 pub proof fn quotient_fits_byte(routine: Routine, a: Int, b: Int) {

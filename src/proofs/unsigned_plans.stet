@@ -14,16 +14,4 @@ proof fn Planner.is_as_quick_with(self, rival: Plan, signed: Planner, prices: Pr
     prove rival.tables.has_all(rival.choices[at].tables)
     has_offer_as_good(menu, rival.choices[at])
   }
-
-  each_is_as_quick(@menus, rival.tables, rival.choices)
-}
-
-proof fn each_is_as_quick(menus: [Menu], tables: TableSet, choices: [Offer]) {
-  require choices.size == menus.size
-  require every at, menu in menus {
-    quickest(menu, tables).cycles <= choices[at].cycles
-      and menu.need.calls == choices[at].need.calls
-  }
-
-  claim least_cycles(menus, tables) <= total_cycles(choices)
 }
