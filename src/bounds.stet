@@ -39,6 +39,10 @@ internal fn Routine.worst_case(self, length: OperandBytes) -> Counts {
     shifts: step_ceiling,
   })
 
+  // A caller's proofs about prices need these, and may not find them for themselves.
+  claim never panics
+  claim terminates
+
   (a, b) = @operation.operands()
   (longer, shorter) = if a.bytes() < b.bytes() { (b, a) } else { (a, b) }
   @sign_worst_case().plus(match (@method, @operation) {
