@@ -137,7 +137,7 @@ internal inline fn Table.first_slot(self) -> Int { @start }
 
 // An index past a table's last is in the upper table, whose slots come next.
 internal inline fn Table.slot(self, index: Int) -> Int {
-  proved require 0 <= index < entry_count
+  require 0 <= index < entry_count
 
   @first_slot() + index - @first
 }
