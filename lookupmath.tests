@@ -422,7 +422,7 @@ test "an image has each run of upper squares right after the lower one" {
   expect image.addresses.get(:quarter_squares_low) is none
 }
 
-test "the image of README.md's first plan has erased bytes in its gaps" {
+test "an image for README.md's first needs has erased bytes in its gaps" {
   image = calculator_for(first_needs, 1024).image(0x2000)
   expect image.bytes.size == 896
   expect "{image}" == "{lines_of_squares}\ncoarse_logs_low = $2201\ncoarse_antilogs_low = $2300"
