@@ -271,17 +271,6 @@ These are proved of the calls that you make, for any mix of signed and unsigned 
 - No count is negative, or more than its offer's limit, and no call costs more than its offer's
   cycles.
 
-**Plans**
-- Each method under "The methods" is offered if it does your operation at your widths, and is exact
-  or within your tolerance on every input. An exact need is offered only exact methods.
-- No combination of those offers that fits is cheaper than the plan, and none that's as cheap takes
-  fewer bytes of tables. For `plan_at`, a combination fits when its image does at your address.
-- Where the plan with no address has an image at your address, `plan_at` gives that same plan.
-- Declaring operands unsigned never gives a slower plan than declaring them signed and one bit wider,
-  whatever your other needs, memory and prices.
-- "Cheaper" and "slower" go by the offers' cycles, which can be more than any call takes. So a plan
-  may pass over a method that's really quicker. "What's only tested" says when.
-
 **Panics**
 - Given valid arguments, nothing in the package panics or runs forever, unless memory runs out.
 - An invalid argument stops your program, and isn't a `Refusal`. Examples are a width outside 1 to 32,
